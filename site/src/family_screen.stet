@@ -1,0 +1,62 @@
+// A family's own screens.
+import editing { Draft }
+import router
+import ../../src/families
+import ../../src/state { FamilyDetails }
+import ./layout { Field, Shell }
+import ./wording
+
+view FamilyScreen() at "/family" in Shell {
+  live family = await Server.families.mine()
+
+  <title>"Our family"</title>
+  <header>
+    <hgroup>
+      <h1>{@family.details.name}</h1>
+      <p>{wording.baby_age(@family.details.arrival, @family.today)}</p>
+    </hgroup>
+  </header>
+}
+
+view NewFamilyScreen() at "/family/new" in Shell {
+  var draft = Draft<FamilyDetails>.blank()
+
+  <title>"Sign up as a family"</title>
+  <hgroup>
+    <h1>"Congratulations!"</h1>
+    <p>"Three questions, and then you can choose what would help."</p>
+  </hgroup>
+  <form
+    class="card slim"
+    edits={edit @draft}
+    key={1}
+    on.submit={
+      await Server.families.sign_up(form)
+      router.push("/family")
+    }
+  >
+    <DetailsFields details={edit @draft}/>
+    <footer><button class="primary">"Sign up"</button></footer>
+  </form>
+}
+
+view DetailsFields(edit details: Draft<FamilyDetails>) {
+  <Field
+    label="Family name"
+    hint="What volunteers will call you, such as “The Okafors” or “Maya and Sam”."
+    value={edit @details.name}
+    required
+  />
+  <Field
+    label="Baby's arrival date"
+    hint="Still waiting? Enter the due date, and correct it when the baby comes."
+    type="date"
+    value={edit @details.arrival}
+    required
+  />
+  <Field
+    label="Neighborhood"
+    hint="Every volunteer can see this, so leave out your street."
+    value={edit @details.neighborhood}
+  />
+}

@@ -1,0 +1,10 @@
+// Phrases that several screens use.
+import locale
+import time
+
+pub fn baby_age(arrival: time.Date, today: time.Date) -> Text {
+  days = time.days_between(arrival, today)
+  if days < 0 { return "Due {locale.date(arrival, :month_and_day)}" }
+  if days == 0 { return "Arrived today" }
+  if days < 14 { "{days.with_noun("day", "days")} old" } else { "{days / 7} weeks old" }
+}

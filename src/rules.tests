@@ -1,0 +1,37 @@
+// These tests break each rule on purpose. The mutations never do, so nothing else would notice if
+// one were weakened.
+import server/saved_state
+import ./families { date, details_of }
+import ./roles { Role }
+import ./state { Family }
+
+const now = date("2027-03-03").start_of_day()
+
+fn family(arrival: Str) -> Family { Family { details: details_of("A", arrival), signed_up: now } }
+
+// Ann has a baby.
+fn sample() -> State {
+  var db = State {}
+  db.families.put("ann", family("2027-02-27"))
+  db
+}
+
+// Returns the name of the rule that this edit would break, or "". Cora is the coordinator.
+fn broken_by(user_id: Str, before: State = sample(), make_edit: fn(edit State)) -> Text {
+  role = if user_id == "cora" { Role.coordinator } else { Role.member }
+  var after = copy before, tx = saved_state.fake_tx(user_id, now, role.rank())
+  make_edit(edit after)
+  saved_state.run_rules(before, after, edit tx)
+  if tx.broken_rule is some(rule) { "{rule.text()}" } else { "" }
+}
+
+test "only a coordinator can set someone else's name" {
+  expect broken_by(each("ann", "cora"), db => db.names.put("ann", "Ann")) == ""
+  expect broken_by("bo", db => db.names.put("ann", "Ann")).contains("someone else's name")
+}
+
+test "only a family can change its details" {
+  moved = family("2027-02-28")
+  expect broken_by("ann", db => db.families.put("ann", moved)) == ""
+  expect broken_by(each("bo", "cora"), db => db.families.put("ann", moved)).contains("its details")
+}
