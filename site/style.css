@@ -22,8 +22,11 @@ h2 { font-size: 1.25rem }
 .tile svg { width: 1.25rem; height: 1.25rem }
 
 .ways { display: flex; flex-wrap: wrap; gap: 1rem }
-.ways a { display: grid; flex: 0 1 22rem; gap: 0.5rem; align-content: start; color: inherit; text-decoration: none }
-.ways a:hover { border-color: var(--primary) }
+.ways > * { display: grid; flex: 0 1 22rem; gap: 0.5rem; place-content: start; padding: 1.5rem; border: 1px solid var(--border); border-radius: var(--radius); background: var(--card); color: inherit; text-align: start; text-decoration: none }
+.ways > :hover { border-color: var(--primary) }
+.ways strong { font: 600 1.25rem var(--font-heading) }
+
+.decision { --gap: 0.25rem; flex-wrap: nowrap; justify-content: end }
 
 /* Signing in */
 .sign-in { width: 100%; max-width: 24rem; margin-inline: auto }

@@ -10,3 +10,9 @@ pub fn is_coordinator(user: User) -> Bool { user.role >= Role.coordinator.rank()
 pub fn own_family(db: State, user: User) -> Family {
   db.families.get(user.id) else fail calls.not_found("You haven't signed up as a family.")
 }
+
+pub fn newcomer_count(db: State, user: User) -> Int {
+  if not is_coordinator(user) { return 0 }
+  db.families.all().values().count(family => family.standing is :waiting)
+    + db.volunteers.all().values().count(standing => standing is :waiting)
+}

@@ -5,20 +5,29 @@ import ../share/joining { anyone_may_join }
 import ./access
 import ./account_mail
 import ./roles { Role }
-import ./state { database, State }
+import ./state { database, Standing, State }
 
 pub type UserName = state.UserName
 
 pub fn name_of(db: State, user_id: Str) -> Text { db.names.get(user_id) else "" }
 
 // Who the user is to the group, which decides the screens that they're offered.
-pub data Me { name: Text, is_family: Bool, is_coordinator: Bool }
+// `newcomers` is how many are waiting for this user to welcome them.
+pub data Me {
+  name: Text,
+  family: Standing?,
+  volunteer: Standing?,
+  is_coordinator: Bool,
+  newcomers: Int,
+}
 
 export query me(user: User, db: State) -> Me {
   Me {
     name: name_of(db, user.id),
-    is_family: db.families.has(user.id),
+    family: db.families.get(user.id)?.standing,
+    volunteer: db.volunteers.get(user.id),
     is_coordinator: access.is_coordinator(user),
+    newcomers: access.newcomer_count(db, user),
   }
 }
 

@@ -3,12 +3,13 @@ import calls
 import time
 import server/backend { Now, Tx, User }
 import ./access
-import ./state { Family, FamilyDetails, State }
+import ./state { Family, FamilyDetails, Standing, State }
 
-pub data OwnFamily { details: FamilyDetails, today: time.Date }
+pub data OwnFamily { details: FamilyDetails, standing: Standing, today: time.Date }
 
 export query mine(user: User, db: State, now: Now) -> OwnFamily {
-  OwnFamily { details: access.own_family(db, user).details, today: time.date(now) }
+  family = access.own_family(db, user)
+  OwnFamily { details: family.details, standing: family.standing, today: time.date(now) }
 }
 
 export mutation sign_up(user: User, edit db: State, edit tx: Tx, details: FamilyDetails) {

@@ -9,5 +9,17 @@ pub fn own_names(before: State, after: State, author: Author) -> Bool {
 }
 
 pub fn own_families(before: State, after: State, author: Author) -> Bool {
-  after.families.all_changes(before.families, (id, _, _) => id == author.id)
+  after.families.all_changes(before.families, (id, was, family) => {
+    id == author.id or (author.is_coordinator and was?.details == family?.details)
+  })
+}
+
+pub fn coordinator_decides_standing(before: State, after: State, author: Author) -> Bool {
+  if author.is_coordinator { return true }
+  after.families.all_changes(before.families, (_, was, family) => {
+    family?.standing == (was?.standing else :waiting)
+  })
+    and after.volunteers.all_changes(before.volunteers, (id, was, standing) => {
+      id == author.id and standing == (was else :waiting)
+    })
 }

@@ -35,3 +35,13 @@ test "only a family can change its details" {
   expect broken_by("ann", db => db.families.put("ann", moved)) == ""
   expect broken_by(each("bo", "cora"), db => db.families.put("ann", moved)).contains("its details")
 }
+
+test "only a coordinator can welcome or remove someone" {
+  welcomed = Family { ..family("2027-02-27"), standing: :active }
+  expect broken_by("cora", db => db.families.put("di", welcomed)).contains("its details")
+  expect broken_by("di", db => db.families.put("di", welcomed)).contains("welcome or remove")
+  expect broken_by("cora", db => db.volunteers.put("di", :active)) == ""
+  expect broken_by("di", db => db.volunteers.put("di", :waiting)) == ""
+  expect broken_by("di", db => db.volunteers.put("di", :active)).contains("welcome or remove")
+  expect broken_by("di", db => db.volunteers.put("ed", :waiting)).contains("welcome or remove")
+}

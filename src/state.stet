@@ -1,5 +1,7 @@
 // What the server saves, and the list of rules that every change has to follow. Rows are held in
 // memory, and each change is synced to a log on disk before the reply is sent.
+import calls
+import fields
 import time
 import server/members
 import server/saved_state
@@ -16,16 +18,26 @@ pub type Neighborhood = Text where it.char_count() <= 60, "Keep this to 60 chara
 // `arrival` is a due date until the baby has come.
 pub data FamilyDetails { name: UserName, neighborhood: Neighborhood, arrival: time.Date }
 
-pub data Family { details: FamilyDetails, signed_up: Moment }
+pub FamilyDetails is fields.Fields
 
-// A family goes by the id of its account.
+// Every family and volunteer waits for a coordinator to welcome them.
+pub type Standing = waiting | active | removed
+
+pub data Family { details: FamilyDetails, signed_up: Moment, standing: Standing = :waiting }
+
+// A family or a volunteer goes by the id of its account.
 pub type State {
   // By user id. Show these to others, and not email addresses.
   pub names: store.Table<Text, UserName> = store.Table(),
   pub families: store.Table<Text, Family> = store.Table(),
+  pub volunteers: store.Table<Text, Standing> = store.Table(),
 }
 
 pub State is store.Tables
+
+pub fn State.family(self, id: Str) -> Family {
+  @families.get(id) else fail calls.not_found("There's no such family.")
+}
 
 pub const database = saved_state.Database<State>.new()
 
@@ -47,7 +59,7 @@ pub State is saved_state.Stored {
   // has the prover show that no mutation breaks its rule. rules.stet spells the rules out.
   fn rules(before: State, after: State, edit tx: saved_state.Tx) {
     // A new table won't compile until it's listed here, as a reminder to give it a rule.
-    State { names: _, families: _ } = after
+    State { names: _, families: _, volunteers: _ } = after
     author = rules.Author { id: tx.user_id, is_coordinator: tx.role >= Role.coordinator.rank() }
 
     tx.guard_rule(
@@ -60,5 +72,11 @@ pub State is saved_state.Stored {
       rules.own_families(before, after, author),
     )
     proved require own_families
+
+    welcomed = tx.keeps_rule(
+      "only a coordinator can welcome or remove someone",
+      rules.coordinator_decides_standing(before, after, author),
+    )
+    proved require welcomed
   }
 }

@@ -1,12 +1,15 @@
 // A user's own account.
 import ../../src/account
+import ./home_screen { WaysToJoin }
 import ./layout { Field, Shell }
 
 view AccountScreen() at "/account" in Shell {
+  live me = await Server.account.me()
   var is_changed = false
 
   <title>"Your account"</title>
   <h1>"Your account"</h1>
+  if @me.family is none or @me.volunteer is none { <WaysToJoin me={@me}/> }
   <form
     class="card slim"
     on.submit={

@@ -2,12 +2,14 @@
 // import that file here.
 import calls { CallError }
 import site
-import ./layout { Layout }
 import ./account_screen
 import ./family_screen
 import ./home_screen
+import ./layout { Layout }
+import ./members_screen
 import ./people_screen
 import ./reset_screens
+import ./volunteer_screen
 import ./welcome { Welcome }
 
 // The page's settings, which an ordinary app leaves as they are.

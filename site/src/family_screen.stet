@@ -4,6 +4,7 @@ import router
 import ../../src/families
 import ../../src/state { FamilyDetails }
 import ./layout { Field, Shell }
+import ./parts { StandingNotice }
 import ./wording
 
 view FamilyScreen() at "/family" in Shell {
@@ -16,6 +17,7 @@ view FamilyScreen() at "/family" in Shell {
       <p>{wording.baby_age(@family.details.arrival, @family.today)}</p>
     </hgroup>
   </header>
+  <StandingNotice standing={@family.standing}/>
 }
 
 view NewFamilyScreen() at "/family/new" in Shell {

@@ -2,6 +2,7 @@
 import icons { Icon }
 import router
 import ../../src/account { Me }
+import ../../src/volunteers
 import ./layout { Shell }
 
 view HomeScreen() at "/" in Shell {
@@ -21,18 +22,34 @@ view HomeScreen() at "/" in Shell {
 }
 
 fn own_screen(me: Me) -> Href? {
-  if me.is_family { "/family" } else { none }
+  if me.is_coordinator { return "/members" }
+  if me.family is not none { return "/family" }
+  if me.volunteer is not none { "/volunteer" } else { none }
 }
 
 // Offers the parts that this person doesn't have yet.
 pub view WaysToJoin(me: Me) {
   <div class="ways">
-    if not me.is_family {
+    if me.family is none {
       <a class="card" href="/family/new" aria-label="Sign up as a family">
         <span class="tile"><Icon name={icons.baby}/></span>
-        <h2>"We have a new baby"</h2>
-        <p class="muted">"Or one on the way. Tell us what would help, and someone will come."</p>
+        <strong>"We have a new baby"</strong>
+        <span class="muted">"Or one on the way. Tell us what would help."</span>
       </a>
+    }
+    if me.volunteer is none {
+      <button
+        class="card plain"
+        aria-label="Sign up to volunteer"
+        on.click={
+          await Server.volunteers.sign_up()
+          router.push("/volunteer")
+        }
+      >
+        <span class="tile"><Icon name={icons.hand_helping}/></span>
+        <strong>"I'd like to volunteer"</strong>
+        <span class="muted">"Offer a visit or two, in the weeks that suit you."</span>
+      </button>
     }
   </div>
 }

@@ -33,16 +33,7 @@ pub view Shell(children: view()) in Layout {
   <div class="shell">
     <header>
       <a class="brand" href="/"><Icon name={icons.hand_heart}/>"Help That Tapers Off"</a>
-      <nav>
-        if @me.is_coordinator {
-          <a href="/people" aria-current={current("people")}><Icon name={icons.users}/>"People"</a>
-        }
-        if @me.is_family {
-          <a href="/family" aria-current={current("family")}>
-            <Icon name={icons.baby}/>"Our family"
-          </a>
-        }
-      </nav>
+      <Sections me={@me}/>
       <a class="me" href="/account" aria-label="Your account">
         <Avatar name={@me.name}/>
         <span class="wide-only">{@me.name}</span>
@@ -51,6 +42,27 @@ pub view Shell(children: view()) in Layout {
     </header>
     <main class="flow">children()</main>
   </div>
+}
+
+view Sections(me: account.Me) {
+  <nav>
+    if me.is_coordinator {
+      <a href="/members" aria-current={current("members")}>
+        <Icon name={icons.users}/>"Members"
+        if me.newcomers > 0 {
+          <span class="badge primary" title="Waiting to be welcomed">"{me.newcomers}"</span>
+        }
+      </a>
+    }
+    if me.family is not none {
+      <a href="/family" aria-current={current("family")}><Icon name={icons.baby}/>"Our family"</a>
+    }
+    if me.volunteer is not none {
+      <a href="/volunteer" aria-current={current("volunteer")}>
+        <Icon name={icons.hand_helping}/>"Volunteering"
+      </a>
+    }
+  </nav>
 }
 
 fn current(section: Str) -> Literal? {

@@ -1,0 +1,64 @@
+// Who is in the group. Only coordinators can call these.
+import calls { Seen }
+import fields
+import time
+import server/backend { Now, Staff }
+import ./account
+import ./state { FamilyDetails, Standing, State }
+
+// What a coordinator goes by when they welcome or remove someone. If any of it has changed since it
+// was shown, the decision is refused.
+pub data FamilyEntry { key id: Text, details: FamilyDetails, standing: Standing }
+pub data VolunteerEntry { key id: Text, name: Text, standing: Standing }
+
+pub FamilyEntry is fields.Fields
+pub VolunteerEntry is fields.Fields
+
+pub data Roster { today: time.Date, families: List<FamilyEntry>, volunteers: List<VolunteerEntry> }
+
+export query roster(_: Staff, db: State, now: Now) -> Roster {
+  Roster {
+    today: time.date(now),
+    families: db.families.all().keys().map(id => family_entry(db, id)),
+    volunteers: db.volunteers.all().keys().map(id => volunteer_entry(db, id)),
+  }
+}
+
+fn family_entry(db: State, id: Str) -> FamilyEntry {
+  family = db.family(id)
+  FamilyEntry { id, details: family.details, standing: family.standing }
+}
+
+fn volunteer_entry(db: State, id: Str) -> VolunteerEntry {
+  standing = db.volunteers.get(id) else fail calls.not_found("There's no such volunteer.")
+  VolunteerEntry { id, name: account.name_of(db, id), standing }
+}
+
+export mutation decide_family(_: Staff, edit db: State, seen: Seen<FamilyEntry>, is_in: Bool) {
+  id = seen.value.id
+  seen.check_unchanged(family_entry(db, id))
+  if is_in {
+    _ = db.families.update(id, family => { family.standing = :active })
+  } else {
+    remove_family(edit db, id)
+  }
+}
+
+export mutation decide_volunteer(
+  _: Staff,
+  edit db: State,
+  seen: Seen<VolunteerEntry>,
+  is_in: Bool,
+) {
+  id = seen.value.id
+  seen.check_unchanged(volunteer_entry(db, id))
+  if is_in { db.volunteers.put(id, :active) } else { remove_volunteer(edit db, id) }
+}
+
+pub fn remove_family(edit db: State, id: Str) {
+  _ = db.families.update(id, family => { family.standing = :removed })
+}
+
+pub fn remove_volunteer(edit db: State, id: Str) {
+  if db.volunteers.has(id) { db.volunteers.put(id, :removed) }
+}

@@ -1,0 +1,92 @@
+import test_tabs { css }
+import server/scenarios { TestClient }
+import ./account { joined, signed_in }
+import ./families { details_of }
+import ./main { play }
+import ./volunteers
+import ./people
+
+with scenarios
+
+// Someone who has signed up as a family, and whom the coordinator has welcomed.
+pub fn welcomed_family(coordinator: TestClient, name: Str, arrival: Str) -> TestClient {
+  family = joined(name)
+  family.send(Server.families.sign_up(details_of(name, arrival)))
+  coordinator.send(Server.group.decide_family(Seen.of(listed_family(coordinator, name)), true))
+  family
+}
+
+pub fn welcomed_volunteer(coordinator: TestClient, name: Str) -> TestClient {
+  volunteer = joined(name)
+  volunteer.send(Server.volunteers.sign_up())
+  decide_on_volunteer(coordinator, name, true)
+  volunteer
+}
+
+pub fn decide_on_volunteer(coordinator: TestClient, name: Str, is_in: Bool) {
+  listed = coordinator.send(Server.group.roster()).volunteers
+  entry = listed.first_where(it => it.name == name) else panic("not listed")
+  coordinator.send(Server.group.decide_volunteer(Seen.of(entry), is_in))
+}
+
+pub fn listed_family(coordinator: TestClient, name: Str) -> FamilyEntry {
+  listed = coordinator.send(Server.group.roster()).families
+  listed.first_where(it => it.details.name == name) else panic("not listed")
+}
+
+test "a volunteer waits to be welcomed, and can be removed" with test_tabs {
+  play(() => {
+    vic = joined("vic").open_tab("/")
+    vic.click("Sign up to volunteer")
+    expect vic.has_text(css(".alert"), "welcome you soon")
+
+    office = signed_in("admin").open_tab("/members")
+    expect office.texts(css("nav .badge")) == ["1"]
+    office.click("Welcome vic")
+    expect office.count(css("nav .badge")) == 0
+    expect scenarios.becomes_true(5s, () => vic.count(css(".alert")) == 0)
+
+    office.click("Remove vic")
+    office.click("Remove")
+    expect scenarios.becomes_true(5s, () => vic.has_text(css("main"), "aren't in the group"))
+  })
+}
+
+test "the list has waiting families first, and then the newest babies" with test_tabs {
+  play(() => {
+    admin = signed_in("admin")
+    _ = welcomed_family(admin, "ann", "2027-02-01")
+    _ = welcomed_family(admin, "bo", "2027-03-20")
+    joined("cy").send(Server.families.sign_up(details_of("cy", "2027-01-11")))
+    expect admin.open_tab("/members").texts(css("#families tbody td:not(:last-child)")) == [
+      "cy", "cy@example.com", "7 weeks old · Jan 11, 2027", "Waiting",
+      "bo", "bo@example.com", "Due Mar 20", "In the group",
+      "ann", "ann@example.com", "4 weeks old · Feb 1, 2027", "In the group",
+    ]
+  })
+}
+
+test "nobody can welcome themselves, or sign up again after being removed" {
+  play(() => {
+    admin = signed_in("admin")
+    vic = welcomed_volunteer(admin, "vic")
+    decide_on_volunteer(admin, "vic", false)
+    entry = admin.send(Server.group.roster()).volunteers[0]
+    expect vic.send(Server.group.decide_volunteer(Seen.of(entry), true)) fails e
+      and e.kind is :forbidden
+    expect vic.send(Server.volunteers.sign_up()) fails e and e.message.contains("already signed up")
+  })
+}
+
+test "disabling an account takes it out of the group, whatever an older screen says" {
+  play(() => {
+    admin = signed_in("admin")
+    welcomed_family(admin, "ann", "2027-02-01").send(Server.volunteers.sign_up())
+    seen = listed_family(admin, "ann")
+    admin.send(Server.people.set_disabled(seen.id, true))
+    expect admin.send(Server.group.decide_family(Seen.of(seen), true)) fails e
+      and e.code == "changed_elsewhere"
+    roster = admin.send(Server.group.roster())
+    expect roster.families[0].standing is :removed and roster.volunteers[0].standing is :removed
+  })
+}
