@@ -26,6 +26,12 @@ h2 { font-size: 1.25rem }
 .ways > :hover { border-color: var(--primary) }
 .ways strong { font: 600 1.25rem var(--font-heading) }
 
+.ranking > li { display: flex; gap: 0.6rem; align-items: center }
+.ranking .rank { min-width: 1ch; color: var(--primary-text); font-weight: 700 }
+.ranking .chore-name { flex: 1 }
+.choices { --gap: 0.4rem }
+.choices button { border-radius: 2rem; font-weight: 400 }
+
 .decision { --gap: 0.25rem; flex-wrap: nowrap; justify-content: end }
 
 /* Signing in */

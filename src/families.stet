@@ -1,21 +1,41 @@
 // What a family tells the group about itself.
-import calls
+import calls { Edit }
 import time
 import server/backend { Now, Tx, User }
+import ../share/chores { Chore, placed }
 import ./access
-import ./state { Family, FamilyDetails, Standing, State }
+import ./state { Family, FamilyDetails, Standing, State, VisitCount, Wishes }
 
-pub data OwnFamily { details: FamilyDetails, standing: Standing, today: time.Date }
+pub data OwnFamily {
+  details: FamilyDetails,
+  standing: Standing,
+  wishes: Wishes,
+  is_paused: Bool,
+  today: time.Date,
+}
 
 export query mine(user: User, db: State, now: Now) -> OwnFamily {
-  family = access.own_family(db, user)
-  OwnFamily { details: family.details, standing: family.standing, today: time.date(now) }
+  Family { details, standing, wishes, is_paused, .. } = access.own_family(db, user)
+  OwnFamily { details, standing, wishes, is_paused, today: time.date(now) }
 }
 
 export mutation sign_up(user: User, edit db: State, edit tx: Tx, details: FamilyDetails) {
   if db.families.has(user.id) { fail calls.invalid("You've already signed up as a family.") }
   check_arrival(details.arrival, time.date(tx.now))
   db.families.insert(user.id, Family { details, signed_up: tx.now })
+}
+
+export mutation change_details(
+  user: User,
+  edit db: State,
+  edit tx: Tx,
+  change: Edit<FamilyDetails>,
+) -> FamilyDetails {
+  family = access.own_family(db, user)
+  details = change.over(family.details)
+  if details.arrival != family.details.arrival { check_arrival(details.arrival, time.date(tx.now)) }
+  db.families.put(user.id, Family { ..family, details })
+  details
 }
 
 // A date that's further off than these has most likely been mistyped.
@@ -31,4 +51,28 @@ fn check_arrival(arrival: time.Date, today: time.Date) {
   if -days_ahead > most_days_ago {
     fail calls.invalid("That's more than two years ago. Check the year.", field: "arrival")
   }
+}
+
+// Adds a chore to the ranking, or moves it. Two parents may be doing that at once, so the page
+// sends each move and not the whole list.
+export mutation place_chore(user: User, edit db: State, chore: Chore, next: Chore?) {
+  var family = access.own_family(db, user)
+  family.wishes.chores = placed(family.wishes.chores, chore, next)
+  db.families.put(user.id, family)
+}
+
+export mutation drop_chore(user: User, edit db: State, chore: Chore) {
+  var family = access.own_family(db, user)
+  family.wishes.chores.retain(it => it != chore)
+  db.families.put(user.id, family)
+}
+
+export mutation set_most_visits(user: User, edit db: State, most_visits: VisitCount?) {
+  var family = access.own_family(db, user)
+  family.wishes.most_visits = most_visits
+  db.families.put(user.id, family)
+}
+
+export mutation set_paused(user: User, edit db: State, is_paused: Bool) {
+  db.families.put(user.id, Family { ..access.own_family(db, user), is_paused })
 }

@@ -24,7 +24,7 @@ test "a newcomer signs up as a family, and is told of a mistyped year" with test
     tab.type("Baby's arrival date", "2027-02-24")
     tab.click("Sign up")
     tab.visit("/")
-    expect tab.texts(css("hgroup > *")) == ["The Okafors", "5 days old"]
+    expect tab.texts(css("main > header hgroup > *")) == ["The Okafors", "5 days old"]
   })
 }
 
@@ -36,5 +36,50 @@ test "an account has one family, whose baby isn't years old" {
     ann.send(Server.families.sign_up(details_of("Ann", "2025-03-01")))
     expect ann.send(Server.families.sign_up(details_of("Ann", "2027-03-01"))) fails e
       and e.message == "You've already signed up as a family."
+  })
+}
+
+fn signed_up(name: Str) -> scenarios.TestClient {
+  family = joined(name)
+  family.send(Server.families.sign_up(details_of(name, "2027-02-24")))
+  family
+}
+
+test "a family ranks its chores, and says how much help it wants" with test_tabs {
+  play(() => {
+    ann = signed_up("ann")
+    tab = ann.open_tab("/family")
+    for chore in ["Bring a meal", "Walk the dog", "Do the laundry"] { tab.click("Add {chore}") }
+    tab.drag(css(".chore-name", text: "Do the laundry"), css(".rank", text: "1"))
+    tab.click("Remove Walk the dog")
+    tab.type("How many visits would you like?", "2")
+    tab.click("Pause our visits for now")
+    tab.reload()
+
+    expect tab.texts(css(".rank, .chore-name")) == ["1", "Do the laundry", "2", "Bring a meal"]
+    saved = ann.send(Server.families.mine())
+    expect saved.wishes == Wishes { chores: [:laundry, :meal], most_visits: 2 } and saved.is_paused
+    tab.type("How many visits would you like?", "As many as we can have")
+    expect ann.send(Server.families.mine()).wishes.most_visits is none
+  })
+}
+
+test "two parents on two phones don't undo each other" with test_tabs {
+  play(() => {
+    ann = signed_up("ann")
+    (hers, his) = (ann.open_tab("/family"), ann.open_tab("/family", browser: "phone"))
+    hers.set_network(:late_request(2s))
+    hers.click("Add Bring a meal")
+    his.click("Add Walk the dog")
+    scenarios.wait(5s)
+    expect ann.send(Server.families.mine()).wishes.chores == [:dog, :meal]
+
+    hers.set_network(:ok)
+    for tab in [copy hers, copy his] { tab.click("Edit our details") }
+    hers.type("Baby's arrival date", "2027-02-25")
+    his.type("Baby's arrival date", "2027-02-26")
+    for tab in [copy hers, copy his] { tab.click("Save") }
+    expect his.has_text(css("form"), "while you were editing")
+    expect ann.send(Server.families.mine()).details.arrival == date("2027-02-25")
   })
 }

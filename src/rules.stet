@@ -10,7 +10,10 @@ pub fn own_names(before: State, after: State, author: Author) -> Bool {
 
 pub fn own_families(before: State, after: State, author: Author) -> Bool {
   after.families.all_changes(before.families, (id, was, family) => {
-    id == author.id or (author.is_coordinator and was?.details == family?.details)
+    id == author.id
+      or (author.is_coordinator
+        and was?.details == family?.details
+        and was?.wishes == family?.wishes)
   })
 }
 

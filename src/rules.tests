@@ -3,7 +3,7 @@
 import server/saved_state
 import ./families { date, details_of }
 import ./roles { Role }
-import ./state { Family }
+import ./state { Family, Wishes }
 
 const now = date("2027-03-03").start_of_day()
 
@@ -30,8 +30,9 @@ test "only a coordinator can set someone else's name" {
   expect broken_by("bo", db => db.names.put("ann", "Ann")).contains("someone else's name")
 }
 
-test "only a family can change its details" {
-  moved = family("2027-02-28")
+test "only a family can change its details and its wishes" {
+  moved =
+    each(family("2027-02-28"), Family { ..family("2027-02-27"), wishes: Wishes { chores: [:dog] } })
   expect broken_by("ann", db => db.families.put("ann", moved)) == ""
   expect broken_by(each("bo", "cora"), db => db.families.put("ann", moved)).contains("its details")
 }

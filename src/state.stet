@@ -6,6 +6,7 @@ import time
 import server/members
 import server/saved_state
 import server/store
+import ../share/chores { Chore }
 import ./roles { Role }
 import ./rules
 
@@ -23,7 +24,18 @@ pub FamilyDetails is fields.Fields
 // Every family and volunteer waits for a coordinator to welcome them.
 pub type Standing = waiting | active | removed
 
-pub data Family { details: FamilyDetails, signed_up: Moment, standing: Standing = :waiting }
+pub type VisitCount = Int where 1 <= it <= 10, "Choose from 1 to 10 visits."
+
+// What a family would like. `chores` has the most welcome first.
+pub data Wishes { chores: List<Chore> = [], most_visits: VisitCount? = none }
+
+pub data Family {
+  details: FamilyDetails,
+  signed_up: Moment,
+  standing: Standing = :waiting,
+  wishes: Wishes = Wishes {},
+  is_paused: Bool = false,
+}
 
 // A family or a volunteer goes by the id of its account.
 pub type State {
@@ -68,7 +80,7 @@ pub State is saved_state.Stored {
     )
 
     own_families = tx.keeps_rule(
-      "only a family can change its details",
+      "only a family can change its details and its wishes",
       rules.own_families(before, after, author),
     )
     proved require own_families

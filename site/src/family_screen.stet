@@ -1,9 +1,7 @@
-// A family's own screens.
-import editing { Draft }
-import router
+// A family's own screen.
 import ../../src/families
-import ../../src/state { FamilyDetails }
-import ./layout { Field, Shell }
+import ./chore_ranking { ChoreRanking, HowMuchHelp }
+import ./layout { Shell }
 import ./parts { StandingNotice }
 import ./wording
 
@@ -16,49 +14,15 @@ view FamilyScreen() at "/family" in Shell {
       <h1>{@family.details.name}</h1>
       <p>{wording.baby_age(@family.details.arrival, @family.today)}</p>
     </hgroup>
+    <a class="button" href="/family/details">"Edit our details"</a>
   </header>
   <StandingNotice standing={@family.standing}/>
-}
-
-view NewFamilyScreen() at "/family/new" in Shell {
-  var draft = Draft<FamilyDetails>.blank()
-
-  <title>"Sign up as a family"</title>
-  <hgroup>
-    <h1>"Congratulations!"</h1>
-    <p>"Three questions, and then you can choose what would help."</p>
-  </hgroup>
-  <form
-    class="card slim"
-    edits={edit @draft}
-    key={1}
-    on.submit={
-      await Server.families.sign_up(form)
-      router.push("/family")
-    }
-  >
-    <DetailsFields details={edit @draft}/>
-    <footer><button class="primary">"Sign up"</button></footer>
-  </form>
-}
-
-view DetailsFields(edit details: Draft<FamilyDetails>) {
-  <Field
-    label="Family name"
-    hint="What volunteers will call you, such as “The Okafors” or “Maya and Sam”."
-    value={edit @details.name}
-    required
-  />
-  <Field
-    label="Baby's arrival date"
-    hint="Still waiting? Enter the due date, and correct it when the baby comes."
-    type="date"
-    value={edit @details.arrival}
-    required
-  />
-  <Field
-    label="Neighborhood"
-    hint="Every volunteer can see this, so leave out your street."
-    value={edit @details.neighborhood}
-  />
+  <section class="card stack">
+    <hgroup>
+      <h2>"What would help?"</h2>
+      <p>"Drag the most welcome to the top. Each week's visits start from there."</p>
+    </hgroup>
+    <ChoreRanking saved={@family.wishes.chores}/>
+    <HowMuchHelp most_visits={@family.wishes.most_visits} is_paused={@family.is_paused}/>
+  </section>
 }

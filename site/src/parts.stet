@@ -1,4 +1,6 @@
 // Small views that several screens use.
+import icons { Icon }
+import ../../share/chores { Chore }
 import ../../src/state { Standing }
 
 // Tells a family or a volunteer why they can't take part, if they can't.
@@ -20,4 +22,20 @@ pub view StandingBadge(standing: Standing) {
     :active => <span class="badge success">"In the group"</span>
     :removed => <span class="badge">"Removed"</span>
   }
+}
+
+pub view ChoreIcon(chore: Chore) {
+  <Icon
+    name={match chore {
+      :meal => icons.soup
+      :nap => icons.moon
+      :laundry => icons.shirt
+      :dishes => icons.sparkles
+      :groceries => icons.shopping_basket
+      :siblings => icons.blocks
+      :dog => icons.dog
+      :ride => icons.car
+      :company => icons.coffee
+    }}
+  />
 }
