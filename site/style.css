@@ -32,6 +32,7 @@ h2 { font-size: 1.25rem }
 .choices { --gap: 0.4rem }
 .choices button { border-radius: 2rem; font-weight: 400 }
 
+.large-chart { --block-height: 2rem }
 .decision { --gap: 0.25rem; flex-wrap: nowrap; justify-content: end }
 
 /* Signing in */

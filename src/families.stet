@@ -16,12 +16,12 @@ pub data OwnFamily {
 
 export query mine(user: User, db: State, now: Now) -> OwnFamily {
   Family { details, standing, wishes, is_paused, .. } = access.own_family(db, user)
-  OwnFamily { details, standing, wishes, is_paused, today: time.date(now) }
+  OwnFamily { details, standing, wishes, is_paused, today: db.today(now) }
 }
 
 export mutation sign_up(user: User, edit db: State, edit tx: Tx, details: FamilyDetails) {
   if db.families.has(user.id) { fail calls.invalid("You've already signed up as a family.") }
-  check_arrival(details.arrival, time.date(tx.now))
+  check_arrival(details.arrival, db.today(tx.now))
   db.families.insert(user.id, Family { details, signed_up: tx.now })
 }
 
@@ -33,7 +33,7 @@ export mutation change_details(
 ) -> FamilyDetails {
   family = access.own_family(db, user)
   details = change.over(family.details)
-  if details.arrival != family.details.arrival { check_arrival(details.arrival, time.date(tx.now)) }
+  if details.arrival != family.details.arrival { check_arrival(details.arrival, db.today(tx.now)) }
   db.families.put(user.id, Family { ..family, details })
   details
 }

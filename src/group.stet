@@ -18,7 +18,7 @@ pub data Roster { today: time.Date, families: List<FamilyEntry>, volunteers: Lis
 
 export query roster(_: Staff, db: State, now: Now) -> Roster {
   Roster {
-    today: time.date(now),
+    today: db.today(now),
     families: db.families.all().keys().map(id => family_entry(db, id)),
     volunteers: db.volunteers.all().keys().map(id => volunteer_entry(db, id)),
   }

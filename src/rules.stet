@@ -26,3 +26,7 @@ pub fn coordinator_decides_standing(before: State, after: State, author: Author)
       id == author.id and standing == (was else :waiting)
     })
 }
+
+pub fn coordinator_sets_allowance(before: State, after: State, author: Author) -> Bool {
+  author.is_coordinator or after.policy == before.policy
+}

@@ -46,3 +46,9 @@ test "only a coordinator can welcome or remove someone" {
   expect broken_by("di", db => db.volunteers.put("di", :active)).contains("welcome or remove")
   expect broken_by("di", db => db.volunteers.put("ed", :waiting)).contains("welcome or remove")
 }
+
+test "only a coordinator can set the allowance" {
+  expect broken_by("cora", db => { db.policy.taper.length = 20 }) == ""
+  expect broken_by("ann", db => { db.policy.taper.length = 20 }).contains("set the allowance")
+  expect broken_by("ann", db => { db.policy.zone = "Asia/Tokyo" }).contains("set the allowance")
+}

@@ -3,10 +3,12 @@
 import calls
 import fields
 import time
+import tzdata
 import server/members
 import server/saved_state
 import server/store
 import ../share/chores { Chore }
+import ../share/taper { Taper }
 import ./roles { Role }
 import ./rules
 
@@ -37,15 +39,23 @@ pub data Family {
   is_paused: Bool = false,
 }
 
+// What the coordinators have set for the whole group.
+pub data Policy { zone: Text = "UTC", taper: Taper = Taper {} }
+
 // A family or a volunteer goes by the id of its account.
 pub type State {
   // By user id. Show these to others, and not email addresses.
   pub names: store.Table<Text, UserName> = store.Table(),
   pub families: store.Table<Text, Family> = store.Table(),
   pub volunteers: store.Table<Text, Standing> = store.Table(),
+  pub policy: Policy = Policy {},
 }
 
 pub State is store.Tables
+
+pub fn State.today(self, now: Moment) -> time.Date {
+  tzdata.load(@policy.zone)?.to_local(now).date else time.date(now)
+}
 
 pub fn State.family(self, id: Str) -> Family {
   @families.get(id) else fail calls.not_found("There's no such family.")
@@ -71,7 +81,7 @@ pub State is saved_state.Stored {
   // has the prover show that no mutation breaks its rule. rules.stet spells the rules out.
   fn rules(before: State, after: State, edit tx: saved_state.Tx) {
     // A new table won't compile until it's listed here, as a reminder to give it a rule.
-    State { names: _, families: _, volunteers: _ } = after
+    State { names: _, families: _, volunteers: _, policy: _ } = after
     author = rules.Author { id: tx.user_id, is_coordinator: tx.role >= Role.coordinator.rank() }
 
     tx.guard_rule(
@@ -90,5 +100,11 @@ pub State is saved_state.Stored {
       rules.coordinator_decides_standing(before, after, author),
     )
     proved require welcomed
+
+    allowance_set = tx.keeps_rule(
+      "only a coordinator can set the allowance",
+      rules.coordinator_sets_allowance(before, after, author),
+    )
+    proved require allowance_set
   }
 }

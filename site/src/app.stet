@@ -3,6 +3,7 @@
 import calls { CallError }
 import site
 import ./account_screen
+import ./allowance_screen
 import ./family_forms
 import ./family_screen
 import ./home_screen

@@ -53,6 +53,9 @@ view Sections(me: account.Me) {
           <span class="badge primary" title="Waiting to be welcomed">"{me.newcomers}"</span>
         }
       </a>
+      <a href="/allowance" aria-current={current("allowance")}>
+        <Icon name={icons.chart_no_axes_column_decreasing}/>"Allowance"
+      </a>
     }
     if me.family is not none {
       <a href="/family" aria-current={current("family")}><Icon name={icons.baby}/>"Our family"</a>

@@ -1,0 +1,50 @@
+import test_tabs { css, role }
+import server/scenarios
+import ./account { joined, signed_in }
+import ./families { date }
+import ./group
+import ./main { play }
+
+with scenarios
+
+test "the chart follows what the coordinator types, and a mistake isn't saved" with test_tabs {
+  play(() => {
+    admin = signed_in("admin")
+    tab = admin.open_tab("/allowance")
+    expect tab.texts(css("output")) == ["That's up to 24 visits for each family."]
+    tab.type("Visits a week at first", "9")
+    tab.click("Save allowance")
+    expect tab.is_visible("Choose from 1 to 7 visits.")
+
+    tab.type("Visits a week at first", "3")
+    tab.type("Weeks between each step down", "1")
+    tab.type("Weeks of help in all", "5")
+    heights = [1, 2, 3, 4, 5, 6].map(week => tab.count(css(".taper li:nth-child({week}) i")))
+    expect heights == [3, 2, 1, 1, 1, 0]
+    expect tab.texts(css("output")) == ["That's up to 8 visits for each family."]
+    tab.click("Save allowance")
+    expect admin.send(Server.allowance.settings()).taper
+      == Taper { first_visits: 3, step: 1, length: 5 }
+  })
+}
+
+test "the group's day follows its time zone" with test_tabs {
+  play(() => {
+    admin = signed_in("admin")
+    expect admin.send(Server.allowance.set_zone(Edit.of("UTC", "Mars/Olympus"))) fails e
+      and e.message == "Choose a time zone from the list."
+
+    tab = admin.open_tab("/allowance")
+    tab.type("Time zone", "honol")
+    tab.click(role(:option, "Pacific/Honolulu"))
+    tab.click("Save time zone")
+    expect admin.send(Server.group.roster()).today == date("2027-02-28")
+  })
+}
+
+test "a member can't set the allowance" {
+  play(() => {
+    change = Edit.of(Taper {}, Taper { first_visits: 7 })
+    expect joined("ann").send(Server.allowance.set_taper(change)) fails e and e.kind is :forbidden
+  })
+}
