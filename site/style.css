@@ -32,6 +32,12 @@ h2 { font-size: 1.25rem }
 .choices { --gap: 0.4rem }
 .choices button { border-radius: 2rem; font-weight: 400 }
 
+.offer { display: grid; gap: 0.5rem }
+.offer p { display: flex; gap: 0.5rem; margin: 0 }
+.offer .segmented { display: flex }
+.offer button { flex: 1; min-width: 0; padding-inline: 0 }
+.offer [aria-pressed=true] { background: var(--primary); color: var(--primary-foreground) }
+
 .large-chart { --block-height: 2rem }
 .decision { --gap: 0.25rem; flex-wrap: nowrap; justify-content: end }
 

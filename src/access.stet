@@ -16,3 +16,9 @@ pub fn newcomer_count(db: State, user: User) -> Int {
   db.families.all().values().count(family => family.standing is :waiting)
     + db.volunteers.all().values().count(standing => standing is :waiting)
 }
+
+pub fn check_volunteer(db: State, user_id: Str) {
+  if db.volunteers.get(user_id) != :active {
+    fail calls.forbidden("That's for volunteers whom a coordinator has welcomed.")
+  }
+}

@@ -3,9 +3,10 @@ import server/scenarios { anonymous }
 import server/two_worlds
 import ./account { joined, signed_in }
 import ./families { details_of }
+import ./group { decide_on_volunteer }
 import ./main { play }
 import ./people { invited }
-import ./volunteers
+import ./volunteers { offer_this_week }
 
 // This fails if a user can see or change what's another's, or use what's only for staff. It finds
 // each export by itself, so keep it when you replace the example. If the app is meant to share
@@ -49,6 +50,8 @@ fn set_up_users(name: Str) -> Customer {
     (invited("clerk-{name}", :coordinator), invited("left-{name}", :coordinator))
   user.send(Server.families.sign_up(details_of(name, "2027-02-20")))
   user.send(Server.volunteers.sign_up())
+  decide_on_volunteer(admin, name, true)
+  offer_this_week(user, 2)
   Customer {
     people: [user],
     staff: [copy admin, copy clerk],  // They may see every user's data.

@@ -30,3 +30,9 @@ pub fn coordinator_decides_standing(before: State, after: State, author: Author)
 pub fn coordinator_sets_allowance(before: State, after: State, author: Author) -> Bool {
   author.is_coordinator or after.policy == before.policy
 }
+
+pub fn own_offers(before: State, after: State, author: Author) -> Bool {
+  after.offers.all_changes(before.offers, (key, _, _) => {
+    key.1 == author.id and before.volunteers.get(author.id) == :active
+  })
+}

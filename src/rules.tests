@@ -6,13 +6,15 @@ import ./roles { Role }
 import ./state { Family, Wishes }
 
 const now = date("2027-03-03").start_of_day()
+const week = date("2027-03-01")
 
 fn family(arrival: Str) -> Family { Family { details: details_of("A", arrival), signed_up: now } }
 
-// Ann has a baby.
+// Ann has a baby, and Vic is a volunteer.
 fn sample() -> State {
   var db = State {}
   db.families.put("ann", family("2027-02-27"))
+  db.volunteers.put("vic", :active)
   db
 }
 
@@ -51,4 +53,10 @@ test "only a coordinator can set the allowance" {
   expect broken_by("cora", db => { db.policy.taper.length = 20 }) == ""
   expect broken_by("ann", db => { db.policy.taper.length = 20 }).contains("set the allowance")
   expect broken_by("ann", db => { db.policy.zone = "Asia/Tokyo" }).contains("set the allowance")
+}
+
+test "only a volunteer can say how many visits they can make" {
+  expect broken_by("vic", db => db.offers.put((week, "vic"), 5)) == ""
+  expect broken_by("cora", db => db.offers.put((week, "vic"), 5)).contains("how many visits")
+  expect broken_by("ann", db => db.offers.put((week, "ann"), 5)).contains("how many visits")
 }

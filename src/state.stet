@@ -39,6 +39,13 @@ pub data Family {
   is_paused: Bool = false,
 }
 
+// A week goes by the date of its Monday.
+pub type Week = time.Date
+
+pub fn next_week(week: Week) -> Week { week.plus_days(7) else panic("the calendar has run out") }
+
+pub type OfferedVisits = Int where 0 <= it <= 7, "Choose from 0 to 7 visits."
+
 // What the coordinators have set for the whole group.
 pub data Policy { zone: Text = "UTC", taper: Taper = Taper {} }
 
@@ -48,6 +55,7 @@ pub type State {
   pub names: store.Table<Text, UserName> = store.Table(),
   pub families: store.Table<Text, Family> = store.Table(),
   pub volunteers: store.Table<Text, Standing> = store.Table(),
+  pub offers: store.Table<(Week, Text), OfferedVisits> = store.Table(),  // by volunteer
   pub policy: Policy = Policy {},
 }
 
@@ -81,7 +89,7 @@ pub State is saved_state.Stored {
   // has the prover show that no mutation breaks its rule. rules.stet spells the rules out.
   fn rules(before: State, after: State, edit tx: saved_state.Tx) {
     // A new table won't compile until it's listed here, as a reminder to give it a rule.
-    State { names: _, families: _, volunteers: _, policy: _ } = after
+    State { names: _, families: _, volunteers: _, offers: _, policy: _ } = after
     author = rules.Author { id: tx.user_id, is_coordinator: tx.role >= Role.coordinator.rank() }
 
     tx.guard_rule(
@@ -106,5 +114,11 @@ pub State is saved_state.Stored {
       rules.coordinator_sets_allowance(before, after, author),
     )
     proved require allowance_set
+
+    own_offers = tx.keeps_rule(
+      "only a volunteer can say how many visits they can make",
+      rules.own_offers(before, after, author),
+    )
+    proved require own_offers
   }
 }

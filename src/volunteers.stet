@@ -1,9 +1,34 @@
-// What a volunteer tells the group about themselves.
+// Signing up to volunteer, and saying how many visits one can make.
 import calls
-import server/backend { User }
-import ./state { State }
+import server/backend { Now, Tx, User }
+import ./access
+import ./state { OfferedVisits, State, Week, next_week }
 
 export mutation sign_up(user: User, edit db: State) {
   if db.volunteers.has(user.id) { fail calls.invalid("You've already signed up to volunteer.") }
   db.volunteers.insert(user.id, :waiting)
+}
+
+// `visits` is none until the volunteer has said.
+pub data Offer { week: Week, visits: OfferedVisits? }
+pub data Offers { this_week: Offer, next_week: Offer }
+
+export query offers(user: User, db: State, now: Now) -> Offers {
+  week = db.today(now).monday()
+  Offers { this_week: own_offer(db, user, week), next_week: own_offer(db, user, next_week(week)) }
+}
+
+fn own_offer(db: State, user: User, week: Week) -> Offer {
+  Offer { week, visits: db.offers.get((week, user.id)) }
+}
+
+// The page names the week, so that a screen left open on Sunday can't make an offer for Monday's.
+export mutation offer(user: User, edit db: State, edit tx: Tx, week: Week, visits: OfferedVisits) {
+  access.check_volunteer(db, tx.user_id)
+  this_week = db.today(tx.now).monday()
+  if week != this_week and week != next_week(this_week) {
+    fail calls.invalid("You can only offer visits for this week or next.")
+  }
+
+  db.offers.put((week, user.id), visits)
 }

@@ -8,3 +8,8 @@ pub fn baby_age(arrival: time.Date, today: time.Date) -> Text {
   if days == 0 { return "Arrived today" }
   if days < 14 { "{days.with_noun("day", "days")} old" } else { "{days / 7} weeks old" }
 }
+
+pub fn week_dates(monday: time.Date) -> Text {
+  sunday = monday.plus_days(6) else monday
+  "{locale.date(monday, :month_and_day)} – {locale.date(sunday, :month_and_day)}"
+}
