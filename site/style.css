@@ -21,6 +21,12 @@ h2 { font-size: 1.25rem }
 .tile { display: grid; flex: none; place-items: center; width: 2.5rem; height: 2.5rem; border-radius: 50%; background: var(--tint); color: var(--primary-text) }
 .tile svg { width: 1.25rem; height: 1.25rem }
 
+/* What a person should know or do next. */
+.banner { display: flex; flex-wrap: wrap; gap: 0.75rem 1rem; align-items: center; padding: 1rem 1.25rem; border-radius: var(--radius); background: var(--tint) }
+.banner p { display: grid; flex: 1 1 14rem; margin: 0 }
+.banner .tile { background: var(--card) }
+.banner.calm { background: var(--muted) }
+
 .ways { display: flex; flex-wrap: wrap; gap: 1rem }
 .ways > * { display: grid; flex: 0 1 22rem; gap: 0.5rem; place-content: start; padding: 1.5rem; border: 1px solid var(--border); border-radius: var(--radius); background: var(--card); color: inherit; text-align: start; text-decoration: none }
 .ways > :hover { border-color: var(--primary) }

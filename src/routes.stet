@@ -7,6 +7,7 @@ import ./allowance
 import ./families
 import ./group
 import ./people
+import ./plan
 import ./reset
 import ./state { database }
 import ./volunteers
@@ -25,6 +26,7 @@ pub fn add(edit router: backend.Router) {
   families.add_routes(edit router)
   group.add_routes(edit router)
   people.add_routes(edit router)
+  plan.add_routes(edit router)
   reset.add_routes(edit router)
   volunteers.add_routes(edit router)
   backend.add_sign_out(edit router, database)

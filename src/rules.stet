@@ -1,4 +1,6 @@
 // The tests behind `State.rules`. Each compares the data before a change with the data after it.
+import time
+import ./needs
 import ./state { State }
 
 // Whoever is making the change.
@@ -35,4 +37,27 @@ pub fn own_offers(before: State, after: State, author: Author) -> Bool {
   after.offers.all_changes(before.offers, (key, _, _) => {
     key.1 == author.id and before.volunteers.get(author.id) == :active
   })
+}
+
+pub fn coordinator_confirms(before: State, after: State, author: Author) -> Bool {
+  after.shares.all_changes(before.shares, (_, _, _) => author.is_coordinator)
+}
+
+// The sharing is proved, and this checks what's fed to it and what's saved of its answer.
+pub fn plan_is_fair(before: State, after: State, today: time.Date) -> Bool {
+  if after.shares.all_changes(before.shares, (_, _, _) => false) { return true }
+
+  week = today.monday()
+  var is_anyone_left_out = false, has_second_visit = false, total = 0
+  for id in after.families.all().keys() {
+    (share, limit) = (after.shares.get((week, id)) else 0, needs.limit(after, today, id))
+    if share > limit { return false }
+    if share == 0 and limit > 0 { is_anyone_left_out = true }
+    if share > 1 { has_second_visit = true }
+    total += share
+  }
+
+  after.shares.all_changes(before.shares, (key, _, _) => key.0 == week)
+    and not (has_second_visit and is_anyone_left_out)
+    and total <= needs.spare_visits(after, week)
 }

@@ -8,13 +8,22 @@ import ./state { Family, Wishes }
 const now = date("2027-03-03").start_of_day()
 const week = date("2027-03-01")
 
-fn family(arrival: Str) -> Family { Family { details: details_of("A", arrival), signed_up: now } }
+fn family(arrival: Str) -> Family {
+  Family {
+    details: details_of("A", arrival),
+    signed_up: now,
+    standing: :active,
+    wishes: Wishes { chores: [:meal] },
+  }
+}
 
-// Ann has a baby, and Vic is a volunteer.
+// Ann is allowed four visits and Bo one. Vic has offered six.
 fn sample() -> State {
   var db = State {}
   db.families.put("ann", family("2027-02-27"))
+  db.families.put("bo", family("2027-01-01"))
   db.volunteers.put("vic", :active)
+  db.offers.put((week, "vic"), 6)
   db
 }
 
@@ -40,7 +49,7 @@ test "only a family can change its details and its wishes" {
 }
 
 test "only a coordinator can welcome or remove someone" {
-  welcomed = Family { ..family("2027-02-27"), standing: :active }
+  welcomed = family("2027-02-27")
   expect broken_by("cora", db => db.families.put("di", welcomed)).contains("its details")
   expect broken_by("di", db => db.families.put("di", welcomed)).contains("welcome or remove")
   expect broken_by("cora", db => db.volunteers.put("di", :active)) == ""
@@ -59,4 +68,25 @@ test "only a volunteer can say how many visits they can make" {
   expect broken_by("vic", db => db.offers.put((week, "vic"), 5)) == ""
   expect broken_by("cora", db => db.offers.put((week, "vic"), 5)).contains("how many visits")
   expect broken_by("ann", db => db.offers.put((week, "ann"), 5)).contains("how many visits")
+}
+
+fn set_shares(edit db: State, ann: Int, bo: Int) {
+  if ann > 0 { db.shares.put((week, "ann"), ann) }
+  if bo > 0 { db.shares.put((week, "bo"), bo) }
+}
+
+test "only a coordinator can confirm visits" {
+  expect broken_by("cora", db => set_shares(edit db, 4, 1)) == ""
+  expect broken_by(each("ann", "vic"), db => set_shares(edit db, 4, 1)).contains("confirm visits")
+}
+
+test "a confirmed plan is fair" {
+  expect broken_by("cora", db => set_shares(edit db, 1, 0)) == ""
+  expect broken_by("cora", db => set_shares(edit db, 2, 0)).contains("is fair")
+  expect broken_by("cora", db => set_shares(edit db, 1, 2)).contains("is fair")
+  expect broken_by("cora", db => db.shares.put((date("2027-03-08"), "ann"), 1)).contains("is fair")
+
+  var few_offers = sample()
+  few_offers.offers.put((week, "vic"), 2)
+  expect broken_by("cora", few_offers, db => set_shares(edit db, 2, 1)).contains("is fair")
 }

@@ -56,6 +56,9 @@ pub type State {
   pub families: store.Table<Text, Family> = store.Table(),
   pub volunteers: store.Table<Text, Standing> = store.Table(),
   pub offers: store.Table<(Week, Text), OfferedVisits> = store.Table(),  // by volunteer
+
+  // How many visits a coordinator has confirmed for each family.
+  pub shares: store.Table<(Week, Text), VisitCount> = store.Table(),
   pub policy: Policy = Policy {},
 }
 
@@ -89,7 +92,7 @@ pub State is saved_state.Stored {
   // has the prover show that no mutation breaks its rule. rules.stet spells the rules out.
   fn rules(before: State, after: State, edit tx: saved_state.Tx) {
     // A new table won't compile until it's listed here, as a reminder to give it a rule.
-    State { names: _, families: _, volunteers: _, offers: _, policy: _ } = after
+    State { names: _, families: _, volunteers: _, offers: _, shares: _, policy: _ } = after
     author = rules.Author { id: tx.user_id, is_coordinator: tx.role >= Role.coordinator.rank() }
 
     tx.guard_rule(
@@ -120,5 +123,14 @@ pub State is saved_state.Stored {
       rules.own_offers(before, after, author),
     )
     proved require own_offers
+
+    confirmed = tx.keeps_rule(
+      "only a coordinator can confirm visits",
+      rules.coordinator_confirms(before, after, author),
+    )
+    proved require confirmed
+
+    today = before.today(tx.now)
+    tx.guard_rule("a confirmed plan is fair", rules.plan_is_fair(before, after, today))
   }
 }

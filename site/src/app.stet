@@ -10,6 +10,7 @@ import ./home_screen
 import ./layout { Layout }
 import ./members_screen
 import ./people_screen
+import ./plan_screen
 import ./reset_screens
 import ./volunteer_screen
 import ./welcome { Welcome }

@@ -22,7 +22,7 @@ view HomeScreen() at "/" in Shell {
 }
 
 fn own_screen(me: Me) -> Href? {
-  if me.is_coordinator { return "/members" }
+  if me.is_coordinator { return "/plan" }
   if me.family is not none { return "/family" }
   if me.volunteer is not none { "/volunteer" } else { none }
 }

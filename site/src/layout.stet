@@ -47,6 +47,9 @@ pub view Shell(children: view()) in Layout {
 view Sections(me: account.Me) {
   <nav>
     if me.is_coordinator {
+      <a href="/plan" aria-current={current("plan")}>
+        <Icon name={icons.calendar_heart}/>"This week"
+      </a>
       <a href="/members" aria-current={current("members")}>
         <Icon name={icons.users}/>"Members"
         if me.newcomers > 0 {

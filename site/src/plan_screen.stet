@@ -1,0 +1,81 @@
+// Where a coordinator looks over the week's visits, and confirms them.
+import calls
+import icons { Icon }
+import ../../src/plan { FamilyLine, Plan }
+import ./layout { Shell }
+import ./rounds_table { RoundsTable }
+import ./wording
+
+view PlanScreen() at "/plan" in Shell {
+  live plan = await Server.plan.this_week()
+
+  <title>"This week"</title>
+  <hgroup><h1>"This week"</h1><p>{wording.week_dates(@plan.proposal.week)}</p></hgroup>
+  <Confirmation plan={@plan}/>
+  <Totals plan={@plan}/>
+  <section id="rounds">
+    <hgroup>
+      <h2>"The rounds"</h2>
+      <p>"Each round gives every family one visit, starting with the newest baby."</p>
+    </hgroup>
+    <RoundsTable families={@plan.families} today={@plan.today}/>
+  </section>
+}
+
+view Totals(plan: Plan) {
+  live asking = plan.families.filter(family => family.status is :asking)
+  live left_out = @asking.count(family => family.proposed == 0)
+
+  <dl class="stats">
+    <div>
+      <dt>"Families asking"</dt>
+      <dd>"{@asking.size}"</dd>
+      if @left_out > 0 { <dd class="danger">"{@left_out} left without a visit"</dd> }
+    </div>
+    <div><dt>"Visits they could use"</dt><dd>"{@asking.sum(family => family.limit)}"</dd></div>
+    <div><dt>"Visits offered"</dt><dd>"{plan.spare}"</dd></div>
+  </dl>
+}
+
+view Confirmation(plan: Plan) {
+  live decision = calls.deciding_on(plan.proposal)
+  live changed = plan.families.filter(family => family.proposed != family.confirmed)
+  live proposed = plan.families.sum(family => family.proposed)
+  live visits = @proposed.with_noun("visit", "visits")
+  live is_first = plan.families.all(family => family.confirmed == 0)
+
+  <div class="banner" class.calm={@changed.is_empty()} role="status">
+    <span class="tile">
+      <Icon
+        name={
+          if @changed.is_empty() and @proposed > 0 { icons.check } else { icons.clipboard_list }
+        }
+      />
+    </span>
+    <p>
+      if @changed.is_empty() and @proposed == 0 {
+        <strong>"There's nothing to share yet."</strong>
+        "It takes a family that's asking, and a volunteer who has offered a visit this week."
+      } else if @changed.is_empty() {
+        <strong>"You've confirmed {@visits}."</strong>
+        "If a baby arrives or an offer changes, the new plan will show here."
+      } else if @is_first {
+        <strong>"The plan has {@visits} for you to confirm."</strong>
+        "Volunteers can't take any until you do."
+      } else {
+        <strong>"The plan has changed since it was confirmed."</strong>
+        "{@changed.map(change_for).join(", ")}."
+      }
+    </p>
+    if not @changed.is_empty() {
+      <button class="primary" on.click={await Server.plan.confirm(@decision.seen)}>
+        if @is_first { "Confirm the visits" } else { "Confirm the changes" }
+      </button>
+    }
+  </div>
+}
+
+fn change_for(family: FamilyLine) -> Text {
+  more = family.proposed - family.confirmed
+  "{more.abs()} {if more > 0 { "more" } else { "fewer" }} for {family.name}"
+}

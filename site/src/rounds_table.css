@@ -1,0 +1,10 @@
+.marks { display: inline-flex; flex-wrap: wrap; gap: 0.4rem; align-items: center; vertical-align: middle }
+.mark { display: inline-grid; flex: none; place-items: center; width: 1.35rem; height: 1.35rem; border: 2px solid var(--primary); border-radius: 50% }
+.mark.open { background: var(--tint) }
+.mark.proposed { border-style: dashed }
+.mark.withdrawn { border-color: var(--muted-foreground); background: linear-gradient(45deg, transparent 44%, var(--muted-foreground) 44% 56%, transparent 56%) }
+.mark.unmet { border: 0; background: radial-gradient(circle, var(--input) 20%, transparent 24%) }
+
+.legend { display: flex; flex-wrap: wrap; gap: 0.25rem 1.25rem; padding: 0; list-style: none; color: var(--muted-foreground); font-size: 0.85rem }
+.legend li { display: flex; gap: 0.35rem; align-items: center; margin: 0 }
+.legend .mark { scale: 0.8 }

@@ -1,0 +1,86 @@
+// The families in the order that each round takes them, with a mark for each visit.
+import time
+import extra/data_table
+import ../../src/needs { Status }
+import ../../src/plan { FamilyLine }
+import ./wording
+
+table Mark  | label: Str {
+  open      | "Needs a volunteer"
+  proposed  | "To be confirmed"
+  withdrawn | "To be withdrawn"
+  unmet     | "Not enough offers"
+}
+
+fn mark_for(family: FamilyLine, round: Int) -> Mark {
+  if round <= family.confirmed {
+    return if round <= family.proposed { :open } else { :withdrawn }
+  }
+
+  if round <= family.proposed { :proposed } else { :unmet }
+}
+
+table reason(status: Status) -> Str {
+  :not_in_group => "No longer in the group"
+  :expecting    => "Still expecting"
+  :tapered_off  => "Has tapered off"
+  :paused       => "Paused"
+  :no_chores    => "Hasn't chosen any chores"
+  :asking       => ""
+}
+
+pub view RoundsTable(families: List<FamilyLine>, today: time.Date) {
+  // The order is the point of this table, so it can't be sorted.
+  live columns = [
+    data_table.column("name", "Family", sortable: false),
+    data_table.column("arrival", "Baby", sortable: false),
+    data_table.column("allowance", "Allowance", sortable: false),
+    data_table.column("proposed", "Visits", sortable: false),
+    data_table.column("rounds", "By round", has_data: false),
+  ]
+  live rows = families.sorted_by(family => family.status is not :asking)
+  live table = data_table.table(@rows, family => family.id, @columns, is_paged: false)
+
+  <data_table.Table table={@table} label="Rounds" empty="No family has been welcomed yet.">
+    view cell(family, field) {
+      match field {
+        "name" => <strong>{family.name}</strong>
+        "arrival" => "{wording.baby_age(family.arrival, today)}"
+        "allowance" => if family.status is :expecting { "–" } else { "{family.allowance}" }
+        "proposed" => <strong>"{family.proposed}"</strong>
+        else => <Marks family={family}/>
+      }
+    }
+  </data_table.Table>
+  <ul class="legend" aria-hidden="true">
+    for mark in Mark.all if is_drawn(mark, families) key mark {
+      <li><span class="mark {mark.name}"></span>{mark.label}</li>
+    }
+  </ul>
+}
+
+fn marks_of(family: FamilyLine) -> List<Mark> {
+  List.filled_by(max(family.limit, family.confirmed), i => mark_for(family, i + 1))
+}
+
+fn is_drawn(mark: Mark, families: [FamilyLine]) -> Bool {
+  families.any(family => marks_of(family).has(mark))
+}
+
+view Marks(family: FamilyLine) {
+  <span class="marks">
+    for i, mark in marks_of(family) key i {
+      <span
+        class="mark {mark.name}"
+        role="img"
+        aria-label="Round {i + 1}: {mark.label}"
+        title="Round {i + 1}: {mark.label}"
+      ></span>
+    }
+    if family.status is not :asking {
+      <span class="muted">{reason(family.status)}</span>
+    } else if family.limit < family.allowance {
+      <span class="muted">"Asked for {family.limit}"</span>
+    }
+  </span>
+}

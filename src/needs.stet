@@ -1,0 +1,61 @@
+// Where a family stands in a week: what it's allowed, what it has asked for, and what it has.
+import time
+import ../share/taper { weeks_old }
+import ./state { Family, State, Week }
+
+// Why a family isn't in line for visits, or that it is.
+pub type Status = not_in_group | expecting | tapered_off | paused | no_chores | asking
+
+pub fn allowance(db: State, week: Week, id: Str) -> Size {
+  family = db.families.get(id) else return 0
+  db.policy.taper.visits_at(weeks_old(family.details.arrival, week))
+}
+
+pub fn status(db: State, today: time.Date, id: Str) -> Status {
+  family = db.families.get(id) else return :not_in_group
+  if family.standing is not :active { return :not_in_group }
+  if family.details.arrival > today { return :expecting }
+  if allowance(db, today.monday(), id) == 0 { return :tapered_off }
+  if family.is_paused { return :paused }
+  if family.wishes.chores.is_empty() { :no_chores } else { :asking }
+}
+
+// The most visits that a family may be given this week.
+pub fn limit(db: State, today: time.Date, id: Str) -> Size {
+  claim result <= allowance(db, today.monday(), id)
+  claim (result > 0) == (status(db, today, id) is :asking)
+
+  if status(db, today, id) is not :asking { return 0 }
+  allowed = allowance(db, today.monday(), id)
+  min(allowed, db.families.get(id)?.wishes.most_visits else allowed)
+}
+
+// How many visits a coordinator has confirmed for a family, less any that it can no longer have.
+pub fn confirmed(db: State, today: time.Date, id: Str) -> Size {
+  min(db.shares.get((today.monday(), id)) else 0, limit(db, today, id))
+}
+
+// Every family, in the order that each round takes them. The newest baby is first. Between two that
+// came on the same day, the family that was given fewer visits last week goes first.
+pub fn line(db: State, week: Week) -> List<(Text, Family)> {
+  last_week = week.plus_days(-7) else week
+  db.families.all()
+    .to_list()
+    .sorted_by(
+      ((id, family)) => (
+        -family.details.arrival.day_number(),
+        db.shares.get((last_week, id)) else 0,
+        family.signed_up,
+      )
+    )
+}
+
+// How many visits the volunteers who are in the group can still make.
+pub fn spare_visits(db: State, week: Week) -> Size {
+  db.volunteers.all().keys().sum(id => spare_visits_of(db, week, id))
+}
+
+pub fn spare_visits_of(db: State, week: Week, volunteer_id: Str) -> Size {
+  if db.volunteers.get(volunteer_id) != :active { return 0 }
+  db.offers.get((week, volunteer_id)) else 0
+}

@@ -1,0 +1,127 @@
+import test_tabs { BrowserTab, css }
+import server/scenarios { TestClient, becomes_true, wait }
+import ../share/chores { Chore }
+import ./account { joined, signed_in }
+import ./families { details_of }
+import ./group { decide_on_volunteer, welcomed_family, welcomed_volunteer }
+import ./main { play }
+import ./volunteers { offer_this_week }
+
+with scenarios
+
+// A family in the group that would welcome a meal, and then laundry.
+pub fn asking_family(coordinator: TestClient, name: Str, arrival: Str) -> TestClient {
+  family = welcomed_family(coordinator, name, arrival)
+  for chore in [Chore.meal, Chore.laundry] { family.send(Server.families.place_chore(chore, none)) }
+  family
+}
+
+pub fn offering_volunteer(coordinator: TestClient, name: Str, visits: Int) -> TestClient {
+  volunteer = welcomed_volunteer(coordinator, name)
+  offer_this_week(volunteer, visits)
+  volunteer
+}
+
+pub fn confirm_week(coordinator: TestClient) {
+  coordinator.send(Server.plan.confirm(Seen.of(coordinator.send(Server.plan.this_week()).proposal)))
+}
+
+// Returns a text such as "ann 2, bo 1".
+pub fn proposed_visits(coordinator: TestClient) -> Text {
+  families = coordinator.send(Server.plan.this_week()).families
+  families.map(family => "{family.name} {family.proposed}").join(", ")
+}
+
+// Returns how many of this kind of mark each of the first rows has.
+pub fn marks(tab: BrowserTab, kind: Str, rows: Size) -> List<Int> {
+  List.filled_by(rows, row => tab.count(css("#rounds tr[aria-rowindex='{row + 2}'] .mark.{kind}")))
+}
+
+test "the plan goes round the families that are asking, newest first" with test_tabs {
+  play(() => {
+    admin = signed_in("admin")
+    _ = asking_family(admin, "bo", "2027-02-15")
+    _ = asking_family(admin, "ann", "2027-02-26")
+    asking_family(admin, "cy", "2027-02-10").send(Server.families.set_most_visits(1))
+    asking_family(admin, "di", "2027-02-27").send(Server.families.set_paused(true))
+    _ = asking_family(admin, "ed", "2027-03-02")
+    _ = asking_family(admin, "flo", "2026-12-07")
+    _ = welcomed_family(admin, "gus", "2027-02-20")
+    joined("hal").send(Server.families.sign_up(details_of("hal", "2027-03-01")))
+    _ = (offering_volunteer(admin, "vic", 4), offering_volunteer(admin, "wes", 2))
+
+    tab = admin.open_tab("/plan")
+    expect tab.texts(css("#rounds tbody tr > *")) == [
+      "ann", "3 days old", "4", "3", "",
+      "bo", "2 weeks old", "3", "2", "",
+      "cy", "2 weeks old", "3", "1", "Asked for 1",
+      "ed", "Due Mar 2", "–", "0", "Still expecting",
+      "di", "2 days old", "4", "0", "Paused",
+      "gus", "9 days old", "4", "0", "Hasn't chosen any chores",
+      "flo", "12 weeks old", "0", "0", "Has tapered off",
+    ]
+    expect tab.texts(css(".stats dd")) == ["3", "8", "6"]
+    expect marks(tab, "proposed", 3) == [3, 2, 1] and marks(tab, "unmet", 3) == [1, 1, 0]
+
+    tab.click("Confirm the visits")
+    expect tab.is_visible("You've confirmed 6 visits.") and marks(tab, "open", 3) == [3, 2, 1]
+  })
+}
+
+test "a baby who arrives after the week is confirmed goes to the front" with test_tabs {
+  play(() => {
+    admin = signed_in("admin")
+    tab = admin.open_tab("/plan")
+    expect tab.is_visible("There's nothing to share yet.")
+    _ = (asking_family(admin, "ann", "2027-02-26"), asking_family(admin, "bo", "2027-02-15"))
+    _ = offering_volunteer(admin, "vic", 2)
+    confirm_week(admin)
+    _ = asking_family(admin, "cy", "2027-03-01")
+
+    tab.reload()
+    expect tab.has_text(css(".banner"), "1 more for cy, 1 fewer for bo.")
+    expect tab.texts(css(".stats .danger")) == ["1 left without a visit"]
+    expect marks(tab, "withdrawn", 3) == [0, 0, 1]
+    tab.click("Confirm the changes")
+    expect marks(tab, "open", 3) == [1, 1, 0]
+  })
+}
+
+test "a plan isn't confirmed if it has changed, or if its week is over" {
+  play(() => {
+    admin = signed_in("admin")
+    _ = asking_family(admin, "ann", "2027-02-26")
+    vic = offering_volunteer(admin, "vic", 2)
+    seen = Seen.of(admin.send(Server.plan.this_week()).proposal)
+    expect vic.send(Server.plan.confirm(seen)) fails e and e.kind is :forbidden
+
+    offer_this_week(vic, 3)
+    expect admin.send(Server.plan.confirm(seen)) fails e and e.message.contains("has changed")
+    wait(24h * 7)
+    offer_this_week(vic, 2)
+    expect admin.send(Server.plan.confirm(seen)) fails e and e.message.contains("has changed")
+  })
+}
+
+test "babies who came on the same day take turns at being first" {
+  play(() => {
+    admin = signed_in("admin")
+    _ = (asking_family(admin, "bo", "2027-02-26"), asking_family(admin, "ann", "2027-02-26"))
+    vic = offering_volunteer(admin, "vic", 1)
+    expect proposed_visits(admin) == "bo 1, ann 0"
+    confirm_week(admin)
+    wait(24h * 7)
+    offer_this_week(vic, 1)
+    expect proposed_visits(admin) == "ann 1, bo 0"
+  })
+}
+
+test "a removed volunteer's offer isn't shared" {
+  play(() => {
+    admin = signed_in("admin")
+    _ = asking_family(admin, "ann", "2027-02-26")
+    _ = (offering_volunteer(admin, "vic", 2), offering_volunteer(admin, "wes", 1))
+    decide_on_volunteer(admin, "vic", false)
+    expect proposed_visits(admin) == "ann 1"
+  })
+}
