@@ -44,6 +44,16 @@ h2 { font-size: 1.25rem }
 .offer button { flex: 1; min-width: 0; padding-inline: 0 }
 .offer [aria-pressed=true] { background: var(--primary); color: var(--primary-foreground) }
 
+.cards { display: grid; grid-template-columns: repeat(auto-fill, minmax(min(100%, 19rem), 1fr)); gap: 1rem; padding: 0; list-style: none }
+.cards > li { --gap: 0.5rem; align-content: start; margin: 0 }
+.cards h4 { font: 600 1.15rem var(--font-heading) }
+.open-chore { justify-content: start; min-height: 2.75rem }
+.open-chore svg { color: var(--primary-text) }
+.open-chore small { margin-inline-start: auto; color: var(--muted-foreground); font-weight: 400 }
+.days { display: grid; grid-template-columns: repeat(auto-fill, minmax(8rem, 1fr)); gap: 0.5rem }
+.days label { padding: 0.6rem 0.75rem; border: 1px solid var(--border); border-radius: var(--radius) }
+.days label:has(:checked) { border-color: var(--primary); background: var(--tint) }
+
 .large-chart { --block-height: 2rem }
 .decision { --gap: 0.25rem; flex-wrap: nowrap; justify-content: end }
 

@@ -1,5 +1,6 @@
 // Where a family stands in a week: what it's allowed, what it has asked for, and what it has.
 import time
+import ../share/chores { Chore }
 import ../share/taper { weeks_old }
 import ./state { Family, State, Week }
 
@@ -31,8 +32,34 @@ pub fn limit(db: State, today: time.Date, id: Str) -> Size {
 }
 
 // How many visits a coordinator has confirmed for a family, less any that it can no longer have.
+// One that already has a volunteer always counts.
 pub fn confirmed(db: State, today: time.Date, id: Str) -> Size {
-  min(db.shares.get((today.monday(), id)) else 0, limit(db, today, id))
+  week = today.monday()
+  max(db.taken_for(week, id), min(db.shares.get((week, id)) else 0, limit(db, today, id)))
+}
+
+// A chore for each confirmed visit that has no volunteer. They go down the family's ranking, and
+// start again from the top if there are more visits than chores.
+pub fn open_chores(db: State, today: time.Date, id: Str) -> List<Chore> {
+  ranking = db.families.get(id)?.wishes.chores else return []
+  taken = db.visits.all_with_key(it => it.family, (today.monday(), id)).values()
+  var chores = taken.map(visit => visit.chore)
+  for _ in taken.size..confirmed(db, today, id) {
+    chores.push(ranking.min_by(chore => chores.count(it => it == chore)) else break)
+  }
+
+  chores[taken.size..]
+}
+
+// Whether a family that's asking has no volunteer for any visit this week.
+pub fn is_anyone_waiting(db: State, today: time.Date) -> Bool {
+  claim result == (any id: Text {
+    status(db, today, id) is :asking and db.taken_for(today.monday(), id) == 0
+  })
+
+  db.families.all().keys().any(id => {
+    status(db, today, id) is :asking and db.taken_for(today.monday(), id) == 0
+  })
 }
 
 // Every family, in the order that each round takes them. The newest baby is first. Between two that
@@ -57,5 +84,5 @@ pub fn spare_visits(db: State, week: Week) -> Size {
 
 pub fn spare_visits_of(db: State, week: Week, volunteer_id: Str) -> Size {
   if db.volunteers.get(volunteer_id) != :active { return 0 }
-  db.offers.get((week, volunteer_id)) else 0
+  max(0, (db.offers.get((week, volunteer_id)) else 0) - db.taken_by(week, volunteer_id))
 }

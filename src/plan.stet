@@ -14,11 +14,12 @@ pub data Share { key family_id: Text, visits: Int }
 pub data Proposal { week: Week, shares: List<Share> }
 
 // The proposal is always worked out afresh, so it follows late families and changed offers.
+// Visits that have a volunteer stay where they are, and the rest are shared again.
 fn proposal(db: State, today: time.Date) -> Proposal {
   week = today.monday()
   ids = needs.line(db, week).map(((id, _)) => id)
   visits = sharing.share(
-    ids.map(id => Need { taken: 0, limit: needs.limit(db, today, id) }),
+    ids.map(id => Need { taken: db.taken_for(week, id), limit: needs.limit(db, today, id) }),
     needs.spare_visits(db, week),
   )
   shares = List.filled_by(ids.size, i => Share { family_id: ids[i], visits: visits[i] })
@@ -34,6 +35,7 @@ pub data FamilyLine {
   limit: Int,
   proposed: Int,
   confirmed: Int,
+  taken: Int,
 }
 
 pub FamilyLine is fields.Fields
@@ -45,7 +47,8 @@ export query this_week(_: Staff, db: State, now: Now) -> Plan {
   proposed = proposal(db, today)
   var families = List<FamilyLine>()
   for (id, family) in needs.line(db, proposed.week) {
-    if family.standing is not :active { continue }
+    taken = db.taken_for(proposed.week, id)
+    if family.standing is not :active and taken == 0 { continue }
     families.push(FamilyLine {
       id,
       name: family.details.name,
@@ -55,6 +58,7 @@ export query this_week(_: Staff, db: State, now: Now) -> Plan {
       limit: needs.limit(db, today, id),
       proposed: proposed.shares.first_where(share => share.family_id == id)?.visits else 0,
       confirmed: needs.confirmed(db, today, id),
+      taken,
     })
   }
 

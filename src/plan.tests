@@ -60,7 +60,7 @@ test "the plan goes round the families that are asking, newest first" with test_
       "gus", "9 days old", "4", "0", "Hasn't chosen any chores",
       "flo", "12 weeks old", "0", "0", "Has tapered off",
     ]
-    expect tab.texts(css(".stats dd")) == ["3", "8", "6"]
+    expect tab.texts(css(".stats dd")) == ["3", "8", "6", "0"]
     expect marks(tab, "proposed", 3) == [3, 2, 1] and marks(tab, "unmet", 3) == [1, 1, 0]
 
     tab.click("Confirm the visits")

@@ -4,6 +4,7 @@ import server/http
 import ./account
 import ./account_mail
 import ./allowance
+import ./board
 import ./families
 import ./group
 import ./people
@@ -23,6 +24,7 @@ pub fn config() -> http.Config {
 pub fn add(edit router: backend.Router) {
   account.add_routes(edit router)
   allowance.add_routes(edit router)
+  board.add_routes(edit router)
   families.add_routes(edit router)
   group.add_routes(edit router)
   people.add_routes(edit router)

@@ -1,7 +1,7 @@
 // The tests behind `State.rules`. Each compares the data before a change with the data after it.
 import time
 import ./needs
-import ./state { State }
+import ./state { State, Visit, Week }
 
 // Whoever is making the change.
 pub data Author { id: Text, is_coordinator: Bool }
@@ -51,13 +51,58 @@ pub fn plan_is_fair(before: State, after: State, today: time.Date) -> Bool {
   var is_anyone_left_out = false, has_second_visit = false, total = 0
   for id in after.families.all().keys() {
     (share, limit) = (after.shares.get((week, id)) else 0, needs.limit(after, today, id))
-    if share > limit { return false }
+    taken = after.taken_for(week, id)
+    if share < taken or share > max(limit, taken) { return false }
     if share == 0 and limit > 0 { is_anyone_left_out = true }
-    if share > 1 { has_second_visit = true }
-    total += share
+    if share > max(1, taken) { has_second_visit = true }
+    total += share - taken
   }
 
   after.shares.all_changes(before.shares, (key, _, _) => key.0 == week)
     and not (has_second_visit and is_anyone_left_out)
     and total <= needs.spare_visits(after, week)
+}
+
+fn all_new_visits(before: State, after: State, is_allowed: fn(Visit) -> Bool) -> Bool {
+  after.visits.all_changes(before.visits, (_, was, visit) => {
+    was is not none or (visit is some(added) and is_allowed(added))
+  })
+}
+
+pub fn own_visits(before: State, after: State, author: Author) -> Bool {
+  all_new_visits(before, after, visit => {
+    visit.volunteer_id == author.id
+      and visit.family_id != author.id
+      and before.volunteers.get(author.id) == :active
+  })
+}
+
+// The rules about new visits rest on this one, since an edit could otherwise get round them.
+pub fn visits_stay(before: State, after: State) -> Bool {
+  after.visits.all_old_rows(before.visits, _ => false)
+}
+
+pub fn only_confirmed_visits(before: State, after: State, today: time.Date) -> Bool {
+  week = today.monday()
+  all_new_visits(before, after, visit => {
+    visit.week == week
+      and after.taken_for(week, visit.family_id)
+        <= (after.shares.get((week, visit.family_id)) else 0)
+  })
+}
+
+pub fn first_visits_come_first(before: State, after: State, today: time.Date) -> Bool {
+  all_new_visits(before, after, visit => {
+    after.taken_for(visit.week, visit.family_id) <= 1 or not needs.is_anyone_waiting(before, today)
+  })
+}
+
+// This can be broken by taking a chore, or by lowering an offer.
+pub fn within_offers(before: State, after: State) -> Bool {
+  all_new_visits(before, after, visit => is_within_offer(after, visit.week, visit.volunteer_id))
+    and after.offers.all_changes(before.offers, (key, _, _) => is_within_offer(after, key.0, key.1))
+}
+
+fn is_within_offer(db: State, week: Week, volunteer_id: Str) -> Bool {
+  db.taken_by(week, volunteer_id) <= (db.offers.get((week, volunteer_id)) else 0)
 }

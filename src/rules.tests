@@ -90,3 +90,51 @@ test "a confirmed plan is fair" {
   few_offers.offers.put((week, "vic"), 2)
   expect broken_by("cora", few_offers, db => set_shares(edit db, 2, 1)).contains("is fair")
 }
+
+fn visit_to(family_id: Str, volunteer_id: Str = "vic") -> Visit {
+  Visit { week, family_id, volunteer_id, chore: :meal, day: week }
+}
+
+// Two visits are confirmed for Ann and one for Bo, and Vic has taken Ann's first.
+fn under_way() -> State {
+  var db = sample()
+  set_shares(edit db, 2, 1)
+  db.visits.put("1", visit_to("ann"))
+  db
+}
+
+fn broken_by_taking(user_id: Str, visit: Visit, before: State = under_way()) -> Text {
+  broken_by(user_id, before, db => db.visits.put("new", visit))
+}
+
+test "only a volunteer can take a chore, in their own name, for another family" {
+  expect broken_by_taking("vic", visit_to("bo")) == ""
+  expect broken_by_taking("cora", visit_to("bo")).contains("in their own name")
+  expect broken_by_taking("ann", visit_to("bo", "ann")).contains("in their own name")
+  expect broken_by_taking("vic", visit_to("vic")).contains("in their own name")
+}
+
+test "a visit is never erased or moved" {
+  moved = each(visit_to("bo"), visit_to("ann", "wes"))
+  expect broken_by("cora", under_way(), db => db.visits.put("1", moved)).contains("never erased")
+  expect broken_by("cora", under_way(), db => db.visits.remove("1")).contains("never erased")
+}
+
+test "nobody takes a visit that isn't confirmed" {
+  expect broken_by_taking("vic", visit_to("bo"), sample()).contains("isn't confirmed")
+}
+
+test "no family gets a second visit until every family that's asking has one" {
+  expect broken_by_taking("vic", visit_to("ann")).contains("second visit")
+
+  var bo_has_one = under_way()
+  bo_has_one.visits.put("2", visit_to("bo"))
+  expect broken_by_taking("vic", visit_to("ann"), bo_has_one) == ""
+}
+
+test "no volunteer has more visits than they offered" {
+  var booked_up = under_way()
+  booked_up.offers.put((week, "vic"), 1)
+  expect broken_by_taking("vic", visit_to("bo"), booked_up).contains("than they offered")
+  expect broken_by("vic", booked_up, db => db.offers.put((week, "vic"), 0)).contains("they offered")
+}

@@ -46,6 +46,18 @@ pub fn next_week(week: Week) -> Week { week.plus_days(7) else panic("the calenda
 
 pub type OfferedVisits = Int where 0 <= it <= 7, "Choose from 0 to 7 visits."
 
+// A visit is saved when a volunteer takes a chore.
+pub data Visit { week: Week, family_id: Text, volunteer_id: Text, chore: Chore, day: time.Date }
+
+pub data VisitIndexes { family: store.Index<(Week, Text)>, volunteer: store.Index<(Week, Text)> }
+
+pub VisitIndexes is store.Indexes<Text, Visit> {
+  fn add_keys(edit self, _id: Text, visit: Visit) {
+    @family.add((visit.week, visit.family_id))
+    @volunteer.add((visit.week, visit.volunteer_id))
+  }
+}
+
 // What the coordinators have set for the whole group.
 pub data Policy { zone: Text = "UTC", taper: Taper = Taper {} }
 
@@ -59,6 +71,7 @@ pub type State {
 
   // How many visits a coordinator has confirmed for each family.
   pub shares: store.Table<(Week, Text), VisitCount> = store.Table(),
+  pub visits: store.Table<Text, Visit, store.InMemory, VisitIndexes> = store.Table(),
   pub policy: Policy = Policy {},
 }
 
@@ -71,6 +84,16 @@ pub fn State.today(self, now: Moment) -> time.Date {
 pub fn State.family(self, id: Str) -> Family {
   @families.get(id) else fail calls.not_found("There's no such family.")
 }
+
+pub fn State.taken_for(self, week: Week, family_id: Str) -> Size {
+  @visits.count_by(it => it.family, (week, family_id))
+}
+
+pub fn State.taken_by(self, week: Week, volunteer_id: Str) -> Size {
+  @visits.count_by(it => it.volunteer, (week, volunteer_id))
+}
+
+pub fn State.is_confirmed(self, week: Week) -> Bool { @shares.count_under(week) > 0 }
 
 pub const database = saved_state.Database<State>.new()
 
@@ -92,7 +115,8 @@ pub State is saved_state.Stored {
   // has the prover show that no mutation breaks its rule. rules.stet spells the rules out.
   fn rules(before: State, after: State, edit tx: saved_state.Tx) {
     // A new table won't compile until it's listed here, as a reminder to give it a rule.
-    State { names: _, families: _, volunteers: _, offers: _, shares: _, policy: _ } = after
+    State { names: _, families: _, volunteers: _, offers: _, shares: _, visits: _, policy: _ } =
+      after
     author = rules.Author { id: tx.user_id, is_coordinator: tx.role >= Role.coordinator.rank() }
 
     tx.guard_rule(
@@ -132,5 +156,33 @@ pub State is saved_state.Stored {
 
     today = before.today(tx.now)
     tx.guard_rule("a confirmed plan is fair", rules.plan_is_fair(before, after, today))
+
+    own_visits = tx.keeps_rule(
+      "only a volunteer can take a chore, in their own name, for another family",
+      rules.own_visits(before, after, author),
+    )
+    proved require own_visits
+
+    visits_stay =
+      tx.keeps_rule("a visit is never erased or moved", rules.visits_stay(before, after))
+    proved require visits_stay
+
+    only_confirmed = tx.keeps_rule(
+      "nobody takes a visit that isn't confirmed",
+      rules.only_confirmed_visits(before, after, today),
+    )
+    proved require only_confirmed
+
+    firsts_first = tx.keeps_rule(
+      "no family gets a second visit until every family that's asking has one",
+      rules.first_visits_come_first(before, after, today),
+    )
+    proved require firsts_first
+
+    within_offers = tx.keeps_rule(
+      "no volunteer has more visits than they offered",
+      rules.within_offers(before, after),
+    )
+    proved require within_offers
   }
 }

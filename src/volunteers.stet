@@ -10,7 +10,7 @@ export mutation sign_up(user: User, edit db: State) {
 }
 
 // `visits` is none until the volunteer has said.
-pub data Offer { week: Week, visits: OfferedVisits? }
+pub data Offer { week: Week, visits: OfferedVisits?, taken: Int }
 pub data Offers { this_week: Offer, next_week: Offer }
 
 export query offers(user: User, db: State, now: Now) -> Offers {
@@ -19,16 +19,21 @@ export query offers(user: User, db: State, now: Now) -> Offers {
 }
 
 fn own_offer(db: State, user: User, week: Week) -> Offer {
-  Offer { week, visits: db.offers.get((week, user.id)) }
+  Offer { week, visits: db.offers.get((week, user.id)), taken: db.taken_by(week, user.id) }
 }
 
 // The page names the week, so that a screen left open on Sunday can't make an offer for Monday's.
-export mutation offer(user: User, edit db: State, edit tx: Tx, week: Week, visits: OfferedVisits) {
+export mutation offer(edit db: State, edit tx: Tx, week: Week, visits: OfferedVisits) {
   access.check_volunteer(db, tx.user_id)
   this_week = db.today(tx.now).monday()
   if week != this_week and week != next_week(this_week) {
     fail calls.invalid("You can only offer visits for this week or next.")
   }
 
-  db.offers.put((week, user.id), visits)
+  taken = db.taken_by(week, tx.user_id)
+  if visits < taken {
+    fail calls.invalid("You've already taken {taken.with_noun("visit", "visits")} that week.")
+  }
+
+  db.offers.put((week, tx.user_id), visits)
 }

@@ -12,6 +12,7 @@ pub view OfferPicker(label: Str, offer: Offer) {
         <button
           aria-label="{visits.with_noun("visit", "visits")} {label.lower_ascii()}"
           aria-pressed={@chosen == visits}
+          disabled={visits < offer.taken}
           on.click={Server.volunteers.offer(offer.week, visits)}
         >
           "{visits}"

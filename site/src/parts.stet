@@ -1,7 +1,9 @@
 // Small views that several screens use.
 import icons { Icon }
+import time
 import ../../share/chores { Chore }
 import ../../src/state { Standing }
+import ./wording
 
 // Tells a family or a volunteer why they can't take part, if they can't.
 pub view StandingNotice(standing: Standing) {
@@ -38,4 +40,19 @@ pub view ChoreIcon(chore: Chore) {
       :company => icons.coffee
     }}
   />
+}
+
+// A form's field `day`, which offers what's left of this week.
+pub view DayPicker(today: time.Date, chosen: time.Date) {
+  live sunday = today.monday().plus_days(6) else today
+
+  <fieldset name="day" class="days">
+    <legend>"Which day?"</legend>
+    for day in today.through(@sunday) key day {
+      <label>
+        <input type="radio" name="day" value="{day}" checked={day == chosen} required/>
+        {wording.day(day, today)}
+      </label>
+    }
+  </fieldset>
 }

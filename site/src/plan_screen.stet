@@ -24,6 +24,7 @@ view PlanScreen() at "/plan" in Shell {
 
 view Totals(plan: Plan) {
   live asking = plan.families.filter(family => family.status is :asking)
+  live taken = plan.families.sum(family => family.taken)
   live left_out = @asking.count(family => family.proposed == 0)
 
   <dl class="stats">
@@ -33,7 +34,8 @@ view Totals(plan: Plan) {
       if @left_out > 0 { <dd class="danger">"{@left_out} left without a visit"</dd> }
     </div>
     <div><dt>"Visits they could use"</dt><dd>"{@asking.sum(family => family.limit)}"</dd></div>
-    <div><dt>"Visits offered"</dt><dd>"{plan.spare}"</dd></div>
+    <div><dt>"Visits offered"</dt><dd>"{plan.spare + @taken}"</dd></div>
+    <div><dt>"Taken by a volunteer"</dt><dd>"{@taken}"</dd></div>
   </dl>
 }
 

@@ -1,5 +1,6 @@
 .marks { display: inline-flex; flex-wrap: wrap; gap: 0.4rem; align-items: center; vertical-align: middle }
 .mark { display: inline-grid; flex: none; place-items: center; width: 1.35rem; height: 1.35rem; border: 2px solid var(--primary); border-radius: 50% }
+.mark.taken { background: var(--primary) }
 .mark.open { background: var(--tint) }
 .mark.proposed { border-style: dashed }
 .mark.withdrawn { border-color: var(--muted-foreground); background: linear-gradient(45deg, transparent 44%, var(--muted-foreground) 44% 56%, transparent 56%) }

@@ -6,6 +6,7 @@ import ../../src/plan { FamilyLine }
 import ./wording
 
 table Mark  | label: Str {
+  taken     | "Has a volunteer"
   open      | "Needs a volunteer"
   proposed  | "To be confirmed"
   withdrawn | "To be withdrawn"
@@ -13,6 +14,7 @@ table Mark  | label: Str {
 }
 
 fn mark_for(family: FamilyLine, round: Int) -> Mark {
+  if round <= family.taken { return :taken }
   if round <= family.confirmed {
     return if round <= family.proposed { :open } else { :withdrawn }
   }

@@ -1,13 +1,16 @@
 // A volunteer's screen.
 import ../../src/account
+import ../../src/board
 import ../../src/volunteers
 import ./layout { Shell }
 import ./offers { OfferPicker }
+import ./open_chores { OpenChores }
 import ./parts { StandingNotice }
 
 view VolunteerScreen() at "/volunteer" in Shell {
   live me = await Server.account.me()
   live offers = await Server.volunteers.offers()
+  live board = await Server.board.open_chores()
 
   <title>"Volunteering"</title>
   <h1>"Volunteering"</h1>
@@ -19,6 +22,13 @@ view VolunteerScreen() at "/volunteer" in Shell {
         <OfferPicker label="This week" offer={@offers.this_week}/>
         <OfferPicker label="Next week" offer={@offers.next_week}/>
       </div>
+    </section>
+    <section>
+      <hgroup>
+        <h2>"Open chores"</h2>
+        if @board.spare > 0 { <p>"You can take {@board.spare} more."</p> }
+      </hgroup>
+      <OpenChores board={@board}/>
     </section>
   }
 }

@@ -13,3 +13,14 @@ pub fn week_dates(monday: time.Date) -> Text {
   sunday = monday.plus_days(6) else monday
   "{locale.date(monday, :month_and_day)} – {locale.date(sunday, :month_and_day)}"
 }
+
+pub fn joined(parts: [Text]) -> Text { parts.filter(part => not part.is_blank()).join(" · ") }
+
+pub fn day(date: time.Date, today: time.Date) -> Text {
+  if date == today { return "Today" }
+  if date.monday() == today.monday() {
+    locale.date(date, :weekday)
+  } else {
+    locale.date(date, :month_and_day)
+  }
+}

@@ -1,0 +1,99 @@
+// The confirmed chores that still need a volunteer, and taking one.
+import calls
+import time
+import server/backend { Now, Tx, User }
+import ../share/chores { Chore }
+import ./access
+import ./needs
+import ./state { State, Visit }
+
+// `rank` is 1 for the family's first choice.
+pub data OpenChore { chore: Chore, rank: Int }
+
+// All that volunteers are told of a family before they take one of its chores.
+pub data OpenFamily {
+  key id: Text,
+  name: Text,
+  neighborhood: Text,
+  arrival: time.Date,
+  has_volunteer: Bool,
+  chores: List<OpenChore>,
+}
+
+pub data Board {
+  today: time.Date,
+  is_confirmed: Bool,
+  is_anyone_waiting: Bool,
+  spare: Int,
+  families: List<OpenFamily>,
+}
+
+export query open_chores(user: User, db: State, now: Now) -> Board {
+  today = db.today(now)
+  week = today.monday()
+  var families = List<OpenFamily>()
+  for (id, family) in access.families_to_help(db, user, week) {
+    chores = needs.open_chores(db, today, id)
+    if chores.is_empty() { continue }
+    families.push(OpenFamily {
+      id,
+      name: family.details.name,
+      neighborhood: family.details.neighborhood,
+      arrival: family.details.arrival,
+      has_volunteer: db.taken_for(week, id) > 0,
+      chores: chores.map(chore => OpenChore {
+        chore,
+        rank: (family.wishes.chores.find(chore) else 0) + 1,
+      }),
+    })
+  }
+
+  Board {
+    today,
+    is_confirmed: db.is_confirmed(week),
+    is_anyone_waiting: needs.is_anyone_waiting(db, today),
+    spare: needs.spare_visits_of(db, week, user.id),
+    families,
+  }
+}
+
+export mutation take_chore(
+  edit db: State,
+  edit tx: Tx,
+  family_id: Text,
+  chore: Chore,
+  day: time.Date,
+) {
+  today = db.today(tx.now)
+  access.check_may_help(db, tx.user_id, family_id)
+  check_day(day, today)
+  check_turn(db, today, tx.user_id, family_id)
+  if not needs.open_chores(db, today, family_id).has(chore) { fail no_longer_open() }
+
+  visit = Visit { week: today.monday(), family_id, volunteer_id: tx.user_id, chore, day }
+  db.visits.insert(tx.new_id(), visit)
+}
+
+pub fn check_day(day: time.Date, today: time.Date) {
+  if day < today { fail calls.invalid("That day has passed. Choose another.") }
+  if day.monday() != today.monday() { fail calls.invalid("Choose a day in this week.") }
+}
+
+fn check_turn(db: State, today: time.Date, volunteer_id: Str, family_id: Str) {
+  week = today.monday()
+  if needs.spare_visits_of(db, week, volunteer_id) == 0 {
+    fail calls.invalid("You have no visits left this week. Offer another first.")
+  }
+
+  taken = db.taken_for(week, family_id)
+  if taken >= needs.confirmed(db, today, family_id) { fail no_longer_open() }
+  if taken > 0 and needs.is_anyone_waiting(db, today) {
+    fail calls.invalid(
+      "This family already has a visit, and another is still waiting for its first."
+    )
+  }
+}
+
+fn no_longer_open() -> calls.CallError {
+  calls.invalid("That chore isn't open. Someone may have just taken it, or the plan has changed.")
+}

@@ -1,0 +1,163 @@
+import tasks
+import test_tabs { css }
+import server/scenarios { TestClient, becomes_true, kill, start, wait }
+import ./account { joined, signed_in }
+import ./families { date }
+import ./group { decide_on_volunteer, listed_family }
+import ./main { play }
+import ./plan { asking_family, confirm_week, marks, offering_volunteer, proposed_visits }
+import ./volunteers { offer_this_week }
+
+with scenarios
+
+pub data Group {
+  admin: TestClient,
+  ann: TestClient,
+  bo: TestClient,
+  vic: TestClient,
+  wes: TestClient,
+}
+
+// Vic and Wes have offered two visits each, and two are confirmed for each of Ann and Bo.
+pub fn confirmed_group() -> Group {
+  admin = signed_in("admin")
+  (ann, bo) = (asking_family(admin, "ann", "2027-02-26"), asking_family(admin, "bo", "2027-02-15"))
+  (vic, wes) = (offering_volunteer(admin, "vic", 2), offering_volunteer(admin, "wes", 2))
+  confirm_week(admin)
+  Group { admin, ann, bo, vic, wes }
+}
+
+pub fn Group.taking(
+  self,
+  family: Str,
+  chore: Chore,
+  day: Str = "2027-03-03",
+) -> calls.ExportCall<()> {
+  Server.board.take_chore(listed_family(@admin, family).id, chore, date(day))
+}
+
+test "a volunteer takes first visits, which opens the second ones" with test_tabs {
+  play(() => {
+    group = confirmed_group()
+    tab = group.vic.open_tab("/volunteer")
+    expect tab.texts(css("#first h4, #first p, #first span, #first small")) == [
+      "ann", "3 days old · Hillside", "Bring a meal", "Choice 1", "Do the laundry", "Choice 2",
+      "bo", "2 weeks old · Hillside", "Bring a meal", "Choice 1", "Do the laundry", "Choice 2",
+    ]
+
+    tab.click("Do the laundry for ann")
+    tab.click("I'll do it")
+    expect tab.texts(css("#further h4, #further span")) == ["ann", "Bring a meal"]
+    expect tab.is_disabled("Bring a meal for ann") and tab.is_visible("You can take 1 more.")
+
+    group.wes.send(group.taking("bo", :meal))
+    expect becomes_true(5s, () => not tab.is_disabled("Bring a meal for ann"))
+    tab.click("Bring a meal for ann")
+    tab.click("I'll do it")
+    expect tab.is_disabled("Do the laundry for bo") and tab.is_disabled("1 visit this week")
+
+    office = group.admin.open_tab("/plan")
+    expect marks(office, "taken", 2) == [2, 1] and marks(office, "open", 2) == [0, 1]
+    expect office.is_visible("You've confirmed 4 visits.")
+  })
+}
+
+test "nobody gets a second visit before a family that asked late has its first" {
+  play(() => {
+    group = confirmed_group()
+    group.vic.send(group.taking("ann", :meal))
+    expect group.vic.send(group.taking("ann", :laundry)) fails e
+      and e.message.contains("still waiting for its first")
+    group.vic.send(group.taking("bo", :meal))
+
+    _ = asking_family(group.admin, "cy", "2027-01-01")
+    expect group.wes.send(group.taking("ann", :laundry)) fails e
+      and e.message.contains("still waiting for its first")
+    expect group.wes.send(group.taking("cy", :meal)) fails e and e.message.contains("isn't open")
+
+    expect proposed_visits(group.admin) == "ann 2, bo 1, cy 1"
+    confirm_week(group.admin)
+    group.wes.send(group.taking("cy", :meal))
+    group.wes.send(group.taking("ann", :laundry))
+  })
+}
+
+test "a chore has to be open, on a day that's left, and within the volunteer's offer" {
+  play(() => {
+    group = confirmed_group()
+    wait(48h)
+    expect group.vic.send(group.taking("ann", :dog)) fails e and e.message.contains("isn't open")
+    expect group.vic.send(group.taking("ann", :meal, day: "2027-03-02")) fails e
+      and e.message.contains("has passed")
+    expect group.vic.send(group.taking("ann", :meal, day: "2027-03-08")) fails e
+      and e.message.contains("in this week")
+
+    for family in ["ann", "bo"] { group.vic.send(group.taking(family, :meal)) }
+    expect group.vic.send(group.taking("ann", :laundry)) fails e
+      and e.message.contains("no visits left")
+    expect offer_this_week(group.vic, 1) fails e and e.message.contains("already taken 2 visits")
+
+    group.bo.send(Server.families.set_paused(true))
+    expect group.wes.send(group.taking("bo", :laundry)) fails e and e.message.contains("isn't open")
+
+    wait(24h * 5)
+    offer_this_week(group.wes, 2)
+    expect group.wes.send(group.taking("ann", :meal, day: "2027-03-08")) fails e
+      and e.message.contains("isn't open")
+  })
+}
+
+test "only volunteers see and take chores, and not their own family's" {
+  play(() => {
+    group = confirmed_group()
+    for person in [joined("mal"), copy group.bo] {
+      expect person.send(Server.board.open_chores()).families.is_empty()
+      expect person.send(group.taking("ann", :meal)) fails e and e.kind is :forbidden
+    }
+
+    group.ann.send(Server.volunteers.sign_up())
+    decide_on_volunteer(group.admin, "ann", true)
+    offer_this_week(group.ann, 1)
+    expect group.ann.send(Server.board.open_chores()).families.map(it => it.name) == ["bo"]
+    expect group.ann.send(group.taking("ann", :meal)) fails e and e.message.contains("your own")
+  })
+}
+
+test "of four volunteers who race for one family's chores, one wins" {
+  play(() => {
+    group = confirmed_group()
+    racers =
+      ["xan", "yo"].map(name => offering_volunteer(group.admin, name, 1)) + [group.vic, group.wes]
+    takings = [Chore.meal, Chore.laundry].map(chore => group.taking("ann", chore))
+    simulate(only: [], () => {
+      replies = tasks.map_index(4, i => racers[i].post_call(takings[i % 2]))
+      expect replies.count(reply => reply.status() == 200) == 1
+    })
+  })
+}
+
+test "a volunteer who is overtaken is told so" with test_tabs {
+  play(() => {
+    group = confirmed_group()
+    tab = group.vic.open_tab("/volunteer")
+    tab.click("Bring a meal for ann")
+    group.wes.send(group.taking("bo", :meal))
+    group.wes.send(group.taking("ann", :meal))
+    wait(5s)
+    tab.click("I'll do it")
+    expect tab.has_text(css("dialog"), "Someone may have just taken it")
+  })
+}
+
+test "a chore is taken once, though the reply is lost or the server crashes" {
+  play(() => {
+    group = confirmed_group()
+    (same_call, taking) =
+      (group.vic.with_header("idempotency-key", "k1"), group.taking("ann", :meal))
+    _ = simulate(() => same_call.post_call(taking))
+    same_call.send(taking)
+    kill()
+    start([])
+    expect group.vic.send(Server.board.open_chores()).spare == 1
+  })
+}
