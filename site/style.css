@@ -44,6 +44,14 @@ h2 { font-size: 1.25rem }
 .offer button { flex: 1; min-width: 0; padding-inline: 0 }
 .offer [aria-pressed=true] { background: var(--primary); color: var(--primary-foreground) }
 
+.visits { display: grid; gap: 0.5rem; margin: 0; padding: 0; list-style: none }
+.visit { display: flex; flex-wrap: wrap; gap: 0.5rem 0.75rem; align-items: center; margin: 0; padding: 0.75rem 1rem; border: 1px solid var(--border); border-radius: var(--radius); background: var(--card) }
+.visit > p { display: grid; flex: 1 1 9rem; margin: 0 }
+.visit small { color: var(--muted-foreground); font-size: 0.875rem }
+.visit .decision:empty { display: none }
+.visit.canceled { background: none; color: var(--muted-foreground) }
+.visit.canceled .tile { background: var(--muted); color: inherit }
+
 .cards { display: grid; grid-template-columns: repeat(auto-fill, minmax(min(100%, 19rem), 1fr)); gap: 1rem; padding: 0; list-style: none }
 .cards > li { --gap: 0.5rem; align-content: start; margin: 0 }
 .cards h4 { font: 600 1.15rem var(--font-heading) }

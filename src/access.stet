@@ -1,19 +1,29 @@
 // Who may see and do what. Queries and mutations get their rows from these functions, and don't
 // test the user themselves. An export that only coordinators may call takes `Staff` instead.
 import calls
-import server/backend { User }
+import time
+import server/backend { Tx, User }
 import ./needs
 import ./roles { Role }
-import ./state { Family, State, Week }
+import ./state { Family, Progress, State, Visit, Week }
 
-pub fn is_coordinator(user: User) -> Bool { user.role >= Role.coordinator.rank() }
+// Whoever is asking, or making a change.
+pub type Person { pub readonly id: Text, pub readonly is_coordinator: Bool }
+
+pub fn Person.of(user: User) -> Person {
+  Person { id: user.id, is_coordinator: user.role >= Role.coordinator.rank() }
+}
+
+pub fn Person.making(tx: Tx) -> Person {
+  Person { id: tx.user_id, is_coordinator: tx.role >= Role.coordinator.rank() }
+}
 
 pub fn own_family(db: State, user: User) -> Family {
   db.families.get(user.id) else fail calls.not_found("You haven't signed up as a family.")
 }
 
 pub fn newcomer_count(db: State, user: User) -> Int {
-  if not is_coordinator(user) { return 0 }
+  if not Person.of(user).is_coordinator { return 0 }
   db.families.all().values().count(family => family.standing is :waiting)
     + db.volunteers.all().values().count(standing => standing is :waiting)
 }
@@ -35,4 +45,79 @@ pub fn check_may_help(db: State, user_id: Str, family_id: Str) {
   if family_id == user_id {
     fail calls.forbidden("You can't take your own family's chore.")
   }
+}
+
+// ## Visits
+
+// A volunteer's visits this week, and any earlier ones that they haven't marked done. A canceled
+// one is listed too, since it may be the family that canceled it.
+pub fn visits_by(db: State, user: User, week: Week) -> List<(Text, Visit)> {
+  if db.volunteers.get(user.id) != :active { return [] }
+  unfinished = db.visits.all_with_key(it => it.unfinished, user.id).to_list()
+  unfinished.filter(((_, earlier)) => earlier.week != week)
+    + db.visits_in(week).filter(((_, current)) => current.volunteer_id == user.id)
+}
+
+pub fn visits_to(db: State, user: User, week: Week) -> List<(Text, Visit)> {
+  db.visits_in(week).filter(((_, current)) => current.family_id == user.id)
+}
+
+pub type VisitAction = mark_done | undo_done | move | cancel
+
+// Returns the visit if this person may do `action` to it. Otherwise the page shows why they may
+// not.
+pub fn visit(db: State, person: Person, today: time.Date, id: Str, action: VisitAction) -> Visit {
+  saved = db.visits.get(id) else fail calls.not_found()
+  if not is_party_to(db, person, saved) { fail calls.not_found() }
+  if visit_refusal(db, person, today, saved, action) is some(reason) {
+    fail calls.forbidden(reason)
+  }
+
+  saved
+}
+
+fn is_party_to(db: State, person: Person, saved: Visit) -> Bool {
+  person.is_coordinator or person.id == saved.family_id or is_its_volunteer(db, person, saved)
+}
+
+fn is_its_volunteer(db: State, person: Person, saved: Visit) -> Bool {
+  person.id == saved.volunteer_id and db.volunteers.get(person.id) == :active
+}
+
+// The lists ask this too, so the page offers only what the server would allow.
+pub fn visit_refusal(
+  db: State,
+  person: Person,
+  today: time.Date,
+  saved: Visit,
+  action: VisitAction,
+) -> Str? {
+  if action is :undo_done and db.families.get(saved.family_id)?.standing != :active {
+    return "That family has left the group."
+  }
+
+  visit_rules(
+    action,
+    saved.progress,
+    is_volunteer: is_its_volunteer(db, person, saved),
+    is_this_week: saved.week == today.monday(),
+  )
+}
+
+// The first row that matches wins.
+table visit_rules(
+  action: VisitAction,
+  progress: Progress,
+  is_volunteer: Bool,
+  is_this_week: Bool,
+) -> Str? {
+  _                   | :canceled | _     | _     => "That visit has been canceled."
+  :cancel             | :planned  | _     | _     => none
+  :cancel             | :done     | _     | _     => "That visit has been marked done."
+  _                   | _         | false | _     => "Only its volunteer can do that."
+  :mark_done          | :planned  | _     | _     => none
+  :mark_done or :move | :done     | _     | _     => "That visit has been marked done."
+  :undo_done          | :planned  | _     | _     => "That visit isn't marked done."
+  _                   | _         | _     | false => "That visit's week is over."
+  _                   | _         | _     | true  => none
 }

@@ -26,7 +26,7 @@ export query me(user: User, db: State) -> Me {
     name: name_of(db, user.id),
     family: db.families.get(user.id)?.standing,
     volunteer: db.volunteers.get(user.id),
-    is_coordinator: access.is_coordinator(user),
+    is_coordinator: access.Person.of(user).is_coordinator,
     newcomers: access.newcomer_count(db, user),
   }
 }

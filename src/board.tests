@@ -46,6 +46,7 @@ test "a volunteer takes first visits, which opens the second ones" with test_tab
     ]
 
     tab.click("Do the laundry for ann")
+    tab.click("Today")
     tab.click("I'll do it")
     expect tab.texts(css("#further h4, #further span")) == ["ann", "Bring a meal"]
     expect tab.is_disabled("Bring a meal for ann") and tab.is_visible("You can take 1 more.")
@@ -53,6 +54,7 @@ test "a volunteer takes first visits, which opens the second ones" with test_tab
     group.wes.send(group.taking("bo", :meal))
     expect becomes_true(5s, () => not tab.is_disabled("Bring a meal for ann"))
     tab.click("Bring a meal for ann")
+    tab.click("Today")
     tab.click("I'll do it")
     expect tab.is_disabled("Do the laundry for bo") and tab.is_disabled("1 visit this week")
 
@@ -144,6 +146,7 @@ test "a volunteer who is overtaken is told so" with test_tabs {
     group.wes.send(group.taking("bo", :meal))
     group.wes.send(group.taking("ann", :meal))
     wait(5s)
+    tab.click("Today")
     tab.click("I'll do it")
     expect tab.has_text(css("dialog"), "Someone may have just taken it")
   })

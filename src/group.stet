@@ -2,9 +2,9 @@
 import calls { Seen }
 import fields
 import time
-import server/backend { Now, Staff }
+import server/backend { Now, Staff, Tx }
 import ./account
-import ./state { FamilyDetails, Standing, State }
+import ./state { FamilyDetails, Standing, State, Visit }
 
 // What a coordinator goes by when they welcome or remove someone. If any of it has changed since it
 // was shown, the decision is refused.
@@ -34,31 +34,48 @@ fn volunteer_entry(db: State, id: Str) -> VolunteerEntry {
   VolunteerEntry { id, name: account.name_of(db, id), standing }
 }
 
-export mutation decide_family(_: Staff, edit db: State, seen: Seen<FamilyEntry>, is_in: Bool) {
+export mutation decide_family(
+  _: Staff,
+  edit db: State,
+  edit tx: Tx,
+  seen: Seen<FamilyEntry>,
+  is_in: Bool,
+) {
   id = seen.value.id
   seen.check_unchanged(family_entry(db, id))
   if is_in {
     _ = db.families.update(id, family => { family.standing = :active })
   } else {
-    remove_family(edit db, id)
+    remove_family(edit db, id, tx.now)
   }
 }
 
 export mutation decide_volunteer(
   _: Staff,
   edit db: State,
+  edit tx: Tx,
   seen: Seen<VolunteerEntry>,
   is_in: Bool,
 ) {
   id = seen.value.id
   seen.check_unchanged(volunteer_entry(db, id))
-  if is_in { db.volunteers.put(id, :active) } else { remove_volunteer(edit db, id) }
+  if is_in { db.volunteers.put(id, :active) } else { remove_volunteer(edit db, id, tx.now) }
 }
 
-pub fn remove_family(edit db: State, id: Str) {
+pub fn remove_family(edit db: State, id: Str, now: Moment) {
   _ = db.families.update(id, family => { family.standing = :removed })
+  cancel_planned(edit db, now, visit => visit.family_id == id)
 }
 
-pub fn remove_volunteer(edit db: State, id: Str) {
+pub fn remove_volunteer(edit db: State, id: Str, now: Moment) {
   if db.volunteers.has(id) { db.volunteers.put(id, :removed) }
+  cancel_planned(edit db, now, visit => visit.volunteer_id == id)
+}
+
+fn cancel_planned(edit db: State, now: Moment, is_theirs: fn(Visit) -> Bool) {
+  for (id, visit) in db.visits_in(db.today(now).monday()) {
+    if visit.progress is :planned and is_theirs(visit) {
+      db.visits.put(id, Visit { ..visit, progress: :canceled })
+    }
+  }
 }

@@ -91,8 +91,8 @@ export mutation set_disabled(
 ) {
   if is_disabled {
     members.disable(edit tx, id, members.as_staff(staff), database)
-    group.remove_family(edit db, id)
-    group.remove_volunteer(edit db, id)
+    group.remove_family(edit db, id, tx.now)
+    group.remove_volunteer(edit db, id, tx.now)
   } else {
     members.enable(edit tx, id, members.as_staff(staff), database)
   }

@@ -36,6 +36,7 @@ pub data FamilyLine {
   proposed: Int,
   confirmed: Int,
   taken: Int,
+  done: Int,
 }
 
 pub FamilyLine is fields.Fields
@@ -45,6 +46,7 @@ pub data Plan { today: time.Date, proposal: Proposal, families: List<FamilyLine>
 export query this_week(_: Staff, db: State, now: Now) -> Plan {
   today = db.today(now)
   proposed = proposal(db, today)
+  visits = db.visits_in(proposed.week)
   var families = List<FamilyLine>()
   for (id, family) in needs.line(db, proposed.week) {
     taken = db.taken_for(proposed.week, id)
@@ -59,6 +61,7 @@ export query this_week(_: Staff, db: State, now: Now) -> Plan {
       proposed: proposed.shares.first_where(share => share.family_id == id)?.visits else 0,
       confirmed: needs.confirmed(db, today, id),
       taken,
+      done: visits.count(((_, visit)) => visit.family_id == id and visit.progress is :done),
     })
   }
 

@@ -1,16 +1,14 @@
 // The tests behind `State.rules`. Each compares the data before a change with the data after it.
 import time
+import ./access { Person }
 import ./needs
 import ./state { State, Visit, Week }
 
-// Whoever is making the change.
-pub data Author { id: Text, is_coordinator: Bool }
-
-pub fn own_names(before: State, after: State, author: Author) -> Bool {
+pub fn own_names(before: State, after: State, author: Person) -> Bool {
   author.is_coordinator or after.names.all_changes(before.names, (id, _, _) => id == author.id)
 }
 
-pub fn own_families(before: State, after: State, author: Author) -> Bool {
+pub fn own_families(before: State, after: State, author: Person) -> Bool {
   after.families.all_changes(before.families, (id, was, family) => {
     id == author.id
       or (author.is_coordinator
@@ -19,7 +17,7 @@ pub fn own_families(before: State, after: State, author: Author) -> Bool {
   })
 }
 
-pub fn coordinator_decides_standing(before: State, after: State, author: Author) -> Bool {
+pub fn coordinator_decides_standing(before: State, after: State, author: Person) -> Bool {
   if author.is_coordinator { return true }
   after.families.all_changes(before.families, (_, was, family) => {
     family?.standing == (was?.standing else :waiting)
@@ -29,17 +27,17 @@ pub fn coordinator_decides_standing(before: State, after: State, author: Author)
     })
 }
 
-pub fn coordinator_sets_allowance(before: State, after: State, author: Author) -> Bool {
+pub fn coordinator_sets_allowance(before: State, after: State, author: Person) -> Bool {
   author.is_coordinator or after.policy == before.policy
 }
 
-pub fn own_offers(before: State, after: State, author: Author) -> Bool {
+pub fn own_offers(before: State, after: State, author: Person) -> Bool {
   after.offers.all_changes(before.offers, (key, _, _) => {
     key.1 == author.id and before.volunteers.get(author.id) == :active
   })
 }
 
-pub fn coordinator_confirms(before: State, after: State, author: Author) -> Bool {
+pub fn coordinator_confirms(before: State, after: State, author: Person) -> Bool {
   after.shares.all_changes(before.shares, (_, _, _) => author.is_coordinator)
 }
 
@@ -69,7 +67,7 @@ fn all_new_visits(before: State, after: State, is_allowed: fn(Visit) -> Bool) ->
   })
 }
 
-pub fn own_visits(before: State, after: State, author: Author) -> Bool {
+pub fn own_visits(before: State, after: State, author: Person) -> Bool {
   all_new_visits(before, after, visit => {
     visit.volunteer_id == author.id
       and visit.family_id != author.id
@@ -79,7 +77,22 @@ pub fn own_visits(before: State, after: State, author: Author) -> Bool {
 
 // The rules about new visits rest on this one, since an edit could otherwise get round them.
 pub fn visits_stay(before: State, after: State) -> Bool {
-  after.visits.all_old_rows(before.visits, _ => false)
+  after.visits.all_changes(before.visits, (_, was, visit) => {
+    earlier = was else return true
+    later = visit else return false
+    later == Visit { ..earlier, day: later.day, progress: later.progress }
+      and (earlier.progress is not :canceled or later.progress is :canceled)
+  })
+}
+
+pub fn volunteer_reports_progress(before: State, after: State, author: Person) -> Bool {
+  after.visits.all_changes(before.visits, (_, was, visit) => {
+    earlier = was else return true
+    may_cancel =
+      earlier.progress is :planned and (author.is_coordinator or author.id == earlier.family_id)
+    author.id == earlier.volunteer_id
+      or (may_cancel and visit == Visit { ..earlier, progress: :canceled })
+  })
 }
 
 pub fn only_confirmed_visits(before: State, after: State, today: time.Date) -> Bool {

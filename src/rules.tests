@@ -3,7 +3,7 @@
 import server/saved_state
 import ./families { date, details_of }
 import ./roles { Role }
-import ./state { Family, Wishes }
+import ./state { Family, Progress, Wishes }
 
 const now = date("2027-03-03").start_of_day()
 const week = date("2027-03-01")
@@ -137,4 +137,21 @@ test "no volunteer has more visits than they offered" {
   booked_up.offers.put((week, "vic"), 1)
   expect broken_by_taking("vic", visit_to("bo"), booked_up).contains("than they offered")
   expect broken_by("vic", booked_up, db => db.offers.put((week, "vic"), 0)).contains("they offered")
+}
+
+test "a canceled visit doesn't come back" {
+  var canceled = under_way()
+  canceled.visits.put("1", Visit { ..visit_to("ann"), progress: :canceled })
+  expect broken_by("vic", canceled, db => db.visits.put("1", visit_to("ann"))).contains("or moved")
+}
+
+fn broken_by_setting(user_id: Str, progress: Progress) -> Text {
+  broken_by(user_id, under_way(), db => db.visits.put("1", Visit { ..visit_to("ann"), progress }))
+}
+
+test "only its volunteer can change a visit, though its family or a coordinator can cancel it" {
+  expect broken_by_setting("vic", :done) == ""
+  expect broken_by_setting(each("ann", "cora"), :done).contains("only its volunteer")
+  expect broken_by_setting(each("vic", "ann", "cora"), :canceled) == ""
+  expect broken_by_setting("bo", :canceled).contains("only its volunteer")
 }

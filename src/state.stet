@@ -9,6 +9,7 @@ import server/saved_state
 import server/store
 import ../share/chores { Chore }
 import ../share/taper { Taper }
+import ./access { Person }
 import ./roles { Role }
 import ./rules
 
@@ -46,15 +47,33 @@ pub fn next_week(week: Week) -> Week { week.plus_days(7) else panic("the calenda
 
 pub type OfferedVisits = Int where 0 <= it <= 7, "Choose from 0 to 7 visits."
 
-// A visit is saved when a volunteer takes a chore.
-pub data Visit { week: Week, family_id: Text, volunteer_id: Text, chore: Chore, day: time.Date }
+pub type Progress = planned | done | canceled
 
-pub data VisitIndexes { family: store.Index<(Week, Text)>, volunteer: store.Index<(Week, Text)> }
+// A visit is saved when a volunteer takes a chore.
+pub data Visit {
+  week: Week,
+  family_id: Text,
+  volunteer_id: Text,
+  chore: Chore,
+  day: time.Date,
+  progress: Progress = :planned,
+}
+
+// Only `week` has the canceled visits. `unfinished` has the planned ones, by volunteer.
+pub data VisitIndexes {
+  week: store.Index<Week>,
+  family: store.Index<(Week, Text)>,
+  volunteer: store.Index<(Week, Text)>,
+  unfinished: store.Index<Text>,
+}
 
 pub VisitIndexes is store.Indexes<Text, Visit> {
   fn add_keys(edit self, _id: Text, visit: Visit) {
+    @week.add(visit.week)
+    if visit.progress is :canceled { return }
     @family.add((visit.week, visit.family_id))
     @volunteer.add((visit.week, visit.volunteer_id))
+    if visit.progress is :planned { @unfinished.add(visit.volunteer_id) }
   }
 }
 
@@ -83,6 +102,10 @@ pub fn State.today(self, now: Moment) -> time.Date {
 
 pub fn State.family(self, id: Str) -> Family {
   @families.get(id) else fail calls.not_found("There's no such family.")
+}
+
+pub fn State.visits_in(self, week: Week) -> List<(Text, Visit)> {
+  @visits.all_with_key(it => it.week, week).to_list()
 }
 
 pub fn State.taken_for(self, week: Week, family_id: Str) -> Size {
@@ -117,7 +140,7 @@ pub State is saved_state.Stored {
     // A new table won't compile until it's listed here, as a reminder to give it a rule.
     State { names: _, families: _, volunteers: _, offers: _, shares: _, visits: _, policy: _ } =
       after
-    author = rules.Author { id: tx.user_id, is_coordinator: tx.role >= Role.coordinator.rank() }
+    author = Person.making(tx)
 
     tx.guard_rule(
       "only a coordinator can set someone else's name",
@@ -166,6 +189,12 @@ pub State is saved_state.Stored {
     visits_stay =
       tx.keeps_rule("a visit is never erased or moved", rules.visits_stay(before, after))
     proved require visits_stay
+
+    own_progress = tx.keeps_rule(
+      "only its volunteer can change a visit, though its family or a coordinator can cancel it",
+      rules.volunteer_reports_progress(before, after, author),
+    )
+    proved require own_progress
 
     only_confirmed = tx.keeps_rule(
       "nobody takes a visit that isn't confirmed",

@@ -1,12 +1,15 @@
 // A family's own screen.
 import ../../src/families
+import ../../src/visits
 import ./chore_ranking { ChoreRanking, HowMuchHelp }
 import ./layout { Shell }
 import ./parts { StandingNotice }
+import ./visit_list { VisitRow }
 import ./wording
 
 view FamilyScreen() at "/family" in Shell {
   live family = await Server.families.mine()
+  live visits = await Server.visits.to_us()
 
   <title>"Our family"</title>
   <header>
@@ -17,6 +20,11 @@ view FamilyScreen() at "/family" in Shell {
     <a class="button" href="/family/details">"Edit our details"</a>
   </header>
   <StandingNotice standing={@family.standing}/>
+  <ul class="visits">
+    for listed in @visits key listed.visit.id {
+      <VisitRow listed={listed} who="With {listed.volunteer}" today={@family.today}/>
+    }
+  </ul>
   <section class="card stack">
     <hgroup>
       <h2>"What would help?"</h2>

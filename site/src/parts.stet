@@ -43,14 +43,14 @@ pub view ChoreIcon(chore: Chore) {
 }
 
 // A form's field `day`, which offers what's left of this week.
-pub view DayPicker(today: time.Date, chosen: time.Date) {
+pub view DayPicker(today: time.Date) {
   live sunday = today.monday().plus_days(6) else today
 
   <fieldset name="day" class="days">
     <legend>"Which day?"</legend>
     for day in today.through(@sunday) key day {
       <label>
-        <input type="radio" name="day" value="{day}" checked={day == chosen} required/>
+        <input type="radio" name="day" value="{day}" required/>
         {wording.day(day, today)}
       </label>
     }

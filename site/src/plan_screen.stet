@@ -2,12 +2,15 @@
 import calls
 import icons { Icon }
 import ../../src/plan { FamilyLine, Plan }
+import ../../src/visits
 import ./layout { Shell }
 import ./rounds_table { RoundsTable }
+import ./visit_table { VisitTable }
 import ./wording
 
 view PlanScreen() at "/plan" in Shell {
   live plan = await Server.plan.this_week()
+  live visits = await Server.visits.this_week()
 
   <title>"This week"</title>
   <hgroup><h1>"This week"</h1><p>{wording.week_dates(@plan.proposal.week)}</p></hgroup>
@@ -19,6 +22,10 @@ view PlanScreen() at "/plan" in Shell {
       <p>"Each round gives every family one visit, starting with the newest baby."</p>
     </hgroup>
     <RoundsTable families={@plan.families} today={@plan.today}/>
+  </section>
+  <section id="visits">
+    <h2>"Who is visiting"</h2>
+    <VisitTable visits={@visits} today={@plan.today}/>
   </section>
 }
 
@@ -35,7 +42,11 @@ view Totals(plan: Plan) {
     </div>
     <div><dt>"Visits they could use"</dt><dd>"{@asking.sum(family => family.limit)}"</dd></div>
     <div><dt>"Visits offered"</dt><dd>"{plan.spare + @taken}"</dd></div>
-    <div><dt>"Taken by a volunteer"</dt><dd>"{@taken}"</dd></div>
+    <div>
+      <dt>"Taken by a volunteer"</dt>
+      <dd>"{@taken}"</dd>
+      if @taken > 0 { <dd>"{plan.families.sum(family => family.done)} done"</dd> }
+    </div>
   </dl>
 }
 

@@ -1,5 +1,7 @@
 .marks { display: inline-flex; flex-wrap: wrap; gap: 0.4rem; align-items: center; vertical-align: middle }
 .mark { display: inline-grid; flex: none; place-items: center; width: 1.35rem; height: 1.35rem; border: 2px solid var(--primary); border-radius: 50% }
+.mark.done { border-color: var(--success); background: var(--success); color: var(--card) }
+.mark :global(svg) { width: 0.85rem; height: 0.85rem; stroke-width: 3.5 }
 .mark.taken { background: var(--primary) }
 .mark.open { background: var(--tint) }
 .mark.proposed { border-style: dashed }

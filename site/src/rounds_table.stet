@@ -1,4 +1,5 @@
 // The families in the order that each round takes them, with a mark for each visit.
+import icons { Icon }
 import time
 import extra/data_table
 import ../../src/needs { Status }
@@ -6,6 +7,7 @@ import ../../src/plan { FamilyLine }
 import ./wording
 
 table Mark  | label: Str {
+  done      | "Done"
   taken     | "Has a volunteer"
   open      | "Needs a volunteer"
   proposed  | "To be confirmed"
@@ -14,6 +16,7 @@ table Mark  | label: Str {
 }
 
 fn mark_for(family: FamilyLine, round: Int) -> Mark {
+  if round <= family.done { return :done }
   if round <= family.taken { return :taken }
   if round <= family.confirmed {
     return if round <= family.proposed { :open } else { :withdrawn }
@@ -56,7 +59,7 @@ pub view RoundsTable(families: List<FamilyLine>, today: time.Date) {
   </data_table.Table>
   <ul class="legend" aria-hidden="true">
     for mark in Mark.all if is_drawn(mark, families) key mark {
-      <li><span class="mark {mark.name}"></span>{mark.label}</li>
+      <li><Dot mark={mark}/>{mark.label}</li>
     }
   </ul>
 }
@@ -72,17 +75,19 @@ fn is_drawn(mark: Mark, families: [FamilyLine]) -> Bool {
 view Marks(family: FamilyLine) {
   <span class="marks">
     for i, mark in marks_of(family) key i {
-      <span
-        class="mark {mark.name}"
-        role="img"
-        aria-label="Round {i + 1}: {mark.label}"
-        title="Round {i + 1}: {mark.label}"
-      ></span>
+      label = "Round {i + 1}: {mark.label}"
+      <Dot mark={mark} role="img" aria-label={label} title={label}/>
     }
     if family.status is not :asking {
       <span class="muted">{reason(family.status)}</span>
     } else if family.limit < family.allowance {
       <span class="muted">"Asked for {family.limit}"</span>
     }
+  </span>
+}
+
+view Dot(mark: Mark, ...span) {
+  <span class="mark {mark.name}" ...>
+    if mark is :done { <Icon name={icons.check}/> }
   </span>
 }

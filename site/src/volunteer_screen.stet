@@ -1,16 +1,19 @@
 // A volunteer's screen.
 import ../../src/account
 import ../../src/board
+import ../../src/visits
 import ../../src/volunteers
 import ./layout { Shell }
 import ./offers { OfferPicker }
 import ./open_chores { OpenChores }
 import ./parts { StandingNotice }
+import ./visit_list { VisitRow }
 
 view VolunteerScreen() at "/volunteer" in Shell {
   live me = await Server.account.me()
   live offers = await Server.volunteers.offers()
   live board = await Server.board.open_chores()
+  live visits = await Server.visits.to_make()
 
   <title>"Volunteering"</title>
   <h1>"Volunteering"</h1>
@@ -23,6 +26,16 @@ view VolunteerScreen() at "/volunteer" in Shell {
         <OfferPicker label="Next week" offer={@offers.next_week}/>
       </div>
     </section>
+    if not @visits.is_empty() {
+      <section>
+        <h2>"Your visits"</h2>
+        <ul class="visits">
+          for listed in @visits key listed.visit.id {
+            <VisitRow listed={listed} who="For {listed.family}" today={@board.today}/>
+          }
+        </ul>
+      </section>
+    }
     <section>
       <hgroup>
         <h2>"Open chores"</h2>

@@ -1,0 +1,80 @@
+// Visits that have a volunteer: listing them, marking them done, moving and canceling them.
+import calls { Seen }
+import fields
+import time
+import server/backend { Now, Staff, Tx, User }
+import ../share/chores { Chore }
+import ./access
+import ./access { Person, VisitAction }
+import ./account
+import ./board
+import ./state { Progress, State, Visit }
+
+// A visit as someone saw it. If it has changed since, what they decided is refused.
+pub data SeenVisit { key id: Text, chore: Chore, day: time.Date, progress: Progress }
+
+// `actions` has what this user may do to it.
+pub data ListedVisit { visit: SeenVisit, family: Text, volunteer: Text, actions: List<VisitAction> }
+
+pub SeenVisit is fields.Fields
+pub ListedVisit is fields.Fields
+
+fn as_seen(id: Str, visit: Visit) -> SeenVisit {
+  SeenVisit { id, chore: visit.chore, day: visit.day, progress: visit.progress }
+}
+
+fn listed(db: State, person: Person, today: time.Date, rows: [(Text, Visit)]) -> List<ListedVisit> {
+  in_order = rows.sorted_by(((_, visit)) => (Int(visit.progress), visit.day))
+  in_order.map(((id, visit)) => ListedVisit {
+    visit: as_seen(id, visit),
+    family: db.families.get(visit.family_id)?.details.name else "",
+    volunteer: account.name_of(db, visit.volunteer_id),
+    actions: VisitAction.all.filter(
+      it => access.visit_refusal(db, person, today, visit, it) is none
+    ),
+  })
+}
+
+export query to_make(user: User, db: State, now: Now) -> List<ListedVisit> {
+  today = db.today(now)
+  listed(db, Person.of(user), today, access.visits_by(db, user, today.monday()))
+}
+
+export query to_us(user: User, db: State, now: Now) -> List<ListedVisit> {
+  today = db.today(now)
+  listed(db, Person.of(user), today, access.visits_to(db, user, today.monday()))
+}
+
+export query this_week(staff: Staff, db: State, now: Now) -> List<ListedVisit> {
+  today = db.today(now)
+  listed(db, Person.of(User.of_staff(staff)), today, db.visits_in(today.monday()))
+}
+
+// Returns the saved visit, if the caller may do this to it and it's still as they saw it.
+fn checked(db: State, tx: Tx, seen: Seen<SeenVisit>, action: VisitAction) -> Visit {
+  visit = access.visit(db, Person.making(tx), db.today(tx.now), seen.value.id, action)
+  seen.check_unchanged(as_seen(seen.value.id, visit))
+  visit
+}
+
+// A visit that's done early gets today's date.
+export mutation mark_done(edit db: State, edit tx: Tx, seen: Seen<SeenVisit>) {
+  visit = checked(db, tx, seen, :mark_done)
+  day = if db.today(tx.now) < visit.day { db.today(tx.now) } else { visit.day }
+  db.visits.put(seen.value.id, Visit { ..visit, progress: :done, day })
+}
+
+export mutation undo_done(edit db: State, edit tx: Tx, seen: Seen<SeenVisit>) {
+  db.visits.put(seen.value.id, Visit { ..checked(db, tx, seen, :undo_done), progress: :planned })
+}
+
+export mutation move(edit db: State, edit tx: Tx, seen: Seen<SeenVisit>, day: time.Date) {
+  visit = checked(db, tx, seen, :move)
+  board.check_day(day, db.today(tx.now))
+  db.visits.put(seen.value.id, Visit { ..visit, day })
+}
+
+// The chore is then open to any volunteer again.
+export mutation cancel(edit db: State, edit tx: Tx, seen: Seen<SeenVisit>) {
+  db.visits.put(seen.value.id, Visit { ..checked(db, tx, seen, :cancel), progress: :canceled })
+}

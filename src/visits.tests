@@ -1,0 +1,124 @@
+import test_tabs { css }
+import server/scenarios { TestClient, becomes_true, wait }
+import ./board { confirmed_group }
+import ./families { date }
+import ./group { decide_on_volunteer, listed_family }
+import ./main { play }
+import ./plan { marks, proposed_visits }
+
+with scenarios
+
+pub fn first_visit(volunteer: TestClient) -> Seen<SeenVisit> {
+  Seen.of(volunteer.send(Server.visits.to_make())[0].visit)
+}
+
+const rows = ".visit strong, .visit small, .visit .badge"
+
+test "a volunteer moves a visit and marks it done, and everyone sees that" with test_tabs {
+  play(() => {
+    group = confirmed_group()
+    group.vic.send(group.taking("ann", :meal))
+    group.wes.send(group.taking("bo", :laundry, day: "2027-03-02"))
+    (tab, home) = (group.vic.open_tab("/volunteer"), group.ann.open_tab("/family"))
+    expect tab.texts(css(rows)) == ["Bring a meal", "Wednesday · For ann"]
+
+    tab.click("Change day: Bring a meal for ann")
+    tab.click("Friday")
+    tab.click("Move the visit")
+    expect becomes_true(5s, () => home.texts(css(rows)) == ["Bring a meal", "Friday · With vic"])
+
+    tab.click("Mark done: Bring a meal for ann")
+    expect tab.texts(css(rows)) == ["Bring a meal", "Today · For ann", "Done"]
+    office = group.admin.open_tab("/plan")
+    expect office.texts(css("#visits tbody tr > *")) == [
+      "bo", "Do the laundry", "wes", "Tuesday", "Planned", "Cancel",
+      "ann", "Bring a meal", "vic", "Today", "Done", "",
+    ]
+    expect office.texts(css(".stats dd")) == ["2", "7", "4", "2", "1 done"]
+    expect marks(office, "done", 2) == [1, 0] and marks(office, "taken", 2) == [0, 1]
+
+    tab.click("Undo: Bring a meal for ann")
+    expect tab.texts(css(rows)) == ["Bring a meal", "Today · For ann"]
+  })
+}
+
+test "a canceled first visit is open again, and goes before any second one" with test_tabs {
+  play(() => {
+    group = confirmed_group()
+    for family in ["ann", "bo"] { group.vic.send(group.taking(family, :meal)) }
+    seen = first_visit(group.vic)
+    home = group.ann.open_tab("/family")
+    home.click("Cancel: Bring a meal for ann")
+    home.click("Cancel the visit")
+    expect home.texts(css(rows)) == ["Bring a meal", "Wednesday · With vic", "Canceled"]
+    expect group.vic.send(Server.visits.mark_done(seen)) fails e
+      and e.message == "That visit has been canceled."
+
+    expect group.wes.send(group.taking("bo", :laundry)) fails e and e.message.contains("waiting")
+    group.wes.send(group.taking("ann", :meal))
+    expect group.vic.send(Server.board.open_chores()).spare == 1
+  })
+}
+
+test "each person can do to a visit just what they're offered" {
+  play(() => {
+    group = confirmed_group()
+    group.vic.send(group.taking("ann", :meal))
+    seen = first_visit(group.vic)
+    expect group.vic.send(Server.visits.to_make())[0].actions == [:mark_done, :move, :cancel]
+    expect group.ann.send(Server.visits.to_us())[0].actions == [:cancel]
+    expect group.wes.send(Server.visits.to_make()).is_empty()
+    expect group.bo.send(Server.visits.to_us()).is_empty()
+
+    changes = [Server.visits.mark_done(seen), Server.visits.move(seen, date("2027-03-05"))]
+    for change in changes {
+      for person in [copy group.ann, copy group.admin] {
+        expect person.send(change) fails e and e.message == "Only its volunteer can do that."
+      }
+    }
+
+    for change in changes[..] + [Server.visits.cancel(seen), Server.visits.undo_done(seen)] {
+      for person in [copy group.bo, copy group.wes] {
+        expect person.send(change) fails e and e.kind is :not_found
+      }
+    }
+
+    group.vic.send(Server.visits.mark_done(seen))
+    expect group.admin.send(Server.visits.cancel(seen)) fails e
+      and e.message.contains("marked done")
+  })
+}
+
+test "last week's visit can still be marked done, but not moved or undone" {
+  play(() => {
+    group = confirmed_group()
+    group.vic.send(group.taking("ann", :meal))
+    wait(24h * 7)
+    seen = first_visit(group.vic)
+    expect group.vic.send(Server.visits.move(seen, date("2027-03-09"))) fails e
+      and e.message == "That visit's week is over."
+    group.vic.send(Server.visits.mark_done(seen))
+    expect group.vic.send(Server.visits.to_make()).is_empty()
+    expect group.vic.send(Server.visits.undo_done(Seen.of(SeenVisit {
+      ..seen.value,
+      progress: :done,
+    }))) fails e and e.message == "That visit's week is over."
+  })
+}
+
+test "removing a volunteer or a family cancels their planned visits, and keeps the done ones" {
+  play(() => {
+    group = confirmed_group()
+    for family in ["ann", "bo"] { group.vic.send(group.taking(family, :meal)) }
+    group.wes.send(group.taking("ann", :laundry))
+    group.vic.send(Server.visits.mark_done(first_visit(group.vic)))
+
+    decide_on_volunteer(group.admin, "vic", false)
+    group.admin.send(Server.group.decide_family(Seen.of(listed_family(group.admin, "ann")), false))
+    visits = group.admin.send(Server.visits.this_week())
+    expect visits.map(it => "{it.volunteer} {it.family} {it.visit.progress.name}")
+      == ["vic ann done", "vic bo canceled", "wes ann canceled"]
+    expect proposed_visits(group.admin) == "ann 1, bo 2"
+    expect group.vic.send(Server.visits.to_make()).is_empty()
+  })
+}
