@@ -3,9 +3,10 @@
 import calls
 import time
 import server/backend { Tx, User }
+import server/private_rows
 import ./needs
 import ./roles { Role }
-import ./state { Family, Progress, State, Visit, Week }
+import ./state { Family, Notes, Progress, State, Visit, Week }
 
 // Whoever is asking, or making a change.
 pub type Person { pub readonly id: Text, pub readonly is_coordinator: Bool }
@@ -45,6 +46,35 @@ pub fn check_may_help(db: State, user_id: Str, family_id: Str) {
   if family_id == user_id {
     fail calls.forbidden("You can't take your own family's chore.")
   }
+}
+
+// ## Private notes
+
+// Returns none unless this user may read them. No other function can look inside saved notes.
+pub fn notes(db: State, user: User, now: Moment, family_id: Str) -> Notes? {
+  claim (result is not none)
+    == (user.id == family_id
+      or user.role >= Role.coordinator.rank()
+      or (db.volunteers.row(user.id) == :active
+        and (any id: Text {
+          db.visits.row(id) is some(held)
+            and held.volunteer_id == user.id
+            and held.family_id == family_id
+            and held.progress is :planned
+            and held.week == db.today(now).monday()
+        })))
+
+  person = Person.of(user)
+  is_holder = holds_chore(db, user.id, db.today(now).monday(), family_id)
+  if not (person.id == family_id or person.is_coordinator or is_holder) { return none }
+  stored = db.notes.get(family_id) else return Notes {}
+  stored.read(private_rows.read_as(family_id)) else Notes {}
+}
+
+fn holds_chore(db: State, volunteer_id: Str, week: Week, family_id: Str) -> Bool {
+  planned = db.visits.all_with_key(it => it.unfinished, volunteer_id).values()
+  db.volunteers.get(volunteer_id) == :active
+    and planned.any(held => held.family_id == family_id and held.week == week)
 }
 
 // ## Visits

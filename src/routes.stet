@@ -7,6 +7,7 @@ import ./allowance
 import ./board
 import ./families
 import ./group
+import ./notes
 import ./people
 import ./plan
 import ./reset
@@ -28,6 +29,7 @@ pub fn add(edit router: backend.Router) {
   board.add_routes(edit router)
   families.add_routes(edit router)
   group.add_routes(edit router)
+  notes.add_routes(edit router)
   people.add_routes(edit router)
   plan.add_routes(edit router)
   reset.add_routes(edit router)

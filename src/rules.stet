@@ -17,6 +17,10 @@ pub fn own_families(before: State, after: State, author: Person) -> Bool {
   })
 }
 
+pub fn own_notes(before: State, after: State, author: Person) -> Bool {
+  after.notes.all_changes(before.notes, (id, _, notes) => id == author.id and notes?.owner == id)
+}
+
 pub fn coordinator_decides_standing(before: State, after: State, author: Person) -> Bool {
   if author.is_coordinator { return true }
   after.families.all_changes(before.families, (_, was, family) => {

@@ -1,9 +1,10 @@
 // These tests break each rule on purpose. The mutations never do, so nothing else would notice if
 // one were weakened.
+import server/private_rows { Private }
 import server/saved_state
 import ./families { date, details_of }
 import ./roles { Role }
-import ./state { Family, Progress, Wishes }
+import ./state { Family, Notes, Progress, Wishes }
 
 const now = date("2027-03-03").start_of_day()
 const week = date("2027-03-01")
@@ -46,6 +47,13 @@ test "only a family can change its details and its wishes" {
     each(family("2027-02-28"), Family { ..family("2027-02-27"), wishes: Wishes { chores: [:dog] } })
   expect broken_by("ann", db => db.families.put("ann", moved)) == ""
   expect broken_by(each("bo", "cora"), db => db.families.put("ann", moved)).contains("its details")
+}
+
+test "only a family can change its notes" {
+  (hers, his) = (Private("ann", Notes {}), Private("bo", Notes {}))
+  expect broken_by("ann", db => db.notes.put("ann", hers)) == ""
+  expect broken_by("ann", db => db.notes.put("ann", his)).contains("its notes")
+  expect broken_by(each("bo", "cora"), db => db.notes.put("ann", hers)).contains("its notes")
 }
 
 test "only a coordinator can welcome or remove someone" {

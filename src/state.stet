@@ -5,6 +5,7 @@ import fields
 import time
 import tzdata
 import server/members
+import server/private_rows { Private }
 import server/saved_state
 import server/store
 import ../share/chores { Chore }
@@ -39,6 +40,12 @@ pub data Family {
   wishes: Wishes = Wishes {},
   is_paused: Bool = false,
 }
+
+pub type Address = Text where it.char_count() <= 200, "Keep the address to 200 characters."
+pub type Phone = Text where it.char_count() <= 40, "Keep the number to 40 characters."
+pub type NoteText = Text where it.char_count() <= 2_000, "Keep this to 2,000 characters."
+
+pub data Notes { address: Address = "", phone: Phone = "", text: NoteText = "" }
 
 // A week goes by the date of its Monday.
 pub type Week = time.Date
@@ -85,6 +92,7 @@ pub type State {
   // By user id. Show these to others, and not email addresses.
   pub names: store.Table<Text, UserName> = store.Table(),
   pub families: store.Table<Text, Family> = store.Table(),
+  pub notes: store.Table<Text, Private<Notes>> = store.Table(),  // by family
   pub volunteers: store.Table<Text, Standing> = store.Table(),
   pub offers: store.Table<(Week, Text), OfferedVisits> = store.Table(),  // by volunteer
 
@@ -138,8 +146,17 @@ pub State is saved_state.Stored {
   // has the prover show that no mutation breaks its rule. rules.stet spells the rules out.
   fn rules(before: State, after: State, edit tx: saved_state.Tx) {
     // A new table won't compile until it's listed here, as a reminder to give it a rule.
-    State { names: _, families: _, volunteers: _, offers: _, shares: _, visits: _, policy: _ } =
-      after
+    State {
+      names: _,
+      families: _,
+      notes: _,
+      volunteers: _,
+      offers: _,
+      shares: _,
+      visits: _,
+      policy: _,
+    } = after
+
     author = Person.making(tx)
 
     tx.guard_rule(
@@ -152,6 +169,10 @@ pub State is saved_state.Stored {
       rules.own_families(before, after, author),
     )
     proved require own_families
+
+    own_notes =
+      tx.keeps_rule("only a family can change its notes", rules.own_notes(before, after, author))
+    proved require own_notes
 
     welcomed = tx.keeps_rule(
       "only a coordinator can welcome or remove someone",

@@ -14,7 +14,13 @@ import ./state { Progress, State, Visit }
 pub data SeenVisit { key id: Text, chore: Chore, day: time.Date, progress: Progress }
 
 // `actions` has what this user may do to it.
-pub data ListedVisit { visit: SeenVisit, family: Text, volunteer: Text, actions: List<VisitAction> }
+pub data ListedVisit {
+  visit: SeenVisit,
+  family_id: Text,
+  family: Text,
+  volunteer: Text,
+  actions: List<VisitAction>,
+}
 
 pub SeenVisit is fields.Fields
 pub ListedVisit is fields.Fields
@@ -27,6 +33,7 @@ fn listed(db: State, person: Person, today: time.Date, rows: [(Text, Visit)]) ->
   in_order = rows.sorted_by(((_, visit)) => (Int(visit.progress), visit.day))
   in_order.map(((id, visit)) => ListedVisit {
     visit: as_seen(id, visit),
+    family_id: visit.family_id,
     family: db.families.get(visit.family_id)?.details.name else "",
     volunteer: account.name_of(db, visit.volunteer_id),
     actions: VisitAction.all.filter(

@@ -1,14 +1,17 @@
 // A family's own screen.
 import ../../src/families
+import ../../src/notes
 import ../../src/visits
 import ./chore_ranking { ChoreRanking, HowMuchHelp }
 import ./layout { Shell }
 import ./parts { StandingNotice }
+import ./private_notes { NotesForm }
 import ./visit_list { VisitRow }
 import ./wording
 
 view FamilyScreen() at "/family" in Shell {
   live family = await Server.families.mine()
+  live notes = await Server.notes.mine()
   live visits = await Server.visits.to_us()
 
   <title>"Our family"</title>
@@ -33,4 +36,5 @@ view FamilyScreen() at "/family" in Shell {
     <ChoreRanking saved={@family.wishes.chores}/>
     <HowMuchHelp most_visits={@family.wishes.most_visits} is_paused={@family.is_paused}/>
   </section>
+  <NotesForm saved={@notes}/>
 }

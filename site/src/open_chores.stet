@@ -93,6 +93,7 @@ view TakeDialog(choice: Choice, today: time.Date, on.close) {
     >
       <hgroup><h2>{choice.chore.label}</h2><p>"For {choice.family_name}"</p></hgroup>
       <DayPicker today={today}/>
+      <p class="muted">"You'll see their address and notes until you've marked it done."</p>
       <footer>
         <button class="primary">"I'll do it"</button>
         <button type="button" on.click={on.close()}>"Not now"</button>

@@ -8,7 +8,7 @@ import ./parts { ChoreIcon, DayPicker }
 import ./wording
 
 // `who` is the other side of the visit, as in "For the Okafors".
-pub view VisitRow(listed: ListedVisit, who: Str, today: time.Date) {
+pub view VisitRow(listed: ListedVisit, who: Str, today: time.Date, children: view()) {
   live visit = listed.visit
 
   <li class="visit {@visit.progress.name}" tabindex="-1">
@@ -21,6 +21,7 @@ pub view VisitRow(listed: ListedVisit, who: Str, today: time.Date) {
       <ProgressBadge listed={listed} today={today}/>
     }
     <VisitButtons listed={listed} today={today}/>
+    children()
   </li>
 }
 

@@ -7,6 +7,7 @@ import ./layout { Shell }
 import ./offers { OfferPicker }
 import ./open_chores { OpenChores }
 import ./parts { StandingNotice }
+import ./private_notes { FamilyNotes }
 import ./visit_list { VisitRow }
 
 view VolunteerScreen() at "/volunteer" in Shell {
@@ -31,7 +32,9 @@ view VolunteerScreen() at "/volunteer" in Shell {
         <h2>"Your visits"</h2>
         <ul class="visits">
           for listed in @visits key listed.visit.id {
-            <VisitRow listed={listed} who="For {listed.family}" today={@board.today}/>
+            <VisitRow listed={listed} who="For {listed.family}" today={@board.today}>
+              if listed.visit.progress is :planned { <FamilyNotes family_id={listed.family_id}/> }
+            </VisitRow>
           }
         </ul>
       </section>

@@ -1,0 +1,98 @@
+import test_tabs { css }
+import server/scenarios { TestClient, anonymous, becomes_true, wait }
+import server/two_worlds
+import ./account { joined }
+import ./board { Group, confirmed_group }
+import ./group { decide_on_volunteer, listed_family }
+import ./main { play }
+import ./visits { first_visit }
+
+with scenarios
+
+pub fn writing(text: Str) -> calls.ExportCall<NoteFields> {
+  Server.notes.save(Edit.of(NoteFields {}, NoteFields { text }))
+}
+
+fn sees_anns_notes(group: Group, person: TestClient) -> Bool {
+  notes = person.send(Server.notes.of_family(listed_family(group.admin, "ann").id))
+  notes?.text == "Key under the mat"
+}
+
+test "a volunteer's screen has the notes from taking a chore until it's done" with test_tabs {
+  play(() => {
+    group = confirmed_group()
+    home = group.ann.open_tab("/family")
+    home.type("Address", "4 Elm Street")
+    home.type("Phone", "555 0142")
+    home.type("What a visitor should know", "No nuts")
+    home.click("Save notes")
+
+    tab = group.vic.open_tab("/volunteer")
+    expect not tab.screen().contains("Elm")
+    group.vic.send(group.taking("ann", :meal))
+    expect becomes_true(
+      5s,
+      () => tab.texts(css(".notes p")) == ["4 Elm Street", "555 0142", "No nuts"],
+    )
+    tab.click("Mark done: Bring a meal for ann")
+    expect not tab.screen().contains("Elm")
+  })
+}
+
+test "only the family, a coordinator and the chore's holder can read the notes" {
+  play(() => {
+    group = confirmed_group()
+    _ = group.ann.send(writing("Key under the mat"))
+    group.vic.send(group.taking("ann", :meal))
+    group.wes.send(group.taking("bo", :meal))
+    people = [
+      copy group.ann,
+      copy group.admin,
+      copy group.vic,
+      copy group.wes,
+      copy group.bo,
+      joined("mal"),
+    ]
+    expect people.map(person => sees_anns_notes(group, person))
+      == [true, true, true, false, false, false]
+  })
+}
+
+type Ending = done | handed_back | canceled_by_family | removed | week_over
+
+test "a volunteer loses the notes however they stop holding the chore" {
+  play(() => {
+    group = confirmed_group()
+    _ = group.ann.send(writing("Key under the mat"))
+    group.vic.send(group.taking("ann", :meal))
+    expect sees_anns_notes(group, group.vic)
+
+    match each(Ending.all) {
+      :done => group.vic.send(Server.visits.mark_done(first_visit(group.vic)))
+      :handed_back => group.vic.send(Server.visits.cancel(first_visit(group.vic)))
+      :canceled_by_family => group.ann.send(Server.visits.cancel(first_visit(group.vic)))
+      :removed => decide_on_volunteer(group.admin, "vic", false)
+      :week_over => wait(24h * 7)
+    }
+
+    expect not sees_anns_notes(group, group.vic)
+  })
+}
+
+// At the end the outsiders make every call, including any that's added later, and the test fails if
+// a reply depends on the notes. Vic once held one of Ann's chores, and Wes holds one of Bo's.
+test "nothing that an outsider is sent depends on a family's notes" {
+  set_time_limit(5m)
+  two_worlds.run(play, worlds => {
+    group = confirmed_group()
+    group.wes.send(group.taking("bo", :meal))
+    group.vic.send(group.taking("ann", :meal))
+    group.vic.send(Server.visits.cancel(first_visit(group.vic)))
+    _ = worlds.secretly_either(
+      owner: group.ann,
+      outsiders: [group.bo, group.vic, group.wes, joined("mal"), anonymous()],
+      () => group.ann.post_call(writing("Key under the mat")),
+      () => group.ann.post_call(writing("Door code 4711")),
+    )
+  })
+}
