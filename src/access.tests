@@ -1,28 +1,31 @@
 import server/access_test { Customer }
-import server/scenarios { anonymous }
+import server/scenarios { TestClient, anonymous }
 import server/two_worlds
 import ./account { joined, signed_in }
-import ./families { details_of }
-import ./group { decide_on_volunteer }
+import ./families { date }
+import ./group { listed_family }
 import ./main { play }
+import ./notes { writing }
 import ./people { invited }
-import ./volunteers { offer_this_week }
+import ./plan { asking_family, confirm_week, offering_volunteer }
+import ./visits { first_visit }
+import ./board
 
-// This fails if a user can see or change what's another's, or use what's only for staff. It finds
-// each export by itself, so keep it when you replace the example. If the app is meant to share
-// something, list that here.
+// This fails if a user can see or change what's another's, or use what's only for coordinators. It
+// finds each export by itself. The board is shared, since every volunteer may help every family.
 test "each route keeps users apart" with scenarios {
   set_time_limit(5m)
-  access_test.run(play, set_up_users, [
+  access_test.run(play_with_stand_in, set_up_users, [
     :shared("/_calls/account/join"),
     :shared("/_calls/reset/*"),
+    :shared("/_calls/board/*"),
   ])
 }
 
 // The test above lets a `:shared` route send anything. This one plays a scene twice, changing only
-// a secret, and fails if any route then sends an outsider something different. Copy it for each
-// thing that your app hides, such as a private title or a bid.
-test "only staff can tell what a member's email address is" with scenarios {
+// a secret, and fails if any route then sends an outsider something different. notes.tests does
+// the same for a family's notes.
+test "only a coordinator can tell what a member's email address is" with scenarios {
   set_time_limit(5m)
   two_worlds.run(play, worlds => {
     (admin, (bo, _)) = (signed_in("admin"), invited("bo"))
@@ -41,19 +44,31 @@ const only_for_admins = """
   /_calls/people/set_disabled
   """
 
-// This is called for each of two users, on one server. If the test can't make an export work, it
-// prints a line to add here, and a release waits for that.
+// Both set-ups have to confirm a plan of the same length. This family makes up the numbers in the
+// first, and is removed before the second.
+fn play_with_stand_in(scene: fn()) {
+  play(() => {
+    _ = asking_family(signed_in("admin"), "stand-in", "2027-01-01")
+    scene()
+  })
+}
+
+// This is called twice on one server. Each time it makes a family, and a volunteer who helps it.
 fn set_up_users(name: Str) -> Customer {
-  (user, signed_out, admin) = (joined(name), joined("old-{name}"), signed_in("admin"))
+  (signed_out, admin) = (joined("old-{name}"), signed_in("admin"))
   expect signed_out.post("/_calls/sign_out", "").status() == 204
   ((clerk, _), (leaver, leaver_id)) =
     (invited("clerk-{name}", :coordinator), invited("left-{name}", :coordinator))
-  user.send(Server.families.sign_up(details_of(name, "2027-02-20")))
-  user.send(Server.volunteers.sign_up())
-  decide_on_volunteer(admin, name, true)
-  offer_this_week(user, 2)
+
+  family = asking_family(admin, name, "2027-02-26")
+  _ = family.send(writing("{name} keeps a key under the mat"))
+  volunteer = offering_volunteer(admin, "helper-{name}", 4)
+  confirm_week(admin)
+  admin.send(Server.group.decide_family(calls.Seen.of(listed_family(admin, "stand-in")), false))
+  make_visits(volunteer, listed_family(admin, name).id)
+
   Customer {
-    people: [user],
+    people: [family, volunteer],
     staff: [copy admin, copy clerk],  // They may see every user's data.
     staff_only: [
       "/_calls/people/*", "/_calls/group/*", "/_calls/plan/*", "/_calls/visits/this_week",
@@ -62,4 +77,15 @@ fn set_up_users(name: Str) -> Customer {
     refused: [(signed_out, "/_calls/account/me"), (clerk, only_for_admins)],
     leavers: [(leaver, admin.new_call(Server.people.set_disabled(leaver_id, true)))],
   }
+}
+
+// Takes a visit through each of its steps, and leaves another one planned.
+fn make_visits(volunteer: TestClient, family_id: Str) {
+  taking = Server.board.take_chore(family_id, :meal, date("2027-03-03"))
+  volunteer.send(taking)
+  volunteer.send(Server.visits.move(first_visit(volunteer), date("2027-03-04")))
+  volunteer.send(Server.visits.mark_done(first_visit(volunteer)))
+  volunteer.send(Server.visits.undo_done(first_visit(volunteer)))
+  volunteer.send(Server.visits.cancel(first_visit(volunteer)))
+  volunteer.send(taking)
 }
