@@ -10,6 +10,7 @@ import ./people { invited }
 import ./plan { asking_family, confirm_week, offering_volunteer }
 import ./visits { first_visit }
 import ./board
+import ./hard_weeks
 
 // This fails if a user can see or change what's another's, or use what's only for coordinators. It
 // finds each export by itself. The board is shared, since every volunteer may help every family.
@@ -62,6 +63,7 @@ fn set_up_users(name: Str) -> Customer {
 
   family = asking_family(admin, name, "2027-02-26")
   _ = family.send(writing("{name} keeps a key under the mat"))
+  family.send(Server.hard_weeks.say(date("2027-03-01"), true))
   volunteer = offering_volunteer(admin, "helper-{name}", 4)
   confirm_week(admin)
   admin.send(Server.group.decide_family(calls.Seen.of(listed_family(admin, "stand-in")), false))
@@ -72,7 +74,7 @@ fn set_up_users(name: Str) -> Customer {
     staff: [copy admin, copy clerk],  // They may see every user's data.
     staff_only: [
       "/_calls/people/*", "/_calls/group/*", "/_calls/plan/*", "/_calls/visits/this_week",
-      "/_calls/allowance/*",
+      "/_calls/allowance/*", "/_calls/hard_weeks/set_extra",
     ],
     refused: [(signed_out, "/_calls/account/me"), (clerk, only_for_admins)],
     leavers: [(leaver, admin.new_call(Server.people.set_disabled(leaver_id, true)))],

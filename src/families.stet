@@ -11,12 +11,15 @@ pub data OwnFamily {
   standing: Standing,
   wishes: Wishes,
   is_paused: Bool,
+  is_hard_week: Bool,
   today: time.Date,
 }
 
 export query mine(user: User, db: State, now: Now) -> OwnFamily {
   Family { details, standing, wishes, is_paused, .. } = access.own_family(db, user)
-  OwnFamily { details, standing, wishes, is_paused, today: db.today(now) }
+  today = db.today(now)
+  is_hard_week = db.hard_weeks.has((today.monday(), user.id))
+  OwnFamily { details, standing, wishes, is_paused, is_hard_week, today }
 }
 
 export mutation sign_up(user: User, edit db: State, edit tx: Tx, details: FamilyDetails) {

@@ -2,14 +2,20 @@
 import time
 import ../share/chores { Chore }
 import ../share/taper { weeks_old }
-import ./state { Family, State, Week }
+import ./state { ExtraVisits, Family, State, Week }
 
 // Why a family isn't in line for visits, or that it is.
 pub type Status = not_in_group | expecting | tapered_off | paused | no_chores | asking
 
 pub fn allowance(db: State, week: Week, id: Str) -> Size {
   family = db.families.get(id) else return 0
-  db.policy.taper.visits_at(weeks_old(family.details.arrival, week))
+  db.policy.taper.visits_at(weeks_old(family.details.arrival, week)) + extra(db, week, id)
+}
+
+pub fn extra(db: State, week: Week, id: Str) -> ExtraVisits { db.extras.get((week, id)) else 0 }
+
+pub fn is_over_allowance(db: State, week: Week, id: Str) -> Bool {
+  db.taken_for(week, id) > allowance(db, week, id)
 }
 
 pub fn status(db: State, today: time.Date, id: Str) -> Status {

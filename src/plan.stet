@@ -31,6 +31,8 @@ pub data FamilyLine {
   name: Text,
   arrival: time.Date,
   status: Status,
+  is_hard_week: Bool,
+  extra: Int,
   allowance: Int,
   limit: Int,
   proposed: Int,
@@ -56,6 +58,8 @@ export query this_week(_: Staff, db: State, now: Now) -> Plan {
       name: family.details.name,
       arrival: family.details.arrival,
       status: needs.status(db, today, id),
+      is_hard_week: db.hard_weeks.has((proposed.week, id)),
+      extra: needs.extra(db, proposed.week, id),
       allowance: needs.allowance(db, proposed.week, id),
       limit: needs.limit(db, today, id),
       proposed: proposed.shares.first_where(share => share.family_id == id)?.visits else 0,

@@ -51,7 +51,7 @@ test "the plan goes round the families that are asking, newest first" with test_
     _ = (offering_volunteer(admin, "vic", 4), offering_volunteer(admin, "wes", 2))
 
     tab = admin.open_tab("/plan")
-    expect tab.texts(css("#rounds tbody tr > *")) == [
+    expect tab.texts(css("#rounds tbody tr > :not(:nth-child(3))")) == [
       "ann", "3 days old", "4", "3", "",
       "bo", "2 weeks old", "3", "2", "",
       "cy", "2 weeks old", "3", "1", "Asked for 1",

@@ -7,6 +7,7 @@ import ./allowance
 import ./board
 import ./families
 import ./group
+import ./hard_weeks
 import ./notes
 import ./people
 import ./plan
@@ -29,6 +30,7 @@ pub fn add(edit router: backend.Router) {
   board.add_routes(edit router)
   families.add_routes(edit router)
   group.add_routes(edit router)
+  hard_weeks.add_routes(edit router)
   notes.add_routes(edit router)
   people.add_routes(edit router)
   plan.add_routes(edit router)

@@ -14,7 +14,7 @@ pub fn own_families(before: State, after: State, author: Person) -> Bool {
       or (author.is_coordinator
         and was?.details == family?.details
         and was?.wishes == family?.wishes)
-  })
+  }) and after.hard_weeks.all_changes(before.hard_weeks, (key, _, _) => key.1 == author.id)
 }
 
 pub fn own_notes(before: State, after: State, author: Person) -> Bool {
@@ -32,7 +32,9 @@ pub fn coordinator_decides_standing(before: State, after: State, author: Person)
 }
 
 pub fn coordinator_sets_allowance(before: State, after: State, author: Person) -> Bool {
-  author.is_coordinator or after.policy == before.policy
+  author.is_coordinator
+    or (after.policy == before.policy
+      and after.extras.all_changes(before.extras, (_, _, _) => false))
 }
 
 pub fn own_offers(before: State, after: State, author: Person) -> Bool {

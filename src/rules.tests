@@ -46,6 +46,7 @@ test "only a family can change its details and its wishes" {
   moved =
     each(family("2027-02-28"), Family { ..family("2027-02-27"), wishes: Wishes { chores: [:dog] } })
   expect broken_by("ann", db => db.families.put("ann", moved)) == ""
+  expect broken_by("bo", db => db.hard_weeks.put((week, "ann"), now)).contains("its details")
   expect broken_by(each("bo", "cora"), db => db.families.put("ann", moved)).contains("its details")
 }
 
@@ -69,6 +70,7 @@ test "only a coordinator can welcome or remove someone" {
 test "only a coordinator can set the allowance" {
   expect broken_by("cora", db => { db.policy.taper.length = 20 }) == ""
   expect broken_by("ann", db => { db.policy.taper.length = 20 }).contains("set the allowance")
+  expect broken_by("ann", db => db.extras.put((week, "ann"), 1)).contains("set the allowance")
   expect broken_by("ann", db => { db.policy.zone = "Asia/Tokyo" }).contains("set the allowance")
 }
 

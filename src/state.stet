@@ -54,6 +54,8 @@ pub fn next_week(week: Week) -> Week { week.plus_days(7) else panic("the calenda
 
 pub type OfferedVisits = Int where 0 <= it <= 7, "Choose from 0 to 7 visits."
 
+pub type ExtraVisits = Int where 0 <= it <= 3, "Choose from 0 to 3 extra visits."
+
 pub type Progress = planned | done | canceled
 
 // A visit is saved when a volunteer takes a chore.
@@ -95,6 +97,10 @@ pub type State {
   pub notes: store.Table<Text, Private<Notes>> = store.Table(),  // by family
   pub volunteers: store.Table<Text, Standing> = store.Table(),
   pub offers: store.Table<(Week, Text), OfferedVisits> = store.Table(),  // by volunteer
+
+  // When each family said that its week was hard, and what a coordinator has added for it.
+  pub hard_weeks: store.Table<(Week, Text), Moment> = store.Table(),
+  pub extras: store.Table<(Week, Text), ExtraVisits> = store.Table(),
 
   // How many visits a coordinator has confirmed for each family.
   pub shares: store.Table<(Week, Text), VisitCount> = store.Table(),
@@ -152,7 +158,7 @@ pub State is saved_state.Stored {
       notes: _,
       volunteers: _,
       offers: _,
-      shares: _,
+      hard_weeks: _, extras: _, shares: _,
       visits: _,
       policy: _,
     } = after

@@ -1,5 +1,6 @@
 // A family's own screen.
 import ../../src/families
+import ../../src/hard_weeks
 import ../../src/notes
 import ../../src/visits
 import ./chore_ranking { ChoreRanking, HowMuchHelp }
@@ -28,6 +29,15 @@ view FamilyScreen() at "/family" in Shell {
       <VisitRow listed={listed} who="With {listed.volunteer}" today={@family.today}/>
     }
   </ul>
+  <label>
+    <input
+      type="checkbox"
+      role="switch"
+      checked={Server.hard_weeks.say.pending.last()?.args.is_hard else @family.is_hard_week}
+      on.change={Server.hard_weeks.say(@family.today.monday(), checked)}
+    />
+    "We're having a hard week"
+  </label>
   <section class="card stack">
     <hgroup>
       <h2>"What would help?"</h2>

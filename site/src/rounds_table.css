@@ -11,3 +11,6 @@
 .legend { display: flex; flex-wrap: wrap; gap: 0.25rem 1.25rem; padding: 0; list-style: none; color: var(--muted-foreground); font-size: 0.85rem }
 .legend li { display: flex; gap: 0.35rem; align-items: center; margin: 0 }
 .legend .mark { scale: 0.8 }
+
+.name { display: inline-flex; flex-wrap: wrap; gap: 0.25rem 0.5rem; align-items: center }
+select { width: 5.5rem; min-height: 2rem; padding-block: 0 }

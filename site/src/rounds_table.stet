@@ -1,7 +1,8 @@
 // The families in the order that each round takes them, with a mark for each visit.
+import extra/data_table
 import icons { Icon }
 import time
-import extra/data_table
+import ../../src/hard_weeks
 import ../../src/needs { Status }
 import ../../src/plan { FamilyLine }
 import ./wording
@@ -39,6 +40,7 @@ pub view RoundsTable(families: List<FamilyLine>, today: time.Date) {
   live columns = [
     data_table.column("name", "Family", sortable: false),
     data_table.column("arrival", "Baby", sortable: false),
+    data_table.column("extra", "Extra", sortable: false),
     data_table.column("allowance", "Allowance", sortable: false),
     data_table.column("proposed", "Visits", sortable: false),
     data_table.column("rounds", "By round", has_data: false),
@@ -49,7 +51,11 @@ pub view RoundsTable(families: List<FamilyLine>, today: time.Date) {
   <data_table.Table table={@table} label="Rounds" empty="No family has been welcomed yet.">
     view cell(family, field) {
       match field {
-        "name" => <strong>{family.name}</strong>
+        "name" => <span class="name">
+          <strong>{family.name}</strong>
+          if family.is_hard_week { <span class="badge warning">"Hard week"</span> }
+        </span>
+        "extra" => if family.status is not :expecting { <ExtraPicker family={family} week={today.monday()}/> }
         "arrival" => "{wording.baby_age(family.arrival, today)}"
         "allowance" => if family.status is :expecting { "–" } else { "{family.allowance}" }
         "proposed" => <strong>"{family.proposed}"</strong>
@@ -62,6 +68,19 @@ pub view RoundsTable(families: List<FamilyLine>, today: time.Date) {
       <li><Dot mark={mark}/>{mark.label}</li>
     }
   </ul>
+}
+
+view ExtraPicker(family: FamilyLine, week: time.Date) {
+  live extra = Server.hard_weeks.set_extra.pending_for(family.id)?.visits else family.extra
+
+  <select
+    aria-label="Extra visits for {family.name}"
+    value={@extra}
+    on.change={Server.hard_weeks.set_extra(family.id, week, value)}
+  >
+    <option value="0">"None"</option>
+    for visits in 1..=3 key visits { <option value="{visits}">"+{visits}"</option> }
+  </select>
 }
 
 fn marks_of(family: FamilyLine) -> List<Mark> {
