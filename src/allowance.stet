@@ -1,20 +1,30 @@
 // The allowance that coordinators set, and the time zone that its weeks are counted in.
 import calls { Edit }
 import tzdata
-import server/backend { Staff }
+import server/backend { Now, Staff, Tx }
 import ../share/taper { Taper }
-import ./state { State }
+import ./needs
+import ./state { OutgoingTaper, Policy, State }
 
-pub data Settings { taper: Taper, zone: Text }
+// `is_deferred` says that `taper` only begins next week.
+pub data Settings { taper: Taper, is_deferred: Bool, zone: Text }
 
-export query settings(_: Staff, db: State) -> Settings {
-  Settings { taper: db.policy.taper, zone: db.policy.zone }
+export query settings(_: Staff, db: State, now: Now) -> Settings {
+  Policy { taper, zone, .. } = db.policy
+  Settings { taper, is_deferred: db.policy.taper_in(db.today(now).monday()) != taper, zone }
 }
 
 export query zones(_: Staff) -> List<Text> { tzdata.names() }
 
-export mutation set_taper(_: Staff, edit db: State, change: Edit<Taper>) -> Taper {
-  db.policy.taper = change.over(db.policy.taper)
+// The new taper begins at once, unless that would leave a family with more visits than it allows.
+export mutation set_taper(_: Staff, edit db: State, edit tx: Tx, change: Edit<Taper>) -> Taper {
+  week = db.today(tx.now).monday()
+  outgoing = OutgoingTaper { last_week: week, taper: db.policy.taper_in(week) }
+  db.policy = Policy { ..db.policy, taper: change.over(db.policy.taper), outgoing: none }
+  if db.families.all().keys().any(id => needs.is_over_allowance(db, week, id)) {
+    db.policy.outgoing = outgoing
+  }
+
   db.policy.taper
 }
 

@@ -1,9 +1,11 @@
 import test_tabs { css, role }
 import server/scenarios
 import ./account { joined, signed_in }
-import ./families { date }
+import ./board { confirmed_group }
+import ./families { date, details_of }
 import ./group
 import ./main { play }
+import ./plan
 
 with scenarios
 
@@ -46,5 +48,45 @@ test "a member can't set the allowance" {
   play(() => {
     change = Edit.of(Taper {}, Taper { first_visits: 7 })
     expect joined("ann").send(Server.allowance.set_taper(change)) fails e and e.kind is :forbidden
+  })
+}
+
+fn allowances(coordinator: scenarios.TestClient) -> List<Int> {
+  coordinator.send(Server.plan.this_week()).families.map(family => family.allowance)
+}
+
+test "a lower allowance begins at once, or next week if it's been used up" with test_tabs {
+  play(() => {
+    group = confirmed_group()
+    for family in ["ann", "bo"] { group.vic.send(group.taking(family, :meal)) }
+    group.wes.send(group.taking("ann", :laundry))
+    tab = group.admin.open_tab("/allowance")
+    tab.type("Visits a week at first", "2")
+    tab.click("Save allowance")
+    expect allowances(group.admin) == [2, 1] and not tab.screen().contains("next Monday")
+    expect group.wes.send(group.taking("bo", :laundry)) fails e and e.message.contains("isn't open")
+
+    tab.type("Visits a week at first", "1")
+    tab.click("Save allowance")
+    expect allowances(group.admin) == [2, 1] and tab.screen().contains("next Monday")
+    tab.close()
+    scenarios.wait(24h * 7)
+    expect allowances(group.admin) == [1, 1]
+    expect not group.admin.send(Server.allowance.settings()).is_deferred
+  })
+}
+
+test "a family can't move its date to one that allows fewer visits than it has" {
+  play(() => {
+    group = confirmed_group()
+    group.vic.send(group.taking("ann", :meal))
+    saved = details_of("ann", "2027-02-26")
+    change = Edit.of(saved, details_of("ann", "2026-02-26"))
+    expect group.ann.send(Server.families.change_details(change)) fails e
+      and e.message.contains("fewer visits than you have")
+    _ = group.ann.send(
+      Server.families.change_details(Edit.of(saved, details_of("ann", "2027-01-01")))
+    )
+    expect allowances(group.admin) == [3, 1]
   })
 }

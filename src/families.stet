@@ -4,6 +4,7 @@ import time
 import server/backend { Now, Tx, User }
 import ../share/chores { Chore, placed }
 import ./access
+import ./needs
 import ./state { Family, FamilyDetails, Standing, State, VisitCount, Wishes }
 
 pub data OwnFamily {
@@ -34,10 +35,17 @@ export mutation change_details(
   edit tx: Tx,
   change: Edit<FamilyDetails>,
 ) -> FamilyDetails {
-  family = access.own_family(db, user)
+  (family, today) = (access.own_family(db, user), db.today(tx.now))
   details = change.over(family.details)
-  if details.arrival != family.details.arrival { check_arrival(details.arrival, db.today(tx.now)) }
+  if details.arrival != family.details.arrival { check_arrival(details.arrival, today) }
   db.families.put(user.id, Family { ..family, details })
+  if needs.is_over_allowance(db, today.monday(), user.id) {
+    fail calls.invalid(
+      "That date allows fewer visits than you have this week. Cancel one, or change it next week.",
+      field: "arrival",
+    )
+  }
+
   details
 }
 

@@ -73,9 +73,25 @@ pub fn remove_volunteer(edit db: State, id: Str, now: Moment) {
 }
 
 fn cancel_planned(edit db: State, now: Moment, is_theirs: fn(Visit) -> Bool) {
-  for (id, visit) in db.visits_in(db.today(now).monday()) {
+  claim has_only_canceled(old db, db)
+
+  for id in db.visits.all_with_key(it => it.week, db.today(now).monday()).keys() {
+    invariant has_only_canceled(old db, db)
+
+    visit = db.visits.get(id) else continue
     if visit.progress is :planned and is_theirs(visit) {
       db.visits.put(id, Visit { ..visit, progress: :canceled })
     }
   }
+}
+
+// This is what the proofs of `State.rules` need to know about that loop.
+spec fn has_only_canceled(before: State, after: State) -> Bool {
+  identical(after, State { ..before, visits: after.visits })
+    and (every id: Text {
+      after.visits.row(id) == before.visits.row(id)
+        or (before.visits.row(id) is some(visit)
+          and visit.progress is :planned
+          and after.visits.row(id) == Visit { ..visit, progress: :canceled })
+    })
 }

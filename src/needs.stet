@@ -9,7 +9,7 @@ pub type Status = not_in_group | expecting | tapered_off | paused | no_chores | 
 
 pub fn allowance(db: State, week: Week, id: Str) -> Size {
   family = db.families.get(id) else return 0
-  db.policy.taper.visits_at(weeks_old(family.details.arrival, week)) + extra(db, week, id)
+  db.policy.taper_in(week).visits_at(weeks_old(family.details.arrival, week)) + extra(db, week, id)
 }
 
 pub fn extra(db: State, week: Week, id: Str) -> ExtraVisits { db.extras.get((week, id)) else 0 }

@@ -116,6 +116,15 @@ pub fn first_visits_come_first(before: State, after: State, today: time.Date) ->
   })
 }
 
+// This can be broken by taking a chore, or by anything that lowers an allowance.
+pub fn within_allowances(before: State, after: State, week: Week) -> Bool {
+  all_new_visits(before, after, visit => not needs.is_over_allowance(after, week, visit.family_id))
+    and after.families.all().keys().all(id => {
+      is_lowered = needs.allowance(after, week, id) < needs.allowance(before, week, id)
+      not (is_lowered and needs.is_over_allowance(after, week, id))
+    })
+}
+
 // This can be broken by taking a chore, or by lowering an offer.
 pub fn within_offers(before: State, after: State) -> Bool {
   all_new_visits(before, after, visit => is_within_offer(after, visit.week, visit.volunteer_id))

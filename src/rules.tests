@@ -142,6 +142,19 @@ test "no family gets a second visit until every family that's asking has one" {
   expect broken_by_taking("vic", visit_to("ann"), bo_has_one) == ""
 }
 
+test "no family has more visits than its allowance" {
+  var db = under_way()
+  db.shares.put((week, "bo"), 2)
+  db.visits.put("2", visit_to("bo"))
+  expect broken_by_taking("vic", visit_to("bo"), db).contains("its allowance")
+  expect broken_by("cora", db, it => { it.policy.taper.length = 2 }).contains("its allowance")
+  expect broken_by("bo", db, it => it.families.put("bo", family("2026-01-01")))
+    .contains("its allowance")
+
+  db.extras.put((week, "bo"), 1)
+  expect broken_by_taking("vic", visit_to("bo"), db) == ""
+}
+
 test "no volunteer has more visits than they offered" {
   var booked_up = under_way()
   booked_up.offers.put((week, "vic"), 1)

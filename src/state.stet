@@ -87,7 +87,15 @@ pub VisitIndexes is store.Indexes<Text, Visit> {
 }
 
 // What the coordinators have set for the whole group.
-pub data Policy { zone: Text = "UTC", taper: Taper = Taper {} }
+pub data Policy { zone: Text = "UTC", taper: Taper = Taper {}, outgoing: OutgoingTaper? = none }
+
+// A taper that has been replaced stays until the end of its week, if families have already used
+// more than the new one allows.
+pub data OutgoingTaper { last_week: Week, taper: Taper }
+
+pub fn Policy.taper_in(self, week: Week) -> Taper {
+  if @outgoing is some(outgoing) and week <= outgoing.last_week { outgoing.taper } else { @taper }
+}
 
 // A family or a volunteer goes by the id of its account.
 pub type State {
@@ -158,7 +166,9 @@ pub State is saved_state.Stored {
       notes: _,
       volunteers: _,
       offers: _,
-      hard_weeks: _, extras: _, shares: _,
+      hard_weeks: _,
+      extras: _,
+      shares: _,
       visits: _,
       policy: _,
     } = after
@@ -234,6 +244,12 @@ pub State is saved_state.Stored {
       rules.first_visits_come_first(before, after, today),
     )
     proved require firsts_first
+
+    within_allowances = tx.keeps_rule(
+      "no family has more visits than its allowance",
+      rules.within_allowances(before, after, today.monday()),
+    )
+    proved require within_allowances
 
     within_offers = tx.keeps_rule(
       "no volunteer has more visits than they offered",

@@ -16,6 +16,11 @@ view AllowanceScreen() at "/allowance" in Shell {
     <h1>"Allowance"</h1>
     <p>"The most visits that a family can have in a week, by its baby's age on Monday."</p>
   </hgroup>
+  if @settings.is_deferred {
+    <p class="alert warning">
+      "This allowance begins next Monday, since a family already has more visits this week than it allows."
+    </p>
+  }
   <TaperForm saved={@settings.taper}/>
   <ZoneForm saved={@settings.zone}/>
 }

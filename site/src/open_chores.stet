@@ -84,6 +84,7 @@ view Families(families: List<OpenFamily>, board: Board, on.choose: Choice, ...ul
 
 view TakeDialog(choice: Choice, today: time.Date, on.close) {
   <dialog.Dialog aria-label="Take this chore" on.close={on.close()}>
+    // allow(unchecked-edit): This adds a visit, and replaces nothing.
     <form
       on.submit={
         await Server.board.take_chore(choice.family_id, choice.chore, form)

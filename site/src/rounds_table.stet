@@ -1,7 +1,7 @@
 // The families in the order that each round takes them, with a mark for each visit.
-import extra/data_table
 import icons { Icon }
 import time
+import extra/data_table
 import ../../src/hard_weeks
 import ../../src/needs { Status }
 import ../../src/plan { FamilyLine }
@@ -55,7 +55,9 @@ pub view RoundsTable(families: List<FamilyLine>, today: time.Date) {
           <strong>{family.name}</strong>
           if family.is_hard_week { <span class="badge warning">"Hard week"</span> }
         </span>
-        "extra" => if family.status is not :expecting { <ExtraPicker family={family} week={today.monday()}/> }
+        "extra" => if family.status is not :expecting {
+          <ExtraPicker family={family} week={today.monday()}/>
+        }
         "arrival" => "{wording.baby_age(family.arrival, today)}"
         "allowance" => if family.status is :expecting { "–" } else { "{family.allowance}" }
         "proposed" => <strong>"{family.proposed}"</strong>
