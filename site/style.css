@@ -14,6 +14,8 @@ h2 { font-size: 1.25rem }
 .brand { font-family: var(--font-heading) }
 .brand svg { color: var(--primary-text) }
 .me { display: flex; gap: 0.5rem; align-items: center; margin-inline-start: auto; color: inherit; text-decoration: none }
+.halves { --column-width: 24rem; --gap: 1.25rem; align-items: start }
+.halves .card { --gap: 1rem }
 .slim { max-width: 34rem }
 .hint { display: block; margin-top: 0.25rem; color: var(--muted-foreground) }
 
@@ -49,6 +51,7 @@ h2 { font-size: 1.25rem }
 .visit > p { display: grid; flex: 1 1 9rem; margin: 0 }
 .visit small { color: var(--muted-foreground); font-size: 0.875rem }
 .visit .decision:empty { display: none }
+.visit.open { border-style: dashed; background: none }
 .visit.canceled { background: none; color: var(--muted-foreground) }
 .visit.canceled .tile { background: var(--muted); color: inherit }
 

@@ -64,6 +64,9 @@ fn set_up_users(name: Str) -> Customer {
   family = asking_family(admin, name, "2027-02-26")
   _ = family.send(writing("{name} keeps a key under the mat"))
   family.send(Server.hard_weeks.say(date("2027-03-01"), true))
+
+  // Visits come from one pool. With plenty to go round, a family's share doesn't depend on others'.
+  family.send(Server.families.set_most_visits(2))
   volunteer = offering_volunteer(admin, "helper-{name}", 4)
   confirm_week(admin)
   admin.send(Server.group.decide_family(calls.Seen.of(listed_family(admin, "stand-in")), false))

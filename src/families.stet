@@ -7,20 +7,11 @@ import ./access
 import ./needs
 import ./state { Family, FamilyDetails, Standing, State, VisitCount, Wishes }
 
-pub data OwnFamily {
-  details: FamilyDetails,
-  standing: Standing,
-  wishes: Wishes,
-  is_paused: Bool,
-  is_hard_week: Bool,
-  today: time.Date,
-}
+pub data OwnFamily { details: FamilyDetails, standing: Standing, wishes: Wishes, is_paused: Bool }
 
-export query mine(user: User, db: State, now: Now) -> OwnFamily {
+export query mine(user: User, db: State) -> OwnFamily {
   Family { details, standing, wishes, is_paused, .. } = access.own_family(db, user)
-  today = db.today(now)
-  is_hard_week = db.hard_weeks.has((today.monday(), user.id))
-  OwnFamily { details, standing, wishes, is_paused, is_hard_week, today }
+  OwnFamily { details, standing, wishes, is_paused }
 }
 
 export mutation sign_up(user: User, edit db: State, edit tx: Tx, details: FamilyDetails) {

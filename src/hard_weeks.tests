@@ -7,6 +7,7 @@ import ./main { play }
 import ./plan { asking_family, confirm_week, offering_volunteer, proposed_visits }
 import ./volunteers { offer_this_week }
 import ./board
+import ./family_week
 
 with scenarios
 
@@ -27,7 +28,7 @@ test "a family says that its week is hard, and is given extra for that week" wit
     office.close()
     wait(24h * 7)
     offer_this_week(vic, 5)
-    expect proposed_visits(admin) == "ann 0" and not ann.send(Server.families.mine()).is_hard_week
+    expect proposed_visits(admin) == "ann 0" and not ann.send(Server.family_week.ours()).is_hard
     expect admin.send(
       Server.hard_weeks.set_extra(listed_family(admin, "ann").id, monday, 1)
     ) fails e and e.message == "That isn't this week any more."

@@ -6,6 +6,7 @@ import ./account_mail
 import ./allowance
 import ./board
 import ./families
+import ./family_week
 import ./group
 import ./hard_weeks
 import ./notes
@@ -29,6 +30,7 @@ pub fn add(edit router: backend.Router) {
   allowance.add_routes(edit router)
   board.add_routes(edit router)
   families.add_routes(edit router)
+  family_week.add_routes(edit router)
   group.add_routes(edit router)
   hard_weeks.add_routes(edit router)
   notes.add_routes(edit router)

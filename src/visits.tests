@@ -12,7 +12,7 @@ pub fn first_visit(volunteer: TestClient) -> Seen<SeenVisit> {
   Seen.of(volunteer.send(Server.visits.to_make())[0].visit)
 }
 
-const rows = ".visit strong, .visit > p small, .visit .badge"
+const rows = ".visit:not(.open) :is(strong, p small, .badge)"
 
 test "a volunteer moves a visit and marks it done, and everyone sees that" with test_tabs {
   play(() => {

@@ -7,6 +7,7 @@ import ../../share/taper { Taper }
 import ../../src/allowance
 import ./layout { Field, Shell }
 import ./taper_chart { TaperChart }
+import ./wording
 
 view AllowanceScreen() at "/allowance" in Shell {
   live settings = await Server.allowance.settings()
@@ -52,9 +53,7 @@ view TaperForm(saved: Taper) {
     <div class="large-chart"><TaperChart taper={@shown}/></div>
     <footer>
       <button class="primary">"Save allowance"</button>
-      <output class="muted">
-        "That's up to {@total.with_noun("visit", "visits")} for each family."
-      </output>
+      <output class="muted">"That's up to {wording.visits(@total)} for each family."</output>
     </footer>
   </form>
 }

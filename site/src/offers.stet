@@ -10,7 +10,7 @@ pub view OfferPicker(label: Str, offer: Offer) {
     <div class="segmented" role="group" aria-label="Visits {label.lower_ascii()}">
       for visits in 0..=7 key visits {
         <button
-          aria-label="{visits.with_noun("visit", "visits")} {label.lower_ascii()}"
+          aria-label="{wording.visits(visits)} {label.lower_ascii()}"
           aria-pressed={@chosen == visits}
           disabled={visits < offer.taken}
           on.click={Server.volunteers.offer(offer.week, visits)}

@@ -54,7 +54,7 @@ view Confirmation(plan: Plan) {
   live decision = calls.deciding_on(plan.proposal)
   live changed = plan.families.filter(family => family.proposed != family.confirmed)
   live proposed = plan.families.sum(family => family.proposed)
-  live visits = @proposed.with_noun("visit", "visits")
+  live visits = wording.visits(@proposed)
   live is_first = plan.families.all(family => family.confirmed == 0)
 
   <div class="banner" class.calm={@changed.is_empty()} role="status">

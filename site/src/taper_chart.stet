@@ -1,5 +1,6 @@
 // Draws the allowance as a column of visits for each week of a baby's age.
 import ../../share/taper { Taper }
+import ./wording
 
 // `now` is the age of the reader's own baby, if there's one to mark.
 pub view TaperChart(taper: Taper, now: Int? = none) {
@@ -10,7 +11,7 @@ pub view TaperChart(taper: Taper, now: Int? = none) {
       for age in 0..taper.length key age {
         visits = taper.visits_at(age)
         <li
-          aria-label="{visits.with_noun("visit", "visits")} at {age.with_noun("week", "weeks")} old"
+          aria-label="{wording.visits(visits)} at {age.with_noun("week", "weeks")} old"
           aria-current={if now == age { "step" }}
           class.past={now is some(current) and age < current}
         >

@@ -24,3 +24,5 @@ pub fn day(date: time.Date, today: time.Date) -> Text {
     locale.date(date, :month_and_day)
   }
 }
+
+pub fn visits(count: Int) -> Text { count.with_noun("visit", "visits") }
