@@ -4,7 +4,7 @@ import fields
 import time
 import server/backend { Now, Staff, Tx }
 import ./account
-import ./state { FamilyDetails, Standing, State, Visit }
+import ./state { Family, FamilyDetails, Standing, State, Visit, Wishes }
 
 // What a coordinator goes by when they welcome or remove someone. If any of it has changed since it
 // was shown, the decision is refused.
@@ -22,6 +22,18 @@ export query roster(_: Staff, db: State, now: Now) -> Roster {
     families: db.families.all().keys().map(id => family_entry(db, id)),
     volunteers: db.volunteers.all().keys().map(id => volunteer_entry(db, id)),
   }
+}
+
+pub data FamilyPage { entry: FamilyEntry, wishes: Wishes, is_paused: Bool, today: time.Date }
+
+export query family_page(_: Staff, db: State, now: Now, id: Text) -> FamilyPage {
+  Family { wishes, is_paused, .. } = db.family(id)
+  FamilyPage { entry: family_entry(db, id), wishes, is_paused, today: db.today(now) }
+}
+
+// A family that's away and hasn't paused would otherwise hold up everyone's second visits.
+export mutation set_paused(_: Staff, edit db: State, id: Text, is_paused: Bool) {
+  db.families.put(id, Family { ..db.family(id), is_paused })
 }
 
 fn family_entry(db: State, id: Str) -> FamilyEntry {

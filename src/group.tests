@@ -1,10 +1,12 @@
 import test_tabs { css }
 import server/scenarios { TestClient }
 import ./account { joined, signed_in }
+import ./board { confirmed_group }
 import ./families { details_of }
 import ./main { play }
-import ./volunteers
+import ./notes { writing }
 import ./people
+import ./volunteers
 
 with scenarios
 
@@ -74,6 +76,10 @@ test "nobody can welcome themselves, or sign up again after being removed" {
     entry = admin.send(Server.group.roster()).volunteers[0]
     expect vic.send(Server.group.decide_volunteer(Seen.of(entry), true)) fails e
       and e.kind is :forbidden
+
+    ann = welcomed_family(admin, "ann", "2027-02-01")
+    expect ann.send(Server.group.decide_family(Seen.of(listed_family(admin, "ann")), true)) fails e
+      and e.kind is :forbidden
     expect vic.send(Server.volunteers.sign_up()) fails e and e.message.contains("already signed up")
   })
 }
@@ -88,5 +94,22 @@ test "disabling an account takes it out of the group, whatever an older screen s
       and e.code == "changed_elsewhere"
     roster = admin.send(Server.group.roster())
     expect roster.families[0].standing is :removed and roster.volunteers[0].standing is :removed
+  })
+}
+
+test "a coordinator reads about a family, and pauses it so that others can go on" with test_tabs {
+  play(() => {
+    group = confirmed_group()
+    _ = group.bo.send(writing("Away until Sunday"))
+    group.vic.send(group.taking("ann", :meal))
+    expect group.vic.send(group.taking("ann", :laundry)) fails e and e.message.contains("waiting")
+
+    tab = group.admin.open_tab("/plan")
+    tab.click("bo")
+    expect tab.texts(css(".chore-name, .notes p"))
+      == ["Bring a meal", "Do the laundry", "Away until Sunday"]
+    tab.click("Pause their visits")
+    expect group.bo.send(Server.families.mine()).is_paused
+    group.vic.send(group.taking("ann", :laundry))
   })
 }

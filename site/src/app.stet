@@ -8,6 +8,7 @@ import ./family_forms
 import ./family_screen
 import ./home_screen
 import ./layout { Layout }
+import ./member_family_screen
 import ./members_screen
 import ./people_screen
 import ./plan_screen

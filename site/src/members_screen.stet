@@ -52,7 +52,7 @@ view FamilyTable(roster: Roster, emails: Map<Text, Text>) {
     view cell(family, field) {
       arrival = family.details.arrival
       match field {
-        "details.name" => <strong>{family.details.name}</strong>
+        "details.name" => <a href="/members/{family.id}"><strong>{family.details.name}</strong></a>
         "email" => "{emails.get(family.id) else ""}"
         "details.arrival" => {
           <span>

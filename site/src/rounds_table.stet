@@ -52,7 +52,7 @@ pub view RoundsTable(families: List<FamilyLine>, today: time.Date) {
     view cell(family, field) {
       match field {
         "name" => <span class="name">
-          <strong>{family.name}</strong>
+          <a href="/members/{family.id}"><strong>{family.name}</strong></a>
           if family.is_hard_week { <span class="badge warning">"Hard week"</span> }
         </span>
         "extra" => if family.status is not :expecting {
