@@ -77,7 +77,7 @@ fn set_up_users(name: Str) -> Customer {
     staff: [copy admin, copy clerk],  // They may see every user's data.
     staff_only: [
       "/_calls/people/*", "/_calls/group/*", "/_calls/plan/*", "/_calls/visits/this_week",
-      "/_calls/allowance/*", "/_calls/hard_weeks/set_extra",
+      "/_calls/allowance/*", "/_calls/overview/*", "/_calls/hard_weeks/set_extra",
     ],
     refused: [(signed_out, "/_calls/account/me"), (clerk, only_for_admins)],
     leavers: [(leaver, admin.new_call(Server.people.set_disabled(leaver_id, true)))],

@@ -10,6 +10,7 @@ import ./family_week
 import ./group
 import ./hard_weeks
 import ./notes
+import ./overview
 import ./people
 import ./plan
 import ./reset
@@ -34,6 +35,7 @@ pub fn add(edit router: backend.Router) {
   group.add_routes(edit router)
   hard_weeks.add_routes(edit router)
   notes.add_routes(edit router)
+  overview.add_routes(edit router)
   people.add_routes(edit router)
   plan.add_routes(edit router)
   reset.add_routes(edit router)

@@ -1,9 +1,11 @@
 // Where a coordinator looks over the week's visits, and confirms them.
 import calls
 import icons { Icon }
+import ../../src/overview
 import ../../src/plan { FamilyLine, Plan }
 import ../../src/visits
 import ./layout { Shell }
+import ./overview_tables { OfferTable, PastWeekTable }
 import ./rounds_table { RoundsTable }
 import ./visit_table { VisitTable }
 import ./wording
@@ -11,6 +13,8 @@ import ./wording
 view PlanScreen() at "/plan" in Shell {
   live plan = await Server.plan.this_week()
   live visits = await Server.visits.this_week()
+  live volunteers = await Server.overview.volunteers()
+  live past_weeks = await Server.overview.past_weeks()
 
   <title>"This week"</title>
   <hgroup><h1>"This week"</h1><p>{wording.week_dates(@plan.proposal.week)}</p></hgroup>
@@ -27,6 +31,10 @@ view PlanScreen() at "/plan" in Shell {
     <h2>"Who is visiting"</h2>
     <VisitTable visits={@visits} today={@plan.today}/>
   </section>
+  <div class="columns halves">
+    <section id="offers"><h2>"Visits offered"</h2><OfferTable volunteers={@volunteers}/></section>
+    <section id="past"><h2>"Past weeks"</h2><PastWeekTable weeks={@past_weeks}/></section>
+  </div>
 }
 
 view Totals(plan: Plan) {

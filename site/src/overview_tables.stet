@@ -1,0 +1,46 @@
+// The volunteers' offers and the past weeks, for a coordinator.
+import extra/data_table
+import ../../src/overview { PastWeek, VolunteerLine }
+import ./wording
+
+pub view OfferTable(volunteers: List<VolunteerLine>) {
+  live columns = [
+    data_table.column("name", "Volunteer"),
+    data_table.column("this_week", "This week"),
+    data_table.column("taken", "Taken"),
+    data_table.column("next_week", "Next week"),
+  ]
+  live table =
+    data_table.table(volunteers, line => line.id, @columns, default_sort: "name", is_paged: false)
+
+  <data_table.Table table={@table} label="Offers" empty="No volunteer has been welcomed yet.">
+    view cell(line, field) {
+      match field {
+        "name" => <strong>{line.name}</strong>
+        "this_week" => <Offered visits={line.this_week}/>
+        "taken" => "{line.taken}"
+        else => <Offered visits={line.next_week}/>
+      }
+    }
+  </data_table.Table>
+}
+
+view Offered(visits: Int?) {
+  if visits is some(count) { "{count}" } else { <span class="muted">"Hasn't said"</span> }
+}
+
+pub view PastWeekTable(weeks: List<PastWeek>) {
+  live columns = [
+    data_table.column("week", "Week"),
+    data_table.column("confirmed", "Confirmed"),
+    data_table.column("done", "Done"),
+    data_table.column("families", "Families visited"),
+  ]
+  live table = data_table.table(weeks, past => "{past.week}", @columns, is_paged: false)
+
+  <data_table.Table table={@table} label="Past weeks" empty="Each week is added here as it ends.">
+    view cell(past, field) {
+      if field == "week" { {wording.week_dates(past.week)} } else { {@table.cell_text(past, field)} }
+    }
+  </data_table.Table>
+}
