@@ -3,20 +3,25 @@
 @palette { color: #b0503a; gray: warm }
 
 :root {
-  --radius: 0.75rem;
+  --radius: 0.625rem;
+  --font-size: 0.9375rem;
   --font-heading: "Iowan Old Style", "Palatino Linotype", Palatino, Charter, Georgia, serif;
   --background: light-dark(#fdf9f4, #1a1614);
   --tint: color-mix(in oklab, var(--primary) 12%, var(--card));
 }
 
 h1 { font-size: 2rem }
-h2 { font-size: 1.25rem }
+h2 { font: 600 1.35rem / 1.25 var(--font-heading) }
+main section:not(.card) { padding-top: 0; border-top: 0 }
 .brand { font-family: var(--font-heading) }
-.brand svg { color: var(--primary-text) }
-.me { display: flex; gap: 0.5rem; align-items: center; margin-inline-start: auto; color: inherit; text-decoration: none }
+.shell nav .badge { background: var(--primary); color: var(--primary-foreground) }
+.me { --gap: 0.5rem; color: inherit; text-decoration: none }
 .halves { --column-width: 24rem; --gap: 1.25rem; align-items: start }
+.halves:has(> #past) { column-gap: 3rem }
+.halves form { max-width: none }
 .halves .card { --gap: 1rem }
 .slim { max-width: 34rem }
+.baby { --gap: 0.35rem }
 .hint { display: block; margin-top: 0.25rem; color: var(--muted-foreground) }
 
 /* An icon on a soft disc. */
@@ -25,7 +30,7 @@ h2 { font-size: 1.25rem }
 
 /* What a person should know or do next. */
 .banner { display: flex; flex-wrap: wrap; gap: 0.75rem 1rem; align-items: center; padding: 1rem 1.25rem; border-radius: var(--radius); background: var(--tint) }
-.banner p { display: grid; flex: 1 1 14rem; margin: 0 }
+.banner p { display: grid; flex: 1 1 14rem; max-width: none; margin: 0 }
 .banner .tile { background: var(--card) }
 .banner.calm { background: var(--muted) }
 
@@ -48,7 +53,7 @@ h2 { font-size: 1.25rem }
 
 .visits { display: grid; gap: 0.5rem; margin: 0; padding: 0; list-style: none }
 .visit { display: flex; flex-wrap: wrap; gap: 0.5rem 0.75rem; align-items: center; margin: 0; padding: 0.75rem 1rem; border: 1px solid var(--border); border-radius: var(--radius); background: var(--card) }
-.visit > p { display: grid; flex: 1 1 9rem; margin: 0 }
+.visit > p { display: grid; flex: 1 1 9rem; max-width: none; margin: 0 }
 .visit small { color: var(--muted-foreground); font-size: 0.875rem }
 .visit .decision:empty { display: none }
 .visit.open { border-style: dashed; background: none }
@@ -58,14 +63,20 @@ h2 { font-size: 1.25rem }
 .cards { display: grid; grid-template-columns: repeat(auto-fill, minmax(min(100%, 19rem), 1fr)); gap: 1rem; padding: 0; list-style: none }
 .cards > li { --gap: 0.5rem; align-content: start; margin: 0 }
 .cards h4 { font: 600 1.15rem var(--font-heading) }
-.open-chore { justify-content: start; min-height: 2.75rem }
+.open-chore { justify-content: start; width: 100%; min-height: 2.75rem; background: var(--tint) }
+.open-chore:enabled:hover { box-shadow: inset 0 0 0 1px var(--primary) }
+.open-chore:disabled { background: var(--muted); opacity: 0.7 }
 .open-chore svg { color: var(--primary-text) }
 .open-chore small { margin-inline-start: auto; color: var(--muted-foreground); font-weight: 400 }
 .days { display: grid; grid-template-columns: repeat(auto-fill, minmax(8rem, 1fr)); gap: 0.5rem }
 .days label { padding: 0.6rem 0.75rem; border: 1px solid var(--border); border-radius: var(--radius) }
 .days label:has(:checked) { border-color: var(--primary); background: var(--tint) }
 
-.large-chart { --block-height: 2rem }
+.allowance { --column-width: 18rem; align-items: start }
+.allowance form { max-width: none }
+.allowance output { align-self: center; margin-inline-end: auto }
+.large-chart { --block-height: 2.25rem }
+
 .decision { --gap: 0.25rem; flex-wrap: nowrap; justify-content: end }
 
 /* Signing in */

@@ -13,17 +13,17 @@ test "the chart follows what the coordinator types, and a mistake isn't saved" w
   play(() => {
     admin = signed_in("admin")
     tab = admin.open_tab("/allowance")
-    expect tab.texts(css("output")) == ["That's up to 24 visits for each family."]
+    expect tab.texts(css("output")) == ["That's 24 visits in all, from a baby's first Monday on."]
     tab.type("Visits a week at first", "9")
     tab.click("Save allowance")
     expect tab.is_visible("Choose from 1 to 7 visits.")
 
     tab.type("Visits a week at first", "3")
-    tab.type("Weeks between each step down", "1")
+    tab.type("Weeks between steps down", "1")
     tab.type("Weeks of help in all", "5")
     heights = [1, 2, 3, 4, 5, 6].map(week => tab.count(css(".taper li:nth-child({week}) i")))
     expect heights == [3, 2, 1, 1, 1, 0]
-    expect tab.texts(css("output")) == ["That's up to 8 visits for each family."]
+    expect tab.texts(css("output")) == ["That's 8 visits in all, from a baby's first Monday on."]
     tab.click("Save allowance")
     expect admin.send(Server.allowance.settings()).taper
       == Taper { first_visits: 3, step: 1, length: 5 }

@@ -49,7 +49,8 @@ test "a volunteer takes first visits, which opens the second ones" with test_tab
     tab.click("Today")
     tab.click("I'll do it")
     expect tab.texts(css("#further h4, #further span")) == ["ann", "Bring a meal"]
-    expect tab.is_disabled("Bring a meal for ann") and tab.is_visible("You can take 1 more.")
+    expect tab.is_disabled("Bring a meal for ann")
+      and tab.is_visible("You can take 1 more. Press a chore to take it.")
 
     group.wes.send(group.taking("bo", :meal))
     expect becomes_true(5s, () => not tab.is_disabled("Bring a meal for ann"))

@@ -51,6 +51,8 @@ test "the plan goes round the families that are asking, newest first" with test_
     _ = (offering_volunteer(admin, "vic", 4), offering_volunteer(admin, "wes", 2))
 
     tab = admin.open_tab("/plan")
+    expect not tab.is_visible("flo")
+    tab.click("Show families whose help has tapered off")
     expect tab.texts(css("#rounds tbody tr > :not(:nth-child(3))")) == [
       "ann", "3 days old", "4", "3", "",
       "bo", "2 weeks old", "3", "2", "",

@@ -22,8 +22,10 @@ view AllowanceScreen() at "/allowance" in Shell {
       "This allowance begins next Monday, since a family already has more visits this week than it allows."
     </p>
   }
-  <TaperForm saved={@settings.taper}/>
-  <ZoneForm saved={@settings.zone}/>
+  <div class="columns allowance">
+    <div class="wide"><TaperForm saved={@settings.taper}/></div>
+    <div><ZoneForm saved={@settings.zone}/></div>
+  </div>
 }
 
 view TaperForm(saved: Taper) {
@@ -40,20 +42,22 @@ view TaperForm(saved: Taper) {
       toasts.show("The allowance has been saved.", kind: :success)
     }
   >
-    <div class="columns" style.--column-width="12rem">
+    <div class="columns" style.--column-width="10rem">
       <Field
         label="Visits a week at first"
         type="number"
         value={edit @draft.first_visits}
         required
       />
-      <Field label="Weeks between each step down" type="number" value={edit @draft.step} required/>
+      <Field label="Weeks between steps down" type="number" value={edit @draft.step} required/>
       <Field label="Weeks of help in all" type="number" value={edit @draft.length} required/>
     </div>
     <div class="large-chart"><TaperChart taper={@shown}/></div>
     <footer>
+      <output class="muted">
+        "That's {wording.visits(@total)} in all, from a baby's first Monday on."
+      </output>
       <button class="primary">"Save allowance"</button>
-      <output class="muted">"That's up to {wording.visits(@total)} for each family."</output>
     </footer>
   </form>
 }
@@ -66,7 +70,7 @@ view ZoneForm(saved: Text) {
     @zones.map(names => names.map(option).filter(it => text_search.contains(it.label, @search)))
 
   <form
-    class="card slim"
+    class="card"
     edits={edit @draft}
     key={1}
     on.submit={

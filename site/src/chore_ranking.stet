@@ -78,4 +78,9 @@ pub view HowMuchHelp(most_visits: VisitCount?, is_paused: Bool) {
     />
     "Pause our visits for now"
   </label>
+  if @shown_as_paused {
+    <small class="muted">
+      "A visit that already has a volunteer goes ahead unless you cancel it."
+    </small>
+  }
 }

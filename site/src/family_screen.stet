@@ -1,4 +1,5 @@
 // A family's own screen.
+import icons { Icon }
 import ../../src/families
 import ../../src/family_week
 import ../../src/notes
@@ -20,7 +21,9 @@ view FamilyScreen() at "/family" in Shell {
   <header>
     <hgroup>
       <h1>{@family.details.name}</h1>
-      <p>{wording.baby_age(@family.details.arrival, @week.today)}</p>
+      <p class="row baby">
+        <Icon name={icons.baby}/>{wording.baby_age(@family.details.arrival, @week.today)}
+      </p>
     </hgroup>
     <a class="button" href="/family/details">"Edit our details"</a>
   </header>
@@ -28,9 +31,6 @@ view FamilyScreen() at "/family" in Shell {
   <div class="columns halves">
     <div class="stack">
       <OurVisits week={@week} visits={@visits}/>
-      <OurAllowance week={@week}/>
-    </div>
-    <div class="stack">
       <section class="card stack">
         <hgroup>
           <h2>"What would help?"</h2>
@@ -39,6 +39,9 @@ view FamilyScreen() at "/family" in Shell {
         <ChoreRanking saved={@family.wishes.chores}/>
         <HowMuchHelp most_visits={@family.wishes.most_visits} is_paused={@family.is_paused}/>
       </section>
+    </div>
+    <div class="stack">
+      <OurAllowance week={@week}/>
       <NotesForm saved={@notes}/>
     </div>
   </div>

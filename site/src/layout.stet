@@ -34,11 +34,10 @@ pub view Shell(children: view()) in Layout {
     <header>
       <a class="brand" href="/"><Icon name={icons.hand_heart}/>"Help That Tapers Off"</a>
       <Sections me={@me}/>
-      <a class="me" href="/account" aria-label="Your account">
-        <Avatar name={@me.name}/>
-        <span class="wide-only">{@me.name}</span>
-      </a>
-      <button class="ghost small" on.click={Server.sign_out("/")}>"Sign out"</button>
+      <div class="row">
+        <a class="me row wide-only" href="/account"><Avatar name={@me.name}/>{@me.name}</a>
+        <button class="ghost small" on.click={Server.sign_out("/")}>"Sign out"</button>
+      </div>
     </header>
     <main class="flow">children()</main>
   </div>
@@ -50,7 +49,7 @@ view Sections(me: account.Me) {
       <a href="/plan" aria-current={current("plan")}>
         <Icon name={icons.calendar_heart}/>"This week"
       </a>
-      <a href="/members" aria-current={current("members")}>
+      <a href="/members" aria-current={current("members") else current("people")}>
         <Icon name={icons.users}/>"Members"
         if me.newcomers > 0 {
           <span class="badge primary" title="Waiting to be welcomed">"{me.newcomers}"</span>
@@ -68,6 +67,9 @@ view Sections(me: account.Me) {
         <Icon name={icons.hand_helping}/>"Volunteering"
       </a>
     }
+    <a class="narrow-only" href="/account" aria-current={current("account")}>
+      <Icon name={icons.circle_user}/>"Account"
+    </a>
   </nav>
 }
 

@@ -49,7 +49,7 @@ view MemberFamilyScreen(id: Text) at "/members/{id}" in Shell {
           />
           "Pause their visits"
         </label>
-        <small class="hint">"If they're away, say. They can see this, and undo it."</small>
+        <small class="hint">"For a family that's away. They can see this, and undo it."</small>
       </div>
     </section>
     <section class="card stack">

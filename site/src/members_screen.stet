@@ -34,7 +34,7 @@ view MembersScreen() at "/members" in Shell {
 // Both tables start with the people who are waiting.
 view FamilyTable(roster: Roster, emails: Map<Text, Text>) {
   live columns = [
-    data_table.column("details.name", "Family"),
+    data_table.column("details.name", "Family", cell_class: "wrap"),
     data_table.column("email", "Email", has_data: false),
     data_table.column("details.arrival", "Baby"),
     data_table.column("standing", "Standing"),
@@ -45,10 +45,9 @@ view FamilyTable(roster: Roster, emails: Map<Text, Text>) {
     family => family.id,
     @columns,
     default_sort: "standing,-details.arrival",
-    is_paged: false,
   )
 
-  <data_table.Table table={@table} label="Families" empty="No family has signed up yet.">
+  <data_table.DataTable table={@table} label="Families" empty="No family has signed up yet.">
     view cell(family, field) {
       arrival = family.details.arrival
       match field {
@@ -64,7 +63,7 @@ view FamilyTable(roster: Roster, emails: Map<Text, Text>) {
         else => <FamilyDecision family={family}/>
       }
     }
-  </data_table.Table>
+  </data_table.DataTable>
 }
 
 view VolunteerTable(roster: Roster, emails: Map<Text, Text>) {
@@ -79,10 +78,9 @@ view VolunteerTable(roster: Roster, emails: Map<Text, Text>) {
     volunteer => volunteer.id,
     @columns,
     default_sort: "standing,name",
-    is_paged: false,
   )
 
-  <data_table.Table table={@table} label="Volunteers" empty="Nobody has signed up to help yet.">
+  <data_table.DataTable table={@table} label="Volunteers" empty="Nobody has signed up to help yet.">
     view cell(volunteer, field) {
       match field {
         "name" => <strong>{volunteer.name}</strong>
@@ -91,7 +89,7 @@ view VolunteerTable(roster: Roster, emails: Map<Text, Text>) {
         else => <VolunteerDecision volunteer={volunteer}/>
       }
     }
-  </data_table.Table>
+  </data_table.DataTable>
 }
 
 view FamilyDecision(family: FamilyEntry) {

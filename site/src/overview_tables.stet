@@ -13,7 +13,12 @@ pub view OfferTable(volunteers: List<VolunteerLine>) {
   live table =
     data_table.table(volunteers, line => line.id, @columns, default_sort: "name", is_paged: false)
 
-  <data_table.Table table={@table} label="Offers" empty="No volunteer has been welcomed yet.">
+  <data_table.Table
+    table={@table}
+    label="Offers"
+    cards={false}
+    empty="No volunteer has been welcomed yet."
+  >
     view cell(line, field) {
       match field {
         "name" => <strong>{line.name}</strong>
@@ -34,13 +39,22 @@ pub view PastWeekTable(weeks: List<PastWeek>) {
     data_table.column("week", "Week"),
     data_table.column("confirmed", "Confirmed"),
     data_table.column("done", "Done"),
-    data_table.column("families", "Families visited"),
+    data_table.column("families", "Families"),
   ]
   live table = data_table.table(weeks, past => "{past.week}", @columns, is_paged: false)
 
-  <data_table.Table table={@table} label="Past weeks" empty="Each week is added here as it ends.">
+  <data_table.Table
+    table={@table}
+    label="Past weeks"
+    cards={false}
+    empty="Each week is added here as it ends."
+  >
     view cell(past, field) {
-      if field == "week" { {wording.week_dates(past.week)} } else { {@table.cell_text(past, field)} }
+      if field == "week" {
+        {wording.week_dates(past.week)}
+      } else {
+        {@table.cell_text(past, field)}
+      }
     }
   </data_table.Table>
 }

@@ -1,4 +1,5 @@
-// The staff's list of accounts. For anyone else the query is refused, and they get the error page.
+// The coordinators' list of accounts. For anyone else the query is refused, and they get the error
+// page.
 import ../../src/account
 import ../../src/people { Person }
 import ../../src/roles { Role }
@@ -8,14 +9,17 @@ view PeopleScreen() at "/people" in Shell {
   live everyone = await Server.people.list()
   live is_admin = await Server.account.is_admin()
 
-  <title>"People"</title>
-  <h1>"People"</h1>
+  <title>"Accounts"</title>
+  <hgroup>
+    <h1>"Accounts"</h1>
+    <p>"Coordinators and admins can read every family's private notes."</p>
+  </hgroup>
   <ul class="list">
     for person in @everyone { <PersonRow person={person} is_admin={@is_admin}/> }
   </ul>
   <h2>"Invite someone"</h2>
   <form
-    class="card"
+    class="card slim"
     on.submit={
       await Server.people.invite(form)
       form.reset()
@@ -41,15 +45,17 @@ view PeopleScreen() at "/people" in Shell {
 view PersonRow(person: Person, is_admin: Bool) {
   <li tabindex="-1">
     <div>
-      "{person.name} ({person.email})"
+      <strong>{person.name}</strong>
       <small>
-        {person.role.name}
+        "{person.email} · {person.role.name}"
         if person.is_invited { ", invited" }
+        if person.is_disabled { ", disabled" }
       </small>
     </div>
     if person.may_change {
       for role in Role.all.filter(it => is_admin and it != person.role) key role {
         <button
+          class="small ghost"
           aria-label="Make {person.email} {role.name}"
           on.click={await Server.people.set_role(person.id, role)}
         >
@@ -58,6 +64,7 @@ view PersonRow(person: Person, is_admin: Bool) {
       }
       verb = if person.is_disabled { "Enable" } else { "Disable" }
       <button
+        class="small ghost"
         aria-label="{verb} {person.email}"
         on.click={await Server.people.set_disabled(person.id, not person.is_disabled)}
       >
@@ -65,6 +72,7 @@ view PersonRow(person: Person, is_admin: Bool) {
       </button>
       if person.is_invited {
         <button
+          class="small ghost"
           aria-label="Delete {person.email}"
           on.click={await Server.people.withdraw(person.id)}
         >

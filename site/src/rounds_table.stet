@@ -38,17 +38,25 @@ table reason(status: Status) -> Str {
 pub view RoundsTable(families: List<FamilyLine>, today: time.Date) {
   // The order is the point of this table, so it can't be sorted.
   live columns = [
-    data_table.column("name", "Family", sortable: false),
+    data_table.column("name", "Family", sortable: false, width: 280, cell_class: "wrap"),
     data_table.column("arrival", "Baby", sortable: false),
-    data_table.column("extra", "Extra", sortable: false),
-    data_table.column("allowance", "Allowance", sortable: false),
-    data_table.column("proposed", "Visits", sortable: false),
-    data_table.column("rounds", "By round", has_data: false),
+    data_table.column("extra", "Extra", sortable: false, width: 110),
+    data_table.column("allowance", "Allowance", sortable: false, width: 100),
+    data_table.column("proposed", "Visits", sortable: false, width: 70),
+    data_table.column("rounds", "By round", width: 230, cell_class: "wrap", has_data: false),
   ]
-  live rows = families.sorted_by(family => family.status is not :asking)
+  var shows_all = false
+  live rows = families
+    .filter(family => @shows_all or not has_moved_on(family))
+    .sorted_by(family => family.status is not :asking)
   live table = data_table.table(@rows, family => family.id, @columns, is_paged: false)
 
-  <data_table.Table table={@table} label="Rounds" empty="No family has been welcomed yet.">
+  <data_table.Table
+    table={@table}
+    class="in-pane"
+    label="Rounds"
+    empty="No family has been welcomed yet."
+  >
     view cell(family, field) {
       match field {
         "name" => <span class="name">
@@ -70,6 +78,17 @@ pub view RoundsTable(families: List<FamilyLine>, today: time.Date) {
       <li><Dot mark={mark}/>{mark.label}</li>
     }
   </ul>
+  if families.any(has_moved_on) {
+    <label>
+      <input type="checkbox" checked={edit @shows_all}/>
+      "Show families whose help has tapered off"
+    </label>
+  }
+}
+
+// There are more of these with each month that the group runs.
+fn has_moved_on(family: FamilyLine) -> Bool {
+  family.status is :tapered_off and not family.is_hard_week
 }
 
 view ExtraPicker(family: FamilyLine, week: time.Date) {

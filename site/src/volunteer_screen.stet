@@ -3,6 +3,7 @@ import ../../src/account
 import ../../src/board
 import ../../src/visits
 import ../../src/volunteers
+import ./home_screen { WaysToJoin }
 import ./layout { Shell }
 import ./offers { OfferPicker }
 import ./open_chores { OpenChores }
@@ -18,7 +19,11 @@ view VolunteerScreen() at "/volunteer" in Shell {
 
   <title>"Volunteering"</title>
   <h1>"Volunteering"</h1>
-  if @me.volunteer is some(standing) { <StandingNotice standing={standing}/> }
+  if @me.volunteer is some(standing) {
+    <StandingNotice standing={standing}/>
+  } else {
+    <WaysToJoin me={@me}/>
+  }
   if @me.volunteer == :active {
     <section class="card stack">
       <h2>"How many visits can you make?"</h2>
@@ -42,7 +47,9 @@ view VolunteerScreen() at "/volunteer" in Shell {
     <section>
       <hgroup>
         <h2>"Open chores"</h2>
-        if @board.spare > 0 { <p>"You can take {@board.spare} more."</p> }
+        if @board.spare > 0 {
+          <p>"You can take {@board.spare} more. Press a chore to take it."</p>
+        }
       </hgroup>
       <OpenChores board={@board}/>
     </section>

@@ -1,0 +1,119 @@
+// Tries every screen on a realistic week. `busy_week` also suits `stet eval`, for screenshots.
+import calls { Edit }
+import test_tabs { css }
+import server/scenarios { TestClient, wait }
+import ../share/chores { Chore }
+import ./account { joined, signed_in }
+import ./families { date }
+import ./group { listed_family }
+import ./main { play }
+import ./notes { NoteFields }
+import ./plan { confirm_week, offering_volunteer }
+import ./state { FamilyDetails }
+import ./visits { first_visit }
+import ./hard_weeks
+import ./board
+import ./volunteers
+
+with scenarios, test_tabs
+
+pub data Cast { coordinator: TestClient, family: TestClient, volunteer: TestClient }
+
+data Household { name: Text, neighborhood: Text, arrival: Text, chores: List<Chore> }
+
+const households: List<Household> = [
+  Household {
+    name: "The Okafors",
+    neighborhood: "Hillside",
+    arrival: "2027-02-24",
+    chores: [:meal, :nap, :laundry, :dog],
+  },
+  Household {
+    name: "Maya and Sam",
+    neighborhood: "Old Town",
+    arrival: "2027-02-17",
+    chores: [:groceries, :dishes],
+  },
+  Household {
+    name: "The Lindqvist-Castellanos family",
+    neighborhood: "Mill Pond",
+    arrival: "2027-02-05",
+    chores: [:siblings, :meal],
+  },
+  Household {
+    name: "Noor Haddad",
+    neighborhood: "",
+    arrival: "2027-01-09",
+    chores: [:company, :ride],
+  },
+  Household {
+    name: "The Parks",
+    neighborhood: "Riverside",
+    arrival: "2027-03-19",
+    chores: [:meal],
+  },
+]
+
+fn settle(coordinator: TestClient, login: Str, household: Household) -> TestClient {
+  Household { name, neighborhood, arrival, chores } = household
+  family = joined(login)
+  family.send(Server.families.sign_up(FamilyDetails { name, neighborhood, arrival: date(arrival) }))
+  for chore in chores { family.send(Server.families.place_chore(chore, none)) }
+  coordinator.send(
+    Server.group.decide_family(calls.Seen.of(listed_family(coordinator, name)), true)
+  )
+  family
+}
+
+// It's Tuesday. Some visits are taken, one is done, and a late offer has changed the plan.
+pub fn busy_week() -> Cast {
+  coordinator = signed_in("admin")
+  logins = ["Ada", "Maya", "Elsa", "Noor", "Jin"]
+  homes = List.filled_by(logins.size, i => settle(coordinator, logins[i], households[i]))
+  _ = homes[0].send(
+    Server.notes.save(
+      Edit.of(
+        NoteFields {},
+        NoteFields {
+          address: "14 Alder Row, top bell",
+          phone: "555 0142",
+          text: "No nuts, please. Text instead of ringing, in case she's asleep.",
+        },
+      )
+    )
+  )
+  homes[3].send(Server.hard_weeks.say(date("2027-03-01"), true))
+  (priya, tom) =
+    (offering_volunteer(coordinator, "Priya", 4), offering_volunteer(coordinator, "Tom", 3))
+  confirm_week(coordinator)
+
+  ids = households.map(household => listed_family(coordinator, household.name).id)
+  priya.send(Server.board.take_chore(ids[1], :groceries, date("2027-03-01")))
+  priya.send(Server.visits.mark_done(first_visit(priya)))
+  priya.send(Server.board.take_chore(ids[0], :meal, date("2027-03-03")))
+  tom.send(Server.board.take_chore(ids[3], :company, date("2027-03-05")))
+  _ = offering_volunteer(coordinator, "Grace", 1)
+  joined("Ben").send(Server.volunteers.sign_up())
+  wait(24h)
+  Cast { coordinator, family: homes[0], volunteer: priya }
+}
+
+test "every screen fits a phone" {
+  set_time_limit(2m)
+  play(() => {
+    Cast { coordinator, family, volunteer } = busy_week()
+    screens: List<(TestClient, List<Text>)> = [
+      (coordinator, ["/plan", "/members", "/allowance", "/people", "/account"]),
+      (family, ["/family", "/family/details"]),
+      (volunteer, ["/volunteer"]),
+    ]
+    for (person, addresses) in screens {
+      tab = person.open_tab("/")
+      tab.resize(360, 740)
+      for address in addresses {
+        tab.visit(address)
+        expect tab.count(css("h1")) == 1 and not tab.overflows_horizontally(css("html"))
+      }
+    }
+  })
+}
