@@ -1,6 +1,6 @@
-import test_tabs { css, role }
+import test_tabs { css, open_blank_tab, role }
 import server/scenarios
-import ./account { joined, signed_in }
+import ./account { joined, sign_in_by_form, signed_in }
 import ./board { confirmed_group }
 import ./families { date, details_of }
 import ./group
@@ -36,11 +36,17 @@ test "the group's day follows its time zone" with test_tabs {
     expect admin.send(Server.allowance.set_zone(Edit.of("UTC", "Mars/Olympus"))) fails e
       and e.message == "Choose a time zone from the list."
 
-    tab = admin.open_tab("/allowance")
+    tab = open_blank_tab()
+    tab.set_time_zone("Pacific/Honolulu")
+    tab.visit("/")
+    sign_in_by_form(tab, "admin", "a-password")
+    tab.click("Choose your group's time zone")
     tab.type("Time zone", "honol")
     tab.click(role(:option, "Pacific/Honolulu"))
     tab.click("Save time zone")
     expect admin.send(Server.group.roster()).today == date("2027-02-28")
+    tab.visit("/plan")
+    expect tab.is_visible("Feb 22 – Feb 28") and not tab.is_visible("Choose your group's time zone")
   })
 }
 

@@ -52,6 +52,10 @@ test "a volunteer takes first visits, which opens the second ones" with test_tab
     expect tab.is_disabled("Bring a meal for ann")
       and tab.is_visible("You can take 1 more. Press a chore to take it.")
 
+    office = group.admin.open_tab("/plan")
+    expect office.texts(css("#hold-up"))
+      == ["Second visits are on hold until there's a volunteer for bo."]
+
     group.wes.send(group.taking("bo", :meal))
     expect becomes_true(5s, () => not tab.is_disabled("Bring a meal for ann"))
     tab.click("Bring a meal for ann")
@@ -59,7 +63,8 @@ test "a volunteer takes first visits, which opens the second ones" with test_tab
     tab.click("I'll do it")
     expect tab.is_disabled("Do the laundry for bo") and tab.is_disabled("1 visit this week")
 
-    office = group.admin.open_tab("/plan")
+    office.reload()
+    expect office.count(css("#hold-up")) == 0
     expect marks(office, "taken", 2) == [2, 1] and marks(office, "open", 2) == [0, 1]
     expect office.is_visible("You've confirmed 4 visits.")
   })

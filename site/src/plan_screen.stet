@@ -1,6 +1,8 @@
 // Where a coordinator looks over the week's visits, and confirms them.
 import calls
 import icons { Icon }
+import locale
+import ../../src/allowance
 import ../../src/overview
 import ../../src/plan { FamilyLine, Plan }
 import ../../src/visits
@@ -15,10 +17,20 @@ view PlanScreen() at "/plan" in Shell {
   live visits = await Server.visits.this_week()
   live volunteers = await Server.overview.volunteers()
   live past_weeks = await Server.overview.past_weeks()
+  live settings = await Server.allowance.settings()
 
   <title>"This week"</title>
   <hgroup><h1>"This week"</h1><p>{wording.week_dates(@plan.proposal.week)}</p></hgroup>
   <Confirmation plan={@plan}/>
+  <HoldUp families={@plan.families}/>
+  if @settings.zone == "UTC" and (locale.zone_name() else "UTC") != "UTC" {
+    <p class="alert">
+      <span>
+        "Days and weeks are counted in UTC. "
+        <a href="/allowance">"Choose your group's time zone"</a>
+      </span>
+    </p>
+  }
   <Totals plan={@plan}/>
   <section id="rounds">
     <hgroup>
@@ -35,6 +47,17 @@ view PlanScreen() at "/plan" in Shell {
     <section id="offers"><h2>"Visits offered"</h2><OfferTable volunteers={@volunteers}/></section>
     <section id="past"><h2>"Past weeks"</h2><PastWeekTable weeks={@past_weeks}/></section>
   </div>
+}
+
+// Names the families that other families' second visits are waiting for.
+view HoldUp(families: List<FamilyLine>) {
+  live waiting = families.filter(family => family.status is :asking and family.taken == 0)
+
+  if not @waiting.is_empty() and families.any(family => 0 < family.taken < family.confirmed) {
+    <p id="hold-up" class="alert warning">
+      "Second visits are on hold until there's a volunteer for {locale.list(@waiting.map(family => family.name))}."
+    </p>
+  }
 }
 
 view Totals(plan: Plan) {
