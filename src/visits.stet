@@ -64,11 +64,8 @@ fn checked(db: State, tx: Tx, seen: Seen<SeenVisit>, action: VisitAction) -> Vis
   visit
 }
 
-// A visit that's done early gets today's date.
 export mutation mark_done(edit db: State, edit tx: Tx, seen: Seen<SeenVisit>) {
-  visit = checked(db, tx, seen, :mark_done)
-  day = if db.today(tx.now) < visit.day { db.today(tx.now) } else { visit.day }
-  db.visits.put(seen.value.id, Visit { ..visit, progress: :done, day })
+  db.visits.put(seen.value.id, Visit { ..checked(db, tx, seen, :mark_done), progress: :done })
 }
 
 export mutation undo_done(edit db: State, edit tx: Tx, seen: Seen<SeenVisit>) {

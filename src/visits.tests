@@ -28,17 +28,17 @@ test "a volunteer moves a visit and marks it done, and everyone sees that" with 
     expect becomes_true(5s, () => home.texts(css(rows)) == ["Bring a meal", "Friday · With vic"])
 
     tab.click("Mark done: Bring a meal for ann")
-    expect tab.texts(css(rows)) == ["Bring a meal", "Today · For ann", "Done"]
+    expect tab.texts(css(rows)) == ["Bring a meal", "Friday · For ann", "Done"]
     office = group.admin.open_tab("/plan")
     expect office.texts(css("#visits tbody tr > *")) == [
       "bo", "Do the laundry", "wes", "Tuesday", "Planned", "Cancel",
-      "ann", "Bring a meal", "vic", "Today", "Done", "",
+      "ann", "Bring a meal", "vic", "Friday", "Done", "",
     ]
     expect office.texts(css(".stats dd")) == ["2", "7", "4", "2", "1 done"]
     expect marks(office, "done", 2) == [1, 0] and marks(office, "taken", 2) == [0, 1]
 
     tab.click("Undo: Bring a meal for ann")
-    expect tab.texts(css(rows)) == ["Bring a meal", "Today · For ann"]
+    expect tab.texts(css(rows)) == ["Bring a meal", "Friday · For ann"]
   })
 }
 
