@@ -56,6 +56,7 @@ export mutation decide_family(
   id = seen.value.id
   seen.check_unchanged(family_entry(db, id))
   if is_in {
+    check_can_sign_in(tx, id)
     _ = db.families.update(id, family => { family.standing = :active })
   } else {
     remove_family(edit db, id, tx.now)
@@ -71,7 +72,18 @@ export mutation decide_volunteer(
 ) {
   id = seen.value.id
   seen.check_unchanged(volunteer_entry(db, id))
-  if is_in { db.volunteers.put(id, :active) } else { remove_volunteer(edit db, id, tx.now) }
+  if is_in {
+    check_can_sign_in(tx, id)
+    db.volunteers.put(id, :active)
+  } else {
+    remove_volunteer(edit db, id, tx.now)
+  }
+}
+
+fn check_can_sign_in(tx: Tx, id: Str) {
+  if tx.members.get(id)?.disabled == true {
+    fail calls.invalid("Their account is disabled. Enable it under Accounts first.")
+  }
 }
 
 pub fn remove_family(edit db: State, id: Str, now: Moment) {

@@ -94,6 +94,12 @@ test "disabling an account takes it out of the group, whatever an older screen s
       and e.code == "changed_elsewhere"
     roster = admin.send(Server.group.roster())
     expect roster.families[0].standing is :removed and roster.volunteers[0].standing is :removed
+
+    welcoming = Server.group.decide_family(Seen.of(roster.families[0]), true)
+    expect admin.send(welcoming) fails e and e.message.contains("account is disabled")
+    expect decide_on_volunteer(admin, "ann", true) fails e and e.message.contains("is disabled")
+    admin.send(Server.people.set_disabled(seen.id, false))
+    admin.send(welcoming)
   })
 }
 
