@@ -1,5 +1,5 @@
 // Joining, signing in, and a user's own account.
-import calls
+import calls { Edit }
 import server/backend { Password, Session, User }
 import ../share/joining { anyone_may_join }
 import ./access
@@ -29,6 +29,12 @@ export query me(user: User, db: State) -> Me {
     is_coordinator: access.Person.of(user).is_coordinator,
     newcomers: access.newcomer_count(db, user),
   }
+}
+
+export mutation rename(user: User, edit db: State, change: Edit<UserName>) -> UserName {
+  name = change.over(db.names.get(user.id) else fail calls.not_found())
+  db.names.put(user.id, name)
+  name
 }
 
 export query is_admin(user: User) -> Bool { user.role >= Role.admin.rank() }

@@ -1,17 +1,44 @@
 // A user's own account.
+import editing { Draft }
+import widgets/toasts
 import ../../src/account
 import ./home_screen { WaysToJoin }
 import ./layout { Field, Shell }
 
 view AccountScreen() at "/account" in Shell {
   live me = await Server.account.me()
-  var is_changed = false
 
   <title>"Your account"</title>
   <h1>"Your account"</h1>
   if @me.family is none or @me.volunteer is none { <WaysToJoin me={@me}/> }
+  <div class="columns halves">
+    <NameForm saved={@me.name}/>
+    <PasswordForm/>
+  </div>
+}
+
+view NameForm(saved: account.UserName) {
+  var draft = Draft.of(saved)
+
   <form
-    class="card slim"
+    class="card"
+    edits={edit @draft}
+    key={1}
+    on.submit={
+      await Server.account.rename(form)
+      toasts.show("Your name has been saved.", kind: :success)
+    }
+  >
+    <Field label="Your name" hint="If you volunteer, families see this." value={edit @draft} required/>
+    <button>"Save name"</button>
+  </form>
+}
+
+view PasswordForm() {
+  var is_changed = false
+
+  <form
+    class="card"
     on.submit={
       @is_changed = false
       await Server.account.change_password(form)
@@ -33,7 +60,7 @@ view AccountScreen() at "/account" in Shell {
       required
       autocomplete="new-password"
     />
-    <button class="primary">"Change password"</button>
+    <button>"Change password"</button>
     <p role="status">
       if @is_changed { "Your password has been changed." }
     </p>
