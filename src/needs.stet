@@ -19,6 +19,15 @@ pub fn is_over_allowance(db: State, week: Week, id: Str) -> Bool {
 }
 
 pub fn status(db: State, today: time.Date, id: Str) -> Status {
+  // The rules and the code both go by this, so only this claim would notice a slip in it.
+  claim (result is :asking)
+    == (db.families.row(id) is some(asker)
+      and asker.standing is :active
+      and asker.details.arrival <= today
+      and allowance(db, today.monday(), id) > 0
+      and not asker.is_paused
+      and asker.wishes.chores.size > 0)
+
   family = db.families.get(id) else return :not_in_group
   if family.standing is not :active { return :not_in_group }
   if family.details.arrival > today { return :expecting }
@@ -71,6 +80,11 @@ pub fn is_anyone_waiting(db: State, today: time.Date) -> Bool {
 // Every family, in the order that each round takes them. The newest baby is first. Between two that
 // came on the same day, the family that was given fewer visits last week goes first.
 pub fn line(db: State, week: Week) -> List<(Text, Family)> {
+  claim is_permutation(result, db.families.entries())
+  claim every i in 1..result.size {
+    result[i - 1].1.details.arrival.day_number() >= result[i].1.details.arrival.day_number()
+  }
+
   last_week = week.plus_days(-7) else week
   db.families.all()
     .to_list()

@@ -29,7 +29,12 @@ view NameForm(saved: account.UserName) {
       toasts.show("Your name has been saved.", kind: :success)
     }
   >
-    <Field label="Your name" hint="If you volunteer, families see this." value={edit @draft} required/>
+    <Field
+      label="Your name"
+      hint="If you volunteer, families see this."
+      value={edit @draft}
+      required
+    />
     <button>"Save name"</button>
   </form>
 }
