@@ -15,7 +15,17 @@ h2 { font: 600 1.35rem / 1.25 var(--font-heading) }
 main section:not(.card) { padding-top: 0; border-top: 0 }
 .brand { font-family: var(--font-heading) }
 .shell nav .badge { background: var(--primary); color: var(--primary-foreground) }
-.me { --gap: 0.5rem; color: inherit; text-decoration: none }
+.me { --gap: 0.5rem; flex-wrap: nowrap; color: inherit; text-decoration: none }
+.my-name { max-width: 9rem; overflow: hidden; text-overflow: ellipsis; white-space: nowrap }
+
+/* On a tablet, a coordinator's links need the room. */
+@media (48rem < width < 72rem) {
+  .my-name, header:has(nav > :nth-child(4)) .brand span { display: none }
+  nav:has(> :nth-child(5)) svg { display: none }
+}
+
+.alert { max-width: none }
+.card .empty { padding-block: 1rem }
 .halves { --column-width: 24rem; --gap: 1.25rem; align-items: start }
 .halves:has(> #past) { column-gap: 3rem }
 .halves form { max-width: none }

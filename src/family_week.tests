@@ -61,7 +61,7 @@ test "a family that has no visit is told why" {
     confirm_week(admin)
 
     expect families.map(family => headline(family.open_tab("/family"))) == [
-      "No visits until you're welcomed",
+      "Visits begin once you're in the group",
       "Your visits are paused",
       "Visits begin when your baby comes",
       "Your weeks of help have ended",

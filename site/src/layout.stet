@@ -32,10 +32,14 @@ pub view Shell(children: view()) in Layout {
 
   <div class="shell">
     <header>
-      <a class="brand" href="/"><Icon name={icons.hand_heart}/>"Help That Tapers Off"</a>
+      <a class="brand" href="/" aria-label="Help That Tapers Off">
+        <Icon name={icons.hand_heart}/><span>"Help That Tapers Off"</span>
+      </a>
       <Sections me={@me}/>
       <div class="row">
-        <a class="me row wide-only" href="/account"><Avatar name={@me.name}/>{@me.name}</a>
+        <a class="me row wide-only" href="/account" aria-label="Your account">
+          <Avatar name={@me.name}/><span class="my-name">{@me.name}</span>
+        </a>
         <button class="ghost small" on.click={Server.sign_out("/")}>"Sign out"</button>
       </div>
     </header>

@@ -40,7 +40,7 @@ fn news_for(week: FamilyWeek) -> News {
   }
 
   match week.status {
-    :not_in_group => News { headline: "No visits until you're welcomed" }
+    :not_in_group => News { headline: "Visits begin once you're in the group" }
     :expecting => News {
       headline: "Visits begin when your baby comes",
       detail: "If that's earlier or later than you expected, correct the date in your details.",
