@@ -56,6 +56,7 @@ test "a volunteer takes first visits, which opens the second ones" with test_tab
     expect office.texts(css("#hold-up"))
       == ["Second visits are on hold until there's a volunteer for bo."]
 
+    expect tab.is_visible("These open once every family has a volunteer.")
     group.wes.send(group.taking("bo", :meal))
     expect becomes_true(5s, () => not tab.is_disabled("Bring a meal for ann"))
     tab.click("Bring a meal for ann")
@@ -168,5 +169,42 @@ test "a chore is taken once, though the reply is lost or the server crashes" {
     kill()
     start([])
     expect group.vic.send(Server.board.open_chores()).spare == 1
+  })
+}
+
+test "a volunteer who has nothing to take is told why" with test_tabs {
+  play(() => {
+    admin = signed_in("admin")
+    (ann, vic) = (asking_family(admin, "ann", "2027-02-26"), offering_volunteer(admin, "vic", 2))
+    tab = vic.open_tab("/volunteer")
+    expect tab.has_text(css(".empty"), "once a coordinator has confirmed")
+
+    confirm_week(admin)
+    vic.send(Server.board.take_chore(listed_family(admin, "ann").id, :meal, date("2027-03-01")))
+    _ = asking_family(admin, "bo", "2027-02-15")
+    tab.reload()
+    expect tab.has_text(css("main"), "a family that isn't on your list still has no visit")
+
+    ann.send(Server.families.set_paused(true))
+    tab.reload()
+    expect tab.has_text(css(".empty"), "There's no chore left to take.")
+  })
+}
+
+test "pressing the button takes one chore, whatever the network does" with test_tabs {
+  play(() => {
+    admin = signed_in("admin")
+    asking_family(admin, "ann", "2027-02-26").send(Server.families.drop_chore(:laundry))
+    vic = offering_volunteer(admin, "vic", 2)
+    confirm_week(admin)
+
+    // Both of Ann's visits are meals, so a call that was made twice would take them both.
+    tab = vic.open_tab("/volunteer")
+    tab.click(css(".open-chore:first-of-type"))
+    tab.click("Today")
+    tab.set_network(each(:lost_request(1), :lost_reply(1), :repeat(5s)))
+    tab.click("I'll do it")
+    wait(45s)
+    expect tab.count(css(".visit")) == 1 and tab.count(css(".open-chore")) == 1
   })
 }

@@ -3,9 +3,11 @@ import server/scenarios { TestClient, anonymous, becomes_true, wait }
 import server/two_worlds
 import ./account { joined }
 import ./board { Group, confirmed_group }
+import ./families { date }
 import ./group { decide_on_volunteer, listed_family }
 import ./main { play }
 import ./visits { first_visit }
+import ./hard_weeks
 
 with scenarios
 
@@ -81,7 +83,7 @@ test "a volunteer loses the notes however they stop holding the chore" {
 
 // At the end the outsiders make every call, including any that's added later, and the test fails if
 // a reply depends on the notes. Vic once held one of Ann's chores, and Wes holds one of Bo's.
-test "nothing that an outsider is sent depends on a family's notes" {
+test "nothing that an outsider is sent depends on a family's notes, or on its hard week" {
   set_time_limit(5m)
   two_worlds.run(play, worlds => {
     group = confirmed_group()
@@ -91,8 +93,13 @@ test "nothing that an outsider is sent depends on a family's notes" {
     _ = worlds.secretly_either(
       owner: group.ann,
       outsiders: [group.bo, group.vic, group.wes, joined("mal"), anonymous()],
-      () => group.ann.post_call(writing("Key under the mat")),
-      () => group.ann.post_call(writing("Door code 4711")),
+      () => confide(group.ann, "Key under the mat", true),
+      () => confide(group.ann, "Door code 4711", false),
     )
   })
+}
+
+fn confide(family: TestClient, notes: Str, is_hard_week: Bool) -> scenarios.Reply {
+  family.send(Server.hard_weeks.say(date("2027-03-01"), is_hard_week))
+  family.post_call(writing(notes))
 }

@@ -122,3 +122,23 @@ test "removing a volunteer or a family cancels their planned visits, and keeps t
     expect group.vic.send(Server.visits.to_make()).is_empty()
   })
 }
+
+test "a visit is flagged once its day has passed, and into the next week" with test_tabs {
+  play(() => {
+    group = confirmed_group()
+    group.vic.send(group.taking("ann", :meal, day: "2027-03-01"))
+    var shown = List<Text>()
+    for days in [0, 1, 6] {
+      wait(24h * days)
+      tab = group.vic.open_tab("/volunteer")
+      shown.push(tab.texts(css(rows)).join(", "))
+      tab.close()
+    }
+
+    expect shown == [
+      "Bring a meal, Today · For ann",
+      "Bring a meal, Monday · For ann, Not marked done",
+      "Bring a meal, Mar 1 · For ann, Not marked done",
+    ]
+  })
+}
