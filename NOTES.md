@@ -13,6 +13,9 @@ The brief is silent on these. Each line says what the app does for now.
   runs out.
 - **Who checks an arrival date?** A coordinator sees it when welcoming the family, and each time
   they confirm a week. A family can change its date, and nobody is told.
+- **May a volunteer get the notes back?** Yes, by undoing "done" within the same week, which is
+  there for a slip of the finger. A volunteer can also take a chore, read the notes and cancel. The
+  family sees that canceled visit, with their name, until the week ends.
 - **Can two parents each have an account for one family?** No. They share one.
 
 ## Rules that must always hold
@@ -22,12 +25,14 @@ The brief is silent on these. Each line says what the app does for now.
 - **Anyone with an account** can sign up as a family, as a volunteer or as both. They see nothing of
   anyone else until a coordinator has welcomed them.
 - A **family** sees its own details, allowance and visits, and the names of its volunteers. Only it
-  can change its details, its list of chores and its notes. It sees nothing of other families.
-- A **volunteer** sees the name, neighborhood, baby's age and open chores of each family that has a
+  can change its details, its list of chores and its notes. It can pause its visits, cancel a planned
+  one, and tell the coordinators that its week is hard. It sees nothing of other families.
+- A **volunteer** sees the name, neighborhood, arrival date and open chores of each family that has a
   confirmed visit to take. Only they can say how many visits they can make, take a chore in their
-  name, and mark it done.
+  name, and mark it done. They can move or cancel it, and can't take their own family's.
 - A **coordinator** sees everything. Only a coordinator can welcome or remove a family or a
-  volunteer, set the allowance, add extra visits, and confirm a week.
+  volunteer, set the allowance, add extra visits, and confirm a week. They can also pause a family, and
+  cancel a planned visit.
 - An **admin** is a coordinator who can also give roles.
 
 ### Sharing
@@ -55,3 +60,22 @@ The brief is silent on these. Each line says what the app does for now.
   allowance is above zero. It has *asked* if it has listed a chore and isn't paused.
 - A baby's age is counted in whole weeks on Monday, so an allowance doesn't shrink in midweek.
 - A volunteer *holds* a chore from taking it until it's done or canceled, or its week ends.
+- The allowance starts at four visits, drops by one every two weeks until it's one, and ends at
+  twelve weeks, until a coordinator changes those numbers. The week that a baby comes in counts as
+  age 0, and so does the next unless they came on a Monday.
+- A coordinator can add up to three extra visits, for this week only, even for a family that has
+  tapered off.
+- An allowance is never lowered below the visits that a family already has. A lower setting then
+  begins next Monday, and removing extra or changing the arrival date is refused.
+- Between babies who came on the same day, the family that had fewer visits confirmed last week goes
+  first, and then the one that signed up first.
+- A family's visits go down its ranking, and start again from the top if there are more visits than
+  chores. Volunteers may take them in any order. A family can ask for fewer than it's allowed.
+- A volunteer offers up to seven visits, for this week or next, and no fewer than they've taken.
+  Only this week can be confirmed, and nothing carries over.
+- If anything changes after a week is confirmed, visits that have a volunteer stay, and the rest are
+  shared again for a coordinator to confirm. Pausing or a lower allowance closes open chores at once.
+- A canceled visit's chore is open again. A visit can be marked done early, or after its week.
+- Removing someone, or disabling their account, cancels their planned visits for this week.
+- An arrival date can be up to 40 weeks ahead, or two years ago. Visits begin on that date, so a
+  family whose baby is late has to correct it.
