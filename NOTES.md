@@ -48,6 +48,7 @@ The brief is silent on these. Each line says what the app does for now.
 - Nobody can take a visit that a coordinator hasn't confirmed, so no two volunteers get the same one.
 - No volunteer has more visits in a week than they offered.
 - A visit is never erased, or moved to another family or volunteer.
+- A new time zone never takes the group back to a week that has visits, or to before one.
 
 ### Privacy
 - A family's private notes, with its address and phone number, are seen only by that family, the
@@ -56,6 +57,9 @@ The brief is silent on these. Each line says what the app does for now.
 ## Other rules that a user would notice
 - A week runs from Monday to Sunday, in the time zone that a coordinator has chosen. That's UTC at
   first.
+- While it's Sunday in one zone and Monday in another, moving to the later one begins the new week
+  at once. Moving to the earlier one is refused if either week has a visit, even a canceled one,
+  and can be done once it's Monday in both.
 - A family is *eligible* once it has been welcomed and its baby has arrived, for as long as its
   allowance is above zero. It has *asked* if it has listed a chore and isn't paused.
 - A baby's age is counted in whole weeks on Monday, so an allowance doesn't shrink in midweek.

@@ -28,9 +28,18 @@ export mutation set_taper(_: Staff, edit db: State, edit tx: Tx, change: Edit<Ta
   db.policy.taper
 }
 
-export mutation set_zone(_: Staff, edit db: State, change: Edit<Text?>) -> Text? {
+// Around midnight on Sunday, a new zone can change which week it is.
+export mutation set_zone(_: Staff, edit db: State, edit tx: Tx, change: Edit<Text?>) -> Text? {
   zone = change.over(some(db.policy.zone)) else ""
   if tzdata.load(zone) is none { fail calls.invalid("Choose a time zone from the list.") }
+  old_week = db.today(tx.now).monday()
   db.policy.zone = zone
+  week = db.today(tx.now).monday()
+  if week != old_week and db.has_visits_from(week) {
+    fail calls.invalid(
+      "It's another week there just now, and visits have already been taken. Choose this zone once it's Monday in both places."
+    )
+  }
+
   zone
 }

@@ -1,11 +1,13 @@
 import test_tabs { css, open_blank_tab, role }
 import server/scenarios
+import ../share/chores { Chore }
 import ./account { joined, sign_in_by_form, signed_in }
 import ./board { confirmed_group }
 import ./families { date, details_of }
-import ./group
+import ./group { listed_family }
 import ./main { play }
-import ./plan
+import ./notes { writing }
+import ./plan { asking_family, confirm_week, offering_volunteer }
 
 with scenarios
 
@@ -94,5 +96,64 @@ test "a family can't move its date to one that allows fewer visits than it has" 
       Server.families.change_details(Edit.of(saved, details_of("ann", "2027-01-01")))
     )
     expect allowances(group.admin) == [3, 1]
+  })
+}
+
+fn moving(from: Str, to: Str) -> calls.ExportCall<Text?> {
+  Server.allowance.set_zone(Edit.of(from, to))
+}
+
+// At 09:00 UTC on Monday, it's 22:00 on Sunday in Pago Pago.
+test "a new time zone doesn't bring back a week's visits, or their notes" with test_tabs {
+  play(() => {
+    admin = signed_in("admin")
+    (ann, vic) = (asking_family(admin, "ann", "2027-02-27"), offering_volunteer(admin, "vic", 3))
+    _ = ann.send(writing("Key under the mat"))
+    confirm_week(admin)
+    id = listed_family(admin, "ann").id
+    for chore in [Chore.meal, :laundry, :meal] {
+      vic.send(Server.board.take_chore(id, chore, date("2027-03-03")))
+    }
+
+    scenarios.wait(24h * 7)
+    _ = admin.send(Server.allowance.set_taper(Edit.of(Taper {}, Taper { first_visits: 1 })))
+    tab = admin.open_tab("/allowance")
+    tab.type("Time zone", "pago")
+    tab.click(role(:option, "Pacific/Pago Pago"))
+    tab.click("Save time zone")
+    expect admin.send(Server.plan.this_week()).families.map(it => (it.taken, it.allowance))
+      == [(0, 1)]
+    expect vic.send(Server.notes.of_family(id)) is none
+    expect tab.screen().contains("Choose this zone once it's Monday in both places.")
+
+    tab.close()
+    scenarios.wait(2h)
+    expect admin.send(moving("UTC", "Pacific/Pago_Pago")) == "Pacific/Pago_Pago"
+  })
+}
+
+// Last week is empty here. Going back to it would leave Ann's visit in a later week, where a lower
+// allowance, or removing Vic, would miss it.
+test "a new time zone doesn't leave a visit in a week that hasn't begun" {
+  play(() => {
+    group = confirmed_group()
+    group.vic.send(group.taking("ann", :meal))
+    expect group.admin.send(moving("UTC", "Pacific/Pago_Pago")) fails e
+      and e.message.contains("another week there")
+  })
+}
+
+test "a new time zone can change the day, or begin next week early" {
+  play(() => {
+    group = confirmed_group()
+    group.vic.send(group.taking("ann", :meal))
+    scenarios.wait(24h)
+    _ = group.admin.send(moving("UTC", "Pacific/Pago_Pago"))
+    expect group.admin.send(Server.group.roster()).today == date("2027-03-01")
+
+    scenarios.wait(24h * 5 + 2h)
+    _ = group.admin.send(moving("Pacific/Pago_Pago", "Pacific/Kiritimati"))
+    expect group.admin.send(Server.group.roster()).today == date("2027-03-08")
+    expect group.admin.send(moving("Pacific/Kiritimati", "UTC")) fails e and e.kind is :invalid
   })
 }

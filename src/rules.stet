@@ -116,12 +116,19 @@ pub fn first_visits_come_first(before: State, after: State, today: time.Date) ->
   })
 }
 
-// This can be broken by taking a chore, or by anything that lowers an allowance.
-pub fn within_allowances(before: State, after: State, week: Week) -> Bool {
+// Going back would give a volunteer the notes again, and judge old visits by a newer allowance. A
+// visit that was left in a later week would escape the rules, which look at this week's.
+pub fn weeks_stay_over(after: State, old_week: Week, week: Week) -> Bool {
+  week == old_week or not after.has_visits_from(week)
+}
+
+// This can be broken by taking a chore, by anything that lowers an allowance, or by a change to
+// which week it is.
+pub fn within_allowances(before: State, after: State, old_week: Week, week: Week) -> Bool {
   all_new_visits(before, after, visit => not needs.is_over_allowance(after, week, visit.family_id))
     and after.families.all().keys().all(id => {
       is_lowered = needs.allowance(after, week, id) < needs.allowance(before, week, id)
-      not (is_lowered and needs.is_over_allowance(after, week, id))
+      not ((is_lowered or week != old_week) and needs.is_over_allowance(after, week, id))
     })
 }
 

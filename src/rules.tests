@@ -29,9 +29,14 @@ fn sample() -> State {
 }
 
 // Returns the name of the rule that this edit would break, or "". Cora is the coordinator.
-fn broken_by(user_id: Str, before: State = sample(), make_edit: fn(edit State)) -> Text {
+fn broken_by(
+  user_id: Str,
+  before: State = sample(),
+  at: Moment = now,
+  make_edit: fn(edit State),
+) -> Text {
   role = if user_id == "cora" { Role.coordinator } else { Role.member }
-  var after = copy before, tx = saved_state.fake_tx(user_id, now, role.rank())
+  var after = copy before, tx = saved_state.fake_tx(user_id, at, role.rank())
   make_edit(edit after)
   saved_state.run_rules(before, after, edit tx)
   if tx.broken_rule is some(rule) { "{rule.text()}" } else { "" }
@@ -153,6 +158,29 @@ test "no family has more visits than its allowance" {
 
   db.extras.put((week, "bo"), 1)
   expect broken_by_taking("vic", visit_to("bo"), db) == ""
+}
+
+// As Monday begins in UTC, it's still Sunday in Lima.
+fn broken_by_going_back(before: State, monday: Str) -> Text {
+  broken_by("cora", before, at: date(monday).start_of_day(), db => {
+    db.policy.zone = "America/Lima"
+  })
+}
+
+test "a new time zone never goes back to a week's visits, or to before them" {
+  monday = each("2027-03-01", "2027-03-08")
+  expect broken_by_going_back(sample(), monday) == ""
+  expect broken_by_going_back(under_way(), monday).contains("a new time zone")
+  expect broken_by_going_back(under_way(), "2027-03-15") == ""
+}
+
+test "the allowance is judged in the week that a change leads to" {
+  var before = under_way()
+  before.visits.put("2", visit_to("ann"))
+  before.policy.taper.first_visits = 1
+  var after = copy before
+  after.policy.zone = "America/Lima"
+  expect not within_allowances(before, after, date("2027-03-08"), week)
 }
 
 test "no volunteer has more visits than they offered" {

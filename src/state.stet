@@ -130,7 +130,21 @@ pub fn State.visits_in(self, week: Week) -> List<(Text, Visit)> {
   @visits.all_with_key(it => it.week, week).to_list()
 }
 
+// Whether any visit, even a canceled one, is in this week or a later one.
+pub fn State.has_visits_from(self, week: Week) -> Bool {
+  claim result == (any id: Text { @visits.row(id) is some(visit) and visit.week >= week })
+
+  @visits.all().values().any(visit => visit.week >= week)
+}
+
 pub fn State.taken_for(self, week: Week, family_id: Str) -> Size {
+  claim (result > 0) == (any id: Text {
+    @visits.row(id) is some(visit)
+      and visit.week == week
+      and visit.family_id == family_id
+      and visit.progress is not :canceled
+  })
+
   @visits.count_by(it => it.family, (week, family_id))
 }
 
@@ -245,9 +259,17 @@ pub State is saved_state.Stored {
     )
     proved require firsts_first
 
+    // A change of time zone can make these differ.
+    (old_week, week) = (today.monday(), after.today(tx.now).monday())
+    weeks_stay_over = tx.keeps_rule(
+      "a new time zone never goes back to a week's visits, or to before them",
+      rules.weeks_stay_over(after, old_week, week),
+    )
+    proved require weeks_stay_over
+
     within_allowances = tx.keeps_rule(
       "no family has more visits than its allowance",
-      rules.within_allowances(before, after, today.monday()),
+      rules.within_allowances(before, after, old_week, week),
     )
     proved require within_allowances
 
