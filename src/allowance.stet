@@ -4,7 +4,8 @@ import tzdata
 import server/backend { Now, Staff, Tx }
 import ../share/taper { Taper }
 import ./needs
-import ./state { OutgoingTaper, Policy, State }
+import ./state { OutgoingTaper, Policy, State, Week }
+import ./terms
 
 // `is_deferred` says that `taper` only begins next week.
 pub data Settings { taper: Taper, is_deferred: Bool, zone: Text }
@@ -18,6 +19,22 @@ export query zones(_: Staff) -> List<Text> { tzdata.names() }
 
 // The new taper begins at once, unless that would leave a family with more visits than it allows.
 export mutation set_taper(_: Staff, edit db: State, edit tx: Tx, change: Edit<Taper>) -> Taper {
+  spec this_week = old db.today(tx.now).monday()
+  claim if succeeds {
+    spec at_once = State { ..old db, policy: Policy { taper: result } }
+    spec is_too_late = any id: Text {
+      old db.families.row(id) is not none
+        and terms.visits_to(old db, this_week, id) > terms.allowance(at_once, this_week, id)
+    }
+
+    terms.setting(db, this_week)
+      == (if is_too_late { terms.setting(old db, this_week) } else { result })
+  }
+
+  claim if succeeds {
+    every later: Week { later <= this_week or terms.setting(db, later) == result }
+  }
+
   week = db.today(tx.now).monday()
   outgoing = OutgoingTaper { last_week: week, taper: db.policy.taper_in(week) }
   db.policy = Policy { ..db.policy, taper: change.over(db.policy.taper), outgoing: none }

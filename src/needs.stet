@@ -3,11 +3,14 @@ import time
 import ../share/chores { Chore }
 import ../share/taper { weeks_old }
 import ./state { ExtraVisits, Family, State, Week }
+import ./terms
 
 // Why a family isn't in line for visits, or that it is.
 pub type Status = not_in_group | expecting | tapered_off | paused | no_chores | asking
 
 pub fn allowance(db: State, week: Week, id: Str) -> Size {
+  claim result == terms.allowance(db, week, id)
+
   family = db.families.get(id) else return 0
   db.policy.taper_in(week).visits_at(weeks_old(family.details.arrival, week)) + extra(db, week, id)
 }
@@ -15,18 +18,13 @@ pub fn allowance(db: State, week: Week, id: Str) -> Size {
 pub fn extra(db: State, week: Week, id: Str) -> ExtraVisits { db.extras.get((week, id)) else 0 }
 
 pub fn is_over_allowance(db: State, week: Week, id: Str) -> Bool {
+  claim result == (terms.visits_to(db, week, id) > terms.allowance(db, week, id))
+
   db.taken_for(week, id) > allowance(db, week, id)
 }
 
 pub fn status(db: State, today: time.Date, id: Str) -> Status {
-  // The rules and the code both go by this, so only this claim would notice a slip in it.
-  claim (result is :asking)
-    == (db.families.row(id) is some(asker)
-      and asker.standing is :active
-      and asker.details.arrival <= today
-      and allowance(db, today.monday(), id) > 0
-      and not asker.is_paused
-      and asker.wishes.chores.size > 0)
+  claim (result is :asking) == terms.is_asking(db, today, id)
 
   family = db.families.get(id) else return :not_in_group
   if family.standing is not :active { return :not_in_group }
@@ -38,6 +36,7 @@ pub fn status(db: State, today: time.Date, id: Str) -> Status {
 
 // The most visits that a family may be given this week.
 pub fn limit(db: State, today: time.Date, id: Str) -> Size {
+  claim result == terms.limit(db, today, id)
   claim result <= allowance(db, today.monday(), id)
   claim (result > 0) == (status(db, today, id) is :asking)
 
@@ -99,10 +98,14 @@ pub fn line(db: State, week: Week) -> List<(Text, Family)> {
 
 // How many visits the volunteers who are in the group can still make.
 pub fn spare_visits(db: State, week: Week) -> Size {
+  claim result == db.volunteers.entries().sum(((id, _)) => terms.spare_visits_of(db, week, id))
+
   db.volunteers.all().keys().sum(id => spare_visits_of(db, week, id))
 }
 
 pub fn spare_visits_of(db: State, week: Week, volunteer_id: Str) -> Size {
+  claim result == terms.spare_visits_of(db, week, volunteer_id)
+
   if db.volunteers.get(volunteer_id) != :active { return 0 }
   max(0, (db.offers.get((week, volunteer_id)) else 0) - db.taken_by(week, volunteer_id))
 }

@@ -13,6 +13,7 @@ import ../share/taper { Taper }
 import ./access { Person }
 import ./roles { Role }
 import ./rules
+import ./terms
 
 // A form shows the message that follows each `where`.
 pub type UserName = Text
@@ -138,6 +139,7 @@ pub fn State.has_visits_from(self, week: Week) -> Bool {
 }
 
 pub fn State.taken_for(self, week: Week, family_id: Str) -> Size {
+  claim result == terms.visits_to(self, week, family_id)
   claim (result > 0) == (any id: Text {
     @visits.row(id) is some(visit)
       and visit.week == week
@@ -149,6 +151,8 @@ pub fn State.taken_for(self, week: Week, family_id: Str) -> Size {
 }
 
 pub fn State.taken_by(self, week: Week, volunteer_id: Str) -> Size {
+  claim result == terms.visits_by(self, week, volunteer_id)
+
   @visits.count_by(it => it.volunteer, (week, volunteer_id))
 }
 

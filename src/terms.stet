@@ -1,0 +1,79 @@
+// What NOTES.md means by a family's allowance and its visits, worked out from the saved rows alone.
+// The code and `State.rules` share the functions in needs.stet, and each of those is proved to
+// agree with this file. So keep it apart from them, and call none of them here.
+import time
+import ../share/taper { Taper }
+import ./state { State, Week }
+
+// The latest setting, unless the one before it was kept on until the end of this week or later.
+pub spec fn setting(db: State, week: Week) -> Taper {
+  kept = db.policy.outgoing else return db.policy.taper
+  if week.day_number() > kept.last_week.day_number() { db.policy.taper } else { kept.taper }
+}
+
+// A baby who came after Monday is allowed as much as one who came on it.
+spec fn visits_after(taper: Taper, days: Int) -> Int {
+  opaque
+
+  if days >= 7 * taper.length { return 0 }
+  steps_down = max(0, days) / (7 * taper.step)
+  taper.first_visits - min(steps_down, taper.first_visits - 1)
+}
+
+pub spec fn allowance(db: State, week: Week, id: Str) -> Int {
+  family = db.families.row(id) else return 0
+  days = week.day_number() - family.details.arrival.day_number()
+  visits_after(setting(db, week), days) + (db.extras.row((week, id)) else 0)
+}
+
+// A family is eligible once it's welcomed and its baby has come, while it has any allowance. It has
+// asked if it has listed a chore and isn't paused.
+pub spec fn is_asking(db: State, today: time.Date, id: Str) -> Bool {
+  db.families.row(id) is some(family)
+    and family.standing is :active
+    and family.details.arrival <= today
+    and allowance(db, today.monday(), id) > 0
+    and not family.is_paused
+    and family.wishes.chores.size > 0
+}
+
+// Its allowance, or as many as it asked for if that's fewer.
+pub spec fn limit(db: State, today: time.Date, id: Str) -> Int {
+  if not is_asking(db, today, id) { return 0 }
+  allowed = allowance(db, today.monday(), id)
+  if db.families.row(id)?.wishes.most_visits is some(most) and most < allowed {
+    most
+  } else {
+    allowed
+  }
+}
+
+// The store counts no higher than this.
+const most_counted = 1 << 50
+
+// A visit counts for its family and its volunteer from when it's taken, unless it's canceled.
+pub spec fn visits_to(db: State, week: Week, family_id: Str) -> Int {
+  opaque
+
+  theirs = db.visits.contents().filter((_, visit) => {
+    visit.week == week and visit.family_id == family_id and visit.progress is :planned | :done
+  })
+
+  min(theirs.size(), most_counted)
+}
+
+pub spec fn visits_by(db: State, week: Week, volunteer_id: Str) -> Int {
+  opaque
+
+  theirs = db.visits.contents().filter((_, visit) => {
+    visit.week == week and visit.volunteer_id == volunteer_id and visit.progress is :planned | :done
+  })
+
+  min(theirs.size(), most_counted)
+}
+
+// What a volunteer who is in the group has offered, and not yet taken.
+pub spec fn spare_visits_of(db: State, week: Week, id: Str) -> Int {
+  offered = if db.volunteers.row(id) == :active { db.offers.row((week, id)) else 0 } else { 0 }
+  offered - min(offered, visits_by(db, week, id))
+}
