@@ -6,6 +6,7 @@ import ../share/chores { Chore }
 import ./access
 import ./needs
 import ./state { State, Visit }
+import ./terms
 
 // `rank` is 1 for the family's first choice.
 pub data OpenChore { chore: Chore, rank: Int }
@@ -64,6 +65,11 @@ export mutation take_chore(
   chore: Chore,
   day: time.Date,
 ) {
+  spec week = old db.today(tx.now).monday()
+  claim if succeeds {
+    terms.visits_to(db, week, family_id) <= terms.allowance(db, week, family_id)
+  }
+
   today = db.today(tx.now)
   access.check_may_help(db, tx.user_id, family_id)
   check_day(day, today)
@@ -71,7 +77,10 @@ export mutation take_chore(
   if not needs.open_chores(db, today, family_id).has(chore) { fail no_longer_open() }
 
   visit = Visit { week: today.monday(), family_id, volunteer_id: tx.user_id, chore, day }
-  db.visits.insert(tx.new_id(), visit)
+  spec before = db
+  id = tx.new_id()
+  db.visits.insert(id, visit)
+  proof terms.one_row_adds_one_visit(before, db, today.monday(), family_id, id)
 }
 
 pub fn check_day(day: time.Date, today: time.Date) {
@@ -80,6 +89,13 @@ pub fn check_day(day: time.Date, today: time.Date) {
 }
 
 fn check_turn(db: State, today: time.Date, volunteer_id: Str, family_id: Str) {
+  spec had = terms.visits_to(db, today.monday(), family_id)
+  claim succeeds
+    == (terms.spare_visits_of(db, today.monday(), volunteer_id) > 0
+      and had < (db.shares.row((today.monday(), family_id)) else 0)
+      and had < terms.limit(db, today, family_id)
+      and (had == 0 or not terms.is_anyone_waiting(db, today)))
+
   week = today.monday()
   if needs.spare_visits_of(db, week, volunteer_id) == 0 {
     fail calls.invalid("You have no visits left this week. Offer another first.")

@@ -67,9 +67,7 @@ pub fn open_chores(db: State, today: time.Date, id: Str) -> List<Chore> {
 
 // Whether a family that's asking has no volunteer for any visit this week.
 pub fn is_anyone_waiting(db: State, today: time.Date) -> Bool {
-  claim result == (any id: Text {
-    status(db, today, id) is :asking and db.taken_for(today.monday(), id) == 0
-  })
+  claim result == terms.is_anyone_waiting(db, today)
 
   db.families.all().keys().any(id => {
     status(db, today, id) is :asking and db.taken_for(today.monday(), id) == 0

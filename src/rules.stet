@@ -17,6 +17,11 @@ pub fn own_families(before: State, after: State, author: Person) -> Bool {
   }) and after.hard_weeks.all_changes(before.hard_weeks, (key, _, _) => key.1 == author.id)
 }
 
+// Its visits would be left with no allowance to be counted against.
+pub fn families_stay(before: State, after: State) -> Bool {
+  after.families.all_changes(before.families, (_, _, family) => family is not none)
+}
+
 pub fn own_notes(before: State, after: State, author: Person) -> Bool {
   after.notes.all_changes(before.notes, (id, _, notes) => id == author.id and notes?.owner == id)
 }

@@ -55,6 +55,10 @@ test "only a family can change its details and its wishes" {
   expect broken_by(each("bo", "cora"), db => db.families.put("ann", moved)).contains("its details")
 }
 
+test "a family is never erased" {
+  expect broken_by("ann", db => db.families.remove("ann")).contains("never erased")
+}
+
 test "only a family can change its notes" {
   (hers, his) = (Private("ann", Notes {}), Private("bo", Notes {}))
   expect broken_by("ann", db => db.notes.put("ann", hers)) == ""

@@ -11,6 +11,7 @@ import server/store
 import ../share/chores { Chore }
 import ../share/taper { Taper }
 import ./access { Person }
+import ./promises
 import ./roles { Role }
 import ./rules
 import ./terms
@@ -204,6 +205,9 @@ pub State is saved_state.Stored {
     )
     proved require own_families
 
+    families_stay = tx.keeps_rule("a family is never erased", rules.families_stay(before, after))
+    proved require families_stay
+
     own_notes =
       tx.keeps_rule("only a family can change its notes", rules.own_notes(before, after, author))
     proved require own_notes
@@ -282,5 +286,11 @@ pub State is saved_state.Stored {
       rules.within_offers(before, after),
     )
     proved require within_offers
+
+    // These never run. The `if` leaves out the tests that break a rule on purpose.
+    if not tx.skips_proof {
+      proof promises.the_rules_keep_it_sound(before, after, old_week, week)
+      proved require if promises.is_sound(before, old_week) { promises.is_sound(after, week) }
+    }
   }
 }

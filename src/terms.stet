@@ -3,7 +3,7 @@
 // agree with this file. So keep it apart from them, and call none of them here.
 import time
 import ../share/taper { Taper }
-import ./state { State, Week }
+import ./state { State, Visit, Week }
 
 // The latest setting, unless the one before it was kept on until the end of this week or later.
 pub spec fn setting(db: State, week: Week) -> Taper {
@@ -14,6 +14,8 @@ pub spec fn setting(db: State, week: Week) -> Taper {
 // A baby who came after Monday is allowed as much as one who came on it.
 spec fn visits_after(taper: Taper, days: Int) -> Int {
   opaque
+
+  claim result >= 0
 
   if days >= 7 * taper.length { return 0 }
   steps_down = max(0, days) / (7 * taper.step)
@@ -55,11 +57,15 @@ const most_counted = 1 << 50
 pub spec fn visits_to(db: State, week: Week, family_id: Str) -> Int {
   opaque
 
-  theirs = db.visits.contents().filter((_, visit) => {
-    visit.week == week and visit.family_id == family_id and visit.progress is :planned | :done
-  })
-
+  theirs = db.visits.contents().filter((_, visit) => is_to(visit, week, family_id))
   min(theirs.size(), most_counted)
+}
+
+spec fn is_to(row: Visit?, week: Week, family_id: Str) -> Bool {
+  row is some(visit)
+    and visit.week == week
+    and visit.family_id == family_id
+    and visit.progress is :planned | :done
 }
 
 pub spec fn visits_by(db: State, week: Week, volunteer_id: Str) -> Int {
@@ -72,8 +78,55 @@ pub spec fn visits_by(db: State, week: Week, volunteer_id: Str) -> Int {
   min(theirs.size(), most_counted)
 }
 
+pub spec fn is_anyone_waiting(db: State, today: time.Date) -> Bool {
+  any id: Text {
+    is_asking(db, today, id) and visits_to(db, today.monday(), id) == 0
+  }
+}
+
 // What a volunteer who is in the group has offered, and not yet taken.
 pub spec fn spare_visits_of(db: State, week: Week, id: Str) -> Int {
   offered = if db.volunteers.row(id) == :active { db.offers.row((week, id)) else 0 } else { 0 }
   offered - min(offered, visits_by(db, week, id))
+}
+
+// ## Lemmas about counting visits
+
+pub proof fn more_takes_a_new_visit(before: State, after: State, week: Week, family_id: Str) {
+  claim if visits_to(after, week, family_id) > visits_to(before, week, family_id) {
+    any id: Text {
+      is_to(after.visits.row(id), week, family_id)
+        and not is_to(before.visits.row(id), week, family_id)
+    }
+  }
+
+  more_has_another_key(
+    after.visits.contents().filter((_, visit) => is_to(visit, week, family_id)),
+    before.visits.contents().filter((_, visit) => is_to(visit, week, family_id)),
+  )
+}
+
+pub proof fn one_row_adds_one_visit(
+  before: State,
+  after: State,
+  week: Week,
+  family_id: Str,
+  id: Text,
+) {
+  require after.visits.differs_only_at(before.visits, id)
+  claim visits_to(after, week, family_id) <= visits_to(before, week, family_id) + 1
+
+  more_has_another_key(
+    after.visits.contents().filter((_, visit) => is_to(visit, week, family_id)).without(id),
+    before.visits.contents().filter((_, visit) => is_to(visit, week, family_id)),
+  )
+}
+
+proof fn more_has_another_key(more: SpecMap<Text, Visit>, fewer: SpecMap<Text, Visit>) {
+  decreases more.size()
+  claim if more.size() > fewer.size() {
+    any id: Text { more.has(id) and not fewer.has(id) }
+  }
+
+  if more.keys().first() is some(id) { more_has_another_key(more.without(id), fewer.without(id)) }
 }
