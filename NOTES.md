@@ -47,12 +47,14 @@ The brief is silent on these. Each line says what the app does for now.
 ### Visits
 - Nobody can take a visit that a coordinator hasn't confirmed, so no two volunteers get the same one.
 - No volunteer has more visits in a week than they offered.
-- A visit is never erased, or moved to another family or volunteer.
+- A visit is never erased, or moved to another family or volunteer. A family is never erased.
+- Nobody who is out of the group has a visit still planned for this week.
 - A new time zone never takes the group back to a week that has visits, or to before one.
 
 ### Privacy
 - A family's private notes, with its address and phone number, are seen only by that family, the
   coordinators, and a volunteer who is holding one of its chores.
+- A volunteer only comes to hold a chore by their own act, and never by someone else's change.
 
 ## Other rules that a user would notice
 - A week runs from Monday to Sunday, in the time zone that a coordinator has chosen. That's UTC at

@@ -7,6 +7,7 @@ import server/private_rows
 import ./needs
 import ./roles { Role }
 import ./state { Family, Notes, Progress, State, Visit, Week }
+import ./terms
 
 // Whoever is asking, or making a change.
 pub type Person { pub readonly id: Text, pub readonly is_coordinator: Bool }
@@ -55,14 +56,7 @@ pub fn notes(db: State, user: User, now: Moment, family_id: Str) -> Notes? {
   claim (result is not none)
     == (user.id == family_id
       or user.role >= Role.coordinator.rank()
-      or (db.volunteers.row(user.id) == :active
-        and (any id: Text {
-          db.visits.row(id) is some(held)
-            and held.volunteer_id == user.id
-            and held.family_id == family_id
-            and held.progress is :planned
-            and held.week == db.today(now).monday()
-        })))
+      or terms.holds_a_chore(db, db.today(now).monday(), user.id, family_id))
 
   person = Person.of(user)
   is_holder = holds_chore(db, user.id, db.today(now).monday(), family_id)

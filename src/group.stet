@@ -98,9 +98,18 @@ pub fn remove_volunteer(edit db: State, id: Str, now: Moment) {
 
 fn cancel_planned(edit db: State, now: Moment, is_theirs: fn(Visit) -> Bool) {
   claim has_only_canceled(old db, db)
+  claim every id: Text {
+    if db.visits.row(id) is some(left) and left.week == old db.today(now).monday() {
+      not (left.progress is :planned and is_theirs(left))
+    }
+  }
 
-  for id in db.visits.all_with_key(it => it.week, db.today(now).monday()).keys() {
+  ids = db.visits.all_with_key(it => it.week, db.today(now).monday()).keys()
+  for done, id in ids {
     invariant has_only_canceled(old db, db)
+    invariant every i in 0..done {
+      if db.visits.row(ids[i]) is some(left) { not (left.progress is :planned and is_theirs(left)) }
+    }
 
     visit = db.visits.get(id) else continue
     if visit.progress is :planned and is_theirs(visit) {

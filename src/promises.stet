@@ -15,11 +15,42 @@ spec fn is_within_allowance(db: State, week: Week, id: Str) -> Bool {
   terms.visits_to(db, week, id) <= terms.allowance(db, week, id)
 }
 
-pub proof fn a_new_group_is_sound(week: Week) { claim is_sound(State {}, week) }
+// Whoever has left the group has no visit still planned for this week.
+pub spec fn has_only_members_visits(db: State, this_week: Week) -> Bool {
+  every id: Text {
+    if db.visits.row(id) is some(visit) and visit.week == this_week and visit.progress is :planned {
+      db.volunteers.row(visit.volunteer_id) == :active
+        and db.families.row(visit.family_id)?.standing == :active
+    }
+  }
+}
+
+// Holding a chore opens a family's notes, so nobody may come to hold one by someone else's change,
+// such as a new time zone or being welcomed back.
+pub spec fn only_gives_chores_to(
+  author_id: Str,
+  before: State,
+  after: State,
+  old_week: Week,
+  week: Week,
+) -> Bool {
+  every id: Text {
+    if terms.held_chore(after, week, id) is some(holding) and holding.volunteer_id != author_id {
+      terms.held_chore(before, old_week, id) == holding
+    }
+  }
+}
+
+pub proof fn a_new_group_is_sound(week: Week) {
+  claim is_sound(State {}, week) and has_only_members_visits(State {}, week)
+}
 
 // A week ends without any change being made.
 pub proof fn it_stays_sound_as_time_passes(db: State, week: Week, later: Week) {
   claim if is_sound(db, week) and week <= later { is_sound(db, later) }
+  claim if is_sound(db, week) and has_only_members_visits(db, week) and week <= later {
+    has_only_members_visits(db, later)
+  }
 }
 
 // Each `require` is something that a rule in rules.stet gives.

@@ -291,6 +291,13 @@ pub State is saved_state.Stored {
     if not tx.skips_proof {
       proof promises.the_rules_keep_it_sound(before, after, old_week, week)
       proved require if promises.is_sound(before, old_week) { promises.is_sound(after, week) }
+      proved require if promises.has_only_members_visits(before, old_week) {
+        promises.has_only_members_visits(after, week)
+      }
+
+      proved require if promises.has_only_members_visits(before, old_week) {
+        promises.only_gives_chores_to(author.id, before, after, old_week, week)
+      }
     }
   }
 }

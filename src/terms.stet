@@ -90,6 +90,23 @@ pub spec fn spare_visits_of(db: State, week: Week, id: Str) -> Int {
   offered - min(offered, visits_by(db, week, id))
 }
 
+// A volunteer holds a chore from taking it until it's done or canceled, or its week ends.
+pub spec fn held_chore(db: State, week: Week, visit_id: Str) -> Visit? {
+  visit = try db.visits.row(visit_id)
+  is_held = visit.progress is :planned
+    and visit.week == week
+    and db.volunteers.row(visit.volunteer_id) == :active
+  if is_held { visit } else { none }
+}
+
+pub spec fn holds_a_chore(db: State, week: Week, volunteer_id: Str, family_id: Str) -> Bool {
+  any id: Text {
+    held_chore(db, week, id) is some(held)
+      and held.volunteer_id == volunteer_id
+      and held.family_id == family_id
+  }
+}
+
 // ## Lemmas about counting visits
 
 pub proof fn more_takes_a_new_visit(before: State, after: State, week: Week, family_id: Str) {
