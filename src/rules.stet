@@ -52,24 +52,49 @@ pub fn coordinator_confirms(before: State, after: State, author: Person) -> Bool
   after.shares.all_changes(before.shares, (_, _, _) => author.is_coordinator)
 }
 
-// The sharing is proved, and this checks what's fed to it and what's saved of its answer.
+// What a saved plan gives a family. The lowest `place` goes first in each round.
+data Portion { share: Int, taken: Int, limit: Int, place: (Int, Int, Moment) }
+
+// This judges a saved plan without the line or the sharing that made it.
 pub fn plan_is_fair(before: State, after: State, today: time.Date) -> Bool {
   if after.shares.all_changes(before.shares, (_, _, _) => false) { return true }
 
   week = today.monday()
-  var is_anyone_left_out = false, has_second_visit = false, total = 0
-  for id in after.families.all().keys() {
-    (share, limit) = (after.shares.get((week, id)) else 0, needs.limit(after, today, id))
-    taken = after.taken_for(week, id)
-    if share < taken or share > max(limit, taken) { return false }
-    if share == 0 and limit > 0 { is_anyone_left_out = true }
-    if share > max(1, taken) { has_second_visit = true }
-    total += share - taken
-  }
+  portions = after.families.all().keys().map(id => portion(after, today, id))
+  given = portions.filter(it => it.share > it.taken)
+  unmet = portions.filter(it => it.share < it.limit)
+  left_over = needs.spare_visits(after, week) - portions.sum(it => it.share - it.taken)
+  has_second_visit = given.any(it => it.share > 1)
+  is_anyone_left_out = unmet.any(it => it.share == 0)
 
   after.shares.all_changes(before.shares, (key, _, _) => key.0 == week)
+    and portions.all(it => it.taken <= it.share <= max(it.limit, it.taken))
     and not (has_second_visit and is_anyone_left_out)
-    and total <= needs.spare_visits(after, week)
+    and not given.any(one => unmet.any(other => has_jumped(one, other)))
+    and left_over >= 0
+    and (left_over == 0 or unmet.is_empty())
+}
+
+// Whether one family's last visit comes later in the rounds than another's next one would.
+fn has_jumped(one: Portion, other: Portion) -> Bool {
+  (one.share, one.place) > (other.share + 1, other.place)
+}
+
+fn portion(db: State, today: time.Date, id: Str) -> Portion {
+  family = db.families.get(id) else panic("that isn't a family")
+  week = today.monday()
+  last_share = if week.plus_days(-7) is some(last_week) {
+    db.shares.get((last_week, id)) else 0
+  } else {
+    0
+  }
+
+  Portion {
+    share: db.shares.get((week, id)) else 0,
+    taken: db.taken_for(week, id),
+    limit: needs.limit(db, today, id),
+    place: (time.days_between(family.details.arrival, week), last_share, family.signed_up),
+  }
 }
 
 fn all_new_visits(before: State, after: State, is_allowed: fn(Visit) -> Bool) -> Bool {

@@ -99,15 +99,53 @@ test "only a coordinator can confirm visits" {
   expect broken_by(each("ann", "vic"), db => set_shares(edit db, 4, 1)).contains("confirm visits")
 }
 
-test "a confirmed plan is fair" {
-  expect broken_by("cora", db => set_shares(edit db, 1, 0)) == ""
-  expect broken_by("cora", db => set_shares(edit db, 2, 0)).contains("is fair")
-  expect broken_by("cora", db => set_shares(edit db, 1, 2)).contains("is fair")
-  expect broken_by("cora", db => db.shares.put((date("2027-03-08"), "ann"), 1)).contains("is fair")
+// Returns each split between Ann and Bo that a coordinator could save. Saving none is no change.
+fn fair_splits(start: State, offered: Int) -> List<(Int, Int)> {
+  var db = copy start
+  db.offers.put((week, "vic"), offered)
+  var splits = List<(Int, Int)>()
+  for ann in 0..=6 {
+    for bo in 0..=6 {
+      if ann + bo == 0 { continue }
+      broken = broken_by("cora", db, it => set_shares(edit it, ann, bo))
+      if broken == "" { splits.push((ann, bo)) } else { expect broken.contains("is fair") }
+    }
+  }
 
-  var few_offers = sample()
-  few_offers.offers.put((week, "vic"), 2)
-  expect broken_by("cora", few_offers, db => set_shares(edit db, 2, 1)).contains("is fair")
+  splits
+}
+
+test "a confirmed plan stays within the limits and the offers, and holds nothing back" {
+  expect fair_splits(sample(), 6) == [(4, 1)]
+  expect fair_splits(sample(), 4) == [(3, 1)]
+  expect fair_splits(sample(), 2) == [(1, 1)]
+  expect fair_splits(sample(), 0).is_empty()
+
+  also_next_week = broken_by("cora", db => {
+    set_shares(edit db, 4, 1)
+    db.shares.put((date("2027-03-08"), "ann"), 1)
+  })
+
+  expect also_next_week.contains("is fair")
+}
+
+test "a confirmed plan goes in rounds, newest baby first" {
+  var db = sample()
+  expect fair_splits(db, 1) == [(1, 0)]
+  db.families.put("bo", family("2027-02-28"))
+  expect fair_splits(db, 1) == [(0, 1)] and fair_splits(db, 5) == [(2, 3)]
+
+  // Visits that have a volunteer stay, and the other family catches up.
+  for id in ["1", "2", "3"] { db.visits.put(id, visit_to("ann")) }
+  expect fair_splits(db, 5) == [(3, 2)] and fair_splits(db, 7) == [(3, 4)]
+}
+
+test "a confirmed plan breaks a tie by last week's visits, and then by who signed up first" {
+  var db = sample()
+  db.families.put("bo", Family { ..family("2027-02-27"), signed_up: now - 1h })
+  expect fair_splits(db, 3) == [(1, 2)]
+  db.shares.put((date("2027-02-22"), "bo"), 1)
+  expect fair_splits(db, 3) == [(2, 1)]
 }
 
 fn visit_to(family_id: Str, volunteer_id: Str = "vic") -> Visit {
