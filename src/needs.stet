@@ -78,8 +78,18 @@ pub fn is_anyone_waiting(db: State, today: time.Date) -> Bool {
 // came on the same day, the family that was given fewer visits last week goes first.
 pub fn line(db: State, week: Week) -> List<(Text, Family)> {
   claim is_permutation(result, db.families.entries())
+  claim every i in 0..result.size {
+    every j in 0..result.size { i == j or result[i].0 != result[j].0 }
+  }
+
   claim every i in 1..result.size {
     result[i - 1].1.details.arrival.day_number() >= result[i].1.details.arrival.day_number()
+  }
+
+  claim every i in 0..result.size {
+    every j in 0..result.size {
+      if terms.goes_before(db, week, result[i].0, result[j].0) { i < j }
+    }
   }
 
   last_week = week.plus_days(-7) else week
@@ -96,7 +106,7 @@ pub fn line(db: State, week: Week) -> List<(Text, Family)> {
 
 // How many visits the volunteers who are in the group can still make.
 pub fn spare_visits(db: State, week: Week) -> Size {
-  claim result == db.volunteers.entries().sum(((id, _)) => terms.spare_visits_of(db, week, id))
+  claim result == terms.spare_visits(db, week)
 
   db.volunteers.all().keys().sum(id => spare_visits_of(db, week, id))
 }

@@ -1,29 +1,50 @@
 // The week's plan, which the app proposes and a coordinator confirms.
+part plan_proofs
+
 import calls { Seen }
 import fields
 import time
 import server/backend { Now, Staff, Tx }
 import ./needs
 import ./needs { Status }
+import ./promises
 import ./sharing { Need }
-import ./state { State, Week }
+import ./state { Family, State, Week }
+import ./terms
 
 pub data Share { key family_id: Text, visits: Int }
 
 // What a coordinator is asked to confirm. It leaves out the families that would get nothing.
 pub data Proposal { week: Week, shares: List<Share> }
 
+spec fn visits_for(shares: [Share], id: Str) -> Int {
+  shares.first_where(share => share.family_id == id)?.visits else 0
+}
+
+spec fn names_each_once(shares: [Share]) -> Bool {
+  every i in 0..shares.size {
+    every j in 0..shares.size { i == j or shares[i].family_id != shares[j].family_id }
+  }
+}
+
 // The proposal is always worked out afresh, so it follows late families and changed offers.
 // Visits that have a volunteer stay where they are, and the rest are shared again.
 fn proposal(db: State, today: time.Date) -> Proposal {
+  claim result.week == today.monday()
+  claim names_each_once(result.shares)
+  claim promises.is_fair_plan(db, today, id => visits_for(result.shares, id))
+
   week = today.monday()
-  ids = needs.line(db, week).map(((id, _)) => id)
-  visits = sharing.share(
-    ids.map(id => Need { taken: db.taken_for(week, id), limit: needs.limit(db, today, id) }),
-    needs.spare_visits(db, week),
-  )
-  shares = List.filled_by(ids.size, i => Share { family_id: ids[i], visits: visits[i] })
-  Proposal { week, shares: shares.filter(share => share.visits > 0) }
+  line = needs.line(db, week)
+  wanted =
+    line.map(((id, _)) => Need { taken: db.taken_for(week, id), limit: needs.limit(db, today, id) })
+  visits = sharing.share(wanted, needs.spare_visits(db, week))
+  everyone = List.filled_by(line.size, i => Share { family_id: line[i].0, visits: visits[i] })
+  shares = everyone.filter(share => share.visits > 0)
+
+  proof dropping_the_zeros_changes_nothing(everyone)
+  proof sharing_down_the_line_is_fair(db, today, line, wanted, visits, shares)
+  Proposal { week, shares }
 }
 
 pub data FamilyLine {
@@ -74,13 +95,55 @@ export query this_week(_: Staff, db: State, now: Now) -> Plan {
 
 // `seen` comes from the browser, so it's only compared with the proposal as it is now.
 export mutation confirm(_: Staff, edit db: State, edit tx: Tx, seen: Seen<Proposal>) {
-  proposed = proposal(db, db.today(tx.now))
+  // What's saved is just what the coordinator was shown.
+  claim if succeeds {
+    every id: Text {
+      terms.share(db, seen.value.week, id) == visits_for(seen.value.shares, id)
+    }
+  }
+
+  today = db.today(tx.now)
+  proposed = proposal(db, today)
   seen.check_unchanged(
     proposed,
     message: "The plan has changed since you saw it. Have another look.",
   )
-  for key in db.shares.all().under(proposed.week).keys() { db.shares.remove(key) }
-  for share in proposed.shares {
-    db.shares.put((proposed.week, share.family_id), share.visits)
+  save(edit db, today, proposed)
+}
+
+// Replaces whatever was confirmed for that week.
+fn save(edit db: State, today: time.Date, plan: Proposal) {
+  proved require plan.week == today.monday() and names_each_once(plan.shares)
+  proved require promises.is_fair_plan(db, today, id => visits_for(plan.shares, id))
+  claim promises.is_fair_plan(old db, today, id => terms.share(db, today.monday(), id))
+  claim identical(db, State { ..old db, shares: db.shares })
+  claim every id: Text {
+    terms.share(db, plan.week, id) == visits_for(plan.shares, id)
   }
+
+  keys = db.shares.all().under(plan.week).keys()
+  for done, key in keys {
+    invariant identical(db, State { ..old db, shares: db.shares })
+    invariant every i in 0..done { db.shares.row(keys[i]) is none }
+    invariant every other: (Week, Text) {
+      db.shares.row(other) is none or old db.shares.row(other) is not none
+    }
+
+    db.shares.remove(key)
+  }
+
+  for done, share in plan.shares {
+    invariant identical(db, State { ..old db, shares: db.shares })
+    invariant every i in 0..done {
+      terms.share(db, plan.week, plan.shares[i].family_id) == plan.shares[i].visits
+    }
+
+    invariant every id: Text {
+      db.shares.row((plan.week, id)) is none or any i in 0..done { plan.shares[i].family_id == id }
+    }
+
+    db.shares.put((plan.week, share.family_id), share.visits)
+  }
+
+  proof same_shares_are_as_fair(old db, today, plan.shares, db)
 }

@@ -1,5 +1,6 @@
 // What families rely on, in the terms of terms.stet. `State.rules` proves that every change keeps
 // these, where the rules in rules.stet only look at what a change touched.
+import time
 import ./state { State, Week }
 import ./terms
 
@@ -39,6 +40,53 @@ pub spec fn only_gives_chores_to(
       terms.held_chore(before, old_week, id) == holding
     }
   }
+}
+
+// `share` gives each family's visits in a plan for this week, including those that are taken.
+pub spec fn is_fair_plan(db: State, today: time.Date, share: fn(Text) -> Int) -> Bool {
+  week = today.monday()
+  given = db.families.entries().sum(((id, _)) => share(id) - terms.visits_to(db, week, id))
+
+  // A family keeps the visits that are taken, and is given no others beyond its limit.
+  keeps_limits = every id: Text {
+    taken = if db.families.row(id) is none { 0 } else { terms.visits_to(db, week, id) }
+    taken <= share(id) <= max(taken, terms.limit(db, today, id))
+  }
+
+  // If a family is given a visit, each one that could have had more has had its turn in the earlier
+  // rounds, and in that round too if it goes first.
+  is_in_rounds = every a: Text {
+    every b: Text {
+      if share(a) > terms.visits_to(db, week, a) and share(b) < terms.limit(db, today, b) {
+        share(b) >= (if terms.goes_before(db, week, b, a) { share(a) } else { share(a) - 1 })
+      }
+    }
+  }
+
+  holds_none_back = given == terms.spare_visits(db, week)
+    or (every id: Text { share(id) >= terms.limit(db, today, id) })
+  keeps_limits and is_in_rounds and given <= terms.spare_visits(db, week) and holds_none_back
+}
+
+// The harms that the rounds are there to prevent.
+pub proof fn a_fair_plan_passes_nobody_over(
+  db: State,
+  today: time.Date,
+  a: Text,
+  b: Text,
+  plan: State,
+) {
+  spec week = today.monday()
+
+  require is_fair_plan(db, today, id => terms.share(plan, week, id))
+  require terms.is_asking(db, today, b) and terms.share(plan, week, b) == 0
+  require terms.share(plan, week, a) > terms.visits_to(db, week, a)
+
+  // While family `b` gets nothing, no other is given a second visit, and no older baby gets any.
+  claim terms.share(plan, week, a) == 1
+  claim db.families.row(a) is some(given)
+    and db.families.row(b) is some(left_out)
+    and given.details.arrival.day_number() >= left_out.details.arrival.day_number()
 }
 
 pub proof fn a_new_group_is_sound(week: Week) {

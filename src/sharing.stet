@@ -63,7 +63,7 @@ spec fn is_next(needs: [Need], shares: [Int], turn: Size?, among: Int) -> Bool {
 }
 
 // Every family keeps the visits that are taken, and gets no others beyond its limit.
-spec fn are_within_limits(needs: [Need], shares: [Int]) -> Bool {
+pub spec fn are_within_limits(needs: [Need], shares: [Int]) -> Bool {
   every i in 0..needs.size {
     needs[i].taken <= shares[i] and (shares[i] == needs[i].taken or shares[i] <= needs[i].limit)
   }
@@ -71,7 +71,7 @@ spec fn are_within_limits(needs: [Need], shares: [Int]) -> Bool {
 
 // If a family was given a visit, then each one that could have had more has had its turn in all the
 // earlier rounds, and in that round too if it comes first.
-spec fn are_in_rounds(needs: [Need], shares: [Int]) -> Bool {
+pub spec fn are_in_rounds(needs: [Need], shares: [Int]) -> Bool {
   every i in 0..needs.size {
     every j in 0..needs.size {
       if shares[i] > needs[i].taken and shares[j] < needs[j].limit {

@@ -289,6 +289,9 @@ pub State is saved_state.Stored {
 
     // These never run. The `if` leaves out the tests that break a rule on purpose.
     if not tx.skips_proof {
+      proved require identical(after.shares, before.shares)
+        or promises.is_fair_plan(before, today, id => terms.share(after, today.monday(), id))
+
       proof promises.the_rules_keep_it_sound(before, after, old_week, week)
       proved require if promises.is_sound(before, old_week) { promises.is_sound(after, week) }
       proved require if promises.has_only_members_visits(before, old_week) {

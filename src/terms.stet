@@ -90,6 +90,35 @@ pub spec fn spare_visits_of(db: State, week: Week, id: Str) -> Int {
   offered - min(offered, visits_by(db, week, id))
 }
 
+pub spec fn spare_visits(db: State, week: Week) -> Int {
+  opaque
+
+  db.volunteers.entries().sum(((id, _)) => spare_visits_of(db, week, id))
+}
+
+// How many visits a coordinator has confirmed for a family.
+pub spec fn share(db: State, week: Week, id: Str) -> Int {
+  if id.size > Size.max_items() { return 0 }  // Only a proof's text can be so long.
+  db.shares.row((week, id)) else 0
+}
+
+// Whether family `a` has its turn before `b` in each round. Two that tie on all three counts may go
+// in either order.
+pub spec fn goes_before(db: State, week: Week, a: Str, b: Str) -> Bool {
+  opaque
+
+  one = db.families.row(a) else return false
+  other = db.families.row(b) else return false
+  (came, other_came) = (one.details.arrival.day_number(), other.details.arrival.day_number())
+  if came != other_came { return came > other_came }
+  last_week = week.plus_days(-7) else week
+  if share(db, last_week, a) != share(db, last_week, b) {
+    return share(db, last_week, a) < share(db, last_week, b)
+  }
+
+  one.signed_up < other.signed_up
+}
+
 // A volunteer holds a chore from taking it until it's done or canceled, or its week ends.
 pub spec fn held_chore(db: State, week: Week, visit_id: Str) -> Visit? {
   visit = try db.visits.row(visit_id)

@@ -1,0 +1,84 @@
+// The lemmas that carry what's proved of the sharing and the line over to the plan that's saved.
+part of plan
+
+proof fn dropping_the_zeros_changes_nothing(everyone: [Share]) {
+  require names_each_once(everyone)
+  require every share in everyone { share.visits >= 0 }
+
+  spec shares = everyone.filter(share => share.visits > 0)
+  claim names_each_once(shares)
+  claim every share in everyone { visits_for(shares, share.family_id) == share.visits }
+  claim every id: Text {
+    visits_for(shares, id) == 0 or any share in everyone { share.family_id == id }
+  }
+}
+
+proof fn sharing_down_the_line_is_fair(
+  db: State,
+  today: time.Date,
+  line: [(Text, Family)],
+  wanted: [Need],
+  visits: [Int],
+  shares: [Share],
+) {
+  spec week = today.monday()
+
+  require is_permutation(line, db.families.entries())
+  require every i in 0..line.size {
+    every j in 0..line.size {
+      if terms.goes_before(db, week, line[i].0, line[j].0) { i < j }
+    }
+  }
+
+  require wanted.size == line.size and visits.size == line.size
+  require every i in 0..line.size {
+    wanted[i].taken == terms.visits_to(db, week, line[i].0)
+      and wanted[i].limit == terms.limit(db, today, line[i].0)
+      and visits[i] == visits_for(shares, line[i].0)
+  }
+
+  require every id: Text {
+    visits_for(shares, id) == 0 or db.families.row(id) is not none
+  }
+
+  require sharing.are_within_limits(wanted, visits) and sharing.are_in_rounds(wanted, visits)
+
+  spec given = visits.sum() - wanted.sum(need => need.taken)
+
+  require given <= terms.spare_visits(db, week)
+  require given == terms.spare_visits(db, week)
+    or (every i in 0..line.size { visits[i] >= wanted[i].limit })
+
+  claim promises.is_fair_plan(db, today, id => visits_for(shares, id))
+
+  prove every id: Text {
+    if db.families.row(id) is not none {
+      any i in 0..line.size { line[i].0 == id }
+    }
+  }
+
+  prove every i in 0..line.size { db.families.row(line[i].0) is not none }
+  prove visits.sum() == line.sum(((id, _)) => visits_for(shares, id))
+  prove wanted.sum(need => need.taken) == line.sum(((id, _)) => terms.visits_to(db, week, id))
+  prove given == line.sum(((id, _)) => visits_for(shares, id) - terms.visits_to(db, week, id))
+  permutation_sum(
+    line,
+    db.families.entries(),
+    ((id, _)) => visits_for(shares, id) - terms.visits_to(db, week, id),
+  )
+}
+
+proof fn same_shares_are_as_fair(db: State, today: time.Date, shares: [Share], after: State) {
+  spec week = today.monday()
+
+  require promises.is_fair_plan(db, today, id => visits_for(shares, id))
+  require every id: Text { terms.share(after, week, id) == visits_for(shares, id) }
+
+  claim promises.is_fair_plan(db, today, id => terms.share(after, week, id))
+
+  sum_same(
+    db.families.entries(),
+    ((id, _)) => visits_for(shares, id) - terms.visits_to(db, week, id),
+    ((id, _)) => terms.share(after, week, id) - terms.visits_to(db, week, id),
+  )
+}
