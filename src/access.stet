@@ -36,9 +36,10 @@ pub fn check_volunteer(db: State, user_id: Str) {
   }
 }
 
-// The families whose open chores this user may see, newest first.
-pub fn families_to_help(db: State, user: User, week: Week) -> List<(Text, Family)> {
-  if db.volunteers.get(user.id) != :active { return [] }
+// The families whose open chores this user may see, newest first. Returns none if they may not see
+// the board at all.
+pub fn families_to_help(db: State, user: User, week: Week) -> List<(Text, Family)>? {
+  if db.volunteers.get(user.id) != :active { return none }
   needs.line(db, week).filter(((id, _)) => id != user.id)
 }
 

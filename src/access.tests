@@ -2,7 +2,7 @@ import server/access_test { Customer }
 import server/scenarios { TestClient, anonymous }
 import server/two_worlds
 import ./account { joined, signed_in }
-import ./families { date }
+import ./families { date, details_of }
 import ./group { listed_family }
 import ./main { play }
 import ./notes { writing }
@@ -11,6 +11,7 @@ import ./plan { asking_family, confirm_week, offering_volunteer }
 import ./visits { first_visit }
 import ./board
 import ./hard_weeks
+import ./volunteers
 
 // This fails if a user can see or change what's another's, or use what's only for coordinators. It
 // finds each export by itself. The board is shared, since every volunteer may help every family.
@@ -37,6 +38,29 @@ test "only a coordinator can tell what a member's email address is" with scenari
       () => admin.post_call(Server.people.invite("Ann", "amy@example.com", :member)),
     )
   })
+}
+
+// In one world Ann is waiting for a confirmed visit, and in the other there's no plan at all.
+test "someone who hasn't been welcomed can't tell how the group's week is going" with scenarios {
+  set_time_limit(5m)
+  two_worlds.run(play, worlds => {
+    (admin, newcomer) = (signed_in("admin"), joined("mal"))
+    newcomer.send(Server.volunteers.sign_up())
+    newcomer.send(Server.families.sign_up(details_of("mal", "2027-02-20")))
+    _ = asking_family(admin, "ann", "2027-02-26")
+    _ = offering_volunteer(admin, "vic", 2)
+    _ = worlds.secretly_either(
+      owner: admin,
+      outsiders: [newcomer],
+      () => pause_and_confirm(admin, false),
+      () => pause_and_confirm(admin, true),
+    )
+  })
+}
+
+fn pause_and_confirm(admin: TestClient, is_paused: Bool) -> scenarios.Reply {
+  admin.send(Server.group.set_paused(listed_family(admin, "ann").id, is_paused))
+  admin.post_call(Server.plan.confirm(calls.Seen.of(admin.send(Server.plan.this_week()).proposal)))
 }
 
 // List what a lower role may use after `except`, so that a route that's added later is refused too.

@@ -32,8 +32,16 @@ pub data Board {
 export query open_chores(user: User, db: State, now: Now) -> Board {
   today = db.today(now)
   week = today.monday()
+  in_line = access.families_to_help(db, user, week) else return Board {
+    today,
+    is_confirmed: false,
+    is_anyone_waiting: false,
+    spare: 0,
+    families: [],
+  }
+
   var families = List<OpenFamily>()
-  for (id, family) in access.families_to_help(db, user, week) {
+  for (id, family) in in_line {
     chores = needs.open_chores(db, today, id)
     if chores.is_empty() { continue }
     families.push(OpenFamily {
