@@ -1,84 +1,182 @@
-// Plays generated weeks against the server, and checks the brief's rules from what people are
-// shown.
+// Plays generated weeks against the server and against model.tests. After each step they have to
+// agree on whether it was accepted, and on what everyone is shown.
 import calls { Edit, Seen }
+import random
+import time
 import server/scenarios { TestClient, wait }
-import ../share/taper { Taper }
 import ./account { signed_in }
-import ./families { details_of }
-import ./group { listed_family }
+import ./families { date }
+import ./group { decide_on_volunteer, listed_family }
 import ./main { play }
+import ./model { Arrival, Ending, Few, Model, Step, Who, Zone, everyone, taper_of }
+import ./notes { writing }
 import ./plan { Plan, asking_family, confirm_week, offering_volunteer }
-import ./volunteers { offer_this_week }
-import ./visits
+import ./state { FamilyDetails, Progress }
+import ./visits { SeenVisit }
 import ./hard_weeks
 import ./allowance
 import ./board
+import ./family_week
+import ./volunteers
 
 with scenarios
 
-type Who = Int where 0 <= it <= 2
-type Few = Int where 0 <= it <= 3
-
-type Step =
-  | offer(Who, Few)
-  | confirm
-  | take_chore(Who, Who)
-  | finish(Who)
-  | hand_back(Who)
-  | pause(Who, Bool)
-  | add_extra(Who, Few)
-  | set_taper(Few)
-  | let_in(Who, Bool)
-  | pass_days(Few)
-
 const names: List<Text> = ["ann", "bo", "cy"]
+const helpers: List<Text> = ["vic", "wes", "xan"]
 
-data Town { admin: TestClient, families: List<TestClient>, volunteers: List<TestClient> }
+fn date_of(day: Int) -> time.Date { date("2027-03-01").plus_days(day) else panic("no such day") }
 
-fn Town.plan(self) -> Plan { @admin.send(Server.plan.this_week()) }
+// `visit_ids` has the server's id for each of the model's visits.
+data Town {
+  admin: TestClient,
+  families: List<TestClient>,
+  family_ids: List<Text>,
+  volunteers: List<TestClient>,
+  model: Model,
+  visit_ids: List<Text> = [],
+}
 
-fn Town.act(self, step: Step) {
-  match step {
-    :offer(who, visits) => offer_this_week(@volunteers[who], visits)
-    :confirm => confirm_week(@admin)
-    :take_chore(who, which) => @take_chore(@volunteers[who], which)
-    :finish(who) | :hand_back(who) => {
-      visit = Seen.of(@volunteers[who].send(Server.visits.to_make()).first()?.visit else return)
-      ending = if step is :finish(_) {
-        Server.visits.mark_done(visit)
-      } else {
-        Server.visits.cancel(visit)
-      }
-
-      @volunteers[who].send(ending)
-    }
-    :pause(who, is_paused) => @families[who].send(Server.families.set_paused(is_paused))
-    :add_extra(who, visits) => {
-      id = listed_family(@admin, names[who]).id
-      @admin.send(Server.hard_weeks.set_extra(id, @plan().proposal.week, visits))
-    }
-    :set_taper(visits) => {
-      saved = @admin.send(Server.allowance.settings()).taper
-      _ = @admin.send(Server.allowance.set_taper(Edit.of(saved, Taper {
-        first_visits: visits + 1,
-      })))
-    }
-    :let_in(who, is_in) =>
-      @admin.send(Server.group.decide_family(Seen.of(listed_family(@admin, names[who])), is_in))
-    // This stops short of the 30 days after which everyone would have to sign in again.
-    :pass_days(days) => if @plan().today.day < 25 { wait(24h * days) }
+fn Town.new() -> Town {
+  admin = signed_in("admin")
+  arrivals = [Arrival.on_wednesday, :two_weeks, :eleven_weeks]
+  families = everyone.map(it => asking_family(admin, names[it], "{date_of(arrivals[it].day)}"))
+  for who in everyone { _ = families[who].send(writing(names[who])) }
+  Town {
+    families,
+    family_ids: names.map(name => listed_family(admin, name).id),
+    volunteers: helpers.map(name => offering_volunteer(admin, name, 2)),
+    admin,
+    model: Model {
+      families: arrivals.map(it => model.Family { arrival: it.day }),
+      offers: Map.of(everyone, who => ((0, Int(who)), 2)),
+    },
   }
 }
 
-// The server has to accept a chore just when the page would offer it.
-fn Town.take_chore(self, volunteer: TestClient, which: Who) {
-  board = volunteer.send(Server.board.open_chores())
-  family = board.families.get(which) else return
-  is_anyone_left_out = @plan().families.any(it => it.status is :asking and it.taken == 0)
-  may_take = board.spare > 0 and not (family.has_volunteer and is_anyone_left_out)
-  reply =
-    volunteer.post_call(Server.board.take_chore(family.id, family.chores[0].chore, board.today))
-  expect (reply.status() == 200) == may_take and reply.status() < 500
+fn Town.take_step(edit self, step: Step) {
+  var is_accepted = true
+  @act(step) catch refusal {
+    expect refusal.kind is :invalid | :forbidden
+      or (refusal.kind is :not_found and step is :change_visit(_, _))
+    is_accepted = false
+  }
+
+  expected = @model.after(step)
+  expect is_accepted == (expected is not none)
+  if expected is some(next) { @model = next }
+
+  plan = @admin.send(Server.plan.this_week())
+  check_rules(plan)
+  @compare_plan(plan)
+  for who in everyone {
+    @compare_family(who)
+    @compare_volunteer(who)
+  }
+}
+
+fn Town.act(edit self, step: Step) {
+  monday = date_of(7 * @model.week())
+  match step {
+    :offer(who, visits) => @volunteers[who].send(Server.volunteers.offer(monday, visits))
+    :offer_for_next_week(who, visits) =>
+      @volunteers[who].send(Server.volunteers.offer(date_of(7 * @model.week() + 7), visits))
+    :confirm => confirm_week(@admin)
+    :take_chore(who, family) => @take_chore(who, family)
+    :change_visit(latest_but, ending) => if latest_but < @visit_ids.size {
+      @change_visit(@visit_ids.size - 1 - latest_but, ending)
+    }
+    :pause(who, is_paused) => @families[who].send(Server.families.set_paused(is_paused))
+    :ask_for(who, most) =>
+      @families[who].send(Server.families.set_most_visits(state.VisitCount.of(most)))
+    :move_arrival(who, arrival) => {
+      saved = @families[who].send(Server.families.mine()).details
+      moved = FamilyDetails { ..saved, arrival: date_of(arrival.day) }
+      _ = @families[who].send(Server.families.change_details(Edit.of(saved, moved)))
+    }
+    :add_extra(who, visits) =>
+      @admin.send(Server.hard_weeks.set_extra(@family_ids[who], monday, visits))
+    :set_taper(first, weeks, length) => {
+      change = Edit.of(@model.next_taper, taper_of(first, weeks, length))
+      _ = @admin.send(Server.allowance.set_taper(change))
+    }
+    :set_zone(zone) =>
+      _ = @admin.send(Server.allowance.set_zone(Edit.of(@model.zone.label, zone.label)))
+    :let_in(who, is_in) =>
+      @admin.send(Server.group.decide_family(Seen.of(listed_family(@admin, names[who])), is_in))
+    :let_volunteer_in(who, is_in) => decide_on_volunteer(@admin, helpers[who], is_in)
+    :pass_time(span) => wait(1h * @model.hours_in(span))
+  }
+}
+
+fn Town.take_chore(edit self, who: Who, family: Who) {
+  (chore, today) = (@model.next_chore(family), date_of(@model.today()))
+  @volunteers[who].send(Server.board.take_chore(@family_ids[family], chore, today))
+  ids = @volunteers[who].send(Server.visits.to_make()).map(it => it.visit.id)
+  @visit_ids.push(ids.first_where(id => not @visit_ids.has(id)) else panic("it isn't listed"))
+}
+
+fn Town.change_visit(self, at: Int, ending: Ending) {
+  visit = @model.visits[at]
+  progress: Progress = if visit.is_canceled {
+    :canceled
+  } else if visit.is_done {
+    :done
+  } else {
+    :planned
+  }
+
+  seen =
+    Seen.of(SeenVisit { id: @visit_ids[at], chore: visit.chore, day: date_of(visit.day), progress })
+  match ending {
+    :finish => @volunteers[visit.volunteer].send(Server.visits.mark_done(seen))
+    :undo => @volunteers[visit.volunteer].send(Server.visits.undo_done(seen))
+    :hand_back => @volunteers[visit.volunteer].send(Server.visits.cancel(seen))
+    :cancel_at_home => @families[visit.family].send(Server.visits.cancel(seen))
+  }
+}
+
+fn Town.compare_plan(self, plan: Plan) {
+  (line, proposed) = (@model.line(), @model.proposal())
+  expect plan.today == date_of(@model.today())
+    and plan.spare == everyone.sum(it => @model.spare(it))
+  expect plan.proposal.shares.map(it => (it.family_id, it.visits))
+    == line.filter(it => proposed[it] > 0).map(it => (@family_ids[it], proposed[it]))
+
+  listed = line.filter(it => @model.families[it].is_in or @model.taken(it) > 0)
+  expect plan.families.map(it => it.name) == listed.map(it => names[it])
+  for i, who in listed {
+    (shown, taken) = (plan.families[i], @model.taken(who))
+    expect (shown.allowance, shown.limit) == (@model.allowance(who), @model.limit(who))
+    expect (shown.status is :asking) == (@model.limit(who) > 0)
+    expect (shown.proposed, shown.confirmed, shown.taken)
+      == (proposed[who], taken + @model.open(who), taken)
+  }
+}
+
+fn Town.compare_family(self, who: Who) {
+  ours = @families[who].send(Server.family_week.ours())
+  expect (ours.allowance, ours.limit) == (@model.allowance(who), @model.limit(who))
+  expect (ours.visits, ours.open_chores.size)
+    == (@model.taken(who) + @model.open(who), @model.open(who))
+}
+
+// The page offers a chore by the board, so that has to say just what the server would accept.
+fn Town.compare_volunteer(self, who: Who) {
+  (board, is_in) = (@volunteers[who].send(Server.board.open_chores()), @model.is_volunteer_in[who])
+  open = @model.line().filter(it => is_in and @model.open(it) > 0)
+  expect board.spare == @model.spare(who)
+    and board.is_anyone_waiting == (is_in and @model.is_anyone_waiting())
+  expect board.families.map(it => (it.name, it.chores[0].chore, it.has_volunteer))
+    == open.map(it => (names[it], @model.next_chore(it), @model.taken(it) > 0))
+
+  for family in everyone {
+    notes = @volunteers[who].send(Server.notes.of_family(@family_ids[family]))
+    expect if @model.may_read_notes(who, family) {
+      notes?.text == names[family]
+    } else {
+      notes is none
+    }
+  }
 }
 
 fn check_rules(plan: Plan) {
@@ -92,20 +190,46 @@ fn check_rules(plan: Plan) {
   expect plan.families.sum(family => family.proposed - family.taken) <= plan.spare
 }
 
-test "whatever people do, the rules hold and the server doesn't fail" (steps: List<Step>) {
+test "whatever people do, the server agrees with the model" (steps: List<Step>) {
   set_time_limit(5m)
   play(() => {
-    admin = signed_in("admin")
-    arrivals = ["2027-03-03", "2027-02-15", "2026-12-10"]
-    families = List.filled_by(3, i => asking_family(admin, names[i], arrivals[i]))
-    volunteers = ["vic", "wes", "xan"].map(name => offering_volunteer(admin, name, 2))
-    town = Town { admin, families, volunteers }
+    var town = Town()
 
     // The generated steps begin in midweek, so that a few of them can reach a limit.
-    opening: [Step] = [:confirm, :take_chore(0, 0), :take_chore(1, 1), :take_chore(0, 0)]
-    for step in opening + steps {
-      town.act(step) catch refusal { expect refusal.kind is :invalid | :forbidden }
-      check_rules(town.plan())
-    }
+    opening: [Step] = [:confirm, :take_chore(0, 1), :take_chore(1, 2), :take_chore(0, 1)]
+    for step in opening + steps { town.take_step(step) }
+  })
+}
+
+// Generated lists are mostly too short to get past the first week. These steps lean toward what
+// keeps a group busy.
+fn likely_step(edit rng: random.Rng) -> Step {
+  (who, other, few) = (rng.below(3), rng.below(3), rng.below(4))
+  is_mostly = rng.below(4) > 0
+  match rng.below(40) {
+    0..=4 => :offer(who, max(few, rng.below(4)))
+    5 => :offer_for_next_week(who, few)
+    6..=9 => :confirm
+    10..=21 => :take_chore(who, other)
+    22..=25 => :change_visit(few, Ending.all[rng.below(4)])
+    26 => :pause(who, not is_mostly)
+    27 => :ask_for(who, few)
+    28..=29 => :move_arrival(who, Arrival.all[rng.below(Arrival.all.size)])
+    30..=31 => :add_extra(who, few)
+    32..=33 => :set_taper(few, rng.below(4), rng.below(4))
+    34..=35 => :set_zone(Zone.all[who])
+    36 => :let_in(who, is_mostly)
+    37 => :let_volunteer_in(who, is_mostly)
+    38 => :pass_time(if is_mostly { :days(few) } else { :two_hours })
+    else => :pass_time(:until_monday)
+  }
+}
+
+test "over a busy month, the server agrees with the model" {
+  set_time_limit(5m)
+  var rng = random.new(each(0..32))
+  play(() => {
+    var town = Town()
+    for _ in 0..120 { town.take_step(likely_step(edit rng)) }
   })
 }

@@ -1,0 +1,224 @@
+// A slow, plain model of a group, written from NOTES.md. It calls none of the server's code.
+// People go by their position, and days and weeks are counted from Monday, March 1, 2027.
+import ../share/chores { Chore }
+import ../share/taper { Taper }
+
+pub type Who = Int where 0 <= it <= 2
+pub type Few = Int where 0 <= it <= 3
+
+// None of these has daylight saving time.
+pub table Zone | label: Str | hours_ahead: Int {
+  utc        | "UTC"                | 0
+  pago_pago  | "Pacific/Pago_Pago"  | -11
+  kiritimati | "Pacific/Kiritimati" | 14
+}
+
+pub table Arrival | day: Int {
+  on_wednesday     | 2
+  on_saturday      | -2
+  almost_two_weeks | -13
+  two_weeks        | -14
+  eleven_weeks     | -81
+  last_year        | -365
+}
+
+pub type Wait = two_hours | days(Few) | until_monday
+pub type Ending = finish | undo | hand_back | cancel_at_home
+
+pub type Step =
+  | offer(Who, Few)
+  | offer_for_next_week(Who, Few)
+  | confirm
+  | take_chore(volunteer: Who, family: Who)
+  | change_visit(latest_but: Few, ending: Ending)
+  | pause(Who, Bool)
+  | ask_for(Who, Few)
+  | move_arrival(Who, Arrival)
+  | add_extra(Who, Few)
+  | set_taper(first: Few, step: Few, length: Few)
+  | set_zone(Zone)
+  | let_in(Who, Bool)
+  | let_volunteer_in(Who, Bool)
+  | pass_time(Wait)
+
+pub fn taper_of(first: Few, step: Few, length: Few) -> Taper {
+  Taper { first_visits: first + 1, step: step + 1, length: [1, 3, 12, 14][length] }
+}
+
+// Each family would welcome a meal, and then laundry. `most` is 0 if it wants all that it can have.
+pub data Family { arrival: Int, is_in: Bool = true, is_paused: Bool = false, most: Int = 0 }
+
+pub data Visit {
+  day: Int,
+  family: Who,
+  volunteer: Who,
+  chore: Chore,
+  is_done: Bool = false,
+  is_canceled: Bool = false,
+}
+
+pub fn Visit.week(self) -> Int { @day.floor_div(7) }
+
+fn Visit.is_planned(self) -> Bool { not @is_done and not @is_canceled }
+
+// The maps are by week and person.
+pub data Model {
+  families: List<Family>,
+  is_volunteer_in: List<Bool> = [true, true, true],
+  hour: Int = 9,
+  zone: Zone = :utc,
+  taper: Taper = Taper {},
+  next_taper: Taper = Taper {},
+  offers: Map<(Int, Int), Int> = Map(),
+  extras: Map<(Int, Int), Int> = Map(),
+  shares: Map<(Int, Int), Int> = Map(),
+  visits: List<Visit> = [],
+}
+
+pub fn Model.today(self) -> Int { (@hour + @zone.hours_ahead).floor_div(24) }
+
+pub fn Model.week(self) -> Int { @today().floor_div(7) }
+
+// This follows the baby as it grows, a week at a time.
+pub fn Model.allowance(self, family: Who) -> Int {
+  var visits = Int(@taper.first_visits), age = 0
+  while @families[family].arrival + 7 * (age + 1) <= 7 * @week() {
+    age += 1
+    if age % @taper.step == 0 and visits > 1 { visits -= 1 }
+    if age == @taper.length { visits = 0 }
+  }
+
+  visits + (@extras.get((@week(), family)) else 0)
+}
+
+pub fn Model.limit(self, family: Who) -> Int {
+  Family { arrival, is_in, is_paused, most } = @families[family]
+  if not is_in or is_paused or arrival > @today() { return 0 }
+  if most == 0 { @allowance(family) } else { min(most, @allowance(family)) }
+}
+
+fn Model.live_visits(self) -> List<Visit> {
+  @visits.filter(it => it.week() == @week() and not it.is_canceled)
+}
+
+pub fn Model.taken(self, family: Who) -> Int { @live_visits().count(it => it.family == family) }
+
+fn Model.taken_by(self, volunteer: Who) -> Int {
+  @live_visits().count(it => it.volunteer == volunteer)
+}
+
+pub fn Model.spare(self, volunteer: Who) -> Int {
+  if not @is_volunteer_in[volunteer] { return 0 }
+  (@offers.get((@week(), volunteer)) else 0) - @taken_by(volunteer)
+}
+
+pub const everyone: List<Who> = [0, 1, 2]
+
+// They signed up in the order of their positions.
+pub fn Model.line(self) -> List<Who> {
+  everyone.sorted_by(it => (-@families[it].arrival, @shares.get((@week() - 1, it)) else 0, it))
+}
+
+pub fn Model.proposal(self) -> List<Int> {
+  var shares = everyone.map(it => @taken(it)), left = everyone.sum(it => @spare(it))
+  for round in 1..=10 {
+    for family in @line() {
+      if left > 0 and shares[family] < round <= @limit(family) {
+        shares[family] += 1
+        left -= 1
+      }
+    }
+  }
+
+  shares
+}
+
+// How many of a family's confirmed visits are waiting for a volunteer.
+pub fn Model.open(self, family: Who) -> Int {
+  max(0, min(@shares.get((@week(), family)) else 0, @limit(family)) - @taken(family))
+}
+
+pub fn Model.next_chore(self, family: Who) -> Chore {
+  meals = @live_visits().count(it => it.family == family and it.chore is :meal)
+  if 2 * meals <= @taken(family) { :meal } else { :laundry }
+}
+
+pub fn Model.is_anyone_waiting(self) -> Bool { everyone.any(it => @limit(it) > 0 and @taken(it) == 0) }
+
+pub fn Model.may_read_notes(self, volunteer: Who, family: Who) -> Bool {
+  @live_visits().any(it => it.volunteer == volunteer and it.family == family and it.is_planned())
+}
+
+fn Model.is_anyone_over(self) -> Bool { everyone.any(it => @taken(it) > @allowance(it)) }
+
+// Returns the group after this step, or none if the step has to be refused.
+pub fn Model.after(self, step: Step) -> Model? {
+  var next = copy self
+  week = @week()
+  match step {
+    :offer(who, visits) => {
+      if not @is_volunteer_in[who] or visits < @taken_by(who) { return none }
+      next.offers[(week, who)] = visits
+    }
+    :offer_for_next_week(who, visits) => {
+      if not @is_volunteer_in[who] { return none }
+      next.offers[(week + 1, who)] = visits
+    }
+    :confirm => for family, visits in @proposal() { next.shares[(week, family)] = visits }
+    :take_chore(volunteer, family) => {
+      if @spare(volunteer) == 0 or @open(family) == 0 { return none }
+      if @taken(family) > 0 and @is_anyone_waiting() { return none }
+      next.visits.push(Visit { day: @today(), family, volunteer, chore: @next_chore(family) })
+    }
+    :change_visit(latest_but, ending) => if latest_but < @visits.size {
+      at = @visits.size - 1 - latest_but
+      next.visits[at] = try @changed(@visits[at], ending)
+    }
+    :pause(who, is_paused) => next.families[who].is_paused = is_paused
+    :ask_for(who, most) => next.families[who].most = most
+    :move_arrival(who, arrival) => next.families[who].arrival = arrival.day
+    :add_extra(who, visits) => next.extras[(week, who)] = visits
+    :set_taper(first, weeks, length) => {
+      next.next_taper = taper_of(first, weeks, length)
+      next.taper = next.next_taper
+      if next.is_anyone_over() { next.taper = @taper }
+    }
+    :set_zone(zone) => {
+      next.zone = zone
+      if next.week() < week and @visits.any(it => it.week() >= week - 1) { return none }
+    }
+    :let_in(who, is_in) => next.families[who].is_in = is_in
+    :let_volunteer_in(who, is_in) => next.is_volunteer_in[who] = is_in
+    :pass_time(span) => next.hour += @hours_in(span)
+  }
+
+  if next.week() != week { next.taper = next.next_taper }
+  for edit visit in next.visits {
+    are_both_in = next.families[visit.family].is_in and next.is_volunteer_in[visit.volunteer]
+    if visit.week() == week and visit.is_planned() and not are_both_in { visit.is_canceled = true }
+  }
+
+  if next.is_anyone_over() { none } else { next }
+}
+
+fn Model.changed(self, visit: Visit, ending: Ending) -> Visit? {
+  if ending is not :cancel_at_home and not @is_volunteer_in[visit.volunteer] { return none }
+  may_undo = visit.is_done and visit.week() == @week() and @families[visit.family].is_in
+  match ending {
+    :finish if visit.is_planned() => Visit { ..visit, is_done: true }
+    :undo if may_undo => Visit { ..visit, is_done: false }
+    :hand_back | :cancel_at_home if visit.is_planned() => Visit { ..visit, is_canceled: true }
+    else => none
+  }
+}
+
+// This stops short of the 30 days after which everyone would have to sign in again.
+pub fn Model.hours_in(self, span: Wait) -> Int {
+  hours = match span {
+    :two_hours => 2
+    :days(days) => 24 * days
+    :until_monday => 168 - (@hour - 9) % 168
+  }
+
+  if @hour + hours < 29 * 24 { hours } else { 0 }
+}
