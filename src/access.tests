@@ -12,6 +12,7 @@ import ./visits { first_visit }
 import ./board
 import ./hard_weeks
 import ./volunteers
+import ./allowance
 
 // This fails if a user can see or change what's another's, or use what's only for coordinators. It
 // finds each export by itself. The board is shared, since every volunteer may help every family.
@@ -37,6 +38,7 @@ test "only a coordinator can tell what a member's email address is" with scenari
       () => admin.post_call(Server.people.invite("Ann", "ann@example.com", :member)),
       () => admin.post_call(Server.people.invite("Ann", "amy@example.com", :member)),
     )
+    make_awkward_calls([bo, anonymous()])
   })
 }
 
@@ -55,7 +57,16 @@ test "someone who hasn't been welcomed can't tell how the group's week is going"
       () => pause_and_confirm(admin, false),
       () => pause_and_confirm(admin, true),
     )
+    make_awkward_calls([newcomer])
   })
+}
+
+// two_worlds can't make up arguments for these.
+fn make_awkward_calls(outsiders: [TestClient]) {
+  for outsider in outsiders {
+    _ = outsider.post_call(Server.allowance.set_zone(calls.Edit.of("UTC", "Asia/Tokyo")))
+    _ = outsider.post_call(Server.families.set_most_visits(2))
+  }
 }
 
 fn pause_and_confirm(admin: TestClient, is_paused: Bool) -> scenarios.Reply {

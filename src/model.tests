@@ -7,13 +7,13 @@ pub type Who = Int where 0 <= it <= 2
 pub type Few = Int where 0 <= it <= 3
 
 // None of these has daylight saving time.
-pub table Zone | label: Str | hours_ahead: Int {
-  utc        | "UTC"                | 0
-  pago_pago  | "Pacific/Pago_Pago"  | -11
-  kiritimati | "Pacific/Kiritimati" | 14
+pub table Zone | label: Str           | hours_ahead: Int {
+  utc          | "UTC"                | 0
+  pago_pago    | "Pacific/Pago_Pago"  | -11
+  kiritimati   | "Pacific/Kiritimati" | 14
 }
 
-pub table Arrival | day: Int {
+pub table Arrival  | day: Int {
   on_wednesday     | 2
   on_saturday      | -2
   almost_two_weeks | -13
@@ -143,7 +143,9 @@ pub fn Model.next_chore(self, family: Who) -> Chore {
   if 2 * meals <= @taken(family) { :meal } else { :laundry }
 }
 
-pub fn Model.is_anyone_waiting(self) -> Bool { everyone.any(it => @limit(it) > 0 and @taken(it) == 0) }
+pub fn Model.is_anyone_waiting(self) -> Bool {
+  everyone.any(it => @limit(it) > 0 and @taken(it) == 0)
+}
 
 pub fn Model.may_read_notes(self, volunteer: Who, family: Who) -> Bool {
   @live_visits().any(it => it.volunteer == volunteer and it.family == family and it.is_planned())

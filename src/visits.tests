@@ -5,6 +5,7 @@ import ./families { date }
 import ./group { decide_on_volunteer, listed_family }
 import ./main { play }
 import ./plan { marks, proposed_visits }
+import ./notes
 
 with scenarios
 
@@ -120,6 +121,19 @@ test "removing a volunteer or a family cancels their planned visits, and keeps t
       == ["vic ann done", "vic bo canceled", "wes ann canceled"]
     expect proposed_visits(group.admin) == "ann 1, bo 2"
     expect group.vic.send(Server.visits.to_make()).is_empty()
+  })
+}
+
+test "undoing a visit doesn't open the notes of a family that has left" {
+  play(() => {
+    group = confirmed_group()
+    group.vic.send(group.taking("ann", :meal))
+    group.vic.send(Server.visits.mark_done(first_visit(group.vic)))
+    ann = listed_family(group.admin, "ann")
+    group.admin.send(Server.group.decide_family(Seen.of(ann), false))
+    expect group.vic.send(Server.visits.undo_done(first_visit(group.vic))) fails e
+      and e.message == "That family has left the group."
+    expect group.vic.send(Server.notes.of_family(ann.id)) is none
   })
 }
 
