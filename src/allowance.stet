@@ -20,6 +20,8 @@ export query zones(_: Staff) -> List<Text> { tzdata.names() }
 // The new taper begins at once, unless that would leave a family with more visits than it allows.
 export mutation set_taper(_: Staff, edit db: State, edit tx: Tx, change: Edit<Taper>) -> Taper {
   spec this_week = old db.today(tx.now).monday()
+
+  // Which setting is in force this week, and in every later one.
   claim if succeeds {
     spec at_once = State { ..old db, policy: Policy { taper: result } }
     spec is_too_late = any id: Text {

@@ -57,7 +57,6 @@ proof fn sharing_down_the_line_is_fair(
     }
   }
 
-  prove every i in 0..line.size { db.families.row(line[i].0) is not none }
   prove visits.sum() == line.sum(((id, _)) => visits_for(shares, id))
   prove wanted.sum(need => need.taken) == line.sum(((id, _)) => terms.visits_to(db, week, id))
   prove given == line.sum(((id, _)) => visits_for(shares, id) - terms.visits_to(db, week, id))

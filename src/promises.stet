@@ -1,5 +1,5 @@
-// What families rely on, in the terms of terms.stet. `State.rules` proves that every change keeps
-// these, where the rules in rules.stet only look at what a change touched.
+// What families rely on, using the definitions in terms.stet. None of this runs. `State.rules` ends
+// by having each promise proved for every change.
 import time
 import ./state { State, Week }
 import ./terms
@@ -68,7 +68,7 @@ pub spec fn is_fair_plan(db: State, today: time.Date, share: fn(Text) -> Int) ->
   keeps_limits and is_in_rounds and given <= terms.spare_visits(db, week) and holds_none_back
 }
 
-// The harms that the rounds are there to prevent.
+// The harms that the rounds are there to prevent. `plan` is the data once a plan is saved.
 pub proof fn a_fair_plan_passes_nobody_over(
   db: State,
   today: time.Date,
@@ -135,19 +135,8 @@ pub proof fn the_rules_keep_it_sound(before: State, after: State, old_week: Week
   if not is_sound(before, old_week) { return }
   prove every id: Text { is_within_allowance(after, week, id) } by {
     terms.more_takes_a_new_visit(before, after, week, id)
-    prove terms.allowance(after, week, id) >= 0
     prove if week != old_week { terms.visits_to(after, week, id) == 0 } by {
       prove after.taken_for(week, id) == 0
-    }
-
-    prove if week == old_week
-        and terms.visits_to(after, week, id) > terms.visits_to(before, week, id) {
-      is_within_allowance(after, week, id)
-    }
-
-    prove if week == old_week
-        and terms.visits_to(after, week, id) <= terms.visits_to(before, week, id) {
-      is_within_allowance(after, week, id)
     }
   }
 }

@@ -237,6 +237,8 @@ pub State is saved_state.Stored {
     proved require confirmed
 
     today = before.today(tx.now)
+
+    // The proof that a plan is fair is further down. This is a second opinion, at run time.
     tx.guard_rule("a confirmed plan is fair", rules.plan_is_fair(before, after, today))
 
     own_visits = tx.keeps_rule(
@@ -287,7 +289,7 @@ pub State is saved_state.Stored {
     )
     proved require within_offers
 
-    // These never run. The `if` leaves out the tests that break a rule on purpose.
+    // These are proved and never run. The `if` leaves out the tests that break a rule on purpose.
     if not tx.skips_proof {
       proved require identical(after.shares, before.shares)
         or promises.is_fair_plan(before, today, id => terms.share(after, today.monday(), id))
