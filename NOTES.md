@@ -16,6 +16,9 @@ The brief is silent on these. Each line says what the app does for now.
 - **May a volunteer get the notes back?** Yes, by undoing "done" within the same week, which is
   there for a slip of the finger. A volunteer can also take a chore, read the notes and cancel. The
   family sees that canceled visit, with their name, until the week ends.
+- **May a new time zone go back to last week?** Only if neither week has a visit. Otherwise the
+  coordinator has to wait until it's Monday in both zones, which is at most 26 hours. So a zone that
+  was chosen by mistake on a Sunday, and ended the week early, can't be undone at once.
 - **Can two parents each have an account for one family?** No. They share one.
 
 ## Rules that must always hold
@@ -60,8 +63,7 @@ The brief is silent on these. Each line says what the app does for now.
 - A week runs from Monday to Sunday, in the time zone that a coordinator has chosen. That's UTC at
   first.
 - While it's Sunday in one zone and Monday in another, moving to the later one begins the new week
-  at once. Moving to the earlier one is refused if either week has a visit, even a canceled one,
-  and can be done once it's Monday in both.
+  at once. Moving to the earlier one is refused if either week has a visit, even a canceled one.
 - A family is *eligible* once it has been welcomed and its baby has arrived, for as long as its
   allowance is above zero. It has *asked* if it has listed a chore and isn't paused.
 - A baby's age is counted in whole weeks on Monday, so an allowance doesn't shrink in midweek.

@@ -11,27 +11,49 @@ It's written in Stet, and needs Node 22.15 or later to develop.
 
 Sign in with that address, as the first coordinator, and choose your time zone under Allowance. Everyone else creates an account with a code that's mailed to them, which `stet run` prints, and waits for you to welcome them under Members. Admins give roles there, and can demote or disable each other. The app only sends mail about accounts, so people have to open it to see their visits.
 
-src/ is the server. Start at state.stet for the data, rules.stet for how it may change, access.stet for who may see it, and sharing.stet for the rounds. site/ is the page, and share/ is used by both.
+src/ is the server. Start at state.stet for the data, rules.stet for how it may change, access.stet for who may see it, and sharing.stet for the rounds. terms.stet and promises.stet say what the proofs mean. site/ is the page, and share/ is used by both.
 
 ## What's proved
 No call to the server can break these. They're also checked on every change.
 - A volunteer can't take a family's second visit while an eligible family that has asked has none. If a first visit is canceled later, second ones that were already taken stay.
-- No family's visits this week go over its allowance, whether by taking a chore or by lowering the allowance.
+- No family's visits this week go over its allowance, whether by taking a chore, by lowering the allowance or by changing the time zone.
+- A new time zone never goes back to a week that has visits, or to before one.
 - No family has more visits taken than a coordinator had confirmed at the time, and no volunteer has more than they offered.
-- A visit is never erased, or moved to another family, volunteer or week.
+- A visit is never erased, or moved to another family, volunteer or week. A family is never erased.
 - Only a coordinator can welcome or remove someone, set the allowance, add extra or confirm. Only a family can change its details, chores and notes. Only a volunteer can make their offer, take a chore in their name and mark it done.
 
+A plan is fair at the moment that it's confirmed, whichever call saves it. That's checked as it's saved, too.
+- It goes in rounds, newest baby first, with ties broken as NOTES.md says. Visits that have a volunteer stay where they are.
+- While a family that's asking gets nothing, no other is given a second visit, and no older baby is given any.
+- It stays within each family's allowance, what the family asked for, and the visits on offer. None is held back while a family could have it.
+
+These are true of a new group, and stay true through every change and as weeks end. They aren't checked at run time.
+- No family is ever over this week's allowance.
+- Nobody who is out of the group has a visit still planned for this week.
+- A volunteer never comes to hold a chore, and so to see a family's notes, by someone else's change.
+
 These are proved of single functions.
-- The sharing goes in rounds, in the order that it's given. It stays within each family's limit and the visits on offer, and holds none back. Families are lined up with the newest baby first.
+- A family's allowance, who is asking, and the counts of visits taken and on offer all agree with src/terms.stet. That defines them from the saved rows, and shares no code with the server. It covers a baby's age, the steps down, the extra and which setting is in force.
+- A new allowance begins at once, unless a family already has more visits than it allows, and is in force from next week either way.
 - Under any one setting, the allowance before extras never grows as a baby gets older.
+- Confirming saves just the visits in the proposal that the coordinator's page sent.
 - Only one function can open saved notes. It does so for just the family, a coordinator, and a volunteer in the group who has a planned visit to that family this week.
+- For anyone else, a family's notes make no difference to a query's reply or refusal. Nor does its hard week, for anyone but itself and the coordinators. That covers the nine queries listed in src/privacy.stet, which today are all that read the group's data for a member.
+
+### Where the proofs stop
+- They take the day from the server's clock and the zone database, and assume that the week doesn't go back by itself. Setting the clock back past a Monday would reopen last week.
+- They don't cover data that an earlier release saved. That release let a new zone reopen a week, so its data could break the three promises above that aren't checked at run time, until those weeks have ended.
+- They take the library's word for the store and for who is signed in, and say nothing of a call that panics, or of how long one takes.
+
+## What's only checked at run time
+- Only a coordinator can set someone else's name.
 
 ## What's only tested
-- Passing that line and the offers to the sharing, and saving its answer. Each confirmation is checked as it's saved, for the limits and the rule about second visits.
-- The figures that the proved rules go by: which day and week it is, a baby's age, adding extra to the allowance, and counting the visits that aren't canceled.
-- How ties are broken, and which chore each visit gets.
+Generated weeks are played against both the server and a plain model, src/model.tests, which has its own calendar, allowances and rounds. They have to agree on which calls are accepted, and on the plan, the board, each family's figures and which volunteers can read its notes. Scenes and other tests cover the rest.
+- Which day and week it is in a zone, and which roles count as a coordinator.
 - That a call which should work does, and that a refusal says why.
-- That no reply gives away a family's notes or its hard week, and who sees everything else.
+- Which chore each visit gets, and that the figures which people are sent are the ones that were proved.
+- That no mutation gives away a family's notes or its hard week, and who sees everything else. That includes keeping the group's news from someone who hasn't been welcomed. The secrecy tests don't try choosing a password by a mailed link.
 - Races, lost replies, crashes, accounts, and all that the page shows.
 
 ## Stet's parts
