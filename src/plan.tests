@@ -2,9 +2,10 @@ import test_tabs { BrowserTab, css }
 import server/scenarios { TestClient, becomes_true, wait }
 import ../share/chores { Chore }
 import ./account { joined, signed_in }
-import ./families { details_of }
-import ./group { decide_on_volunteer, welcomed_family, welcomed_volunteer }
+import ./families { date, details_of }
+import ./group { decide_on_volunteer, listed_family, welcomed_family, welcomed_volunteer }
 import ./main { play }
+import ./board
 import ./volunteers { offer_this_week }
 
 with scenarios
@@ -20,6 +21,13 @@ pub fn offering_volunteer(coordinator: TestClient, name: Str, visits: Int) -> Te
   volunteer = welcomed_volunteer(coordinator, name)
   offer_this_week(volunteer, visits)
   volunteer
+}
+
+// Has the parent whose account is `name` volunteer as well.
+pub fn offer_as_parent(coordinator: TestClient, parent: TestClient, name: Str, visits: Int) {
+  parent.send(Server.volunteers.sign_up())
+  decide_on_volunteer(coordinator, name, true)
+  offer_this_week(parent, visits)
 }
 
 pub fn confirm_week(coordinator: TestClient) {
@@ -125,5 +133,45 @@ test "a removed volunteer's offer isn't shared" {
     _ = (offering_volunteer(admin, "vic", 2), offering_volunteer(admin, "wes", 1))
     decide_on_volunteer(admin, "vic", false)
     expect proposed_visits(admin) == "ann 1"
+  })
+}
+
+fn take_meal(coordinator: TestClient, volunteer: TestClient, family: Str) {
+  id = listed_family(coordinator, family).id
+  volunteer.send(Server.board.take_chore(id, :meal, date("2027-03-03")))
+}
+
+test "a parent's offer goes to a family that they can visit, and not to their own" {
+  play(() => {
+    admin = signed_in("admin")
+    (ann, _) = (asking_family(admin, "ann", "2027-02-26"), asking_family(admin, "bo", "2027-02-15"))
+    offer_as_parent(admin, ann, "ann", 1)
+    expect proposed_visits(admin) == "ann 0, bo 1"
+
+    // Bo's second visit still waits for Ann's first.
+    offer_this_week(ann, 3)
+    expect proposed_visits(admin) == "ann 0, bo 1"
+    confirm_week(admin)
+    take_meal(admin, ann, "bo")
+
+    _ = offering_volunteer(admin, "vic", 1)
+    expect proposed_visits(admin) == "ann 1, bo 3"
+  })
+}
+
+test "once only a parent's own offer is left, it goes to the next family" {
+  play(() => {
+    admin = signed_in("admin")
+    ann = asking_family(admin, "ann", "2027-02-26")
+    _ = (asking_family(admin, "bo", "2027-02-15"), asking_family(admin, "cy", "2027-02-01"))
+    offer_as_parent(admin, ann, "ann", 1)
+    vic = offering_volunteer(admin, "vic", 1)
+    expect proposed_visits(admin) == "ann 1, bo 1, cy 0"
+    confirm_week(admin)
+
+    take_meal(admin, vic, "bo")
+    expect proposed_visits(admin) == "ann 0, bo 1, cy 1"
+    confirm_week(admin)
+    take_meal(admin, ann, "cy")
   })
 }
