@@ -10,7 +10,7 @@ import ./group { decide_on_volunteer, listed_family }
 import ./main { play }
 import ./model { Arrival, Ending, Few, Model, Step, Who, Zone, everyone, taper_of }
 import ./notes { writing }
-import ./plan { Plan, asking_family, confirm_week, offering_volunteer }
+import ./plan { Plan, asking_family, confirm_week, offer_as_parent, offering_volunteer }
 import ./state { FamilyDetails, Progress }
 import ./visits { SeenVisit }
 import ./hard_weeks
@@ -36,18 +36,25 @@ data Town {
   visit_ids: List<Text> = [],
 }
 
-fn Town.new() -> Town {
+fn Town.new(are_parents: Bool) -> Town {
   admin = signed_in("admin")
   arrivals = [Arrival.on_wednesday, :two_weeks, :eleven_weeks]
   families = everyone.map(it => asking_family(admin, names[it], "{date_of(arrivals[it].day)}"))
   for who in everyone { _ = families[who].send(writing(names[who])) }
+  volunteers = everyone.map(who => {
+    if not are_parents { return offering_volunteer(admin, helpers[who], 2) }
+    offer_as_parent(admin, families[who], names[who], 2)
+    copy families[who]
+  })
+
   Town {
     families,
     family_ids: names.map(name => listed_family(admin, name).id),
-    volunteers: helpers.map(name => offering_volunteer(admin, name, 2)),
+    volunteers,
     admin,
     model: Model {
       families: arrivals.map(it => model.Family { arrival: it.day }),
+      are_parents,
       offers: Map.of(everyone, who => ((0, Int(who)), 2)),
     },
   }
@@ -103,7 +110,8 @@ fn Town.act(edit self, step: Step) {
       _ = @admin.send(Server.allowance.set_zone(Edit.of(@model.zone.label, zone.label)))
     :let_in(who, is_in) =>
       @admin.send(Server.group.decide_family(Seen.of(listed_family(@admin, names[who])), is_in))
-    :let_volunteer_in(who, is_in) => decide_on_volunteer(@admin, helpers[who], is_in)
+    :let_volunteer_in(who, is_in) =>
+      decide_on_volunteer(@admin, if @model.are_parents { names[who] } else { helpers[who] }, is_in)
     :pass_time(span) => wait(1h * @model.hours_in(span))
   }
 }
@@ -163,7 +171,8 @@ fn Town.compare_family(self, who: Who) {
 // The page offers a chore by the board, so that has to say just what the server would accept.
 fn Town.compare_volunteer(self, who: Who) {
   (board, is_in) = (@volunteers[who].send(Server.board.open_chores()), @model.is_volunteer_in[who])
-  open = @model.line().filter(it => is_in and @model.open(it) > 0)
+  open =
+    @model.line().filter(it => is_in and @model.open(it) > 0 and not @model.is_own_family(who, it))
   expect board.spare == @model.spare(who)
     and board.is_anyone_waiting == (is_in and @model.is_anyone_waiting())
   expect board.families.map(it => (it.name, it.chores[0].chore, it.has_volunteer))
@@ -190,10 +199,10 @@ fn check_rules(plan: Plan) {
   expect plan.families.sum(family => family.proposed - family.taken) <= plan.spare
 }
 
-test "whatever people do, the server agrees with the model" (steps: List<Step>) {
+test "whatever people do, the server agrees with the model" (steps: List<Step>, are_parents: Bool) {
   set_time_limit(5m)
   play(() => {
-    var town = Town()
+    var town = Town(are_parents)
 
     // The generated steps begin in midweek, so that a few of them can reach a limit.
     opening: [Step] = [:confirm, :take_chore(0, 1), :take_chore(1, 2), :take_chore(0, 1)]
@@ -228,8 +237,9 @@ fn likely_step(edit rng: random.Rng) -> Step {
 test "over a busy month, the server agrees with the model" {
   set_time_limit(5m)
   var rng = random.new(each(0..32))
+  are_parents = each(false, true)
   play(() => {
-    var town = Town()
+    var town = Town(are_parents)
     for _ in 0..120 { town.take_step(likely_step(edit rng)) }
   })
 }

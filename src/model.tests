@@ -61,9 +61,11 @@ pub fn Visit.week(self) -> Int { @day.floor_div(7) }
 
 fn Visit.is_planned(self) -> Bool { not @is_done and not @is_canceled }
 
-// The maps are by week and person.
+// The maps are by week and person. If `are_parents`, each volunteer belongs to the family that has
+// the same position.
 pub data Model {
   families: List<Family>,
+  are_parents: Bool,
   is_volunteer_in: List<Bool> = [true, true, true],
   hour: Int = 9,
   zone: Zone = :utc,
@@ -119,15 +121,34 @@ pub fn Model.line(self) -> List<Who> {
   everyone.sorted_by(it => (-@families[it].arrival, @shares.get((@week() - 1, it)) else 0, it))
 }
 
+pub fn Model.is_own_family(self, volunteer: Who, family: Who) -> Bool {
+  @are_parents and volunteer == family
+}
+
+// Whether there's a volunteer for every one of these visits. It tries each way of handing them out.
+fn Model.can_be_made(self, visits_to: [Who], spare: [Int]) -> Bool {
+  family = visits_to.first() else return true
+  if visits_to.size > spare.sum() { return false }
+  everyone.any(volunteer => {
+    left = everyone.map(it => if it == volunteer { spare[it] - 1 } else { spare[it] })
+    spare[volunteer] > 0
+      and not @is_own_family(volunteer, family)
+      and @can_be_made(visits_to[1..], left)
+  })
+}
+
 pub fn Model.proposal(self) -> List<Int> {
-  var shares = everyone.map(it => @taken(it)), left = everyone.sum(it => @spare(it))
+  spare = everyone.map(it => @spare(it))
+  var shares = everyone.map(it => @taken(it)), given = List<Who>()
   for round in 1..=10 {
     for family in @line() {
-      if left > 0 and shares[family] < round <= @limit(family) {
+      if shares[family] < round <= @limit(family) and @can_be_made(given + [family], spare) {
         shares[family] += 1
-        left -= 1
+        given.push(family)
       }
     }
+
+    if everyone.any(it => @limit(it) > 0 and shares[it] == 0) { break }
   }
 
   shares
@@ -148,7 +169,8 @@ pub fn Model.is_anyone_waiting(self) -> Bool {
 }
 
 pub fn Model.may_read_notes(self, volunteer: Who, family: Who) -> Bool {
-  @live_visits().any(it => it.volunteer == volunteer and it.family == family and it.is_planned())
+  @is_own_family(volunteer, family)
+    or @live_visits().any(it => it.volunteer == volunteer and it.family == family and it.is_planned())
 }
 
 fn Model.is_anyone_over(self) -> Bool { everyone.any(it => @taken(it) > @allowance(it)) }
@@ -168,6 +190,7 @@ pub fn Model.after(self, step: Step) -> Model? {
     }
     :confirm => for family, visits in @proposal() { next.shares[(week, family)] = visits }
     :take_chore(volunteer, family) => {
+      if @is_own_family(volunteer, family) { return none }
       if @spare(volunteer) == 0 or @open(family) == 0 { return none }
       if @taken(family) > 0 and @is_anyone_waiting() { return none }
       next.visits.push(Visit { day: @today(), family, volunteer, chore: @next_chore(family) })

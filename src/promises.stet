@@ -53,19 +53,40 @@ pub spec fn is_fair_plan(db: State, today: time.Date, share: fn(Text) -> Int) ->
     taken <= share(id) <= max(taken, terms.limit(db, today, id))
   }
 
+  // Volunteers can make all the visits at once. Each of them can go to any family but their own, so
+  // it's enough that there are offers for the whole plan, and for each family by itself.
+  can_be_made = given <= terms.spare_visits(db, week)
+    and (every id: Text {
+      share(id) <= terms.visits_to(db, week, id) + terms.spare_visits_for(db, week, id)
+    })
+
+  is_anyone_left_out = any id: Text { terms.is_asking(db, today, id) and share(id) == 0 }
+  firsts_come_first = not is_anyone_left_out
+    or (every id: Text { share(id) <= max(1, terms.visits_to(db, week, id)) })
+
   // If a family is given a visit, each one that could have had more has had its turn in the earlier
   // rounds, and in that round too if it goes first.
   is_in_rounds = every a: Text {
     every b: Text {
-      if share(a) > terms.visits_to(db, week, a) and share(b) < terms.limit(db, today, b) {
+      if share(a) > terms.visits_to(db, week, a) and could_have_more(db, today, b, share(b)) {
         share(b) >= (if terms.goes_before(db, week, b, a) { share(a) } else { share(a) - 1 })
       }
     }
   }
 
+  // An offer is only left over if no family could have it, other than as a second visit too soon.
   holds_none_back = given == terms.spare_visits(db, week)
-    or (every id: Text { share(id) >= terms.limit(db, today, id) })
-  keeps_limits and is_in_rounds and given <= terms.spare_visits(db, week) and holds_none_back
+    or (every id: Text {
+      if could_have_more(db, today, id, share(id)) { share(id) > 0 and is_anyone_left_out }
+    })
+
+  keeps_limits and can_be_made and firsts_come_first and is_in_rounds and holds_none_back
+}
+
+spec fn could_have_more(db: State, today: time.Date, id: Str, share: Int) -> Bool {
+  week = today.monday()
+  share < terms.limit(db, today, id)
+    and share < terms.visits_to(db, week, id) + terms.spare_visits_for(db, week, id)
 }
 
 // The harms that the rounds are there to prevent. `plan` is the data once a plan is saved.
@@ -82,11 +103,15 @@ pub proof fn a_fair_plan_passes_nobody_over(
   require terms.is_asking(db, today, b) and terms.share(plan, week, b) == 0
   require terms.share(plan, week, a) > terms.visits_to(db, week, a)
 
-  // While family `b` gets nothing, no other is given a second visit, and no older baby gets any.
+  // While family `b` gets nothing, no other is given a second visit.
   claim terms.share(plan, week, a) == 1
-  claim db.families.row(a) is some(given)
-    and db.families.row(b) is some(left_out)
-    and given.details.arrival.day_number() >= left_out.details.arrival.day_number()
+
+  // Nor is an older baby given any, if there's a volunteer who could go to `b`.
+  claim if terms.spare_visits_for(db, week, b) > 0 {
+    db.families.row(a) is some(given)
+      and db.families.row(b) is some(left_out)
+      and given.details.arrival.day_number() >= left_out.details.arrival.day_number()
+  }
 }
 
 pub proof fn a_new_group_is_sound(week: Week) {

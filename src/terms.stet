@@ -96,6 +96,11 @@ pub spec fn spare_visits(db: State, week: Week) -> Int {
   db.volunteers.entries().sum(((id, _)) => spare_visits_of(db, week, id))
 }
 
+// Nobody can visit their own family, so a parent's offer is only of use to the others.
+pub spec fn spare_visits_for(db: State, week: Week, family_id: Str) -> Int {
+  spare_visits(db, week) - spare_visits_of(db, week, family_id)
+}
+
 // How many visits a coordinator has confirmed for a family.
 pub spec fn share(db: State, week: Week, id: Str) -> Int {
   if id.size > Size.max_items() { return 0 }  // Only a proof's text can be so long.
