@@ -43,8 +43,8 @@ The brief is silent on these. Each line says what the app does for now.
 - No family has more visits in a week than its allowance.
 - The allowance never grows as a baby gets older, apart from the extra for a hard week.
 - Visits are shared in rounds, and each round starts with the newest baby.
-- No more visits are shared than volunteers have offered, and none is held back while a family could
-  have it.
+- A plan shares no more visits than volunteers have offered, and never gives a parent's offer to
+  their own family. None is held back while a family could have it.
 - A coordinator confirms just the visits that they were shown.
 
 ### Visits
@@ -77,6 +77,8 @@ The brief is silent on these. Each line says what the app does for now.
   begins next Monday, and removing extra or changing the arrival date is refused.
 - Between babies who came on the same day, the family that had fewer visits confirmed last week goes
   first, and then the one that signed up first.
+- If the only offers left are a family's own, it's passed over until someone else offers. While it
+  has no visit, the others are given one each, and the remaining offers wait.
 - A family's visits go down its ranking, and start again from the top if there are more visits than
   chores. Volunteers may take them in any order. A family can ask for fewer than it's allowed.
 - A volunteer offers up to seven visits, for this week or next, and no fewer than they've taken.

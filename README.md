@@ -24,8 +24,8 @@ No call to the server can break these. They're also checked on every change.
 
 A plan is fair at the moment that it's confirmed, whichever call saves it. That's checked as it's saved, too.
 - It goes in rounds, newest baby first, with ties broken as NOTES.md says. Visits that have a volunteer stay where they are.
-- While a family that's asking gets nothing, no other is given a second visit, and no older baby is given any.
-- It stays within each family's allowance, what the family asked for, and the visits on offer. None is held back while a family could have it.
+- While a family that's asking gets nothing, no other is given a second visit. Nor is an older baby given any, unless all the offers left are from that family's own parent.
+- It stays within each family's allowance, what the family asked for, and the visits on offer. No family is given its own parent's offer. None is held back while a family could have it.
 
 These are true of a new group, and stay true through every change and as weeks end. They aren't checked at run time.
 - No family is ever over this week's allowance.

@@ -36,14 +36,19 @@ fn proposal(db: State, today: time.Date) -> Proposal {
 
   week = today.monday()
   line = needs.line(db, week)
-  wanted =
-    line.map(((id, _)) => Need { taken: db.taken_for(week, id), limit: needs.limit(db, today, id) })
-  visits = sharing.share(wanted, needs.spare_visits(db, week))
+  wanted = line.map(((id, _)) => Need {
+    taken: db.taken_for(week, id),
+    limit: needs.limit(db, today, id),
+    own_offer: needs.spare_visits_of(db, week, id),
+  })
+
+  spare = needs.spare_visits(db, week)
+  visits = sharing.share(wanted, spare)
   everyone = List.filled_by(line.size, i => Share { family_id: line[i].0, visits: visits[i] })
   shares = everyone.filter(share => share.visits > 0)
 
   proof dropping_the_zeros_changes_nothing(everyone)
-  proof sharing_down_the_line_is_fair(db, today, line, wanted, visits, shares)
+  proof sharing_down_the_line_is_fair(db, today, line, wanted, spare, visits, shares)
   Proposal { week, shares }
 }
 

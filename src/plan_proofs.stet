@@ -18,6 +18,7 @@ proof fn sharing_down_the_line_is_fair(
   today: time.Date,
   line: [(Text, Family)],
   wanted: [Need],
+  spare: Size,
   visits: [Int],
   shares: [Share],
 ) {
@@ -34,6 +35,7 @@ proof fn sharing_down_the_line_is_fair(
   require every i in 0..line.size {
     wanted[i].taken == terms.visits_to(db, week, line[i].0)
       and wanted[i].limit == terms.limit(db, today, line[i].0)
+      and wanted[i].own_offer == terms.spare_visits_of(db, week, line[i].0)
       and visits[i] == visits_for(shares, line[i].0)
   }
 
@@ -41,13 +43,14 @@ proof fn sharing_down_the_line_is_fair(
     visits_for(shares, id) == 0 or db.families.row(id) is not none
   }
 
-  require sharing.are_within_limits(wanted, visits) and sharing.are_in_rounds(wanted, visits)
+  require spare == terms.spare_visits(db, week)
+  require sharing.are_within_limits(wanted, spare, visits)
+  require sharing.are_in_rounds(wanted, spare, visits) and sharing.firsts_come_first(wanted, visits)
 
   spec given = visits.sum() - wanted.sum(need => need.taken)
 
-  require given <= terms.spare_visits(db, week)
-  require given == terms.spare_visits(db, week)
-    or (every i in 0..line.size { visits[i] >= wanted[i].limit })
+  require given <= spare
+  require given == spare or sharing.is_nobody_next(wanted, spare, visits)
 
   claim promises.is_fair_plan(db, today, id => visits_for(shares, id))
 

@@ -52,8 +52,9 @@ pub fn coordinator_confirms(before: State, after: State, author: Person) -> Bool
   after.shares.all_changes(before.shares, (_, _, _) => author.is_coordinator)
 }
 
-// What a saved plan gives a family. The lowest `place` goes first in each round.
-data Portion { share: Int, taken: Int, limit: Int, place: (Int, Int, Moment) }
+// What a saved plan gives a family. `own_offer` is what its own parent has to spare, and the lowest
+// `place` goes first in each round.
+data Portion { share: Int, taken: Int, limit: Int, own_offer: Int, place: (Int, Int, Moment) }
 
 // This judges a saved plan without the line or the sharing that made it.
 pub fn plan_is_fair(before: State, after: State, today: time.Date) -> Bool {
@@ -62,17 +63,19 @@ pub fn plan_is_fair(before: State, after: State, today: time.Date) -> Bool {
   week = today.monday()
   portions = after.families.all().keys().map(id => portion(after, today, id))
   given = portions.filter(it => it.share > it.taken)
-  unmet = portions.filter(it => it.share < it.limit)
-  left_over = needs.spare_visits(after, week) - portions.sum(it => it.share - it.taken)
+  spare = needs.spare_visits(after, week)
+  unmet = portions.filter(it => it.share < min(it.limit, it.taken + spare - it.own_offer))
+  left_over = spare - portions.sum(it => it.share - it.taken)
   has_second_visit = given.any(it => it.share > 1)
-  is_anyone_left_out = unmet.any(it => it.share == 0)
+  is_anyone_left_out = portions.any(it => it.limit > 0 and it.share == 0)
 
   after.shares.all_changes(before.shares, (key, _, _) => key.0 == week)
     and portions.all(it => it.taken <= it.share <= max(it.limit, it.taken))
+    and given.all(it => it.share - it.taken <= spare - it.own_offer)
     and not (has_second_visit and is_anyone_left_out)
     and not given.any(one => unmet.any(other => has_jumped(one, other)))
     and left_over >= 0
-    and (left_over == 0 or unmet.is_empty())
+    and (left_over == 0 or unmet.all(it => it.share > 0 and is_anyone_left_out))
 }
 
 // Whether one family's last visit comes later in the rounds than another's next one would.
@@ -93,6 +96,7 @@ fn portion(db: State, today: time.Date, id: Str) -> Portion {
     share: db.shares.get((week, id)) else 0,
     taken: db.taken_for(week, id),
     limit: needs.limit(db, today, id),
+    own_offer: needs.spare_visits_of(db, week, id),
     place: (time.days_between(family.details.arrival, week), last_share, family.signed_up),
   }
 }

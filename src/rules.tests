@@ -140,6 +140,17 @@ test "a confirmed plan goes in rounds, newest baby first" {
   expect fair_splits(db, 5) == [(3, 2)] and fair_splits(db, 7) == [(3, 4)]
 }
 
+test "a confirmed plan gives no family its own parent's offer" {
+  var db = sample()
+  db.volunteers.put("ann", :active)
+  db.offers.put((week, "ann"), 3)
+  expect fair_splits(db, 0) == [(0, 1)] and fair_splits(db, 2) == [(2, 1)]
+
+  // Bo is now allowed four, and the second has to wait for Ann's first.
+  db.families.put("bo", family("2027-02-26"))
+  expect fair_splits(db, 0) == [(0, 1)] and fair_splits(db, 1) == [(1, 3)]
+}
+
 test "a confirmed plan breaks a tie by last week's visits, and then by who signed up first" {
   var db = sample()
   db.families.put("bo", Family { ..family("2027-02-27"), signed_up: now - 1h })

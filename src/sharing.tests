@@ -12,6 +12,13 @@ expect share([Need { taken: 2, limit: 4 }, Need { taken: 0, limit: 3 }], 3) == [
 // One that has paused keeps the visit that already has a volunteer.
 expect share([Need { taken: 1, limit: 0 }, Need { taken: 0, limit: 3 }], 2) == [1, 2]
 
+// A parent's offer goes to the others, whose second visits still wait for that family's first.
+const parent = Need { taken: 0, limit: 4, own_offer: 3 }
+
+expect share([parent, Need { taken: 0, limit: 3 }], 3) == [0, 1]
+expect share([parent, Need { taken: 0, limit: 3 }], 4) == [1, 3]
+expect share([parent], 5) == [2]
+
 type Few = Int where 0 <= it <= 6
 
 // This goes round the families as a coordinator would with a pencil.
