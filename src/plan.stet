@@ -52,6 +52,7 @@ fn proposal(db: State, today: time.Date) -> Proposal {
   Proposal { week, shares }
 }
 
+// `own_offer` is how many of the spare visits the family's own parent has offered.
 pub data FamilyLine {
   key id: Text,
   name: Text,
@@ -61,6 +62,7 @@ pub data FamilyLine {
   extra: Int,
   allowance: Int,
   limit: Int,
+  own_offer: Int,
   proposed: Int,
   confirmed: Int,
   taken: Int,
@@ -88,6 +90,7 @@ export query this_week(_: Staff, db: State, now: Now) -> Plan {
       extra: needs.extra(db, proposed.week, id),
       allowance: needs.allowance(db, proposed.week, id),
       limit: needs.limit(db, today, id),
+      own_offer: needs.spare_visits_of(db, proposed.week, id),
       proposed: proposed.shares.first_where(share => share.family_id == id)?.visits else 0,
       confirmed: needs.confirmed(db, today, id),
       taken,

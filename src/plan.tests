@@ -175,3 +175,22 @@ test "once only a parent's own offer is left, it goes to the next family" {
     take_meal(admin, ann, "cy")
   })
 }
+
+test "a coordinator is told when the only offer for a family is its own" with test_tabs {
+  play(() => {
+    admin = signed_in("admin")
+    (ann, _) = (asking_family(admin, "ann", "2027-02-26"), asking_family(admin, "bo", "2027-02-15"))
+    tab = admin.open_tab("/plan")
+    expect tab.count(css("#own-offer")) == 0
+
+    offer_as_parent(admin, ann, "ann", 3)
+    tab.reload()
+    expect tab.texts(css("#own-offer")) == [
+      "Another volunteer is needed for ann, since the only offer left is their own. Until they have a visit, nobody is given a second.",
+    ]
+
+    _ = offering_volunteer(admin, "vic", 1)
+    tab.reload()
+    expect tab.count(css("#own-offer")) == 0
+  })
+}

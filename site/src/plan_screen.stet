@@ -23,6 +23,7 @@ view PlanScreen() at "/plan" in Shell {
   <hgroup><h1>"This week"</h1><p>{wording.week_dates(@plan.proposal.week)}</p></hgroup>
   <Confirmation plan={@plan}/>
   <HoldUp families={@plan.families}/>
+  <OnlyOwnOffer plan={@plan}/>
   if @settings.zone == "UTC" and (locale.zone_name() else "UTC") != "UTC" {
     <p class="alert">
       <span>
@@ -57,6 +58,17 @@ view HoldUp(families: List<FamilyLine>) {
     <p id="hold-up" class="alert warning">
       "Second visits are on hold until there's a volunteer for {locale.list(@waiting.map(family => family.name))}."
     </p>
+  }
+}
+
+// Explains why a family has been passed over though there are visits on offer.
+view OnlyOwnOffer(plan: Plan) {
+  for family in plan.families {
+    if family.status is :asking and family.proposed == 0 and 0 < family.own_offer == plan.spare {
+      <p id="own-offer" class="alert warning">
+        "Another volunteer is needed for {family.name}, since the only offer left is their own. Until they have a visit, nobody is given a second."
+      </p>
+    }
   }
 }
 
