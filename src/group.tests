@@ -1,5 +1,5 @@
-import test_tabs { css }
-import server/scenarios { TestClient }
+import test_tabs { BrowserTab, css }
+import server/scenarios { TestClient, wait }
 import ./account { joined, signed_in }
 import ./board { confirmed_group }
 import ./families { details_of }
@@ -117,5 +117,20 @@ test "a coordinator reads about a family, and pauses it so that others can go on
     tab.click("Pause their visits")
     expect group.bo.send(Server.families.mine()).is_paused
     group.vic.send(group.taking("ann", :laundry))
+  })
+}
+
+fn search(tab: BrowserTab, section: Str, words: Str) {
+  tab.type(css("#{section} input[type=search]"), words)
+  wait(2s)
+}
+
+test "a coordinator finds a family by its email address" with test_tabs {
+  play(() => {
+    admin = signed_in("admin")
+    _ = (welcomed_family(admin, "ann", "2027-02-01"), welcomed_family(admin, "bo", "2027-02-08"))
+    tab = admin.open_tab("/members")
+    search(tab, "families", "bo@example.com")
+    expect tab.texts(css("#families tbody strong")) == ["bo"]
   })
 }
