@@ -134,3 +134,32 @@ test "a coordinator finds a family by its email address" with test_tabs {
     expect tab.texts(css("#families tbody strong")) == ["bo"]
   })
 }
+
+// This reads the cells from the screen, so it covers a column that's added later.
+test "searching Members for anything that a row shows finds that row" with test_tabs {
+  play(() => {
+    admin = signed_in("admin")
+    _ = (welcomed_family(admin, "ann", "2027-02-01"), welcomed_family(admin, "bo", "2027-03-20"))
+    _ = (welcomed_volunteer(admin, "vic"), welcomed_volunteer(admin, "wes"))
+    decide_on_volunteer(admin, "wes", false)
+    joined("cy").send(Server.families.sign_up(details_of("cy", "2027-03-01")))
+
+    tab = admin.open_tab("/members")
+    var missed = List<Text>()
+    for section in ["families", "volunteers"] {
+      names = tab.texts(css("#{section} tbody strong"))
+      expect names.size >= 2
+      for i, name in names {
+        search(tab, section, "")
+        for cell in tab.texts(css("#{section} tbody tr:nth-child({i + 1}) > :not(:last-child)")) {
+          for words in cell.split_text(" · ") {
+            search(tab, section, words)
+            if not tab.texts(css("#{section} tbody strong")).has(name) { missed.push(words) }
+          }
+        }
+      }
+    }
+
+    expect missed == []
+  })
+}
