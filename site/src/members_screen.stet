@@ -1,5 +1,6 @@
 // Where a coordinator welcomes families and volunteers, or removes them.
 import calls
+import fields
 import locale
 import extra/data_table
 import widgets/dialog
@@ -31,35 +32,49 @@ view MembersScreen() at "/members" in Shell {
   </section>
 }
 
+// A table only searches its rows' fields, so these have all the words that the cells draw.
+data FamilyRow { entry: FamilyEntry, email: Text, age: Text, badge: Text }
+data VolunteerRow { entry: VolunteerEntry, email: Text, badge: Text }
+
+FamilyRow is fields.Fields
+VolunteerRow is fields.Fields
+
 // Both tables start with the people who are waiting.
 view FamilyTable(roster: Roster, emails: Map<Text, Text>) {
+  live rows = roster.families.map(entry => FamilyRow {
+    entry,
+    email: emails.get(entry.id) else "",
+    age: wording.baby_age(entry.details.arrival, roster.today),
+    badge: wording.standing(entry.standing),
+  })
   live columns = [
-    data_table.column("details.name", "Family", cell_class: "wrap"),
-    data_table.column("email", "Email", has_data: false),
-    data_table.column("details.arrival", "Baby"),
-    data_table.column("standing", "Standing"),
+    data_table.column("entry.details.name", "Family", cell_class: "wrap"),
+    data_table.column("email", "Email"),
+    data_table.column("entry.details.arrival", "Baby", also_shows: ["age"]),
+    data_table.column("entry.standing", "Standing", also_shows: ["badge"]),
     data_table.actions_column("Decision", width: 200),
   ]
   live table = data_table.table(
-    roster.families,
-    family => family.id,
+    @rows,
+    row => row.entry.id,
     @columns,
-    default_sort: "standing,-details.arrival",
+    default_sort: "entry.standing,-entry.details.arrival",
   )
 
   <data_table.DataTable table={@table} label="Families" empty="No family has signed up yet.">
-    view cell(family, field) {
+    view cell(row, field) {
+      family = row.entry
       arrival = family.details.arrival
       match field {
-        "details.name" => <a href="/members/{family.id}"><strong>{family.details.name}</strong></a>
-        "email" => "{emails.get(family.id) else ""}"
-        "details.arrival" => {
+        "entry.details.name" => <a href="/members/{family.id}"><strong>{family.details.name}</strong></a>
+        "email" => "{row.email}"
+        "entry.details.arrival" => {
           <span>
-            {wording.baby_age(arrival, roster.today)}
+            {row.age}
             if arrival <= roster.today { <span class="muted">" · {locale.date(arrival)}"</span> }
           </span>
         }
-        "standing" => <StandingBadge standing={family.standing}/>
+        "entry.standing" => <StandingBadge standing={family.standing}/>
         else => <FamilyDecision family={family}/>
       }
     }
@@ -67,26 +82,27 @@ view FamilyTable(roster: Roster, emails: Map<Text, Text>) {
 }
 
 view VolunteerTable(roster: Roster, emails: Map<Text, Text>) {
+  live rows = roster.volunteers.map(entry => VolunteerRow {
+    entry,
+    email: emails.get(entry.id) else "",
+    badge: wording.standing(entry.standing),
+  })
   live columns = [
-    data_table.column("name", "Volunteer"),
-    data_table.column("email", "Email", has_data: false),
-    data_table.column("standing", "Standing"),
+    data_table.column("entry.name", "Volunteer"),
+    data_table.column("email", "Email"),
+    data_table.column("entry.standing", "Standing", also_shows: ["badge"]),
     data_table.actions_column("Decision", width: 200),
   ]
-  live table = data_table.table(
-    roster.volunteers,
-    volunteer => volunteer.id,
-    @columns,
-    default_sort: "standing,name",
-  )
+  live table =
+    data_table.table(@rows, row => row.entry.id, @columns, default_sort: "entry.standing,entry.name")
 
   <data_table.DataTable table={@table} label="Volunteers" empty="Nobody has signed up to help yet.">
-    view cell(volunteer, field) {
+    view cell(row, field) {
       match field {
-        "name" => <strong>{volunteer.name}</strong>
-        "email" => "{emails.get(volunteer.id) else ""}"
-        "standing" => <StandingBadge standing={volunteer.standing}/>
-        else => <VolunteerDecision volunteer={volunteer}/>
+        "entry.name" => <strong>{row.entry.name}</strong>
+        "email" => "{row.email}"
+        "entry.standing" => <StandingBadge standing={row.entry.standing}/>
+        else => <VolunteerDecision volunteer={row.entry}/>
       }
     }
   </data_table.DataTable>

@@ -19,11 +19,9 @@ pub view StandingNotice(standing: Standing) {
 }
 
 pub view StandingBadge(standing: Standing) {
-  match standing {
-    :waiting => <span class="badge warning">"Waiting"</span>
-    :active => <span class="badge success">"In the group"</span>
-    :removed => <span class="badge">"Removed"</span>
-  }
+  <span class="badge" class.warning={standing is :waiting} class.success={standing is :active}>
+    {wording.standing(standing)}
+  </span>
 }
 
 pub view ChoreIcon(chore: Chore) {

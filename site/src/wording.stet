@@ -1,6 +1,7 @@
 // Phrases that several screens use.
 import locale
 import time
+import ../../src/state { Standing }
 
 pub fn baby_age(arrival: time.Date, today: time.Date) -> Text {
   days = time.days_between(arrival, today)
@@ -26,3 +27,9 @@ pub fn day(date: time.Date, today: time.Date) -> Text {
 }
 
 pub fn visits(count: Int) -> Text { count.with_noun("visit", "visits") }
+
+pub table standing(of: Standing) -> Str {
+  :waiting => "Waiting"
+  :active  => "In the group"
+  :removed => "Removed"
+}
