@@ -12,10 +12,24 @@ The brief is silent on these. Each line says what the app does for now.
 - **Does a family ask every week?** No. Its list of chores stands until it pauses, or its allowance
   runs out.
 - **Who checks an arrival date?** A coordinator sees it when welcoming the family, and each time
-  they confirm a week. A family can change its date, and nobody is told.
+  they confirm a week. A family can change its date, and nobody is told, so one that has tapered off
+  can put itself first in line with a full allowance. A new date could wait for a coordinator.
 - **May a volunteer get the notes back?** Yes, by undoing "done" within the same week, which is
   there for a slip of the finger. A volunteer can also take a chore, read the notes and cancel. The
-  family sees that canceled visit, with their name, until the week ends.
+  family sees that canceled visit, with their name, until the week ends. Canceling gives the offer
+  back, so one volunteer can read the notes of every family on the board, and can take a chore again
+  after its family has canceled them. Either could be limited.
+- **Should chores close when an offer is withdrawn?** They don't, until a coordinator confirms the
+  new plan. Meanwhile there are more chores than offers, and an older baby's can be taken while the
+  newest has none. They could close at once, from the back of the line.
+- **Can anyone dispute "done"?** No. A volunteer can mark Sunday's visit done on Monday. It then uses
+  up the family's allowance, and neither the family nor a coordinator can cancel it, though a
+  coordinator can add extra. A coordinator could be allowed to.
+- **May a volunteer change their name once they're welcomed?** Yes, even to another volunteer's, and
+  nobody is told. Lists of visits show only the current name, though Members has email addresses.
+- **Do visits that never happened count as last week's?** Yes, if they were confirmed, even if the
+  family then paused or nobody took them. That's the figure that breaks a tie, and that Past weeks
+  shows as confirmed. A tie could go by the visits that were taken instead.
 - **May a new time zone go back to last week?** Only if neither week has a visit. Otherwise the
   coordinator has to wait until it's Monday in both zones, which is at most 26 hours. So a zone that
   was chosen by mistake on a Sunday, and ended the week early, can't be undone at once.

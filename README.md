@@ -42,6 +42,10 @@ These are proved of single functions.
 
 ### Where the proofs stop
 - They take the day from the server's clock and the zone database, and assume that the week doesn't go back by itself. Setting the clock back past a Monday would reopen last week.
+- A plan is only proved fair as it's confirmed. If a volunteer then lowers their offer or is removed, its chores stay open until a coordinator confirms again, so an older baby's can be taken ahead of a newer one's.
+- They say who may read a family's notes, and not who may become one of those people. Any welcomed volunteer with a visit to spare can take an open chore, read the notes and cancel.
+- Extra visits aren't kept secret. They put more chores on the board, from which a volunteer may guess that a family's week is hard.
+- They take a family's word for its arrival date, and a volunteer's that a visit was done.
 - They don't cover data that an earlier release saved. That release let a new zone reopen a week, so its data could break the three promises above that aren't checked at run time, until those weeks have ended.
 - They take the library's word for the store and for who is signed in, and say nothing of a call that panics, or of how long one takes.
 
@@ -49,7 +53,7 @@ These are proved of single functions.
 - Only a coordinator can set someone else's name.
 
 ## What's only tested
-Generated weeks are played against both the server and a plain model, src/model.tests, which has its own calendar, allowances and rounds. They have to agree on which calls are accepted, and on the plan, the board, each family's figures and which volunteers can read its notes. Scenes and other tests cover the rest.
+Generated weeks are played against both the server and a plain model, src/model.tests, which has its own calendar, allowances and rounds, and checks that volunteers could make every visit in a plan. That's done with and without volunteers who are also parents. They have to agree on which calls are accepted, and on the plan, the board, each family's figures and which volunteers can read its notes. Scenes and other tests cover the rest.
 - Which day and week it is in a zone, and which roles count as a coordinator.
 - That a call which should work does, and that a refusal says why.
 - Which chore each visit gets, and that the figures which people are sent are the ones that were proved.
