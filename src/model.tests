@@ -170,7 +170,8 @@ pub fn Model.is_anyone_waiting(self) -> Bool {
 
 pub fn Model.may_read_notes(self, volunteer: Who, family: Who) -> Bool {
   @is_own_family(volunteer, family)
-    or @live_visits().any(it => it.volunteer == volunteer and it.family == family and it.is_planned())
+    or @live_visits()
+      .any(it => it.volunteer == volunteer and it.family == family and it.is_planned())
 }
 
 fn Model.is_anyone_over(self) -> Bool { everyone.any(it => @taken(it) > @allowance(it)) }

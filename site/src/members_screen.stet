@@ -47,6 +47,7 @@ view FamilyTable(roster: Roster, emails: Map<Text, Text>) {
     age: wording.baby_age(entry.details.arrival, roster.today),
     badge: wording.standing(entry.standing),
   })
+
   live columns = [
     data_table.column("entry.details.name", "Family", cell_class: "wrap"),
     data_table.column("email", "Email"),
@@ -66,7 +67,9 @@ view FamilyTable(roster: Roster, emails: Map<Text, Text>) {
       family = row.entry
       arrival = family.details.arrival
       match field {
-        "entry.details.name" => <a href="/members/{family.id}"><strong>{family.details.name}</strong></a>
+        "entry.details.name" => <a href="/members/{family.id}">
+          <strong>{family.details.name}</strong>
+        </a>
         "email" => "{row.email}"
         "entry.details.arrival" => {
           <span>
@@ -87,14 +90,19 @@ view VolunteerTable(roster: Roster, emails: Map<Text, Text>) {
     email: emails.get(entry.id) else "",
     badge: wording.standing(entry.standing),
   })
+
   live columns = [
     data_table.column("entry.name", "Volunteer"),
     data_table.column("email", "Email"),
     data_table.column("entry.standing", "Standing", also_shows: ["badge"]),
     data_table.actions_column("Decision", width: 200),
   ]
-  live table =
-    data_table.table(@rows, row => row.entry.id, @columns, default_sort: "entry.standing,entry.name")
+  live table = data_table.table(
+    @rows,
+    row => row.entry.id,
+    @columns,
+    default_sort: "entry.standing,entry.name",
+  )
 
   <data_table.DataTable table={@table} label="Volunteers" empty="Nobody has signed up to help yet.">
     view cell(row, field) {
