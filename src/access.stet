@@ -87,6 +87,16 @@ pub fn visits_to(db: State, user: User, week: Week) -> List<(Text, Visit)> {
   db.visits_in(week).filter(((_, current)) => current.family_id == user.id)
 }
 
+pub fn visit_to_us(db: State, user_id: Str, id: Str) -> Visit {
+  saved = db.visits.get(id) else fail calls.not_found()
+  if saved.family_id != user_id { fail calls.not_found() }
+  saved
+}
+
+pub fn may_turn_away(db: State, person: Person, saved: Visit) -> Bool {
+  person.id == saved.family_id and not db.has_turned_away(saved.family_id, saved.volunteer_id)
+}
+
 pub type VisitAction = mark_done | undo_done | move | cancel
 
 // Returns the visit if this person may do `action` to it. Otherwise the page shows why they may

@@ -8,6 +8,7 @@ import ./main { play }
 import ./notes { writing }
 import ./people { invited }
 import ./plan { asking_family, confirm_week, offering_volunteer }
+import ./turning_away { turn_away_first }
 import ./visits { first_visit }
 import ./board
 import ./hard_weeks
@@ -106,6 +107,8 @@ fn set_up_users(name: Str) -> Customer {
   confirm_week(admin)
   admin.send(Server.group.decide_family(calls.Seen.of(listed_family(admin, "stand-in")), false))
   make_visits(volunteer, listed_family(admin, name).id)
+  turn_away_and_back(family)
+  volunteer.send(Server.board.take_chore(listed_family(admin, name).id, :meal, date("2027-03-03")))
 
   Customer {
     people: [family, volunteer],
@@ -119,13 +122,16 @@ fn set_up_users(name: Str) -> Customer {
   }
 }
 
-// Takes a visit through each of its steps, and leaves another one planned.
+// Takes a visit through each of its steps.
 fn make_visits(volunteer: TestClient, family_id: Str) {
-  taking = Server.board.take_chore(family_id, :meal, date("2027-03-03"))
-  volunteer.send(taking)
+  volunteer.send(Server.board.take_chore(family_id, :meal, date("2027-03-03")))
   volunteer.send(Server.visits.move(first_visit(volunteer), date("2027-03-04")))
   volunteer.send(Server.visits.mark_done(first_visit(volunteer)))
   volunteer.send(Server.visits.undo_done(first_visit(volunteer)))
   volunteer.send(Server.visits.cancel(first_visit(volunteer)))
-  volunteer.send(taking)
+}
+
+fn turn_away_and_back(family: TestClient) {
+  turn_away_first(family)
+  family.send(Server.turning_away.take_back(family.send(Server.families.mine()).turned_away[0].id))
 }

@@ -6,12 +6,14 @@ import ../share/chores { Chore, placed }
 import ./access
 import ./needs
 import ./state { Family, FamilyDetails, Standing, State, VisitCount, Wishes }
+import ./turning_away
+import ./turning_away { TurnedAway }
 
-pub data OwnFamily { details: FamilyDetails, standing: Standing, wishes: Wishes, is_paused: Bool }
+pub data OwnFamily { details: FamilyDetails, standing: Standing, wishes: Wishes, is_paused: Bool, turned_away: List<TurnedAway> }
 
 export query mine(user: User, db: State) -> OwnFamily {
   Family { details, standing, wishes, is_paused, .. } = access.own_family(db, user)
-  OwnFamily { details, standing, wishes, is_paused }
+  OwnFamily { details, standing, wishes, is_paused, turned_away: turning_away.list_of(db, user.id) }
 }
 
 export mutation sign_up(user: User, edit db: State, edit tx: Tx, details: FamilyDetails) {

@@ -5,6 +5,8 @@ import time
 import server/backend { Now, Staff, Tx }
 import ./account
 import ./state { Family, FamilyDetails, Standing, State, Visit, Wishes }
+import ./turning_away
+import ./turning_away { TurnedAway }
 
 // What a coordinator goes by when they welcome or remove someone. If any of it has changed since it
 // was shown, the decision is refused.
@@ -24,11 +26,12 @@ export query roster(_: Staff, db: State, now: Now) -> Roster {
   }
 }
 
-pub data FamilyPage { entry: FamilyEntry, wishes: Wishes, is_paused: Bool, today: time.Date }
+pub data FamilyPage { entry: FamilyEntry, wishes: Wishes, is_paused: Bool, turned_away: List<TurnedAway>, today: time.Date }
 
 export query family_page(_: Staff, db: State, now: Now, id: Text) -> FamilyPage {
   Family { wishes, is_paused, .. } = db.family(id)
-  FamilyPage { entry: family_entry(db, id), wishes, is_paused, today: db.today(now) }
+  turned_away = turning_away.list_of(db, id)
+  FamilyPage { entry: family_entry(db, id), wishes, is_paused, turned_away, today: db.today(now) }
 }
 
 // A family that's away and hasn't paused would otherwise hold up everyone's second visits.
@@ -96,7 +99,7 @@ pub fn remove_volunteer(edit db: State, id: Str, now: Moment) {
   cancel_planned(edit db, now, visit => visit.volunteer_id == id)
 }
 
-fn cancel_planned(edit db: State, now: Moment, is_theirs: fn(Visit) -> Bool) {
+pub fn cancel_planned(edit db: State, now: Moment, is_theirs: fn(Visit) -> Bool) {
   claim has_only_canceled(old db, db)
   claim every id: Text {
     if db.visits.row(id) is some(left) and left.week == old db.today(now).monday() {

@@ -15,6 +15,7 @@ import ./people
 import ./plan
 import ./reset
 import ./state { database }
+import ./turning_away
 import ./visits
 import ./volunteers
 
@@ -39,6 +40,7 @@ pub fn add(edit router: backend.Router) {
   people.add_routes(edit router)
   plan.add_routes(edit router)
   reset.add_routes(edit router)
+  turning_away.add_routes(edit router)
   visits.add_routes(edit router)
   volunteers.add_routes(edit router)
   backend.add_sign_out(edit router, database)

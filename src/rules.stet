@@ -26,6 +26,10 @@ pub fn own_notes(before: State, after: State, author: Person) -> Bool {
   after.notes.all_changes(before.notes, (id, _, notes) => id == author.id and notes?.owner == id)
 }
 
+pub fn own_lists(before: State, after: State, author: Person) -> Bool {
+  after.turned_away.all_changes(before.turned_away, (key, _, _) => key.0 == author.id)
+}
+
 pub fn coordinator_decides_standing(before: State, after: State, author: Person) -> Bool {
   if author.is_coordinator { return true }
   after.families.all_changes(before.families, (_, was, family) => {

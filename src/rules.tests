@@ -66,6 +66,18 @@ test "only a family can change its notes" {
   expect broken_by(each("bo", "cora"), db => db.notes.put("ann", hers)).contains("its notes")
 }
 
+test "only a family can turn a volunteer away, or take them back" {
+  var listed = sample()
+  listed.turned_away.put(("ann", "vic"), "Vic")
+  user_id = each("ann", "bo", "vic", "cora")
+  for broken in [
+    broken_by(user_id, db => db.turned_away.put(("ann", "vic"), "Vic")),
+    broken_by(user_id, listed, db => db.turned_away.remove(("ann", "vic"))),
+  ] {
+    expect if user_id == "ann" { broken == "" } else { broken.contains("take them back") }
+  }
+}
+
 test "only a coordinator can welcome or remove someone" {
   welcomed = family("2027-02-27")
   expect broken_by("cora", db => db.families.put("di", welcomed)).contains("its details")

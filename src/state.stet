@@ -115,6 +115,9 @@ pub type State {
   // How many visits a coordinator has confirmed for each family.
   pub shares: store.Table<(Week, Text), VisitCount> = store.Table(),
   pub visits: store.Table<Text, Visit, store.InMemory, VisitIndexes> = store.Table(),
+
+  // By family and volunteer. It has the name that the volunteer went by at the time.
+  pub turned_away: store.Table<(Text, Text), Text> = store.Table(),
   pub policy: Policy = Policy {},
 }
 
@@ -157,6 +160,10 @@ pub fn State.taken_by(self, week: Week, volunteer_id: Str) -> Size {
   @visits.count_by(it => it.volunteer, (week, volunteer_id))
 }
 
+pub fn State.has_turned_away(self, family_id: Str, volunteer_id: Str) -> Bool {
+  @turned_away.has((family_id, volunteer_id))
+}
+
 pub fn State.is_confirmed(self, week: Week) -> Bool { @shares.count_under(week) > 0 }
 
 pub const database = saved_state.Database<State>.new()
@@ -189,6 +196,7 @@ pub State is saved_state.Stored {
       extras: _,
       shares: _,
       visits: _,
+      turned_away: _,
       policy: _,
     } = after
 
@@ -211,6 +219,12 @@ pub State is saved_state.Stored {
     own_notes =
       tx.keeps_rule("only a family can change its notes", rules.own_notes(before, after, author))
     proved require own_notes
+
+    own_lists = tx.keeps_rule(
+      "only a family can turn a volunteer away, or take them back",
+      rules.own_lists(before, after, author),
+    )
+    proved require own_lists
 
     welcomed = tx.keeps_rule(
       "only a coordinator can welcome or remove someone",

@@ -20,6 +20,7 @@ pub data ListedVisit {
   family: Text,
   volunteer: Text,
   actions: List<VisitAction>,
+  may_turn_away: Bool,
 }
 
 pub SeenVisit is fields.Fields
@@ -39,6 +40,7 @@ fn listed(db: State, person: Person, today: time.Date, rows: [(Text, Visit)]) ->
     actions: VisitAction.all.filter(
       it => access.visit_refusal(db, person, today, visit, it) is none
     ),
+    may_turn_away: access.may_turn_away(db, person, visit),
   })
 }
 

@@ -9,6 +9,7 @@ import ./layout { Shell }
 import ./our_week { OurAllowance, OurVisits }
 import ./parts { StandingNotice }
 import ./private_notes { NotesForm }
+import ./turned_away { TurnedAwayList }
 import ./wording
 
 view FamilyScreen() at "/family" in Shell {
@@ -43,6 +44,7 @@ view FamilyScreen() at "/family" in Shell {
     <div class="stack">
       <OurAllowance week={@week}/>
       <NotesForm saved={@notes}/>
+      <TurnedAwayList volunteers={@family.turned_away} is_ours={true}/>
     </div>
   </div>
 }

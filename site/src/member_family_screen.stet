@@ -4,6 +4,7 @@ import ../../src/group
 import ./layout { Shell }
 import ./parts { ChoreIcon, StandingBadge }
 import ./private_notes { FamilyNotes }
+import ./turned_away { TurnedAwayList }
 import ./wording
 
 view MemberFamilyScreen(id: Text) at "/members/{id}" in Shell {
@@ -59,5 +60,6 @@ view MemberFamilyScreen(id: Text) at "/members/{id}" in Shell {
       </hgroup>
       <FamilyNotes family_id={id}/>
     </section>
+    <TurnedAwayList volunteers={@family.turned_away} is_ours={false}/>
   </div>
 }

@@ -3,6 +3,7 @@ import calls
 import icons { Icon }
 import time
 import widgets/dialog
+import ../../src/turning_away
 import ../../src/visits { ListedVisit }
 import ./parts { ChoreIcon, DayPicker }
 import ./wording
@@ -50,6 +51,16 @@ pub view VisitButtons(listed: ListedVisit, today: time.Date) {
     if is_sure { await Server.visits.cancel(@decision.seen) }
   }
 
+  fn turn_away() {
+    is_sure = await dialog.confirm(
+      "Turn {listed.volunteer} away?",
+      detail: "This cancels their planned visits to you. They can't take your chores or read your notes until you take them back.",
+      accept: "Turn them away",
+      is_destructive: true,
+    )
+    if is_sure { await Server.turning_away.turn_away(listed.visit.id) }
+  }
+
   <div class="row decision">
     if listed.actions.has(:mark_done) {
       <button
@@ -77,6 +88,15 @@ pub view VisitButtons(listed: ListedVisit, today: time.Date) {
     if listed.actions.has(:cancel) {
       <button class="ghost small" aria-label="Cancel: {@name}" on.click={await cancel()}>
         "Cancel"
+      </button>
+    }
+    if listed.may_turn_away {
+      <button
+        class="ghost small"
+        aria-label="Turn away {listed.volunteer}: {@name}"
+        on.click={await turn_away()}
+      >
+        "Turn away"
       </button>
     }
   </div>

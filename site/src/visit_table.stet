@@ -30,7 +30,7 @@ pub view VisitTable(visits: List<ListedVisit>, today: time.Date) {
   </data_table.Table>
 }
 
-// A coordinator who also volunteers has their other buttons on the volunteer's screen.
+// A coordinator who is also a volunteer or a parent has their other buttons on that screen.
 fn only_cancel(listed: ListedVisit) -> ListedVisit {
-  ListedVisit { ..listed, actions: listed.actions.filter(it => it is :cancel) }
+  ListedVisit { ..listed, actions: listed.actions.filter(it => it is :cancel), may_turn_away: false }
 }
