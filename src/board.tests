@@ -3,7 +3,7 @@ import test_tabs { css }
 import server/scenarios { TestClient, becomes_true, kill, start, wait }
 import ./account { joined, signed_in }
 import ./families { date }
-import ./group { decide_on_volunteer, listed_family }
+import ./group { decide_on_volunteer, listed_family, welcomed_family }
 import ./main { play }
 import ./plan { asking_family, confirm_week, marks, offering_volunteer, proposed_visits }
 import ./volunteers { offer_this_week }
@@ -35,6 +35,37 @@ pub fn Group.taking(
 ) -> calls.ExportCall<()> {
   Server.board.take_chore(listed_family(@admin, family).id, chore, date(day))
 }
+
+// The babies are a day, three weeks and ten weeks old, so they're allowed four, three and one.
+table arrival_of(family: Str) -> Str {
+  "ann" => "2027-02-28"
+  "cy"  => "2027-02-08"
+  else  => "2026-12-21"
+}
+
+// A family in the group that would only welcome a meal.
+pub fn hungry_family(coordinator: TestClient, name: Str) -> TestClient {
+  family = welcomed_family(coordinator, name, arrival_of(name))
+  family.send(Server.families.place_chore(:meal, none))
+  family
+}
+
+pub fn taking_meal(
+  coordinator: TestClient,
+  family: Str,
+  day: Str = "2027-03-01",
+) -> calls.ExportCall<()> {
+  Server.board.take_chore(listed_family(coordinator, family).id, :meal, date(day))
+}
+
+// Returns the volunteer's board as a text such as "ann 2, bo 1".
+pub fn open_to(volunteer: TestClient) -> Text {
+  families = volunteer.send(Server.board.open_chores()).families
+  families.map(family => "{family.name} {family.chores.size}").join(", ")
+}
+
+pub const not_open =
+  "That chore isn't open. Someone may have just taken it, or the plan has changed."
 
 test "a volunteer takes first visits, which opens the second ones" with test_tabs {
   play(() => {

@@ -1,11 +1,15 @@
 import calls { Edit }
 import test_tabs { css }
-import server/scenarios { TestClient }
-import ./board { confirmed_group }
+import server/scenarios { TestClient, wait }
+import ./account { signed_in }
+import ./board { confirmed_group, hungry_family, not_open, open_to, taking_meal }
 import ./group { listed_family }
 import ./main { play }
 import ./families
+import ./notes
+import ./plan { confirm_week, offering_volunteer }
 import ./visits { first_visit }
+import ./volunteers { offer_this_week }
 
 with scenarios
 
@@ -62,5 +66,66 @@ test "only the family can turn its volunteer away, or take them back" {
 
     expect turned_away_by(group.ann).map(it => it.name) == ["vic"]
     expect turned_away_by(group.bo).is_empty()
+  })
+}
+
+fn reads_anns_notes(admin: TestClient, person: TestClient) -> Bool {
+  person.send(Server.notes.of_family(listed_family(admin, "ann").id)) is not none
+}
+
+test "a volunteer is kept out, through new weeks and new names, until they're taken back" {
+  play(() => {
+    admin = signed_in("admin")
+    (ann, _) = (hungry_family(admin, "ann"), hungry_family(admin, "bo"))
+    (wes, xia) = (offering_volunteer(admin, "wes", 1), offering_volunteer(admin, "xia", 1))
+    confirm_week(admin)
+    wes.send(taking_meal(admin, "ann"))
+    turn_away_first(ann)
+    expect first_visit(wes).value.progress is :canceled and not reads_anns_notes(admin, wes)
+    expect wes.send(taking_meal(admin, "ann")) fails e and e.message == not_open
+    expect open_to(wes) == "bo 1" and open_to(xia) == "ann 1, bo 1"
+    xia.send(taking_meal(admin, "ann"))
+
+    wait(24h * 7)
+    _ = wes.send(Server.account.rename(Edit.of("wes", "Wesley")))
+    offer_this_week(wes, 1)
+    confirm_week(admin)
+    taking = taking_meal(admin, "ann", day: "2027-03-08")
+    expect wes.send(taking) fails e and e.message == not_open
+    ann.send(Server.turning_away.take_back(turned_away_by(ann)[0].id))
+    wes.send(taking)
+  })
+}
+
+test "a volunteer who is turned away can't get back in by undoing a visit" {
+  play(() => {
+    admin = signed_in("admin")
+    (ann, wes) = (hungry_family(admin, "ann"), offering_volunteer(admin, "wes", 1))
+    confirm_week(admin)
+    wes.send(taking_meal(admin, "ann"))
+    wes.send(Server.visits.mark_done(first_visit(wes)))
+    turn_away_first(ann)
+    expect wes.send(Server.visits.undo_done(first_visit(wes))) fails e
+      and e.message == "That visit can't be reopened."
+    expect first_visit(wes).value.progress is :done and not reads_anns_notes(admin, wes)
+
+    taking_back = Server.turning_away.take_back(turned_away_by(ann)[0].id)
+    for person in [wes, admin] {
+      expect person.send(taking_back) fails e and e.kind is :not_found
+    }
+
+    expect turned_away_by(ann).map(it => it.name) == ["wes"]
+  })
+}
+
+test "a volunteer who is turned away isn't told that a second visit is on hold" {
+  play(() => {
+    group = confirmed_group()
+    group.vic.send(group.taking("ann", :meal))
+    turn_away_first(group.ann)
+    group.wes.send(group.taking("ann", :meal))
+    expect group.vic.send(group.taking("ann", :laundry)) fails e
+      and e.kind is :invalid
+      and e.message == not_open
   })
 }
