@@ -57,7 +57,8 @@ pub fn notes(db: State, user: User, now: Moment, family_id: Str) -> Notes? {
   claim (result is not none)
     == (user.id == family_id
       or user.role >= Role.coordinator.rank()
-      or terms.holds_a_chore(db, db.today(now).monday(), user.id, family_id))
+      or (terms.holds_a_chore(db, db.today(now).monday(), user.id, family_id)
+        and db.turned_away.row((family_id, user.id)) is none))
 
   person = Person.of(user)
   is_holder = holds_chore(db, user.id, db.today(now).monday(), family_id)

@@ -17,6 +17,7 @@ import ./hard_weeks
 import ./allowance
 import ./board
 import ./family_week
+import ./turning_away
 import ./volunteers
 
 with scenarios
@@ -32,6 +33,7 @@ data Town {
   families: List<TestClient>,
   family_ids: List<Text>,
   volunteers: List<TestClient>,
+  volunteer_ids: List<Text>,
   model: Model,
   visit_ids: List<Text> = [],
 }
@@ -47,10 +49,14 @@ fn Town.new(are_parents: Bool) -> Town {
     copy families[who]
   })
 
+  roster = admin.send(Server.group.roster()).volunteers
   Town {
     families,
     family_ids: names.map(name => listed_family(admin, name).id),
     volunteers,
+    volunteer_ids: (if are_parents { names } else { helpers }).filter_map(
+      name => roster.first_where(it => it.name == name)?.id
+    ),
     admin,
     model: Model {
       families: arrivals.map(it => model.Family { arrival: it.day }),
@@ -64,7 +70,7 @@ fn Town.take_step(edit self, step: Step) {
   var is_accepted = true
   @act(step) catch refusal {
     expect refusal.kind is :invalid | :forbidden
-      or (refusal.kind is :not_found and step is :change_visit(_, _))
+      or (refusal.kind is :not_found and step is :change_visit(_, _) | :take_back(_, _))
     is_accepted = false
   }
 
@@ -92,6 +98,8 @@ fn Town.act(edit self, step: Step) {
     :change_visit(latest_but, ending) => if latest_but < @visit_ids.size {
       @change_visit(@visit_ids.size - 1 - latest_but, ending)
     }
+    :take_back(family, who) =>
+      @families[family].send(Server.turning_away.take_back(@volunteer_ids[who]))
     :pause(who, is_paused) => @families[who].send(Server.families.set_paused(is_paused))
     :ask_for(who, most) =>
       @families[who].send(Server.families.set_most_visits(state.VisitCount.of(most)))
@@ -140,6 +148,7 @@ fn Town.change_visit(self, at: Int, ending: Ending) {
     :undo => @volunteers[visit.volunteer].send(Server.visits.undo_done(seen))
     :hand_back => @volunteers[visit.volunteer].send(Server.visits.cancel(seen))
     :cancel_at_home => @families[visit.family].send(Server.visits.cancel(seen))
+    :turn_away => @families[visit.family].send(Server.turning_away.turn_away(@visit_ids[at]))
   }
 }
 
@@ -171,8 +180,7 @@ fn Town.compare_family(self, who: Who) {
 // The page offers a chore by the board, so that has to say just what the server would accept.
 fn Town.compare_volunteer(self, who: Who) {
   (board, is_in) = (@volunteers[who].send(Server.board.open_chores()), @model.is_volunteer_in[who])
-  open =
-    @model.line().filter(it => is_in and @model.open(it) > 0 and not @model.is_own_family(who, it))
+  open = @model.line().filter(it => is_in and @model.open(it) > 0 and @model.may_visit(who, it))
   expect board.spare == @model.spare(who)
     and board.is_anyone_waiting == (is_in and @model.is_anyone_waiting())
   expect board.families.map(it => (it.name, it.chores[0].chore, it.has_volunteer))
@@ -215,12 +223,12 @@ test "whatever people do, the server agrees with the model" (steps: List<Step>, 
 fn likely_step(edit rng: random.Rng) -> Step {
   (who, other, few) = (rng.below(3), rng.below(3), rng.below(4))
   is_mostly = rng.below(4) > 0
-  match rng.below(40) {
+  match rng.below(43) {
     0..=4 => :offer(who, max(few, rng.below(4)))
     5 => :offer_for_next_week(who, few)
     6..=9 => :confirm
     10..=21 => :take_chore(who, other)
-    22..=25 => :change_visit(few, Ending.all[rng.below(4)])
+    22..=25 | 39 => :change_visit(few, Ending.all[rng.below(Ending.all.size)])
     26 => :pause(who, not is_mostly)
     27 => :ask_for(who, few)
     28..=29 => :move_arrival(who, Arrival.all[rng.below(Arrival.all.size)])
@@ -230,6 +238,7 @@ fn likely_step(edit rng: random.Rng) -> Step {
     36 => :let_in(who, is_mostly)
     37 => :let_volunteer_in(who, is_mostly)
     38 => :pass_time(if is_mostly { :days(few) } else { :two_hours })
+    40..=41 => :take_back(other, who)
     else => :pass_time(:until_monday)
   }
 }

@@ -23,7 +23,7 @@ pub table Arrival  | day: Int {
 }
 
 pub type Wait = two_hours | days(Few) | until_monday
-pub type Ending = finish | undo | hand_back | cancel_at_home
+pub type Ending = finish | undo | hand_back | cancel_at_home | turn_away
 
 pub type Step =
   | offer(Who, Few)
@@ -31,6 +31,7 @@ pub type Step =
   | confirm
   | take_chore(volunteer: Who, family: Who)
   | change_visit(latest_but: Few, ending: Ending)
+  | take_back(family: Who, volunteer: Who)
   | pause(Who, Bool)
   | ask_for(Who, Few)
   | move_arrival(Who, Arrival)
@@ -75,6 +76,7 @@ pub data Model {
   extras: Map<(Int, Int), Int> = Map(),
   shares: Map<(Int, Int), Int> = Map(),
   visits: List<Visit> = [],
+  turned_away: Set<(Int, Int)> = Set(),  // by family and volunteer
 }
 
 pub fn Model.today(self) -> Int { (@hour + @zone.hours_ahead).floor_div(24) }
@@ -123,6 +125,10 @@ pub fn Model.line(self) -> List<Who> {
 
 pub fn Model.is_own_family(self, volunteer: Who, family: Who) -> Bool {
   @are_parents and volunteer == family
+}
+
+pub fn Model.may_visit(self, volunteer: Who, family: Who) -> Bool {
+  not @is_own_family(volunteer, family) and not @turned_away.has((family, volunteer))
 }
 
 // Whether there's a volunteer for every one of these visits. It tries each way of handing them out.
@@ -191,14 +197,22 @@ pub fn Model.after(self, step: Step) -> Model? {
     }
     :confirm => for family, visits in @proposal() { next.shares[(week, family)] = visits }
     :take_chore(volunteer, family) => {
-      if @is_own_family(volunteer, family) { return none }
+      if not @may_visit(volunteer, family) { return none }
       if @spare(volunteer) == 0 or @open(family) == 0 { return none }
       if @taken(family) > 0 and @is_anyone_waiting() { return none }
       next.visits.push(Visit { day: @today(), family, volunteer, chore: @next_chore(family) })
     }
     :change_visit(latest_but, ending) => if latest_but < @visits.size {
       at = @visits.size - 1 - latest_but
-      next.visits[at] = try @changed(@visits[at], ending)
+      if ending is :turn_away {
+        _ = next.turned_away.add((@visits[at].family, @visits[at].volunteer))
+      } else {
+        next.visits[at] = try @changed(@visits[at], ending)
+      }
+    }
+    :take_back(family, volunteer) => {
+      if not @turned_away.has((family, volunteer)) { return none }
+      _ = next.turned_away.swap_remove((family, volunteer))
     }
     :pause(who, is_paused) => next.families[who].is_paused = is_paused
     :ask_for(who, most) => next.families[who].most = most
@@ -219,9 +233,10 @@ pub fn Model.after(self, step: Step) -> Model? {
   }
 
   if next.week() != week { next.taper = next.next_taper }
-  for edit visit in next.visits {
+  for at, visit in copy next.visits {
     are_both_in = next.families[visit.family].is_in and next.is_volunteer_in[visit.volunteer]
-    if visit.week() == week and visit.is_planned() and not are_both_in { visit.is_canceled = true }
+    is_welcome = are_both_in and next.may_visit(visit.volunteer, visit.family)
+    if visit.week() == week and visit.is_planned() and not is_welcome { next.visits[at].is_canceled = true }
   }
 
   if next.is_anyone_over() { none } else { next }
@@ -232,7 +247,7 @@ fn Model.changed(self, visit: Visit, ending: Ending) -> Visit? {
   may_undo = visit.is_done and visit.week() == @week() and @families[visit.family].is_in
   match ending {
     :finish if visit.is_planned() => Visit { ..visit, is_done: true }
-    :undo if may_undo => Visit { ..visit, is_done: false }
+    :undo if may_undo and @may_visit(visit.volunteer, visit.family) => Visit { ..visit, is_done: false }
     :hand_back | :cancel_at_home if visit.is_planned() => Visit { ..visit, is_canceled: true }
     else => none
   }

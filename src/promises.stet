@@ -26,6 +26,15 @@ pub spec fn has_only_members_visits(db: State, this_week: Week) -> Bool {
   }
 }
 
+// No family has a visit planned for this week by a volunteer whom it has turned away.
+pub spec fn has_only_welcome_visits(db: State, this_week: Week) -> Bool {
+  every id: Text {
+    if db.visits.row(id) is some(visit) and visit.week == this_week and visit.progress is :planned {
+      db.turned_away.row((visit.family_id, visit.volunteer_id)) is none
+    }
+  }
+}
+
 // Holding a chore opens a family's notes, so nobody may come to hold one by someone else's change,
 // such as a new time zone or being welcomed back.
 pub spec fn only_gives_chores_to(
@@ -116,6 +125,7 @@ pub proof fn a_fair_plan_passes_nobody_over(
 
 pub proof fn a_new_group_is_sound(week: Week) {
   claim is_sound(State {}, week) and has_only_members_visits(State {}, week)
+  claim has_only_welcome_visits(State {}, week)
 }
 
 // A week ends without any change being made.
@@ -123,6 +133,10 @@ pub proof fn it_stays_sound_as_time_passes(db: State, week: Week, later: Week) {
   claim if is_sound(db, week) and week <= later { is_sound(db, later) }
   claim if is_sound(db, week) and has_only_members_visits(db, week) and week <= later {
     has_only_members_visits(db, later)
+  }
+
+  claim if is_sound(db, week) and has_only_welcome_visits(db, week) and week <= later {
+    has_only_welcome_visits(db, later)
   }
 }
 

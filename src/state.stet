@@ -314,6 +314,10 @@ pub State is saved_state.Stored {
         promises.has_only_members_visits(after, week)
       }
 
+      proved require if promises.has_only_welcome_visits(before, old_week) {
+        promises.has_only_welcome_visits(after, week)
+      }
+
       proved require if promises.has_only_members_visits(before, old_week) {
         promises.only_gives_chores_to(author.id, before, after, old_week, week)
       }
