@@ -17,8 +17,7 @@ The brief is silent on these. Each line says what the app does for now.
 - **May a volunteer get the notes back?** Yes, by undoing "done" within the same week, which is
   there for a slip of the finger. A volunteer can also take a chore, read the notes and cancel. The
   family sees that canceled visit, with their name, until the week ends. Canceling gives the offer
-  back, so one volunteer can read the notes of every family on the board, and can take a chore again
-  after its family has canceled them. Either could be limited.
+  back, so one volunteer can read the notes of every family on the board. That could be limited.
 - **Should chores close when an offer is withdrawn?** They don't, until a coordinator confirms the
   new plan. Meanwhile there are more chores than offers, and an older baby's can be taken while the
   newest has none. They could close at once, from the back of the line.
@@ -44,6 +43,8 @@ The brief is silent on these. Each line says what the app does for now.
 - A **family** sees its own details, allowance and visits, and the names of its volunteers. Only it
   can change its details, its list of chores and its notes. It can pause its visits, cancel a planned
   one, and tell the coordinators that its week is hard. It sees nothing of other families.
+- Only a family can turn a volunteer away, or take them back. Only it and the coordinators see its
+  list.
 - A **volunteer** sees the name, neighborhood, arrival date and open chores of each family that has a
   confirmed visit to take. Only they can say how many visits they can make, take a chore in their
   name, and mark it done. They can move or cancel it, and can't take their own family's.
@@ -72,6 +73,8 @@ The brief is silent on these. Each line says what the app does for now.
 - A family's private notes, with its address and phone number, are seen only by that family, the
   coordinators, and a volunteer who is holding one of its chores.
 - A volunteer only comes to hold a chore by their own act, and never by someone else's change.
+- A volunteer whom a family has turned away can't hold its chores, or read its notes as a volunteer,
+  until that family takes it back.
 
 ## Other rules that a user would notice
 - A week runs from Monday to Sunday, in the time zone that a coordinator has chosen. That's UTC at
@@ -100,6 +103,10 @@ The brief is silent on these. Each line says what the app does for now.
 - If anything changes after a week is confirmed, visits that have a volunteer stay, and the rest are
   shared again for a coordinator to confirm. Pausing or a lower allowance closes open chores at once.
 - A canceled visit's chore is open again. A visit can be marked done early, or after its week.
+- A family can turn a volunteer away from any visit on its page. That cancels their planned visits
+  to it this week, and done ones stay. Their board leaves the family out, its chores are refused
+  like any that aren't open, and they can't undo "done" for it. It lasts through new weeks and new
+  names. The list has the name that they went by at the time, and any new one.
 - Removing someone, or disabling their account, cancels their planned visits for this week.
 - An arrival date can be up to 40 weeks ahead, or two years ago. Visits begin on that date, so a
   family whose baby is late has to correct it.

@@ -40,7 +40,7 @@ pub fn check_volunteer(db: State, user_id: Str) {
 // the board at all.
 pub fn families_to_help(db: State, user: User, week: Week) -> List<(Text, Family)>? {
   if db.volunteers.get(user.id) != :active { return none }
-  needs.line(db, week).filter(((id, _)) => id != user.id)
+  needs.line(db, week).filter(((id, _)) => id != user.id and not db.has_turned_away(id, user.id))
 }
 
 pub fn check_may_help(db: State, user_id: Str, family_id: Str) {
@@ -70,6 +70,7 @@ pub fn notes(db: State, user: User, now: Moment, family_id: Str) -> Notes? {
 fn holds_chore(db: State, volunteer_id: Str, week: Week, family_id: Str) -> Bool {
   planned = db.visits.all_with_key(it => it.unfinished, volunteer_id).values()
   db.volunteers.get(volunteer_id) == :active
+    and not db.has_turned_away(family_id, volunteer_id)
     and planned.any(held => held.family_id == family_id and held.week == week)
 }
 
@@ -130,6 +131,10 @@ pub fn visit_refusal(
 ) -> Str? {
   if action is :undo_done and db.families.get(saved.family_id)?.standing != :active {
     return "That family has left the group."
+  }
+
+  if action is :undo_done and db.has_turned_away(saved.family_id, saved.volunteer_id) {
+    return "That visit can't be reopened."
   }
 
   visit_rules(

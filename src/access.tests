@@ -63,7 +63,7 @@ test "someone who hasn't been welcomed can't tell how the group's week is going"
 }
 
 // two_worlds can't make up arguments for these.
-fn make_awkward_calls(outsiders: [TestClient]) {
+pub fn make_awkward_calls(outsiders: [TestClient]) {
   for outsider in outsiders {
     _ = outsider.post_call(Server.allowance.set_zone(calls.Edit.of("UTC", "Asia/Tokyo")))
     _ = outsider.post_call(Server.families.set_most_visits(2))

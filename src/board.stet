@@ -100,6 +100,7 @@ fn check_turn(db: State, today: time.Date, volunteer_id: Str, family_id: Str) {
   spec had = terms.visits_to(db, today.monday(), family_id)
   claim succeeds
     == (terms.spare_visits_of(db, today.monday(), volunteer_id) > 0
+      and db.turned_away.row((family_id, volunteer_id)) is none
       and had < (db.shares.row((today.monday(), family_id)) else 0)
       and had < terms.limit(db, today, family_id)
       and (had == 0 or not terms.is_anyone_waiting(db, today)))
@@ -109,8 +110,12 @@ fn check_turn(db: State, today: time.Date, volunteer_id: Str, family_id: Str) {
     fail calls.invalid("You have no visits left this week. Offer another first.")
   }
 
+  // To a volunteer whom the family has turned away, its chores are like any that aren't open.
   taken = db.taken_for(week, family_id)
-  if taken >= needs.confirmed(db, today, family_id) { fail no_longer_open() }
+  if taken >= needs.confirmed(db, today, family_id) or db.has_turned_away(family_id, volunteer_id) {
+    fail no_longer_open()
+  }
+
   if taken > 0 and needs.is_anyone_waiting(db, today) {
     fail calls.invalid(
       "This family already has a visit, and another is still waiting for its first."

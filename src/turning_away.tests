@@ -1,6 +1,8 @@
 import calls { Edit }
 import test_tabs { css }
 import server/scenarios { TestClient, wait }
+import server/two_worlds
+import ./access { make_awkward_calls }
 import ./account { signed_in }
 import ./board { confirmed_group, hungry_family, not_open, open_to, taking_meal }
 import ./group { listed_family }
@@ -127,5 +129,24 @@ test "a volunteer who is turned away isn't told that a second visit is on hold" 
     expect group.vic.send(group.taking("ann", :laundry)) fails e
       and e.kind is :invalid
       and e.message == not_open
+  })
+}
+
+// In one world Ann turns Vic away, and in the other she only cancels his visit.
+test "no other member can tell whom a family has turned away" {
+  set_time_limit(5m)
+  two_worlds.run(play, worlds => {
+    group = confirmed_group()
+    group.vic.send(group.taking("ann", :meal))
+    seen = first_visit(group.vic)
+    _ = worlds.secretly_either(
+      owner: group.ann,
+      outsiders: [group.bo, group.wes],
+      () => group.ann.post_call(Server.turning_away.turn_away(seen.value.id)),
+      () => group.ann.post_call(Server.visits.cancel(seen)),
+    )
+    make_awkward_calls([group.bo, group.wes])
+    _ = group.bo.post_call(Server.account.rename(Edit.of("bo", "vic")))
+    _ = group.wes.post_call(Server.account.rename(Edit.of("wes", "vic")))
   })
 }
