@@ -6,6 +6,7 @@ import ./families { date }
 import ./group { decide_on_volunteer, listed_family, welcomed_family }
 import ./main { play }
 import ./plan { asking_family, confirm_week, marks, offering_volunteer, proposed_visits }
+import ./visits { first_visit }
 import ./volunteers { offer_this_week }
 
 with scenarios
@@ -237,5 +238,37 @@ test "pressing the button takes one chore, whatever the network does" with test_
     tab.click("I'll do it")
     wait(45s)
     expect tab.count(css(".visit")) == 1 and tab.count(css(".open-chore")) == 1
+  })
+}
+
+// Families "0", "1" and so on, which are each allowed one visit a week until March 14.
+fn many_families(admin: TestClient, count: Size) -> List<TestClient> {
+  List.filled_by(count, i => hungry_family(admin, "{i}"))
+}
+
+test "a volunteer can take chores from ten families in a week, even if they cancel" with test_tabs {
+  play(() => {
+    admin = signed_in("admin")
+    _ = many_families(admin, 11)
+    (wes, xia) = (offering_volunteer(admin, "wes", 7), offering_volunteer(admin, "xia", 4))
+    confirm_week(admin)
+    for family in 0..10 {
+      wes.send(taking_meal(admin, "{family}"))
+      wes.send(Server.visits.cancel(first_visit(wes)))
+    }
+
+    tab = wes.open_tab("/volunteer")
+    tab.click("Bring a meal for 10")
+    tab.click("Today")
+    tab.click("I'll do it")
+    expect tab.has_text(css("dialog"), "10 different families this week, counting canceled visits")
+    tab.close()
+    wes.send(taking_meal(admin, "0"))
+    xia.send(taking_meal(admin, "10"))
+
+    wait(24h * 7)
+    for (volunteer, visits) in [(copy wes, 7), (copy xia, 4)] { offer_this_week(volunteer, visits) }
+    confirm_week(admin)
+    wes.send(taking_meal(admin, "10", day: "2027-03-08"))
   })
 }
