@@ -179,3 +179,11 @@ pub fn within_offers(before: State, after: State) -> Bool {
 fn is_within_offer(db: State, week: Week, volunteer_id: Str) -> Bool {
   db.taken_by(week, volunteer_id) <= (db.offers.get((week, volunteer_id)) else 0)
 }
+
+// Going back to a family is always allowed, since that opens no more notes.
+pub fn within_ten_families(before: State, after: State) -> Bool {
+  all_new_visits(before, after, visit => {
+    before.has_taken_from(visit.week, visit.volunteer_id, visit.family_id)
+      or after.families_taken_from(visit.week, visit.volunteer_id) <= 10
+  })
+}

@@ -255,6 +255,27 @@ test "no volunteer has more visits than they offered" {
   expect broken_by("vic", booked_up, db => db.offers.put((week, "vic"), 0)).contains("they offered")
 }
 
+// Vic has taken and canceled a visit to Ann, and to this many other families.
+fn after_canceling(others: Int) -> State {
+  var db = sample()
+  set_shares(edit db, 1, 1)
+  db.visits.put("ann", Visit { ..visit_to("ann"), progress: :canceled })
+  for i in 0..others {
+    db.families.put("{i}", family("2027-01-01"))
+    db.visits.put("{i}", Visit { ..visit_to("{i}"), progress: :canceled })
+  }
+
+  db
+}
+
+test "no volunteer takes chores from more than ten families in a week" {
+  expect broken_by_taking("vic", visit_to("bo"), after_canceling(8)) == ""
+  expect broken_by_taking("vic", visit_to("bo"), after_canceling(9)).contains("ten families")
+
+  // An earlier release may have let him go past ten.
+  expect broken_by_taking("vic", visit_to("ann"), after_canceling(each(9, 12))) == ""
+}
+
 test "a canceled visit doesn't come back" {
   var canceled = under_way()
   canceled.visits.put("1", Visit { ..visit_to("ann"), progress: :canceled })

@@ -70,9 +70,10 @@ pub data Visit {
   progress: Progress = :planned,
 }
 
-// Only `week` has the canceled visits. `unfinished` has the planned ones, by volunteer.
+// Only `week` and `pair` have the canceled visits. `unfinished` has the planned ones, by volunteer.
 pub data VisitIndexes {
   week: store.Index<Week>,
+  pair: store.Index<(Week, Text, Text)>,  // by volunteer and family
   family: store.Index<(Week, Text)>,
   volunteer: store.Index<(Week, Text)>,
   unfinished: store.Index<Text>,
@@ -81,6 +82,7 @@ pub data VisitIndexes {
 pub VisitIndexes is store.Indexes<Text, Visit> {
   fn add_keys(edit self, _id: Text, visit: Visit) {
     @week.add(visit.week)
+    @pair.add((visit.week, visit.volunteer_id, visit.family_id))
     if visit.progress is :canceled { return }
     @family.add((visit.week, visit.family_id))
     @volunteer.add((visit.week, visit.volunteer_id))
@@ -158,6 +160,18 @@ pub fn State.taken_by(self, week: Week, volunteer_id: Str) -> Size {
   claim result == terms.visits_by(self, week, volunteer_id)
 
   @visits.count_by(it => it.volunteer, (week, volunteer_id))
+}
+
+pub fn State.has_taken_from(self, week: Week, volunteer_id: Str, family_id: Str) -> Bool {
+  claim result == terms.has_taken_from(self, week, volunteer_id, family_id)
+
+  @visits.count_by(it => it.pair, (week, volunteer_id, family_id)) > 0
+}
+
+pub fn State.families_taken_from(self, week: Week, volunteer_id: Str) -> Size {
+  claim result == terms.families_taken_from(self, week, volunteer_id)
+
+  @families.all().keys().count(id => @has_taken_from(week, volunteer_id, id))
 }
 
 pub fn State.has_turned_away(self, family_id: Str, volunteer_id: Str) -> Bool {
@@ -302,6 +316,12 @@ pub State is saved_state.Stored {
       rules.within_offers(before, after),
     )
     proved require within_offers
+
+    within_ten_families = tx.keeps_rule(
+      "no volunteer takes chores from more than ten families in a week",
+      rules.within_ten_families(before, after),
+    )
+    proved require within_ten_families
 
     // These are proved and never run. The `if` leaves out the tests that break a rule on purpose.
     if not tx.skips_proof {

@@ -78,6 +78,24 @@ pub spec fn visits_by(db: State, week: Week, volunteer_id: Str) -> Int {
   min(theirs.size(), most_counted)
 }
 
+// Unlike the counts above, this includes canceled visits.
+pub spec fn has_taken_from(db: State, week: Week, volunteer_id: Str, family_id: Str) -> Bool {
+  opaque
+
+  any id: Text {
+    db.visits.row(id) is some(visit)
+      and visit.week == week
+      and visit.volunteer_id == volunteer_id
+      and visit.family_id == family_id
+  }
+}
+
+pub spec fn families_taken_from(db: State, week: Week, volunteer_id: Str) -> Int {
+  opaque
+
+  db.families.entries().count(((id, _)) => has_taken_from(db, week, volunteer_id, id))
+}
+
 pub spec fn is_anyone_waiting(db: State, today: time.Date) -> Bool {
   any id: Text {
     is_asking(db, today, id) and visits_to(db, today.monday(), id) == 0
