@@ -16,8 +16,7 @@ The brief is silent on these. Each line says what the app does for now.
   can put itself first in line with a full allowance. A new date could wait for a coordinator.
 - **May a volunteer get the notes back?** Yes, by undoing "done" within the same week, which is
   there for a slip of the finger. A volunteer can also take a chore, read the notes and cancel. The
-  family sees that canceled visit, with their name, until the week ends. Canceling gives the offer
-  back, so one volunteer can read the notes of every family on the board. That could be limited.
+  family sees that canceled visit, with their name, until the week ends.
 - **Should chores close when an offer is withdrawn?** They don't, until a coordinator confirms the
   new plan. Meanwhile there are more chores than offers, and an older baby's can be taken while the
   newest has none. They could close at once, from the back of the line.
@@ -65,6 +64,7 @@ The brief is silent on these. Each line says what the app does for now.
 ### Visits
 - Nobody can take a visit that a coordinator hasn't confirmed, so no two volunteers get the same one.
 - No volunteer has more visits in a week than they offered.
+- No volunteer comes to hold chores of more than ten families in a week, counting canceled visits.
 - A visit is never erased, or moved to another family or volunteer. A family is never erased.
 - Nobody who is out of the group has a visit still planned for this week.
 - A new time zone never takes the group back to a week that has visits, or to before one.

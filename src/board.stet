@@ -66,6 +66,9 @@ export query open_chores(user: User, db: State, now: Now) -> Board {
   }
 }
 
+// Taking a chore opens a family's notes, so canceling it doesn't give this back.
+const most_families = 10
+
 export mutation take_chore(
   edit db: State,
   edit tx: Tx,
@@ -85,10 +88,16 @@ export mutation take_chore(
   if not needs.open_chores(db, today, family_id).has(chore) { fail no_longer_open() }
 
   visit = Visit { week: today.monday(), family_id, volunteer_id: tx.user_id, chore, day }
+  is_new_family = not db.has_taken_from(visit.week, tx.user_id, family_id)
   spec before = db
   id = tx.new_id()
   db.visits.insert(id, visit)
   proof terms.one_row_adds_one_visit(before, db, today.monday(), family_id, id)
+  if is_new_family and db.families_taken_from(today.monday(), tx.user_id) > most_families {
+    fail calls.invalid(
+      "You've taken chores from {most_families} different families this week, counting canceled visits. That's the limit, so choose one of those families."
+    )
+  }
 }
 
 pub fn check_day(day: time.Date, today: time.Date) {

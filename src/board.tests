@@ -272,3 +272,22 @@ test "a volunteer can take chores from ten families in a week, even if they canc
     wes.send(taking_meal(admin, "10", day: "2027-03-08"))
   })
 }
+
+test "a volunteer who races for three more families only gets a tenth" {
+  play(() => {
+    admin = signed_in("admin")
+    _ = many_families(admin, 12)
+    (wes, _) = (offering_volunteer(admin, "wes", 7), offering_volunteer(admin, "xia", 5))
+    confirm_week(admin)
+    takings = List.filled_by(12, family => taking_meal(admin, "{family}"))
+    for taking in takings[3..] {
+      wes.send(taking)
+      wes.send(Server.visits.cancel(first_visit(wes)))
+    }
+
+    simulate(only: [], () => {
+      replies = tasks.map_index(3, i => wes.post_call(takings[i]))
+      expect replies.count(reply => reply.status() == 200) == 1
+    })
+  })
+}
