@@ -1,0 +1,73 @@
+// What stays open when there are fewer offers than when the week was confirmed.
+import test_tabs { css }
+import server/scenarios
+import ./account { signed_in }
+import ./board { hungry_family, not_open, open_to, taking_meal }
+import ./family_week
+import ./group { decide_on_volunteer }
+import ./main { play }
+import ./plan { confirm_week, offer_as_parent, offering_volunteer, proposed_visits }
+import ./volunteers { offer_this_week }
+
+with scenarios
+
+test "when one of two volunteers withdraws, the newest baby keeps the visit" with test_tabs {
+  play(() => {
+    admin = signed_in("admin")
+    (_, bo) = (hungry_family(admin, "ann"), hungry_family(admin, "bo"))
+    (wes, xia) = (offering_volunteer(admin, "wes", 1), offering_volunteer(admin, "xia", 1))
+    confirm_week(admin)
+    offer_this_week(xia, 0)
+    expect wes.send(taking_meal(admin, "bo")) fails e and e.message == not_open
+    home = bo.open_tab("/family")
+    expect home.texts(css("#our-week h2, #our-week li")) == ["No visit for you yet"]
+    wes.send(taking_meal(admin, "ann"))
+  })
+}
+
+test "chores close by the rounds as offers go, and come back with them" {
+  play(() => {
+    admin = signed_in("admin")
+    for name in ["bo", "cy", "ann"] { _ = hungry_family(admin, name) }
+    wes = offering_volunteer(admin, "wes", 6)
+    confirm_week(admin)
+    expect open_to(wes) == "ann 3, cy 2, bo 1"
+    offer_this_week(wes, 4)
+    expect open_to(wes) == "ann 2, cy 1, bo 1"
+    offer_this_week(wes, 2)
+    expect open_to(wes) == "ann 1, cy 1"
+    expect wes.send(taking_meal(admin, "bo")) fails e and e.message == not_open
+    offer_this_week(wes, 7)
+    expect open_to(wes) == "ann 3, cy 2, bo 1" and proposed_visits(admin) == "ann 3, cy 3, bo 1"
+  })
+}
+
+test "when only a parent's offer is left, it's their own chore that closes" {
+  play(() => {
+    admin = signed_in("admin")
+    (ann, _) = (hungry_family(admin, "ann"), hungry_family(admin, "bo"))
+    offer_as_parent(admin, ann, "ann", 1)
+    _ = offering_volunteer(admin, "wes", 1)
+    confirm_week(admin)
+    decide_on_volunteer(admin, "wes", false)
+    expect ann.send(Server.family_week.ours()).open_chores.is_empty() and open_to(ann) == "bo 1"
+    ann.send(taking_meal(admin, "bo"))
+  })
+}
+
+test "a family that asks late isn't given the chores that close" {
+  play(() => {
+    admin = signed_in("admin")
+    _ = (hungry_family(admin, "cy"), hungry_family(admin, "bo"))
+    wes = offering_volunteer(admin, "wes", 4)
+    confirm_week(admin)
+    _ = hungry_family(admin, "ann")
+    offer_this_week(wes, 3)
+    expect open_to(wes) == "cy 2, bo 1"
+    expect wes.send(taking_meal(admin, "ann")) fails e and e.message == not_open
+
+    // Cy's second visit is still on hold for Ann's first.
+    for name in ["cy", "bo"] { wes.send(taking_meal(admin, name)) }
+    expect wes.send(taking_meal(admin, "cy")) fails e and e.message.contains("still waiting")
+  })
+}
