@@ -166,7 +166,7 @@ fn Town.compare_plan(self, plan: Plan) {
     expect (shown.allowance, shown.limit) == (@model.allowance(who), @model.limit(who))
     expect (shown.status is :asking) == (@model.limit(who) > 0)
     expect (shown.proposed, shown.confirmed, shown.taken)
-      == (proposed[who], taken + @model.open(who), taken)
+      == (proposed[who], taken + @model.unfilled(who), taken)
   }
 }
 

@@ -143,26 +143,34 @@ fn Model.can_be_made(self, visits_to: [Who], spare: [Int]) -> Bool {
   })
 }
 
-pub fn Model.proposal(self) -> List<Int> {
+pub fn Model.proposal(self) -> List<Int> { @in_rounds(everyone.map(it => @limit(it))) }
+
+fn Model.in_rounds(self, most: [Int]) -> List<Int> {
   spare = everyone.map(it => @spare(it))
   var shares = everyone.map(it => @taken(it)), given = List<Who>()
   for round in 1..=10 {
     for family in @line() {
-      if shares[family] < round <= @limit(family) and @can_be_made(given + [family], spare) {
+      if shares[family] < round <= most[family] and @can_be_made(given + [family], spare) {
         shares[family] += 1
         given.push(family)
       }
     }
 
-    if everyone.any(it => @limit(it) > 0 and shares[it] == 0) { break }
+    if everyone.any(it => most[it] > 0 and shares[it] == 0) { break }
   }
 
   shares
 }
 
 // How many of a family's confirmed visits are waiting for a volunteer.
-pub fn Model.open(self, family: Who) -> Int {
+pub fn Model.unfilled(self, family: Who) -> Int {
   max(0, min(@shares.get((@week(), family)) else 0, @limit(family)) - @taken(family))
+}
+
+// How many of those are open, which is all of them unless they outnumber the visits on offer.
+pub fn Model.open(self, family: Who) -> Int {
+  if everyone.sum(it => @unfilled(it)) <= everyone.sum(it => @spare(it)) { return @unfilled(family) }
+  @in_rounds(everyone.map(it => @taken(it) + @unfilled(it)))[family] - @taken(family)
 }
 
 pub fn Model.next_chore(self, family: Who) -> Chore {

@@ -98,6 +98,21 @@ spec fn could_have_more(db: State, today: time.Date, id: Str, share: Int) -> Boo
     and share < terms.visits_to(db, week, id) + terms.spare_visits_for(db, week, id)
 }
 
+// Once a chore of this family is taken, there's still an offer for each one ahead of it in line that
+// is waiting for a confirmed first visit, and that someone could go to.
+pub spec fn leaves_enough_for_those_ahead(db: State, today: time.Date, family_id: Str) -> Bool {
+  ahead = db.families.entries().sum(((id, _)) => Int(is_waiting_ahead(db, today, id, family_id)))
+  ahead < terms.spare_visits(db, today.monday())
+}
+
+spec fn is_waiting_ahead(db: State, today: time.Date, id: Str, of: Str) -> Bool {
+  week = today.monday()
+  terms.goes_before(db, week, id, of)
+    and terms.visits_to(db, week, id) == 0
+    and terms.confirmed(db, today, id) > 0
+    and terms.spare_visits_for(db, week, id) > 0
+}
+
 // The harms that the rounds are there to prevent. `plan` is the data once a plan is saved.
 pub proof fn a_fair_plan_passes_nobody_over(
   db: State,

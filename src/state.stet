@@ -328,6 +328,12 @@ pub State is saved_state.Stored {
       proved require identical(after.shares, before.shares)
         or promises.is_fair_plan(before, today, id => terms.share(after, today.monday(), id))
 
+      proved require every id: Text {
+        if before.visits.row(id) is none and after.visits.row(id) is some(taken) {
+          promises.leaves_enough_for_those_ahead(before, today, taken.family_id)
+        }
+      }
+
       proof promises.the_rules_keep_it_sound(before, after, old_week, week)
       proved require if promises.is_sound(before, old_week) { promises.is_sound(after, week) }
       proved require if promises.has_only_members_visits(before, old_week) {

@@ -125,6 +125,12 @@ pub spec fn share(db: State, week: Week, id: Str) -> Int {
   db.shares.row((week, id)) else 0
 }
 
+// Those that it can still have, and any that already have a volunteer.
+pub spec fn confirmed(db: State, today: time.Date, id: Str) -> Int {
+  week = today.monday()
+  max(visits_to(db, week, id), min(share(db, week, id), limit(db, today, id)))
+}
+
 // Whether family `a` has its turn before `b` in each round. Two that tie on all three counts may go
 // in either order.
 pub spec fn goes_before(db: State, week: Week, a: Str, b: Str) -> Bool {
