@@ -48,6 +48,8 @@ pub fn limit(db: State, today: time.Date, id: Str) -> Size {
 // How many visits a coordinator has confirmed for a family, less any that it can no longer have.
 // One that already has a volunteer always counts.
 pub fn confirmed(db: State, today: time.Date, id: Str) -> Size {
+  claim result == terms.confirmed(db, today, id)
+
   week = today.monday()
   max(db.taken_for(week, id), min(db.shares.get((week, id)) else 0, limit(db, today, id)))
 }

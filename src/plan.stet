@@ -1,6 +1,4 @@
 // The week's plan, which the app proposes and a coordinator confirms.
-part plan_proofs
-
 import calls { Seen }
 import fields
 import time
@@ -8,48 +6,22 @@ import server/backend { Now, Staff, Tx }
 import ./needs
 import ./needs { Status }
 import ./promises
-import ./sharing { Need }
-import ./state { Family, State, Week }
+import ./rounds
+import ./rounds { Share, names_each_once, visits_for }
+import ./state { State, Week }
 import ./terms
-
-pub data Share { key family_id: Text, visits: Int }
 
 // What a coordinator is asked to confirm. It leaves out the families that would get nothing.
 pub data Proposal { week: Week, shares: List<Share> }
-
-spec fn visits_for(shares: [Share], id: Str) -> Int {
-  shares.first_where(share => share.family_id == id)?.visits else 0
-}
-
-spec fn names_each_once(shares: [Share]) -> Bool {
-  every i in 0..shares.size {
-    every j in 0..shares.size { i == j or shares[i].family_id != shares[j].family_id }
-  }
-}
 
 // The proposal is always worked out afresh, so it follows late families and changed offers.
 // Visits that have a volunteer stay where they are, and the rest are shared again.
 fn proposal(db: State, today: time.Date) -> Proposal {
   claim result.week == today.monday()
   claim names_each_once(result.shares)
-  claim promises.is_fair_plan(db, today, id => visits_for(result.shares, id))
+  claim promises.is_fair_plan(db, today, :limit, id => visits_for(result.shares, id))
 
-  week = today.monday()
-  line = needs.line(db, week)
-  wanted = line.map(((id, _)) => Need {
-    taken: db.taken_for(week, id),
-    limit: needs.limit(db, today, id),
-    own_offer: needs.spare_visits_of(db, week, id),
-  })
-
-  spare = needs.spare_visits(db, week)
-  visits = sharing.share(wanted, spare)
-  everyone = List.filled_by(line.size, i => Share { family_id: line[i].0, visits: visits[i] })
-  shares = everyone.filter(share => share.visits > 0)
-
-  proof dropping_the_zeros_changes_nothing(everyone)
-  proof sharing_down_the_line_is_fair(db, today, line, wanted, spare, visits, shares)
-  Proposal { week, shares }
+  Proposal { week: today.monday(), shares: rounds.share_out(db, today, :limit) }
 }
 
 // `own_offer` is how many of the spare visits the family's own parent has offered.
@@ -91,7 +63,7 @@ export query this_week(_: Staff, db: State, now: Now) -> Plan {
       allowance: needs.allowance(db, proposed.week, id),
       limit: needs.limit(db, today, id),
       own_offer: needs.spare_visits_of(db, proposed.week, id),
-      proposed: proposed.shares.first_where(share => share.family_id == id)?.visits else 0,
+      proposed: visits_for(proposed.shares, id),
       confirmed: needs.confirmed(db, today, id),
       taken,
       done: visits.count(((_, visit)) => visit.family_id == id and visit.progress is :done),
@@ -122,8 +94,8 @@ export mutation confirm(_: Staff, edit db: State, edit tx: Tx, seen: Seen<Propos
 // Replaces whatever was confirmed for that week.
 fn save(edit db: State, today: time.Date, plan: Proposal) {
   proved require plan.week == today.monday() and names_each_once(plan.shares)
-  proved require promises.is_fair_plan(db, today, id => visits_for(plan.shares, id))
-  claim promises.is_fair_plan(old db, today, id => terms.share(db, today.monday(), id))
+  proved require promises.is_fair_plan(db, today, :limit, id => visits_for(plan.shares, id))
+  claim promises.is_fair_plan(old db, today, :limit, id => terms.share(db, today.monday(), id))
   claim identical(db, State { ..old db, shares: db.shares })
   claim every id: Text {
     terms.share(db, plan.week, id) == visits_for(plan.shares, id)
@@ -154,4 +126,19 @@ fn save(edit db: State, today: time.Date, plan: Proposal) {
   }
 
   proof same_shares_are_as_fair(old db, today, plan.shares, db)
+}
+
+proof fn same_shares_are_as_fair(db: State, today: time.Date, shares: [Share], after: State) {
+  spec week = today.monday()
+
+  require promises.is_fair_plan(db, today, :limit, id => visits_for(shares, id))
+  require every id: Text { terms.share(after, week, id) == visits_for(shares, id) }
+
+  claim promises.is_fair_plan(db, today, :limit, id => terms.share(after, week, id))
+
+  sum_same(
+    db.families.entries(),
+    ((id, _)) => visits_for(shares, id) - terms.visits_to(db, week, id),
+    ((id, _)) => terms.share(after, week, id) - terms.visits_to(db, week, id),
+  )
 }

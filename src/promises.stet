@@ -1,6 +1,7 @@
 // What families rely on, using the definitions in terms.stet. None of this runs. `State.rules` ends
 // by having each promise proved for every change.
 import time
+import ./rounds { Ceiling }
 import ./state { State, Week }
 import ./terms
 
@@ -51,15 +52,22 @@ pub spec fn only_gives_chores_to(
   }
 }
 
+pub spec fn ceiling(db: State, today: time.Date, up_to: Ceiling, id: Str) -> Int {
+  match up_to {
+    :limit => terms.limit(db, today, id)
+    :confirmed => min(terms.limit(db, today, id), terms.share(db, today.monday(), id))
+  }
+}
+
 // `share` gives each family's visits in a plan for this week, including those that are taken.
-pub spec fn is_fair_plan(db: State, today: time.Date, share: fn(Text) -> Int) -> Bool {
+pub spec fn is_fair_plan(db: State, today: time.Date, up_to: Ceiling, share: fn(Text) -> Int) -> Bool {
   week = today.monday()
   given = db.families.entries().sum(((id, _)) => share(id) - terms.visits_to(db, week, id))
 
-  // A family keeps the visits that are taken, and is given no others beyond its limit.
+  // A family keeps the visits that are taken, and is given no others beyond its ceiling.
   keeps_limits = every id: Text {
     taken = if db.families.row(id) is none { 0 } else { terms.visits_to(db, week, id) }
-    taken <= share(id) <= max(taken, terms.limit(db, today, id))
+    taken <= share(id) <= max(taken, ceiling(db, today, up_to, id))
   }
 
   // Volunteers can make all the visits at once. Each of them can go to any family but their own, so
@@ -69,7 +77,7 @@ pub spec fn is_fair_plan(db: State, today: time.Date, share: fn(Text) -> Int) ->
       share(id) <= terms.visits_to(db, week, id) + terms.spare_visits_for(db, week, id)
     })
 
-  is_anyone_left_out = any id: Text { terms.is_asking(db, today, id) and share(id) == 0 }
+  is_anyone_left_out = any id: Text { ceiling(db, today, up_to, id) > 0 and share(id) == 0 }
   firsts_come_first = not is_anyone_left_out
     or (every id: Text { share(id) <= max(1, terms.visits_to(db, week, id)) })
 
@@ -77,7 +85,7 @@ pub spec fn is_fair_plan(db: State, today: time.Date, share: fn(Text) -> Int) ->
   // rounds, and in that round too if it goes first.
   is_in_rounds = every a: Text {
     every b: Text {
-      if share(a) > terms.visits_to(db, week, a) and could_have_more(db, today, b, share(b)) {
+      if share(a) > terms.visits_to(db, week, a) and could_have_more(db, today, up_to, b, share(b)) {
         share(b) >= (if terms.goes_before(db, week, b, a) { share(a) } else { share(a) - 1 })
       }
     }
@@ -86,15 +94,15 @@ pub spec fn is_fair_plan(db: State, today: time.Date, share: fn(Text) -> Int) ->
   // An offer is only left over if no family could have it, other than as a second visit too soon.
   holds_none_back = given == terms.spare_visits(db, week)
     or (every id: Text {
-      if could_have_more(db, today, id, share(id)) { share(id) > 0 and is_anyone_left_out }
+      if could_have_more(db, today, up_to, id, share(id)) { share(id) > 0 and is_anyone_left_out }
     })
 
   keeps_limits and can_be_made and firsts_come_first and is_in_rounds and holds_none_back
 }
 
-spec fn could_have_more(db: State, today: time.Date, id: Str, share: Int) -> Bool {
+spec fn could_have_more(db: State, today: time.Date, up_to: Ceiling, id: Str, share: Int) -> Bool {
   week = today.monday()
-  share < terms.limit(db, today, id)
+  share < ceiling(db, today, up_to, id)
     and share < terms.visits_to(db, week, id) + terms.spare_visits_for(db, week, id)
 }
 
@@ -123,7 +131,7 @@ pub proof fn a_fair_plan_passes_nobody_over(
 ) {
   spec week = today.monday()
 
-  require is_fair_plan(db, today, id => terms.share(plan, week, id))
+  require is_fair_plan(db, today, :limit, id => terms.share(plan, week, id))
   require terms.is_asking(db, today, b) and terms.share(plan, week, b) == 0
   require terms.share(plan, week, a) > terms.visits_to(db, week, a)
 

@@ -326,7 +326,7 @@ pub State is saved_state.Stored {
     // These are proved and never run. The `if` leaves out the tests that break a rule on purpose.
     if not tx.skips_proof {
       proved require identical(after.shares, before.shares)
-        or promises.is_fair_plan(before, today, id => terms.share(after, today.monday(), id))
+        or promises.is_fair_plan(before, today, :limit, id => terms.share(after, today.monday(), id))
 
       proved require every id: Text {
         if before.visits.row(id) is none and after.visits.row(id) is some(taken) {

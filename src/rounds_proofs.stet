@@ -1,5 +1,5 @@
-// The lemmas that carry what's proved of the sharing and the line over to the plan that's saved.
-part of plan
+// The lemmas that carry what's proved of the sharing and the line over to the group's families.
+part of rounds
 
 proof fn dropping_the_zeros_changes_nothing(everyone: [Share]) {
   require names_each_once(everyone)
@@ -16,6 +16,7 @@ proof fn dropping_the_zeros_changes_nothing(everyone: [Share]) {
 proof fn sharing_down_the_line_is_fair(
   db: State,
   today: time.Date,
+  up_to: Ceiling,
   line: [(Text, Family)],
   wanted: [Need],
   spare: Size,
@@ -34,7 +35,7 @@ proof fn sharing_down_the_line_is_fair(
   require wanted.size == line.size and visits.size == line.size
   require every i in 0..line.size {
     wanted[i].taken == terms.visits_to(db, week, line[i].0)
-      and wanted[i].limit == terms.limit(db, today, line[i].0)
+      and wanted[i].limit == promises.ceiling(db, today, up_to, line[i].0)
       and wanted[i].own_offer == terms.spare_visits_of(db, week, line[i].0)
       and visits[i] == visits_for(shares, line[i].0)
   }
@@ -52,7 +53,7 @@ proof fn sharing_down_the_line_is_fair(
   require given <= spare
   require given == spare or sharing.is_nobody_next(wanted, spare, visits)
 
-  claim promises.is_fair_plan(db, today, id => visits_for(shares, id))
+  claim promises.is_fair_plan(db, today, up_to, id => visits_for(shares, id))
 
   prove every id: Text {
     if db.families.row(id) is not none {
@@ -67,20 +68,5 @@ proof fn sharing_down_the_line_is_fair(
     line,
     db.families.entries(),
     ((id, _)) => visits_for(shares, id) - terms.visits_to(db, week, id),
-  )
-}
-
-proof fn same_shares_are_as_fair(db: State, today: time.Date, shares: [Share], after: State) {
-  spec week = today.monday()
-
-  require promises.is_fair_plan(db, today, id => visits_for(shares, id))
-  require every id: Text { terms.share(after, week, id) == visits_for(shares, id) }
-
-  claim promises.is_fair_plan(db, today, id => terms.share(after, week, id))
-
-  sum_same(
-    db.families.entries(),
-    ((id, _)) => visits_for(shares, id) - terms.visits_to(db, week, id),
-    ((id, _)) => terms.share(after, week, id) - terms.visits_to(db, week, id),
   )
 }
