@@ -17,9 +17,6 @@ The brief is silent on these. Each line says what the app does for now.
 - **May a volunteer get the notes back?** Yes, by undoing "done" within the same week, which is
   there for a slip of the finger. A volunteer can also take a chore, read the notes and cancel. The
   family sees that canceled visit, with their name, until the week ends.
-- **Should chores close when an offer is withdrawn?** They don't, until a coordinator confirms the
-  new plan. Meanwhile there are more chores than offers, and an older baby's can be taken while the
-  newest has none. They could close at once, from the back of the line.
 - **Can anyone dispute "done"?** No. A volunteer can mark Sunday's visit done on Monday. It then uses
   up the family's allowance, and neither the family nor a coordinator can cancel it, though a
   coordinator can add extra. A coordinator could be allowed to.
@@ -63,6 +60,8 @@ The brief is silent on these. Each line says what the app does for now.
 
 ### Visits
 - Nobody can take a visit that a coordinator hasn't confirmed, so no two volunteers get the same one.
+- Nobody can take a chore that has closed for lack of offers, and a lack of offers never opens one
+  that wasn't confirmed.
 - No volunteer has more visits in a week than they offered.
 - No volunteer comes to hold chores of more than ten families in a week, counting canceled visits.
 - A visit is never erased, or moved to another family or volunteer. A family is never erased.
@@ -102,6 +101,10 @@ The brief is silent on these. Each line says what the app does for now.
   Only this week can be confirmed, and nothing carries over.
 - If anything changes after a week is confirmed, visits that have a volunteer stay, and the rest are
   shared again for a coordinator to confirm. Pausing or a lower allowance closes open chores at once.
+- Whenever the open chores outnumber the visits still on offer, those offers are shared by the
+  rounds, giving no family more than was confirmed for it. The other chores close, on the board and
+  on the family's page, and the coordinators' plan marks them. They come back if the offers do, with
+  no new confirmation, unless a plan without them has been confirmed since.
 - A canceled visit's chore is open again. A visit can be marked done early, or after its week.
 - A family can turn a volunteer away from any visit on its page. That cancels their planned visits
   to it this week, and done ones stay. Their board leaves the family out, its chores are refused

@@ -167,6 +167,7 @@ fn Town.compare_plan(self, plan: Plan) {
     expect (shown.status is :asking) == (@model.limit(who) > 0)
     expect (shown.proposed, shown.confirmed, shown.taken)
       == (proposed[who], taken + @model.unfilled(who), taken)
+    expect shown.closed == @model.unfilled(who) - @model.open(who)
   }
 }
 

@@ -5,6 +5,7 @@ import server/backend { Now, Tx, User }
 import ../share/chores { Chore }
 import ./access
 import ./needs
+import ./rounds
 import ./state { State, Visit }
 import ./terms
 
@@ -40,9 +41,10 @@ export query open_chores(user: User, db: State, now: Now) -> Board {
     families: [],
   }
 
+  shares = rounds.in_force(db, today)
   var families = List<OpenFamily>()
   for (id, family) in in_line {
-    chores = needs.open_chores(db, today, id)
+    chores = needs.open_chores(db, today, id, rounds.visits_for(shares, id))
     if chores.is_empty() { continue }
     families.push(OpenFamily {
       id,
@@ -84,8 +86,9 @@ export mutation take_chore(
   today = db.today(tx.now)
   access.check_may_help(db, tx.user_id, family_id)
   check_day(day, today)
-  check_turn(db, today, tx.user_id, family_id)
-  if not needs.open_chores(db, today, family_id).has(chore) { fail no_longer_open() }
+  visits = rounds.in_force_for(db, today, family_id)
+  check_turn(db, today, tx.user_id, family_id, visits)
+  if not needs.open_chores(db, today, family_id, visits).has(chore) { fail no_longer_open() }
 
   visit = Visit { week: today.monday(), family_id, volunteer_id: tx.user_id, chore, day }
   is_new_family = not db.has_taken_from(visit.week, tx.user_id, family_id)
@@ -105,11 +108,14 @@ pub fn check_day(day: time.Date, today: time.Date) {
   if day.monday() != today.monday() { fail calls.invalid("Choose a day in this week.") }
 }
 
-fn check_turn(db: State, today: time.Date, volunteer_id: Str, family_id: Str) {
+// `visits` is how many the family has in force.
+fn check_turn(db: State, today: time.Date, volunteer_id: Str, family_id: Str, visits: Int) {
+  proved require visits <= terms.confirmed(db, today, family_id)
   spec had = terms.visits_to(db, today.monday(), family_id)
   claim succeeds
     == (terms.spare_visits_of(db, today.monday(), volunteer_id) > 0
       and db.turned_away.row((family_id, volunteer_id)) is none
+      and had < visits
       and had < (db.shares.row((today.monday(), family_id)) else 0)
       and had < terms.limit(db, today, family_id)
       and (had == 0 or not terms.is_anyone_waiting(db, today)))
@@ -121,9 +127,7 @@ fn check_turn(db: State, today: time.Date, volunteer_id: Str, family_id: Str) {
 
   // To a volunteer whom the family has turned away, its chores are like any that aren't open.
   taken = db.taken_for(week, family_id)
-  if taken >= needs.confirmed(db, today, family_id) or db.has_turned_away(family_id, volunteer_id) {
-    fail no_longer_open()
-  }
+  if taken >= visits or db.has_turned_away(family_id, volunteer_id) { fail no_longer_open() }
 
   if taken > 0 and needs.is_anyone_waiting(db, today) {
     fail calls.invalid(

@@ -9,7 +9,13 @@ import ./state { Family, FamilyDetails, Standing, State, VisitCount, Wishes }
 import ./turning_away
 import ./turning_away { TurnedAway }
 
-pub data OwnFamily { details: FamilyDetails, standing: Standing, wishes: Wishes, is_paused: Bool, turned_away: List<TurnedAway> }
+pub data OwnFamily {
+  details: FamilyDetails,
+  standing: Standing,
+  wishes: Wishes,
+  is_paused: Bool,
+  turned_away: List<TurnedAway>,
+}
 
 export query mine(user: User, db: State) -> OwnFamily {
   Family { details, standing, wishes, is_paused, .. } = access.own_family(db, user)

@@ -6,9 +6,10 @@ import ../share/taper { Taper, weeks_old }
 import ./access
 import ./needs
 import ./needs { Status }
+import ./rounds
 import ./state { State }
 
-// `visits` is how many are confirmed, and `open_chores` has those that still need a volunteer.
+// `visits` is how many are taken or open, and `open_chores` has those that still need a volunteer.
 pub data FamilyWeek {
   today: time.Date,
   status: Status,
@@ -26,6 +27,7 @@ pub data FamilyWeek {
 export query ours(user: User, db: State, now: Now) -> FamilyWeek {
   (family, today) = (access.own_family(db, user), db.today(now))
   week = today.monday()
+  visits = rounds.in_force_for(db, today, user.id)
   FamilyWeek {
     today,
     status: needs.status(db, today, user.id),
@@ -36,7 +38,7 @@ export query ours(user: User, db: State, now: Now) -> FamilyWeek {
     is_hard: db.hard_weeks.has((week, user.id)),
     limit: needs.limit(db, today, user.id),
     is_confirmed: family.standing is :active and db.is_confirmed(week),
-    visits: needs.confirmed(db, today, user.id),
-    open_chores: needs.open_chores(db, today, user.id),
+    visits,
+    open_chores: needs.open_chores(db, today, user.id, visits),
   }
 }

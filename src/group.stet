@@ -26,7 +26,13 @@ export query roster(_: Staff, db: State, now: Now) -> Roster {
   }
 }
 
-pub data FamilyPage { entry: FamilyEntry, wishes: Wishes, is_paused: Bool, turned_away: List<TurnedAway>, today: time.Date }
+pub data FamilyPage {
+  entry: FamilyEntry,
+  wishes: Wishes,
+  is_paused: Bool,
+  turned_away: List<TurnedAway>,
+  today: time.Date,
+}
 
 export query family_page(_: Staff, db: State, now: Now, id: Text) -> FamilyPage {
   Family { wishes, is_paused, .. } = db.family(id)

@@ -169,7 +169,10 @@ pub fn Model.unfilled(self, family: Who) -> Int {
 
 // How many of those are open, which is all of them unless they outnumber the visits on offer.
 pub fn Model.open(self, family: Who) -> Int {
-  if everyone.sum(it => @unfilled(it)) <= everyone.sum(it => @spare(it)) { return @unfilled(family) }
+  if everyone.sum(it => @unfilled(it)) <= everyone.sum(it => @spare(it)) {
+    return @unfilled(family)
+  }
+
   @in_rounds(everyone.map(it => @taken(it) + @unfilled(it)))[family] - @taken(family)
 }
 
@@ -244,7 +247,9 @@ pub fn Model.after(self, step: Step) -> Model? {
   for at, visit in copy next.visits {
     are_both_in = next.families[visit.family].is_in and next.is_volunteer_in[visit.volunteer]
     is_welcome = are_both_in and next.may_visit(visit.volunteer, visit.family)
-    if visit.week() == week and visit.is_planned() and not is_welcome { next.visits[at].is_canceled = true }
+    if visit.week() == week and visit.is_planned() and not is_welcome {
+      next.visits[at].is_canceled = true
+    }
   }
 
   if next.is_anyone_over() { none } else { next }
@@ -255,7 +260,10 @@ fn Model.changed(self, visit: Visit, ending: Ending) -> Visit? {
   may_undo = visit.is_done and visit.week() == @week() and @families[visit.family].is_in
   match ending {
     :finish if visit.is_planned() => Visit { ..visit, is_done: true }
-    :undo if may_undo and @may_visit(visit.volunteer, visit.family) => Visit { ..visit, is_done: false }
+    :undo if may_undo and @may_visit(visit.volunteer, visit.family) => Visit {
+      ..visit,
+      is_done: false,
+    }
     :hand_back | :cancel_at_home if visit.is_planned() => Visit { ..visit, is_canceled: true }
     else => none
   }

@@ -54,13 +54,23 @@ pub fn confirmed(db: State, today: time.Date, id: Str) -> Size {
   max(db.taken_for(week, id), min(db.shares.get((week, id)) else 0, limit(db, today, id)))
 }
 
-// A chore for each confirmed visit that has no volunteer. They go down the family's ranking, and
+pub fn unfilled(db: State, today: time.Date) -> Int {
+  claim result == terms.unfilled(db, today)
+
+  ids = db.families.all().keys()
+  counts = ids.map(id => confirmed(db, today, id) - db.taken_for(today.monday(), id))
+  prove counts == db.families.entries()
+    .map(((id, _)) => terms.confirmed(db, today, id) - terms.visits_to(db, today.monday(), id))
+  counts.sum()
+}
+
+// A chore for each of a family's `visits` that has no volunteer. They go down its ranking, and
 // start again from the top if there are more visits than chores.
-pub fn open_chores(db: State, today: time.Date, id: Str) -> List<Chore> {
+pub fn open_chores(db: State, today: time.Date, id: Str, visits: Int) -> List<Chore> {
   ranking = db.families.get(id)?.wishes.chores else return []
   taken = db.visits.all_with_key(it => it.family, (today.monday(), id)).values()
   var chores = taken.map(visit => visit.chore)
-  for _ in taken.size..confirmed(db, today, id) {
+  for _ in taken.size..visits {
     chores.push(ranking.min_by(chore => chores.count(it => it == chore)) else break)
   }
 

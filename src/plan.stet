@@ -24,7 +24,8 @@ fn proposal(db: State, today: time.Date) -> Proposal {
   Proposal { week: today.monday(), shares: rounds.share_out(db, today, :limit) }
 }
 
-// `own_offer` is how many of the spare visits the family's own parent has offered.
+// `own_offer` is how many of the spare visits the family's own parent has offered. `closed` is
+// how many of its confirmed visits have closed for lack of offers.
 pub data FamilyLine {
   key id: Text,
   name: Text,
@@ -37,6 +38,7 @@ pub data FamilyLine {
   own_offer: Int,
   proposed: Int,
   confirmed: Int,
+  closed: Int,
   taken: Int,
   done: Int,
 }
@@ -49,10 +51,12 @@ export query this_week(_: Staff, db: State, now: Now) -> Plan {
   today = db.today(now)
   proposed = proposal(db, today)
   visits = db.visits_in(proposed.week)
+  in_force = rounds.in_force(db, today)
   var families = List<FamilyLine>()
   for (id, family) in needs.line(db, proposed.week) {
     taken = db.taken_for(proposed.week, id)
     if family.standing is not :active and taken == 0 { continue }
+    confirmed = needs.confirmed(db, today, id)
     families.push(FamilyLine {
       id,
       name: family.details.name,
@@ -64,7 +68,8 @@ export query this_week(_: Staff, db: State, now: Now) -> Plan {
       limit: needs.limit(db, today, id),
       own_offer: needs.spare_visits_of(db, proposed.week, id),
       proposed: visits_for(proposed.shares, id),
-      confirmed: needs.confirmed(db, today, id),
+      confirmed,
+      closed: confirmed - visits_for(in_force, id),
       taken,
       done: visits.count(((_, visit)) => visit.family_id == id and visit.progress is :done),
     })

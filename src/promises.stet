@@ -60,7 +60,12 @@ pub spec fn ceiling(db: State, today: time.Date, up_to: Ceiling, id: Str) -> Int
 }
 
 // `share` gives each family's visits in a plan for this week, including those that are taken.
-pub spec fn is_fair_plan(db: State, today: time.Date, up_to: Ceiling, share: fn(Text) -> Int) -> Bool {
+pub spec fn is_fair_plan(
+  db: State,
+  today: time.Date,
+  up_to: Ceiling,
+  share: fn(Text) -> Int,
+) -> Bool {
   week = today.monday()
   given = db.families.entries().sum(((id, _)) => share(id) - terms.visits_to(db, week, id))
 
@@ -85,7 +90,8 @@ pub spec fn is_fair_plan(db: State, today: time.Date, up_to: Ceiling, share: fn(
   // rounds, and in that round too if it goes first.
   is_in_rounds = every a: Text {
     every b: Text {
-      if share(a) > terms.visits_to(db, week, a) and could_have_more(db, today, up_to, b, share(b)) {
+      if share(a) > terms.visits_to(db, week, a)
+          and could_have_more(db, today, up_to, b, share(b)) {
         share(b) >= (if terms.goes_before(db, week, b, a) { share(a) } else { share(a) - 1 })
       }
     }
@@ -106,14 +112,26 @@ spec fn could_have_more(db: State, today: time.Date, up_to: Ceiling, id: Str, sh
     and share < terms.visits_to(db, week, id) + terms.spare_visits_for(db, week, id)
 }
 
-// Once a chore of this family is taken, there's still an offer for each one ahead of it in line that
-// is waiting for a confirmed first visit, and that someone could go to.
+// `share` gives each family's visits that are taken or open. All that's confirmed is open, unless
+// that's more than the volunteers can still make. Their offers then go by the rounds.
+pub spec fn is_in_force(db: State, today: time.Date, share: fn(Text) -> Int) -> Bool {
+  if terms.unfilled(db, today) > terms.spare_visits(db, today.monday()) {
+    return is_fair_plan(db, today, :confirmed, share)
+  }
+
+  every id: Text {
+    share(id) == (if db.families.row(id) is none { 0 } else { terms.confirmed(db, today, id) })
+  }
+}
+
+// Once a chore of this family is taken, there's still an offer for each one ahead of it in line
+// that is waiting for a confirmed first visit, and that someone could go to.
 pub spec fn leaves_enough_for_those_ahead(db: State, today: time.Date, family_id: Str) -> Bool {
   ahead = db.families.entries().sum(((id, _)) => Int(is_waiting_ahead(db, today, id, family_id)))
   ahead < terms.spare_visits(db, today.monday())
 }
 
-spec fn is_waiting_ahead(db: State, today: time.Date, id: Str, of: Str) -> Bool {
+pub spec fn is_waiting_ahead(db: State, today: time.Date, id: Str, of: Str) -> Bool {
   week = today.monday()
   terms.goes_before(db, week, id, of)
     and terms.visits_to(db, week, id) == 0

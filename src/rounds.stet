@@ -52,3 +52,30 @@ pub fn share_out(db: State, today: time.Date, up_to: Ceiling) -> List<Share> {
   proof sharing_down_the_line_is_fair(db, today, up_to, line, wanted, spare, visits, shares)
   shares
 }
+
+// Each family's visits that are taken or open. Those are the confirmed ones, unless the open chores
+// would outnumber the offers. It's never saved, so chores come back when the offers do.
+pub fn in_force(db: State, today: time.Date) -> List<Share> {
+  claim promises.is_in_force(db, today, id => visits_for(result, id))
+
+  if needs.unfilled(db, today) > needs.spare_visits(db, today.monday()) {
+    return share_out(db, today, :confirmed)
+  }
+
+  everyone = db.families.all()
+    .keys()
+    .map(id => Share { family_id: id, visits: needs.confirmed(db, today, id) })
+  proof dropping_the_zeros_changes_nothing(everyone)
+  everyone.filter(share => share.visits > 0)
+}
+
+pub fn in_force_for(db: State, today: time.Date, id: Str) -> Int {
+  claim result <= terms.confirmed(db, today, id)
+  claim if result > terms.visits_to(db, today.monday(), id) {
+    promises.leaves_enough_for_those_ahead(db, today, id)
+  }
+
+  shares = in_force(db, today)
+  proof an_open_chore_leaves_enough(db, today, shares, id)
+  visits_for(shares, id)
+}

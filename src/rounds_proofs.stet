@@ -70,3 +70,34 @@ proof fn sharing_down_the_line_is_fair(
     ((id, _)) => visits_for(shares, id) - terms.visits_to(db, week, id),
   )
 }
+
+proof fn an_open_chore_leaves_enough(db: State, today: time.Date, shares: [Share], family_id: Str) {
+  spec week = today.monday()
+
+  require promises.is_in_force(db, today, id => visits_for(shares, id))
+
+  claim if visits_for(shares, family_id) > terms.visits_to(db, week, family_id) {
+    promises.leaves_enough_for_those_ahead(db, today, family_id)
+  }
+
+  if visits_for(shares, family_id) <= terms.visits_to(db, week, family_id) { return }
+  at = db.families.entries().find_where(((id, _)) => id == family_id) else return
+  others = db.families.entries().without(at)
+
+  // Each family that's waiting ahead has an open chore, and so does this one.
+  sum_without(
+    db.families.entries(),
+    at,
+    ((id, _)) => visits_for(shares, id) - terms.visits_to(db, week, id),
+  )
+  sum_without(
+    db.families.entries(),
+    at,
+    ((id, _)) => Int(promises.is_waiting_ahead(db, today, id, family_id)),
+  )
+  sum_le(
+    others,
+    ((id, _)) => Int(promises.is_waiting_ahead(db, today, id, family_id)),
+    ((id, _)) => visits_for(shares, id) - terms.visits_to(db, week, id),
+  )
+}

@@ -2,6 +2,7 @@
 import time
 import ./access { Person }
 import ./needs
+import ./rounds
 import ./state { State, Visit, Week }
 
 pub fn own_names(before: State, after: State, author: Person) -> Bool {
@@ -145,6 +146,13 @@ pub fn only_confirmed_visits(before: State, after: State, today: time.Date) -> B
     visit.week == week
       and after.taken_for(week, visit.family_id)
         <= (after.shares.get((week, visit.family_id)) else 0)
+  })
+}
+
+pub fn only_open_chores(before: State, after: State, today: time.Date) -> Bool {
+  all_new_visits(before, after, visit => {
+    after.taken_for(visit.week, visit.family_id)
+      <= rounds.in_force_for(before, today, visit.family_id)
   })
 }
 

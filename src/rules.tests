@@ -204,6 +204,14 @@ test "nobody takes a visit that isn't confirmed" {
   expect broken_by_taking("vic", visit_to("bo"), sample()).contains("isn't confirmed")
 }
 
+test "nobody takes a chore that has closed for lack of offers" {
+  var db = sample()
+  set_shares(edit db, 1, 1)
+  db.offers.put((week, "vic"), 1)
+  expect broken_by_taking("vic", visit_to("ann"), db) == ""
+  expect broken_by_taking("vic", visit_to("bo"), db).contains("lack of offers")
+}
+
 test "no family gets a second visit until every family that's asking has one" {
   expect broken_by_taking("vic", visit_to("ann")).contains("second visit")
 

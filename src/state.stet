@@ -323,10 +323,21 @@ pub State is saved_state.Stored {
     )
     proved require within_ten_families
 
+    only_open = tx.keeps_rule(
+      "nobody takes a chore that has closed for lack of offers",
+      rules.only_open_chores(before, after, today),
+    )
+    proved require only_open
+
     // These are proved and never run. The `if` leaves out the tests that break a rule on purpose.
     if not tx.skips_proof {
       proved require identical(after.shares, before.shares)
-        or promises.is_fair_plan(before, today, :limit, id => terms.share(after, today.monday(), id))
+        or promises.is_fair_plan(
+          before,
+          today,
+          :limit,
+          id => terms.share(after, today.monday(), id),
+        )
 
       proved require every id: Text {
         if before.visits.row(id) is none and after.visits.row(id) is some(taken) {

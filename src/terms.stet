@@ -131,6 +131,14 @@ pub spec fn confirmed(db: State, today: time.Date, id: Str) -> Int {
   max(visits_to(db, week, id), min(share(db, week, id), limit(db, today, id)))
 }
 
+// How many of the group's confirmed visits have no volunteer.
+pub spec fn unfilled(db: State, today: time.Date) -> Int {
+  opaque
+
+  db.families.entries()
+    .sum(((id, _)) => confirmed(db, today, id) - visits_to(db, today.monday(), id))
+}
+
 // Whether family `a` has its turn before `b` in each round. Two that tie on all three counts may go
 // in either order.
 pub spec fn goes_before(db: State, week: Week, a: Str, b: Str) -> Bool {

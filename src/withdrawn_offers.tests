@@ -6,7 +6,7 @@ import ./board { hungry_family, not_open, open_to, taking_meal }
 import ./family_week
 import ./group { decide_on_volunteer }
 import ./main { play }
-import ./plan { confirm_week, offer_as_parent, offering_volunteer, proposed_visits }
+import ./plan { confirm_week, marks, offer_as_parent, offering_volunteer, proposed_visits }
 import ./volunteers { offer_this_week }
 
 with scenarios
@@ -21,7 +21,15 @@ test "when one of two volunteers withdraws, the newest baby keeps the visit" wit
     expect wes.send(taking_meal(admin, "bo")) fails e and e.message == not_open
     home = bo.open_tab("/family")
     expect home.texts(css("#our-week h2, #our-week li")) == ["No visit for you yet"]
+    office = admin.open_tab("/plan")
+    expect marks(office, "open", 2) == [1, 0] and marks(office, "closed", 2) == [0, 1]
+    expect office.has_text(css("#closed"), "1 confirmed chore has closed for lack of offers.")
     wes.send(taking_meal(admin, "ann"))
+
+    tab = xia.open_tab("/volunteer")
+    expect tab.has_text(css(".empty"), "More may open if you offer another visit.")
+    tab.click("1 visit this week")
+    expect tab.is_enabled("Bring a meal for bo")
   })
 }
 

@@ -20,6 +20,7 @@ pub view OpenChores(board: Board) {
     <p class="empty">
       if board.is_confirmed {
         "There's no chore left to take. Thank you!"
+        if board.spare == 0 { " More may open if you offer another visit." }
       } else {
         "Chores will show here once a coordinator has confirmed this week's visits."
       }

@@ -23,6 +23,7 @@ view PlanScreen() at "/plan" in Shell {
   <hgroup><h1>"This week"</h1><p>{wording.week_dates(@plan.proposal.week)}</p></hgroup>
   <Confirmation plan={@plan}/>
   <HoldUp families={@plan.families}/>
+  <ClosedChores families={@plan.families}/>
   <OnlyOwnOffer plan={@plan}/>
   if @settings.zone == "UTC" and (locale.zone_name() else "UTC") != "UTC" {
     <p class="alert">
@@ -54,9 +55,20 @@ view PlanScreen() at "/plan" in Shell {
 view HoldUp(families: List<FamilyLine>) {
   live waiting = families.filter(family => family.status is :asking and family.taken == 0)
 
-  if not @waiting.is_empty() and families.any(family => 0 < family.taken < family.confirmed) {
+  if not @waiting.is_empty()
+      and families.any(family => 0 < family.taken < family.confirmed - family.closed) {
     <p id="hold-up" class="alert warning">
       "Second visits are on hold until there's a volunteer for {locale.list(@waiting.map(family => family.name))}."
+    </p>
+  }
+}
+
+view ClosedChores(families: List<FamilyLine>) {
+  live closed = families.sum(family => family.closed)
+
+  if @closed > 0 {
+    <p id="closed" class="alert warning">
+      "{@closed.with_noun("confirmed chore has", "confirmed chores have")} closed for lack of offers. Closed chores come back if the offers do, unless you confirm a plan without them."
     </p>
   }
 }

@@ -6,6 +6,7 @@
 .mark.open { background: var(--tint) }
 .mark.proposed { border-style: dashed }
 .mark.withdrawn { border-color: var(--muted-foreground); background: linear-gradient(45deg, transparent 44%, var(--muted-foreground) 44% 56%, transparent 56%) }
+.mark.closed { border-color: var(--muted-foreground); border-style: dotted }
 .mark.unmet { border: 0; background: radial-gradient(circle, var(--input) 20%, transparent 24%) }
 
 .legend { display: flex; flex-wrap: wrap; gap: 0.25rem 1.25rem; padding: 0; list-style: none; color: var(--muted-foreground); font-size: 0.85rem }

@@ -13,6 +13,7 @@ table Mark  | label: Str {
   open      | "Needs a volunteer"
   proposed  | "To be confirmed"
   withdrawn | "To be withdrawn"
+  closed    | "Closed for lack of offers"
   unmet     | "Not enough offers"
 }
 
@@ -20,6 +21,7 @@ fn mark_for(family: FamilyLine, round: Int) -> Mark {
   if round <= family.done { return :done }
   if round <= family.taken { return :taken }
   if round <= family.confirmed {
+    if round > family.confirmed - family.closed { return :closed }
     return if round <= family.proposed { :open } else { :withdrawn }
   }
 

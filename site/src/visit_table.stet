@@ -32,5 +32,9 @@ pub view VisitTable(visits: List<ListedVisit>, today: time.Date) {
 
 // A coordinator who is also a volunteer or a parent has their other buttons on that screen.
 fn only_cancel(listed: ListedVisit) -> ListedVisit {
-  ListedVisit { ..listed, actions: listed.actions.filter(it => it is :cancel), may_turn_away: false }
+  ListedVisit {
+    ..listed,
+    actions: listed.actions.filter(it => it is :cancel),
+    may_turn_away: false,
+  }
 }
