@@ -1,10 +1,11 @@
 import test_tabs { css }
 import server/scenarios { TestClient, becomes_true, wait }
-import ./board { confirmed_group }
+import ./account { signed_in }
+import ./board { confirmed_group, hungry_family, open_to, taking_meal }
 import ./families { date }
 import ./group { decide_on_volunteer, listed_family }
 import ./main { play }
-import ./plan { marks, proposed_visits }
+import ./plan { confirm_week, marks, offering_volunteer, proposed_visits }
 import ./notes
 
 with scenarios
@@ -154,5 +155,43 @@ test "a visit is flagged once its day has passed, and into the next week" with t
       "Bring a meal, Monday · For ann, Not marked done",
       "Bring a meal, Mar 1 · For ann, Not marked done",
     ]
+  })
+}
+
+test "a visit can't be marked done before its day, unless it's moved first" {
+  play(() => {
+    admin = signed_in("admin")
+    (_, wes) = (hungry_family(admin, "ann"), offering_volunteer(admin, "wes", 1))
+    confirm_week(admin)
+    wes.send(taking_meal(admin, "ann", day: "2027-03-07"))
+    expect wes.send(Server.visits.mark_done(first_visit(wes))) fails e
+      and e.message == "That visit's day hasn't come. If you went early, change its day first."
+    wes.send(Server.visits.move(first_visit(wes), date("2027-03-01")))
+    wes.send(Server.visits.mark_done(first_visit(wes)))
+  })
+}
+
+test "a coordinator can cancel a visit that's marked done, and its family can't" with test_tabs {
+  play(() => {
+    admin = signed_in("admin")
+    (ann, wes) = (hungry_family(admin, "ann"), offering_volunteer(admin, "wes", 1))
+    confirm_week(admin)
+    wes.send(taking_meal(admin, "ann"))
+    wes.send(Server.visits.mark_done(first_visit(wes)))
+    for person in [ann, copy wes] {
+      expect person.send(Server.visits.cancel(first_visit(wes))) fails e
+        and e.message == "That visit has been marked done."
+    }
+
+    office = admin.open_tab("/plan")
+    office.click("Cancel: Bring a meal for ann")
+    expect office.has_text(
+      css("dialog"),
+      "It's marked done, so only cancel it if it never happened.",
+    )
+    office.click("Cancel the visit")
+    expect open_to(wes) == "ann 1" and wes.send(Server.board.open_chores()).spare == 1
+    expect wes.send(Server.visits.undo_done(first_visit(wes))) fails e
+      and e.message == "That visit has been canceled."
   })
 }
