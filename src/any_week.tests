@@ -8,7 +8,7 @@ import ./account { signed_in }
 import ./families { date }
 import ./group { decide_on_volunteer, listed_family }
 import ./main { play }
-import ./model { Arrival, Ending, Few, Model, Step, Who, Zone, everyone, taper_of }
+import ./model { Arrival, VisitChange, Few, Model, Step, Who, Zone, everyone, taper_of }
 import ./notes { writing }
 import ./plan { Plan, asking_family, confirm_week, offer_as_parent, offering_volunteer }
 import ./state { FamilyDetails, Progress }
@@ -95,8 +95,8 @@ fn Town.act(edit self, step: Step) {
       @volunteers[who].send(Server.volunteers.offer(date_of(7 * @model.week() + 7), visits))
     :confirm => confirm_week(@admin)
     :take_chore(who, family) => @take_chore(who, family)
-    :change_visit(latest_but, ending) => if latest_but < @visit_ids.size {
-      @change_visit(@visit_ids.size - 1 - latest_but, ending)
+    :change_visit(latest_but, change) => if latest_but < @visit_ids.size {
+      @change_visit(@visit_ids.size - 1 - latest_but, change)
     }
     :take_back(family, who) =>
       @families[family].send(Server.turning_away.take_back(@volunteer_ids[who]))
@@ -125,13 +125,13 @@ fn Town.act(edit self, step: Step) {
 }
 
 fn Town.take_chore(edit self, who: Who, family: Who) {
-  (chore, today) = (@model.next_chore(family), date_of(@model.today()))
-  @volunteers[who].send(Server.board.take_chore(@family_ids[family], chore, today))
+  (chore, day) = (@model.next_chore(family), date_of(@model.day_chosen_by(who)))
+  @volunteers[who].send(Server.board.take_chore(@family_ids[family], chore, day))
   ids = @volunteers[who].send(Server.visits.to_make()).map(it => it.visit.id)
   @visit_ids.push(ids.first_where(id => not @visit_ids.has(id)) else panic("it isn't listed"))
 }
 
-fn Town.change_visit(self, at: Int, ending: Ending) {
+fn Town.change_visit(self, at: Int, change: VisitChange) {
   visit = @model.visits[at]
   progress: Progress = if visit.is_canceled {
     :canceled
@@ -143,11 +143,14 @@ fn Town.change_visit(self, at: Int, ending: Ending) {
 
   seen =
     Seen.of(SeenVisit { id: @visit_ids[at], chore: visit.chore, day: date_of(visit.day), progress })
-  match ending {
+  match change {
     :finish => @volunteers[visit.volunteer].send(Server.visits.mark_done(seen))
     :undo => @volunteers[visit.volunteer].send(Server.visits.undo_done(seen))
+    :move_to_today =>
+      @volunteers[visit.volunteer].send(Server.visits.move(seen, date_of(@model.today())))
     :hand_back => @volunteers[visit.volunteer].send(Server.visits.cancel(seen))
     :cancel_at_home => @families[visit.family].send(Server.visits.cancel(seen))
+    :cancel_at_office => @admin.send(Server.visits.cancel(seen))
     :turn_away => @families[visit.family].send(Server.turning_away.turn_away(@visit_ids[at]))
   }
 }
@@ -224,12 +227,12 @@ test "whatever people do, the server agrees with the model" (steps: List<Step>, 
 fn likely_step(edit rng: random.Rng) -> Step {
   (who, other, few) = (rng.below(3), rng.below(3), rng.below(4))
   is_mostly = rng.below(4) > 0
-  match rng.below(43) {
+  match rng.below(48) {
     0..=4 => :offer(who, max(few, rng.below(4)))
     5 => :offer_for_next_week(who, few)
     6..=9 => :confirm
     10..=21 => :take_chore(who, other)
-    22..=25 | 39 => :change_visit(few, Ending.all[rng.below(Ending.all.size)])
+    22..=25 | 44..=46 => :change_visit(few, VisitChange.all[rng.below(VisitChange.all.size)])
     26 => :pause(who, not is_mostly)
     27 => :ask_for(who, few)
     28..=29 => :move_arrival(who, Arrival.all[rng.below(Arrival.all.size)])
@@ -239,7 +242,8 @@ fn likely_step(edit rng: random.Rng) -> Step {
     36 => :let_in(who, is_mostly)
     37 => :let_volunteer_in(who, is_mostly)
     38 => :pass_time(if is_mostly { :days(few) } else { :two_hours })
-    40..=41 => :take_back(other, who)
+    39..=40 => :take_back(other, who)
+    41..=43 => :change_visit(few, :finish)
     else => :pass_time(:until_monday)
   }
 }

@@ -23,14 +23,22 @@ pub table Arrival  | day: Int {
 }
 
 pub type Wait = two_hours | days(Few) | until_monday
-pub type Ending = finish | undo | hand_back | cancel_at_home | turn_away
+
+pub type VisitChange =
+  | finish
+  | undo
+  | move_to_today
+  | hand_back
+  | cancel_at_home
+  | cancel_at_office
+  | turn_away
 
 pub type Step =
   | offer(Who, Few)
   | offer_for_next_week(Who, Few)
   | confirm
   | take_chore(volunteer: Who, family: Who)
-  | change_visit(latest_but: Few, ending: Ending)
+  | change_visit(latest_but: Few, change: VisitChange)
   | take_back(family: Who, volunteer: Who)
   | pause(Who, Bool)
   | ask_for(Who, Few)
@@ -181,6 +189,11 @@ pub fn Model.next_chore(self, family: Who) -> Chore {
   if 2 * meals <= @taken(family) { :meal } else { :laundry }
 }
 
+// The last volunteer always plans for Sunday.
+pub fn Model.day_chosen_by(self, volunteer: Who) -> Int {
+  if volunteer == 2 { 7 * @week() + 6 } else { @today() }
+}
+
 pub fn Model.is_anyone_waiting(self) -> Bool {
   everyone.any(it => @limit(it) > 0 and @taken(it) == 0)
 }
@@ -211,14 +224,19 @@ pub fn Model.after(self, step: Step) -> Model? {
       if not @may_visit(volunteer, family) { return none }
       if @spare(volunteer) == 0 or @open(family) == 0 { return none }
       if @taken(family) > 0 and @is_anyone_waiting() { return none }
-      next.visits.push(Visit { day: @today(), family, volunteer, chore: @next_chore(family) })
+      next.visits.push(Visit {
+        day: @day_chosen_by(volunteer),
+        family,
+        volunteer,
+        chore: @next_chore(family),
+      })
     }
-    :change_visit(latest_but, ending) => if latest_but < @visits.size {
+    :change_visit(latest_but, change) => if latest_but < @visits.size {
       at = @visits.size - 1 - latest_but
-      if ending is :turn_away {
+      if change is :turn_away {
         _ = next.turned_away.add((@visits[at].family, @visits[at].volunteer))
       } else {
-        next.visits[at] = try @changed(@visits[at], ending)
+        next.visits[at] = try @changed(@visits[at], change)
       }
     }
     :take_back(family, volunteer) => {
@@ -255,15 +273,22 @@ pub fn Model.after(self, step: Step) -> Model? {
   if next.is_anyone_over() { none } else { next }
 }
 
-fn Model.changed(self, visit: Visit, ending: Ending) -> Visit? {
-  if ending is not :cancel_at_home and not @is_volunteer_in[visit.volunteer] { return none }
-  may_undo = visit.is_done and visit.week() == @week() and @families[visit.family].is_in
-  match ending {
-    :finish if visit.is_planned() => Visit { ..visit, is_done: true }
+fn Model.changed(self, visit: Visit, change: VisitChange) -> Visit? {
+  is_by_volunteer = change is not (:cancel_at_home | :cancel_at_office)
+  if visit.is_canceled or (is_by_volunteer and not @is_volunteer_in[visit.volunteer]) {
+    return none
+  }
+
+  is_this_week = visit.week() == @week()
+  may_undo = visit.is_done and is_this_week and @families[visit.family].is_in
+  match change {
+    :finish if visit.is_planned() and visit.day <= @today() => Visit { ..visit, is_done: true }
     :undo if may_undo and @may_visit(visit.volunteer, visit.family) => Visit {
       ..visit,
       is_done: false,
     }
+    :move_to_today if visit.is_planned() and is_this_week => Visit { ..visit, day: @today() }
+    :cancel_at_office if visit.is_planned() or is_this_week => Visit { ..visit, is_canceled: true }
     :hand_back | :cancel_at_home if visit.is_planned() => Visit { ..visit, is_canceled: true }
     else => none
   }

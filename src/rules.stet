@@ -140,6 +140,12 @@ pub fn volunteer_reports_progress(before: State, after: State, author: Person) -
   })
 }
 
+pub fn nothing_done_early(before: State, after: State, today: time.Date) -> Bool {
+  after.visits.all_changes(before.visits, (_, _, visit) => {
+    visit is not some(saved) or saved.progress is not :done or saved.day <= today
+  })
+}
+
 pub fn only_confirmed_visits(before: State, after: State, today: time.Date) -> Bool {
   week = today.monday()
   all_new_visits(before, after, visit => {

@@ -300,3 +300,13 @@ test "only its volunteer can change a visit, though its family or a coordinator 
   expect broken_by_setting(each("vic", "ann", "cora"), :canceled) == ""
   expect broken_by_setting("bo", :canceled).contains("only its volunteer")
 }
+
+fn broken_by_finishing(day: Str) -> Text {
+  done = Visit { ..visit_to("ann"), day: date(day), progress: :done }
+  broken_by("vic", under_way(), db => db.visits.put("1", done))
+}
+
+test "a visit isn't marked done before its day" {
+  expect broken_by_finishing("2027-03-03") == ""
+  expect broken_by_finishing("2027-03-04").contains("before its day")
+}

@@ -285,6 +285,12 @@ pub State is saved_state.Stored {
     )
     proved require own_progress
 
+    done_in_time = tx.keeps_rule(
+      "a visit isn't marked done before its day",
+      rules.nothing_done_early(before, after, today),
+    )
+    proved require done_in_time
+
     only_confirmed = tx.keeps_rule(
       "nobody takes a visit that isn't confirmed",
       rules.only_confirmed_visits(before, after, today),
