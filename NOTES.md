@@ -17,9 +17,6 @@ The brief is silent on these. Each line says what the app does for now.
 - **May a volunteer get the notes back?** Yes, by undoing "done" within the same week, which is
   there for a slip of the finger. A volunteer can also take a chore, read the notes and cancel. The
   family sees that canceled visit, with their name, until the week ends.
-- **Can anyone dispute "done"?** No. A volunteer can mark Sunday's visit done on Monday. It then uses
-  up the family's allowance, and neither the family nor a coordinator can cancel it, though a
-  coordinator can add extra. A coordinator could be allowed to.
 - **May a volunteer change their name once they're welcomed?** Yes, even to another volunteer's, and
   nobody is told. Lists of visits show only the current name, though Members has email addresses.
 - **Do visits that never happened count as last week's?** Yes, if they were confirmed, even if the
@@ -46,7 +43,7 @@ The brief is silent on these. Each line says what the app does for now.
   name, and mark it done. They can move or cancel it, and can't take their own family's.
 - A **coordinator** sees everything. Only a coordinator can welcome or remove a family or a
   volunteer, set the allowance, add extra visits, and confirm a week. They can also pause a family, and
-  cancel a planned visit.
+  cancel a planned visit, or one of this week's that's marked done. A family can't cancel that.
 - An **admin** is a coordinator who can also give roles.
 
 ### Sharing
@@ -64,6 +61,7 @@ The brief is silent on these. Each line says what the app does for now.
   that wasn't confirmed.
 - No volunteer has more visits in a week than they offered.
 - No volunteer comes to hold chores of more than ten families in a week, counting canceled visits.
+- A visit is never marked done before its day.
 - A visit is never erased, or moved to another family or volunteer. A family is never erased.
 - Nobody who is out of the group has a visit still planned for this week.
 - A new time zone never takes the group back to a week that has visits, or to before one.
@@ -105,7 +103,9 @@ The brief is silent on these. Each line says what the app does for now.
   rounds, giving no family more than was confirmed for it. The other chores close, on the board and
   on the family's page, and the coordinators' plan marks them. They come back if the offers do, with
   no new confirmation, unless a plan without them has been confirmed since.
-- A canceled visit's chore is open again. A visit can be marked done early, or after its week.
+- A canceled visit's chore is open again, and its volunteer has that visit to spare, even if it had
+  been marked done.
+- A visit can be marked done after its week. A volunteer who came early moves it first.
 - A family can turn a volunteer away from any visit on its page. That cancels their planned visits
   to it this week, and done ones stay. Their board leaves the family out, its chores are refused
   like any that aren't open, and they can't undo "done" for it. It lasts through new weeks and new

@@ -137,12 +137,18 @@ pub fn visit_refusal(
     return "That visit can't be reopened."
   }
 
-  visit_rules(
+  refusal = visit_rules(
     action,
     saved.progress,
     is_volunteer: is_its_volunteer(db, person, saved),
+    is_coordinator: person.is_coordinator,
     is_this_week: saved.week == today.monday(),
   )
+  if refusal is none and action is :mark_done and saved.day > today {
+    return "That visit's day hasn't come. If you went early, change its day first."
+  }
+
+  refusal
 }
 
 // The first row that matches wins.
@@ -150,15 +156,17 @@ table visit_rules(
   action: VisitAction,
   progress: Progress,
   is_volunteer: Bool,
+  is_coordinator: Bool,
   is_this_week: Bool,
 ) -> Str? {
-  _                   | :canceled | _     | _     => "That visit has been canceled."
-  :cancel             | :planned  | _     | _     => none
-  :cancel             | :done     | _     | _     => "That visit has been marked done."
-  _                   | _         | false | _     => "Only its volunteer can do that."
-  :mark_done          | :planned  | _     | _     => none
-  :mark_done or :move | :done     | _     | _     => "That visit has been marked done."
-  :undo_done          | :planned  | _     | _     => "That visit isn't marked done."
-  _                   | _         | _     | false => "That visit's week is over."
-  _                   | _         | _     | true  => none
+  _                   | :canceled | _     | _    | _     => "That visit has been canceled."
+  :cancel             | :planned  | _     | _    | _     => none
+  :cancel             | :done     | _     | true | true  => none
+  :cancel             | :done     | _     | _    | _     => "That visit has been marked done."
+  _                   | _         | false | _    | _     => "Only its volunteer can do that."
+  :mark_done          | :planned  | _     | _    | _     => none
+  :mark_done or :move | :done     | _     | _    | _     => "That visit has been marked done."
+  :undo_done          | :planned  | _     | _    | _     => "That visit isn't marked done."
+  _                   | _         | _     | _    | false => "That visit's week is over."
+  _                   | _         | _     | _    | true  => none
 }

@@ -125,7 +125,7 @@ fn set_up_users(name: Str) -> Customer {
 // Takes a visit through each of its steps.
 fn make_visits(volunteer: TestClient, family_id: Str) {
   volunteer.send(Server.board.take_chore(family_id, :meal, date("2027-03-03")))
-  volunteer.send(Server.visits.move(first_visit(volunteer), date("2027-03-04")))
+  volunteer.send(Server.visits.move(first_visit(volunteer), date("2027-03-01")))
   volunteer.send(Server.visits.mark_done(first_visit(volunteer)))
   volunteer.send(Server.visits.undo_done(first_visit(volunteer)))
   volunteer.send(Server.visits.cancel(first_visit(volunteer)))

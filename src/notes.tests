@@ -31,7 +31,7 @@ test "a volunteer's screen has the notes from taking a chore until it's done" wi
 
     tab = group.vic.open_tab("/volunteer")
     expect not tab.screen().contains("Elm")
-    group.vic.send(group.taking("ann", :meal))
+    group.vic.send(group.taking("ann", :meal, day: "2027-03-01"))
     expect becomes_true(
       5s,
       () => tab.texts(css(".notes p")) == ["4 Elm Street", "555 0142", "No nuts"],
@@ -66,7 +66,7 @@ test "a volunteer loses the notes however they stop holding the chore" {
   play(() => {
     group = confirmed_group()
     _ = group.ann.send(writing("Key under the mat"))
-    group.vic.send(group.taking("ann", :meal))
+    group.vic.send(group.taking("ann", :meal, day: "2027-03-01"))
     expect sees_anns_notes(group, group.vic)
 
     match each(Ending.all) {

@@ -18,7 +18,7 @@ test "a coordinator sees who has offered, and later how the week went" {
     group.wes.send(Server.volunteers.offer(date("2027-03-08"), 0))
     group.wes.send(group.taking("bo", :meal))
     for chore in [chores.Chore.meal, chores.Chore.laundry] {
-      group.vic.send(group.taking("ann", chore))
+      group.vic.send(group.taking("ann", chore, day: "2027-03-01"))
       group.vic.send(Server.visits.mark_done(first_visit(group.vic)))
     }
 

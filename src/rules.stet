@@ -130,11 +130,15 @@ pub fn visits_stay(before: State, after: State) -> Bool {
   })
 }
 
-pub fn volunteer_reports_progress(before: State, after: State, author: Person) -> Bool {
+pub fn volunteer_reports_progress(before: State, after: State, author: Person, week: Week) -> Bool {
   after.visits.all_changes(before.visits, (_, was, visit) => {
     earlier = was else return true
-    may_cancel =
-      earlier.progress is :planned and (author.is_coordinator or author.id == earlier.family_id)
+    may_cancel = if earlier.progress is :planned {
+      author.is_coordinator or author.id == earlier.family_id
+    } else {
+      author.is_coordinator and earlier.week == week
+    }
+
     author.id == earlier.volunteer_id
       or (may_cancel and visit == Visit { ..earlier, progress: :canceled })
   })

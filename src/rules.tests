@@ -301,6 +301,21 @@ test "only its volunteer can change a visit, though its family or a coordinator 
   expect broken_by_setting("bo", :canceled).contains("only its volunteer")
 }
 
+test "a coordinator can cancel a done visit in its own week, and its family can't" {
+  var done = under_way()
+  done.visits.put("1", Visit { ..visit_to("ann"), progress: :done })
+  (user_id, days) = (each("ann", "cora"), each(0, 7))
+  broken = broken_by(user_id, done, at: now + 24h * days, db => {
+    db.visits.put("1", Visit { ..visit_to("ann"), progress: :canceled })
+  })
+
+  expect if user_id == "cora" and days == 0 {
+    broken == ""
+  } else {
+    broken.contains("only its volunteer")
+  }
+}
+
 fn broken_by_finishing(day: Str) -> Text {
   done = Visit { ..visit_to("ann"), day: date(day), progress: :done }
   broken_by("vic", under_way(), db => db.visits.put("1", done))

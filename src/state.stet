@@ -281,7 +281,7 @@ pub State is saved_state.Stored {
 
     own_progress = tx.keeps_rule(
       "only its volunteer can change a visit, though its family or a coordinator can cancel it",
-      rules.volunteer_reports_progress(before, after, author),
+      rules.volunteer_reports_progress(before, after, author, today.monday()),
     )
     proved require own_progress
 

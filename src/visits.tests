@@ -29,18 +29,23 @@ test "a volunteer moves a visit and marks it done, and everyone sees that" with 
     tab.click("Move the visit")
     expect becomes_true(5s, () => home.texts(css(rows)) == ["Bring a meal", "Friday · With vic"])
 
+    expect not tab.is_visible("Mark done: Bring a meal for ann")
+    expect tab.has_text(css("main"), "If you went early, change the day first.")
+    tab.click("Change day: Bring a meal for ann")
+    tab.click("Today")
+    tab.click("Move the visit")
     tab.click("Mark done: Bring a meal for ann")
-    expect tab.texts(css(rows)) == ["Bring a meal", "Friday · For ann", "Done"]
+    expect tab.texts(css(rows)) == ["Bring a meal", "Today · For ann", "Done"]
     office = group.admin.open_tab("/plan")
     expect office.texts(css("#visits tbody tr > *")) == [
       "bo", "Do the laundry", "wes", "Tuesday", "Planned", "Cancel",
-      "ann", "Bring a meal", "vic", "Friday", "Done", "",
+      "ann", "Bring a meal", "vic", "Today", "Done", "Cancel",
     ]
     expect office.texts(css(".stats dd")) == ["2", "7", "4", "2", "1 done"]
     expect marks(office, "done", 2) == [1, 0] and marks(office, "taken", 2) == [0, 1]
 
     tab.click("Undo: Bring a meal for ann")
-    expect tab.texts(css(rows)) == ["Bring a meal", "Friday · For ann"]
+    expect tab.texts(css(rows)) == ["Bring a meal", "Today · For ann"]
   })
 }
 
@@ -65,7 +70,7 @@ test "a canceled first visit is open again, and goes before any second one" with
 test "each person can do to a visit just what they're offered" {
   play(() => {
     group = confirmed_group()
-    group.vic.send(group.taking("ann", :meal))
+    group.vic.send(group.taking("ann", :meal, day: "2027-03-01"))
     seen = first_visit(group.vic)
     expect group.vic.send(Server.visits.to_make())[0].actions == [:mark_done, :move, :cancel]
     expect group.ann.send(Server.visits.to_us())[0].actions == [:cancel]
@@ -86,7 +91,10 @@ test "each person can do to a visit just what they're offered" {
     }
 
     group.vic.send(Server.visits.mark_done(seen))
-    expect group.admin.send(Server.visits.cancel(seen)) fails e
+    expect group.admin.send(Server.visits.cancel(seen)) fails e and e.code == "changed_elsewhere"
+    done = first_visit(group.vic)
+    wait(24h * 7)
+    expect group.admin.send(Server.visits.cancel(done)) fails e
       and e.message.contains("marked done")
   })
 }
@@ -111,7 +119,10 @@ test "last week's visit can still be marked done, but not moved or undone" {
 test "removing a volunteer or a family cancels their planned visits, and keeps the done ones" {
   play(() => {
     group = confirmed_group()
-    for family in ["ann", "bo"] { group.vic.send(group.taking(family, :meal)) }
+    for family in ["ann", "bo"] {
+      group.vic.send(group.taking(family, :meal, day: "2027-03-01"))
+    }
+
     group.wes.send(group.taking("ann", :laundry))
     group.vic.send(Server.visits.mark_done(first_visit(group.vic)))
 
@@ -128,7 +139,7 @@ test "removing a volunteer or a family cancels their planned visits, and keeps t
 test "undoing a visit doesn't open the notes of a family that has left" {
   play(() => {
     group = confirmed_group()
-    group.vic.send(group.taking("ann", :meal))
+    group.vic.send(group.taking("ann", :meal, day: "2027-03-01"))
     group.vic.send(Server.visits.mark_done(first_visit(group.vic)))
     ann = listed_family(group.admin, "ann")
     group.admin.send(Server.group.decide_family(Seen.of(ann), false))

@@ -41,9 +41,15 @@ pub view VisitButtons(listed: ListedVisit, today: time.Date) {
   var is_moving = false
 
   fn cancel() {
+    warning = if listed.visit.progress is :done {
+      "It's marked done, so only cancel it if it never happened. "
+    } else {
+      ""
+    }
+
     is_sure = await dialog.confirm(
       "Cancel this visit?",
-      detail: "Until the week ends, the chore is open for another volunteer to take.",
+      detail: "{warning}Until the week ends, the chore is open for another volunteer to take.",
       accept: "Cancel the visit",
       decline: "Keep it",
       is_destructive: true,

@@ -34,7 +34,12 @@ view VolunteerScreen() at "/volunteer" in Shell {
     </section>
     if not @visits.is_empty() {
       <section>
-        <h2>"Your visits"</h2>
+        <hgroup>
+          <h2>"Your visits"</h2>
+          if @visits.any(it => it.visit.progress is :planned and it.visit.day > @board.today) {
+            <p>"You can mark a visit done on its day. If you went early, change the day first."</p>
+          }
+        </hgroup>
         <ul class="visits">
           for listed in @visits key listed.visit.id {
             <VisitRow listed={listed} who="For {listed.family}" today={@board.today}>
