@@ -59,7 +59,7 @@ fn Town.new(are_parents: Bool) -> Town {
     ),
     admin,
     model: Model {
-      families: arrivals.map(it => model.Family { arrival: it.day }),
+      families: arrivals.map(it => model.Family { arrival: it.day, seen: it.day }),
       are_parents,
       offers: Map.of(everyone, who => ((0, Int(who)), 2)),
     },
@@ -162,7 +162,7 @@ fn Town.compare_plan(self, plan: Plan) {
   expect plan.proposal.shares.map(it => (it.family_id, it.visits))
     == line.filter(it => proposed[it] > 0).map(it => (@family_ids[it], proposed[it]))
 
-  listed = line.filter(it => @model.families[it].is_in or @model.taken(it) > 0)
+  listed = line.filter(it => @model.is_in_plan(it))
   expect plan.families.map(it => it.name) == listed.map(it => names[it])
   for i, who in listed {
     (shown, taken) = (plan.families[i], @model.taken(who))
@@ -170,6 +170,8 @@ fn Town.compare_plan(self, plan: Plan) {
     expect (shown.status is :asking) == (@model.limit(who) > 0)
     expect (shown.proposed, shown.confirmed, shown.taken)
       == (proposed[who], taken + @model.unfilled(who), taken)
+    model.Family { arrival, seen, .. } = @model.families[who]
+    expect shown.changed_from == (if arrival == seen { none } else { some(date_of(seen)) })
     expect shown.closed == @model.unfilled(who) - @model.open(who)
   }
 }

@@ -55,7 +55,14 @@ pub fn taper_of(first: Few, step: Few, length: Few) -> Taper {
 }
 
 // Each family would welcome a meal, and then laundry. `most` is 0 if it wants all that it can have.
-pub data Family { arrival: Int, is_in: Bool = true, is_paused: Bool = false, most: Int = 0 }
+// `seen` is the last arrival that a coordinator saw.
+pub data Family {
+  arrival: Int,
+  seen: Int,
+  is_in: Bool = true,
+  is_paused: Bool = false,
+  most: Int = 0,
+}
 
 pub data Visit {
   day: Int,
@@ -104,7 +111,7 @@ pub fn Model.allowance(self, family: Who) -> Int {
 }
 
 pub fn Model.limit(self, family: Who) -> Int {
-  Family { arrival, is_in, is_paused, most } = @families[family]
+  Family { arrival, is_in, is_paused, most, .. } = @families[family]
   if not is_in or is_paused or arrival > @today() { return 0 }
   if most == 0 { @allowance(family) } else { min(most, @allowance(family)) }
 }
@@ -130,6 +137,8 @@ pub const everyone: List<Who> = [0, 1, 2]
 pub fn Model.line(self) -> List<Who> {
   everyone.sorted_by(it => (-@families[it].arrival, @shares.get((@week() - 1, it)) else 0, it))
 }
+
+pub fn Model.is_in_plan(self, family: Who) -> Bool { @families[family].is_in or @taken(family) > 0 }
 
 pub fn Model.is_own_family(self, volunteer: Who, family: Who) -> Bool {
   @are_parents and volunteer == family
@@ -219,7 +228,10 @@ pub fn Model.after(self, step: Step) -> Model? {
       if not @is_volunteer_in[who] { return none }
       next.offers[(week + 1, who)] = visits
     }
-    :confirm => for family, visits in @proposal() { next.shares[(week, family)] = visits }
+    :confirm => for family, visits in @proposal() {
+      next.shares[(week, family)] = visits
+      if @is_in_plan(family) { next.families[family].seen = @families[family].arrival }
+    }
     :take_chore(volunteer, family) => {
       if not @may_visit(volunteer, family) { return none }
       if @spare(volunteer) == 0 or @open(family) == 0 { return none }
@@ -256,7 +268,10 @@ pub fn Model.after(self, step: Step) -> Model? {
       next.zone = zone
       if next.week() < week and @visits.any(it => it.week() >= week - 1) { return none }
     }
-    :let_in(who, is_in) => next.families[who].is_in = is_in
+    :let_in(who, is_in) => {
+      next.families[who].is_in = is_in
+      if is_in { next.families[who].seen = @families[who].arrival }
+    }
     :let_volunteer_in(who, is_in) => next.is_volunteer_in[who] = is_in
     :pass_time(span) => next.hour += @hours_in(span)
   }

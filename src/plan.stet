@@ -30,6 +30,7 @@ pub data FamilyLine {
   key id: Text,
   name: Text,
   arrival: time.Date,
+  changed_from: time.Date?,
   status: Status,
   is_hard_week: Bool,
   extra: Int,
@@ -61,6 +62,7 @@ export query this_week(_: Staff, db: State, now: Now) -> Plan {
       id,
       name: family.details.name,
       arrival: family.details.arrival,
+      changed_from: db.former_arrivals.get(id),
       status: needs.status(db, today, id),
       is_hard_week: db.hard_weeks.has((proposed.week, id)),
       extra: needs.extra(db, proposed.week, id),

@@ -23,6 +23,32 @@ pub fn families_stay(before: State, after: State) -> Bool {
   after.families.all_changes(before.families, (_, _, family) => family is not none)
 }
 
+pub fn changed_dates_stay_marked(before: State, after: State, author: Person) -> Bool {
+  after.families.all_changes(
+    before.families,
+    (id, _, _) => keeps_seen_date(before, after, author, id),
+  )
+    and after.former_arrivals.all_changes(
+      before.former_arrivals,
+      (id, _, _) => keeps_seen_date(before, after, author, id),
+    )
+}
+
+// Only a coordinator moves it on, and only to the date that was there for them to see.
+fn keeps_seen_date(before: State, after: State, author: Person, id: Str) -> Bool {
+  family = before.families.get(id) else return true
+  seen_date(after, id) == seen_date(before, id)
+    or (author.is_coordinator and seen_date(after, id) == family.details.arrival)
+}
+
+fn seen_date(db: State, id: Str) -> time.Date? {
+  if db.former_arrivals.get(id) is some(former) {
+    former
+  } else {
+    db.families.get(id)?.details.arrival
+  }
+}
+
 pub fn own_notes(before: State, after: State, author: Person) -> Bool {
   after.notes.all_changes(before.notes, (id, _, notes) => id == author.id and notes?.owner == id)
 }

@@ -47,16 +47,36 @@ test "only a coordinator can set someone else's name" {
   expect broken_by("bo", db => db.names.put("ann", "Ann")).contains("someone else's name")
 }
 
+// Saves a family as it would itself, with the date that it had.
+fn put_marked(edit db: State, id: Str, changed: Family) {
+  db.former_arrivals.put(id, db.family(id).details.arrival)
+  db.families.put(id, changed)
+}
+
 test "only a family can change its details and its wishes" {
   moved =
     each(family("2027-02-28"), Family { ..family("2027-02-27"), wishes: Wishes { chores: [:dog] } })
-  expect broken_by("ann", db => db.families.put("ann", moved)) == ""
+  expect broken_by("ann", db => put_marked(edit db, "ann", moved)) == ""
   expect broken_by("bo", db => db.hard_weeks.put((week, "ann"), now)).contains("its details")
   expect broken_by(each("bo", "cora"), db => db.families.put("ann", moved)).contains("its details")
 }
 
 test "a family is never erased" {
   expect broken_by("ann", db => db.families.remove("ann")).contains("never erased")
+}
+
+test "a changed arrival date stays marked until a coordinator has seen it" {
+  newborn = family("2027-03-01")
+  expect broken_by("bo", db => db.families.put("bo", newborn)).contains("stays marked")
+
+  var marked = sample()
+  put_marked(edit marked, "bo", newborn)
+  expect broken_by("cora", marked, db => db.former_arrivals.remove("bo")) == ""
+  expect broken_by("bo", marked, db => db.former_arrivals.remove("bo")).contains("stays marked")
+  expect broken_by("bo", marked, db => put_marked(edit db, "bo", family("2027-02-27")))
+    .contains("stays marked")
+  expect broken_by("cora", marked, db => db.former_arrivals.put("bo", date("2027-02-01")))
+    .contains("stays marked")
 }
 
 test "only a family can change its notes" {
@@ -226,7 +246,7 @@ test "no family has more visits than its allowance" {
   db.visits.put("2", visit_to("bo"))
   expect broken_by_taking("vic", visit_to("bo"), db).contains("its allowance")
   expect broken_by("cora", db, it => { it.policy.taper.length = 2 }).contains("its allowance")
-  expect broken_by("bo", db, it => it.families.put("bo", family("2026-01-01")))
+  expect broken_by("bo", db, it => put_marked(edit it, "bo", family("2026-01-01")))
     .contains("its allowance")
 
   db.extras.put((week, "bo"), 1)

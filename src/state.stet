@@ -106,6 +106,9 @@ pub type State {
   // By user id. Show these to others, and not email addresses.
   pub names: store.Table<Text, UserName> = store.Table(),
   pub families: store.Table<Text, Family> = store.Table(),
+
+  // For a family whose arrival date has changed, the last one that a coordinator saw.
+  pub former_arrivals: store.Table<Text, time.Date> = store.Table(),
   pub notes: store.Table<Text, Private<Notes>> = store.Table(),  // by family
   pub volunteers: store.Table<Text, Standing> = store.Table(),
   pub offers: store.Table<(Week, Text), OfferedVisits> = store.Table(),  // by volunteer
@@ -203,6 +206,7 @@ pub State is saved_state.Stored {
     State {
       names: _,
       families: _,
+      former_arrivals: _,
       notes: _,
       volunteers: _,
       offers: _,
@@ -229,6 +233,12 @@ pub State is saved_state.Stored {
 
     families_stay = tx.keeps_rule("a family is never erased", rules.families_stay(before, after))
     proved require families_stay
+
+    dates_are_seen = tx.keeps_rule(
+      "a changed arrival date stays marked until a coordinator has seen it",
+      rules.changed_dates_stay_marked(before, after, author),
+    )
+    proved require dates_are_seen
 
     own_notes =
       tx.keeps_rule("only a family can change its notes", rules.own_notes(before, after, author))
