@@ -11,9 +11,6 @@ The brief is silent on these. Each line says what the app does for now.
   waits its turn in each round. When visits are scarce, the extra may not be reached.
 - **Does a family ask every week?** No. Its list of chores stands until it pauses, or its allowance
   runs out.
-- **Who checks an arrival date?** A coordinator sees it when welcoming the family, and each time
-  they confirm a week. A family can change its date, and nobody is told, so one that has tapered off
-  can put itself first in line with a full allowance. A new date could wait for a coordinator.
 - **May a volunteer get the notes back?** Yes, by undoing "done" within the same week, which is
   there for a slip of the finger. A volunteer can also take a chore, read the notes and cancel. The
   family sees that canceled visit, with their name, until the week ends.
@@ -54,6 +51,7 @@ The brief is silent on these. Each line says what the app does for now.
 - A plan shares no more visits than volunteers have offered, and never gives a parent's offer to
   their own family. None is held back while a family could have it.
 - A coordinator confirms just the visits that they were shown.
+- A family whose arrival date isn't the last one that a coordinator saw is marked in the plan.
 
 ### Visits
 - Nobody can take a visit that a coordinator hasn't confirmed, so no two volunteers get the same one.
@@ -113,3 +111,7 @@ The brief is silent on these. Each line says what the app does for now.
 - Removing someone, or disabling their account, cancels their planned visits for this week.
 - An arrival date can be up to 40 weeks ahead, or two years ago. Visits begin on that date, so a
   family whose baby is late has to correct it.
+- A changed arrival date applies at once. The plan marks the family with the last date that a
+  coordinator saw when welcoming it or confirming a week. The mark stays, across weeks, until a
+  coordinator confirms a plan that showed it, or the date goes back. A plan is refused if a date has
+  changed since it was shown, and can be confirmed for its dates alone.

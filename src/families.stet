@@ -38,6 +38,15 @@ export mutation change_details(
   details = change.over(family.details)
   if details.arrival != family.details.arrival { check_arrival(details.arrival, today) }
   db.families.put(user.id, Family { ..family, details })
+
+  // The new date applies at once, since due dates are often wrong. The plan shows the old one.
+  seen = db.former_arrivals.get(user.id) else family.details.arrival
+  if details.arrival == seen {
+    db.former_arrivals.remove(user.id)
+  } else {
+    db.former_arrivals.put(user.id, seen)
+  }
+
   if needs.is_over_allowance(db, today.monday(), user.id) {
     fail calls.invalid(
       "That date allows fewer visits than you have this week. Cancel one, or change it next week.",

@@ -67,6 +67,7 @@ export mutation decide_family(
   if is_in {
     check_can_sign_in(tx, id)
     _ = db.families.update(id, family => { family.standing = :active })
+    db.former_arrivals.remove(id)  // They have just seen its date.
   } else {
     remove_family(edit db, id, tx.now)
   }

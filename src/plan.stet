@@ -3,6 +3,7 @@ import calls { Seen }
 import fields
 import time
 import server/backend { Now, Staff, Tx }
+import server/store
 import ./needs
 import ./needs { Status }
 import ./promises
@@ -11,8 +12,10 @@ import ./rounds { Share, names_each_once, visits_for }
 import ./state { State, Week }
 import ./terms
 
-// What a coordinator is asked to confirm. It leaves out the families that would get nothing.
-pub data Proposal { week: Week, shares: List<Share> }
+pub data DateChange { key family_id: Text, former: time.Date, arrival: time.Date }
+
+// What a coordinator is asked to confirm. `shares` leaves out the families that would get nothing.
+pub data Proposal { week: Week, shares: List<Share>, date_changes: List<DateChange> }
 
 // The proposal is always worked out afresh, so it follows late families and changed offers.
 // Visits that have a volunteer stay where they are, and the rest are shared again.
@@ -21,7 +24,34 @@ fn proposal(db: State, today: time.Date) -> Proposal {
   claim names_each_once(result.shares)
   claim promises.is_fair_plan(db, today, :limit, id => visits_for(result.shares, id))
 
-  Proposal { week: today.monday(), shares: rounds.share_out(db, today, :limit) }
+  week = today.monday()
+  Proposal {
+    week,
+    shares: rounds.share_out(db, today, :limit),
+    date_changes: date_changes(db, week),
+  }
+}
+
+fn is_in_plan(db: State, week: Week, id: Str) -> Bool {
+  db.families.get(id)?.standing == :active or db.taken_for(week, id) > 0
+}
+
+fn date_changes(db: State, week: Week) -> List<DateChange> {
+  claim every change in result { is_as_saved(db, change) }
+
+  db.former_arrivals.all()
+    .keys()
+    .filter(id => is_in_plan(db, week, id))
+    .filter_map(id => some(DateChange {
+      family_id: id,
+      former: try db.former_arrivals.get(id),
+      arrival: try db.families.get(id)?.details.arrival,
+    }))
+}
+
+spec fn is_as_saved(db: State, change: DateChange) -> Bool {
+  db.former_arrivals.row(change.family_id) == change.former
+    and db.families.row(change.family_id)?.details.arrival == change.arrival
 }
 
 // `own_offer` is how many of the spare visits the family's own parent has offered. `closed` is
@@ -55,8 +85,7 @@ export query this_week(_: Staff, db: State, now: Now) -> Plan {
   in_force = rounds.in_force(db, today)
   var families = List<FamilyLine>()
   for (id, family) in needs.line(db, proposed.week) {
-    taken = db.taken_for(proposed.week, id)
-    if family.standing is not :active and taken == 0 { continue }
+    if not is_in_plan(db, proposed.week, id) { continue }
     confirmed = needs.confirmed(db, today, id)
     families.push(FamilyLine {
       id,
@@ -72,7 +101,7 @@ export query this_week(_: Staff, db: State, now: Now) -> Plan {
       proposed: visits_for(proposed.shares, id),
       confirmed,
       closed: confirmed - visits_for(in_force, id),
-      taken,
+      taken: db.taken_for(proposed.week, id),
       done: visits.count(((_, visit)) => visit.family_id == id and visit.progress is :done),
     })
   }
@@ -89,6 +118,16 @@ export mutation confirm(_: Staff, edit db: State, edit tx: Tx, seen: Seen<Propos
     }
   }
 
+  // A family only loses its mark if they were shown it, with the date that it has now.
+  claim if succeeds {
+    every id: Text {
+      db.former_arrivals.row(id) == old db.former_arrivals.row(id)
+        or (any change in seen.value.date_changes {
+          change.family_id == id and is_as_saved(old db, change)
+        })
+    }
+  }
+
   today = db.today(tx.now)
   proposed = proposal(db, today)
   seen.check_unchanged(
@@ -96,6 +135,27 @@ export mutation confirm(_: Staff, edit db: State, edit tx: Tx, seen: Seen<Propos
     message: "The plan has changed since you saw it. Have another look.",
   )
   save(edit db, today, proposed)
+  unmark(edit db.former_arrivals, proposed.date_changes)
+}
+
+fn unmark(edit former_arrivals: store.Table<Text, time.Date>, changes: [DateChange]) {
+  claim every id: Text {
+    former_arrivals.row(id)
+      == (if changes.any(it => it.family_id == id) { none } else { old former_arrivals.row(id) })
+  }
+
+  for done, change in changes {
+    invariant every id: Text {
+      former_arrivals.row(id)
+        == (if changes[..done].any(it => it.family_id == id) {
+          none
+        } else {
+          old former_arrivals.row(id)
+        })
+    }
+
+    former_arrivals.remove(change.family_id)
+  }
 }
 
 // Replaces whatever was confirmed for that week.

@@ -22,6 +22,7 @@ view PlanScreen() at "/plan" in Shell {
   <title>"This week"</title>
   <hgroup><h1>"This week"</h1><p>{wording.week_dates(@plan.proposal.week)}</p></hgroup>
   <Confirmation plan={@plan}/>
+  <DateChanges families={@plan.families}/>
   <HoldUp families={@plan.families}/>
   <ClosedChores families={@plan.families}/>
   <OnlyOwnOffer plan={@plan}/>
@@ -49,6 +50,16 @@ view PlanScreen() at "/plan" in Shell {
     <section id="offers"><h2>"Visits offered"</h2><OfferTable volunteers={@volunteers}/></section>
     <section id="past"><h2>"Past weeks"</h2><PastWeekTable weeks={@past_weeks}/></section>
   </div>
+}
+
+// A mark in the table may be a long way down, and confirming clears them all.
+view DateChanges(families: List<FamilyLine>) {
+  for family in families {
+    former = family.changed_from else continue
+    <p class="date-change alert warning">
+      "{family.name} changed the arrival date from {locale.date(former)} to {locale.date(family.arrival)}."
+    </p>
+  }
 }
 
 // Names the families that other families' second visits are waiting for.
@@ -135,9 +146,15 @@ view Confirmation(plan: Plan) {
         "{@changed.map(change_for).join(", ")}."
       }
     </p>
-    if not @changed.is_empty() {
+    if not (@changed.is_empty() and plan.proposal.date_changes.is_empty()) {
       <button class="primary" on.click={await Server.plan.confirm(@decision.seen)}>
-        if @is_first { "Confirm the visits" } else { "Confirm the changes" }
+        if @changed.is_empty() {
+          "Confirm the dates"
+        } else if @is_first {
+          "Confirm the visits"
+        } else {
+          "Confirm the changes"
+        }
       </button>
     }
   </div>

@@ -1,5 +1,6 @@
 // The families in the order that each round takes them, with a mark for each visit.
 import icons { Icon }
+import locale
 import time
 import extra/data_table
 import ../../src/hard_weeks
@@ -64,6 +65,9 @@ pub view RoundsTable(families: List<FamilyLine>, today: time.Date) {
         "name" => <span class="name">
           <a href="/members/{family.id}"><strong>{family.name}</strong></a>
           if family.is_hard_week { <span class="badge warning">"Hard week"</span> }
+          if family.changed_from is some(former) {
+            <span class="badge warning">"Changed from {locale.date(former)}"</span>
+          }
         </span>
         "extra" => if family.status is not :expecting {
           <ExtraPicker family={family} week={today.monday()}/>
@@ -90,7 +94,7 @@ pub view RoundsTable(families: List<FamilyLine>, today: time.Date) {
 
 // There are more of these with each month that the group runs.
 fn has_moved_on(family: FamilyLine) -> Bool {
-  family.status is :tapered_off and not family.is_hard_week
+  family.status is :tapered_off and not family.is_hard_week and family.changed_from is none
 }
 
 view ExtraPicker(family: FamilyLine, week: time.Date) {
