@@ -117,3 +117,21 @@ test "every screen fits a phone" {
     }
   })
 }
+
+test "a family's name of 100 unbroken letters fits a phone" {
+  play(() => {
+    (coordinator, name) = (signed_in("admin"), "W".repeat(100))
+    family = settle(coordinator, "Ada", Household { ..households[0], name })
+    id = listed_family(coordinator, name).id
+    screens: List<(TestClient, Text)> = [(family, "/family"), (coordinator, "/members/{id}")]
+    var too_wide = List<Text>()
+    for (person, address) in screens {
+      tab = person.open_tab("/")
+      tab.resize(360, 740)
+      tab.visit(address)
+      if tab.overflows_horizontally(css("html")) { too_wide.push(address) }
+    }
+
+    expect too_wide == []
+  })
+}
