@@ -1,6 +1,6 @@
 // Tries every screen on a realistic week. `busy_week` also suits `stet eval`, for screenshots.
 import calls { Edit }
-import test_tabs { css }
+import test_tabs { BrowserTab, css }
 import server/scenarios { TestClient, wait }
 import ../share/chores { Chore }
 import ./account { joined, signed_in }
@@ -10,6 +10,7 @@ import ./main { play }
 import ./notes { NoteFields }
 import ./plan { confirm_week, offering_volunteer }
 import ./state { FamilyDetails }
+import ./turning_away { turn_away_first }
 import ./visits { first_visit }
 import ./hard_weeks
 import ./board
@@ -130,6 +131,86 @@ test "a family's name of 100 unbroken letters fits a phone" {
       tab.resize(360, 740)
       tab.visit(address)
       if tab.overflows_horizontally(css("html")) { too_wide.push(address) }
+    }
+
+    expect too_wide == []
+  })
+}
+
+const long_name = "W".repeat(100)
+
+fn rename(person: TestClient, name: Str) {
+  _ = person.send(Server.account.rename(Edit.of(person.send(Server.account.me()).name, name)))
+}
+
+// Everyone has the longest name that's allowed, and it's in every place where one can be shown.
+pub fn week_of_long_names() -> Cast {
+  coordinator = signed_in("admin")
+  household = Household { ..households[0], name: long_name, neighborhood: "W".repeat(60) }
+  family = settle(coordinator, "Ada", household)
+  (priya, tom) =
+    (offering_volunteer(coordinator, "Priya", 2), offering_volunteer(coordinator, "Tom", 2))
+  confirm_week(coordinator)
+  for person in [copy coordinator, copy family, copy priya, copy tom] { rename(person, long_name) }
+
+  taking =
+    Server.board.take_chore(listed_family(coordinator, long_name).id, :meal, date("2027-03-01"))
+  tom.send(taking)
+  turn_away_first(family)
+  rename(tom, "M".repeat(100))
+  priya.send(taking)
+  saved = family.send(Server.families.mine()).details
+  _ = family.send(Server.families.change_details(Edit.of(saved, FamilyDetails {
+    ..saved,
+    arrival: date("2027-02-25"),
+  })))
+
+  Cast { coordinator, family, volunteer: priya }
+}
+
+// A name that's cut off, or has to be scrolled to, doesn't fit either.
+fn fits(tab: BrowserTab) -> Bool {
+  not tab.overflows_horizontally(css("html, main :is(hgroup, p, li, td, .card, .data-table)"))
+}
+
+test "the longest names fit every screen and dialog, on a phone and on a laptop" {
+  set_time_limit(2m)
+  play(() => {
+    Cast { coordinator, family, volunteer } = week_of_long_names()
+    (id, visit) = (listed_family(coordinator, long_name).id, "Bring a meal for {long_name}")
+    stranger = joined("Ben")
+    rename(stranger, long_name)
+
+    // Each has the buttons that open a dialog with a name in it.
+    screens: List<(TestClient, Text, List<Text>)> = [
+      (stranger, "/", []),
+      (coordinator, "/plan", []),
+      (coordinator, "/members", [css("#families .decision button")]),
+      (coordinator, "/members/{id}", []),
+      (coordinator, "/people", []),
+      (family, "/account", []),
+      (family, "/family/details", []),
+      (family, "/family", ["Turn away {long_name}: {visit}", "Take back {long_name}"]),
+      (volunteer, "/volunteer", ["Change day: {visit}", "Do the laundry for {long_name}"]),
+    ]
+    var too_wide = List<Text>()
+    for (person, address, buttons) in screens {
+      tab = person.open_tab("/")
+      for width in [360, 1280] {
+        tab.resize(width, 740)
+        tab.visit(address)
+        if not fits(tab) { too_wide.push("{address} at {width}") }
+        for i, button in buttons {
+          tab.click(button)
+          if tab.overflows_horizontally(css("dialog")) {
+            too_wide.push("dialog {i} of {address} at {width}")
+          }
+
+          tab.press("escape")
+        }
+      }
+
+      tab.close()
     }
 
     expect too_wide == []
