@@ -10,6 +10,9 @@
   --tint: color-mix(in oklab, var(--primary) 12%, var(--card));
 }
 
+/* A name may be one long word, and may be shown anywhere. */
+body { overflow-wrap: anywhere }
+
 h1 { font-size: 2rem }
 h2 { font: 600 1.35rem / 1.25 var(--font-heading) }
 main section:not(.card) { padding-top: 0; border-top: 0 }
@@ -86,6 +89,8 @@ main section:not(.card) { padding-top: 0; border-top: 0 }
 .allowance form { max-width: none }
 .allowance output { align-self: center; margin-inline-end: auto }
 .large-chart { --block-height: 2.25rem }
+
+#turned-away small { white-space: normal }
 
 .decision { --gap: 0.25rem; flex-wrap: nowrap; justify-content: end }
 

@@ -168,9 +168,13 @@ pub fn week_of_long_names() -> Cast {
   Cast { coordinator, family, volunteer: priya }
 }
 
-// A name that's cut off, or has to be scrolled to, doesn't fit either.
+// A name that's cut off, or has to be scrolled to, doesn't fit either. On a phone, the tables of
+// offers and past weeks scroll whatever the names are, so only their cells are checked.
 fn fits(tab: BrowserTab) -> Bool {
-  not tab.overflows_horizontally(css("html, main :is(hgroup, p, li, td, .card, .data-table)"))
+  tables = ":is(#rounds, #visits, #families, #volunteers) .data-table"
+  not tab.overflows_horizontally(
+    css("html, main :is(hgroup, p, .visit, .list > li, td, .card), {tables}, #turned-away small")
+  )
 }
 
 test "the longest names fit every screen and dialog, on a phone and on a laptop" {

@@ -92,7 +92,7 @@ view VolunteerTable(roster: Roster, emails: Map<Text, Text>) {
   })
 
   live columns = [
-    data_table.column("entry.name", "Volunteer"),
+    data_table.column("entry.name", "Volunteer", cell_class: "wrap"),
     data_table.column("email", "Email"),
     data_table.column("entry.standing", "Standing", also_shows: ["badge"]),
     data_table.actions_column("Decision", width: 200),

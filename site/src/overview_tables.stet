@@ -5,7 +5,7 @@ import ./wording
 
 pub view OfferTable(volunteers: List<VolunteerLine>) {
   live columns = [
-    data_table.column("name", "Volunteer"),
+    data_table.column("name", "Volunteer", cell_class: "wrap"),
     data_table.column("this_week", "This week"),
     data_table.column("taken", "Taken"),
     data_table.column("next_week", "Next week"),

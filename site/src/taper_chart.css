@@ -1,4 +1,4 @@
-figure { margin: 0 }
+figure { margin: 0; overflow-wrap: normal }
 ol { display: flex; column-gap: min(0.375rem, 0.6%); align-items: end; margin: 0; padding: 0; list-style: none }
 li { display: flex; flex: 1 1 0; flex-direction: column; gap: 3px; align-items: center; min-width: 0; max-width: 4rem; margin: 0 }
 i { align-self: stretch; height: var(--block-height, 1.1rem); border-radius: 0.3rem; background: color-mix(in oklab, var(--primary) 45%, var(--card)) }

@@ -9,7 +9,7 @@ pub view VisitTable(visits: List<ListedVisit>, today: time.Date) {
   live columns = [
     data_table.column("family", "Family", cell_class: "wrap"),
     data_table.column("visit.chore", "Chore", cell_class: "wrap"),
-    data_table.column("volunteer", "Volunteer"),
+    data_table.column("volunteer", "Volunteer", cell_class: "wrap"),
     data_table.column("visit.day", "Day"),
     data_table.column("visit.progress", "Progress"),
     data_table.actions_column("Actions", width: 120),
