@@ -70,6 +70,7 @@ pub fn in_force(db: State, today: time.Date) -> List<Share> {
 }
 
 pub fn in_force_for(db: State, today: time.Date, id: Str) -> Int {
+  claim result == visits_for(in_force(db, today), id)
   claim result <= terms.confirmed(db, today, id)
   claim if result > terms.visits_to(db, today.monday(), id) {
     promises.leaves_enough_for_those_ahead(db, today, id)

@@ -1,4 +1,5 @@
 import calls { Edit }
+import tasks
 import test_tabs { css }
 import server/scenarios { TestClient, wait }
 import server/two_worlds
@@ -129,6 +130,26 @@ test "a volunteer who is turned away isn't told that a second visit is on hold" 
     expect group.vic.send(group.taking("ann", :laundry)) fails e
       and e.kind is :invalid
       and e.message == not_open
+  })
+}
+
+test "a volunteer who takes a chore just as they're turned away doesn't keep it" {
+  play(() => {
+    group = confirmed_group()
+    for family in ["ann", "bo"] { group.vic.send(group.taking(family, :meal)) }
+    offer_this_week(group.vic, 3)
+    turning = Server.turning_away.turn_away(group.ann.send(Server.visits.to_us())[0].visit.id)
+    taking = group.taking("ann", :laundry)
+    simulate(only: [], () => {
+      _ = tasks.map_index(2, i => if i == 0 {
+        group.vic.post_call(taking)
+      } else {
+        group.ann.post_call(turning)
+      })
+
+      expect group.ann.send(Server.visits.to_us()).all(it => it.visit.progress is :canceled)
+      expect not reads_anns_notes(group.admin, group.vic)
+    })
   })
 }
 
