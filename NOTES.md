@@ -1,28 +1,15 @@
 # Notes
 
 ## Open questions about the spec
-The brief is silent on these. Each line says what the app does for now.
+Each line says what the app does for now.
 
-- **When does a family "get" a visit?** Both when it's shared out and when a volunteer takes it. So
-  a second visit can't be taken while another family still has no volunteer, even a family that
-  asked after the week was confirmed. One unpopular chore can therefore hold up all second visits,
-  until someone takes it or a coordinator pauses that family.
-- **Does a hard week move a family up the line?** No. Extra visits raise its allowance, and it still
-  waits its turn in each round. When visits are scarce, the extra may not be reached.
-- **Does a family ask every week?** No. Its list of chores stands until it pauses, or its allowance
-  runs out.
-- **May a volunteer get the notes back?** Yes, by undoing "done" within the same week, which is
-  there for a slip of the finger. A volunteer can also take a chore, read the notes and cancel. The
-  family sees that canceled visit, with their name, until the week ends.
-- **May a volunteer change their name once they're welcomed?** Yes, even to another volunteer's, and
-  nobody is told. Lists of visits show only the current name, though Members has email addresses.
-- **Do visits that never happened count as last week's?** Yes, if they were confirmed, even if the
-  family then paused or nobody took them. That's the figure that breaks a tie, and that Past weeks
-  shows as confirmed. A tie could go by the visits that were taken instead.
-- **May a new time zone go back to last week?** Only if neither week has a visit. Otherwise the
-  coordinator has to wait until it's Monday in both zones, which is at most 26 hours. So a zone that
-  was chosen by mistake on a Sunday, and ended the week early, can't be undone at once.
-- **Can two parents each have an account for one family?** No. They share one.
+- **Should a chore close if the only offers left are its own parent's?** Only when the open chores
+  outnumber the offers. If there are as many offers as chores, it stays open though nobody can take
+  it, and the plan tells the coordinator.
+- **When offers are short, does a family with nothing confirmed count in the rounds?** No, so other
+  families' confirmed second visits can stay on the board. They're on hold until it has a volunteer.
+- **Does welcoming a family back clear the mark on its date?** Yes, since the coordinator sees the
+  date then, though Members doesn't say that it has changed.
 
 ## Rules that must always hold
 
@@ -36,15 +23,19 @@ The brief is silent on these. Each line says what the app does for now.
 - Only a family can turn a volunteer away, or take them back. Only it and the coordinators see its
   list.
 - A **volunteer** sees the name, neighborhood, arrival date and open chores of each family that has a
-  confirmed visit to take. Only they can say how many visits they can make, take a chore in their
-  name, and mark it done. They can move or cancel it, and can't take their own family's.
+  chore open and hasn't turned them away. Only they can say how many visits they can make, take a
+  chore in their name, and mark it done. They can move or cancel it, and can't take their own
+  family's.
 - A **coordinator** sees everything. Only a coordinator can welcome or remove a family or a
   volunteer, set the allowance, add extra visits, and confirm a week. They can also pause a family, and
   cancel a planned visit, or one of this week's that's marked done. A family can't cancel that.
 - An **admin** is a coordinator who can also give roles.
 
 ### Sharing
-- No family gets a second visit until every eligible family that asked has one.
+- No family gets a second visit until every eligible family that asked has one. That holds both when
+  visits are shared out and when a volunteer takes one, even if that family asked after the week was
+  confirmed. So one unpopular chore can hold up all second visits, until someone takes it or a
+  coordinator pauses that family.
 - No family has more visits in a week than its allowance.
 - The allowance never grows as a baby gets older, apart from the extra for a hard week.
 - Visits are shared in rounds, and each round starts with the newest baby.
@@ -75,20 +66,28 @@ The brief is silent on these. Each line says what the app does for now.
 - A week runs from Monday to Sunday, in the time zone that a coordinator has chosen. That's UTC at
   first.
 - While it's Sunday in one zone and Monday in another, moving to the later one begins the new week
-  at once. Moving to the earlier one is refused if either week has a visit, even a canceled one.
+  at once. Moving to the earlier one is refused if either week has a visit, even a canceled one. The
+  coordinator then has to wait until it's Monday in both, even to undo a mistake.
+- A family has one account, which its parents share.
+- A volunteer can change their name at any time, even to another volunteer's, and nobody is told.
+  Lists of visits show only the current name, though Members has email addresses.
 - A family is *eligible* once it has been welcomed and its baby has arrived, for as long as its
-  allowance is above zero. It has *asked* if it has listed a chore and isn't paused.
+  allowance is above zero. It has *asked* if it has listed a chore and isn't paused. Its list stands
+  from week to week.
 - A baby's age is counted in whole weeks on Monday, so an allowance doesn't shrink in midweek.
-- A volunteer *holds* a chore from taking it until it's done or canceled, or its week ends.
+- A volunteer *holds* a chore from taking it until it's done or canceled, or its week ends. They
+  can undo "done" within the same week, and then hold it again. The family sees a canceled visit,
+  with its volunteer's name, until the week ends.
 - The allowance starts at four visits, drops by one every two weeks until it's one, and ends at
   twelve weeks, until a coordinator changes those numbers. The week that a baby comes in counts as
   age 0, and so does the next unless they came on a Monday.
 - A coordinator can add up to three extra visits, for this week only, even for a family that has
-  tapered off.
+  tapered off. That doesn't move it up the line, so when visits are scarce they may not be reached.
 - An allowance is never lowered below the visits that a family already has. A lower setting then
   begins next Monday, and removing extra or changing the arrival date is refused.
 - Between babies who came on the same day, the family that had fewer visits confirmed last week goes
-  first, and then the one that signed up first.
+  first, and then the one that signed up first. A confirmed visit counts, there and in Past weeks,
+  even if the family then paused or nobody took it.
 - If the only offers left are a family's own, it's passed over until someone else offers. While it
   has no visit, the others are given one each, and the remaining offers wait.
 - A family's visits go down its ranking, and start again from the top if there are more visits than

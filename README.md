@@ -2,6 +2,8 @@
 
 A web app for a new parents' group, which shares out its volunteers' visits. Families enter their baby's arrival date and rank the chores that they'd welcome. Volunteers say how many visits they can make. The app shares those in rounds, newest baby first, within a weekly allowance that shrinks as each baby grows. Once a coordinator has confirmed the week, volunteers take chores and mark them done. NOTES.md has the rules and the open questions.
 
+A family can turn a volunteer away, and a volunteer can take chores from ten families in a week at most. **The sharing takes no account of either limit.** So a plan may count on an offer that a family can't use, and that family's chore then waits for another volunteer. If it's a first visit, it holds up everyone's second ones.
+
 ## Starting it
 It's written in Stet, and needs Node 22.15 or later to develop.
 
@@ -11,7 +13,7 @@ It's written in Stet, and needs Node 22.15 or later to develop.
 
 Sign in with that address, as the first coordinator, and choose your time zone under Allowance. Everyone else creates an account with a code that's mailed to them, which `stet run` prints, and waits for you to welcome them under Members. Admins give roles there, and can demote or disable each other. The app only sends mail about accounts, so people have to open it to see their visits.
 
-src/ is the server. Start at state.stet for the data, rules.stet for how it may change, access.stet for who may see it, and sharing.stet for the rounds. terms.stet and promises.stet say what the proofs mean. site/ is the page, and share/ is used by both.
+src/ is the server. Start at state.stet for the data, rules.stet for how it may change, access.stet for who may see it, and sharing.stet and rounds.stet for the rounds. terms.stet and promises.stet say what the proofs mean. site/ is the page, and share/ is used by both.
 
 ## What's proved
 No call to the server can break these. They're also checked on every change.
@@ -19,8 +21,12 @@ No call to the server can break these. They're also checked on every change.
 - No family's visits this week go over its allowance, whether by taking a chore, by lowering the allowance or by changing the time zone.
 - A new time zone never goes back to a week that has visits, or to before one.
 - No family has more visits taken than a coordinator had confirmed at the time, and no volunteer has more than they offered.
+- Nobody takes a chore that has closed for lack of offers.
+- No volunteer takes a chore from an eleventh family in a week, counting canceled visits.
+- A visit is never marked done before its day. Once it's marked done, only its volunteer can change it, apart from a coordinator who cancels it in its own week.
+- When a family changes its arrival date, the last one that a coordinator saw stays saved. Only a coordinator can move that on, and only to the date that the family has now.
 - A visit is never erased, or moved to another family, volunteer or week. A family is never erased.
-- Only a coordinator can welcome or remove someone, set the allowance, add extra or confirm. Only a family can change its details, chores and notes. Only a volunteer can make their offer, take a chore in their name and mark it done.
+- Only a coordinator can welcome or remove someone, set the allowance, add extra or confirm. Only a family can change its details, chores and notes, or whom it has turned away. Only a volunteer can make their offer, take a chore in their name and mark it done.
 
 A plan is fair at the moment that it's confirmed, whichever call saves it. That's checked as it's saved, too.
 - It goes in rounds, newest baby first, with ties broken as NOTES.md says. Visits that have a volunteer stay where they are.
@@ -30,34 +36,39 @@ A plan is fair at the moment that it's confirmed, whichever call saves it. That'
 These are true of a new group, and stay true through every change and as weeks end. They aren't checked at run time.
 - No family is ever over this week's allowance.
 - Nobody who is out of the group has a visit still planned for this week.
+- A volunteer whom a family has turned away has no visit to it planned for this week.
+- Taking a chore leaves an offer for each family ahead in line that's waiting for a confirmed first visit, unless all the offers are from that family's own parent.
 - A volunteer never comes to hold a chore, and so to see a family's notes, by someone else's change.
 
 These are proved of single functions.
 - A family's allowance, who is asking, and the counts of visits taken and on offer all agree with src/terms.stet. That defines them from the saved rows, and shares no code with the server. It covers a baby's age, the steps down, the extra and which setting is in force.
 - A new allowance begins at once, unless a family already has more visits than it allows, and is in force from next week either way.
 - Under any one setting, the allowance before extras never grows as a baby gets older.
-- Confirming saves just the visits in the proposal that the coordinator's page sent.
-- Only one function can open saved notes. It does so for just the family, a coordinator, and a volunteer in the group who has a planned visit to that family this week.
+- Confirming saves just the visits in the proposal that the coordinator's page sent. It only clears a family's mark if that proposal had both of its dates as they are now.
+- Every confirmed visit that a family can still have is open, unless those outnumber the offers. The offers are then shared as fairly as in a plan, among the families that have visits confirmed, and none gets more than was confirmed for it.
+- Only one function can open saved notes. It does so for just the family, a coordinator, and a volunteer in the group who has a planned visit to that family this week and hasn't been turned away by it.
 - For anyone else, a family's notes make no difference to a query's reply or refusal. Nor does its hard week, for anyone but itself and the coordinators. That covers the nine queries listed in src/privacy.stet, which today are all that read the group's data for a member.
 
 ### Where the proofs stop
 - They take the day from the server's clock and the zone database, and assume that the week doesn't go back by itself. Setting the clock back past a Monday would reopen last week.
-- A plan is only proved fair as it's confirmed. If a volunteer then lowers their offer or is removed, its chores stay open until a coordinator confirms again, so an older baby's can be taken ahead of a newer one's.
-- They say who may read a family's notes, and not who may become one of those people. Any welcomed volunteer with a visit to spare can take an open chore, read the notes and cancel.
+- They go by the offers at the time, and a visit that has a volunteer stays. So an older baby's chore can be taken while there are offers for everyone, and a newer baby go without when one is then withdrawn.
+- They count every offer as one that any family but the volunteer's own could use, whatever the two limits above allow.
+- A volunteer can still take a chore, read the notes and cancel, at ten families a week that haven't turned them away. A coordinator who is turned away can still read the notes, as a coordinator. A volunteer may well guess that they've been turned away.
 - Extra visits aren't kept secret. They put more chores on the board, from which a volunteer may guess that a family's week is hard.
 - They take a family's word for its arrival date, and a volunteer's that a visit was done.
-- They don't cover data that an earlier release saved. That release let a new zone reopen a week, so its data could break the three promises above that aren't checked at run time, until those weeks have ended.
+- They don't cover data that an earlier release saved. That release let a new zone reopen a week, so its data could break the promises above that aren't checked at run time, until those weeks have ended. A date that was changed under it isn't marked.
 - They take the library's word for the store and for who is signed in, and say nothing of a call that panics, or of how long one takes.
 
 ## What's only checked at run time
 - Only a coordinator can set someone else's name.
 
 ## What's only tested
-Generated weeks are played against both the server and a plain model, src/model.tests, which has its own calendar, allowances and rounds, and checks that volunteers could make every visit in a plan. That's done with and without volunteers who are also parents. They have to agree on which calls are accepted, and on the plan, the board, each family's figures and which volunteers can read its notes. Scenes and other tests cover the rest.
+Generated weeks are played against both the server and a plain model, src/model.tests, which has its own calendar, allowances and rounds, and checks that volunteers could make every visit in a plan. That's done with and without volunteers who are also parents. They have to agree on which calls are accepted, and on the plan, the board, each family's figures, its closed chores, the mark on its date and which volunteers can read its notes. Scenes and other tests cover the rest.
 - Which day and week it is in a zone, and which roles count as a coordinator.
 - That a call which should work does, and that a refusal says why.
+- That the plan shows each changed date, and that welcoming, confirming or changing the date back clears it.
 - Which chore each visit gets, and that the figures which people are sent are the ones that were proved.
-- That no mutation gives away a family's notes or its hard week, and who sees everything else. That includes keeping the group's news from someone who hasn't been welcomed. The secrecy tests don't try choosing a password by a mailed link.
+- That no mutation gives away a family's notes or its hard week, and who sees everything else. That includes whom a family has turned away, and keeping the group's news from someone who hasn't been welcomed. The secrecy tests don't try choosing a password by a mailed link.
 - Races, lost replies, crashes, accounts, and all that the page shows.
 
 ## Stet's parts

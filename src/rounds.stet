@@ -1,4 +1,5 @@
-// Shares the visits that are on offer among the group's families.
+// Shares the visits that are on offer among the group's families: for a plan, and again whenever
+// there are too few for what was confirmed.
 part rounds_proofs
 
 import time
