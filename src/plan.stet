@@ -144,18 +144,7 @@ fn unmark(edit former_arrivals: store.Table<Text, time.Date>, changes: [DateChan
       == (if changes.any(it => it.family_id == id) { none } else { old former_arrivals.row(id) })
   }
 
-  for done, change in changes {
-    invariant every id: Text {
-      former_arrivals.row(id)
-        == (if changes[..done].any(it => it.family_id == id) {
-          none
-        } else {
-          old former_arrivals.row(id)
-        })
-    }
-
-    former_arrivals.remove(change.family_id)
-  }
+  for change in changes { former_arrivals.remove(change.family_id) }
 }
 
 // Replaces whatever was confirmed for that week.
