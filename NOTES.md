@@ -3,13 +3,12 @@
 ## Open questions about the spec
 Each line says what the app does for now.
 
-- **Should a chore close if the only offers left are its own parent's?** Only when the open chores
-  outnumber the offers. If there are as many offers as chores, it stays open though nobody can take
-  it, and the plan tells the coordinator.
-- **When offers are short, does a family with nothing confirmed count in the rounds?** No, so other
-  families' confirmed second visits can stay on the board. They're on hold until it has a volunteer.
-- **Does welcoming a family back clear the mark on its date?** Yes, since the coordinator sees the
-  date then, though Members doesn't say that it has changed.
+- **Should a morning mail that's held up leave out a visit that has changed since 8:00?** No. It's
+  worked out once, and mail about the change follows it, unless the reader has switched that off.
+- **Is a coordinator mailed before they've accepted their invitation?** No, since the address may be
+  wrong, and they can't sign in to switch mail off.
+- **Is a mail tried again if the relay says that its address is bad?** Yes, until it's dropped, since
+  a full mailbox can look the same. That person's later mail waits behind it.
 
 ## Rules that must always hold
 
@@ -62,6 +61,15 @@ Each line says what the app does for now.
 - A volunteer whom a family has turned away can't hold its chores, or read its notes as a volunteer,
   until that family takes it back.
 
+### Mail
+- No mail has anything from a family's private notes, or tells which family has a hard week, or that
+  anyone was turned away.
+- A mail about a visit goes only to that visit's family or volunteer, and tells only of what really
+  happened.
+- Nobody is sent a kind of mail that they've switched off, and only they can change their switches.
+- No date's morning mail is worked out twice, whatever restarts or changes of zone there are.
+- Nobody is mailed about their own act, and a refused act sends nothing.
+
 ## Other rules that a user would notice
 - A week runs from Monday to Sunday, in the time zone that a coordinator has chosen. That's UTC at
   first.
@@ -100,6 +108,10 @@ Each line says what the app does for now.
   rounds, giving no family more than was confirmed for it. The other chores close, on the board and
   on the family's page, and the coordinators' plan marks them. They come back if the offers do, with
   no new confirmation, unless a plan without them has been confirmed since.
+- A chore that only its own parent's offer could fill stays open, unless the open chores outnumber
+  the offers. Nobody can take it, and the plan tells the coordinator.
+- When offers are short, a family with nothing confirmed doesn't count in those rounds. So other
+  families' confirmed second visits can stay on the board, on hold until it has a volunteer.
 - A canceled visit's chore is open again, and its volunteer has that visit to spare, even if it had
   been marked done.
 - A visit can be marked done after its week. A volunteer who came early moves it first.
@@ -114,3 +126,37 @@ Each line says what the app does for now.
   coordinator saw when welcoming it or confirming a week. The mark stays, across weeks, until a
   coordinator confirms a plan that showed it, or the date goes back. A plan is refused if a date has
   changed since it was shown, and can be confirmed for its dates alone.
+- Welcoming a family back clears the mark on its date, though Members doesn't say that it has
+  changed.
+
+### Mail
+- Each mail goes to one person, at their account's address, with a link to their page for each role
+  that it speaks to. Subjects have no names. Names are as they were when the mail was worked out.
+- A volunteer's *count* is how many chores on their board they'd be allowed to take at that moment,
+  judging each alone. So it can be more than they've offered. It's zero if they have no visit to
+  spare, and leaves out second visits that are on hold, and an eleventh family's chores.
+- When one of this week's visits is taken, moved or canceled, its family and its volunteer are told
+  the chore, the day and each other's name. A move gives both days. Every cancellation reads the
+  same, even of a done visit, or from turning away or a removal, and doesn't say who canceled or
+  why. Marking done, undoing that, and moving to the same day send nothing.
+- When confirming a plan raises a volunteer's count from zero, they're told it.
+- When a family in the group says that its week is hard, the coordinators are told that a family
+  has. That's once a week for each family, even if no coordinator had that mail switched on.
+- The morning mail is worked out at 8:00 in the group's zone, or as soon after as it can be that
+  day, as on starting or on choosing a zone where it's later. A date that's missed is never made up.
+  Each person gets one mail for all of their roles, or none if there's nothing to say.
+  - A family is told of today's planned visits.
+  - A volunteer is told of today's planned visits, yesterday's that are still planned, even on a
+    Monday, and their count if it's above zero. On Saturday they're reminded if they haven't said
+    how many visits they can make next week. Zero is an answer.
+  - A coordinator is told that there's a plan or a date to confirm, which asking families have no
+    volunteer, and how many sign-ups are waiting. A family and a volunteer are a sign-up each.
+- Under Account, each person has a switch for mail about changes, and one for the morning mail. Both
+  start on. Mail about accounts ignores them.
+- A family or a volunteer who's waiting or removed gets only cancellations in that role. A disabled
+  account gets nothing.
+- Switches, roles and standing are checked when a mail is worked out, and again when it's sent. A
+  morning mail then loses the parts for roles that its reader no longer has.
+- Nothing waits for mail. It's tried again, through restarts, in order for each person, and one bad
+  address holds up nobody else. A morning mail is dropped when its day ends, and any other after 48
+  hours.
