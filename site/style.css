@@ -30,7 +30,7 @@ main section:not(.card) { padding-top: 0; border-top: 0 }
 .alert { max-width: none }
 .card .empty { padding-block: 1rem }
 .halves { --column-width: 24rem; --gap: 1.25rem; align-items: start }
-.halves:has(> #past) { column-gap: 3rem }
+.halves:has(> #past) { --column-width: 30rem; column-gap: 3rem }
 .halves form { max-width: none }
 .halves .card { --gap: 1rem }
 .slim { max-width: 34rem }

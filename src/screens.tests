@@ -119,6 +119,23 @@ test "every screen fits a phone" {
   })
 }
 
+test "the tables of offers and past weeks fit a phone, held either way" {
+  set_time_limit(2m)
+  play(() => {
+    coordinator = busy_week().coordinator
+    wait(24h * 7)
+    tab = coordinator.open_tab("/plan")
+    var too_wide = List<Int>()
+    for width in [320, 360, 430, 667, 844, 932, 1280] {
+      tab.resize(width, 740)
+      expect tab.count(css("#offers tbody tr")) == 3 and tab.count(css("#past tbody tr")) == 1
+      if tab.overflows_horizontally(css(":is(#offers, #past) .data-table")) { too_wide.push(width) }
+    }
+
+    expect too_wide == []
+  })
+}
+
 test "a family's name of 100 unbroken letters fits a phone" {
   play(() => {
     (coordinator, name) = (signed_in("admin"), "W".repeat(100))
@@ -168,12 +185,10 @@ pub fn week_of_long_names() -> Cast {
   Cast { coordinator, family, volunteer: priya }
 }
 
-// A name that's cut off, or has to be scrolled to, doesn't fit either. On a phone, the tables of
-// offers and past weeks scroll whatever the names are, so only their cells are checked.
+// A name that's cut off, or has to be scrolled to, doesn't fit either.
 fn fits(tab: BrowserTab) -> Bool {
-  tables = ":is(#rounds, #visits, #families, #volunteers) .data-table"
   not tab.overflows_horizontally(
-    css("html, main :is(hgroup, p, .visit, .list > li, td, .card), {tables}, #turned-away small")
+    css("html, main :is(hgroup, p, .visit, .list > li, td, .card, .data-table), #turned-away small")
   )
 }
 

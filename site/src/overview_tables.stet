@@ -16,7 +16,6 @@ pub view OfferTable(volunteers: List<VolunteerLine>) {
   <data_table.Table
     table={@table}
     label="Offers"
-    cards={false}
     empty="No volunteer has been welcomed yet."
   >
     view cell(line, field) {
@@ -46,7 +45,6 @@ pub view PastWeekTable(weeks: List<PastWeek>) {
   <data_table.Table
     table={@table}
     label="Past weeks"
-    cards={false}
     empty="Each week is added here as it ends."
   >
     view cell(past, field) {
