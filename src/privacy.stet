@@ -6,6 +6,7 @@ import ./account
 import ./board
 import ./families
 import ./family_week
+import ./mail_switches
 import ./notes
 import ./roles { Role }
 import ./state { Notes, State, Week }
@@ -24,6 +25,7 @@ pub type Query =
   | visits_to_make
   | visits_to_us
   | offers
+  | switches
 
 type Reply =
   | me(account.Me)
@@ -33,6 +35,7 @@ type Reply =
   | notes(notes.NoteFields?)
   | visits(List<visits.ListedVisit>)
   | offers(volunteers.Offers)
+  | switches(mail_switches.Switches)
 
 type Outcome<E> = replied(Reply) | refused(E)
 
@@ -52,6 +55,7 @@ fn reply_to(db: State, user: User, now: Now, asked: Query) -> Reply {
     :visits_to_make => :visits(visits.to_make(user, db, now))
     :visits_to_us => :visits(visits.to_us(user, db, now))
     :offers => :offers(volunteers.offers(user, db, now))
+    :switches => :switches(mail_switches.mine(user, db))
   }
 }
 

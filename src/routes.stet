@@ -9,6 +9,7 @@ import ./families
 import ./family_week
 import ./group
 import ./hard_weeks
+import ./mail_switches
 import ./notes
 import ./overview
 import ./people
@@ -35,6 +36,7 @@ pub fn add(edit router: backend.Router) {
   family_week.add_routes(edit router)
   group.add_routes(edit router)
   hard_weeks.add_routes(edit router)
+  mail_switches.add_routes(edit router)
   notes.add_routes(edit router)
   overview.add_routes(edit router)
   people.add_routes(edit router)

@@ -57,6 +57,10 @@ pub fn own_lists(before: State, after: State, author: Person) -> Bool {
   after.turned_away.all_changes(before.turned_away, (key, _, _) => key.0 == author.id)
 }
 
+pub fn own_switches(before: State, after: State, author: Person) -> Bool {
+  after.mail_switches.all_changes(before.mail_switches, (id, _, _) => id == author.id)
+}
+
 pub fn coordinator_decides_standing(before: State, after: State, author: Person) -> Bool {
   if author.is_coordinator { return true }
   after.families.all_changes(before.families, (_, was, family) => {

@@ -98,6 +98,12 @@ test "only a family can turn a volunteer away, or take them back" {
   }
 }
 
+test "nobody can change someone else's mail switches" {
+  off = state.MailSwitches { morning: false }
+  expect broken_by("ann", db => db.mail_switches.put("ann", off)) == ""
+  expect broken_by(each("bo", "cora"), db => db.mail_switches.put("ann", off)).contains("switches")
+}
+
 test "only a coordinator can welcome or remove someone" {
   welcomed = family("2027-02-27")
   expect broken_by("cora", db => db.families.put("di", welcomed)).contains("its details")

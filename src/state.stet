@@ -101,6 +101,9 @@ pub fn Policy.taper_in(self, week: Week) -> Taper {
   if @outgoing is some(outgoing) and week <= outgoing.last_week { outgoing.taper } else { @taper }
 }
 
+pub type MailKind = changes | morning
+pub data MailSwitches { changes: Bool = true, morning: Bool = true }
+
 // A family or a volunteer goes by the id of its account.
 pub type State {
   // By user id. Show these to others, and not email addresses.
@@ -124,6 +127,7 @@ pub type State {
   // By family and volunteer. It has the name that the volunteer went by at the time.
   pub turned_away: store.Table<(Text, Text), Text> = store.Table(),
   pub policy: Policy = Policy {},
+  pub mail_switches: store.Table<Text, MailSwitches> = store.Table(),  // by user id
 }
 
 pub State is store.Tables
@@ -183,6 +187,11 @@ pub fn State.has_turned_away(self, family_id: Str, volunteer_id: Str) -> Bool {
 
 pub fn State.is_confirmed(self, week: Week) -> Bool { @shares.count_under(week) > 0 }
 
+pub fn State.wants_mail(self, user_id: Str, kind: MailKind) -> Bool {
+  switches = @mail_switches.get(user_id) else MailSwitches {}
+  if kind is :changes { switches.changes } else { switches.morning }
+}
+
 pub const database = saved_state.Database<State>.new()
 
 // Users sign in with an email address that they've shown is theirs. Their session is in a cookie.
@@ -216,6 +225,7 @@ pub State is saved_state.Stored {
       visits: _,
       turned_away: _,
       policy: _,
+      mail_switches: _,
     } = after
 
     author = Person.making(tx)
@@ -249,6 +259,12 @@ pub State is saved_state.Stored {
       rules.own_lists(before, after, author),
     )
     proved require own_lists
+
+    own_switches = tx.keeps_rule(
+      "nobody can change someone else's mail switches",
+      rules.own_switches(before, after, author),
+    )
+    proved require own_switches
 
     welcomed = tx.keeps_rule(
       "only a coordinator can welcome or remove someone",

@@ -2,11 +2,14 @@
 import editing { Draft }
 import widgets/toasts
 import ../../src/account
+import ../../src/mail_switches
+import ../../src/state { MailKind }
 import ./home_screen { WaysToJoin }
 import ./layout { Field, Shell }
 
 view AccountScreen() at "/account" in Shell {
   live me = await Server.account.me()
+  live switches = await Server.mail_switches.mine()
 
   <title>"Your account"</title>
   <h1>"Your account"</h1>
@@ -14,6 +17,38 @@ view AccountScreen() at "/account" in Shell {
   <div class="columns halves">
     <NameForm saved={@me.name}/>
     <PasswordForm/>
+    <section id="mail" class="card stack">
+      <h2>"Email"</h2>
+      <MailSwitch
+        kind={:changes}
+        is_on={@switches.changes}
+        label="Mail about changes"
+        hint="Such as when one of your visits is taken, moved or canceled."
+      />
+      <MailSwitch
+        kind={:morning}
+        is_on={@switches.morning}
+        label="The morning mail"
+        hint="At 8:00, if you have a visit that day or there's something to do."
+      />
+    </section>
+  </div>
+}
+
+view MailSwitch(kind: MailKind, is_on: Bool, label: Str, hint: Str) {
+  live shown_as_on = Server.mail_switches.set.pending_for(kind)?.is_on else is_on
+
+  <div>
+    <label>
+      <input
+        type="checkbox"
+        role="switch"
+        checked={@shown_as_on}
+        on.change={Server.mail_switches.set(kind, checked)}
+      />
+      {label}
+    </label>
+    <small class="hint">{hint}</small>
   </div>
 }
 
