@@ -3,7 +3,9 @@
 import calls
 import time
 import server/backend { Tx, User }
+import server/members { Member }
 import server/private_rows
+import ./letters { Letter, News }
 import ./needs
 import ./roles { Role }
 import ./state { Family, Notes, Progress, State, Visit, Week }
@@ -169,4 +171,25 @@ table visit_rules(
   :undo_done          | :planned  | _     | _    | _     => "That visit isn't marked done."
   _                   | _         | _     | _    | false => "That visit's week is over."
   _                   | _         | _     | _    | true  => none
+}
+
+// ## Mail
+
+// Returns the letter with just what this reader may be mailed, or none if that's nothing.
+pub fn mailable(db: State, reader: Member, letter: Letter) -> Letter? {
+  if reader.disabled or reader.invited or not db.wants_mail(reader.id, letter.kind()) {
+    return none
+  }
+
+  news = letter.news.filter(it => may_be_told(db, reader, it))
+  if news.is_empty() { none } else { Letter { ..letter, news } }
+}
+
+// Someone who is out of the group still hears of a cancellation, so nobody turns up by mistake.
+fn may_be_told(db: State, reader: Member, news: News) -> Bool {
+  if news.visit()?.event == :canceled { return true }
+  match news.audience() {
+    :family => db.families.get(reader.id)?.standing == :active
+    :volunteer => db.volunteers.get(reader.id) == :active
+  }
 }

@@ -11,6 +11,7 @@ import ./group
 import ./hard_weeks
 import ./mail_switches
 import ./notes
+import ./outbox
 import ./overview
 import ./people
 import ./plan
@@ -48,6 +49,7 @@ pub fn add(edit router: backend.Router) {
   backend.add_sign_out(edit router, database)
   router.background(() => account_mail.send_codes(database))
   router.background(() => account_mail.send_links(database))
+  router.background(() => outbox.send_letters())
 }
 
 // Says who sent each request.

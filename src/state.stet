@@ -11,6 +11,8 @@ import server/store
 import ../share/chores { Chore }
 import ../share/taper { Taper }
 import ./access { Person }
+import ./change_mail
+import ./letters { Letter }
 import ./promises
 import ./roles { Role }
 import ./rules
@@ -128,6 +130,9 @@ pub type State {
   pub turned_away: store.Table<(Text, Text), Text> = store.Table(),
   pub policy: Policy = Policy {},
   pub mail_switches: store.Table<Text, MailSwitches> = store.Table(),  // by user id
+
+  // Mail that hasn't been sent yet, by reader and then in the order that it was written.
+  pub outbox: store.Table<(Text, Text), Letter> = store.Table(),
 }
 
 pub State is store.Tables
@@ -139,6 +144,8 @@ pub fn State.today(self, now: Moment) -> time.Date {
 pub fn State.family(self, id: Str) -> Family {
   @families.get(id) else fail calls.not_found("There's no such family.")
 }
+
+pub fn State.family_name(self, id: Str) -> Text { @families.get(id)?.details.name else "" }
 
 pub fn State.visits_in(self, week: Week) -> List<(Text, Visit)> {
   @visits.all_with_key(it => it.week, week).to_list()
@@ -208,6 +215,10 @@ pub State is saved_state.Stored {
   keeps_jobs = true
   staff_role = Role.coordinator.rank()  // The lowest rank for an export that takes `Staff`.
 
+  fn add_to_change(before: State, edit after: State, edit tx: saved_state.Tx) {
+    change_mail.post(before, edit after, edit tx)
+  }
+
   // This runs after every change, and if a rule is broken, nothing is saved. Each `proved require`
   // has the prover show that no mutation breaks its rule. rules.stet spells the rules out.
   fn rules(before: State, after: State, edit tx: saved_state.Tx) {
@@ -226,6 +237,7 @@ pub State is saved_state.Stored {
       turned_away: _,
       policy: _,
       mail_switches: _,
+      outbox: _,
     } = after
 
     author = Person.making(tx)

@@ -35,7 +35,7 @@ fn listed(db: State, person: Person, today: time.Date, rows: [(Text, Visit)]) ->
   in_order.map(((id, visit)) => ListedVisit {
     visit: as_seen(id, visit),
     family_id: visit.family_id,
-    family: db.families.get(visit.family_id)?.details.name else "",
+    family: db.family_name(visit.family_id),
     volunteer: account.name_of(db, visit.volunteer_id),
     actions: VisitAction.all.filter(
       it => access.visit_refusal(db, person, today, visit, it) is none

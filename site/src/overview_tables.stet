@@ -13,11 +13,7 @@ pub view OfferTable(volunteers: List<VolunteerLine>) {
   live table =
     data_table.table(volunteers, line => line.id, @columns, default_sort: "name", is_paged: false)
 
-  <data_table.Table
-    table={@table}
-    label="Offers"
-    empty="No volunteer has been welcomed yet."
-  >
+  <data_table.Table table={@table} label="Offers" empty="No volunteer has been welcomed yet.">
     view cell(line, field) {
       match field {
         "name" => <strong>{line.name}</strong>
@@ -42,11 +38,7 @@ pub view PastWeekTable(weeks: List<PastWeek>) {
   ]
   live table = data_table.table(weeks, past => "{past.week}", @columns, is_paged: false)
 
-  <data_table.Table
-    table={@table}
-    label="Past weeks"
-    empty="Each week is added here as it ends."
-  >
+  <data_table.Table table={@table} label="Past weeks" empty="Each week is added here as it ends.">
     view cell(past, field) {
       if field == "week" {
         {wording.week_dates(past.week)}

@@ -1,0 +1,41 @@
+// The mail about changes. It's worked out from the data before and after each change, and saved
+// with it. So no route can forget it, and a refused act sends nothing.
+import server/saved_state { Tx }
+import ./account
+import ./letters { Letter, News, VisitEvent, VisitNews }
+import ./outbox
+import ./state { State, Visit }
+
+pub fn post(before: State, edit after: State, edit tx: Tx) {
+  for (reader_id, news) in about_visits(before, after, tx.now) {
+    if reader_id == tx.user_id { continue }
+    outbox.post(edit after, edit tx, reader_id, Letter { written: tx.now, news: [news] })
+  }
+}
+
+fn about_visits(before: State, after: State, now: Moment) -> List<(Text, News)> {
+  if after.visits.all_changes(before.visits, (_, _, _) => false) { return [] }
+
+  var found = List<(Text, News)>()
+  for (id, visit) in after.visits_in(after.today(now).monday()) {
+    event = what_happened(before.visits.get(id), visit) else continue
+    found.append(for_both_sides(after, id, visit, event))
+  }
+
+  found
+}
+
+fn what_happened(was: Visit?, visit: Visit) -> VisitEvent? {
+  earlier = was else return :taken
+  if visit.progress is :canceled and earlier.progress is not :canceled { return :canceled }
+  if visit.day != earlier.day { :moved(earlier.day) } else { none }
+}
+
+fn for_both_sides(db: State, visit_id: Str, visit: Visit, event: VisitEvent) -> List<(Text, News)> {
+  Visit { family_id, volunteer_id, chore, day, .. } = visit
+  told = VisitNews { visit_id, event, chore, day, other_name: account.name_of(db, volunteer_id) }
+  [
+    (family_id, :visit_to_us(told)),
+    (volunteer_id, :visit_to_make(VisitNews { ..told, other_name: db.family_name(family_id) })),
+  ]
+}

@@ -1,0 +1,119 @@
+import calls { Seen }
+import server/scenarios { TestClient, wait }
+import ./account { signed_in }
+import ./board { taking_meal }
+import ./families { date }
+import ./group { decide_on_volunteer, listed_family }
+import ./main { play }
+import ./outbox { Inboxes, family_with_notes }
+import ./people
+import ./plan { confirm_week, offering_volunteer }
+import ./turning_away { turn_away_first }
+import ./visits { first_visit }
+
+with scenarios
+
+// Cat is the one coordinator. Her account is the first admin's, so her mail goes to "admin".
+pub data Trio { cat: TestClient, ann: TestClient, wes: TestClient }
+
+// Wes has taken a meal for Ann on each of these days, and has no visit to spare.
+pub fn with_meals_on(days: [Str]) -> Trio {
+  cat = signed_in("admin")
+  (ann, wes) = (family_with_notes(cat, "ann"), offering_volunteer(cat, "wes", days.size))
+  confirm_week(cat)
+  for day in days { wes.send(taking_meal(cat, "ann", day: day)) }
+  Trio { cat, ann, wes }
+}
+
+test "a family and a volunteer hear of what others do to their visit" {
+  play(() => {
+    cat = signed_in("admin")
+    _ = family_with_notes(cat, "ann")
+    (wes, xia) = (offering_volunteer(cat, "wes", 1), offering_volunteer(cat, "xia", 0))
+    confirm_week(cat)
+    var inboxes = Inboxes()
+
+    wes.send(taking_meal(cat, "ann", day: "2027-03-03"))
+    expect inboxes.news() == ["ann: Planned for Wednesday, March 3: Bring a meal, with wes."]
+    wes.send(Server.visits.move(first_visit(wes), date("2027-03-04")))
+    expect inboxes.news()
+      == ["ann: Moved from Wednesday, March 3 to Thursday, March 4: Bring a meal, with wes."]
+
+    wes.send(Server.visits.move(first_visit(wes), date("2027-03-04")))
+    expect xia.send(Server.visits.cancel(first_visit(wes))) fails e and e.kind is :not_found
+    expect inboxes.news() == []
+
+    cat.send(Server.visits.cancel(first_visit(wes)))
+    expect inboxes.news() == [
+      "ann: Canceled for Thursday, March 4: Bring a meal, with wes.",
+      "wes: Canceled for Thursday, March 4: Bring a meal, for ann.",
+    ]
+  })
+}
+
+type Ending = by_family | by_coordinator | turning_away | family_removed | volunteer_removed
+
+test "a volunteer's cancellations read the same, whoever canceled and why" {
+  ending = each(Ending.all)
+  play(() => {
+    Trio { cat, ann, wes } = with_meals_on(["2027-03-02", "2027-03-03"])
+    var inboxes = Inboxes()
+    match ending {
+      :by_family => for _ in 0..2 { ann.send(Server.visits.cancel(first_visit(wes))) }
+      :by_coordinator => for _ in 0..2 { cat.send(Server.visits.cancel(first_visit(wes))) }
+      :turning_away => turn_away_first(ann)
+      :family_removed =>
+        cat.send(Server.group.decide_family(Seen.of(listed_family(cat, "ann")), false))
+      :volunteer_removed => decide_on_volunteer(cat, "wes", false)
+    }
+
+    arrived = inboxes.new_mail()
+    to_ann = if ending is :by_family | :turning_away { 0 } else { 2 }
+    expect arrived.map(outbox.reader_of) == List.filled(to_ann, Text("ann")) + ["wes", "wes"]
+    for i, day in ["Tuesday, March 2", "Wednesday, March 3"] {
+      expect arrived[to_ann + i].header("subject") == "A visit has been canceled"
+      expect arrived[to_ann + i].body.lines() == [
+        "Canceled for {day}: Bring a meal, for ann.",
+        "https://app.example/volunteer",
+        "",
+        "To choose which mail you get, open https://app.example/account",
+      ]
+    }
+  })
+}
+
+test "a volunteer whose account is disabled isn't told of the cancellation, then or later" {
+  play(() => {
+    cat = with_meals_on(["2027-03-05"]).cat
+    var inboxes = Inboxes()
+    id = copy cat.send(Server.group.roster()).volunteers[0].id
+    for is_disabled in [true, false] { cat.send(Server.people.set_disabled(id, is_disabled)) }
+    expect inboxes.news() == ["ann: Canceled for Friday, March 5: Bring a meal, with wes."]
+  })
+}
+
+test "marking a visit done and undoing that send nothing, and canceling a done one does" {
+  play(() => {
+    Trio { cat, wes, .. } = with_meals_on(["2027-03-01"])
+    var inboxes = Inboxes()
+    wes.send(Server.visits.mark_done(first_visit(wes)))
+    wes.send(Server.visits.undo_done(first_visit(wes)))
+    wes.send(Server.visits.mark_done(first_visit(wes)))
+    expect inboxes.news() == []
+    cat.send(Server.visits.cancel(first_visit(wes)))
+    expect inboxes.news() == [
+      "ann: Canceled for Monday, March 1: Bring a meal, with wes.",
+      "wes: Canceled for Monday, March 1: Bring a meal, for ann.",
+    ]
+  })
+}
+
+test "canceling a visit from an earlier week sends nothing" {
+  play(() => {
+    wes = with_meals_on(["2027-03-07"]).wes
+    wait(24h * 7)
+    var inboxes = Inboxes()
+    wes.send(Server.visits.cancel(first_visit(wes)))
+    expect inboxes.news() == []
+  })
+}

@@ -1,0 +1,70 @@
+// The words of each mail. This is given only a letter, so it can't let out anything else.
+import time
+import ./letters { Audience, Letter, News, VisitNews }
+
+pub fn subject(letter: Letter) -> Text {
+  match letter.news[0] {
+    :visit_to_us(told) | :visit_to_make(told) => match told.event {
+      :taken => "A volunteer is coming"
+      :moved(_) => "A visit has moved"
+      :canceled => "A visit has been canceled"
+    }
+  }
+}
+
+// Each of the reader's roles has a paragraph, which ends with a link to its page.
+pub fn body(letter: Letter, site_url: Href) -> Text {
+  var text = ""
+  for audience in Audience.all {
+    lines = letter.news.filter(it => it.audience() == audience).map(line)
+    if not lines.is_empty() {
+      text.add("{lines.join("\n")}\n{page(site_url, audience)}\n\n")
+    }
+  }
+
+  switches: Href = "{site_url}/account"
+  "{text}To choose which mail you get, open {switches}\n"
+}
+
+fn page(site_url: Href, audience: Audience) -> Href {
+  match audience {
+    :family => "{site_url}/family"
+    :volunteer => "{site_url}/volunteer"
+  }
+}
+
+fn line(news: News) -> Text {
+  match news {
+    :visit_to_us(told) => "{heading(told)}: {told.chore.label}, with {name(told.other_name)}."
+    :visit_to_make(told) => "{heading(told)}: {told.chore.label}, for {name(told.other_name)}."
+  }
+}
+
+fn heading(told: VisitNews) -> Text {
+  match told.event {
+    :taken => "Planned for {day(told.day)}"
+    :moved(from) => "Moved from {day(from)} to {day(told.day)}"
+    :canceled => "Canceled for {day(told.day)}"
+  }
+}
+
+const weekdays: [Str; 7] = [
+  "Monday", "Tuesday", "Wednesday", "Thursday", "Friday", "Saturday", "Sunday",
+]
+
+fn day(date: time.Date) -> Text {
+  "{weekdays[date.weekday() - 1]}, {time.month_names[date.month - 1]} {date.day}"
+}
+
+// A name can have any character, and mustn't add lines of its own to someone's mail.
+fn name(typed: Str) -> Text {
+  var shown = ""
+  for char in typed.chars {
+    shown.push_char(if char.is_space() or char.is_unsafe_to_print() { ' ' } else { char })
+  }
+
+  shown
+}
+
+expect day(time.Date { year: 2028, month: 12, day: 31 }) == "Sunday, December 31"
+expect name("Zoë\r\nCanceled\u{0}\u{2028}!") == "Zoë  Canceled  !"
