@@ -42,7 +42,11 @@ pub fn check_volunteer(db: State, user_id: Str) {
 // the board at all.
 pub fn families_to_help(db: State, user: User, week: Week) -> List<(Text, Family)>? {
   if db.volunteers.get(user.id) != :active { return none }
-  needs.line(db, week).filter(((id, _)) => id != user.id and not db.has_turned_away(id, user.id))
+  needs.line(db, week).filter(((id, _)) => may_visit(db, user.id, id))
+}
+
+pub fn may_visit(db: State, volunteer_id: Str, family_id: Str) -> Bool {
+  family_id != volunteer_id and not db.has_turned_away(family_id, volunteer_id)
 }
 
 pub fn check_may_help(db: State, user_id: Str, family_id: Str) {

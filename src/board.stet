@@ -6,7 +6,7 @@ import ../share/chores { Chore }
 import ./access
 import ./needs
 import ./rounds
-import ./state { State, Visit }
+import ./state { State, Visit, Week }
 import ./terms
 
 // `rank` is 1 for the family's first choice.
@@ -70,6 +70,26 @@ export query open_chores(user: User, db: State, now: Now) -> Board {
 
 // Taking a chore opens a family's notes, so canceling it doesn't give this back.
 const most_families = 10
+
+// Each volunteer's count: how many chores on their board they could take now, judging each alone.
+pub fn counts(db: State, today: time.Date) -> Map<Text, Int> {
+  (week, is_anyone_waiting) = (today.monday(), needs.is_anyone_waiting(db, today))
+  open = rounds.in_force(db, today)
+    .filter(share => not (is_anyone_waiting and db.taken_for(week, share.family_id) > 0))
+    .map(share => (share.family_id, share.visits - db.taken_for(week, share.family_id)))
+
+  Map.of(db.volunteers.all().keys(), id => (id, count_among(db, week, id, open)))
+}
+
+// `open` has how many chores are open for each family that isn't on hold.
+fn count_among(db: State, week: Week, volunteer_id: Str, open: [(Text, Int)]) -> Int {
+  if needs.spare_visits_of(db, week, volunteer_id) == 0 { return 0 }
+  may_add_family = db.families_taken_from(week, volunteer_id) < most_families
+  open
+    .filter(((id, _)) => access.may_visit(db, volunteer_id, id))
+    .filter(((id, _)) => may_add_family or db.has_taken_from(week, volunteer_id, id))
+    .sum(((_, chores)) => chores)
+}
 
 export mutation take_chore(
   edit db: State,

@@ -2,12 +2,14 @@
 // with it. So no route can forget it, and a refused act sends nothing.
 import server/saved_state { Tx }
 import ./account
+import ./board
 import ./letters { Letter, News, VisitEvent, VisitNews }
 import ./outbox
 import ./state { State, Visit }
 
 pub fn post(before: State, edit after: State, edit tx: Tx) {
-  for (reader_id, news) in about_visits(before, after, tx.now) {
+  found = about_visits(before, after, tx.now) + about_counts(before, after, tx.now)
+  for (reader_id, news) in found {
     if reader_id == tx.user_id { continue }
     outbox.post(edit after, edit tx, reader_id, Letter { written: tx.now, news: [news] })
   }
@@ -38,4 +40,17 @@ fn for_both_sides(db: State, visit_id: Str, visit: Visit, event: VisitEvent) -> 
     (family_id, :visit_to_us(told)),
     (volunteer_id, :visit_to_make(VisitNews { ..told, other_name: db.family_name(family_id) })),
   ]
+}
+
+// Only confirming a plan changes the shares.
+fn about_counts(before: State, after: State, now: Moment) -> List<(Text, News)> {
+  if after.shares.all_changes(before.shares, (_, _, _) => false) { return [] }
+
+  earlier = board.counts(before, before.today(now))
+  var found = List<(Text, News)>()
+  for id, count in board.counts(after, after.today(now)) {
+    if count > 0 and earlier.get(id) == 0 { found.push((id, :chores_to_take(count))) }
+  }
+
+  found
 }

@@ -3,13 +3,14 @@ import server/scenarios { TestClient, wait }
 import ./account { signed_in }
 import ./board { taking_meal }
 import ./families { date }
-import ./group { decide_on_volunteer, listed_family }
+import ./group { decide_on_volunteer, listed_family, welcomed_volunteer }
 import ./main { play }
 import ./outbox { Inboxes, family_with_notes }
 import ./people
-import ./plan { confirm_week, offering_volunteer }
+import ./plan { confirm_week, offer_as_parent, offering_volunteer, proposed_visits }
 import ./turning_away { turn_away_first }
 import ./visits { first_visit }
+import ./volunteers { offer_this_week }
 
 with scenarios
 
@@ -30,8 +31,9 @@ test "a family and a volunteer hear of what others do to their visit" {
     cat = signed_in("admin")
     _ = family_with_notes(cat, "ann")
     (wes, xia) = (offering_volunteer(cat, "wes", 1), offering_volunteer(cat, "xia", 0))
-    confirm_week(cat)
     var inboxes = Inboxes()
+    confirm_week(cat)
+    expect inboxes.news() == ["wes: 1 chore is open to you."]
 
     wes.send(taking_meal(cat, "ann", day: "2027-03-03"))
     expect inboxes.news() == ["ann: Planned for Wednesday, March 3: Bring a meal, with wes."]
@@ -115,5 +117,58 @@ test "canceling a visit from an earlier week sends nothing" {
     var inboxes = Inboxes()
     wes.send(Server.visits.cancel(first_visit(wes)))
     expect inboxes.news() == []
+  })
+}
+
+test "confirming only mails a volunteer who had nothing to take" {
+  is_taken = each(false, true)
+  play(() => {
+    cat = signed_in("admin")
+    _ = (family_with_notes(cat, "ann"), family_with_notes(cat, "bo"))
+    wes = offering_volunteer(cat, "wes", 1)
+    confirm_week(cat)
+    if is_taken { wes.send(taking_meal(cat, "ann")) }
+    xia = welcomed_volunteer(cat, "xia")
+    var inboxes = Inboxes()
+
+    offer_this_week(xia, 1)
+    expect proposed_visits(cat) == "ann 1, bo 1"
+    confirm_week(cat)
+    expect inboxes.news() == (if is_taken { ["xia: 1 chore is open to you."] } else { [] })
+  })
+}
+
+test "a count leaves out one's own family, and a coordinator isn't told of their own plan" {
+  play(() => {
+    cat = signed_in("admin")
+    (ann, _) = (family_with_notes(cat, "ann"), family_with_notes(cat, "cy"))
+    offer_as_parent(cat, ann, "ann", 2)
+    offer_as_parent(cat, cat, "Admin", 3)
+    var inboxes = Inboxes()
+    expect proposed_visits(cat) == "ann 3, cy 2"
+    confirm_week(cat)
+    expect inboxes.news() == ["ann: 2 chores are open to you."]
+  })
+}
+
+test "a count leaves out an eleventh family" {
+  play(() => {
+    cat = signed_in("admin")
+    names = List.filled_by(11, i => "f{i}")
+    families = names.map(name => family_with_notes(cat, name))
+    (wes, _) = (offering_volunteer(cat, "wes", 7), offering_volunteer(cat, "xia", 7))
+    confirm_week(cat)
+    for name in names[..10] {
+      wes.send(taking_meal(cat, name))
+      wes.send(Server.visits.cancel(first_visit(wes)))
+    }
+
+    // Nothing is confirmed while they're all paused, so the next plan raises both counts from zero.
+    for family in families { family.send(Server.families.set_paused(true)) }
+    confirm_week(cat)
+    for family in families { family.send(Server.families.set_paused(false)) }
+    var inboxes = Inboxes()
+    confirm_week(cat)
+    expect inboxes.news() == ["wes: 10 chores are open to you.", "xia: 11 chores are open to you."]
   })
 }

@@ -15,19 +15,23 @@ pub data VisitNews {
   other_name: Text,
 }
 
-pub type News = visit_to_us(VisitNews) | visit_to_make(VisitNews)
+pub type News =
+  | visit_to_us(VisitNews)
+  | visit_to_make(VisitNews)
+  | chores_to_take(count: Int)
 
 // The role in which someone is told something.
 pub type Audience = family | volunteer
 
 pub table News.audience(self) -> Audience {
   :visit_to_us(_)   => :family
-  :visit_to_make(_) => :volunteer
+  :visit_to_make(_) or :chores_to_take(_) => :volunteer
 }
 
 pub fn News.visit(self) -> VisitNews? {
   match self {
     :visit_to_us(told) | :visit_to_make(told) => told
+    else => none
   }
 }
 

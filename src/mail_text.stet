@@ -9,6 +9,7 @@ pub fn subject(letter: Letter) -> Text {
       :moved(_) => "A visit has moved"
       :canceled => "A visit has been canceled"
     }
+    :chores_to_take(_) => "Chores are open"
   }
 }
 
@@ -37,6 +38,7 @@ fn line(news: News) -> Text {
   match news {
     :visit_to_us(told) => "{heading(told)}: {told.chore.label}, with {name(told.other_name)}."
     :visit_to_make(told) => "{heading(told)}: {told.chore.label}, for {name(told.other_name)}."
+    :chores_to_take(count) => "{count.with_noun("chore is", "chores are")} open to you."
   }
 }
 
