@@ -195,5 +195,6 @@ fn may_be_told(db: State, reader: Member, news: News) -> Bool {
   match news.audience() {
     :family => db.families.get(reader.id)?.standing == :active
     :volunteer => db.volunteers.get(reader.id) == :active
+    :coordinator => reader.role >= Role.coordinator.rank()
   }
 }

@@ -5,10 +5,17 @@ import ./account
 import ./board
 import ./letters { Letter, News, VisitEvent, VisitNews }
 import ./outbox
-import ./state { State, Visit }
+import ./state { State, Visit, Week }
 
 pub fn post(before: State, edit after: State, edit tx: Tx) {
-  found = about_visits(before, after, tx.now) + about_counts(before, after, tx.now)
+  var found = about_visits(before, after, tx.now) + about_counts(before, after, tx.now)
+  if newly_hard(before, after, tx) is some(week) {
+    after.hard_weeks_told.put((week, tx.user_id), tx.now)
+
+    // The outbox only takes this for coordinators.
+    for member in tx.members.list().items { found.push((member.id, :hard_week)) }
+  }
+
   for (reader_id, news) in found {
     if reader_id == tx.user_id { continue }
     outbox.post(edit after, edit tx, reader_id, Letter { written: tx.now, news: [news] })
@@ -53,4 +60,13 @@ fn about_counts(before: State, after: State, now: Moment) -> List<(Text, News)> 
   }
 
   found
+}
+
+// Returns this week if a family in the group has just said that it's hard, for the first time.
+fn newly_hard(before: State, after: State, tx: Tx) -> Week? {
+  if after.hard_weeks.all_changes(before.hard_weeks, (_, _, said) => said is none) { return none }
+
+  week = after.today(tx.now).monday()
+  is_in_group = after.families.get(tx.user_id)?.standing == :active
+  if is_in_group and not after.hard_weeks_told.has((week, tx.user_id)) { week } else { none }
 }

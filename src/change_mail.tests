@@ -1,12 +1,14 @@
 import calls { Seen }
 import server/scenarios { TestClient, wait }
-import ./account { signed_in }
+import ./account { joined, signed_in }
 import ./board { taking_meal }
-import ./families { date }
+import ./families { date, details_of }
 import ./group { decide_on_volunteer, listed_family, welcomed_volunteer }
+import ./hard_weeks
+import ./mail_switches
 import ./main { play }
 import ./outbox { Inboxes, family_with_notes }
-import ./people
+import ./people { invited }
 import ./plan { confirm_week, offer_as_parent, offering_volunteer, proposed_visits }
 import ./turning_away { turn_away_first }
 import ./visits { first_visit }
@@ -170,5 +172,52 @@ test "a count leaves out an eleventh family" {
     var inboxes = Inboxes()
     confirm_week(cat)
     expect inboxes.news() == ["wes: 10 chores are open to you.", "xia: 11 chores are open to you."]
+  })
+}
+
+fn say_hard(family: TestClient, is_hard: Bool = true, week: Str = "2027-03-01") {
+  family.send(Server.hard_weeks.say(date(week), is_hard))
+}
+
+const hard_week = "A family has said that its week is hard."
+
+test "a coordinator hears of a hard week once a week for each family, and not whose it is" {
+  play(() => {
+    cat = signed_in("admin")
+    (ann, bo) = (family_with_notes(cat, "ann"), family_with_notes(cat, "bo"))
+    var inboxes = Inboxes()
+    for is_hard in [true, false, true] { say_hard(ann, is_hard: is_hard) }
+    [told] = inboxes.new_mail() else panic("that isn't one mail")
+    expect outbox.reader_of(told) == "admin"
+    expect told.header("subject") == "A family is having a hard week"
+    expect told.body.lines()[..2] == [hard_week, "https://app.example/plan"]
+
+    cat.send(Server.mail_switches.set(:changes, false))
+    say_hard(bo)
+    cat.send(Server.mail_switches.set(:changes, true))
+    expect inboxes.news() == []
+
+    wait(24h * 7)
+    inboxes = Inboxes()
+    say_hard(ann, week: "2027-03-08")
+    expect inboxes.news() == ["admin: {hard_week}"]
+  })
+}
+
+test "a hard week is told to every other coordinator, once its family is in the group" {
+  play(() => {
+    (cat, (di, _)) = (signed_in("admin"), invited("di", :coordinator))
+    _ = (invited("ed", :coordinator), joined("mal"))
+    cat.send(Server.people.invite("Flo", "flo@example.com", :coordinator))
+    di.send(Server.families.sign_up(details_of("di", "2027-02-28")))
+    var inboxes = Inboxes()
+    say_hard(di)
+    expect inboxes.news() == []
+
+    cat.send(Server.group.decide_family(Seen.of(listed_family(cat, "di")), true))
+    say_hard(di, is_hard: false)
+    expect inboxes.news() == []
+    say_hard(di)
+    expect inboxes.news() == ["admin: {hard_week}", "ed: {hard_week}"]
   })
 }

@@ -19,13 +19,15 @@ pub type News =
   | visit_to_us(VisitNews)
   | visit_to_make(VisitNews)
   | chores_to_take(count: Int)
+  | hard_week  // It has no room for which family's.
 
 // The role in which someone is told something.
-pub type Audience = family | volunteer
+pub type Audience = family | volunteer | coordinator
 
 pub table News.audience(self) -> Audience {
   :visit_to_us(_)   => :family
   :visit_to_make(_) or :chores_to_take(_) => :volunteer
+  :hard_week => :coordinator
 }
 
 pub fn News.visit(self) -> VisitNews? {

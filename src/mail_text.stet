@@ -10,6 +10,7 @@ pub fn subject(letter: Letter) -> Text {
       :canceled => "A visit has been canceled"
     }
     :chores_to_take(_) => "Chores are open"
+    :hard_week => "A family is having a hard week"
   }
 }
 
@@ -31,6 +32,7 @@ fn page(site_url: Href, audience: Audience) -> Href {
   match audience {
     :family => "{site_url}/family"
     :volunteer => "{site_url}/volunteer"
+    :coordinator => "{site_url}/plan"
   }
 }
 
@@ -39,6 +41,7 @@ fn line(news: News) -> Text {
     :visit_to_us(told) => "{heading(told)}: {told.chore.label}, with {name(told.other_name)}."
     :visit_to_make(told) => "{heading(told)}: {told.chore.label}, for {name(told.other_name)}."
     :chores_to_take(count) => "{count.with_noun("chore is", "chores are")} open to you."
+    :hard_week => "A family has said that its week is hard."
   }
 }
 

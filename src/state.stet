@@ -133,6 +133,9 @@ pub type State {
 
   // Mail that hasn't been sent yet, by reader and then in the order that it was written.
   pub outbox: store.Table<(Text, Text), Letter> = store.Table(),
+
+  // When the coordinators were told of each family's hard week. It stays if that's taken back.
+  pub hard_weeks_told: store.Table<(Week, Text), Moment> = store.Table(),
 }
 
 pub State is store.Tables
@@ -238,6 +241,7 @@ pub State is saved_state.Stored {
       policy: _,
       mail_switches: _,
       outbox: _,
+      hard_weeks_told: _,
     } = after
 
     author = Person.making(tx)
