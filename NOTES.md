@@ -151,6 +151,7 @@ Each line says what the app does for now.
     how many visits they can make next week. Zero is an answer.
   - A coordinator is told that there's a plan or a date to confirm, which asking families have no
     volunteer, and how many sign-ups are waiting. A family and a volunteer are a sign-up each.
+    There's a plan to confirm whenever their page asks for that, even if it's a smaller one.
 - Under Account, each person has a switch for mail about changes, and one for the morning mail. Both
   start on. Mail about accounts ignores them.
 - A family or a volunteer who's waiting or removed gets only cancellations in that role. A disabled

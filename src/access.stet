@@ -27,9 +27,7 @@ pub fn own_family(db: State, user: User) -> Family {
 }
 
 pub fn newcomer_count(db: State, user: User) -> Int {
-  if not Person.of(user).is_coordinator { return 0 }
-  db.families.all().values().count(family => family.standing is :waiting)
-    + db.volunteers.all().values().count(standing => standing is :waiting)
+  if Person.of(user).is_coordinator { db.newcomer_count() } else { 0 }
 }
 
 pub fn check_volunteer(db: State, user_id: Str) {
@@ -179,6 +177,8 @@ table visit_rules(
 
 // ## Mail
 
+pub fn is_coordinator(member: Member) -> Bool { member.role >= Role.coordinator.rank() }
+
 // Returns the letter with just what this reader may be mailed, or none if that's nothing.
 pub fn mailable(db: State, reader: Member, letter: Letter) -> Letter? {
   if reader.disabled or reader.invited or not db.wants_mail(reader.id, letter.kind()) {
@@ -195,6 +195,6 @@ fn may_be_told(db: State, reader: Member, news: News) -> Bool {
   match news.audience() {
     :family => db.families.get(reader.id)?.standing == :active
     :volunteer => db.volunteers.get(reader.id) == :active
-    :coordinator => reader.role >= Role.coordinator.rank()
+    :coordinator => is_coordinator(reader)
   }
 }

@@ -3,6 +3,7 @@ import calls { Edit }
 import tzdata
 import server/backend { Now, Staff, Tx }
 import ../share/taper { Taper }
+import ./morning_mail
 import ./needs
 import ./state { OutgoingTaper, Policy, State, Week }
 import ./terms
@@ -60,5 +61,6 @@ export mutation set_zone(_: Staff, edit db: State, edit tx: Tx, change: Edit<Tex
     )
   }
 
+  morning_mail.look_again(edit db, tx.now)
   zone
 }

@@ -1,9 +1,9 @@
 // The mail about changes. It's worked out from the data before and after each change, and saved
 // with it. So no route can forget it, and a refused act sends nothing.
 import server/saved_state { Tx }
-import ./account
+import ./access
 import ./board
-import ./letters { Letter, News, VisitEvent, VisitNews }
+import ./letters { Letter, News, VisitEvent }
 import ./outbox
 import ./state { State, Visit, Week }
 
@@ -11,9 +11,8 @@ pub fn post(before: State, edit after: State, edit tx: Tx) {
   var found = about_visits(before, after, tx.now) + about_counts(before, after, tx.now)
   if newly_hard(before, after, tx) is some(week) {
     after.hard_weeks_told.put((week, tx.user_id), tx.now)
-
-    // The outbox only takes this for coordinators.
-    for member in tx.members.list().items { found.push((member.id, :hard_week)) }
+    coordinators = tx.members.list().items.filter(access.is_coordinator)
+    for member in coordinators { found.push((member.id, :hard_week)) }
   }
 
   for (reader_id, news) in found {
@@ -28,7 +27,8 @@ fn about_visits(before: State, after: State, now: Moment) -> List<(Text, News)> 
   var found = List<(Text, News)>()
   for (id, visit) in after.visits_in(after.today(now).monday()) {
     event = what_happened(before.visits.get(id), visit) else continue
-    found.append(for_both_sides(after, id, visit, event))
+    found.push((visit.family_id, letters.for_family(after, id, visit, event)))
+    found.push((visit.volunteer_id, letters.for_volunteer(after, id, visit, event)))
   }
 
   found
@@ -38,15 +38,6 @@ fn what_happened(was: Visit?, visit: Visit) -> VisitEvent? {
   earlier = was else return :taken
   if visit.progress is :canceled and earlier.progress is not :canceled { return :canceled }
   if visit.day != earlier.day { :moved(earlier.day) } else { none }
-}
-
-fn for_both_sides(db: State, visit_id: Str, visit: Visit, event: VisitEvent) -> List<(Text, News)> {
-  Visit { family_id, volunteer_id, chore, day, .. } = visit
-  told = VisitNews { visit_id, event, chore, day, other_name: account.name_of(db, volunteer_id) }
-  [
-    (family_id, :visit_to_us(told)),
-    (volunteer_id, :visit_to_make(VisitNews { ..told, other_name: db.family_name(family_id) })),
-  ]
 }
 
 // Only confirming a plan changes the shares.

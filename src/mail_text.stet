@@ -3,14 +3,13 @@ import time
 import ./letters { Audience, Letter, News, VisitNews }
 
 pub fn subject(letter: Letter) -> Text {
-  match letter.news[0] {
-    :visit_to_us(told) | :visit_to_make(told) => match told.event {
-      :taken => "A volunteer is coming"
-      :moved(_) => "A visit has moved"
-      :canceled => "A visit has been canceled"
-    }
-    :chores_to_take(_) => "Chores are open"
-    :hard_week => "A family is having a hard week"
+  if letter.morning_of is some(date) { return "Your day: {day(date)}" }
+  news = letter.news[0]
+  match news.visit()?.event {
+    some(:taken) => "A volunteer is coming"
+    some(:moved(_)) => "A visit has moved"
+    some(:canceled) => "A visit has been canceled"
+    else => if news is :hard_week { "A family is having a hard week" } else { "Chores are open" }
   }
 }
 
@@ -42,6 +41,11 @@ fn line(news: News) -> Text {
     :visit_to_make(told) => "{heading(told)}: {told.chore.label}, for {name(told.other_name)}."
     :chores_to_take(count) => "{count.with_noun("chore is", "chores are")} open to you."
     :hard_week => "A family has said that its week is hard."
+    :no_offer => "You haven't said how many visits you can make next week. Zero is an answer too."
+    :plan_to_confirm => "There's a plan to confirm."
+    :date_to_confirm => "There's a changed arrival date to confirm."
+    :no_volunteer(family_name) => "{name(family_name)} has no volunteer this week."
+    :sign_ups(count) => "{count.with_noun("sign-up is", "sign-ups are")} waiting to be welcomed."
   }
 }
 
@@ -50,6 +54,8 @@ fn heading(told: VisitNews) -> Text {
     :taken => "Planned for {day(told.day)}"
     :moved(from) => "Moved from {day(from)} to {day(told.day)}"
     :canceled => "Canceled for {day(told.day)}"
+    :today => "Today"
+    :not_done => "Not marked done since {day(told.day)}"
   }
 }
 

@@ -81,9 +81,11 @@ pub fn open_chores(db: State, today: time.Date, id: Str, visits: Int) -> List<Ch
 pub fn is_anyone_waiting(db: State, today: time.Date) -> Bool {
   claim result == terms.is_anyone_waiting(db, today)
 
-  db.families.all().keys().any(id => {
-    status(db, today, id) is :asking and db.taken_for(today.monday(), id) == 0
-  })
+  db.families.all().keys().any(id => is_waiting(db, today, id))
+}
+
+pub fn is_waiting(db: State, today: time.Date, id: Str) -> Bool {
+  status(db, today, id) is :asking and db.taken_for(today.monday(), id) == 0
 }
 
 // Every family, in the order that each round takes them. The newest baby is first. Between two that

@@ -68,11 +68,13 @@ fn send_oldest(settings: (Mailer, Href)?, reader_id: Str) -> Text? {
 fn sendable(reader_id: Str, id: Str) -> (Text, Letter)? {
   (db, reader) = (database.state(), try database.members().get(reader_id))
   letter = try db.outbox.get((reader_id, id))
-  if is_too_old(letter, Clock.now()) { return none }
+  if is_too_old(db, letter, Clock.now()) { return none }
   (reader.name, try access.mailable(db, reader, letter))
 }
 
-fn is_too_old(letter: Letter, now: Moment) -> Bool { now >= letter.written + 48h }
+fn is_too_old(db: State, letter: Letter, now: Moment) -> Bool {
+  if letter.morning_of is some(date) { db.today(now) > date } else { now >= letter.written + 48h }
+}
 
 fn finish(edit db: State, edit tx: Tx, reader_id: Text, finished: Text?) {
   if finished is some(id) { db.outbox.remove((reader_id, id)) }

@@ -1,5 +1,6 @@
 // Scenes read people's mail through `Inboxes`.
 import calls { Edit }
+import time
 import server/scenarios { Checkpoint, OutgoingCall, TestClient, checkpoint, wait }
 import ./board { hungry_family }
 import ./notes { NoteFields }
@@ -13,6 +14,12 @@ pub fn family_with_notes(coordinator: TestClient, name: Str) -> TestClient {
   family = hungry_family(coordinator, name)
   _ = family.send(Server.notes.save(Edit.of(NoteFields {}, secrets)))
   family
+}
+
+// Waits until this time in UTC, on this day of March 2027.
+pub fn wait_until(day: Int, clock: Str) {
+  moment = time.parse("2027-03-{day.zero_pad(2)}T{clock}:00Z") else panic("that isn't a time")
+  wait(Duration.from_ms(moment.ms() - checkpoint().at))
 }
 
 pub data Inboxes { since: Checkpoint }

@@ -32,11 +32,17 @@ fn proposal(db: State, today: time.Date) -> Proposal {
   }
 }
 
+// Whether the proposal differs from what's confirmed, which is when the page asks for that.
+pub fn has_visits_to_confirm(db: State, today: time.Date) -> Bool {
+  proposed = proposal(db, today).shares
+  db.families.all().keys().any(id => visits_for(proposed, id) != needs.confirmed(db, today, id))
+}
+
 fn is_in_plan(db: State, week: Week, id: Str) -> Bool {
   db.families.get(id)?.standing == :active or db.taken_for(week, id) > 0
 }
 
-fn date_changes(db: State, week: Week) -> List<DateChange> {
+pub fn date_changes(db: State, week: Week) -> List<DateChange> {
   claim every change in result { is_as_saved(db, change) }
 
   db.former_arrivals.all()

@@ -10,6 +10,7 @@ import ./family_week
 import ./group
 import ./hard_weeks
 import ./mail_switches
+import ./morning_mail
 import ./notes
 import ./outbox
 import ./overview
@@ -50,6 +51,7 @@ pub fn add(edit router: backend.Router) {
   router.background(() => account_mail.send_codes(database))
   router.background(() => account_mail.send_links(database))
   router.background(() => outbox.send_letters())
+  router.background(() => morning_mail.run())
 }
 
 // Says who sent each request.

@@ -106,6 +106,12 @@ pub fn Policy.taper_in(self, week: Week) -> Taper {
 pub type MailKind = changes | morning
 pub data MailSwitches { changes: Bool = true, morning: Bool = true }
 
+pub data AlarmIndexes { rings: store.Due }
+
+pub AlarmIndexes is store.Indexes<Text, Moment> {
+  fn add_keys(edit self, _name: Text, time: Moment) { @rings.add(time) }
+}
+
 // A family or a volunteer goes by the id of its account.
 pub type State {
   // By user id. Show these to others, and not email addresses.
@@ -136,6 +142,10 @@ pub type State {
 
   // When the coordinators were told of each family's hard week. It stays if that's taken back.
   pub hard_weeks_told: store.Table<(Week, Text), Moment> = store.Table(),
+
+  // When each date's morning mail was worked out, and when to see whether another's is due.
+  pub mornings: store.Table<time.Date, Moment> = store.Table(),
+  pub morning_alarm: store.Table<Text, Moment, store.InMemory, AlarmIndexes> = store.Table(),
 }
 
 pub State is store.Tables
@@ -149,6 +159,11 @@ pub fn State.family(self, id: Str) -> Family {
 }
 
 pub fn State.family_name(self, id: Str) -> Text { @families.get(id)?.details.name else "" }
+
+pub fn State.newcomer_count(self) -> Int {
+  @families.all().values().count(family => family.standing is :waiting)
+    + @volunteers.all().values().count(standing => standing is :waiting)
+}
 
 pub fn State.visits_in(self, week: Week) -> List<(Text, Visit)> {
   @visits.all_with_key(it => it.week, week).to_list()
@@ -242,6 +257,8 @@ pub State is saved_state.Stored {
       mail_switches: _,
       outbox: _,
       hard_weeks_told: _,
+      mornings: _,
+      morning_alarm: _,
     } = after
 
     author = Person.making(tx)
