@@ -1,5 +1,5 @@
 // Plays generated weeks against the server and against model.tests. After each step they have to
-// agree on whether it was accepted, and on what everyone is shown.
+// agree on whether it was accepted, and on what everyone is shown and mailed.
 import calls { Edit, Seen }
 import random
 import time
@@ -7,9 +7,12 @@ import server/scenarios { TestClient, wait }
 import ./account { signed_in }
 import ./families { date }
 import ./group { decide_on_volunteer, listed_family }
+import ./mail_model { Post, helpers, names }
+import ./mail_switches
 import ./main { play }
 import ./model { Arrival, VisitChange, Few, Model, Step, Who, Zone, everyone, taper_of }
 import ./notes { writing }
+import ./outbox { Inboxes }
 import ./plan { Plan, asking_family, confirm_week, offer_as_parent, offering_volunteer }
 import ./state { FamilyDetails, Progress }
 import ./visits { SeenVisit }
@@ -22,9 +25,6 @@ import ./volunteers
 
 with scenarios
 
-const names: List<Text> = ["ann", "bo", "cy"]
-const helpers: List<Text> = ["vic", "wes", "xan"]
-
 fn date_of(day: Int) -> time.Date { date("2027-03-01").plus_days(day) else panic("no such day") }
 
 // `visit_ids` has the server's id for each of the model's visits.
@@ -36,6 +36,8 @@ data Town {
   volunteer_ids: List<Text>,
   model: Model,
   visit_ids: List<Text> = [],
+  post: Post = Post {},
+  inboxes: Inboxes,
 }
 
 fn Town.new(are_parents: Bool) -> Town {
@@ -58,6 +60,7 @@ fn Town.new(are_parents: Bool) -> Town {
       name => roster.first_where(it => it.name == name)?.id
     ),
     admin,
+    inboxes: Inboxes(),
     model: Model {
       families: arrivals.map(it => model.Family { arrival: it.day, seen: it.day }),
       are_parents,
@@ -76,7 +79,13 @@ fn Town.take_step(edit self, step: Step) {
 
   expected = @model.after(step)
   expect is_accepted == (expected is not none)
-  if expected is some(next) { @model = next }
+  var mail = List<Text>()
+  if expected is some(next) {
+    mail = @post.mail_for(step, @model, next)
+    @model = next
+  }
+
+  expect @inboxes.news() == mail
 
   plan = @admin.send(Server.plan.this_week())
   check_rules(plan)
@@ -121,6 +130,12 @@ fn Town.act(edit self, step: Step) {
     :let_volunteer_in(who, is_in) =>
       decide_on_volunteer(@admin, if @model.are_parents { names[who] } else { helpers[who] }, is_in)
     :pass_time(span) => wait(1h * @model.hours_in(span))
+    :say_hard(who, is_hard) => @families[who].send(Server.hard_weeks.say(monday, is_hard))
+    :switch_mail(who, is_morning, is_on) => {
+      switching = Server.mail_switches.set(if is_morning { :morning } else { :changes }, is_on)
+      @families[who].send(switching)
+      @volunteers[who].send(switching)
+    }
   }
 }
 
@@ -229,7 +244,7 @@ test "whatever people do, the server agrees with the model" (steps: List<Step>, 
 fn likely_step(edit rng: random.Rng) -> Step {
   (who, other, few) = (rng.below(3), rng.below(3), rng.below(4))
   is_mostly = rng.below(4) > 0
-  match rng.below(48) {
+  match rng.below(52) {
     0..=4 => :offer(who, max(few, rng.below(4)))
     5 => :offer_for_next_week(who, few)
     6..=9 => :confirm
@@ -246,6 +261,9 @@ fn likely_step(edit rng: random.Rng) -> Step {
     38 => :pass_time(if is_mostly { :days(few) } else { :two_hours })
     39..=40 => :take_back(other, who)
     41..=43 => :change_visit(few, :finish)
+    48 => :say_hard(who, is_mostly)
+    49 => :switch_mail(who, few < 2, rng.below(2) == 0)
+    50..=51 => :pass_time(:days(1))
     else => :pass_time(:until_monday)
   }
 }

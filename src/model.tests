@@ -49,6 +49,8 @@ pub type Step =
   | let_in(Who, Bool)
   | let_volunteer_in(Who, Bool)
   | pass_time(Wait)
+  | say_hard(Who, Bool)
+  | switch_mail(Who, is_morning: Bool, is_on: Bool)  // for both the family and the volunteer
 
 pub fn taper_of(first: Few, step: Few, length: Few) -> Taper {
   Taper { first_visits: first + 1, step: step + 1, length: [1, 3, 12, 14][length] }
@@ -75,7 +77,7 @@ pub data Visit {
 
 pub fn Visit.week(self) -> Int { @day.floor_div(7) }
 
-fn Visit.is_planned(self) -> Bool { not @is_done and not @is_canceled }
+pub fn Visit.is_planned(self) -> Bool { not @is_done and not @is_canceled }
 
 // The maps are by week and person. If `are_parents`, each volunteer belongs to the family that has
 // the same position.
@@ -274,6 +276,7 @@ pub fn Model.after(self, step: Step) -> Model? {
     }
     :let_volunteer_in(who, is_in) => next.is_volunteer_in[who] = is_in
     :pass_time(span) => next.hour += @hours_in(span)
+    :say_hard(_, _) | :switch_mail(_, _, _) => {}  // These only matter to mail_model.tests.
   }
 
   if next.week() != week { next.taper = next.next_taper }
