@@ -1,6 +1,7 @@
 // The tests behind `State.rules`. Each compares the data before a change with the data after it.
 import time
 import ./access { Person }
+import ./letters { Letter, News }
 import ./needs
 import ./rounds
 import ./state { State, Visit, Week }
@@ -234,4 +235,64 @@ pub fn within_ten_families(before: State, after: State) -> Bool {
     before.has_taken_from(visit.week, visit.volunteer_id, visit.family_id)
       or after.families_taken_from(visit.week, visit.volunteer_id) <= 10
   })
+}
+
+// ## Mail
+
+// A letter that has been edited counts as new.
+fn all_new_letters(before: State, after: State, is_allowed: fn(Text, Letter) -> Bool) -> Bool {
+  after.outbox.all_changes(before.outbox, (key, _, letter) => {
+    letter is not some(added) or is_allowed(key.0, added)
+  })
+}
+
+pub fn visit_mail_is_true(before: State, after: State, today: time.Date) -> Bool {
+  all_new_letters(before, after, (reader_id, letter) => {
+    letter.news.all(news => is_true_and_theirs(before, after, today, reader_id, news))
+  })
+}
+
+pub fn is_true_and_theirs(
+  before: State,
+  after: State,
+  today: time.Date,
+  reader_id: Str,
+  news: News,
+) -> Bool {
+  told = news.visit() else return true
+  (was, visit) =
+    (before.visits.get(told.visit_id), after.visits.get(told.visit_id) else return false)
+  is_theirs = if news is :visit_to_us(_) {
+    reader_id == visit.family_id
+      and told.other_name == (after.names.get(visit.volunteer_id) else "")
+  } else {
+    reader_id == visit.volunteer_id
+      and told.other_name == (after.families.get(visit.family_id)?.details.name else "")
+  }
+
+  has_happened = match told.event {
+    :taken => was is none
+    :moved(from) => was?.day == from and from != visit.day
+    :canceled => was?.progress != :canceled and visit.progress is :canceled
+    :today => visit.progress is :planned and visit.day == today
+    :not_done => visit.progress is :planned and visit.day.day_number() + 1 == today.day_number()
+  }
+
+  is_theirs and has_happened and told.chore == visit.chore and told.day == visit.day
+}
+
+pub fn nobody_hears_of_own_act(before: State, after: State, author: Person) -> Bool {
+  all_new_letters(before, after, (reader_id, letter) => {
+    letter.morning_of is not none or reader_id != author.id
+  })
+}
+
+// A morning's letters are all written in the change that records its date, and that's kept for
+// good.
+pub fn each_morning_once(before: State, after: State) -> Bool {
+  after.mornings.all_old_rows(before.mornings, _ => false)
+    and all_new_letters(before, after, (_, letter) => {
+      letter.morning_of is not some(date)
+        or (after.mornings.has(date) and not before.mornings.has(date))
+    })
 }

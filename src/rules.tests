@@ -3,6 +3,7 @@
 import server/private_rows { Private }
 import server/saved_state
 import ./families { date, details_of }
+import ./letters { Letter, News, VisitEvent, VisitNews }
 import ./roles { Role }
 import ./state { Family, Notes, Progress, Wishes }
 
@@ -350,4 +351,66 @@ fn broken_by_finishing(day: Str) -> Text {
 test "a visit isn't marked done before its day" {
   expect broken_by_finishing("2027-03-03") == ""
   expect broken_by_finishing("2027-03-04").contains("before its day")
+}
+
+fn put_letter(edit db: State, reader_id: Str, news: News, morning_of: time.Date? = none) {
+  db.outbox.put((reader_id, "a"), Letter { written: now, morning_of, news: [news] })
+}
+
+// Cora cancels Vic's visit to Ann, and this reader is told this.
+fn broken_by_telling(reader_id: Str, news: News) -> Text {
+  broken_by("cora", under_way(), db => {
+    db.visits.put("1", Visit { ..visit_to("ann"), progress: :canceled })
+    put_letter(edit db, reader_id, news)
+  })
+}
+
+const true_news = VisitNews {
+  visit_id: "1",
+  event: :canceled,
+  chore: :meal,
+  day: week,
+  other_name: "A",
+}
+
+test "a mail about a visit is for its family or its volunteer" {
+  expect broken_by_telling("vic", :visit_to_make(true_news)) == ""
+  expect broken_by_telling("ann", :visit_to_us(VisitNews { ..true_news, other_name: "" })) == ""
+  expect broken_by_telling(each("ann", "bo"), :visit_to_make(true_news)).contains("is true")
+  expect broken_by_telling("bo", :visit_to_us(VisitNews { ..true_news, other_name: "" }))
+    .contains("is true")
+}
+
+test "a mail about a visit tells only of what happened" {
+  untrue = each(
+    VisitNews { ..true_news, visit_id: "2" },
+    VisitNews { ..true_news, chore: :dog },
+    VisitNews { ..true_news, day: date("2027-03-02") },
+    VisitNews { ..true_news, other_name: "B" },
+    VisitNews { ..true_news, event: each(VisitEvent.taken, :moved(week), :today, :not_done) },
+  )
+  expect broken_by_telling("vic", :visit_to_make(untrue)).contains("is true")
+  expect broken_by("cora", under_way(), db => put_letter(edit db, "vic", :visit_to_make(true_news)))
+    .contains("is true")
+}
+
+test "nobody is mailed about their own act" {
+  expect broken_by("ann", db => put_letter(edit db, "cora", :hard_week)) == ""
+  expect broken_by("cora", db => put_letter(edit db, "cora", :hard_week)).contains("own act")
+}
+
+fn work_out_monday(edit db: State) {
+  db.mornings.put(week, now)
+  put_letter(edit db, "vic", :no_offer, morning_of: week)
+}
+
+test "no date's morning mail is worked out twice" {
+  expect broken_by("", work_out_monday) == ""
+  expect broken_by("", db => put_letter(edit db, "vic", :no_offer, morning_of: week))
+    .contains("twice")
+
+  var done = sample()
+  done.mornings.put(week, now)
+  expect broken_by("", done, work_out_monday).contains("twice")
+  expect broken_by("", done, db => db.mornings.remove(week)).contains("twice")
 }

@@ -394,6 +394,24 @@ pub State is saved_state.Stored {
     )
     proved require only_open
 
+    true_mail = tx.keeps_rule(
+      "a mail about a visit is true, and is for its family or its volunteer",
+      rules.visit_mail_is_true(before, after, today),
+    )
+    proved require true_mail
+
+    not_own_act = tx.keeps_rule(
+      "nobody is mailed about their own act",
+      rules.nobody_hears_of_own_act(before, after, author),
+    )
+    proved require not_own_act
+
+    mornings_once = tx.keeps_rule(
+      "no date's morning mail is worked out twice",
+      rules.each_morning_once(before, after),
+    )
+    proved require mornings_once
+
     // These are proved and never run. The `if` leaves out the tests that break a rule on purpose.
     if not tx.skips_proof {
       proved require identical(after.shares, before.shares)
