@@ -181,6 +181,18 @@ pub fn is_coordinator(member: Member) -> Bool { member.role >= Role.coordinator.
 
 // Returns the letter with just what this reader may be mailed, or none if that's nothing.
 pub fn mailable(db: State, reader: Member, letter: Letter) -> Letter? {
+  claim if result is some(allowed) {
+    letters.is_part_of(allowed, letter)
+      and allowed.news.size > 0
+      and (every news in allowed.news { terms.may_be_mailed(db, reader, letter, news) })
+  }
+
+  claim every news in letter.news {
+    if terms.may_be_mailed(db, reader, letter, news) {
+      result is some(allowed) and allowed.news.has(news)
+    }
+  }
+
   if reader.disabled or reader.invited or not db.wants_mail(reader.id, letter.kind()) {
     return none
   }

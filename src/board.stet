@@ -76,7 +76,12 @@ pub fn counts(db: State, today: time.Date) -> Map<Text, Int> {
   (week, is_anyone_waiting) = (today.monday(), needs.is_anyone_waiting(db, today))
   open = rounds.in_force(db, today)
     .filter(share => not (is_anyone_waiting and db.taken_for(week, share.family_id) > 0))
-    .map(share => (share.family_id, share.visits - db.taken_for(week, share.family_id)))
+    .map(
+      share => (
+        share.family_id,
+        Int(needs.open_chores(db, today, share.family_id, share.visits).size),
+      )
+    )
 
   Map.of(db.volunteers.all().keys(), id => (id, count_among(db, week, id, open)))
 }

@@ -1,13 +1,24 @@
 // The mail about changes. It's worked out from the data before and after each change, and saved
 // with it. So no route can forget it, and a refused act sends nothing.
+import server/private_rows
 import server/saved_state { Tx }
 import ./access
 import ./board
 import ./letters { Letter, News, VisitEvent }
 import ./outbox
+import ./rules
 import ./state { State, Visit, Week }
 
 pub fn post(before: State, edit after: State, edit tx: Tx) {
+  claim never uses private_rows.read_as
+
+  spec author_id = old tx.user_id
+  claim outbox.adds_only(
+    State { ..old after, hard_weeks_told: after.hard_weeks_told },
+    after,
+    (id, letter) => id != author_id and is_true_of_change(before, old after, id, letter),
+  )
+
   var found = about_visits(before, after, tx.now) + about_counts(before, after, tx.now)
   if newly_hard(before, after, tx) is some(week) {
     after.hard_weeks_told.put((week, tx.user_id), tx.now)
@@ -16,12 +27,25 @@ pub fn post(before: State, edit after: State, edit tx: Tx) {
   }
 
   for (reader_id, news) in found {
+    invariant outbox.adds_only(
+      State { ..old after, hard_weeks_told: after.hard_weeks_told },
+      after,
+      (id, letter) => id != author_id and is_true_of_change(before, old after, id, letter),
+    )
+
     if reader_id == tx.user_id { continue }
     outbox.post(edit after, edit tx, reader_id, Letter { written: tx.now, news: [news] })
   }
 }
 
+spec fn is_true_of_change(before: State, after: State, id: Str, letter: Letter) -> Bool {
+  letter.morning_of is none
+    and (every news in letter.news { rules.is_true_and_theirs(before, after, none, id, news) })
+}
+
 fn about_visits(before: State, after: State, now: Moment) -> List<(Text, News)> {
+  claim every it in result { rules.is_true_and_theirs(before, after, none, it.0, it.1) }
+
   if after.visits.all_changes(before.visits, (_, _, _) => false) { return [] }
 
   var found = List<(Text, News)>()
@@ -42,6 +66,8 @@ fn what_happened(was: Visit?, visit: Visit) -> VisitEvent? {
 
 // Only confirming a plan changes the shares.
 fn about_counts(before: State, after: State, now: Moment) -> List<(Text, News)> {
+  claim every it in result { it.1 is :chores_to_take(_) }
+
   if after.shares.all_changes(before.shares, (_, _, _) => false) { return [] }
 
   earlier = board.counts(before, before.today(now))

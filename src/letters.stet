@@ -32,7 +32,8 @@ pub type Audience = family | volunteer | coordinator
 
 pub table News.audience(self) -> Audience {
   :visit_to_us(_)                      => :family
-  :visit_to_make(_) or :chores_to_take(_) or :no_offer => :volunteer
+  :visit_to_make(_)                    => :volunteer
+  :chores_to_take(_) or :no_offer      => :volunteer
   :hard_week                           => :coordinator
   :plan_to_confirm or :date_to_confirm => :coordinator
   :no_volunteer(_) or :sign_ups(_)     => :coordinator
@@ -60,4 +61,8 @@ pub data Letter { written: Moment, morning_of: time.Date? = none, news: List<New
 
 pub fn Letter.kind(self) -> MailKind {
   if @morning_of is none { :changes } else { :morning }
+}
+
+pub spec fn is_part_of(part: Letter, whole: Letter) -> Bool {
+  part.morning_of == whole.morning_of and (every news in part.news { whole.news.has(news) })
 }

@@ -13,14 +13,20 @@ pub data Post {
   sent: List<(Text, Text)> = [],
 }
 
-fn helper(group: Model, who: Who) -> Text { if group.are_parents { names[who] } else { helpers[who] } }
+fn helper(group: Model, who: Who) -> Text {
+  if group.are_parents { names[who] } else { helpers[who] }
+}
 
 // Returns the mail for a step that took the group from `was` to `group`, by reader.
 pub fn Post.mail_for(edit self, step: Step, was: Model, group: Model) -> List<Text> {
   @sent = []
   match step {
     :switch_mail(who, is_morning, is_on) => for name in [names[who], helper(group, who)] {
-      if is_on { _ = @switched_off.swap_remove((name, is_morning)) } else { _ = @switched_off.add((name, is_morning)) }
+      if is_on {
+        _ = @switched_off.swap_remove((name, is_morning))
+      } else {
+        _ = @switched_off.add((name, is_morning))
+      }
     }
     :say_hard(who, true) => if group.families[who].is_in and @hard_weeks.add((group.week(), who)) {
       @send("admin", false, ["A family has said that its week is hard."])
@@ -51,7 +57,9 @@ fn Post.send(edit self, name: Str, is_morning: Bool, lines: [Text]) {
 
 fn Post.tell_of(edit self, visit: Visit, was: Visit?, step: Step, group: Model) {
   if was is not some(earlier) {
-    return @send(names[visit.family], false, [at_home("Planned for {day(visit.day)}", visit, group)])
+    return @send(names[visit.family], false, [
+      at_home("Planned for {day(visit.day)}", visit, group),
+    ])
   }
 
   if earlier.day != visit.day {
@@ -118,7 +126,9 @@ fn planned_on(group: Model, number: Int) -> List<Visit> {
 
 fn for_family(group: Model, who: Who) -> List<Text> {
   if not group.families[who].is_in { return [] }
-  planned_on(group, group.today()).filter(it => it.family == who).map(it => at_home("Today", it, group))
+  planned_on(group, group.today())
+    .filter(it => it.family == who)
+    .map(it => at_home("Today", it, group))
 }
 
 fn for_volunteer(group: Model, who: Who) -> List<Text> {
@@ -127,7 +137,9 @@ fn for_volunteer(group: Model, who: Who) -> List<Text> {
   for visit in planned_on(group, group.today()) + planned_on(group, group.today() - 1) {
     if visit.volunteer != who { continue }
     is_today = visit.day == group.today()
-    lines.push(away(if is_today { "Today" } else { "Not marked done since {day(visit.day)}" }, visit))
+    lines.push(
+      away(if is_today { "Today" } else { "Not marked done since {day(visit.day)}" }, visit)
+    )
   }
 
   lines.append(count_line(group, who))
@@ -144,7 +156,9 @@ fn for_office(group: Model) -> List<Text> {
     lines.push("There's a plan to confirm.")
   }
 
-  if everyone.any(it => group.is_in_plan(it) and group.families[it].seen != group.families[it].arrival) {
+  if everyone.any(
+    it => group.is_in_plan(it) and group.families[it].seen != group.families[it].arrival
+  ) {
     lines.push("There's a changed arrival date to confirm.")
   }
 

@@ -13,6 +13,9 @@ import server/http
 import server/private_rows
 import server/saved_state
 import ./access
+import ./change_mail
+import ./morning_mail
+import ./outbox
 import ./people
 import ./privacy
 import ./routes
@@ -20,6 +23,9 @@ import ./state { database }
 
 // Only access.notes can look inside a family's saved notes.
 claim never uses private_rows.read_as except [access.notes]
+
+// Only these two write letters, and neither can look inside those notes.
+claim never uses outbox.post except [change_mail.post, morning_mail.post_all]
 
 fn main() {
   system.private_file_modes()  // so that this machine's other users can't read what it saves

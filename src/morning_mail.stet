@@ -4,7 +4,8 @@ import tzdata
 import zone { LocalTime }
 import server/jobs
 import server/members { Member }
-import server/rules
+import server/private_rows
+import server/rules as callers
 import server/saved_state { Tx }
 import ./access
 import ./board
@@ -12,14 +13,16 @@ import ./letters { Letter, News }
 import ./needs
 import ./outbox
 import ./plan
+import ./rules
 import ./state { database, State, next_week }
+import ./terms
 
 // `State.morning_alarm` has just this row.
 const alarm = "morning"
 
 // Works out each morning's mail until the server stops.
 pub fn run() {
-  database.change(rules.no_caller(), (db, tx) => look_again(edit db, tx.now))
+  database.change(callers.no_caller(), (db, tx) => look_again(edit db, tx.now))
   jobs.when_due(database, db => db.morning_alarm.times(it => it.rings), wake)
 }
 
@@ -34,9 +37,26 @@ fn wake(edit db: State, edit tx: Tx, _alarm: Str) {
   db.morning_alarm.put(alarm, eight_on(db, tomorrow))
   if db.mornings.has(today) { return }
   db.mornings.put(today, tx.now)
+  post_all(edit db, edit tx, today)
+}
+
+fn post_all(edit db: State, edit tx: Tx, today: time.Date) {
+  claim never uses private_rows.read_as
+  claim outbox.adds_only(old db, db, (id, letter) => {
+    letter.morning_of == today and are_true(old db, today, id, letter.news)
+  })
+
   for (reader_id, news) in news_for_everyone(db, tx.members.list().items, today) {
+    invariant outbox.adds_only(old db, db, (id, letter) => {
+      letter.morning_of == today and are_true(old db, today, id, letter.news)
+    })
+
     outbox.post(edit db, edit tx, reader_id, Letter { written: tx.now, morning_of: today, news })
   }
+}
+
+spec fn are_true(db: State, today: time.Date, reader_id: Str, told: [News]) -> Bool {
+  every news in told { rules.is_true_and_theirs(db, db, today, reader_id, news) }
 }
 
 const eight = time.TimeOfDay { hour: 8, minute: 0, second: 0, ms: 0 }
@@ -50,6 +70,8 @@ fn eight_on(db: State, date: time.Date) -> Moment {
 
 // The outbox leaves out whatever someone's standing doesn't allow.
 fn news_for_everyone(db: State, everyone: [Member], today: time.Date) -> List<(Text, List<News>)> {
+  claim every it in result { are_true(db, today, it.0, it.1) }
+
   (counts, for_office) = (board.counts(db, today), for_coordinators(db, today))
   everyone.map(member => {
     var news = for_family(db, today, member.id)
@@ -63,6 +85,8 @@ fn news_for_everyone(db: State, everyone: [Member], today: time.Date) -> List<(T
 }
 
 fn for_family(db: State, today: time.Date, id: Str) -> List<News> {
+  claim are_true(db, today, id, result)
+
   db.visits
     .all_with_key(it => it.family, (today.monday(), id))
     .to_list()
@@ -73,7 +97,13 @@ fn for_family(db: State, today: time.Date, id: Str) -> List<News> {
 const saturday = 6
 
 fn for_volunteer(db: State, today: time.Date, id: Str, count: Int) -> List<News> {
+  claim are_true(db, today, id, result)
+
   planned = db.visits.all_with_key(it => it.unfinished, id).to_list()
+  prove every it in planned {
+    db.visits.row(it.0) == it.1 and it.1.volunteer_id == id and it.1.progress is :planned
+  }
+
   var news = planned
     .filter(((_, visit)) => visit.day == today)
     .map(((visit_id, visit)) => letters.for_volunteer(db, visit_id, visit, :today))
@@ -92,13 +122,27 @@ fn for_volunteer(db: State, today: time.Date, id: Str, count: Int) -> List<News>
 }
 
 fn for_coordinators(db: State, today: time.Date) -> List<News> {
+  claim every news in result { news.visit() is none }
+
   var news = List<News>()
   if plan.has_visits_to_confirm(db, today) { news.push(:plan_to_confirm) }
   if not plan.date_changes(db, today.monday()).is_empty() { news.push(:date_to_confirm) }
-  for (id, family) in needs.line(db, today.monday()) {
-    if needs.is_waiting(db, today, id) { news.push(:no_volunteer(family.details.name)) }
-  }
-
+  for name in waiting_families(db, today) { news.push(:no_volunteer(name)) }
   if db.newcomer_count() > 0 { news.push(:sign_ups(db.newcomer_count())) }
   news
+}
+
+// These are the only names that a coordinator is mailed, and a hard week has no part in them.
+fn waiting_families(db: State, today: time.Date) -> List<Text> {
+  claim every name: Text {
+    result.has(name) == (any id: Text {
+      db.families.row(id)?.details.name == name
+        and terms.is_asking(db, today, id)
+        and terms.visits_to(db, today.monday(), id) == 0
+    })
+  }
+
+  needs.line(db, today.monday())
+    .filter(((id, _)) => needs.is_waiting(db, today, id))
+    .map(((_, family)) => family.details.name)
 }

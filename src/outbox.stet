@@ -19,12 +19,23 @@ Deliveries is jobs.Queue { name = "deliveries" }
 
 // Saves as much of the letter as this reader may be sent, if that's anything.
 pub fn post(edit db: State, edit tx: Tx, reader_id: Str, letter: Letter) {
+  claim adds_only(old db, db, (id, saved) => id == reader_id and letters.is_part_of(saved, letter))
+
   reader = tx.members.get(reader_id) else return
   allowed = access.mailable(db, reader, letter) else return
   db.outbox.insert((reader_id, tx.new_id()), allowed)
   if Deliveries {}.count_for(tx, reader_id) == 0 {
     Deliveries {}.add(edit tx, reader_id, reader_id)
   }
+}
+
+// Nothing has changed, but for letters that pass this test. It's given each one's reader.
+pub spec fn adds_only(before: State, after: State, is_allowed: fn(Text, Letter) -> Bool) -> Bool {
+  identical(after, State { ..before, outbox: after.outbox })
+    and (every key: (Text, Text) {
+      after.outbox.row(key) == before.outbox.row(key)
+        or (after.outbox.row(key) is some(saved) and is_allowed(key.0, saved))
+    })
 }
 
 // Sends the letters until the server stops. It runs even if the settings are wrong, so that old
@@ -42,6 +53,17 @@ pub fn send_letters() {
 
 // Returns the letter's id once it's been sent or dropped. If this fails, it's called again later.
 fn send_oldest(settings: (Mailer, Href)?, reader_id: Str) -> Text? {
+  // A mail goes to just the address, and has just the words, that the check allowed.
+  claim before mail.try_send_smtp_if(m: sent) {
+    last sendable(reader_id, _) returned some((allowed_address, allowed))
+      and sent.to.size == 1
+      and sent.cc.is_empty()
+      and sent.bcc.is_empty()
+      and sent.to[0].address == smtp.Address.parse_international(allowed_address)
+      and settings is some((_, links_to))
+      and sent.text == mail_text.body(allowed, links_to)
+  }
+
   (_, id) = copy try database.state().outbox.all().under(reader_id).limit(1).keys().first()
   (address, letter) = sendable(reader_id, id) else return id
   (mailer, site_url) = settings else fail error.other("the settings for mail are wrong")
@@ -66,6 +88,12 @@ fn send_oldest(settings: (Mailer, Href)?, reader_id: Str) -> Text? {
 
 // Returns the reader's address, and what they may be sent of this letter now.
 fn sendable(reader_id: Str, id: Str) -> (Text, Letter)? {
+  claim if result is some((address, allowed)) {
+    last access.mailable(_, checked, _) returned some(passed)
+      and passed == allowed
+      and checked.name == address
+  }
+
   (db, reader) = (database.state(), try database.members().get(reader_id))
   letter = try db.outbox.get((reader_id, id))
   if is_too_old(db, letter, Clock.now()) { return none }

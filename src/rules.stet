@@ -246,16 +246,16 @@ fn all_new_letters(before: State, after: State, is_allowed: fn(Text, Letter) -> 
   })
 }
 
-pub fn visit_mail_is_true(before: State, after: State, today: time.Date) -> Bool {
+pub fn visit_mail_is_true(before: State, after: State) -> Bool {
   all_new_letters(before, after, (reader_id, letter) => {
-    letter.news.all(news => is_true_and_theirs(before, after, today, reader_id, news))
+    letter.news.all(news => is_true_and_theirs(before, after, letter.morning_of, reader_id, news))
   })
 }
 
 pub fn is_true_and_theirs(
   before: State,
   after: State,
-  today: time.Date,
+  morning_of: time.Date?,
   reader_id: Str,
   news: News,
 ) -> Bool {
@@ -274,8 +274,9 @@ pub fn is_true_and_theirs(
     :taken => was is none
     :moved(from) => was?.day == from and from != visit.day
     :canceled => was?.progress != :canceled and visit.progress is :canceled
-    :today => visit.progress is :planned and visit.day == today
-    :not_done => visit.progress is :planned and visit.day.day_number() + 1 == today.day_number()
+    :today => visit.progress is :planned and visit.day == morning_of
+    :not_done =>
+      visit.progress is :planned and visit.day.day_number() + 1 == morning_of?.day_number()
   }
 
   is_theirs and has_happened and told.chore == visit.chore and told.day == visit.day
@@ -289,10 +290,10 @@ pub fn nobody_hears_of_own_act(before: State, after: State, author: Person) -> B
 
 // A morning's letters are all written in the change that records its date, and that's kept for
 // good.
-pub fn each_morning_once(before: State, after: State) -> Bool {
+pub fn each_morning_once(before: State, after: State, today: time.Date) -> Bool {
   after.mornings.all_old_rows(before.mornings, _ => false)
     and all_new_letters(before, after, (_, letter) => {
       letter.morning_of is not some(date)
-        or (after.mornings.has(date) and not before.mornings.has(date))
+        or (date == today and after.mornings.has(date) and not before.mornings.has(date))
     })
 }

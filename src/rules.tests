@@ -399,18 +399,25 @@ test "nobody is mailed about their own act" {
   expect broken_by("cora", db => put_letter(edit db, "cora", :hard_week)).contains("own act")
 }
 
-fn work_out_monday(edit db: State) {
-  db.mornings.put(week, now)
-  put_letter(edit db, "vic", :no_offer, morning_of: week)
+fn work_out_today(edit db: State) {
+  db.mornings.put(time.date(now), now)
+  put_letter(edit db, "vic", :no_offer, morning_of: time.date(now))
 }
 
 test "no date's morning mail is worked out twice" {
-  expect broken_by("", work_out_monday) == ""
-  expect broken_by("", db => put_letter(edit db, "vic", :no_offer, morning_of: week))
+  expect broken_by("", work_out_today) == ""
+  expect broken_by("", db => put_letter(edit db, "vic", :no_offer, morning_of: time.date(now)))
     .contains("twice")
 
+  monday_late = broken_by("", db => {
+    db.mornings.put(week, now)
+    put_letter(edit db, "vic", :no_offer, morning_of: week)
+  })
+
+  expect monday_late.contains("twice")
+
   var done = sample()
-  done.mornings.put(week, now)
-  expect broken_by("", done, work_out_monday).contains("twice")
-  expect broken_by("", done, db => db.mornings.remove(week)).contains("twice")
+  done.mornings.put(time.date(now), now)
+  expect broken_by("", done, work_out_today).contains("twice")
+  expect broken_by("", done, db => db.mornings.remove(time.date(now))).contains("twice")
 }

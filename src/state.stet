@@ -396,7 +396,7 @@ pub State is saved_state.Stored {
 
     true_mail = tx.keeps_rule(
       "a mail about a visit is true, and is for its family or its volunteer",
-      rules.visit_mail_is_true(before, after, today),
+      rules.visit_mail_is_true(before, after),
     )
     proved require true_mail
 
@@ -408,7 +408,7 @@ pub State is saved_state.Stored {
 
     mornings_once = tx.keeps_rule(
       "no date's morning mail is worked out twice",
-      rules.each_morning_once(before, after),
+      rules.each_morning_once(before, after, today),
     )
     proved require mornings_once
 

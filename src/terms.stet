@@ -2,7 +2,10 @@
 // The code and `State.rules` share the functions in needs.stet, and each of those is proved to
 // agree with this file. So keep it apart from them, and call none of them here.
 import time
+import server/members { Member }
 import ../share/taper { Taper }
+import ./letters { Letter, News }
+import ./roles { Role }
 import ./state { State, Visit, Week }
 
 // The latest setting, unless the one before it was kept on until the end of this week or later.
@@ -171,6 +174,23 @@ pub spec fn holds_a_chore(db: State, week: Week, volunteer_id: Str, family_id: S
       and held.volunteer_id == volunteer_id
       and held.family_id == family_id
   }
+}
+
+// Whether someone may be mailed this piece of a letter, going by their account, their switches and
+// their standing.
+pub spec fn may_be_mailed(db: State, reader: Member, letter: Letter, news: News) -> Bool {
+  switches = db.mail_switches.row(reader.id)
+  is_on = (if letter.morning_of is none { switches?.changes } else { switches?.morning }) != false
+  is_family = db.families.row(reader.id)?.standing == :active
+  is_volunteer = db.volunteers.row(reader.id) == :active
+  has_standing = match news {
+    :visit_to_us(told) => is_family or told.event is :canceled
+    :visit_to_make(told) => is_volunteer or told.event is :canceled
+    :chores_to_take(_) | :no_offer => is_volunteer
+    else => reader.role >= Role.coordinator.rank()
+  }
+
+  is_on and has_standing and not reader.disabled and not reader.invited
 }
 
 // ## Lemmas about counting visits
