@@ -160,6 +160,25 @@ test "mail that was held up has only what its reader may still have" {
   })
 }
 
+// The scene's own relay is only slow once it has the whole mail, so this one is played by hand.
+test "switching off stops a mail that a slow relay has begun to take" {
+  is_on = each(true, false)
+  play(() => {
+    Trio { ann, wes, .. } = with_meals_on(["2027-03-03"])
+    wait(2s)
+    scenarios.listen_at("relay", 2525)
+    start(["SMTP=127.0.0.1:2525"])
+    wes.send(moving(wes, "2027-03-04"))
+    for reply in ["220 Hello", "250 Hello", "250 Sender", "250 Reader"] {
+      _ = scenarios.write("relay", "{reply}\r\n", 2s)
+    }
+
+    ann.send(Server.mail_switches.set(:changes, is_on))
+    heard = scenarios.write("relay", "354 Go on\r\n", 2s).map(it => it.body).join("")
+    expect heard.ends_with("\r\n.\r\n") == is_on
+  })
+}
+
 test "one bad address holds up nobody else, and its mail is kept in case it's mended" {
   response = each(scenarios.PeerResponse.status(550), :status(450))
   play(() => {
