@@ -4,6 +4,8 @@ A web app for a new parents' group, which shares out its volunteers' visits. Fam
 
 A family can turn a volunteer away, and a volunteer can take chores from ten families in a week at most. **The sharing takes no account of either limit.** So a plan may count on an offer that a family can't use, and that family's chore then waits for another volunteer. If it's a first visit, it holds up everyone's second ones.
 
+People are mailed when a visit is taken, moved or canceled, when chores open to them, and at 8:00 if there's something to say about their day. Each has a switch for both kinds, under Account. If the relay is down, mail waits, and is tried again every few minutes. **A crash while sending may repeat a mail,** and so may a relay that takes one and doesn't say so.
+
 ## Starting it
 It's written in Stet, and needs Node 22.15 or later to develop.
 
@@ -11,9 +13,9 @@ It's written in Stet, and needs Node 22.15 or later to develop.
     stet test
     stet prove
 
-Sign in with that address, as the first coordinator, and choose your time zone under Allowance. Everyone else creates an account with a code that's mailed to them, which `stet run` prints, and waits for you to welcome them under Members. Admins give roles there, and can demote or disable each other. The app only sends mail about accounts, so people have to open it to see their visits.
+Sign in with that address, as the first coordinator, and choose your time zone under Allowance. Everyone else creates an account with a code that's mailed to them, which `stet run` prints, and waits for you to welcome them under Members. Admins give roles there, and can demote or disable each other.
 
-src/ is the server. Start at state.stet for the data, rules.stet for how it may change, access.stet for who may see it, and sharing.stet and rounds.stet for the rounds. terms.stet and promises.stet say what the proofs mean. site/ is the page, and share/ is used by both.
+src/ is the server. Start at state.stet for the data, rules.stet for how it may change, access.stet for who may see it, and sharing.stet and rounds.stet for the rounds. change_mail.stet and morning_mail.stet work out the mail, and outbox.stet sends it. terms.stet and promises.stet say what the proofs mean. site/ is the page, and share/ is used by both.
 
 ## What's proved
 No call to the server can break these. They're also checked on every change.
@@ -26,7 +28,10 @@ No call to the server can break these. They're also checked on every change.
 - A visit is never marked done before its day. Once it's marked done, only its volunteer can change it, apart from a coordinator who cancels it in its own week.
 - When a family changes its arrival date, the last one that a coordinator saw stays saved. Only a coordinator can move that on, and only to the date that the family has now.
 - A visit is never erased, or moved to another family, volunteer or week. A family is never erased.
-- Only a coordinator can welcome or remove someone, set the allowance, add extra or confirm. Only a family can change its details, chores and notes, or whom it has turned away. Only a volunteer can make their offer, take a chore in their name and mark it done.
+- Only a coordinator can welcome or remove someone, set the allowance, add extra or confirm. Only a family can change its details, chores and notes, or whom it has turned away. Only a volunteer can make their offer, take a chore in their name and mark it done. Nobody can change someone else's mail switches.
+- A mail about a visit is only written for its family or its volunteer, with the right chore, day and name. It's only written by the change that took, moved or canceled that visit, or on a morning when the visit is still planned for that day or the day before.
+- No mail about a change is written for the person who made it.
+- A morning mail is only written on its own date, and no date's is worked out twice.
 
 A plan is fair at the moment that it's confirmed, whichever call saves it. That's checked as it's saved, too.
 - It goes in rounds, newest baby first, with ties broken as NOTES.md says. Visits that have a volunteer stay where they are.
@@ -47,7 +52,10 @@ These are proved of single functions.
 - Confirming saves just the visits in the proposal that the coordinator's page sent. It only clears a family's mark if that proposal had both of its dates as they are now.
 - Every confirmed visit that a family can still have is open, unless those outnumber the offers. The offers are then shared as fairly as in a plan, among the families that have visits confirmed, and none gets more than was confirmed for it.
 - Only one function can open saved notes. It does so for just the family, a coordinator, and a volunteer in the group who has a planned visit to that family this week and hasn't been turned away by it.
-- For anyone else, a family's notes make no difference to a query's reply or refusal. Nor does its hard week, for anyone but itself and the coordinators. That covers the nine queries listed in src/privacy.stet, which today are all that read the group's data for a member.
+- For anyone else, a family's notes make no difference to a query's reply or refusal. Nor does its hard week, for anyone but itself and the coordinators. That covers the ten queries listed in src/privacy.stet, which today are all that read the group's data for a member.
+- The two functions that write mail can't open saved notes.
+- The check on a mail keeps just what its reader's switches, roles and standing allow, and nothing if their account is disabled. What goes to the relay has only the words that passed that check, and only that reader's address.
+- The families that a coordinator is told have no volunteer are just those that are asking and have none, whether or not their week is hard.
 
 ### Where the proofs stop
 - They take the day from the server's clock and the zone database, and assume that the week doesn't go back by itself. Setting the clock back past a Monday would reopen last week.
@@ -55,6 +63,7 @@ These are proved of single functions.
 - They count every offer as one that any family but the volunteer's own could use, whatever the two limits above allow.
 - A volunteer can still take a chore, read the notes and cancel, at ten families a week that haven't turned them away. A coordinator who is turned away can still read the notes, as a coordinator. A volunteer may well guess that they've been turned away.
 - Extra visits aren't kept secret. They put more chores on the board, from which a volunteer may guess that a family's week is hard.
+- Mail is true when it's written. One that's held up may tell of a visit that has changed since, and a switch can't call back one that the relay has taken.
 - They take a family's word for its arrival date, and a volunteer's that a visit was done.
 - They don't cover data that an earlier release saved. That release let a new zone reopen a week, so its data could break the promises above that aren't checked at run time, until those weeks have ended. A date that was changed under it isn't marked.
 - They take the library's word for the store and for who is signed in, and say nothing of a call that panics, or of how long one takes.
@@ -63,12 +72,14 @@ These are proved of single functions.
 - Only a coordinator can set someone else's name.
 
 ## What's only tested
-Generated weeks are played against both the server and a plain model, src/model.tests, which has its own calendar, allowances and rounds, and checks that volunteers could make every visit in a plan. That's done with and without volunteers who are also parents. They have to agree on which calls are accepted, and on the plan, the board, each family's figures, its closed chores, the mark on its date and which volunteers can read its notes. Scenes and other tests cover the rest.
+Generated weeks are played against both the server and a plain model, src/model.tests, which has its own calendar, allowances and rounds, and checks that volunteers could make every visit in a plan. That's done with and without volunteers who are also parents. They have to agree on which calls are accepted, and on the plan, the board, each family's figures, its closed chores, the mark on its date and which volunteers can read its notes. After each step, src/mail_model.tests says who should have been mailed what, word for word. Scenes and other tests cover the rest.
 - Which day and week it is in a zone, and which roles count as a coordinator.
 - That a call which should work does, and that a refusal says why.
 - That the plan shows each changed date, and that welcoming, confirming or changing the date back clears it.
 - Which chore each visit gets, and that the figures which people are sent are the ones that were proved.
 - That no mutation gives away a family's notes or its hard week, and who sees everything else. That includes whom a family has turned away, and keeping the group's news from someone who hasn't been welcomed. The secrecy tests don't try choosing a password by a mailed link.
+- That mail which should be sent is, with the right words and the right count, at 8:00 if it's the morning's. That it waits out an outage in order, is checked against the data as it is when it's sent, and is dropped on time.
+- That no mail tells which family has a hard week, or that anyone was turned away. A saved letter has no room for either, though a volunteer's count leaves out a family that has turned them away, as their board does.
 - Races, lost replies, crashes, accounts, and all that the page shows.
 
 ## Stet's parts
