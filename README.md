@@ -55,7 +55,7 @@ These are proved of single functions.
 - For anyone else, a family's notes make no difference to a query's reply or refusal. Nor does its hard week, for anyone but itself and the coordinators. That covers the ten queries listed in src/privacy.stet, which today are all that read the group's data for a member.
 - The two functions that write mail can't open saved notes.
 - The check on a mail keeps just what its reader's switches, roles and standing allow, and nothing if their account is disabled. What goes to the relay has only the words that passed that check, and only that reader's address.
-- The families that a coordinator is told have no volunteer are just those that are asking and have none, whether or not their week is hard.
+- The list of families for a coordinator's morning mail has just those that are asking and have no volunteer, whether or not their week is hard.
 
 ### Where the proofs stop
 - They take the day from the server's clock and the zone database, and assume that the week doesn't go back by itself. Setting the clock back past a Monday would reopen last week.

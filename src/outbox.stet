@@ -60,6 +60,7 @@ fn send_oldest(settings: (Mailer, Href)?, reader_id: Str) -> Text? {
       and sent.cc.is_empty()
       and sent.bcc.is_empty()
       and sent.to[0].address == smtp.Address.parse_international(allowed_address)
+      and sent.subject == mail_text.subject(allowed)
       and settings is some((_, links_to))
       and sent.text == mail_text.body(allowed, links_to)
   }
