@@ -3,12 +3,11 @@
 ## Open questions about the spec
 Each line says what the app does for now.
 
-- **Should a morning mail that's held up leave out a visit that has changed since 8:00?** No. It's
-  worked out once, and mail about the change follows it, unless the reader has switched that off.
-- **Is a coordinator mailed before they've accepted their invitation?** No, since the address may be
-  wrong, and they can't sign in to switch mail off.
-- **Is a mail tried again if the relay says that its address is bad?** Yes, until it's dropped, since
-  a full mailbox can look the same. That person's later mail waits behind it.
+- **Can a volunteer lower or clear a usual number below the visits that they've taken with it?** No,
+  since nobody may have more visits than they offered. They first give this week its own number, or
+  cancel a visit, and their page says so.
+- **Can a week that has its own number go back to the usual one?** No. The volunteer can give it the
+  same number, but it no longer follows their usual one.
 
 ## Rules that must always hold
 
@@ -25,6 +24,7 @@ Each line says what the app does for now.
   chore open and hasn't turned them away. Only they can say how many visits they can make, take a
   chore in their name, and mark it done. They can move or cancel it, and can't take their own
   family's.
+- Nobody can change someone else's usual number. Only a volunteer who's in the group can choose one.
 - A **coordinator** sees everything. Only a coordinator can welcome or remove a family or a
   volunteer, set the allowance, add extra visits, and confirm a week. They can also pause a family, and
   cancel a planned visit, or one of this week's that's marked done. A family can't cancel that.
@@ -47,7 +47,10 @@ Each line says what the app does for now.
 - Nobody can take a visit that a coordinator hasn't confirmed, so no two volunteers get the same one.
 - Nobody can take a chore that has closed for lack of offers, and a lack of offers never opens one
   that wasn't confirmed.
-- No volunteer has more visits in a week than they offered.
+- No volunteer has more visits in a week than they offered, whether for that week or as their usual
+  number.
+- A number that a volunteer has given for one week always wins over their usual one, and changing
+  the usual one leaves it as it is.
 - No volunteer comes to hold chores of more than ten families in a week, counting canceled visits.
 - A visit is never marked done before its day.
 - A visit is never erased, or moved to another family or volunteer. A family is never erased.
@@ -101,7 +104,13 @@ Each line says what the app does for now.
 - A family's visits go down its ranking, and start again from the top if there are more visits than
   chores. Volunteers may take them in any order. A family can ask for fewer than it's allowed.
 - A volunteer offers up to seven visits, for this week or next, and no fewer than they've taken.
-  Only this week can be confirmed, and nothing carries over.
+  Only this week can be confirmed, and neither a plan nor a visit to spare carries over.
+- A volunteer can also choose a *usual number*, from zero to seven, or none, which everyone starts
+  with. It's their offer for this week and every later one, apart from any that has its own number,
+  even zero. Choosing, changing or clearing it applies at once, confirms nothing and mails nobody.
+  It counts for nothing while they're removed, and counts again if they're welcomed back.
+- A volunteer's page and the coordinators' table of offers say "usual" beside a week's number that
+  comes from the usual one. Pressing that same number gives it to the week as its own.
 - If anything changes after a week is confirmed, visits that have a volunteer stay, and the rest are
   shared again for a coordinator to confirm. Pausing or a lower allowance closes open chores at once.
 - Whenever the open chores outnumber the visits still on offer, those offers are shared by the
@@ -148,16 +157,21 @@ Each line says what the app does for now.
   - A family is told of today's planned visits.
   - A volunteer is told of today's planned visits, yesterday's that are still planned, even on a
     Monday, and their count if it's above zero. On Saturday they're reminded if they haven't said
-    how many visits they can make next week. Zero is an answer.
+    how many visits they can make next week. Zero is an answer, and so is a usual number. If next
+    week's offer comes from a usual number above zero, they're told that number instead.
   - A coordinator is told that there's a plan or a date to confirm, which asking families have no
     volunteer, and how many sign-ups are waiting. A family and a volunteer are a sign-up each.
     There's a plan to confirm whenever their page asks for that, even if it's a smaller one.
+- A morning mail that's held up still lists a visit that has changed since 8:00. Mail about the
+  change follows it, unless the reader has switched that off.
 - Under Account, each person has a switch for mail about changes, and one for the morning mail. Both
   start on. Mail about accounts ignores them.
 - A family or a volunteer who's waiting or removed gets only cancellations in that role. A disabled
-  account gets nothing.
+  account gets nothing, and nor does a coordinator who hasn't accepted their invitation.
 - Switches, roles and standing are checked when a mail is worked out, and again when it's sent. A
   morning mail then loses the parts for roles that its reader no longer has.
 - Nothing waits for mail. It's tried again, through restarts, in order for each person, and one bad
   address holds up nobody else. A morning mail is dropped when its day ends, and any other after 48
   hours.
+- A mail is tried until it's dropped even if the relay says that its address is bad, since a full
+  mailbox can look the same. That person's later mail waits behind it.
