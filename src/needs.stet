@@ -129,5 +129,5 @@ pub fn spare_visits_of(db: State, week: Week, volunteer_id: Str) -> Size {
   claim result == terms.spare_visits_of(db, week, volunteer_id)
 
   if db.volunteers.get(volunteer_id) != :active { return 0 }
-  max(0, (db.offers.get((week, volunteer_id)) else 0) - db.taken_by(week, volunteer_id))
+  max(0, (db.offered(week, volunteer_id) else 0) - db.taken_by(week, volunteer_id))
 }

@@ -219,14 +219,18 @@ pub fn within_allowances(before: State, after: State, old_week: Week, week: Week
     })
 }
 
-// This can be broken by taking a chore, or by lowering an offer.
-pub fn within_offers(before: State, after: State) -> Bool {
+// This can be broken by taking a chore, or by lowering an offer or a usual number.
+pub fn within_offers(before: State, after: State, week: Week) -> Bool {
   all_new_visits(before, after, visit => is_within_offer(after, visit.week, visit.volunteer_id))
     and after.offers.all_changes(before.offers, (key, _, _) => is_within_offer(after, key.0, key.1))
+    and after.usual_offers.all_changes(
+      before.usual_offers,
+      (id, _, _) => is_within_offer(after, week, id),
+    )
 }
 
 fn is_within_offer(db: State, week: Week, volunteer_id: Str) -> Bool {
-  db.taken_by(week, volunteer_id) <= (db.offers.get((week, volunteer_id)) else 0)
+  db.taken_by(week, volunteer_id) <= (db.offered(week, volunteer_id) else 0)
 }
 
 // Going back to a family is always allowed, since that opens no more notes.

@@ -290,6 +290,18 @@ test "no volunteer has more visits than they offered" {
   expect broken_by("vic", booked_up, db => db.offers.put((week, "vic"), 0)).contains("they offered")
 }
 
+test "no volunteer has more visits than a usual number that's their offer" {
+  var db = under_way()
+  db.usual_offers.put("vic", 1)
+  expect broken_by("vic", db, it => it.usual_offers.put("vic", 0)) == ""
+
+  db.offers.remove((week, "vic"))
+  expect broken_by_taking("vic", visit_to("bo"), db).contains("than they offered")
+  expect broken_by("vic", db, it => it.usual_offers.put("vic", 0)).contains("they offered")
+  expect broken_by("vic", db, it => it.usual_offers.remove("vic")).contains("they offered")
+  expect broken_by("vic", db, at: now + 24h * 7, it => it.usual_offers.remove("vic")) == ""
+}
+
 // Vic has taken and canceled a visit to Ann, and to this many other families.
 fn after_canceling(others: Int) -> State {
   var db = sample()

@@ -124,6 +124,9 @@ pub type State {
   pub volunteers: store.Table<Text, Standing> = store.Table(),
   pub offers: store.Table<(Week, Text), OfferedVisits> = store.Table(),  // by volunteer
 
+  // By volunteer. It stands in for a week that has no row in `offers`, so read both by `offered`.
+  pub usual_offers: store.Table<Text, OfferedVisits> = store.Table(),
+
   // When each family said that its week was hard, and what a coordinator has added for it.
   pub hard_weeks: store.Table<(Week, Text), Moment> = store.Table(),
   pub extras: store.Table<(Week, Text), ExtraVisits> = store.Table(),
@@ -194,6 +197,11 @@ pub fn State.taken_by(self, week: Week, volunteer_id: Str) -> Size {
   @visits.count_by(it => it.volunteer, (week, volunteer_id))
 }
 
+// A volunteer's offer for this week or a later one, or none if they haven't said.
+pub fn State.offered(self, week: Week, volunteer_id: Str) -> OfferedVisits? {
+  if @offers.get((week, volunteer_id)) is some(own) { own } else { @usual_offers.get(volunteer_id) }
+}
+
 pub fn State.has_taken_from(self, week: Week, volunteer_id: Str, family_id: Str) -> Bool {
   claim result == terms.has_taken_from(self, week, volunteer_id, family_id)
 
@@ -248,6 +256,7 @@ pub State is saved_state.Stored {
       notes: _,
       volunteers: _,
       offers: _,
+      usual_offers: _,
       hard_weeks: _,
       extras: _,
       shares: _,
@@ -378,7 +387,7 @@ pub State is saved_state.Stored {
 
     within_offers = tx.keeps_rule(
       "no volunteer has more visits than they offered",
-      rules.within_offers(before, after),
+      rules.within_offers(before, after, week),
     )
     proved require within_offers
 

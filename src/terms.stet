@@ -105,9 +105,14 @@ pub spec fn is_anyone_waiting(db: State, today: time.Date) -> Bool {
   }
 }
 
+// A week's own number wins over the usual one, even if it's zero.
+pub spec fn offer(db: State, week: Week, id: Str) -> Int {
+  db.offers.row((week, id)) else (db.usual_offers.row(id) else 0)
+}
+
 // What a volunteer who is in the group has offered, and not yet taken.
 pub spec fn spare_visits_of(db: State, week: Week, id: Str) -> Int {
-  offered = if db.volunteers.row(id) == :active { db.offers.row((week, id)) else 0 } else { 0 }
+  offered = if db.volunteers.row(id) == :active { offer(db, week, id) } else { 0 }
   offered - min(offered, visits_by(db, week, id))
 }
 

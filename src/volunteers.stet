@@ -37,3 +37,21 @@ export mutation offer(edit db: State, edit tx: Tx, week: Week, visits: OfferedVi
 
   db.offers.put((week, tx.user_id), visits)
 }
+
+// None clears it.
+export mutation set_usual(edit db: State, edit tx: Tx, visits: OfferedVisits?) {
+  access.check_volunteer(db, tx.user_id)
+  if visits is some(usual) {
+    db.usual_offers.put(tx.user_id, usual)
+  } else {
+    db.usual_offers.remove(tx.user_id)
+  }
+
+  week = db.today(tx.now).monday()
+  taken = db.taken_by(week, tx.user_id)
+  if (db.offered(week, tx.user_id) else 0) < taken {
+    fail calls.invalid(
+      "You've already taken {taken.with_noun("visit", "visits")} this week. Give this week its own number first."
+    )
+  }
+}

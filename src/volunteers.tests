@@ -12,6 +12,12 @@ pub fn offer_this_week(volunteer: TestClient, visits: Int) {
   volunteer.send(Server.volunteers.offer(week, visits))
 }
 
+pub fn usual_volunteer(coordinator: TestClient, name: Str, visits: OfferedVisits) -> TestClient {
+  volunteer = welcomed_volunteer(coordinator, name)
+  volunteer.send(Server.volunteers.set_usual(visits))
+  volunteer
+}
+
 test "a volunteer offers visits for two weeks, and the second comes round" with test_tabs {
   play(() => {
     vic = welcomed_volunteer(signed_in("admin"), "vic")
