@@ -67,6 +67,7 @@ pub fn make_awkward_calls(outsiders: [TestClient]) {
   for outsider in outsiders {
     _ = outsider.post_call(Server.allowance.set_zone(calls.Edit.of("UTC", "Asia/Tokyo")))
     _ = outsider.post_call(Server.families.set_most_visits(2))
+    _ = outsider.post_call(Server.volunteers.set_usual(2))
   }
 }
 
@@ -104,6 +105,7 @@ fn set_up_users(name: Str) -> Customer {
   // Visits come from one pool. With plenty to go round, a family's share doesn't depend on others'.
   family.send(Server.families.set_most_visits(2))
   volunteer = offering_volunteer(admin, "helper-{name}", 4)
+  volunteer.send(Server.volunteers.set_usual(3))
   confirm_week(admin)
   admin.send(Server.group.decide_family(calls.Seen.of(listed_family(admin, "stand-in")), false))
   make_visits(volunteer, listed_family(admin, name).id)

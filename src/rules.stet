@@ -84,6 +84,17 @@ pub fn own_offers(before: State, after: State, author: Person) -> Bool {
   })
 }
 
+pub fn own_usual_offers(before: State, after: State, author: Person) -> Bool {
+  after.usual_offers.all_changes(before.usual_offers, (id, _, _) => {
+    id == author.id and before.volunteers.get(id) == :active
+  })
+}
+
+pub fn weekly_offers_stay(before: State, after: State) -> Bool {
+  after.usual_offers.all_changes(before.usual_offers, (_, _, _) => false)
+    or after.offers.all_changes(before.offers, (_, _, _) => false)
+}
+
 pub fn coordinator_confirms(before: State, after: State, author: Person) -> Bool {
   after.shares.all_changes(before.shares, (_, _, _) => author.is_coordinator)
 }

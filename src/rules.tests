@@ -128,6 +128,35 @@ test "only a volunteer can say how many visits they can make" {
   expect broken_by("ann", db => db.offers.put((week, "ann"), 5)).contains("how many visits")
 }
 
+test "only a volunteer in the group can change their usual number" {
+  var db = sample()
+  db.volunteers.put("wes", :active)
+  db.usual_offers.put("vic", 2)
+  (user_id, standing) =
+    (each("vic", "wes", "cora"), each(state.Standing.active, :waiting, :removed))
+  db.volunteers.put("vic", standing)
+  for broken in [
+    broken_by(user_id, db, it => it.usual_offers.put("vic", 3)),
+    broken_by(user_id, db, it => it.usual_offers.remove("vic")),
+  ] {
+    expect if user_id == "vic" and standing is :active {
+      broken == ""
+    } else {
+      broken.contains("their usual number")
+    }
+  }
+}
+
+test "changing a usual number leaves each week's own number as it is" {
+  is_removed = each(false, true)
+  broken = broken_by("vic", db => {
+    db.usual_offers.put("vic", 2)
+    if is_removed { db.offers.remove((week, "vic")) } else { db.offers.put((week, "vic"), 2) }
+  })
+
+  expect broken.contains("each week's own number")
+}
+
 fn set_shares(edit db: State, ann: Int, bo: Int) {
   if ann > 0 { db.shares.put((week, "ann"), ann) }
   if bo > 0 { db.shares.put((week, "bo"), bo) }

@@ -326,6 +326,18 @@ pub State is saved_state.Stored {
     )
     proved require own_offers
 
+    own_usual_offers = tx.keeps_rule(
+      "only a volunteer in the group can change their usual number",
+      rules.own_usual_offers(before, after, author),
+    )
+    proved require own_usual_offers
+
+    weekly_offers_stay = tx.keeps_rule(
+      "changing a usual number leaves each week's own number as it is",
+      rules.weekly_offers_stay(before, after),
+    )
+    proved require weekly_offers_stay
+
     confirmed = tx.keeps_rule(
       "only a coordinator can confirm visits",
       rules.coordinator_confirms(before, after, author),
