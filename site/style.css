@@ -58,10 +58,11 @@ main section:not(.card) { padding-top: 0; border-top: 0 }
 .choices { --gap: 0.4rem }
 .choices button { border-radius: 2rem; font-weight: 400 }
 
-.offer { display: grid; gap: 0.5rem }
-.offer p { display: flex; gap: 0.5rem; margin: 0 }
+.offer { display: grid; gap: 0.5rem; align-content: start }
+.offer p { display: flex; flex-wrap: wrap; gap: 0 0.5rem; align-items: center; min-height: 1.5rem; margin: 0 }
 .offer .segmented { display: flex }
 .offer button { flex: 1; min-width: 0; padding-inline: 0 }
+.offer button.none { flex: 2 }
 .offer [aria-pressed=true] { background: var(--primary); color: var(--primary-foreground) }
 
 .visits { display: grid; gap: 0.5rem; margin: 0; padding: 0; list-style: none }

@@ -136,6 +136,26 @@ test "the tables of offers and past weeks fit a phone, held either way" {
   })
 }
 
+test "usual numbers fit a phone, held either way" {
+  set_time_limit(2m)
+  play(() => {
+    Cast { volunteer, .. } = busy_week()
+    volunteer.send(Server.volunteers.set_usual(2))
+    wait(24h * 14)
+    tab = volunteer.open_tab("/volunteer")
+    var too_wide = List<Int>()
+    for width in [320, 360, 430, 667, 844, 932, 1280] {
+      tab.resize(width, 740)
+      expect tab.count(css(".offer .badge")) == 2
+      if tab.overflows_horizontally(css("html, .offer, .offer :is(p, .segmented, button)")) {
+        too_wide.push(width)
+      }
+    }
+
+    expect too_wide == []
+  })
+}
+
 test "a family's name of 100 unbroken letters fits a phone" {
   play(() => {
     (coordinator, name) = (signed_in("admin"), "W".repeat(100))

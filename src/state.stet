@@ -202,6 +202,11 @@ pub fn State.offered(self, week: Week, volunteer_id: Str) -> OfferedVisits? {
   if @offers.get((week, volunteer_id)) is some(own) { own } else { @usual_offers.get(volunteer_id) }
 }
 
+// Whether that offer comes from their usual number.
+pub fn State.offers_usual(self, week: Week, volunteer_id: Str) -> Bool {
+  @usual_offers.has(volunteer_id) and not @offers.has((week, volunteer_id))
+}
+
 pub fn State.has_taken_from(self, week: Week, volunteer_id: Str, family_id: Str) -> Bool {
   claim result == terms.has_taken_from(self, week, volunteer_id, family_id)
 

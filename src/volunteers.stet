@@ -10,16 +10,25 @@ export mutation sign_up(user: User, edit db: State) {
 }
 
 // `visits` is none until the volunteer has said.
-pub data Offer { week: Week, visits: OfferedVisits?, taken: Int }
-pub data Offers { this_week: Offer, next_week: Offer }
+pub data Offer { week: Week, visits: OfferedVisits?, is_usual: Bool, taken: Int }
+pub data Offers { this_week: Offer, next_week: Offer, usual: OfferedVisits? }
 
 export query offers(user: User, db: State, now: Now) -> Offers {
   week = db.today(now).monday()
-  Offers { this_week: own_offer(db, user, week), next_week: own_offer(db, user, next_week(week)) }
+  Offers {
+    this_week: own_offer(db, user, week),
+    next_week: own_offer(db, user, next_week(week)),
+    usual: db.usual_offers.get(user.id),
+  }
 }
 
 fn own_offer(db: State, user: User, week: Week) -> Offer {
-  Offer { week, visits: db.offers.get((week, user.id)), taken: db.taken_by(week, user.id) }
+  Offer {
+    week,
+    visits: db.offered(week, user.id),
+    is_usual: db.offers_usual(week, user.id),
+    taken: db.taken_by(week, user.id),
+  }
 }
 
 // The page names the week, so that a screen left open on Sunday can't make an offer for Monday's.

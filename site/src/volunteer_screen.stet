@@ -5,7 +5,7 @@ import ../../src/visits
 import ../../src/volunteers
 import ./home_screen { WaysToJoin }
 import ./layout { Shell }
-import ./offers { OfferPicker }
+import ./offers { OfferPicker, UsualPicker }
 import ./open_chores { OpenChores }
 import ./parts { StandingNotice }
 import ./private_notes { FamilyNotes }
@@ -30,6 +30,7 @@ view VolunteerScreen() at "/volunteer" in Shell {
       <div class="columns">
         <OfferPicker label="This week" offer={@offers.this_week}/>
         <OfferPicker label="Next week" offer={@offers.next_week}/>
+        <UsualPicker offers={@offers}/>
       </div>
     </section>
     if not @visits.is_empty() {
