@@ -6,7 +6,15 @@ import ./account
 import ./state { State, Week, next_week }
 
 // An offer is none until the volunteer has said.
-pub data VolunteerLine { key id: Text, name: Text, this_week: Int?, taken: Int, next_week: Int? }
+pub data VolunteerLine {
+  key id: Text,
+  name: Text,
+  this_week: Int?,
+  is_this_week_usual: Bool,
+  taken: Int,
+  next_week: Int?,
+  is_next_week_usual: Bool,
+}
 
 pub VolunteerLine is fields.Fields
 
@@ -16,9 +24,11 @@ export query volunteers(_: Staff, db: State, now: Now) -> List<VolunteerLine> {
   active.map(id => VolunteerLine {
     id,
     name: account.name_of(db, id),
-    this_week: db.offers.get((week, id)).map(visits => Int(visits)),
+    this_week: db.offered(week, id).map(visits => Int(visits)),
+    is_this_week_usual: db.offers_usual(week, id),
     taken: db.taken_by(week, id),
-    next_week: db.offers.get((next_week(week), id)).map(visits => Int(visits)),
+    next_week: db.offered(next_week(week), id).map(visits => Int(visits)),
+    is_next_week_usual: db.offers_usual(next_week(week), id),
   })
 }
 

@@ -1,11 +1,13 @@
 import test_tabs { css }
 import server/scenarios { wait }
+import ./account { signed_in }
 import ./board { confirmed_group }
 import ./families { date }
 import ./group { decide_on_volunteer, welcomed_volunteer }
 import ./main { play }
+import ./plan { offering_volunteer }
 import ./visits { first_visit }
-import ./volunteers
+import ./volunteers { usual_volunteer }
 import ../share/chores
 
 with scenarios, test_tabs
@@ -34,5 +36,26 @@ test "a coordinator sees who has offered, and later how the week went" {
     wait(24h * 14)
     expect group.admin.open_tab("/plan").texts(css("#past tbody tr > *"))
       == ["Mar 1 – Mar 7", "4", "2", "1"]
+  })
+}
+
+test "the table of offers says which numbers are usual ones" {
+  play(() => {
+    cat = signed_in("admin")
+    wes = offering_volunteer(cat, "wes", 1)
+    wes.send(Server.volunteers.set_usual(3))
+    _ = (usual_volunteer(cat, "xia", 2), usual_volunteer(cat, "rex", 2))
+    decide_on_volunteer(cat, "rex", false)
+    usual_volunteer(cat, "yan", 0).send(Server.volunteers.offer(date("2027-03-08"), 4))
+    tab = cat.open_tab("/plan")
+    expect tab.texts(css("#offers tbody tr > *")) == [
+      "wes", "1", "0", "3, usual",
+      "xia", "2, usual", "0", "2, usual",
+      "yan", "0, usual", "0", "4",
+    ]
+
+    wes.send(Server.volunteers.set_usual(none))
+    tab.reload()
+    expect tab.texts(css("#offers tbody tr > *"))[..4] == ["wes", "1", "0", "Hasn't said"]
   })
 }

@@ -139,16 +139,22 @@ test "the tables of offers and past weeks fit a phone, held either way" {
 test "usual numbers fit a phone, held either way" {
   set_time_limit(2m)
   play(() => {
-    Cast { volunteer, .. } = busy_week()
+    Cast { coordinator, volunteer, .. } = busy_week()
     volunteer.send(Server.volunteers.set_usual(2))
+    rename(volunteer, long_name)
     wait(24h * 14)
-    tab = volunteer.open_tab("/volunteer")
-    var too_wide = List<Int>()
-    for width in [320, 360, 430, 667, 844, 932, 1280] {
-      tab.resize(width, 740)
-      expect tab.count(css(".offer .badge")) == 2
-      if tab.overflows_horizontally(css("html, .offer, .offer :is(p, .segmented, button)")) {
-        too_wide.push(width)
+    screens: List<(TestClient, Text)> = [(volunteer, "/volunteer"), (coordinator, "/plan")]
+    var too_wide = List<Text>()
+    for (person, address) in screens {
+      tab = person.open_tab(address)
+      for width in [320, 360, 430, 667, 844, 932, 1280] {
+        tab.resize(width, 740)
+        expect tab.count(css(".offer .badge, #offers td", text: "2, usual")) == 2
+        if tab.overflows_horizontally(
+          css("html, .offer :is(p, .segmented, button), #offers :is(.data-table, td)")
+        ) {
+          too_wide.push("{address} at {width}")
+        }
       }
     }
 

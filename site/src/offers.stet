@@ -11,7 +11,7 @@ pub view OfferPicker(label: Str, offer: Offer) {
       <strong>{label}</strong>
       <span class="muted">{wording.week_dates(offer.week)}</span>
       if offer.is_usual and @pending is none and offer.visits is some(usual) {
-        <span class="badge">"{usual}, usual"</span>
+        <span class="badge">{wording.offer(usual, is_usual: true)}</span>
       }
     </p>
     <div class="segmented" role="group" aria-label="Visits {label.lower_ascii()}">

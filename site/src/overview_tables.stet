@@ -17,16 +17,20 @@ pub view OfferTable(volunteers: List<VolunteerLine>) {
     view cell(line, field) {
       match field {
         "name" => <strong>{line.name}</strong>
-        "this_week" => <Offered visits={line.this_week}/>
+        "this_week" => <Offered visits={line.this_week} is_usual={line.is_this_week_usual}/>
         "taken" => "{line.taken}"
-        else => <Offered visits={line.next_week}/>
+        else => <Offered visits={line.next_week} is_usual={line.is_next_week_usual}/>
       }
     }
   </data_table.Table>
 }
 
-view Offered(visits: Int?) {
-  if visits is some(count) { "{count}" } else { <span class="muted">"Hasn't said"</span> }
+view Offered(visits: Int?, is_usual: Bool) {
+  if visits is some(count) {
+    {wording.offer(count, is_usual)}
+  } else {
+    <span class="muted">"Hasn't said"</span>
+  }
 }
 
 pub view PastWeekTable(weeks: List<PastWeek>) {
