@@ -58,6 +58,7 @@ main section:not(.card) { padding-top: 0; border-top: 0 }
 .choices { --gap: 0.4rem }
 .choices button { border-radius: 2rem; font-weight: 400 }
 
+.columns:has(> .offer) { --column-width: 18rem }
 .offer { display: grid; gap: 0.5rem; align-content: start }
 .offer p { display: flex; flex-wrap: wrap; gap: 0 0.5rem; align-items: center; min-height: 1.5rem; margin: 0 }
 .offer .segmented { display: flex }
