@@ -14,7 +14,7 @@ import ./needs
 import ./outbox
 import ./plan
 import ./rules
-import ./state { database, State, next_week }
+import ./state { database, State, Week, next_week }
 import ./terms
 
 // `State.morning_alarm` has just this row.
@@ -114,11 +114,16 @@ fn for_volunteer(db: State, today: time.Date, id: Str, count: Int) -> List<News>
   )
 
   if count > 0 { news.push(:chores_to_take(count)) }
-  if today.weekday() == saturday and not db.offers.has((next_week(today.monday()), id)) {
-    news.push(:no_offer)
+  if today.weekday() == saturday and reminder(db, next_week(today.monday()), id) is some(it) {
+    news.push(it)
   }
 
   news
+}
+
+fn reminder(db: State, week: Week, id: Str) -> News? {
+  visits = db.offered(week, id) else return :no_offer
+  if db.offers_usual(week, id) and visits > 0 { :usual_offer(visits) } else { none }
 }
 
 fn for_coordinators(db: State, today: time.Date) -> List<News> {

@@ -13,7 +13,7 @@ import ./outbox { Inboxes, family_with_notes, reader_of, wait_until }
 import ./plan { confirm_week, offer_as_parent, offering_volunteer, proposed_visits }
 import ./state { FamilyDetails }
 import ./turning_away { turn_away_first }
-import ./volunteers
+import ./volunteers { usual_volunteer }
 
 with scenarios
 
@@ -92,6 +92,41 @@ test "on Saturday, a volunteer in the group is reminded if they haven't answered
       "yan: You haven't said how many visits you can make next week. Zero is an answer too.",
     ]
     expect morning(7) == [to_cat]
+  })
+}
+
+test "on Saturday, a usual number above zero is told in place of the reminder" {
+  play(() => {
+    cat = signed_in("admin")
+    _ = (
+      usual_volunteer(cat, "wes", 2),
+      usual_volunteer(cat, "xia", 0),
+      welcomed_volunteer(cat, "yan"),
+    )
+    usual_volunteer(cat, "zed", 2).send(Server.volunteers.offer(date("2027-03-08"), 1))
+    expect morning(5) == []
+    expect morning(6) == [
+      "wes: You're down for 2 visits next week, your usual number. Change it if you'll be away.",
+      "yan: You haven't said how many visits you can make next week. Zero is an answer too.",
+    ]
+    expect morning(7) == []
+  })
+}
+
+test "a volunteer is only told their usual number while they're in the group" {
+  play(() => {
+    cat = signed_in("admin")
+    wes = usual_volunteer(cat, "wes", 2)
+    decide_on_volunteer(cat, "wes", false)
+    expect morning(6) == []
+    decide_on_volunteer(cat, "wes", true)
+    wes.send(Server.volunteers.set_usual(1))
+    wait_until(13, "07:59")
+    var inboxes = Inboxes()
+    wait(1m)
+    expect inboxes.new_mail().map(it => it.body.lines()[..2].join(" ")) == [
+      "You're down for 1 visit next week, your usual number. Change it if you'll be away. https://app.example/volunteer",
+    ]
   })
 }
 

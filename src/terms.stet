@@ -191,7 +191,7 @@ pub spec fn may_be_mailed(db: State, reader: Member, letter: Letter, news: News)
   has_standing = match news {
     :visit_to_us(told) => is_family or told.event is :canceled
     :visit_to_make(told) => is_volunteer or told.event is :canceled
-    :chores_to_take(_) | :no_offer => is_volunteer
+    :chores_to_take(_) | :no_offer | :usual_offer(_) => is_volunteer
     else => reader.role >= Role.coordinator.rank()
   }
 
