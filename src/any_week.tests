@@ -20,6 +20,7 @@ import ./hard_weeks
 import ./allowance
 import ./board
 import ./family_week
+import ./overview
 import ./turning_away
 import ./volunteers
 
@@ -90,6 +91,7 @@ fn Town.take_step(edit self, step: Step) {
   plan = @admin.send(Server.plan.this_week())
   check_rules(plan)
   @compare_plan(plan)
+  @compare_offers()
   for who in everyone {
     @compare_family(who)
     @compare_volunteer(who)
@@ -102,6 +104,8 @@ fn Town.act(edit self, step: Step) {
     :offer(who, visits) => @volunteers[who].send(Server.volunteers.offer(monday, visits))
     :offer_for_next_week(who, visits) =>
       @volunteers[who].send(Server.volunteers.offer(date_of(7 * @model.week() + 7), visits))
+    :set_usual(who, visits) =>
+      @volunteers[who].send(Server.volunteers.set_usual(visits.map(it => state.OfferedVisits(it))))
     :confirm => confirm_week(@admin)
     :take_chore(who, family) => @take_chore(who, family)
     :change_visit(latest_but, change) => if latest_but < @visit_ids.size {
@@ -191,6 +195,28 @@ fn Town.compare_plan(self, plan: Plan) {
   }
 }
 
+// What each volunteer's page and the coordinators' table say of this week and next.
+fn Town.compare_offers(self) {
+  lines = @admin.send(Server.overview.volunteers())
+  for who in everyone {
+    listed = lines.first_where(it => it.id == @volunteer_ids[who])
+    expect (listed is not none) == @model.is_volunteer_in[who]
+    line = listed else continue
+    expected = [@model.week(), @model.week() + 1].map(
+      week => (@model.offer(week, who), @model.is_usual(week, who))
+    )
+    expect expected
+      == [(line.this_week, line.is_this_week_usual), (line.next_week, line.is_next_week_usual)]
+    expect line.taken <= (line.this_week else 0)
+
+    own = @volunteers[who].send(Server.volunteers.offers())
+    expect expected == [own.this_week, own.next_week].map(
+      it => (it.visits.map(visits => Int(visits)), it.is_usual)
+    )
+    expect own.usual.map(visits => Int(visits)) == @model.usual[who]
+  }
+}
+
 fn Town.compare_family(self, who: Who) {
   ours = @families[who].send(Server.family_week.ours())
   expect (ours.allowance, ours.limit) == (@model.allowance(who), @model.limit(who))
@@ -244,7 +270,7 @@ test "whatever people do, the server agrees with the model" (steps: List<Step>, 
 fn likely_step(edit rng: random.Rng) -> Step {
   (who, other, few) = (rng.below(3), rng.below(3), rng.below(4))
   is_mostly = rng.below(4) > 0
-  match rng.below(52) {
+  match rng.below(57) {
     0..=4 => :offer(who, max(few, rng.below(4)))
     5 => :offer_for_next_week(who, few)
     6..=9 => :confirm
@@ -264,6 +290,7 @@ fn likely_step(edit rng: random.Rng) -> Step {
     48 => :say_hard(who, is_mostly)
     49 => :switch_mail(who, few < 2, rng.below(2) == 0)
     50..=51 => :pass_time(:days(1))
+    52..=56 => :set_usual(who, if is_mostly { few } else { none })
     else => :pass_time(:until_monday)
   }
 }

@@ -36,6 +36,7 @@ pub type VisitChange =
 pub type Step =
   | offer(Who, Few)
   | offer_for_next_week(Who, Few)
+  | set_usual(Who, Few?)
   | confirm
   | take_chore(volunteer: Who, family: Who)
   | change_visit(latest_but: Few, change: VisitChange)
@@ -90,6 +91,7 @@ pub data Model {
   taper: Taper = Taper {},
   next_taper: Taper = Taper {},
   offers: Map<(Int, Int), Int> = Map(),
+  usual: List<Int?> = [none, none, none],
   extras: Map<(Int, Int), Int> = Map(),
   shares: Map<(Int, Int), Int> = Map(),
   visits: List<Visit> = [],
@@ -128,9 +130,17 @@ fn Model.taken_by(self, volunteer: Who) -> Int {
   @live_visits().count(it => it.volunteer == volunteer)
 }
 
+pub fn Model.is_usual(self, week: Int, volunteer: Who) -> Bool {
+  @usual[volunteer] is not none and not @offers.has((week, volunteer))
+}
+
+pub fn Model.offer(self, week: Int, volunteer: Who) -> Int? {
+  if @is_usual(week, volunteer) { @usual[volunteer] } else { @offers.get((week, volunteer)) }
+}
+
 pub fn Model.spare(self, volunteer: Who) -> Int {
   if not @is_volunteer_in[volunteer] { return 0 }
-  (@offers.get((@week(), volunteer)) else 0) - @taken_by(volunteer)
+  (@offer(@week(), volunteer) else 0) - @taken_by(volunteer)
 }
 
 pub const everyone: List<Who> = [0, 1, 2]
@@ -229,6 +239,10 @@ pub fn Model.after(self, step: Step) -> Model? {
     :offer_for_next_week(who, visits) => {
       if not @is_volunteer_in[who] { return none }
       next.offers[(week + 1, who)] = visits
+    }
+    :set_usual(who, visits) => {
+      next.usual[who] = visits.map(it => Int(it))
+      if not @is_volunteer_in[who] or next.spare(who) < 0 { return none }
     }
     :confirm => for family, visits in @proposal() {
       next.shares[(week, family)] = visits
