@@ -108,6 +108,10 @@ export mutation take_chore(
     terms.visits_to(db, week, family_id) <= terms.allowance(db, week, family_id)
   }
 
+  claim if succeeds {
+    terms.visits_by(db, week, tx.user_id) <= terms.offer(db, week, tx.user_id)
+  }
+
   today = db.today(tx.now)
   access.check_may_help(db, tx.user_id, family_id)
   check_day(day, today)
@@ -121,6 +125,7 @@ export mutation take_chore(
   id = tx.new_id()
   db.visits.insert(id, visit)
   proof terms.one_row_adds_one_visit(before, db, today.monday(), family_id, id)
+  proof terms.one_row_adds_one_to_make(before, db, today.monday(), tx.user_id, id)
   if is_new_family and db.families_taken_from(today.monday(), tx.user_id) > most_families {
     fail calls.invalid(
       "You've taken chores from {most_families} different families this week, counting canceled visits. That's the limit, so choose one of those families."

@@ -35,7 +35,7 @@ pub table News.audience(self) -> Audience {
   :visit_to_us(_)                      => :family
   :visit_to_make(_)                    => :volunteer
   :chores_to_take(_) or :no_offer      => :volunteer
-  :usual_offer(_) => :volunteer
+  :usual_offer(_)                      => :volunteer
   :hard_week                           => :coordinator
   :plan_to_confirm or :date_to_confirm => :coordinator
   :no_volunteer(_) or :sign_ups(_)     => :coordinator

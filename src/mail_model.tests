@@ -145,11 +145,15 @@ fn for_volunteer(group: Model, who: Who) -> List<Text> {
   lines.append(count_line(group, who))
   if group.today().floor_mod(7) == 5 and not group.offers.has((group.week() + 1, who)) {
     match group.usual[who] {
-      none => lines.push("You haven't said how many visits you can make next week. Zero is an answer too.")
+      none => lines.push(
+        "You haven't said how many visits you can make next week. Zero is an answer too."
+      )
       some(0) => {}
       some(usual) => {
         visits: Text = if usual == 1 { "1 visit" } else { "{usual} visits" }
-        lines.push("You're down for {visits} next week, your usual number. Change it if you'll be away.")
+        lines.push(
+          "You're down for {visits} next week, your usual number. Change it if you'll be away."
+        )
       }
     }
   }

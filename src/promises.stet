@@ -17,6 +17,15 @@ spec fn is_within_allowance(db: State, week: Week, id: Str) -> Bool {
   terms.visits_to(db, week, id) <= terms.allowance(db, week, id)
 }
 
+// No volunteer has more visits this week than they're offering, however that was said.
+pub spec fn is_within_offers(db: State, this_week: Week) -> Bool {
+  every id: Text { is_within_offer(db, this_week, id) }
+}
+
+spec fn is_within_offer(db: State, week: Week, id: Str) -> Bool {
+  terms.visits_by(db, week, id) <= terms.offer(db, week, id)
+}
+
 // Whoever has left the group has no visit still planned for this week.
 pub spec fn has_only_members_visits(db: State, this_week: Week) -> Bool {
   every id: Text {
@@ -166,7 +175,7 @@ pub proof fn a_fair_plan_passes_nobody_over(
 
 pub proof fn a_new_group_is_sound(week: Week) {
   claim is_sound(State {}, week) and has_only_members_visits(State {}, week)
-  claim has_only_welcome_visits(State {}, week)
+  claim has_only_welcome_visits(State {}, week) and is_within_offers(State {}, week)
 }
 
 // A week ends without any change being made.
@@ -178,6 +187,17 @@ pub proof fn it_stays_sound_as_time_passes(db: State, week: Week, later: Week) {
 
   claim if is_sound(db, week) and has_only_welcome_visits(db, week) and week <= later {
     has_only_welcome_visits(db, later)
+  }
+}
+
+pub proof fn it_stays_within_offers_as_time_passes(db: State, week: Week, later: Week) {
+  claim if is_sound(db, week) and is_within_offers(db, week) and week <= later {
+    is_within_offers(db, later)
+  }
+
+  if not is_sound(db, week) or later <= week { return }
+  prove every id: Text { terms.visits_by(db, later, id) == 0 } by {
+    terms.making_more_takes_a_new_visit(State {}, db, later, id)
   }
 }
 
@@ -218,5 +238,42 @@ pub proof fn the_rules_keep_it_sound(before: State, after: State, old_week: Week
     prove if week != old_week { terms.visits_to(after, week, id) == 0 } by {
       prove after.taken_for(week, id) == 0
     }
+  }
+}
+
+pub proof fn the_rules_keep_it_within_offers(
+  before: State,
+  after: State,
+  old_week: Week,
+  week: Week,
+) {
+  require every id: Text {
+    if after.visits.row(id) is some(visit) {
+      match before.visits.row(id) {
+        some(was) => was.week == visit.week
+          and was.volunteer_id == visit.volunteer_id
+          and (was.progress is not :canceled or visit.progress is :canceled)
+        none => is_within_offer(after, week, visit.volunteer_id)
+      }
+    }
+  }
+
+  require week == old_week
+    or (every id: Text {
+      if after.visits.row(id) is some(visit) { visit.week < week }
+    })
+
+  require every id: Text {
+    if terms.offer(after, week, id) < terms.offer(before, week, id) {
+      is_within_offer(after, week, id)
+    }
+  }
+
+  claim if is_within_offers(before, old_week) { is_within_offers(after, week) }
+
+  if not is_within_offers(before, old_week) { return }
+  prove every id: Text { is_within_offer(after, week, id) } by {
+    terms.making_more_takes_a_new_visit(before, after, week, id)
+    terms.making_more_takes_a_new_visit(State {}, after, week, id)
   }
 }

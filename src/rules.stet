@@ -5,6 +5,7 @@ import ./letters { Letter, News }
 import ./needs
 import ./rounds
 import ./state { State, Visit, Week }
+import ./terms
 
 pub fn own_names(before: State, after: State, author: Person) -> Bool {
   author.is_coordinator or after.names.all_changes(before.names, (id, _, _) => id == author.id)
@@ -241,6 +242,8 @@ pub fn within_offers(before: State, after: State, week: Week) -> Bool {
 }
 
 fn is_within_offer(db: State, week: Week, volunteer_id: Str) -> Bool {
+  claim result == (terms.visits_by(db, week, volunteer_id) <= terms.offer(db, week, volunteer_id))
+
   db.taken_by(week, volunteer_id) <= (db.offered(week, volunteer_id) else 0)
 }
 

@@ -199,6 +199,9 @@ pub fn State.taken_by(self, week: Week, volunteer_id: Str) -> Size {
 
 // A volunteer's offer for this week or a later one, or none if they haven't said.
 pub fn State.offered(self, week: Week, volunteer_id: Str) -> OfferedVisits? {
+  claim (result else 0) == terms.offer(self, week, volunteer_id)
+  claim if @offers.row((week, volunteer_id)) is some(given) { result == given }
+
   if @offers.get((week, volunteer_id)) is some(own) { own } else { @usual_offers.get(volunteer_id) }
 }
 
@@ -456,6 +459,11 @@ pub State is saved_state.Stored {
 
       proof promises.the_rules_keep_it_sound(before, after, old_week, week)
       proved require if promises.is_sound(before, old_week) { promises.is_sound(after, week) }
+      proof promises.the_rules_keep_it_within_offers(before, after, old_week, week)
+      proved require if promises.is_within_offers(before, old_week) {
+        promises.is_within_offers(after, week)
+      }
+
       proved require if promises.has_only_members_visits(before, old_week) {
         promises.has_only_members_visits(after, week)
       }

@@ -74,11 +74,15 @@ spec fn is_to(row: Visit?, week: Week, family_id: Str) -> Bool {
 pub spec fn visits_by(db: State, week: Week, volunteer_id: Str) -> Int {
   opaque
 
-  theirs = db.visits.contents().filter((_, visit) => {
-    visit.week == week and visit.volunteer_id == volunteer_id and visit.progress is :planned | :done
-  })
-
+  theirs = db.visits.contents().filter((_, visit) => is_by(visit, week, volunteer_id))
   min(theirs.size(), most_counted)
+}
+
+spec fn is_by(row: Visit?, week: Week, volunteer_id: Str) -> Bool {
+  row is some(visit)
+    and visit.week == week
+    and visit.volunteer_id == volunteer_id
+    and visit.progress is :planned | :done
 }
 
 // Unlike the counts above, this includes canceled visits.
@@ -214,6 +218,25 @@ pub proof fn more_takes_a_new_visit(before: State, after: State, week: Week, fam
   )
 }
 
+pub proof fn making_more_takes_a_new_visit(
+  before: State,
+  after: State,
+  week: Week,
+  volunteer_id: Str,
+) {
+  claim if visits_by(after, week, volunteer_id) > visits_by(before, week, volunteer_id) {
+    any id: Text {
+      is_by(after.visits.row(id), week, volunteer_id)
+        and not is_by(before.visits.row(id), week, volunteer_id)
+    }
+  }
+
+  more_has_another_key(
+    after.visits.contents().filter((_, visit) => is_by(visit, week, volunteer_id)),
+    before.visits.contents().filter((_, visit) => is_by(visit, week, volunteer_id)),
+  )
+}
+
 pub proof fn one_row_adds_one_visit(
   before: State,
   after: State,
@@ -227,6 +250,22 @@ pub proof fn one_row_adds_one_visit(
   more_has_another_key(
     after.visits.contents().filter((_, visit) => is_to(visit, week, family_id)).without(id),
     before.visits.contents().filter((_, visit) => is_to(visit, week, family_id)),
+  )
+}
+
+pub proof fn one_row_adds_one_to_make(
+  before: State,
+  after: State,
+  week: Week,
+  volunteer_id: Str,
+  id: Text,
+) {
+  require after.visits.differs_only_at(before.visits, id)
+  claim visits_by(after, week, volunteer_id) <= visits_by(before, week, volunteer_id) + 1
+
+  more_has_another_key(
+    after.visits.contents().filter((_, visit) => is_by(visit, week, volunteer_id)).without(id),
+    before.visits.contents().filter((_, visit) => is_by(visit, week, volunteer_id)),
   )
 }
 

@@ -3,6 +3,7 @@ import calls
 import server/backend { Now, Tx, User }
 import ./access
 import ./state { OfferedVisits, State, Week, next_week }
+import ./terms
 
 export mutation sign_up(user: User, edit db: State) {
   if db.volunteers.has(user.id) { fail calls.invalid("You've already signed up to volunteer.") }
@@ -49,6 +50,14 @@ export mutation offer(edit db: State, edit tx: Tx, week: Week, visits: OfferedVi
 
 // None clears it.
 export mutation set_usual(edit db: State, edit tx: Tx, visits: OfferedVisits?) {
+  spec id = old tx.user_id
+  spec this_week = old db.today(tx.now).monday()
+  spec offered = old db.offers.row((this_week, id)) else (visits else 0)
+  claim succeeds
+    == (old db.volunteers.row(id) == :active and terms.visits_by(old db, this_week, id) <= offered)
+  claim if succeeds { db.usual_offers.row(id) == visits }
+  claim identical(db, State { ..old db, usual_offers: db.usual_offers })
+
   access.check_volunteer(db, tx.user_id)
   if visits is some(usual) {
     db.usual_offers.put(tx.user_id, usual)

@@ -28,7 +28,9 @@ pub fn day(date: time.Date, today: time.Date) -> Text {
 
 pub fn visits(count: Int) -> Text { count.with_noun("visit", "visits") }
 
-pub fn offer(count: Int, is_usual: Bool) -> Text { if is_usual { "{count}, usual" } else { "{count}" } }
+pub fn offer(count: Int, is_usual: Bool) -> Text {
+  if is_usual { "{count}, usual" } else { "{count}" }
+}
 
 pub table standing(of: Standing) -> Str {
   :waiting => "Waiting"
