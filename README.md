@@ -1,6 +1,6 @@
 # Help That Tapers Off
 
-A web app for a new parents' group, which shares out its volunteers' visits. Families enter their baby's arrival date and rank the chores that they'd welcome. Volunteers say how many visits they can make. The app shares those in rounds, newest baby first, within a weekly allowance that shrinks as each baby grows. Once a coordinator has confirmed the week, volunteers take chores and mark them done. NOTES.md has the rules and the open questions.
+A web app for a new parents' group, which shares out its volunteers' visits. Families enter their baby's arrival date and rank the chores that they'd welcome. Volunteers say how many visits they can make, week by week or as a usual number that stands until they change it. The app shares those in rounds, newest baby first, within a weekly allowance that shrinks as each baby grows. Once a coordinator has confirmed the week, volunteers take chores and mark them done. NOTES.md has the rules and the open questions.
 
 A family can turn a volunteer away, and a volunteer can take chores from ten families in a week at most. **The sharing takes no account of either limit.** So a plan may count on an offer that a family can't use, and that family's chore then waits for another volunteer. If it's a first visit, it holds up everyone's second ones.
 
@@ -23,6 +23,7 @@ No call to the server can break these. They're also checked on every change.
 - No family's visits this week go over its allowance, whether by taking a chore, by lowering the allowance or by changing the time zone.
 - A new time zone never goes back to a week that has visits, or to before one.
 - No family has more visits taken than a coordinator had confirmed at the time, and no volunteer has more than they offered.
+- Only a volunteer who's in the group can choose, change or clear their usual number. That leaves each week's own number as it is, and never takes this week's offer below the visits that they have.
 - Nobody takes a chore that has closed for lack of offers.
 - No volunteer takes a chore from an eleventh family in a week, counting canceled visits.
 - A visit is never marked done before its day. Once it's marked done, only its volunteer can change it, apart from a coordinator who cancels it in its own week.
@@ -39,14 +40,15 @@ A plan is fair at the moment that it's confirmed, whichever call saves it. That'
 - It stays within each family's allowance, what the family asked for, and the visits on offer. No family is given its own parent's offer. None is held back while a family could have it.
 
 These are true of a new group, and stay true through every change and as weeks end. They aren't checked at run time.
-- No family is ever over this week's allowance.
+- No family is ever over this week's allowance, and no volunteer is over this week's offer, whether that's the week's own number or their usual one.
 - Nobody who is out of the group has a visit still planned for this week.
 - A volunteer whom a family has turned away has no visit to it planned for this week.
 - Taking a chore leaves an offer for each family ahead in line that's waiting for a confirmed first visit, unless all the offers are from that family's own parent.
 - A volunteer never comes to hold a chore, and so to see a family's notes, by someone else's change.
 
 These are proved of single functions.
-- A family's allowance, who is asking, and the counts of visits taken and on offer all agree with src/terms.stet. That defines them from the saved rows, and shares no code with the server. It covers a baby's age, the steps down, the extra and which setting is in force.
+- A family's allowance, who is asking, and the counts of visits taken and on offer all agree with src/terms.stet. That defines them from the saved rows, and shares no code with the server. It covers a baby's age, the steps down, the extra and which setting is in force. It also covers that a week's own number wins over a usual one, even if it's zero, and that neither counts while its volunteer is out of the group.
+- Choosing or clearing a usual number saves just that, so it confirms nothing. It's only refused if the caller isn't a volunteer in the group, or would be over this week's offer.
 - A new allowance begins at once, unless a family already has more visits than it allows, and is in force from next week either way.
 - Under any one setting, the allowance before extras never grows as a baby gets older.
 - Confirming saves just the visits in the proposal that the coordinator's page sent. It only clears a family's mark if that proposal had both of its dates as they are now.
@@ -64,6 +66,7 @@ These are proved of single functions.
 - A volunteer can still take a chore, read the notes and cancel, at ten families a week that haven't turned them away. A coordinator who is turned away can still read the notes, as a coordinator. A volunteer may well guess that they've been turned away.
 - Extra visits aren't kept secret. They put more chores on the board, from which a volunteer may guess that a family's week is hard.
 - Mail is true when it's written. One that's held up may tell of a visit that has changed since, and a switch can't call back one that the relay has taken.
+- Only the latest usual number is saved, so the data can't show what was offered by one in a week that has ended.
 - They take a family's word for its arrival date, and a volunteer's that a visit was done.
 - They don't cover data that an earlier release saved. That release let a new zone reopen a week, so its data could break the promises above that aren't checked at run time, until those weeks have ended. A date that was changed under it isn't marked.
 - They take the library's word for the store and for who is signed in, and say nothing of a call that panics, or of how long one takes.
@@ -72,12 +75,13 @@ These are proved of single functions.
 - Only a coordinator can set someone else's name.
 
 ## What's only tested
-Generated weeks are played against both the server and a plain model, src/model.tests, which has its own calendar, allowances and rounds, and checks that volunteers could make every visit in a plan. That's done with and without volunteers who are also parents. They have to agree on which calls are accepted, and on the plan, the board, each family's figures, its closed chores, the mark on its date and which volunteers can read its notes. After each step, src/mail_model.tests says who should have been mailed what, word for word. Scenes and other tests cover the rest.
+Generated weeks are played against both the server and a plain model, src/model.tests, which has its own calendar, allowances and rounds, and checks that volunteers could make every visit in a plan. That's done with and without volunteers who are also parents. They have to agree on which calls are accepted, and on the plan, the board, each volunteer's offers and which of them are usual, each family's figures, its closed chores, the mark on its date and which volunteers can read its notes. After each step, src/mail_model.tests says who should have been mailed what, word for word. Scenes and other tests cover the rest.
 - Which day and week it is in a zone, and which roles count as a coordinator.
 - That a call which should work does, and that a refusal says why.
 - That the plan shows each changed date, and that welcoming, confirming or changing the date back clears it.
 - Which chore each visit gets, and that the figures which people are sent are the ones that were proved.
 - That no mutation gives away a family's notes or its hard week, and who sees everything else. That includes whom a family has turned away, and keeping the group's news from someone who hasn't been welcomed. The secrecy tests don't try choosing a password by a mailed link.
+- That "usual" is shown beside the right numbers, that Saturday's mail tells the right one, and that changing a usual number mails nobody.
 - That mail which should be sent is, with the right words and the right count, at 8:00 if it's the morning's. That it waits out an outage in order, is checked against the data as it is when it's sent, and is dropped on time.
 - That no mail tells which family has a hard week, or that anyone was turned away. A saved letter has no room for either, though a volunteer's count leaves out a family that has turned them away, as their board does.
 - Races, lost replies, crashes, accounts, and all that the page shows.
