@@ -152,7 +152,7 @@ fn for_volunteer(group: Model, who: Who) -> List<Text> {
       some(usual) => {
         visits: Text = if usual == 1 { "1 visit" } else { "{usual} visits" }
         lines.push(
-          "You're down for {visits} next week, your usual number. Change it if you'll be away."
+          "You're down for {visits} next week, your usual number. If you'll be away, change it for that week."
         )
       }
     }

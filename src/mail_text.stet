@@ -42,7 +42,7 @@ fn line(news: News) -> Text {
     :chores_to_take(count) => "{count.with_noun("chore is", "chores are")} open to you."
     :hard_week => "A family has said that its week is hard."
     :no_offer => "You haven't said how many visits you can make next week. Zero is an answer too."
-    :usual_offer(visits) => "You're down for {visits.with_noun("visit", "visits")} next week, your usual number. Change it if you'll be away."
+    :usual_offer(visits) => "You're down for {visits.with_noun("visit", "visits")} next week, your usual number. If you'll be away, change it for that week."
     :plan_to_confirm => "There's a plan to confirm."
     :date_to_confirm => "There's a changed arrival date to confirm."
     :no_volunteer(family_name) => "{name(family_name)} has no volunteer this week."

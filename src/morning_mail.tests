@@ -106,7 +106,7 @@ test "on Saturday, a usual number above zero is told in place of the reminder" {
     usual_volunteer(cat, "zed", 2).send(Server.volunteers.offer(date("2027-03-08"), 1))
     expect morning(5) == []
     expect morning(6) == [
-      "wes: You're down for 2 visits next week, your usual number. Change it if you'll be away.",
+      "wes: You're down for 2 visits next week, your usual number. If you'll be away, change it for that week.",
       "yan: You haven't said how many visits you can make next week. Zero is an answer too.",
     ]
     expect morning(7) == []
@@ -125,7 +125,7 @@ test "a volunteer is only told their usual number while they're in the group" {
     var inboxes = Inboxes()
     wait(1m)
     expect inboxes.new_mail().map(it => it.body.lines()[..2].join(" ")) == [
-      "You're down for 1 visit next week, your usual number. Change it if you'll be away. https://app.example/volunteer",
+      "You're down for 1 visit next week, your usual number. If you'll be away, change it for that week. https://app.example/volunteer",
     ]
   })
 }
