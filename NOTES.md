@@ -1,13 +1,7 @@
 # Notes
 
 ## Open questions about the spec
-Each line says what the app does for now.
-
-- **Can a volunteer lower or clear a usual number below the visits that they've taken with it?** No,
-  since nobody may have more visits than they offered. They first give this week its own number, or
-  cancel a visit, and their page says so.
-- **Can a week that has its own number go back to the usual one?** No. The volunteer can give it the
-  same number, but it no longer follows their usual one.
+None.
 
 ## Rules that must always hold
 
@@ -109,6 +103,10 @@ Each line says what the app does for now.
   with. It's their offer for this week and every later one, apart from any that has its own number,
   even zero. Choosing, changing or clearing it applies at once, confirms nothing and mails nobody.
   It counts for nothing while they're removed, and counts again if they're welcomed back.
+- A volunteer can't lower or clear a usual number below the visits that they've taken with it. They
+  first give this week its own number, or cancel a visit, and their page says so.
+- A week that has its own number can't go back to the usual one. The volunteer can give it the same
+  number, but it no longer follows their usual one.
 - A volunteer's page and the coordinators' table of offers say "usual" beside a week's number that
   comes from the usual one. Pressing that same number gives it to the week as its own.
 - If anything changes after a week is confirmed, visits that have a volunteer stay, and the rest are
