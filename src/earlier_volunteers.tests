@@ -1,0 +1,120 @@
+// A family's list of the volunteers who took its chores in earlier weeks.
+import calls { Edit }
+import test_tabs { css }
+import server/scenarios { TestClient }
+import ./account { signed_in }
+import ./board { hungry_family, not_open, open_to, taking_meal }
+import ./group { listed_family }
+import ./main { play }
+import ./notes
+import ./outbox { Inboxes, wait_until }
+import ./plan { confirm_week, offering_volunteer, proposed_visits }
+import ./visits { first_visit }
+import ./volunteers { usual_volunteer }
+
+with scenarios, test_tabs
+
+const listed = "#earlier-volunteers li > div > *"
+
+fn list_of(family: TestClient) -> List<Text> {
+  tab = family.open_tab("/family")
+  shown = tab.texts(css(listed))
+  tab.close()
+  shown
+}
+
+test "on Monday a family turns away Sunday's volunteer, and later takes him back" {
+  play(() => {
+    cat = signed_in("admin")
+    (ann, wes) = (hungry_family(cat, "ann"), usual_volunteer(cat, "wes", 1))
+    confirm_week(cat)
+    wes.send(taking_meal(cat, "ann", day: "2027-03-07"))
+    wait_until(7, "19:00")
+    wes.send(Server.visits.mark_done(first_visit(wes)))
+
+    wait_until(8, "09:00")
+    home = ann.open_tab("/family")
+    expect home.texts(css(listed)) == ["wes", "March 7, 2027"]
+    home.click("Turn away wes: March 7, 2027")
+    home.click("Turn them away")
+    expect home.count(css("#earlier-volunteers")) == 0
+    expect home.texts(css("#turned-away li > div > *")) == ["wes"]
+
+    expect proposed_visits(cat) == "ann 1"
+    confirm_week(cat)
+    taking = taking_meal(cat, "ann", day: "2027-03-08")
+    expect open_to(wes) == ""
+    expect wes.send(taking) fails e and e.message == not_open
+    expect wes.send(Server.notes.of_family(listed_family(cat, "ann").id)) is none
+
+    home.click("Take back wes")
+    home.click("Take them back")
+    expect home.texts(css(listed)) == ["wes", "March 7, 2027"]
+    wes.send(taking)
+  })
+}
+
+test "each family's list has its own volunteers once, by their latest visit, even a canceled one" {
+  set_time_limit(2m)
+  play(() => {
+    cat = signed_in("admin")
+    (ann, bo) = (hungry_family(cat, "ann"), hungry_family(cat, "bo"))
+    wes = offering_volunteer(cat, "wes", 2)
+    (xia, yan) = (offering_volunteer(cat, "xia", 1), offering_volunteer(cat, "yan", 1))
+    expect proposed_visits(cat) == "ann 3, bo 1"
+    confirm_week(cat)
+    yan.send(taking_meal(cat, "bo", day: "2027-03-02"))
+    for day in ["2027-03-02", "2027-03-03"] { wes.send(taking_meal(cat, "ann", day: day)) }
+    xia.send(taking_meal(cat, "ann", day: "2027-03-05"))
+    xia.send(Server.visits.cancel(first_visit(xia)))
+    expect list_of(ann) == [] and list_of(bo) == []
+
+    for day in [8, 22] {
+      wait_until(day, "09:00")
+      expect list_of(ann) == ["xia", "March 5, 2027", "wes", "March 3, 2027"]
+      expect list_of(bo) == ["yan", "March 2, 2027"]
+    }
+
+    for family in [ann, bo] {
+      tab = family.open_tab("/family")
+      tab.resize(320, 740)
+      expect not tab.overflows_horizontally(css("html, #earlier-volunteers :is(li, div, small)"))
+    }
+  })
+}
+
+test "volunteers who last came on the same day go by their current names, whatever the case" {
+  play(() => {
+    cat = signed_in("admin")
+    ann = hungry_family(cat, "ann")
+    helpers = ["wes", "xia", "yan"].map(name => offering_volunteer(cat, name, 1))
+    confirm_week(cat)
+    for helper in helpers { helper.send(taking_meal(cat, "ann", day: "2027-03-03")) }
+    wait_until(8, "09:00")
+    _ = helpers[0].send(Server.account.rename(Edit.of("wes", "Zed")))
+    _ = helpers[2].send(Server.account.rename(Edit.of("yan", "Émile")))
+    expect list_of(ann).chunks(2).map(row => row[0]) == ["Émile", "xia", "Zed"]
+  })
+}
+
+test "turning away an earlier volunteer asks first, and cancels what they've planned this week" {
+  play(() => {
+    cat = signed_in("admin")
+    (ann, wes) = (hungry_family(cat, "ann"), usual_volunteer(cat, "wes", 1))
+    confirm_week(cat)
+    wes.send(taking_meal(cat, "ann"))
+    wes.send(Server.visits.mark_done(first_visit(wes)))
+    wait_until(8, "09:00")
+    confirm_week(cat)
+    wes.send(taking_meal(cat, "ann", day: "2027-03-10"))
+
+    var inboxes = Inboxes()
+    home = ann.open_tab("/family")
+    home.click("Turn away wes: March 1, 2027")
+    home.press("escape")
+    expect inboxes.news() == [] and home.texts(css(listed)) == ["wes", "March 1, 2027"]
+    home.click("Turn away wes: March 1, 2027")
+    home.click("Turn them away")
+    expect inboxes.news() == ["wes: Canceled for Wednesday, March 10: Bring a meal, for ann."]
+  })
+}
