@@ -94,6 +94,7 @@ fn Town.take_step(edit self, step: Step) {
   @compare_offers()
   for who in everyone {
     @compare_family(who)
+    @compare_turning_away(who)
     @compare_volunteer(who)
   }
 }
@@ -222,6 +223,19 @@ fn Town.compare_family(self, who: Who) {
   expect (ours.allowance, ours.limit) == (@model.allowance(who), @model.limit(who))
   expect (ours.visits, ours.open_chores.size)
     == (@model.taken(who) + @model.open(who), @model.open(who))
+}
+
+// Each "Turn away" on a family's page goes by a visit. Between them they have to reach everyone who
+// has ever taken one of its chores, and nobody else.
+fn Town.compare_turning_away(self, who: Who) {
+  current = @families[who].send(Server.visits.to_us()).filter(it => it.may_turn_away)
+  reached = current.map(it => @visit_with(it.visit.id).volunteer)
+  expect everyone.filter(it => reached.has(it))
+    == everyone.filter(it => @model.may_turn_away(who, it))
+}
+
+fn Town.visit_with(self, id: Text) -> model.Visit {
+  @model.visits[@visit_ids.find(id) else panic("nobody took that visit")]
 }
 
 // The page offers a chore by the board, so that has to say just what the server would accept.

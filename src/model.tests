@@ -160,6 +160,11 @@ pub fn Model.may_visit(self, volunteer: Who, family: Who) -> Bool {
   not @is_own_family(volunteer, family) and not @turned_away.has((family, volunteer))
 }
 
+pub fn Model.may_turn_away(self, family: Who, volunteer: Who) -> Bool {
+  @visits.any(it => it.family == family and it.volunteer == volunteer)
+    and not @turned_away.has((family, volunteer))
+}
+
 // Whether there's a volunteer for every one of these visits. It tries each way of handing them out.
 fn Model.can_be_made(self, visits_to: [Who], spare: [Int]) -> Bool {
   family = visits_to.first() else return true
