@@ -14,6 +14,8 @@ None.
   one, and tell the coordinators that its week is hard. It sees nothing of other families.
 - Only a family can turn a volunteer away, or take them back. Only it and the coordinators see its
   list.
+- A family can turn away anyone who has ever taken one of its chores, and its page names no other
+  volunteer.
 - A **volunteer** sees the name, neighborhood, arrival date and open chores of each family that has a
   chore open and hasn't turned them away. Only they can say how many visits they can make, take a
   chore in their name, and mark it done. They can move or cancel it, and can't take their own
@@ -126,6 +128,10 @@ None.
   to it this week, and done ones stay. Their board leaves the family out, its chores are refused
   like any that aren't open, and they can't undo "done" for it. It lasts through new weeks and new
   names. The list has the name that they went by at the time, and any new one.
+- A family's page also lists each volunteer who took one of its chores in an earlier week, even a
+  canceled one, unless it has turned them away. Each is there once, with their current name and the
+  day of their latest such visit, latest first and then by name. "Turn away" works there as it does
+  on a visit.
 - Removing someone, or disabling their account, cancels their planned visits for this week.
 - An arrival date can be up to 40 weeks ahead, or two years ago. Visits begin on that date, so a
   family whose baby is late has to correct it.

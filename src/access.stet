@@ -93,6 +93,12 @@ pub fn visits_to(db: State, user: User, week: Week) -> List<(Text, Visit)> {
   db.visits_in(week).filter(((_, current)) => current.family_id == user.id)
 }
 
+// A family's visits that `visits_to` leaves out, apart from those by someone it has turned away.
+pub fn earlier_visits_to(db: State, user: User, week: Week) -> List<(Text, Visit)> {
+  ours = db.visits.all_with_key(it => it.family_ever, user.id).to_list()
+  ours.filter(((_, saved)) => saved.week != week and may_turn_away(db, Person.of(user), saved))
+}
+
 pub fn visit_to_us(db: State, user_id: Str, id: Str) -> Visit {
   saved = db.visits.get(id) else fail calls.not_found()
   if saved.family_id != user_id { fail calls.not_found() }

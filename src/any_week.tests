@@ -7,7 +7,7 @@ import server/scenarios { TestClient, wait }
 import ./account { signed_in }
 import ./families { date }
 import ./group { decide_on_volunteer, listed_family }
-import ./mail_model { Post, helpers, names }
+import ./mail_model { Post, helper, helpers, names }
 import ./mail_switches
 import ./main { play }
 import ./model { Arrival, VisitChange, Few, Model, Step, Who, Zone, everyone, taper_of }
@@ -229,9 +229,15 @@ fn Town.compare_family(self, who: Who) {
 // has ever taken one of its chores, and nobody else.
 fn Town.compare_turning_away(self, who: Who) {
   current = @families[who].send(Server.visits.to_us()).filter(it => it.may_turn_away)
-  reached = current.map(it => @visit_with(it.visit.id).volunteer)
-  expect everyone.filter(it => reached.has(it))
+  earlier = @families[who].send(Server.turning_away.earlier_volunteers())
+  reached =
+    (current.map(it => it.visit.id) + earlier.map(it => it.visit_id)).map(id => @visit_with(id))
+  expect reached.all(it => it.family == who)
+  expect everyone.filter(it => reached.any(visit => visit.volunteer == it))
     == everyone.filter(it => @model.may_turn_away(who, it))
+
+  expect earlier.map(it => (it.name, it.day)).sorted() == @model.earlier_volunteers(who)
+    .map(((volunteer, day)) => (helper(@model, volunteer), date_of(day)))
 }
 
 fn Town.visit_with(self, id: Text) -> model.Visit {

@@ -13,7 +13,7 @@ pub data Post {
   sent: List<(Text, Text)> = [],
 }
 
-fn helper(group: Model, who: Who) -> Text {
+pub fn helper(group: Model, who: Who) -> Text {
   if group.are_parents { names[who] } else { helpers[who] }
 }
 

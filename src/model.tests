@@ -165,6 +165,14 @@ pub fn Model.may_turn_away(self, family: Who, volunteer: Who) -> Bool {
     and not @turned_away.has((family, volunteer))
 }
 
+// Each has the day of their latest visit to this family in an earlier week.
+pub fn Model.earlier_volunteers(self, family: Who) -> List<(Who, Int)> {
+  earlier = @visits.filter(it => it.family == family and it.week() < @week())
+  everyone.filter(who => @may_turn_away(family, who)).filter_map(who => {
+    earlier.filter(it => it.volunteer == who).map(it => it.day).max().map(day => (who, day))
+  })
+}
+
 // Whether there's a volunteer for every one of these visits. It tries each way of handing them out.
 fn Model.can_be_made(self, visits_to: [Who], spare: [Int]) -> Bool {
   family = visits_to.first() else return true

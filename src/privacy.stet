@@ -11,6 +11,7 @@ import ./notes
 import ./roles { Role }
 import ./state { Notes, State, Week }
 import ./terms
+import ./turning_away
 import ./visits
 import ./volunteers
 
@@ -24,6 +25,7 @@ pub type Query =
   | notes_of(family_id: Text)
   | visits_to_make
   | visits_to_us
+  | earlier_volunteers
   | offers
   | switches
 
@@ -34,6 +36,7 @@ type Reply =
   | week(family_week.FamilyWeek)
   | notes(notes.NoteFields?)
   | visits(List<visits.ListedVisit>)
+  | volunteers(List<turning_away.EarlierVolunteer>)
   | offers(volunteers.Offers)
   | switches(mail_switches.Switches)
 
@@ -54,6 +57,7 @@ fn reply_to(db: State, user: User, now: Now, asked: Query) -> Reply {
     :notes_of(family_id) => :notes(notes.of_family(user, db, now, family_id))
     :visits_to_make => :visits(visits.to_make(user, db, now))
     :visits_to_us => :visits(visits.to_us(user, db, now))
+    :earlier_volunteers => :volunteers(turning_away.earlier_volunteers(user, db, now))
     :offers => :offers(volunteers.offers(user, db, now))
     :switches => :switches(mail_switches.mine(user, db))
   }

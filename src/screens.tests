@@ -261,3 +261,14 @@ test "the longest names fit every screen and dialog, on a phone and on a laptop"
     expect too_wide == []
   })
 }
+
+test "the longest names fit what Monday remembers of last week" {
+  set_time_limit(2m)
+  play(() => {
+    family = week_of_long_names().family
+    wait(24h * 7)
+    home = family.open_tab("/family")
+    home.resize(360, 740)
+    expect home.texts(css("#earlier-volunteers strong")) == [long_name] and fits(home)
+  })
+}

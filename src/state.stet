@@ -72,10 +72,11 @@ pub data Visit {
   progress: Progress = :planned,
 }
 
-// Only `week` and `pair` have the canceled visits. `unfinished` has the planned ones, by volunteer.
+// Only the first three have the canceled visits. `unfinished` has the planned ones, by volunteer.
 pub data VisitIndexes {
   week: store.Index<Week>,
   pair: store.Index<(Week, Text, Text)>,  // by volunteer and family
+  family_ever: store.Index<Text>,
   family: store.Index<(Week, Text)>,
   volunteer: store.Index<(Week, Text)>,
   unfinished: store.Index<Text>,
@@ -85,6 +86,7 @@ pub VisitIndexes is store.Indexes<Text, Visit> {
   fn add_keys(edit self, _id: Text, visit: Visit) {
     @week.add(visit.week)
     @pair.add((visit.week, visit.volunteer_id, visit.family_id))
+    @family_ever.add(visit.family_id)
     if visit.progress is :canceled { return }
     @family.add((visit.week, visit.family_id))
     @volunteer.add((visit.week, visit.volunteer_id))

@@ -1,6 +1,7 @@
 // A family can turn a volunteer away, until it takes them back.
 import calls
-import server/backend { Tx }
+import time
+import server/backend { Now, Tx, User }
 import ./access
 import ./account
 import ./group
@@ -14,6 +15,20 @@ pub fn list_of(db: State, family_id: Str) -> List<TurnedAway> {
     .under(family_id)
     .to_list()
     .map((((_, id), known_as)) => TurnedAway { id, name: account.name_of(db, id), known_as })
+}
+
+// `visit_id` and `day` are those of their latest visit to this family before this week.
+pub data EarlierVolunteer { key id: Text, name: Text, visit_id: Text, day: time.Date }
+
+export query earlier_volunteers(user: User, db: State, now: Now) -> List<EarlierVolunteer> {
+  var latest = Map<Text, EarlierVolunteer>()
+  for (visit_id, visit) in access.earlier_visits_to(db, user, db.today(now).monday()) {
+    (id, day) = (visit.volunteer_id, visit.day)
+    if latest.get(id) is some(found) and found.day >= day { continue }
+    latest[id] = EarlierVolunteer { id, name: account.name_of(db, id), visit_id, day }
+  }
+
+  latest.values()
 }
 
 // This takes no `Seen`, or a volunteer could fend it off by changing the visit.

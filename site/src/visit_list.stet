@@ -3,9 +3,9 @@ import calls
 import icons { Icon }
 import time
 import widgets/dialog
-import ../../src/turning_away
 import ../../src/visits { ListedVisit }
 import ./parts { ChoreIcon, DayPicker }
+import ./turned_away { turn_away }
 import ./wording
 
 // `who` is the other side of the visit, as in "For the Okafors".
@@ -57,16 +57,6 @@ pub view VisitButtons(listed: ListedVisit, today: time.Date) {
     if is_sure { await Server.visits.cancel(@decision.seen) }
   }
 
-  fn turn_away() {
-    is_sure = await dialog.confirm(
-      "Turn {listed.volunteer} away?",
-      detail: "This cancels their planned visits to you. They can't take your chores or read your notes until you take them back.",
-      accept: "Turn them away",
-      is_destructive: true,
-    )
-    if is_sure { await Server.turning_away.turn_away(listed.visit.id) }
-  }
-
   <div class="row decision">
     if listed.actions.has(:mark_done) {
       <button
@@ -100,7 +90,7 @@ pub view VisitButtons(listed: ListedVisit, today: time.Date) {
       <button
         class="ghost small"
         aria-label="Turn away {listed.volunteer}: {@name}"
-        on.click={await turn_away()}
+        on.click={await turn_away(listed.volunteer, listed.visit.id)}
       >
         "Turn away"
       </button>
