@@ -229,7 +229,7 @@ fn Town.compare_family(self, who: Who) {
 // has ever taken one of its chores, and nobody else.
 fn Town.compare_turning_away(self, who: Who) {
   current = @families[who].send(Server.visits.to_us()).filter(it => it.may_turn_away)
-  earlier = @families[who].send(Server.turning_away.earlier_volunteers())
+  earlier = @families[who].send(Server.families.mine()).earlier_volunteers
   reached =
     (current.map(it => it.visit.id) + earlier.map(it => it.visit_id)).map(id => @visit_with(id))
   expect reached.all(it => it.family == who)

@@ -7,19 +7,27 @@ import ./access
 import ./needs
 import ./state { Family, FamilyDetails, Standing, State, VisitCount, Wishes }
 import ./turning_away
-import ./turning_away { TurnedAway }
+import ./turning_away { EarlierVolunteer, TurnedAway }
 
 pub data OwnFamily {
   details: FamilyDetails,
   standing: Standing,
   wishes: Wishes,
   is_paused: Bool,
+  earlier_volunteers: List<EarlierVolunteer>,
   turned_away: List<TurnedAway>,
 }
 
-export query mine(user: User, db: State) -> OwnFamily {
+export query mine(user: User, db: State, now: Now) -> OwnFamily {
   Family { details, standing, wishes, is_paused, .. } = access.own_family(db, user)
-  OwnFamily { details, standing, wishes, is_paused, turned_away: turning_away.list_of(db, user.id) }
+  OwnFamily {
+    details,
+    standing,
+    wishes,
+    is_paused,
+    earlier_volunteers: turning_away.earlier_volunteers(db, user, db.today(now).monday()),
+    turned_away: turning_away.list_of(db, user.id),
+  }
 }
 
 export mutation sign_up(user: User, edit db: State, edit tx: Tx, details: FamilyDetails) {

@@ -11,7 +11,6 @@ import ./notes
 import ./roles { Role }
 import ./state { Notes, State, Week }
 import ./terms
-import ./turning_away
 import ./visits
 import ./volunteers
 
@@ -25,7 +24,6 @@ pub type Query =
   | notes_of(family_id: Text)
   | visits_to_make
   | visits_to_us
-  | earlier_volunteers
   | offers
   | switches
 
@@ -36,7 +34,6 @@ type Reply =
   | week(family_week.FamilyWeek)
   | notes(notes.NoteFields?)
   | visits(List<visits.ListedVisit>)
-  | volunteers(List<turning_away.EarlierVolunteer>)
   | offers(volunteers.Offers)
   | switches(mail_switches.Switches)
 
@@ -51,13 +48,12 @@ fn reply_to(db: State, user: User, now: Now, asked: Query) -> Reply {
   match asked {
     :me => :me(account.me(user, db))
     :open_chores => :board(board.open_chores(user, db, now))
-    :own_family => :family(families.mine(user, db))
+    :own_family => :family(families.mine(user, db, now))
     :own_week => :week(family_week.ours(user, db, now))
     :own_notes => :notes(notes.mine(user, db, now))
     :notes_of(family_id) => :notes(notes.of_family(user, db, now, family_id))
     :visits_to_make => :visits(visits.to_make(user, db, now))
     :visits_to_us => :visits(visits.to_us(user, db, now))
-    :earlier_volunteers => :volunteers(turning_away.earlier_volunteers(user, db, now))
     :offers => :offers(volunteers.offers(user, db, now))
     :switches => :switches(mail_switches.mine(user, db))
   }

@@ -1,11 +1,11 @@
 // A family can turn a volunteer away, until it takes them back.
 import calls
 import time
-import server/backend { Now, Tx, User }
+import server/backend { Tx, User }
 import ./access
 import ./account
 import ./group
-import ./state { State, Visit }
+import ./state { State, Visit, Week }
 
 // `known_as` was their name when they were turned away, since they may have taken someone else's.
 pub data TurnedAway { key id: Text, name: Text, known_as: Text }
@@ -20,9 +20,9 @@ pub fn list_of(db: State, family_id: Str) -> List<TurnedAway> {
 // `visit_id` and `day` are those of their latest visit to this family before this week.
 pub data EarlierVolunteer { key id: Text, name: Text, visit_id: Text, day: time.Date }
 
-export query earlier_volunteers(user: User, db: State, now: Now) -> List<EarlierVolunteer> {
+pub fn earlier_volunteers(db: State, user: User, week: Week) -> List<EarlierVolunteer> {
   var latest = Map<Text, EarlierVolunteer>()
-  for (visit_id, visit) in access.earlier_visits_to(db, user, db.today(now).monday()) {
+  for (visit_id, visit) in access.earlier_visits_to(db, user, week) {
     (id, day) = (visit.volunteer_id, visit.day)
     if latest.get(id) is some(found) and found.day >= day { continue }
     latest[id] = EarlierVolunteer { id, name: account.name_of(db, id), visit_id, day }

@@ -3,7 +3,6 @@ import icons { Icon }
 import ../../src/families
 import ../../src/family_week
 import ../../src/notes
-import ../../src/turning_away
 import ../../src/visits
 import ./chore_ranking { ChoreRanking, HowMuchHelp }
 import ./layout { Shell }
@@ -17,7 +16,6 @@ view FamilyScreen() at "/family" in Shell {
   live family = await Server.families.mine()
   live week = await Server.family_week.ours()
   live visits = await Server.visits.to_us()
-  live earlier = await Server.turning_away.earlier_volunteers()
   live notes = await Server.notes.mine()
 
   <title>"Our family"</title>
@@ -46,7 +44,7 @@ view FamilyScreen() at "/family" in Shell {
     <div class="stack">
       <OurAllowance week={@week}/>
       <NotesForm saved={@notes}/>
-      <EarlierVolunteers volunteers={@earlier}/>
+      <EarlierVolunteers volunteers={@family.earlier_volunteers}/>
       <TurnedAwayList volunteers={@family.turned_away} is_ours={true}/>
     </div>
   </div>
