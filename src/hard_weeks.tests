@@ -1,12 +1,13 @@
 import test_tabs { css }
-import server/scenarios { wait }
+import server/scenarios { TestClient, wait }
 import ./account { signed_in }
 import ./families { date }
 import ./group { listed_family }
 import ./main { play }
+import ./outbox { Inboxes, wait_until }
 import ./plan { asking_family, confirm_week, offering_volunteer, proposed_visits }
 import ./volunteers { offer_this_week }
-import ./board
+import ./board { hungry_family }
 import ./family_week
 
 with scenarios
@@ -63,5 +64,41 @@ test "extra can be taken away until a volunteer has taken it" {
     admin.send(Server.hard_weeks.set_extra(id, monday, 1))
     expect vic.send(Server.board.take_chore(id, :laundry, monday)) fails e
       and e.message.contains("isn't open")
+  })
+}
+
+// Returns each family that the plan shows at first, followed by its marks.
+fn names_and_marks(coordinator: TestClient) -> List<Text> {
+  tab = coordinator.open_tab("/plan")
+  shown = tab.texts(css("#rounds .name :is(strong, .badge)"))
+  tab.close()
+  shown
+}
+
+test "a week that ended hard is marked for all of the next, and changes nothing" with test_tabs {
+  set_time_limit(2m)
+  play(() => {
+    cat = signed_in("admin")
+    (ann, bo) = (hungry_family(cat, "ann"), hungry_family(cat, "bo"))
+    wait_until(2, "09:00")
+    bo.send(Server.hard_weeks.say(monday, true))
+    wait_until(3, "09:00")
+    bo.send(Server.hard_weeks.say(monday, false))
+    wait_until(7, "23:00")
+    ann.send(Server.hard_weeks.say(monday, true))
+
+    var inboxes = Inboxes()
+    for (day, clock) in [(8, "00:00"), (11, "12:00"), (14, "23:00")] {
+      wait_until(day, clock)
+      expect names_and_marks(cat) == ["ann", "Hard last week", "bo"]
+      ours = ann.send(Server.family_week.ours())
+      expect (ours.allowance, ours.extra, ours.is_hard) == (4, 0, false)
+    }
+
+    expect not inboxes.news().any(it => it.contains("hard"))
+    bo.send(Server.hard_weeks.say(date("2027-03-08"), true))
+    wait_until(15, "00:00")
+    expect names_and_marks(cat) == ["ann", "bo", "Hard last week"]
+    expect cat.send(Server.plan.this_week()).families[1].status is :tapered_off
   })
 }
