@@ -102,3 +102,28 @@ test "a week that ended hard is marked for all of the next, and changes nothing"
     expect cat.send(Server.plan.this_week()).families[1].status is :tapered_off
   })
 }
+
+// The mail doesn't name the family, so the plan has to, however late in the week it was sent.
+test "whoever says that its week is hard, and whenever, the plan has a week to show it"
+    with test_tabs {
+  set_time_limit(2m)
+  (day, clock) = each((1, "10:00"), (4, "12:00"), (7, "23:59"))
+  play(() => {
+    cat = signed_in("admin")
+    arrivals = [
+      ("asking", "2027-02-28"), ("paused", "2027-02-27"), ("ending", "2026-12-14"),
+      ("ended", "2026-11-01"),
+    ]
+    families = arrivals.map(((name, arrival)) => asking_family(cat, name, arrival))
+    families[1].send(Server.families.set_paused(true))
+    wait_until(day, clock)
+    for family in families { family.send(Server.hard_weeks.say(monday, true)) }
+
+    for _ in 0..7 {
+      wait(24h)
+      rows = names_and_marks(cat).chunks(2)
+      expect rows.map(row => row[0]).sorted() == ["asking", "ended", "ending", "paused"]
+      expect rows.all(row => row.last()?.starts_with("Hard") == true)
+    }
+  })
+}
