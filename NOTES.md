@@ -1,7 +1,10 @@
 # Notes
 
 ## Open questions about the spec
-None.
+Each line says what the app does for now.
+
+- **Should the plan say that a family's last week was hard if it has since been removed?** No. The
+  plan leaves out a family that isn't in the group and has no visit, as it does for this week's mark.
 
 ## Rules that must always hold
 
@@ -56,6 +59,8 @@ None.
 ### Privacy
 - A family's private notes, with its address and phone number, are seen only by that family, the
   coordinators, and a volunteer who is holding one of its chores.
+- Only a family and the coordinators can look up whether it said that a week was hard, whichever week
+  that was.
 - A volunteer only comes to hold a chore by their own act, and never by someone else's change.
 - A volunteer whom a family has turned away can't hold its chores, or read its notes as a volunteer,
   until that family takes it back.
@@ -90,6 +95,9 @@ None.
   age 0, and so does the next unless they came on a Monday.
 - A coordinator can add up to three extra visits, for this week only, even for a family that has
   tapered off. That doesn't move it up the line, so when visits are scarce they may not be reached.
+- If a family's week was still marked hard when it ended, the plan marks it "Hard last week" for all
+  of the next one, and shows it even if it has tapered off. That adds no extra, changes no sharing
+  and sends no mail. This week's own mark is "Hard week", and a family can have both.
 - An allowance is never lowered below the visits that a family already has. A lower setting then
   begins next Monday, and removing extra or changing the arrival date is refused.
 - Between babies who came on the same day, the family that had fewer visits confirmed last week goes

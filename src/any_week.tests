@@ -192,6 +192,8 @@ fn Town.compare_plan(self, plan: Plan) {
       == (proposed[who], taken + @model.unfilled(who), taken)
     model.Family { arrival, seen, .. } = @model.families[who]
     expect shown.changed_from == (if arrival == seen { none } else { some(date_of(seen)) })
+    expect [shown.is_hard_week, shown.was_hard_last_week]
+      == [0, 1].map(weeks_ago => @model.hard_weeks.has((@model.week() - weeks_ago, who)))
     expect shown.closed == @model.unfilled(who) - @model.open(who)
   }
 }
@@ -220,6 +222,7 @@ fn Town.compare_offers(self) {
 
 fn Town.compare_family(self, who: Who) {
   ours = @families[who].send(Server.family_week.ours())
+  expect ours.is_hard == @model.hard_weeks.has((@model.week(), who))
   expect (ours.allowance, ours.limit) == (@model.allowance(who), @model.limit(who))
   expect (ours.visits, ours.open_chores.size)
     == (@model.taken(who) + @model.open(who), @model.open(who))

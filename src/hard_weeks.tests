@@ -1,12 +1,14 @@
 import test_tabs { css }
 import server/scenarios { TestClient, wait }
+import server/two_worlds
+import ./access { make_awkward_calls }
 import ./account { signed_in }
 import ./families { date }
 import ./group { listed_family }
 import ./main { play }
 import ./outbox { Inboxes, wait_until }
 import ./plan { asking_family, confirm_week, offering_volunteer, proposed_visits }
-import ./volunteers { offer_this_week }
+import ./volunteers { offer_this_week, usual_volunteer }
 import ./board { hungry_family }
 import ./family_week
 
@@ -125,5 +127,39 @@ test "whoever says that its week is hard, and whenever, the plan has a week to s
       expect rows.map(row => row[0]).sorted() == ["asking", "ended", "ending", "paused"]
       expect rows.all(row => row.last()?.starts_with("Hard") == true)
     }
+  })
+}
+
+test "a family that's having two hard weeks has both marks" with test_tabs {
+  play(() => {
+    cat = signed_in("admin")
+    ann = hungry_family(cat, "ann")
+    ann.send(Server.hard_weeks.say(monday, true))
+    wait(24h * 7)
+    ann.send(Server.hard_weeks.say(date("2027-03-08"), true))
+    expect names_and_marks(cat) == ["ann", "Hard week", "Hard last week"]
+    ann.send(Server.hard_weeks.say(date("2027-03-08"), false))
+    expect names_and_marks(cat) == ["ann", "Hard last week"]
+  })
+}
+
+// notes.tests does the same within the week.
+test "no other member can tell that a family's last week was hard" {
+  set_time_limit(5m)
+  two_worlds.run(play, worlds => {
+    cat = signed_in("admin")
+    (ann, bo) = (hungry_family(cat, "ann"), hungry_family(cat, "bo"))
+    wes = usual_volunteer(cat, "wes", 2)
+    _ = worlds.secretly_either(
+      owner: cat,  // By then only the plan shows it.
+      outsiders: [bo, wes],
+      () => ann.post_call(Server.hard_weeks.say(monday, true)),
+      () => ann.post_call(Server.hard_weeks.say(monday, false)),
+    )
+    wait(24h * 7)
+    confirm_week(cat)
+    make_awkward_calls([bo, wes])
+    _ = bo.post_call(Server.account.rename(calls.Edit.of("bo", "Bo")))
+    _ = wes.post_call(Server.account.rename(calls.Edit.of("wes", "Wes")))
   })
 }

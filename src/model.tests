@@ -80,7 +80,7 @@ pub fn Visit.week(self) -> Int { @day.floor_div(7) }
 
 pub fn Visit.is_planned(self) -> Bool { not @is_done and not @is_canceled }
 
-// The maps are by week and person. If `are_parents`, each volunteer belongs to the family that has
+// The maps and `hard_weeks` are by week and person. If `are_parents`, each volunteer belongs to the family that has
 // the same position.
 pub data Model {
   families: List<Family>,
@@ -92,6 +92,7 @@ pub data Model {
   next_taper: Taper = Taper {},
   offers: Map<(Int, Int), Int> = Map(),
   usual: List<Int?> = [none, none, none],
+  hard_weeks: Set<(Int, Int)> = Set(),
   extras: Map<(Int, Int), Int> = Map(),
   shares: Map<(Int, Int), Int> = Map(),
   visits: List<Visit> = [],
@@ -303,7 +304,9 @@ pub fn Model.after(self, step: Step) -> Model? {
     }
     :let_volunteer_in(who, is_in) => next.is_volunteer_in[who] = is_in
     :pass_time(span) => next.hour += @hours_in(span)
-    :say_hard(_, _) | :switch_mail(_, _, _) => {}  // These only matter to mail_model.tests.
+    :say_hard(who, true) => _ = next.hard_weeks.add((week, who))
+    :say_hard(who, false) => _ = next.hard_weeks.swap_remove((week, who))
+    :switch_mail(_, _, _) => {}  // This only matters to mail_model.tests.
   }
 
   if next.week() != week { next.taper = next.next_taper }

@@ -265,8 +265,12 @@ test "the longest names fit every screen and dialog, on a phone and on a laptop"
 test "the longest names fit what Monday remembers of last week" {
   set_time_limit(2m)
   play(() => {
-    family = week_of_long_names().family
+    Cast { coordinator, family, .. } = week_of_long_names()
+    family.send(Server.hard_weeks.say(date("2027-03-01"), true))
     wait(24h * 7)
+    office = coordinator.open_tab("/plan")
+    office.resize(360, 740)
+    expect office.is_visible("Hard last week") and fits(office)
     home = family.open_tab("/family")
     home.resize(360, 740)
     expect home.texts(css("#earlier-volunteers strong")) == [long_name] and fits(home)

@@ -65,6 +65,7 @@ pub view RoundsTable(families: List<FamilyLine>, today: time.Date) {
         "name" => <span class="name">
           <a href="/members/{family.id}"><strong>{family.name}</strong></a>
           if family.is_hard_week { <span class="badge warning">"Hard week"</span> }
+          if family.was_hard_last_week { <span class="badge">"Hard last week"</span> }
           if family.changed_from is some(former) {
             <span class="badge warning">"Changed from {locale.date(former)}"</span>
           }
@@ -94,7 +95,7 @@ pub view RoundsTable(families: List<FamilyLine>, today: time.Date) {
 
 // There are more of these with each month that the group runs.
 fn has_moved_on(family: FamilyLine) -> Bool {
-  family.status is :tapered_off and not family.is_hard_week and family.changed_from is none
+  family.status is :tapered_off and not (family.is_hard_week or family.was_hard_last_week) and family.changed_from is none
 }
 
 view ExtraPicker(family: FamilyLine, week: time.Date) {
