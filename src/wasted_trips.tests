@@ -1,0 +1,98 @@
+// What becomes of a planned visit when its family's baby turns out not to have come, or it's away.
+import test_tabs { BrowserTab, css }
+import server/scenarios { TestClient }
+import ./board { confirmed_group, open_to }
+import ./change_mail { Trio, with_meals_on }
+import ./families { date }
+import ./group { listed_family }
+import ./main { play }
+import ./notes
+import ./outbox { Inboxes, wait_until }
+import ./visits { first_visit }
+
+with scenarios, test_tabs
+
+fn save_date(tab: BrowserTab, arrival: Str) {
+  tab.type("Baby's arrival date", arrival)
+  tab.click("Save")
+}
+
+fn arrival_of(family: TestClient) -> Text {
+  "{family.send(Server.families.mine()).details.arrival}"
+}
+
+fn visits_to(family: TestClient) -> List<Text> {
+  family.send(Server.visits.to_us()).map(it => "{it.visit.day} {it.visit.progress.name}")
+}
+
+test "a date after today cancels the family's planned visits, once it has agreed to that" {
+  play(() => {
+    Trio { cat, ann, wes } = with_meals_on(["2027-03-01", "2027-03-03"])
+    wes.send(Server.visits.mark_done(first_visit(wes)))
+    var inboxes = Inboxes()
+    tab = ann.open_tab("/family/details")
+    save_date(tab, "2027-03-10")
+    expect tab.has_text(css("dialog"), "You have 1 planned visit this week.")
+    tab.click("Go back")
+    expect arrival_of(ann) == "2027-02-28" and inboxes.news() == []
+    expect visits_to(ann) == ["2027-03-03 planned", "2027-03-01 done"]
+    expect tab.value("Baby's arrival date") == "2027-03-10"
+
+    tab.click("Save")
+    tab.click("Change the date")
+    expect tab.address() == "/family" and arrival_of(ann) == "2027-03-10"
+    expect visits_to(ann) == ["2027-03-01 done", "2027-03-03 canceled"]
+    expect inboxes.news() == ["wes: Canceled for Wednesday, March 3: Bring a meal, for ann."]
+    expect wes.send(Server.notes.of_family(listed_family(cat, "ann").id)) is none
+
+    tab.close()
+    wait_until(3, "09:00")
+    expect inboxes.news().filter(it => not it.starts_with("admin:")) == []
+    save_date(ann.open_tab("/family/details"), "2027-02-28")
+    expect visits_to(ann) == ["2027-03-01 done", "2027-03-03 canceled"] and open_to(wes) == "ann 1"
+  })
+}
+
+test "a date of today and a pause cancel nothing, and the coordinator can cancel from there" {
+  play(() => {
+    Trio { cat, ann, .. } = with_meals_on(["2027-03-03"])
+    var inboxes = Inboxes()
+    save_date(ann.open_tab("/family/details"), "2027-03-01")
+    expect arrival_of(ann) == "2027-03-01" and visits_to(ann) == ["2027-03-03 planned"]
+
+    office = cat.open_tab("/members/{listed_family(cat, "ann").id}")
+    office.click("Pause their visits")
+    expect visits_to(ann) == ["2027-03-03 planned"] and inboxes.news() == []
+    expect office.texts(css("#planned :is(strong, small)"))
+      == ["Bring a meal", "Wednesday · With wes"]
+    expect office.has_text(css("#planned"), "go ahead unless you cancel them")
+
+    office.click("Cancel: Bring a meal for ann")
+    office.click("Cancel the visit")
+    expect office.count(css("#planned")) == 0
+    expect inboxes.news() == [
+      "ann: Canceled for Wednesday, March 3: Bring a meal, with wes.",
+      "wes: Canceled for Wednesday, March 3: Bring a meal, for ann.",
+    ]
+  })
+}
+
+test "the page for pausing lists only that family's visits, and only this week's planned ones" {
+  play(() => {
+    group = confirmed_group()
+    group.vic.send(group.taking("ann", :meal, day: "2027-03-01"))
+    group.vic.send(Server.visits.mark_done(first_visit(group.vic)))
+    group.wes.send(group.taking("bo", :meal))
+    group.wes.send(group.taking("ann", :laundry, day: "2027-03-02"))
+    group.wes.send(Server.visits.cancel(first_visit(group.wes)))
+    group.vic.send(group.taking("ann", :laundry, day: "2027-03-05"))
+
+    address: Text = "/members/{listed_family(group.admin, "ann").id}"
+    office = group.admin.open_tab(address)
+    expect office.texts(css("#planned :is(strong, small, button)"))
+      == ["Do the laundry", "Friday · With vic", "Cancel"]
+    office.close()
+    wait_until(8, "09:00")
+    expect group.admin.open_tab(address).count(css("#planned")) == 0
+  })
+}
