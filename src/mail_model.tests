@@ -69,7 +69,7 @@ fn Post.tell_of(edit self, visit: Visit, was: Visit?, step: Step, group: Model) 
 
   if earlier.is_canceled or not visit.is_canceled { return }
   canceled: Text = "Canceled for {day(visit.day)}"
-  if step is not :change_visit(_, :cancel_at_home | :turn_away) {
+  if step is not (:change_visit(_, :cancel_at_home | :turn_away) | :move_arrival(_, _)) {
     @send(names[visit.family], false, [at_home(canceled, visit, group)])
   }
 

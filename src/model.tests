@@ -14,6 +14,7 @@ pub table Zone | label: Str           | hours_ahead: Int {
 }
 
 pub table Arrival  | day: Int {
+  in_three_weeks   | 21
   on_wednesday     | 2
   on_saturday      | -2
   almost_two_weeks | -13
@@ -287,7 +288,14 @@ pub fn Model.after(self, step: Step) -> Model? {
     }
     :pause(who, is_paused) => next.families[who].is_paused = is_paused
     :ask_for(who, most) => next.families[who].most = most
-    :move_arrival(who, arrival) => next.families[who].arrival = arrival.day
+    :move_arrival(who, arrival) => {
+      next.families[who].arrival = arrival.day
+      if arrival.day != @families[who].arrival and arrival.day > @today() {
+        for edit visit in next.visits {
+          if visit.family == who and visit.week() == week and visit.is_planned() { visit.is_canceled = true }
+        }
+      }
+    }
     :add_extra(who, visits) => next.extras[(week, who)] = visits
     :set_taper(first, weeks, length) => {
       next.next_taper = taper_of(first, weeks, length)

@@ -4,7 +4,7 @@ import ./access { Person }
 import ./letters { Letter, News }
 import ./needs
 import ./rounds
-import ./state { State, Visit, Week }
+import ./state { Family, State, Visit, Week }
 import ./terms
 
 pub fn own_names(before: State, after: State, author: Person) -> Bool {
@@ -184,6 +184,35 @@ pub fn volunteer_reports_progress(before: State, after: State, author: Person, w
 
     author.id == earlier.volunteer_id
       or (may_cancel and visit == Visit { ..earlier, progress: :canceled })
+  })
+}
+
+// Returns the family's arrival date, if this change has replaced it.
+fn new_arrival(was: Family?, family: Family?) -> time.Date? {
+  (former, arrival) = (try was?.details.arrival, try family?.details.arrival)
+  if arrival == former { none } else { arrival }
+}
+
+pub fn later_date_leaves_no_visit(before: State, after: State, today: time.Date) -> Bool {
+  after.families.all_changes(before.families, (id, was, family) => {
+    arrival = new_arrival(was, family) else return true
+    arrival <= today
+      or after.visits_in(today.monday())
+        .all(((_, visit)) => visit.family_id != id or visit.progress is not :planned)
+  })
+}
+
+pub fn new_date_cancels_no_more(before: State, after: State, today: time.Date) -> Bool {
+  after.families.all_changes(before.families, (id, was, family) => {
+    arrival = new_arrival(was, family) else return true
+    after.visits.all_changes(before.visits, (_, earlier, visit) => {
+      planned = earlier else return false
+      arrival > today
+        and planned.family_id == id
+        and planned.week == today.monday()
+        and planned.progress is :planned
+        and visit == Visit { ..planned, progress: :canceled }
+    })
   })
 }
 

@@ -384,6 +384,39 @@ test "a coordinator can cancel a done visit in its own week, and its family can'
   }
 }
 
+// Ann has visits "1", "done" and "last week", and Bo has "bo". She changes her date, and these are
+// canceled.
+fn broken_by_new_date(arrival: Str, canceled: [Text]) -> Text {
+  var before = under_way()
+  before.visits.put("done", Visit { ..visit_to("ann"), progress: :done })
+  before.visits.put("last week", Visit { ..visit_to("ann"), week: date("2027-02-22") })
+  before.visits.put("bo", visit_to("bo"))
+
+  // As their volunteer too, she may change any of them, so only the rules about dates can object.
+  for id in before.visits.all().keys() {
+    _ = before.visits.update(id, visit => { visit.volunteer_id = "ann" })
+  }
+
+  broken_by("ann", before, db => {
+    put_marked(edit db, "ann", family(arrival))
+    for id in canceled {
+      _ = db.visits.update(id, visit => { visit.progress = :canceled })
+    }
+  })
+}
+
+test "changing an arrival date to after today leaves that family no visit planned this week" {
+  expect broken_by_new_date("2027-03-04", ["1"]) == ""
+  expect broken_by_new_date("2027-03-04", []).contains("no visit planned")
+  expect broken_by_new_date("2027-03-03", []) == ""
+}
+
+test "a new arrival date cancels nothing else" {
+  expect broken_by_new_date(each("2027-03-03", "2027-02-28"), ["1"]).contains("cancels only")
+  expect broken_by_new_date("2027-03-04", ["1", each("done", "last week", "bo")])
+    .contains("cancels only")
+}
+
 fn broken_by_finishing(day: Str) -> Text {
   done = Visit { ..visit_to("ann"), day: date(day), progress: :done }
   broken_by("vic", under_way(), db => db.visits.put("1", done))

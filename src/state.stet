@@ -375,6 +375,18 @@ pub State is saved_state.Stored {
     )
     proved require own_progress
 
+    no_wasted_trip = tx.keeps_rule(
+      "changing an arrival date to after today leaves that family no visit planned this week",
+      rules.later_date_leaves_no_visit(before, after, today),
+    )
+    proved require no_wasted_trip
+
+    cancels_no_more = tx.keeps_rule(
+      "a new arrival date cancels only its family's planned visits this week, and only if it's after today",
+      rules.new_date_cancels_no_more(before, after, today),
+    )
+    proved require cancels_no_more
+
     done_in_time = tx.keeps_rule(
       "a visit isn't marked done before its day",
       rules.nothing_done_early(before, after, today),
