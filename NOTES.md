@@ -5,6 +5,8 @@ Each line says what the app does for now.
 
 - **Should the plan say that a family's last week was hard if it has since been removed?** No. The
   plan leaves out a family that isn't in the group and has no visit, as it does for this week's mark.
+- **Can a volunteer undo "done" for a family whose date has since moved to after today?** Yes, as for
+  any done visit this week. It's then planned again, until one of them cancels it.
 
 ## Rules that must always hold
 
@@ -54,6 +56,8 @@ Each line says what the app does for now.
 - A visit is never marked done before its day.
 - A visit is never erased, or moved to another family or volunteer. A family is never erased.
 - Nobody who is out of the group has a visit still planned for this week.
+- Changing an arrival date cancels nothing but that family's planned visits this week, and nothing at
+  all unless the new date is after today.
 - A new time zone never takes the group back to a week that has visits, or to before one.
 
 ### Privacy
@@ -143,6 +147,9 @@ Each line says what the app does for now.
 - Removing someone, or disabling their account, cancels their planned visits for this week.
 - An arrival date can be up to 40 weeks ahead, or two years ago. Visits begin on that date, so a
   family whose baby is late has to correct it.
+- Changing an arrival date to one after today cancels all of that family's planned visits this week,
+  even those after the new date, with the usual mail. Done ones stay. If it has any planned, the page
+  says so and asks first. Changing the date back opens their chores again, and they stay canceled.
 - A changed arrival date applies at once. The plan marks the family with the last date that a
   coordinator saw when welcoming it or confirming a week. The mark stays, across weeks, until a
   coordinator confirms a plan that showed it, or the date goes back. A plan is refused if a date has

@@ -120,7 +120,9 @@ fn Town.act(edit self, step: Step) {
     :move_arrival(who, arrival) => {
       saved = @families[who].send(Server.families.mine()).details
       moved = FamilyDetails { ..saved, arrival: date_of(arrival.day) }
-      _ = @families[who].send(Server.families.change_details(Edit.of(saved, moved)))
+      _ = @families[who].send(
+        Server.families.change_details(Edit.of(saved, moved), may_cancel: true)
+      )
     }
     :add_extra(who, visits) =>
       @admin.send(Server.hard_weeks.set_extra(@family_ids[who], monday, visits))

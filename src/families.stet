@@ -4,8 +4,9 @@ import time
 import server/backend { Now, Tx, User }
 import ../share/chores { Chore, placed }
 import ./access
+import ./group
 import ./needs
-import ./state { Family, FamilyDetails, Standing, State, VisitCount, Wishes }
+import ./state { Family, FamilyDetails, Standing, State, VisitCount, Week, Wishes }
 import ./turning_away
 import ./turning_away { EarlierVolunteer, TurnedAway }
 
@@ -36,15 +37,25 @@ export mutation sign_up(user: User, edit db: State, edit tx: Tx, details: Family
   db.families.insert(user.id, Family { details, signed_up: tx.now })
 }
 
+// A new date after today cancels the family's planned visits. Unless `may_cancel`, that's refused
+// with the code "cancels_visits", so the page asks first even about one that has just been taken.
 export mutation change_details(
   user: User,
   edit db: State,
   edit tx: Tx,
   change: Edit<FamilyDetails>,
+  may_cancel: Bool = false,
 ) -> FamilyDetails {
   (family, today) = (access.own_family(db, user), db.today(tx.now))
   details = change.over(family.details)
-  if details.arrival != family.details.arrival { check_arrival(details.arrival, today) }
+  if details.arrival != family.details.arrival {
+    check_arrival(details.arrival, today)
+    if details.arrival > today {
+      if not may_cancel { check_none_planned(db, user, today.monday()) }
+      group.cancel_planned(edit db, tx.now, visit => visit.family_id == user.id)
+    }
+  }
+
   db.families.put(user.id, Family { ..family, details })
 
   // The new date applies at once, since due dates are often wrong. The plan shows the old one.
@@ -63,6 +74,14 @@ export mutation change_details(
   }
 
   details
+}
+
+fn check_none_planned(db: State, user: User, week: Week) {
+  planned = access.visits_to(db, user, week).count(((_, visit)) => visit.progress is :planned)
+  if planned == 0 { return }
+  fail calls.invalid(
+    "You have {planned.with_noun("planned visit", "planned visits")} this week. A date after today cancels all your planned visits, and changing it back doesn't restore them."
+  ).with_code("cancels_visits")
 }
 
 // A date that's further off than these has most likely been mistyped.

@@ -4,7 +4,7 @@ import fields
 import time
 import server/backend { Now, Staff, Tx }
 import ./account
-import ./state { Family, FamilyDetails, Standing, State, Visit, Wishes }
+import ./state { Family, FamilyDetails, Standing, State, Visit, Week, Wishes }
 import ./turning_away
 import ./turning_away { TurnedAway }
 
@@ -107,7 +107,7 @@ pub fn remove_volunteer(edit db: State, id: Str, now: Moment) {
 }
 
 pub fn cancel_planned(edit db: State, now: Moment, is_theirs: fn(Visit) -> Bool) {
-  claim has_only_canceled(old db, db)
+  claim has_only_canceled(old db, db, old db.today(now).monday(), is_theirs)
   claim every id: Text {
     if db.visits.row(id) is some(left) and left.week == old db.today(now).monday() {
       not (left.progress is :planned and is_theirs(left))
@@ -116,7 +116,7 @@ pub fn cancel_planned(edit db: State, now: Moment, is_theirs: fn(Visit) -> Bool)
 
   ids = db.visits.all_with_key(it => it.week, db.today(now).monday()).keys()
   for done, id in ids {
-    invariant has_only_canceled(old db, db)
+    invariant has_only_canceled(old db, db, old db.today(now).monday(), is_theirs)
     invariant every i in 0..done {
       if db.visits.row(ids[i]) is some(left) { not (left.progress is :planned and is_theirs(left)) }
     }
@@ -129,12 +129,14 @@ pub fn cancel_planned(edit db: State, now: Moment, is_theirs: fn(Visit) -> Bool)
 }
 
 // This is what the proofs of `State.rules` need to know about that loop.
-spec fn has_only_canceled(before: State, after: State) -> Bool {
+spec fn has_only_canceled(before: State, after: State, week: Week, is_theirs: fn(Visit) -> Bool) -> Bool {
   identical(after, State { ..before, visits: after.visits })
     and (every id: Text {
       after.visits.row(id) == before.visits.row(id)
         or (before.visits.row(id) is some(visit)
+          and visit.week == week
           and visit.progress is :planned
+          and is_theirs(visit)
           and after.visits.row(id) == Visit { ..visit, progress: :canceled })
     })
 }

@@ -1,4 +1,6 @@
 // What becomes of a planned visit when its family's baby turns out not to have come, or it's away.
+import calls { Edit }
+import tasks
 import test_tabs { BrowserTab, css }
 import server/scenarios { TestClient }
 import ./board { confirmed_group, open_to }
@@ -8,6 +10,7 @@ import ./group { listed_family }
 import ./main { play }
 import ./notes
 import ./outbox { Inboxes, wait_until }
+import ./state { FamilyDetails }
 import ./visits { first_visit }
 
 with scenarios, test_tabs
@@ -50,6 +53,49 @@ test "a date after today cancels the family's planned visits, once it has agreed
     expect inboxes.news().filter(it => not it.starts_with("admin:")) == []
     save_date(ann.open_tab("/family/details"), "2027-02-28")
     expect visits_to(ann) == ["2027-03-01 done", "2027-03-03 canceled"] and open_to(wes) == "ann 1"
+  })
+}
+
+test "the page only asks if there's a planned visit, even one taken since it opened" {
+  play(() => {
+    group = confirmed_group()
+    (anns, bos) = (
+      group.ann.open_tab("/family/details"),
+      group.bo.open_tab("/family/details", browser: "phone"),
+    )
+    group.vic.send(group.taking("ann", :meal, day: "2027-03-07"))
+    save_date(bos, "2027-03-02")
+    expect bos.address() == "/family" and arrival_of(group.bo) == "2027-03-02"
+
+    save_date(anns, "2028-03-02")
+    expect anns.is_visible("That's more than 40 weeks away. Check the year.")
+    save_date(anns, "2027-03-02")
+    expect anns.has_text(css("dialog"), "You have 1 planned visit this week.")
+    expect visits_to(group.ann) == ["2027-03-07 planned"]
+  })
+}
+
+test "a chore that's taken just as its family's date is put off is never left planned" {
+  may_cancel = each(false, true)
+  play(() => {
+    group = confirmed_group()
+    saved = group.ann.send(Server.families.mine()).details
+    change = Edit.of(saved, FamilyDetails { ..saved, arrival: date("2027-03-10") })
+    taking = group.taking("ann", :meal)
+    simulate(only: [], () => {
+      _ = tasks.map_index(2, i => if i == 0 {
+        group.vic.post_call(taking)
+      } else {
+        group.ann.post_call(Server.families.change_details(change, may_cancel: may_cancel))
+      })
+
+      expect match (arrival_of(group.ann), visits_to(group.ann)) {
+        ("2027-03-10", []) => true
+        ("2027-03-10", ["2027-03-03 canceled"]) => may_cancel
+        ("2027-02-26", ["2027-03-03 planned"]) => not may_cancel
+        else => false
+      }
+    })
   })
 }
 

@@ -1,6 +1,7 @@
 // The forms in which a family signs up, and changes its details.
 import editing { Draft }
 import router
+import widgets/dialog
 import ../../src/families
 import ../../src/state { FamilyDetails }
 import ./layout { Field, Shell }
@@ -38,7 +39,18 @@ view DetailsScreen() at "/family/details" in Shell {
     edits={edit @draft}
     key={1}
     on.submit={
-      await Server.families.change_details(form)
+      await Server.families.change_details(form, may_cancel: false) catch refusal {
+        if refusal.code != "cancels_visits" { fail refusal }
+        is_sure = await dialog.confirm(
+          "Cancel this week's visits?",
+          detail: refusal.message,
+          accept: "Change the date",
+          decline: "Go back",
+          is_destructive: true,
+        )
+        if not is_sure { return }
+        await Server.families.change_details(form, may_cancel: true)
+      }
       router.push("/family")
     }
   >
