@@ -125,6 +125,8 @@ Each line says what the app does for now.
   comes from the usual one. Pressing that same number gives it to the week as its own.
 - If anything changes after a week is confirmed, visits that have a volunteer stay, and the rest are
   shared again for a coordinator to confirm. Pausing or a lower allowance closes open chores at once.
+- Pausing cancels nothing. The page where a coordinator pauses a family lists its planned visits this
+  week, paused or not, says that they go ahead, and lets the coordinator cancel each.
 - Whenever the open chores outnumber the visits still on offer, those offers are shared by the
   rounds, giving no family more than was confirmed for it. The other chores close, on the board and
   on the family's page, and the coordinators' plan marks them. They come back if the offers do, with

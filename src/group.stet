@@ -7,6 +7,8 @@ import ./account
 import ./state { Family, FamilyDetails, Standing, State, Visit, Week, Wishes }
 import ./turning_away
 import ./turning_away { TurnedAway }
+import ./visits
+import ./visits { ListedVisit }
 
 // What a coordinator goes by when they welcome or remove someone. If any of it has changed since it
 // was shown, the decision is refused.
@@ -30,14 +32,17 @@ pub data FamilyPage {
   entry: FamilyEntry,
   wishes: Wishes,
   is_paused: Bool,
+  planned: List<ListedVisit>,
   turned_away: List<TurnedAway>,
   today: time.Date,
 }
 
-export query family_page(_: Staff, db: State, now: Now, id: Text) -> FamilyPage {
+export query family_page(staff: Staff, db: State, now: Now, id: Text) -> FamilyPage {
   Family { wishes, is_paused, .. } = db.family(id)
   turned_away = turning_away.list_of(db, id)
-  FamilyPage { entry: family_entry(db, id), wishes, is_paused, turned_away, today: db.today(now) }
+  today = db.today(now)
+  planned = visits.planned_for(staff, db, today, id)
+  FamilyPage { entry: family_entry(db, id), wishes, is_paused, planned, turned_away, today }
 }
 
 // A family that's away and hasn't paused would otherwise hold up everyone's second visits.
@@ -129,7 +134,12 @@ pub fn cancel_planned(edit db: State, now: Moment, is_theirs: fn(Visit) -> Bool)
 }
 
 // This is what the proofs of `State.rules` need to know about that loop.
-spec fn has_only_canceled(before: State, after: State, week: Week, is_theirs: fn(Visit) -> Bool) -> Bool {
+spec fn has_only_canceled(
+  before: State,
+  after: State,
+  week: Week,
+  is_theirs: fn(Visit) -> Bool,
+) -> Bool {
   identical(after, State { ..before, visits: after.visits })
     and (every id: Text {
       after.visits.row(id) == before.visits.row(id)

@@ -59,6 +59,13 @@ export query this_week(staff: Staff, db: State, now: Now) -> List<ListedVisit> {
   listed(db, Person.of(User.of_staff(staff)), today, db.visits_in(today.monday()))
 }
 
+// For a coordinator, who may be about to pause this family.
+pub fn planned_for(staff: Staff, db: State, today: time.Date, family_id: Str) -> List<ListedVisit> {
+  theirs = db.visits.all_with_key(it => it.family, (today.monday(), family_id)).to_list()
+  planned = theirs.filter(((_, visit)) => visit.progress is :planned)
+  listed(db, Person.of(User.of_staff(staff)), today, planned)
+}
+
 // Returns the saved visit, if the caller may do this to it and it's still as they saw it.
 fn checked(db: State, tx: Tx, seen: Seen<SeenVisit>, action: VisitAction) -> Visit {
   visit = access.visit(db, Person.making(tx), db.today(tx.now), seen.value.id, action)

@@ -5,6 +5,7 @@ import ./layout { Shell }
 import ./parts { ChoreIcon, StandingBadge }
 import ./private_notes { FamilyNotes }
 import ./turned_away { TurnedAwayList }
+import ./visit_list { VisitRow, only_cancel }
 import ./wording
 
 view MemberFamilyScreen(id: Text) at "/members/{id}" in Shell {
@@ -52,6 +53,18 @@ view MemberFamilyScreen(id: Text) at "/members/{id}" in Shell {
         </label>
         <small class="hint">"For a family that's away. They can see this, and undo it."</small>
       </div>
+      if not @family.planned.is_empty() {
+        <div id="planned" class="stack">
+          <p class.alert={@is_paused} class.warning={@is_paused}>
+            "Pausing cancels nothing. This week's planned visits go ahead unless you cancel them."
+          </p>
+          <ul class="visits">
+            for listed in @family.planned key listed.visit.id {
+              <VisitRow listed={only_cancel(listed)} who="With {listed.volunteer}" today={@family.today}/>
+            }
+          </ul>
+        </div>
+      }
     </section>
     <section class="card stack">
       <hgroup>

@@ -49,7 +49,7 @@ pub view VisitButtons(listed: ListedVisit, today: time.Date) {
 
     is_sure = await dialog.confirm(
       "Cancel this visit?",
-      detail: "{warning}Until the week ends, the chore is open for another volunteer to take.",
+      detail: "{warning}Until the week ends, the chore is open for another volunteer to take, unless visits are paused.",
       accept: "Cancel the visit",
       decline: "Keep it",
       is_destructive: true,
@@ -112,5 +112,14 @@ pub view VisitButtons(listed: ListedVisit, today: time.Date) {
         </footer>
       </form>
     </dialog.Dialog>
+  }
+}
+
+// A coordinator who is also a volunteer or a parent has their other buttons on that screen.
+pub fn only_cancel(listed: ListedVisit) -> ListedVisit {
+  ListedVisit {
+    ..listed,
+    actions: listed.actions.filter(it => it is :cancel),
+    may_turn_away: false,
   }
 }

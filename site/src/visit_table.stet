@@ -2,7 +2,7 @@
 import time
 import extra/data_table
 import ../../src/visits { ListedVisit }
-import ./visit_list { ProgressBadge, VisitButtons }
+import ./visit_list { ProgressBadge, VisitButtons, only_cancel }
 import ./wording
 
 pub view VisitTable(visits: List<ListedVisit>, today: time.Date) {
@@ -28,13 +28,4 @@ pub view VisitTable(visits: List<ListedVisit>, today: time.Date) {
       }
     }
   </data_table.Table>
-}
-
-// A coordinator who is also a volunteer or a parent has their other buttons on that screen.
-fn only_cancel(listed: ListedVisit) -> ListedVisit {
-  ListedVisit {
-    ..listed,
-    actions: listed.actions.filter(it => it is :cancel),
-    may_turn_away: false,
-  }
 }
