@@ -1,0 +1,73 @@
+// Controls that save as they're changed, on a connection that's slow or down.
+import test_tabs { BrowserTab, css }
+import server/scenarios { TestClient, wait }
+import ./account { signed_in }
+import ./board { hungry_family, open_to }
+import ./families
+import ./main { play }
+import ./plan { confirm_week, offering_volunteer }
+import ./state
+
+with scenarios, test_tabs
+
+const how_many = "How many visits would you like?"
+
+// Returns Ann and Wes, with four visits confirmed for her.
+fn with_four_open() -> (TestClient, TestClient) {
+  cat = signed_in("admin")
+  (ann, wes) = (hungry_family(cat, "ann"), offering_volunteer(cat, "wes", 4))
+  confirm_week(cat)
+  (ann, wes)
+}
+
+fn most_visits(family: TestClient) -> state.VisitCount? {
+  family.send(Server.families.mine()).wishes.most_visits
+}
+
+test "a family takes back a slip in how many visits it would like, before the reply has come" {
+  play(() => {
+    (ann, wes) = with_four_open()
+    tab = ann.open_tab("/family")
+    tab.set_network(:late_reply(3s))
+    tab.type(how_many, "No more than 1 a week")
+    expect tab.value(how_many) == "1"
+    wait(1s)
+    tab.type(how_many, "As many as we can have")
+    expect tab.value(how_many) == ""
+    wait(5s)
+    expect tab.value(how_many) == "" and most_visits(ann) is none and open_to(wes) == "ann 4"
+  })
+}
+
+test "three presses of Down ask for three visits, though each reply is slower than the next press" {
+  play(() => {
+    (ann, _) = with_four_open()
+    tab = ann.open_tab("/family")
+    tab.focus(how_many)
+    for count in 1..=3 {
+      tab.set_network(:late_reply(400ms))
+      tab.press("down")
+      for _ in 0..3 {
+        expect tab.value(how_many) == "{count}"
+        wait(100ms)
+      }
+    }
+
+    wait(2s)
+    expect tab.value(how_many) == "3" and most_visits(ann) == 3
+  })
+}
+
+test "if how many visits can't be saved, the page says so and shows what is" {
+  play(() => {
+    (ann, _) = with_four_open()
+    ann.send(Server.families.set_most_visits(2))
+    tab = ann.open_tab("/family")
+    tab.set_network(:offline)
+    tab.type(how_many, "As many as we can have")
+    expect tab.value(how_many) == ""
+    wait(1m)
+    expect tab.value(how_many) == "2" and most_visits(ann) == 2
+    expect tab.count(css("#notices"), showing: "reach") == 1
+  })
+}
