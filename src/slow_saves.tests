@@ -1,9 +1,11 @@
 // Controls that save as they're changed, on a connection that's slow or down.
+import test_server { NetworkMode }
 import test_tabs { BrowserTab, css }
 import server/scenarios { TestClient, wait }
 import ./account { signed_in }
 import ./board { hungry_family, open_to }
 import ./families
+import ./group { listed_family }
 import ./main { play }
 import ./plan { confirm_week, offering_volunteer }
 import ./state
@@ -69,5 +71,77 @@ test "if how many visits can't be saved, the page says so and shows what is" {
     wait(1m)
     expect tab.value(how_many) == "2" and most_visits(ann) == 2
     expect tab.count(css("#notices"), showing: "reach") == 1
+  })
+}
+
+// `values` has two choices for a list, and nothing for a switch.
+data Control { label: Text, values: List<Text> = [] }
+
+fn Control.shown(self, tab: BrowserTab) -> Text {
+  if @values.is_empty() { "{tab.is_checked(@label)}" } else { tab.value(@label) }
+}
+
+// Changes it to whatever it isn't showing, and returns what it should then show.
+fn Control.flip(self, tab: BrowserTab) -> Text {
+  if @values.is_empty() {
+    next = not tab.is_checked(@label)
+    tab.click(@label)
+    return "{next}"
+  }
+
+  next = @values[if @shown(tab) == @values[0] { 1 } else { 0 }]
+  tab.type(@label, next)
+  next
+}
+
+// A list or a switch that's added to one of these screens fails this test until it's listed here.
+test "every list and switch shows each choice at once, and saves the last" {
+  set_time_limit(3m)
+  trouble = each(NetworkMode.late_reply(3s), :late_request(3s), :lost_reply(1))
+  presses = each(2, 3)
+  play(() => {
+    (ann, _) = with_four_open()
+    cat = signed_in("admin")
+    screens: List<(TestClient, Text, List<Control>)> = [
+      (
+        ann,
+        "/family",
+        [
+          Control { label: how_many, values: ["", "1"] },
+          Control { label: "Pause our visits for now" },
+          Control { label: "We're having a hard week" },
+        ],
+      ),
+      (
+        ann,
+        "/account",
+        [Control { label: "Mail about changes" }, Control { label: "The morning mail" }],
+      ),
+      (cat, "/plan", [Control { label: "Extra visits for ann", values: ["0", "1"] }]),
+      (cat, "/members/{listed_family(cat, "ann").id}", [Control { label: "Pause their visits" }]),
+    ]
+    for (person, address, controls) in screens {
+      tab = person.open_tab(address)
+      expect tab.count(css(":is(select, [role=switch]):not(form *)")) == controls.size
+      for control in controls {
+        tab.set_network(trouble)
+        var chosen = ""
+        for _ in 0..presses {
+          chosen = control.flip(tab)
+          expect control.shown(tab) == chosen
+          wait(500ms)
+        }
+
+        for _ in 0..5 {
+          expect control.shown(tab) == chosen
+          wait(1s)
+        }
+
+        tab.reload()
+        expect control.shown(tab) == chosen
+      }
+
+      tab.close()
+    }
   })
 }
