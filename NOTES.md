@@ -111,6 +111,8 @@ Each line says what the app does for now.
   has no visit, the others are given one each, and the remaining offers wait.
 - A family's visits go down its ranking, and start again from the top if there are more visits than
   chores. Volunteers may take them in any order. A family can ask for fewer than it's allowed.
+- "How many visits would you like?" shows each choice at once, and the last one is what's saved. If
+  saving fails, the page says so and shows what's saved.
 - A volunteer offers up to seven visits, for this week or next, and no fewer than they've taken.
   Only this week can be confirmed, and neither a plan nor a visit to spare carries over.
 - A volunteer can also choose a *usual number*, from zero to seven, or none, which everyone starts

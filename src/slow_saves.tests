@@ -94,6 +94,9 @@ fn Control.flip(self, tab: BrowserTab) -> Text {
   next
 }
 
+// This leaves out a table's own list for sorting, which saves nothing.
+const saved_at_once = ":is(select, [role=switch]):not(form *, .data-table :not(td *))"
+
 // A list or a switch that's added to one of these screens fails this test until it's listed here.
 test "every list and switch shows each choice at once, and saves the last" {
   set_time_limit(3m)
@@ -122,7 +125,7 @@ test "every list and switch shows each choice at once, and saves the last" {
     ]
     for (person, address, controls) in screens {
       tab = person.open_tab(address)
-      expect tab.count(css(":is(select, [role=switch]):not(form *)")) == controls.size
+      expect tab.count(css(saved_at_once)) == controls.size
       for control in controls {
         tab.set_network(trouble)
         var chosen = ""

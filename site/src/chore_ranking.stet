@@ -58,11 +58,17 @@ pub view ChoreRanking(saved: List<Chore>) {
 }
 
 pub view HowMuchHelp(most_visits: VisitCount?, is_paused: Bool) {
+  live chosen = if Server.families.set_most_visits.pending.last() is some(call) {
+    call.args.most_visits
+  } else {
+    most_visits
+  }
+
   live shown_as_paused = Server.families.set_paused.pending.last()?.args.is_paused else is_paused
 
   <label>
     "How many visits would you like?"
-    <select value={most_visits} on.change={await Server.families.set_most_visits(value)}>
+    <select value={@chosen} on.change={Server.families.set_most_visits(value)}>
       <option value="">"As many as we can have"</option>
       for count in 1..=5 key count {
         <option value="{count}">"No more than {count} a week"</option>
