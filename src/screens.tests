@@ -1,9 +1,10 @@
 // Tries every screen on a realistic week. `busy_week` also suits `stet eval`, for screenshots.
 import calls { Edit }
-import test_tabs { BrowserTab, css }
+import test_tabs { BrowserTab, css, role }
 import server/scenarios { TestClient, wait }
 import ../share/chores { Chore }
 import ./account { joined, signed_in }
+import ./change_mail { Trio, with_meals_on }
 import ./families { date }
 import ./group { listed_family }
 import ./main { play }
@@ -13,8 +14,8 @@ import ./state { FamilyDetails }
 import ./turning_away { turn_away_first }
 import ./visits { first_visit }
 import ./hard_weeks
-import ./board
-import ./volunteers
+import ./board { taking_meal }
+import ./volunteers { offer_this_week }
 
 with scenarios, test_tabs
 
@@ -274,5 +275,56 @@ test "the longest names fit what Monday remembers of last week" {
     home = family.open_tab("/family")
     home.resize(360, 740)
     expect home.texts(css("#earlier-volunteers strong")) == [long_name] and fits(home)
+  })
+}
+
+// Finds each button in a screen's content with the Tab key. A table's own are left out.
+fn buttons_on(tab: BrowserTab) -> List<Text> {
+  buttons: Text = "main button:enabled:not(th *, :is(#families, #volunteers) :not(td *))"
+  count = tab.texts(css(buttons)).size
+  var labels = List<Text>()
+  for _ in 0..100 {
+    if labels.size == count { break }
+    tab.press("tab")
+    if tab.count(css("{buttons}:focus")) == 0 { continue }
+    label = tab.name_of(css(":focus"))
+    if not labels.has(label) { labels.push(label) }
+  }
+
+  expect labels.size == count
+  labels
+}
+
+// A canceled visit can't be brought back, so a slip of the finger must never be enough.
+test "no button cancels a visit or removes anyone without asking" {
+  set_time_limit(3m)
+  play(() => {
+    Trio { cat, ann, wes } = with_meals_on(["2027-03-01"])
+    wes.send(Server.visits.mark_done(first_visit(wes)))
+    wait(24h * 7)
+    offer_this_week(wes, 1)
+    confirm_week(cat)
+    wes.send(taking_meal(cat, "ann", day: "2027-03-10"))
+    id = listed_family(cat, "ann").id
+    screens: List<(TestClient, List<Text>)> = [
+      (cat, ["/plan", "/members", "/members/{id}", "/allowance", "/people"]),
+      (wes, ["/volunteer"]),
+      (ann, ["/family", "/family/details", "/account"]),
+    ]
+    for (person, addresses) in screens {
+      for address in addresses {
+        tab = person.open_tab(address)
+        for label in buttons_on(tab) {
+          tab.visit(address)
+          if tab.count(role(:button, label)) == 0 { continue }  // An earlier press has removed it.
+          tab.click(role(:button, label))
+          expect cat.send(Server.visits.this_week())[0].visit.progress is :planned
+          expect ann.send(Server.account.me()).family == :active
+          expect wes.send(Server.account.me()).volunteer == :active
+        }
+
+        tab.close()
+      }
+    }
   })
 }
