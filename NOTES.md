@@ -148,7 +148,10 @@ Each line says what the app does for now.
   canceled one, unless it has turned them away. Each is there once, with their current name and the
   day of their latest such visit, latest first and then by name. "Turn away" works there as it does
   on a visit.
-- Removing someone, or disabling their account, cancels their planned visits for this week.
+- Removing someone, or disabling their account, cancels their planned visits for this week. Both ask
+  first. "Disable" says that it takes them out of the group and cancels those visits, that they won't
+  be mailed, and that enabling undoes neither. "Enable" doesn't ask.
+- Accounts says when an enabled account's family or volunteer is removed, and points to Members.
 - An arrival date can be up to 40 weeks ahead, or two years ago. Visits begin on that date, so a
   family whose baby is late has to correct it.
 - Changing an arrival date to one after today cancels all of that family's planned visits this week,

@@ -92,7 +92,7 @@ main section:not(.card) { padding-top: 0; border-top: 0 }
 .allowance output { align-self: center; margin-inline-end: auto }
 .large-chart { --block-height: 2.25rem }
 
-#turned-away small { white-space: normal }
+#turned-away small, .list .out-of-group { white-space: normal }
 
 .decision { --gap: 0.25rem; flex-wrap: nowrap; justify-content: end }
 

@@ -34,6 +34,8 @@ pub data Person {
   role: Role,
   is_invited: Bool,
   is_disabled: Bool,
+  is_family_removed: Bool,
+  is_volunteer_removed: Bool,
   may_change: Bool,
 }
 
@@ -45,6 +47,8 @@ export query list(staff: Staff) -> List<Person> {
     role: roles.with_rank(member.role),
     is_invited: member.invited,
     is_disabled: member.disabled,
+    is_family_removed: database.state().families.get(member.id)?.standing == :removed,
+    is_volunteer_removed: database.state().volunteers.get(member.id) == :removed,
     may_change: member.role < staff.role
       or (member.role == staff.role and staff.role >= Role.admin.rank() and member.id != staff.id),
   })

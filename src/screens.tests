@@ -233,7 +233,7 @@ test "the longest names fit every screen and dialog, on a phone and on a laptop"
       (coordinator, "/plan", []),
       (coordinator, "/members", [css("#families .decision button")]),
       (coordinator, "/members/{id}", []),
-      (coordinator, "/people", []),
+      (coordinator, "/people", ["Disable Priya@example.com"]),
       (family, "/account", []),
       (family, "/family/details", []),
       (family, "/family", ["Turn away {long_name}: {visit}", "Take back {long_name}"]),

@@ -1,5 +1,6 @@
 // The coordinators' list of accounts. For anyone else the query is refused, and they get the error
 // page.
+import widgets/dialog
 import ../../src/account
 import ../../src/people { Person }
 import ../../src/roles { Role }
@@ -43,6 +44,16 @@ view PeopleScreen() at "/people" in Shell {
 }
 
 view PersonRow(person: Person, is_admin: Bool) {
+  fn set_disabled(is_disabled: Bool) {
+    is_sure = not is_disabled or await dialog.confirm(
+      "Disable {person.name}?",
+      detail: "This signs them out, takes them out of the group and cancels their planned visits. They won't be mailed. Enabling the account again brings back neither their place nor their visits.",
+      accept: "Disable",
+      is_destructive: true,
+    )
+    if is_sure { await Server.people.set_disabled(person.id, is_disabled) }
+  }
+
   <li tabindex="-1">
     <div>
       <strong>{person.name}</strong>
@@ -51,6 +62,11 @@ view PersonRow(person: Person, is_admin: Bool) {
         if person.is_invited { ", invited" }
         if person.is_disabled { ", disabled" }
       </small>
+      if not person.is_disabled and removed_as(person) is some(roles) {
+        <small class="out-of-group">
+          "Out of the group as {roles}. You can welcome them back under "<a href="/members">"Members"</a>"."
+        </small>
+      }
     </div>
     if person.may_change {
       for role in Role.all.filter(it => is_admin and it != person.role) key role {
@@ -66,7 +82,7 @@ view PersonRow(person: Person, is_admin: Bool) {
       <button
         class="small ghost"
         aria-label="{verb} {person.email}"
-        on.click={await Server.people.set_disabled(person.id, not person.is_disabled)}
+        on.click={await set_disabled(not person.is_disabled)}
       >
         {verb}
       </button>
@@ -81,4 +97,13 @@ view PersonRow(person: Person, is_admin: Bool) {
       }
     }
   </li>
+}
+
+fn removed_as(person: Person) -> Str? {
+  match (person.is_family_removed, person.is_volunteer_removed) {
+    (true, true) => "a family and as a volunteer"
+    (true, false) => "a family"
+    (false, true) => "a volunteer"
+    (false, false) => none
+  }
 }
