@@ -81,8 +81,8 @@ pub fn Visit.week(self) -> Int { @day.floor_div(7) }
 
 pub fn Visit.is_planned(self) -> Bool { not @is_done and not @is_canceled }
 
-// The maps and `hard_weeks` are by week and person. If `are_parents`, each volunteer belongs to the family that has
-// the same position.
+// The maps and `hard_weeks` are by week and person. If `are_parents`, each volunteer belongs to the
+// family that has the same position.
 pub data Model {
   families: List<Family>,
   are_parents: Bool,
@@ -292,7 +292,9 @@ pub fn Model.after(self, step: Step) -> Model? {
       next.families[who].arrival = arrival.day
       if arrival.day != @families[who].arrival and arrival.day > @today() {
         for edit visit in next.visits {
-          if visit.family == who and visit.week() == week and visit.is_planned() { visit.is_canceled = true }
+          if visit.family == who and visit.week() == week and visit.is_planned() {
+            visit.is_canceled = true
+          }
         }
       }
     }

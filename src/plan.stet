@@ -101,7 +101,8 @@ export query this_week(_: Staff, db: State, now: Now) -> Plan {
       changed_from: db.former_arrivals.get(id),
       status: needs.status(db, today, id),
       is_hard_week: db.hard_weeks.has((proposed.week, id)),
-      was_hard_last_week: proposed.week.plus_days(-7) is some(last_week) and db.hard_weeks.has((last_week, id)),
+      was_hard_last_week: proposed.week.plus_days(-7) is some(last_week)
+        and db.hard_weeks.has((last_week, id)),
       extra: needs.extra(db, proposed.week, id),
       allowance: needs.allowance(db, proposed.week, id),
       limit: needs.limit(db, today, id),

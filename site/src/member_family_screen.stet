@@ -60,7 +60,11 @@ view MemberFamilyScreen(id: Text) at "/members/{id}" in Shell {
           </p>
           <ul class="visits">
             for listed in @family.planned key listed.visit.id {
-              <VisitRow listed={only_cancel(listed)} who="With {listed.volunteer}" today={@family.today}/>
+              <VisitRow
+                listed={only_cancel(listed)}
+                who="With {listed.volunteer}"
+                today={@family.today}
+              />
             }
           </ul>
         </div>

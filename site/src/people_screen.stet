@@ -45,12 +45,13 @@ view PeopleScreen() at "/people" in Shell {
 
 view PersonRow(person: Person, is_admin: Bool) {
   fn set_disabled(is_disabled: Bool) {
-    is_sure = not is_disabled or await dialog.confirm(
-      "Disable {person.name}?",
-      detail: "This signs them out, takes them out of the group and cancels their planned visits. They won't be mailed. Enabling the account again brings back neither their place nor their visits.",
-      accept: "Disable",
-      is_destructive: true,
-    )
+    is_sure = not is_disabled
+      or await dialog.confirm(
+        "Disable {person.name}?",
+        detail: "This signs them out, takes them out of the group and cancels their planned visits. They won't be mailed. Enabling the account again brings back neither their place nor their visits.",
+        accept: "Disable",
+        is_destructive: true,
+      )
     if is_sure { await Server.people.set_disabled(person.id, is_disabled) }
   }
 
@@ -64,7 +65,8 @@ view PersonRow(person: Person, is_admin: Bool) {
       </small>
       if not person.is_disabled and removed_as(person) is some(roles) {
         <small class="out-of-group">
-          "Out of the group as {roles}. You can welcome them back under "<a href="/members">"Members"</a>"."
+          "Out of the group as {roles}. You can welcome them back under "
+          <a href="/members">"Members"</a>"."
         </small>
       }
     </div>

@@ -95,7 +95,9 @@ pub view RoundsTable(families: List<FamilyLine>, today: time.Date) {
 
 // There are more of these with each month that the group runs.
 fn has_moved_on(family: FamilyLine) -> Bool {
-  family.status is :tapered_off and not (family.is_hard_week or family.was_hard_last_week) and family.changed_from is none
+  family.status is :tapered_off
+    and not (family.is_hard_week or family.was_hard_last_week)
+    and family.changed_from is none
 }
 
 view ExtraPicker(family: FamilyLine, week: time.Date) {
