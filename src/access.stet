@@ -90,11 +90,23 @@ pub fn visits_by(db: State, user: User, week: Week) -> List<(Text, Visit)> {
 }
 
 pub fn visits_to(db: State, user: User, week: Week) -> List<(Text, Visit)> {
+  claim every id: Text {
+    if db.visits.row(id) is some(saved) and saved.family_id == user.id and saved.week == week {
+      result.has((id, saved))
+    }
+  }
+
   db.visits_in(week).filter(((_, current)) => current.family_id == user.id)
 }
 
 // A family's visits that `visits_to` leaves out, apart from those by someone it has turned away.
 pub fn earlier_visits_to(db: State, user: User, week: Week) -> List<(Text, Visit)> {
+  claim every id: Text {
+    if db.visits.row(id) is some(saved) and saved.family_id == user.id and saved.week != week {
+      db.has_turned_away(user.id, saved.volunteer_id) or result.has((id, saved))
+    }
+  }
+
   ours = db.visits.all_with_key(it => it.family_ever, user.id).to_list()
   ours.filter(((_, saved)) => saved.week != week and may_turn_away(db, Person.of(user), saved))
 }

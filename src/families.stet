@@ -46,6 +46,12 @@ export mutation change_details(
   change: Edit<FamilyDetails>,
   may_cancel: Bool = false,
 ) -> FamilyDetails {
+  // No visit is lost unless the family has agreed, or by changing anything but the date.
+  spec former = old db.families.row(user.id)?.details.arrival
+  claim if succeeds and (not may_cancel or result.arrival == former) {
+    every id: Text { db.visits.row(id) == old db.visits.row(id) }
+  }
+
   (family, today) = (access.own_family(db, user), db.today(tx.now))
   details = change.over(family.details)
   if details.arrival != family.details.arrival {

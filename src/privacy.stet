@@ -1,4 +1,4 @@
-// Proves that no query tells an outsider anything about a family's notes, or that its week is hard.
+// Proves that no query tells an outsider anything about a family's notes, or that a week was hard.
 // Nothing calls this code.
 import server/backend { Now, User }
 import server/private_rows { Private }
@@ -84,7 +84,8 @@ pub fn notes_change_no_reply(
   proof_only(terms.holds_a_chore(old db, week, user.id, family_id) or identical(before, after))
 }
 
-// Only a family's own replies, and those that take `Staff`, depend on whether its week is hard.
+// Only a family's own replies, and those that take `Staff`, depend on whether it said that any week
+// was hard. `told` is the record of the mail about that, which would give it away too.
 pub fn a_hard_week_changes_no_reply(
   edit db: State,
   user: User,
@@ -93,6 +94,7 @@ pub fn a_hard_week_changes_no_reply(
   family_id: Text,
   week: Week,
   said: Moment?,
+  told: Moment?,
 ) -> ProofOnly<Bool> fails nothing {
   claim result
 
@@ -102,6 +104,12 @@ pub fn a_hard_week_changes_no_reply(
     db.hard_weeks.put((week, family_id), moment)
   } else {
     db.hard_weeks.remove((week, family_id))
+  }
+
+  if told is some(moment) {
+    db.hard_weeks_told.put((week, family_id), moment)
+  } else {
+    db.hard_weeks_told.remove((week, family_id))
   }
 
   after = outcome(() => reply_to(db, user, now, asked))

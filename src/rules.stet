@@ -196,10 +196,20 @@ fn new_arrival(was: Family?, family: Family?) -> time.Date? {
 pub fn later_date_leaves_no_visit(before: State, after: State, today: time.Date) -> Bool {
   after.families.all_changes(before.families, (id, was, family) => {
     arrival = new_arrival(was, family) else return true
-    arrival <= today
-      or after.visits_in(today.monday())
-        .all(((_, visit)) => visit.family_id != id or visit.progress is not :planned)
+    arrival <= today or not has_planned_visit(after, today.monday(), id)
   })
+}
+
+fn has_planned_visit(db: State, week: Week, family_id: Str) -> Bool {
+  claim result == (any id: Text {
+    db.visits.row(id) is some(visit)
+      and visit.week == week
+      and visit.family_id == family_id
+      and visit.progress is :planned
+  })
+
+  db.visits_in(week)
+    .any(((_, visit)) => visit.family_id == family_id and visit.progress is :planned)
 }
 
 pub fn new_date_cancels_no_more(before: State, after: State, today: time.Date) -> Bool {

@@ -31,6 +31,12 @@ fn as_seen(id: Str, visit: Visit) -> SeenVisit {
 }
 
 fn listed(db: State, person: Person, today: time.Date, rows: [(Text, Visit)]) -> List<ListedVisit> {
+  claim succeeds and every row in rows {
+    any it in result {
+      it.visit.id == row.0 and it.may_turn_away == access.may_turn_away(db, person, row.1)
+    }
+  }
+
   in_order = rows.sorted_by(((_, visit)) => (Int(visit.progress), visit.day))
   in_order.map(((id, visit)) => ListedVisit {
     visit: as_seen(id, visit),
@@ -50,6 +56,23 @@ export query to_make(user: User, db: State, now: Now) -> List<ListedVisit> {
 }
 
 export query to_us(user: User, db: State, now: Now) -> List<ListedVisit> {
+  // It has only this family's visits. Each of this week's can turn its volunteer away, unless
+  // that's been done. turning_away.earlier_volunteers has the other weeks'.
+  claim succeeds and every it in result {
+    db.visits.row(it.visit.id) is some(visit)
+      and visit.family_id == user.id
+      and it.volunteer == (db.names.row(visit.volunteer_id) else "")
+  }
+
+  claim succeeds and every id: Text {
+    if db.visits.row(id) is some(visit)
+        and visit.family_id == user.id
+        and visit.week == db.today(now).monday() {
+      db.turned_away.row((user.id, visit.volunteer_id)) is not none
+        or (any it in result { it.visit.id == id and it.may_turn_away })
+    }
+  }
+
   today = db.today(now)
   listed(db, Person.of(user), today, access.visits_to(db, user, today.monday()))
 }
