@@ -6,7 +6,7 @@ import ../share/chores { Chore, placed }
 import ./access
 import ./group
 import ./needs
-import ./state { Family, FamilyDetails, Standing, State, VisitCount, Week, Wishes }
+import ./state { Family, FamilyDetails, Standing, State, VisitCount, Wishes }
 import ./turning_away
 import ./turning_away { EarlierVolunteer, TurnedAway }
 
@@ -37,8 +37,15 @@ export mutation sign_up(user: User, edit db: State, edit tx: Tx, details: Family
   db.families.insert(user.id, Family { details, signed_up: tx.now })
 }
 
-// A new date after today cancels the family's planned visits. Unless `may_cancel`, that's refused
-// with the code "cancels_visits", so the page asks first even about one that has just been taken.
+// How many planned visits this arrival date would cancel, so that the page can ask first.
+export query visits_lost_by(user: User, db: State, now: Now, arrival: time.Date) -> Int {
+  today = db.today(now)
+  if not is_put_off(access.own_family(db, user), arrival, today) { return 0 }
+  check_arrival(arrival, today)
+  planned_count(db, user, today)
+}
+
+// `may_cancel` says that they've agreed to lose their planned visits.
 export mutation change_details(
   user: User,
   edit db: State,
@@ -54,12 +61,15 @@ export mutation change_details(
 
   (family, today) = (access.own_family(db, user), db.today(tx.now))
   details = change.over(family.details)
-  if details.arrival != family.details.arrival {
-    check_arrival(details.arrival, today)
-    if details.arrival > today {
-      if not may_cancel { check_none_planned(db, user, today.monday()) }
-      group.cancel_planned(edit db, tx.now, visit => visit.family_id == user.id)
+  if details.arrival != family.details.arrival { check_arrival(details.arrival, today) }
+  if is_put_off(family, details.arrival, today) {
+    if not may_cancel and planned_count(db, user, today) > 0 {
+      fail calls.invalid(
+        "A volunteer has just planned a visit, which that date would cancel. Save again if the date is right."
+      )
     }
+
+    group.cancel_planned(edit db, tx.now, visit => visit.family_id == user.id)
   }
 
   db.families.put(user.id, Family { ..family, details })
@@ -82,12 +92,12 @@ export mutation change_details(
   details
 }
 
-fn check_none_planned(db: State, user: User, week: Week) {
-  planned = access.visits_to(db, user, week).count(((_, visit)) => visit.progress is :planned)
-  if planned == 0 { return }
-  fail calls.invalid(
-    "You have {planned.with_noun("planned visit", "planned visits")} this week. A date after today cancels all your planned visits, and changing it back doesn't restore them."
-  ).with_code("cancels_visits")
+fn is_put_off(family: Family, arrival: time.Date, today: time.Date) -> Bool {
+  arrival != family.details.arrival and arrival > today
+}
+
+fn planned_count(db: State, user: User, today: time.Date) -> Int {
+  access.visits_to(db, user, today.monday()).count(((_, visit)) => visit.progress is :planned)
 }
 
 // A date that's further off than these has most likely been mistyped.

@@ -1,5 +1,6 @@
 // Proves that no query tells an outsider anything about a family's notes, or that a week was hard.
 // Nothing calls this code.
+import time
 import server/backend { Now, User }
 import server/private_rows { Private }
 import ./account
@@ -19,6 +20,7 @@ pub type Query =
   | me
   | open_chores
   | own_family
+  | visits_lost_by(arrival: time.Date)
   | own_week
   | own_notes
   | notes_of(family_id: Text)
@@ -31,6 +33,7 @@ type Reply =
   | me(account.Me)
   | board(board.Board)
   | family(families.OwnFamily)
+  | count(Int)
   | week(family_week.FamilyWeek)
   | notes(notes.NoteFields?)
   | visits(List<visits.ListedVisit>)
@@ -49,6 +52,7 @@ fn reply_to(db: State, user: User, now: Now, asked: Query) -> Reply {
     :me => :me(account.me(user, db))
     :open_chores => :board(board.open_chores(user, db, now))
     :own_family => :family(families.mine(user, db, now))
+    :visits_lost_by(arrival) => :count(families.visits_lost_by(user, db, now, arrival))
     :own_week => :week(family_week.ours(user, db, now))
     :own_notes => :notes(notes.mine(user, db, now))
     :notes_of(family_id) => :notes(notes.of_family(user, db, now, family_id))

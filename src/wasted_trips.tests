@@ -2,7 +2,7 @@
 import calls { Edit }
 import tasks
 import test_tabs { BrowserTab, css }
-import server/scenarios { TestClient }
+import server/scenarios { TestClient, wait }
 import ./board { confirmed_group, open_to }
 import ./change_mail { Trio, with_meals_on }
 import ./families { date }
@@ -44,6 +44,7 @@ test "a date after today cancels the family's planned visits, once it has agreed
     tab.click("Save")
     tab.click("Change the date")
     expect tab.address() == "/family" and arrival_of(ann) == "2027-03-10"
+    expect tab.texts(css("#notices")) == []
     expect visits_to(ann) == ["2027-03-01 done", "2027-03-03 canceled"]
     expect inboxes.news() == ["wes: Canceled for Wednesday, March 3: Bring a meal, for ann."]
     expect wes.send(Server.notes.of_family(listed_family(cat, "ann").id)) is none
@@ -72,6 +73,22 @@ test "the page only asks if there's a planned visit, even one taken since it ope
     save_date(anns, "2027-03-02")
     expect anns.has_text(css("dialog"), "You have 1 planned visit this week.")
     expect visits_to(group.ann) == ["2027-03-07 planned"]
+  })
+}
+
+test "a visit that's taken while the date is on its way isn't canceled unasked" {
+  play(() => {
+    group = confirmed_group()
+    tab = group.ann.open_tab("/family/details")
+    tab.set_network(:late_request(3s))
+    save_date(tab, "2027-03-10")
+    group.vic.send(group.taking("ann", :meal))
+    wait(5s)
+    expect tab.has_text(css("form"), "A volunteer has just planned a visit")
+    expect visits_to(group.ann) == ["2027-03-03 planned"] and arrival_of(group.ann) == "2027-02-26"
+    tab.click("Save")
+    tab.click("Change the date")
+    expect visits_to(group.ann) == ["2027-03-03 canceled"]
   })
 }
 

@@ -1,5 +1,7 @@
 // The forms in which a family signs up, and changes its details.
+import calls { Edit }
 import editing { Draft }
+import form_state
 import router
 import widgets/dialog
 import ../../src/families
@@ -32,28 +34,24 @@ view DetailsScreen() at "/family/details" in Shell {
   live family = await Server.families.mine()
   var draft = Draft.of(@family.details)
 
+  fn save(change: Edit<FamilyDetails>) {
+    lost = await Server.families.visits_lost_by(form_state.typed(change).arrival)
+    is_sure = lost == 0
+      or await dialog.confirm(
+        "Cancel this week's visits?",
+        detail: "You have {lost.with_noun("planned visit", "planned visits")} this week. A date after today cancels all your planned visits, and changing it back doesn't restore them.",
+        accept: "Change the date",
+        decline: "Go back",
+        is_destructive: true,
+      )
+    if not is_sure { return }
+    await Server.families.change_details(change, may_cancel: lost > 0)
+    router.push("/family")
+  }
+
   <title>"Our details"</title>
   <h1>"Our details"</h1>
-  <form
-    class="card slim"
-    edits={edit @draft}
-    key={1}
-    on.submit={
-      await Server.families.change_details(form, may_cancel: false) catch refusal {
-        if refusal.code != "cancels_visits" { fail refusal }
-        is_sure = await dialog.confirm(
-          "Cancel this week's visits?",
-          detail: refusal.message,
-          accept: "Change the date",
-          decline: "Go back",
-          is_destructive: true,
-        )
-        if not is_sure { return }
-        await Server.families.change_details(form, may_cancel: true)
-      }
-      router.push("/family")
-    }
-  >
+  <form class="card slim" edits={edit @draft} key={1} on.submit={await save(form)}>
     <DetailsFields details={edit @draft}/>
     <footer>
       <button class="primary">"Save"</button>

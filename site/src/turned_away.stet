@@ -18,7 +18,7 @@ pub view EarlierVolunteers(volunteers: List<EarlierVolunteer>) {
     <section id="earlier-volunteers" class="card stack">
       <hgroup>
         <h2>"Earlier volunteers"</h2>
-        <p>"Everyone who took one of your chores before this week, and their latest day."</p>
+        <p>"They took one of your chores before this week. Each has their latest day."</p>
       </hgroup>
       <ul class="list">
         for volunteer in latest_first(volunteers) {
