@@ -156,7 +156,8 @@ Each line says what the app does for now.
   family whose baby is late has to correct it.
 - Changing an arrival date to one after today cancels all of that family's planned visits this week,
   even those after the new date, with the usual mail. Done ones stay. If it has any planned, the page
-  says so and asks first. Changing the date back opens their chores again, and they stay canceled.
+  says so and asks first. If its first is taken while the date is being saved, that's refused, and
+  the next press asks. Changing the date back opens their chores again, and they stay canceled.
 - A changed arrival date applies at once. The plan marks the family with the last date that a
   coordinator saw when welcoming it or confirming a week. The mark stays, across weeks, until a
   coordinator confirms a plan that showed it, or the date goes back. A plan is refused if a date has

@@ -2,7 +2,7 @@
 
 A web app for a new parents' group, which shares out its volunteers' visits. Families enter their baby's arrival date and rank the chores that they'd welcome. Volunteers say how many visits they can make, week by week or as a usual number that stands until they change it. The app shares those in rounds, newest baby first, within a weekly allowance that shrinks as each baby grows. Once a coordinator has confirmed the week, volunteers take chores and mark them done. NOTES.md has the rules and the open questions.
 
-A family can turn a volunteer away, and a volunteer can take chores from ten families in a week at most. **The sharing takes no account of either limit.** So a plan may count on an offer that a family can't use, and that family's chore then waits for another volunteer. If it's a first visit, it holds up everyone's second ones.
+A family can turn away any volunteer who has ever taken one of its chores, and a volunteer can take chores from ten families in a week at most. **The sharing takes no account of either limit.** So a plan may count on an offer that a family can't use, and that family's chore then waits for another volunteer. If it's a first visit, it holds up everyone's second ones.
 
 People are mailed when a visit is taken, moved or canceled, when chores open to them, and at 8:00 if there's something to say about their day. Each has a switch for both kinds, under Account. If the relay is down, mail waits, and is tried again every few minutes. **A crash while sending may repeat a mail,** and so may a relay that takes one and doesn't say so.
 
@@ -36,6 +36,7 @@ No call to the server can break these rules. "Where the proofs stop", below, has
 - A visit is never marked done before its day. Once it's done, only its volunteer can change it, though a coordinator can cancel it in its own week.
 - A visit is never erased, or moved to another family, volunteer or week. A family is never erased.
 - Nobody who is out of the group has a visit still planned for this week.
+- Changing an arrival date to one after today cancels all of that family's planned visits this week. No change of date cancels anything else. None is canceled unless the call says that the family has agreed.
 - A new time zone never goes back to a week that has visits, or to before one.
 
 **Allowances and offers**
@@ -54,9 +55,10 @@ No call to the server can break these rules. "Where the proofs stop", below, has
 
 **Privacy**
 - A family's notes can be opened only for that family, a coordinator, or a volunteer who has a planned visit to it this week.
+- A family's visits this week and its list of earlier volunteers have only its own volunteers. Between them they have everyone who has ever taken one of its chores and isn't turned away, each with a visit that it can turn them away by. The list has each once, with their current name and latest day. Sending that list for the right week, and putting it in order, are only tested.
 - A volunteer whom a family has turned away has no visit to it planned this week, and so can't open its notes as a volunteer.
 - A volunteer never comes to hold a chore, and so to see a family's notes, by someone else's change.
-- Someone who may not open a family's notes can't learn them from anything else that they look up. Only the family and the coordinators can look up whether it has said that its week is hard. That covers all ten queries that read the group's data for a member, which are listed by hand in src/privacy.stet.
+- Someone who may not open a family's notes can't learn them from anything else that they look up. Only the family and the coordinators can look up whether it said that a week was hard, whichever week that was. That covers all eleven queries that read the group's data for a member, which are listed by hand in src/privacy.stet.
 - The code that writes mail about changes, and the morning mail, can't open notes.
 
 **Mail.** The proofs cover the facts that a mail is saved with, and the check before it's sent. Putting those facts into words, and sending each mail to the person it was saved for, are only tested.
@@ -72,6 +74,7 @@ No call to the server can break these rules. "Where the proofs stop", below, has
 - A volunteer can still take a chore, read the notes and cancel, at ten families a week that haven't turned them away. A coordinator who is turned away can still read the notes, as a coordinator.
 - A volunteer may guess that they've been turned away. They may also guess that a family's week is hard, since extra visits put more chores on the board.
 - Mail is true when it's saved. One that's held up may give a visit or a number that has changed since, and a switch can't call back one that the relay has taken.
+- A visit to a family whose baby hasn't come can still be planned if its volunteer undoes "done", or if the date was changed under an earlier release.
 - They take a family's word for its arrival date, and a volunteer's that a visit was done.
 - They take the day from the server's clock and the zone database. Setting the clock back past a Monday would reopen last week.
 - They cover this week's offers. Only the latest usual number is saved, so the data can't show what one offered in a week that has ended.
@@ -82,10 +85,13 @@ No call to the server can break these rules. "Where the proofs stop", below, has
 - Only a coordinator can set someone else's name.
 
 ## What's only tested
-Generated weeks are played against both the server and a plain model, src/model.tests, which has its own calendar, allowances and rounds, and checks that volunteers could make every visit in a plan. That's done with and without volunteers who are also parents. They have to agree on which calls are accepted, and on the plan, the board, each volunteer's offers and which of them are usual, each family's figures, its closed chores, the mark on its date and which volunteers can read its notes. After each step, src/mail_model.tests says who should have been mailed what, word for word. Scenes and other tests cover the rest.
+Generated weeks are played against both the server and a plain model, src/model.tests, which has its own calendar, allowances and rounds, and checks that volunteers could make every visit in a plan. That's done with and without volunteers who are also parents. They have to agree on which calls are accepted, and on the plan, the board, each volunteer's offers and which of them are usual, each family's figures, its closed chores, the marks on its date and its hard weeks, whom it can turn away, and which volunteers can read its notes. After each step, src/mail_model.tests says who should have been mailed what, word for word. Scenes and other tests cover the rest.
 - Which day and week it is in a zone, which roles count as a coordinator, and that only an admin can give one.
 - That a call which should work does, and that a refusal says why.
 - That the plan shows each changed date, and that welcoming, confirming or changing the date back clears it.
+- That the plan marks a hard week for all of the next one, and that the page for pausing lists a family's planned visits.
+- That the page asks before a new date cancels visits, that no button cancels a visit or removes anyone without asking, and that Accounts says who is out of the group.
+- That every list and switch shows each choice at once and saves the last, on a slow connection too.
 - Which chore each visit gets, and that the figures which people are sent are the ones that were proved.
 - That no mutation gives away a family's notes or its hard week, and who sees everything else. That includes whom a family has turned away, and keeping the group's news from someone who hasn't been welcomed. The secrecy tests don't try choosing a password by a mailed link.
 - That "usual" is shown beside the right numbers, that Saturday's mail tells the right one, and that changing a usual number mails nobody.

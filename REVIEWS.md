@@ -1,5 +1,7 @@
 # Reviews
 
+The bug below, and gaps 1, 6, 13 and 14, have since been fixed. The other gaps stand.
+
 ## January 9, 2027, at d60a2bc
 
 **No bug found.** Some known gaps could hurt a user, and are listed below for the owner.
