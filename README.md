@@ -91,7 +91,7 @@ Generated weeks are played against both the server and a plain model, src/model.
 - That the plan shows each changed date, and that welcoming, confirming or changing the date back clears it.
 - That the plan marks a hard week for all of the next one, and that the page for pausing lists a family's planned visits.
 - That the page asks before a new date cancels visits, that no button cancels a visit or removes anyone without asking, and that Accounts says who is out of the group.
-- That every list and switch shows each choice at once and saves the last, on a slow connection too.
+- That every list and switch which saves as it's changed shows each choice at once and keeps the last, on a slow connection too.
 - Which chore each visit gets, and that the figures which people are sent are the ones that were proved.
 - That no mutation gives away a family's notes or its hard week, and who sees everything else. That includes whom a family has turned away, and keeping the group's news from someone who hasn't been welcomed. The secrecy tests don't try choosing a password by a mailed link.
 - That "usual" is shown beside the right numbers, that Saturday's mail tells the right one, and that changing a usual number mails nobody.
