@@ -1,13 +1,5 @@
 # Notes
 
-## Open questions about the spec
-Each line says what the app does for now.
-
-- **Should the plan say that a family's last week was hard if it has since been removed?** No. The
-  plan leaves out a family that isn't in the group and has no visit, as it does for this week's mark.
-- **Can a volunteer undo "done" for a family whose date has since moved to after today?** Yes, as for
-  any done visit this week. It's then planned again, until one of them cancels it.
-
 ## Rules that must always hold
 
 ### Who may see and do what
@@ -92,8 +84,9 @@ Each line says what the app does for now.
   from week to week.
 - A baby's age is counted in whole weeks on Monday, so an allowance doesn't shrink in midweek.
 - A volunteer *holds* a chore from taking it until it's done or canceled, or its week ends. They
-  can undo "done" within the same week, and then hold it again. The family sees a canceled visit,
-  with its volunteer's name, until the week ends.
+  can undo "done" within the same week, and then hold it again, even if the family's date has since
+  moved to after today. The family sees a canceled visit, with its volunteer's name, until the week
+  ends.
 - The allowance starts at four visits, drops by one every two weeks until it's one, and ends at
   twelve weeks, until a coordinator changes those numbers. The week that a baby comes in counts as
   age 0, and so does the next unless they came on a Monday.
@@ -101,7 +94,8 @@ Each line says what the app does for now.
   tapered off. That doesn't move it up the line, so when visits are scarce they may not be reached.
 - If a family's week was still marked hard when it ended, the plan marks it "Hard last week" for all
   of the next one, and shows it even if it has tapered off. That adds no extra, changes no sharing
-  and sends no mail. This week's own mark is "Hard week", and a family can have both.
+  and sends no mail. This week's own mark is "Hard week", and a family can have both. The plan
+  leaves out a family that isn't in the group and has no visit, even if it has a mark.
 - An allowance is never lowered below the visits that a family already has. A lower setting then
   begins next Monday, and removing extra or changing the arrival date is refused.
 - Between babies who came on the same day, the family that had fewer visits confirmed last week goes
