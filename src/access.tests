@@ -1,19 +1,20 @@
 import server/access_test { Customer }
 import server/scenarios { TestClient, anonymous }
 import server/two_worlds
-import ./account { joined, signed_in }
-import ./families { date, details_of }
-import ./group { listed_family }
-import ./main { play }
-import ./notes { writing }
-import ./people { invited }
-import ./plan { asking_family, confirm_week, offering_volunteer }
-import ./turning_away { turn_away_first }
-import ./visits { first_visit }
 import ./board
+import ./families
+import ./group
 import ./hard_weeks
+import ./helpers {
+  asking_family, confirm_week, date, details_of, first_visit, invited, joined, listed_family,
+  make_awkward_calls, offering_volunteer, signed_in, turn_away_first, writing,
+}
+import ./main { play }
+import ./people
+import ./plan
+import ./turning_away
+import ./visits
 import ./volunteers
-import ./allowance
 
 // This fails if a user can see or change what's another's, or use what's only for coordinators. It
 // finds each export by itself. The board is shared, since every volunteer may help every family.
@@ -60,15 +61,6 @@ test "someone who hasn't been welcomed can't tell how the group's week is going"
     )
     make_awkward_calls([newcomer])
   })
-}
-
-// two_worlds can't make up arguments for these.
-pub fn make_awkward_calls(outsiders: [TestClient]) {
-  for outsider in outsiders {
-    _ = outsider.post_call(Server.allowance.set_zone(calls.Edit.of("UTC", "Asia/Tokyo")))
-    _ = outsider.post_call(Server.families.set_most_visits(2))
-    _ = outsider.post_call(Server.volunteers.set_usual(2))
-  }
 }
 
 fn pause_and_confirm(admin: TestClient, is_paused: Bool) -> scenarios.Reply {

@@ -1,13 +1,16 @@
 import test_tabs { css, open_blank_tab, role }
 import server/scenarios
 import ../share/chores { Chore }
-import ./account { joined, sign_in_by_form, signed_in }
-import ./board { confirmed_group }
-import ./families { date, details_of }
-import ./group { listed_family }
+import ./board
+import ./families
+import ./group
+import ./helpers {
+  asking_family, confirm_week, confirmed_group, date, details_of, joined, listed_family,
+  offering_volunteer, sign_in_by_form, signed_in, writing,
+}
 import ./main { play }
-import ./notes { writing }
-import ./plan { asking_family, confirm_week, offering_volunteer }
+import ./notes
+import ./plan
 
 with scenarios
 

@@ -4,24 +4,26 @@ import calls { Edit, Seen }
 import random
 import time
 import server/scenarios { TestClient, wait }
-import ./account { signed_in }
-import ./families { date }
-import ./group { decide_on_volunteer, listed_family }
-import ./mail_model { Post, helper, helpers, names }
-import ./mail_switches
-import ./main { play }
-import ./model { Arrival, VisitChange, Few, Model, Step, Who, Zone, everyone, taper_of }
-import ./notes { writing }
-import ./outbox { Inboxes }
-import ./plan { Plan, asking_family, confirm_week, offer_as_parent, offering_volunteer }
-import ./state { FamilyDetails, Progress }
-import ./visits { SeenVisit }
-import ./hard_weeks
 import ./allowance
 import ./board
+import ./families
 import ./family_week
+import ./group
+import ./hard_weeks
+import ./helpers {
+  Inboxes, asking_family, confirm_week, date, decide_on_volunteer, listed_family, offer_as_parent,
+  offering_volunteer, signed_in, writing,
+}
+import ./mail_model { Post, helper, names, volunteer_names }
+import ./mail_switches
+import ./main { play }
+import ./model { Arrival, VisitChange, Model, Step, Who, Zone, everyone, taper_of }
+import ./notes
 import ./overview
+import ./plan { Plan }
+import ./state { FamilyDetails, Progress }
 import ./turning_away
+import ./visits { SeenVisit }
 import ./volunteers
 
 with scenarios
@@ -47,7 +49,7 @@ fn Town.new(are_parents: Bool) -> Town {
   families = everyone.map(it => asking_family(admin, names[it], "{date_of(arrivals[it].day)}"))
   for who in everyone { _ = families[who].send(writing(names[who])) }
   volunteers = everyone.map(who => {
-    if not are_parents { return offering_volunteer(admin, helpers[who], 2) }
+    if not are_parents { return offering_volunteer(admin, volunteer_names[who], 2) }
     offer_as_parent(admin, families[who], names[who], 2)
     copy families[who]
   })
@@ -57,7 +59,7 @@ fn Town.new(are_parents: Bool) -> Town {
     families,
     family_ids: names.map(name => listed_family(admin, name).id),
     volunteers,
-    volunteer_ids: (if are_parents { names } else { helpers }).filter_map(
+    volunteer_ids: (if are_parents { names } else { volunteer_names }).filter_map(
       name => roster.first_where(it => it.name == name)?.id
     ),
     admin,
@@ -134,8 +136,11 @@ fn Town.act(edit self, step: Step) {
       _ = @admin.send(Server.allowance.set_zone(Edit.of(@model.zone.label, zone.label)))
     :let_in(who, is_in) =>
       @admin.send(Server.group.decide_family(Seen.of(listed_family(@admin, names[who])), is_in))
-    :let_volunteer_in(who, is_in) =>
-      decide_on_volunteer(@admin, if @model.are_parents { names[who] } else { helpers[who] }, is_in)
+    :let_volunteer_in(who, is_in) => decide_on_volunteer(
+      @admin,
+      if @model.are_parents { names[who] } else { volunteer_names[who] },
+      is_in,
+    )
     :pass_time(span) => wait(1h * @model.hours_in(span))
     :say_hard(who, is_hard) => @families[who].send(Server.hard_weeks.say(monday, is_hard))
     :switch_mail(who, is_morning, is_on) => {

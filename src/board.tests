@@ -1,72 +1,17 @@
 import tasks
 import test_tabs { css }
 import server/scenarios { TestClient, becomes_true, kill, start, wait }
-import ./account { joined, signed_in }
-import ./families { date }
-import ./group { decide_on_volunteer, listed_family, welcomed_family }
+import ./families
+import ./helpers {
+  asking_family, confirm_week, confirmed_group, date, decide_on_volunteer, first_visit,
+  hungry_family, joined, listed_family, marks, offer_this_week, offering_volunteer, proposed_visits,
+  signed_in, taking_meal,
+}
 import ./main { play }
-import ./plan { asking_family, confirm_week, marks, offering_volunteer, proposed_visits }
-import ./visits { first_visit }
-import ./volunteers { offer_this_week }
+import ./visits
+import ./volunteers
 
 with scenarios
-
-pub data Group {
-  admin: TestClient,
-  ann: TestClient,
-  bo: TestClient,
-  vic: TestClient,
-  wes: TestClient,
-}
-
-// Vic and Wes have offered two visits each, and two are confirmed for each of Ann and Bo.
-pub fn confirmed_group() -> Group {
-  admin = signed_in("admin")
-  (ann, bo) = (asking_family(admin, "ann", "2027-02-26"), asking_family(admin, "bo", "2027-02-15"))
-  (vic, wes) = (offering_volunteer(admin, "vic", 2), offering_volunteer(admin, "wes", 2))
-  confirm_week(admin)
-  Group { admin, ann, bo, vic, wes }
-}
-
-pub fn Group.taking(
-  self,
-  family: Str,
-  chore: Chore,
-  day: Str = "2027-03-03",
-) -> calls.ExportCall<()> {
-  Server.board.take_chore(listed_family(@admin, family).id, chore, date(day))
-}
-
-// The babies are a day, three weeks and ten weeks old, so they're allowed four, three and one.
-table arrival_of(family: Str) -> Str {
-  "ann" => "2027-02-28"
-  "cy"  => "2027-02-08"
-  else  => "2026-12-21"
-}
-
-// A family in the group that would only welcome a meal.
-pub fn hungry_family(coordinator: TestClient, name: Str) -> TestClient {
-  family = welcomed_family(coordinator, name, arrival_of(name))
-  family.send(Server.families.place_chore(:meal, none))
-  family
-}
-
-pub fn taking_meal(
-  coordinator: TestClient,
-  family: Str,
-  day: Str = "2027-03-01",
-) -> calls.ExportCall<()> {
-  Server.board.take_chore(listed_family(coordinator, family).id, :meal, date(day))
-}
-
-// Returns the volunteer's board as a text such as "ann 2, bo 1".
-pub fn open_to(volunteer: TestClient) -> Text {
-  families = volunteer.send(Server.board.open_chores()).families
-  families.map(family => "{family.name} {family.chores.size}").join(", ")
-}
-
-pub const not_open =
-  "That chore isn't open. Someone may have just taken it, or the plan has changed."
 
 test "a volunteer takes first visits, which opens the second ones" with test_tabs {
   play(() => {

@@ -1,32 +1,20 @@
 import calls { Seen }
 import server/scenarios { TestClient, wait }
-import ./account { joined, signed_in }
-import ./board { taking_meal }
-import ./families { date, details_of }
-import ./group { decide_on_volunteer, listed_family, welcomed_volunteer }
+import ./families
+import ./group
 import ./hard_weeks
+import ./helpers {
+  Inboxes, Trio, confirm_week, date, decide_on_volunteer, details_of, family_with_notes,
+  first_visit, invited, joined, listed_family, offer_as_parent, offer_this_week, offering_volunteer,
+  proposed_visits, reader_of, signed_in, taking_meal, turn_away_first, welcomed_volunteer,
+  with_meals_on,
+}
 import ./mail_switches
 import ./main { play }
-import ./outbox { Inboxes, family_with_notes }
-import ./people { invited }
-import ./plan { confirm_week, offer_as_parent, offering_volunteer, proposed_visits }
-import ./turning_away { turn_away_first }
-import ./visits { first_visit }
-import ./volunteers { offer_this_week }
+import ./people
+import ./visits
 
 with scenarios
-
-// Cat is the one coordinator. Her account is the first admin's, so her mail goes to "admin".
-pub data Trio { cat: TestClient, ann: TestClient, wes: TestClient }
-
-// Wes has taken a meal for Ann on each of these days, and has no visit to spare.
-pub fn with_meals_on(days: [Str]) -> Trio {
-  cat = signed_in("admin")
-  (ann, wes) = (family_with_notes(cat, "ann"), offering_volunteer(cat, "wes", days.size))
-  confirm_week(cat)
-  for day in days { wes.send(taking_meal(cat, "ann", day: day)) }
-  Trio { cat, ann, wes }
-}
 
 test "a family and a volunteer hear of what others do to their visit" {
   play(() => {
@@ -73,7 +61,7 @@ test "a volunteer's cancellations read the same, whoever canceled and why" {
 
     arrived = inboxes.new_mail()
     to_ann = if ending is :by_family | :turning_away { 0 } else { 2 }
-    expect arrived.map(outbox.reader_of) == List.filled(to_ann, Text("ann")) + ["wes", "wes"]
+    expect arrived.map(reader_of) == List.filled(to_ann, Text("ann")) + ["wes", "wes"]
     for i, day in ["Tuesday, March 2", "Wednesday, March 3"] {
       expect arrived[to_ann + i].header("subject") == "A visit has been canceled"
       expect arrived[to_ann + i].body.lines() == [
@@ -188,7 +176,7 @@ test "a coordinator hears of a hard week once a week for each family, and not wh
     var inboxes = Inboxes()
     for is_hard in [true, false, true] { say_hard(ann, is_hard: is_hard) }
     [told] = inboxes.new_mail() else panic("that isn't one mail")
-    expect outbox.reader_of(told) == "admin"
+    expect reader_of(told) == "admin"
     expect told.header("subject") == "A family is having a hard week"
     expect told.body.lines()[..2] == [hard_week, "https://app.example/plan"]
 

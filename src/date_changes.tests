@@ -2,12 +2,14 @@
 import calls { Edit, Seen }
 import test_tabs { css }
 import server/scenarios { TestClient, wait }
-import ./account { joined, signed_in }
-import ./board { hungry_family }
-import ./families { date, details_of }
-import ./group { listed_family }
+import ./families
+import ./group
+import ./helpers {
+  date, details_of, hungry_family, joined, listed_family, offering_volunteer, proposed_visits,
+  signed_in,
+}
 import ./main { play }
-import ./plan { offering_volunteer, proposed_visits }
+import ./plan
 import ./state { FamilyDetails }
 
 with scenarios, test_tabs

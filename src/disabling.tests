@@ -2,11 +2,10 @@
 import calls { Seen }
 import test_tabs { BrowserTab, css }
 import server/scenarios { TestClient, wait }
-import ./change_mail { Trio, with_meals_on }
-import ./group { decide_on_volunteer, listed_family }
-import ./main { play }
-import ./outbox { Inboxes }
 import ./account
+import ./group
+import ./helpers { Inboxes, Trio, decide_on_volunteer, listed_family, with_meals_on }
+import ./main { play }
 import ./people
 import ./visits
 import ./volunteers

@@ -2,15 +2,14 @@
 import calls { Edit }
 import test_tabs { css }
 import server/scenarios { TestClient }
-import ./account { signed_in }
-import ./board { hungry_family, not_open, open_to, taking_meal }
-import ./group { listed_family }
+import ./account
+import ./helpers {
+  Inboxes, confirm_week, first_visit, hungry_family, listed_family, not_open, offering_volunteer,
+  open_to, proposed_visits, signed_in, taking_meal, usual_volunteer, wait_until,
+}
 import ./main { play }
 import ./notes
-import ./outbox { Inboxes, wait_until }
-import ./plan { confirm_week, offering_volunteer, proposed_visits }
-import ./visits { first_visit }
-import ./volunteers { usual_volunteer }
+import ./visits
 
 with scenarios, test_tabs
 
@@ -87,12 +86,12 @@ test "volunteers who last came on the same day go by their current names, whatev
   play(() => {
     cat = signed_in("admin")
     ann = hungry_family(cat, "ann")
-    helpers = ["wes", "xia", "yan"].map(name => offering_volunteer(cat, name, 1))
+    visitors = ["wes", "xia", "yan"].map(name => offering_volunteer(cat, name, 1))
     confirm_week(cat)
-    for helper in helpers { helper.send(taking_meal(cat, "ann", day: "2027-03-03")) }
+    for visitor in visitors { visitor.send(taking_meal(cat, "ann", day: "2027-03-03")) }
     wait_until(8, "09:00")
-    _ = helpers[0].send(Server.account.rename(Edit.of("wes", "Zed")))
-    _ = helpers[2].send(Server.account.rename(Edit.of("yan", "Émile")))
+    _ = visitors[0].send(Server.account.rename(Edit.of("wes", "Zed")))
+    _ = visitors[2].send(Server.account.rename(Edit.of("yan", "Émile")))
     expect list_of(ann).chunks(2).map(row => row[0]) == ["Émile", "xia", "Zed"]
   })
 }

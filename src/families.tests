@@ -1,16 +1,9 @@
-// Scenes begin on Monday, March 1, 2027.
 import test_tabs { css }
 import server/scenarios
-import ./account { joined }
+import ./helpers { date, details_of, joined }
 import ./main { play }
 
 with scenarios
-
-pub fn date(text: Str) -> time.Date { time.Date.parse(text) else panic("that isn't a date") }
-
-pub fn details_of(name: Str, arrival: Str) -> FamilyDetails {
-  FamilyDetails { name, neighborhood: "Hillside", arrival: date(arrival) }
-}
 
 test "a newcomer signs up as a family, and is told of a mistyped year" with test_tabs {
   play(() => {

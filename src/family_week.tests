@@ -1,12 +1,13 @@
 import test_tabs { BrowserTab, css }
-import server/scenarios { becomes_true, wait }
-import ./account { joined, signed_in }
-import ./families { date, details_of }
-import ./group { listed_family, welcomed_family }
-import ./hard_weeks
-import ./main { play }
-import ./plan { asking_family, confirm_week, offering_volunteer }
+import server/scenarios { wait }
 import ./board
+import ./families
+import ./hard_weeks
+import ./helpers {
+  asking_family, confirm_week, date, details_of, joined, listed_family, offering_volunteer,
+  signed_in, welcomed_family,
+}
+import ./main { play }
 
 with scenarios, test_tabs
 

@@ -1,40 +1,15 @@
 import test_tabs { BrowserTab, css }
-import server/scenarios { TestClient, wait }
-import ./account { joined, signed_in }
-import ./board { confirmed_group }
-import ./families { details_of }
+import server/scenarios { wait }
+import ./families
+import ./helpers {
+  confirmed_group, decide_on_volunteer, details_of, joined, listed_family, signed_in,
+  welcomed_family, welcomed_volunteer, writing,
+}
 import ./main { play }
-import ./notes { writing }
 import ./people
 import ./volunteers
 
 with scenarios
-
-// Someone who has signed up as a family, and whom the coordinator has welcomed.
-pub fn welcomed_family(coordinator: TestClient, name: Str, arrival: Str) -> TestClient {
-  family = joined(name)
-  family.send(Server.families.sign_up(details_of(name, arrival)))
-  coordinator.send(Server.group.decide_family(Seen.of(listed_family(coordinator, name)), true))
-  family
-}
-
-pub fn welcomed_volunteer(coordinator: TestClient, name: Str) -> TestClient {
-  volunteer = joined(name)
-  volunteer.send(Server.volunteers.sign_up())
-  decide_on_volunteer(coordinator, name, true)
-  volunteer
-}
-
-pub fn decide_on_volunteer(coordinator: TestClient, name: Str, is_in: Bool) {
-  listed = coordinator.send(Server.group.roster()).volunteers
-  entry = listed.first_where(it => it.name == name) else panic("not listed")
-  coordinator.send(Server.group.decide_volunteer(Seen.of(entry), is_in))
-}
-
-pub fn listed_family(coordinator: TestClient, name: Str) -> FamilyEntry {
-  listed = coordinator.send(Server.group.roster()).families
-  listed.first_where(it => it.details.name == name) else panic("not listed")
-}
 
 test "a volunteer waits to be welcomed, and can be removed" with test_tabs {
   play(() => {

@@ -1,16 +1,16 @@
 import test_tabs { css }
 import server/scenarios { TestClient, wait }
 import server/two_worlds
-import ./access { make_awkward_calls }
-import ./account { signed_in }
-import ./families { date }
-import ./group { listed_family }
-import ./main { play }
-import ./outbox { Inboxes, wait_until }
-import ./plan { asking_family, confirm_week, offering_volunteer, proposed_visits }
-import ./volunteers { offer_this_week, usual_volunteer }
-import ./board { hungry_family }
+import ./account
+import ./board
+import ./families
 import ./family_week
+import ./helpers {
+  Inboxes, asking_family, confirm_week, date, hungry_family, listed_family, make_awkward_calls,
+  offer_this_week, offering_volunteer, proposed_visits, signed_in, usual_volunteer, wait_until,
+}
+import ./main { play }
+import ./plan
 
 with scenarios
 

@@ -3,7 +3,7 @@
 import ./model { Model, Step, Visit, Who, everyone }
 
 pub const names: List<Text> = ["ann", "bo", "cy"]
-pub const helpers: List<Text> = ["vic", "wes", "xan"]
+pub const volunteer_names: List<Text> = ["vic", "wes", "xan"]
 
 // `switched_off` is by name and whether it's the morning mail. The first morning is over.
 pub data Post {
@@ -14,7 +14,7 @@ pub data Post {
 }
 
 pub fn helper(group: Model, who: Who) -> Text {
-  if group.are_parents { names[who] } else { helpers[who] }
+  if group.are_parents { names[who] } else { volunteer_names[who] }
 }
 
 // Returns the mail for a step that took the group from `was` to `group`, by reader.
@@ -115,7 +115,7 @@ fn Post.look_at_clock(edit self, group: Model) {
       @send(names[who], true, home + out)
     } else {
       @send(names[who], true, home)
-      @send(helpers[who], true, out)
+      @send(volunteer_names[who], true, out)
     }
   }
 }

@@ -1,6 +1,6 @@
 import test_tabs { BrowserTab }
 import server/scenarios { kill, start }
-import ./account { joined }
+import ./helpers { joined }
 import ./main { play }
 
 with scenarios

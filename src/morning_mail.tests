@@ -1,19 +1,20 @@
 import calls { Edit }
-import server/scenarios { TestClient, checkpoint, kill, start, wait }
-import ./account { joined, signed_in }
+import server/scenarios { TestClient, kill, start, wait }
 import ./allowance
-import ./board { taking_meal }
-import ./change_mail { Trio, with_meals_on }
-import ./families { date, details_of }
-import ./group { decide_on_volunteer, welcomed_volunteer }
+import ./board
+import ./families
+import ./group
 import ./hard_weeks
+import ./helpers {
+  Inboxes, Trio, confirm_week, date, decide_on_volunteer, details_of, family_with_notes, joined,
+  listed_family, offer_as_parent, offer_this_week, offering_volunteer, proposed_visits, reader_of,
+  signed_in, taking_meal, turn_away_first, usual_volunteer, wait_until, welcomed_volunteer,
+  with_meals_on,
+}
 import ./mail_switches
 import ./main { play }
-import ./outbox { Inboxes, family_with_notes, reader_of, wait_until }
-import ./plan { confirm_week, offer_as_parent, offering_volunteer, proposed_visits }
 import ./state { FamilyDetails }
-import ./turning_away { turn_away_first }
-import ./volunteers { usual_volunteer }
+import ./volunteers
 
 with scenarios
 
@@ -145,10 +146,10 @@ test "someone with every role gets one mail, with a link for each" {
     Trio { cat, ann, wes } = with_meals_on(["2027-03-02"])
     cat.send(Server.families.sign_up(details_of("The Cats", "2027-02-20")))
     cat.send(Server.families.place_chore(:dog, none))
-    entry = group.listed_family(cat, "The Cats")
+    entry = listed_family(cat, "The Cats")
     cat.send(Server.group.decide_family(calls.Seen.of(entry), true))
     offer_as_parent(cat, cat, "Admin", 2)
-    volunteers.offer_this_week(wes, 2)
+    offer_this_week(wes, 2)
     confirm_week(cat)
     wes.send(Server.board.take_chore(entry.id, :dog, date("2027-03-02")))
     cat.send(taking_meal(cat, "ann", day: "2027-03-02"))

@@ -1,19 +1,14 @@
 import test_tabs { css }
 import server/scenarios { TestClient, anonymous, becomes_true, wait }
 import server/two_worlds
-import ./account { joined }
-import ./board { Group, confirmed_group }
-import ./families { date }
-import ./group { decide_on_volunteer, listed_family }
-import ./main { play }
-import ./visits { first_visit }
 import ./hard_weeks
+import ./helpers {
+  Group, confirmed_group, date, decide_on_volunteer, first_visit, joined, listed_family, writing,
+}
+import ./main { play }
+import ./visits
 
 with scenarios
-
-pub fn writing(text: Str) -> calls.ExportCall<NoteFields> {
-  Server.notes.save(Edit.of(NoteFields {}, NoteFields { text }))
-}
 
 fn sees_anns_notes(group: Group, person: TestClient) -> Bool {
   notes = person.send(Server.notes.of_family(listed_family(group.admin, "ann").id))

@@ -1,74 +1,24 @@
-// Scenes read people's mail through `Inboxes`.
-import calls { Edit }
+import calls
 import tasks
-import time
 import server/scenarios {
-  Behavior, Checkpoint, OutgoingCall, TestClient, checkpoint, kill, set_peer, set_peer_behavior,
-  start, stored_rows, wait,
+  Behavior, OutgoingCall, TestClient, checkpoint, kill, set_peer, set_peer_behavior, start,
+  stored_rows, wait,
 }
-import ./account { mailed_code, signed_in }
-import ./change_mail { Trio, with_meals_on }
-import ./families { date }
-import ./group { decide_on_volunteer }
 import ./hard_weeks
+import ./helpers {
+  Inboxes, Trio, confirm_week, date, decide_on_volunteer, family_with_notes, first_visit, invited,
+  mailed_code, offer_as_parent, offering_volunteer, reader_of, signed_in, taking_meal, wait_until,
+  with_meals_on,
+}
 import ./mail_switches
 import ./main { play }
-import ./people { invited }
-import ./plan { confirm_week, offering_volunteer }
+import ./people
 import ./reset
-import ./visits { first_visit }
-import ./board { hungry_family, taking_meal }
-import ./notes { NoteFields }
-import ./volunteers
 import ./turning_away
+import ./visits
+import ./volunteers
 
 with scenarios
-
-const secrets = NoteFields { address: "14 Alder Row", phone: "555 0142", text: "Key under the mat" }
-
-// A family in the group that has listed a meal, and has notes which no mail may have.
-pub fn family_with_notes(coordinator: TestClient, name: Str) -> TestClient {
-  family = hungry_family(coordinator, name)
-  _ = family.send(Server.notes.save(Edit.of(NoteFields {}, secrets)))
-  family
-}
-
-// Waits until this time in UTC, on this day of March 2027.
-pub fn wait_until(day: Int, clock: Str) {
-  moment = time.parse("2027-03-{day.zero_pad(2)}T{clock}:00Z") else panic("that isn't a time")
-  wait(Duration.from_ms(moment.ms() - checkpoint().at))
-}
-
-pub data Inboxes { since: Checkpoint }
-
-// Lets earlier mail arrive first, and leaves it out.
-pub fn Inboxes.new() -> Inboxes {
-  wait(2s)
-  Inboxes { since: checkpoint() }
-}
-
-// Returns the mail that has come since the last look, by reader and then in the order that it came.
-pub fn Inboxes.new_mail(edit self) -> List<OutgoingCall> {
-  wait(2s)
-  arrived = @since.outgoing_calls("MAIL")
-  @since = checkpoint()
-  for one in arrived {
-    expect not [secrets.address, secrets.phone, secrets.text].any(it => one.contains(it))
-    expect one.contains("https://app.example/") and not one.header("to").has(',')
-  }
-
-  arrived.sorted_by(reader_of)
-}
-
-pub fn reader_of(one: OutgoingCall) -> Text { Text(one.header("to").cut('@').0) }
-
-// The same, with each mail as its reader's name and its sentences.
-pub fn Inboxes.news(edit self) -> List<Text> {
-  @new_mail().map(one => {
-    sentences = one.body.lines().filter(it => not (it.is_blank() or it.contains("https://")))
-    "{reader_of(one)}: {sentences.join(" ")}"
-  })
-}
 
 // Returns the mail that has come by the time that everything has been tried again.
 fn Inboxes.after_outage(edit self) -> List<Text> {
@@ -135,7 +85,7 @@ test "mail that was held up has only what its reader may still have" {
   play(() => {
     Trio { cat, ann, wes } = with_meals_on(["2027-03-02"])
     ((di, di_id), (_, ed_id)) = (invited("di", :coordinator), invited("ed", :coordinator))
-    plan.offer_as_parent(cat, di, "di", 1)
+    offer_as_parent(cat, di, "di", 1)
     confirm_week(cat)
     _ = family_with_notes(cat, "bo")
     di.send(Server.volunteers.offer(date("2027-03-08"), 0))

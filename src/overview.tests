@@ -1,13 +1,12 @@
 import test_tabs { css }
 import server/scenarios { wait }
-import ./account { signed_in }
-import ./board { confirmed_group }
-import ./families { date }
-import ./group { decide_on_volunteer, welcomed_volunteer }
+import ./helpers {
+  confirmed_group, date, decide_on_volunteer, first_visit, offering_volunteer, signed_in,
+  usual_volunteer, welcomed_volunteer,
+}
 import ./main { play }
-import ./plan { offering_volunteer }
-import ./visits { first_visit }
-import ./volunteers { usual_volunteer }
+import ./visits
+import ./volunteers
 import ../share/chores
 
 with scenarios, test_tabs

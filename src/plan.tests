@@ -1,49 +1,14 @@
-import test_tabs { BrowserTab, css }
-import server/scenarios { TestClient, becomes_true, wait }
-import ../share/chores { Chore }
-import ./account { joined, signed_in }
-import ./families { date, details_of }
-import ./group { decide_on_volunteer, listed_family, welcomed_family, welcomed_volunteer }
-import ./main { play }
+import test_tabs { css }
+import server/scenarios { TestClient, wait }
 import ./board
-import ./volunteers { offer_this_week }
+import ./families
+import ./helpers {
+  asking_family, confirm_week, date, decide_on_volunteer, details_of, joined, listed_family, marks,
+  offer_as_parent, offer_this_week, offering_volunteer, proposed_visits, signed_in, welcomed_family,
+}
+import ./main { play }
 
 with scenarios
-
-// A family in the group that would welcome a meal, and then laundry.
-pub fn asking_family(coordinator: TestClient, name: Str, arrival: Str) -> TestClient {
-  family = welcomed_family(coordinator, name, arrival)
-  for chore in [Chore.meal, Chore.laundry] { family.send(Server.families.place_chore(chore, none)) }
-  family
-}
-
-pub fn offering_volunteer(coordinator: TestClient, name: Str, visits: Int) -> TestClient {
-  volunteer = welcomed_volunteer(coordinator, name)
-  offer_this_week(volunteer, visits)
-  volunteer
-}
-
-// Has the parent whose account is `name` volunteer as well.
-pub fn offer_as_parent(coordinator: TestClient, parent: TestClient, name: Str, visits: Int) {
-  parent.send(Server.volunteers.sign_up())
-  decide_on_volunteer(coordinator, name, true)
-  offer_this_week(parent, visits)
-}
-
-pub fn confirm_week(coordinator: TestClient) {
-  coordinator.send(Server.plan.confirm(Seen.of(coordinator.send(Server.plan.this_week()).proposal)))
-}
-
-// Returns a text such as "ann 2, bo 1".
-pub fn proposed_visits(coordinator: TestClient) -> Text {
-  families = coordinator.send(Server.plan.this_week()).families
-  families.map(family => "{family.name} {family.proposed}").join(", ")
-}
-
-// Returns how many of this kind of mark each of the first rows has.
-pub fn marks(tab: BrowserTab, kind: Str, rows: Size) -> List<Int> {
-  List.filled_by(rows, row => tab.count(css("#rounds tr[aria-rowindex='{row + 2}'] .mark.{kind}")))
-}
 
 test "the plan goes round the families that are asking, newest first" with test_tabs {
   play(() => {

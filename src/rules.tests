@@ -2,7 +2,7 @@
 // one were weakened.
 import server/private_rows { Private }
 import server/saved_state
-import ./families { date, details_of }
+import ./helpers { date, details_of }
 import ./letters { Letter, News, VisitEvent, VisitNews }
 import ./roles { Role }
 import ./state { Family, Notes, Progress, Wishes }

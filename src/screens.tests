@@ -3,23 +3,24 @@ import calls { Edit }
 import test_tabs { BrowserTab, css, role }
 import server/scenarios { TestClient, wait }
 import ../share/chores { Chore }
-import ./account { joined, signed_in }
-import ./change_mail { Trio, with_meals_on }
-import ./families { date }
-import ./group { listed_family }
+import ./account
+import ./board
+import ./families
+import ./group
+import ./hard_weeks
+import ./helpers {
+  Trio, confirm_week, date, first_visit, joined, listed_family, offer_this_week, offering_volunteer,
+  signed_in, taking_meal, turn_away_first, with_meals_on,
+}
 import ./main { play }
 import ./notes { NoteFields }
-import ./plan { confirm_week, offering_volunteer }
 import ./state { FamilyDetails }
-import ./turning_away { turn_away_first }
-import ./visits { first_visit }
-import ./hard_weeks
-import ./board { taking_meal }
-import ./volunteers { offer_this_week }
+import ./visits
+import ./volunteers
 
 with scenarios, test_tabs
 
-pub data Cast { coordinator: TestClient, family: TestClient, volunteer: TestClient }
+data Cast { coordinator: TestClient, family: TestClient, volunteer: TestClient }
 
 data Household { name: Text, neighborhood: Text, arrival: Text, chores: List<Chore> }
 
@@ -68,7 +69,7 @@ fn settle(coordinator: TestClient, login: Str, household: Household) -> TestClie
 }
 
 // It's Tuesday. Some visits are taken, one is done, and a late offer has changed the plan.
-pub fn busy_week() -> Cast {
+fn busy_week() -> Cast {
   coordinator = signed_in("admin")
   logins = ["Ada", "Maya", "Elsa", "Noor", "Jin"]
   homes = List.filled_by(logins.size, i => settle(coordinator, logins[i], households[i]))
@@ -188,7 +189,7 @@ fn rename(person: TestClient, name: Str) {
 }
 
 // Everyone has the longest name that's allowed, and it's in every place where one can be shown.
-pub fn week_of_long_names() -> Cast {
+fn week_of_long_names() -> Cast {
   coordinator = signed_in("admin")
   household = Household { ..households[0], name: long_name, neighborhood: "W".repeat(60) }
   family = settle(coordinator, "Ada", household)

@@ -2,12 +2,11 @@
 import test_server { NetworkMode }
 import test_tabs { BrowserTab, css }
 import server/scenarios { TestClient, wait }
-import ./account { signed_in }
-import ./board { hungry_family, open_to }
 import ./families
-import ./group { listed_family }
+import ./helpers {
+  confirm_week, hungry_family, listed_family, offering_volunteer, open_to, signed_in,
+}
 import ./main { play }
-import ./plan { confirm_week, offering_volunteer }
 import ./state
 
 with scenarios, test_tabs

@@ -3,23 +3,17 @@ import tasks
 import test_tabs { css }
 import server/scenarios { TestClient, wait }
 import server/two_worlds
-import ./access { make_awkward_calls }
-import ./account { signed_in }
-import ./board { confirmed_group, hungry_family, not_open, open_to, taking_meal }
-import ./group { listed_family }
-import ./main { play }
+import ./account
 import ./families
+import ./helpers {
+  confirm_week, confirmed_group, first_visit, hungry_family, listed_family, make_awkward_calls,
+  not_open, offer_this_week, offering_volunteer, open_to, signed_in, taking_meal, turn_away_first,
+}
+import ./main { play }
 import ./notes
-import ./plan { confirm_week, offering_volunteer }
-import ./visits { first_visit }
-import ./volunteers { offer_this_week }
+import ./visits
 
 with scenarios
-
-// Turns away the volunteer of the first visit on the family's page.
-pub fn turn_away_first(family: TestClient) {
-  family.send(Server.turning_away.turn_away(family.send(Server.visits.to_us())[0].visit.id))
-}
 
 fn turned_away_by(family: TestClient) -> List<TurnedAway> {
   family.send(Server.families.mine()).turned_away

@@ -2,16 +2,15 @@
 import calls
 import tasks
 import server/scenarios { kill, start }
-import ./account { joined, signed_in }
-import ./board { hungry_family, open_to, taking_meal }
-import ./families { date }
-import ./group { decide_on_volunteer, welcomed_volunteer }
+import ./helpers {
+  Inboxes, confirm_week, date, decide_on_volunteer, hungry_family, joined, offer_this_week, open_to,
+  proposed_visits, signed_in, taking_meal, usual_volunteer, wait_until, welcomed_volunteer,
+}
 import ./main { play }
-import ./outbox { Inboxes, wait_until }
-import ./plan { confirm_week, proposed_visits }
-import ./visits
-import ./volunteers { offer_this_week, usual_volunteer }
+import ./plan
 import ./state
+import ./visits
+import ./volunteers
 
 with scenarios
 

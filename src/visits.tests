@@ -1,18 +1,15 @@
 import test_tabs { css }
-import server/scenarios { TestClient, becomes_true, wait }
-import ./account { signed_in }
-import ./board { confirmed_group, hungry_family, open_to, taking_meal }
-import ./families { date }
-import ./group { decide_on_volunteer, listed_family }
+import server/scenarios { becomes_true, wait }
+import ./board
+import ./group
+import ./helpers {
+  confirm_week, confirmed_group, date, decide_on_volunteer, first_visit, hungry_family,
+  listed_family, marks, offering_volunteer, open_to, proposed_visits, signed_in, taking_meal,
+}
 import ./main { play }
-import ./plan { confirm_week, marks, offering_volunteer, proposed_visits }
 import ./notes
 
 with scenarios
-
-pub fn first_visit(volunteer: TestClient) -> Seen<SeenVisit> {
-  Seen.of(volunteer.send(Server.visits.to_make())[0].visit)
-}
 
 const rows = ".visit:not(.open) :is(strong, p small, .badge)"
 

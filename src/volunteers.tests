@@ -1,24 +1,12 @@
 import test_tabs { BrowserTab, css }
-import server/scenarios { TestClient, wait }
-import ./account { joined, signed_in }
-import ./board { hungry_family, taking_meal }
-import ./families { date }
-import ./group { decide_on_volunteer, welcomed_volunteer }
+import server/scenarios { wait }
+import ./helpers {
+  confirm_week, date, decide_on_volunteer, hungry_family, joined, offer_this_week, signed_in,
+  taking_meal, usual_volunteer, welcomed_volunteer,
+}
 import ./main { play }
-import ./plan { confirm_week }
 
 with scenarios
-
-pub fn offer_this_week(volunteer: TestClient, visits: Int) {
-  week = volunteer.send(Server.volunteers.offers()).this_week.week
-  volunteer.send(Server.volunteers.offer(week, visits))
-}
-
-pub fn usual_volunteer(coordinator: TestClient, name: Str, visits: OfferedVisits) -> TestClient {
-  volunteer = welcomed_volunteer(coordinator, name)
-  volunteer.send(Server.volunteers.set_usual(visits))
-  volunteer
-}
 
 test "a volunteer offers visits for two weeks, and the second comes round" with test_tabs {
   play(() => {

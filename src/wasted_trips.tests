@@ -3,15 +3,15 @@ import calls { Edit }
 import tasks
 import test_tabs { BrowserTab, css }
 import server/scenarios { TestClient, wait }
-import ./board { confirmed_group, open_to }
-import ./change_mail { Trio, with_meals_on }
-import ./families { date }
-import ./group { listed_family }
+import ./families
+import ./helpers {
+  Inboxes, Trio, confirmed_group, date, first_visit, listed_family, open_to, wait_until,
+  with_meals_on,
+}
 import ./main { play }
 import ./notes
-import ./outbox { Inboxes, wait_until }
 import ./state { FamilyDetails }
-import ./visits { first_visit }
+import ./visits
 
 with scenarios, test_tabs
 

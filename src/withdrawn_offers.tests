@@ -1,13 +1,12 @@
 // What stays open when there are fewer offers than when the week was confirmed.
 import test_tabs { css }
 import server/scenarios
-import ./account { signed_in }
-import ./board { hungry_family, not_open, open_to, taking_meal }
 import ./family_week
-import ./group { decide_on_volunteer }
+import ./helpers {
+  confirm_week, decide_on_volunteer, hungry_family, marks, not_open, offer_as_parent,
+  offer_this_week, offering_volunteer, open_to, proposed_visits, signed_in, taking_meal,
+}
 import ./main { play }
-import ./plan { confirm_week, marks, offer_as_parent, offering_volunteer, proposed_visits }
-import ./volunteers { offer_this_week }
 
 with scenarios
 
