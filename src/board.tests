@@ -5,7 +5,7 @@ import ./families
 import ./helpers {
   asking_family, confirm_week, confirmed_group, date, decide_on_volunteer, first_visit,
   hungry_family, joined, listed_family, marks, offer_this_week, offering_volunteer, proposed_visits,
-  signed_in, taking_meal,
+  signed_in, taking_meal, ten_weeks_old,
 }
 import ./main { play }
 import ./visits
@@ -188,7 +188,7 @@ test "pressing the button takes one chore, whatever the network does" with test_
 
 // Families "0", "1" and so on, which are each allowed one visit a week until March 14.
 fn many_families(admin: TestClient, count: Size) -> List<TestClient> {
-  List.filled_by(count, i => hungry_family(admin, "{i}"))
+  List.filled_by(count, i => hungry_family(admin, "{i}", ten_weeks_old))
 }
 
 test "a volunteer can take chores from ten families in a week, even if they cancel" with test_tabs {

@@ -4,10 +4,10 @@ import ./families
 import ./group
 import ./hard_weeks
 import ./helpers {
-  Inboxes, Trio, confirm_week, date, decide_on_volunteer, details_of, family_with_notes,
+  Inboxes, Trio, confirm_week, date, day_old, decide_on_volunteer, details_of, family_with_notes,
   first_visit, invited, joined, listed_family, offer_as_parent, offer_this_week, offering_volunteer,
-  proposed_visits, reader_of, signed_in, taking_meal, turn_away_first, welcomed_volunteer,
-  with_meals_on,
+  proposed_visits, reader_of, signed_in, taking_meal, ten_weeks_old, three_weeks_old,
+  turn_away_first, welcomed_volunteer, with_meals_on,
 }
 import ./mail_switches
 import ./main { play }
@@ -19,7 +19,7 @@ with scenarios
 test "a family and a volunteer hear of what others do to their visit" {
   play(() => {
     cat = signed_in("admin")
-    _ = family_with_notes(cat, "ann")
+    _ = family_with_notes(cat, "ann", day_old)
     (wes, xia) = (offering_volunteer(cat, "wes", 1), offering_volunteer(cat, "xia", 0))
     var inboxes = Inboxes()
     confirm_week(cat)
@@ -114,7 +114,7 @@ test "confirming only mails a volunteer who had nothing to take" {
   is_taken = each(false, true)
   play(() => {
     cat = signed_in("admin")
-    _ = (family_with_notes(cat, "ann"), family_with_notes(cat, "bo"))
+    _ = (family_with_notes(cat, "ann", day_old), family_with_notes(cat, "bo", ten_weeks_old))
     wes = offering_volunteer(cat, "wes", 1)
     confirm_week(cat)
     if is_taken { wes.send(taking_meal(cat, "ann")) }
@@ -131,7 +131,8 @@ test "confirming only mails a volunteer who had nothing to take" {
 test "a count leaves out one's own family, and a coordinator isn't told of their own plan" {
   play(() => {
     cat = signed_in("admin")
-    (ann, _) = (family_with_notes(cat, "ann"), family_with_notes(cat, "cy"))
+    (ann, _) =
+      (family_with_notes(cat, "ann", day_old), family_with_notes(cat, "cy", three_weeks_old))
     offer_as_parent(cat, ann, "ann", 2)
     offer_as_parent(cat, cat, "Admin", 3)
     var inboxes = Inboxes()
@@ -145,7 +146,7 @@ test "a count leaves out an eleventh family" {
   play(() => {
     cat = signed_in("admin")
     names = List.filled_by(11, i => "f{i}")
-    families = names.map(name => family_with_notes(cat, name))
+    families = names.map(name => family_with_notes(cat, name, ten_weeks_old))
     (wes, _) = (offering_volunteer(cat, "wes", 7), offering_volunteer(cat, "xia", 7))
     confirm_week(cat)
     for name in names[..10] {
@@ -172,7 +173,8 @@ const hard_week = "A family has said that its week is hard."
 test "a coordinator hears of a hard week once a week for each family, and not whose it is" {
   play(() => {
     cat = signed_in("admin")
-    (ann, bo) = (family_with_notes(cat, "ann"), family_with_notes(cat, "bo"))
+    (ann, bo) =
+      (family_with_notes(cat, "ann", day_old), family_with_notes(cat, "bo", ten_weeks_old))
     var inboxes = Inboxes()
     for is_hard in [true, false, true] { say_hard(ann, is_hard: is_hard) }
     [told] = inboxes.new_mail() else panic("that isn't one mail")

@@ -5,8 +5,8 @@ import server/scenarios { TestClient, wait }
 import ./families
 import ./group
 import ./helpers {
-  date, details_of, hungry_family, joined, listed_family, offering_volunteer, proposed_visits,
-  signed_in,
+  date, day_old, details_of, hungry_family, joined, listed_family, offering_volunteer,
+  proposed_visits, signed_in, ten_weeks_old,
 }
 import ./main { play }
 import ./plan
@@ -32,7 +32,7 @@ fn marks_in_plan(admin: TestClient) -> List<Text> {
 test "a family that moves up the line is marked, until a coordinator confirms that plan" {
   play(() => {
     admin = signed_in("admin")
-    (_, bo) = (hungry_family(admin, "ann"), hungry_family(admin, "bo"))
+    (_, bo) = (hungry_family(admin, "ann", day_old), hungry_family(admin, "bo", ten_weeks_old))
     _ = offering_volunteer(admin, "wes", 1)
     change_date(bo, "2027-03-01")
     expect proposed_visits(admin) == "bo 1, ann 0"
@@ -59,7 +59,7 @@ test "a family that moves up the line is marked, until a coordinator confirms th
 test "the mark stays across weeks, even on a family that has tapered off, until the date goes back" {
   play(() => {
     admin = signed_in("admin")
-    bo = hungry_family(admin, "bo")
+    bo = hungry_family(admin, "bo", ten_weeks_old)
     change_date(bo, "2026-12-20")
     wait(24h * 21)
     expect marks_in_plan(admin) == ["Changed from Dec 21, 2026"]
@@ -71,7 +71,7 @@ test "the mark stays across weeks, even on a family that has tapered off, until 
 test "a plan isn't confirmed if a date has changed since it was shown" {
   play(() => {
     admin = signed_in("admin")
-    (bo, _) = (hungry_family(admin, "bo"), offering_volunteer(admin, "wes", 1))
+    (bo, _) = (hungry_family(admin, "bo", ten_weeks_old), offering_volunteer(admin, "wes", 1))
     for arrival in ["2027-02-27", "2027-03-01"] {
       seen = Seen.of(admin.send(Server.plan.this_week()).proposal)
       change_date(bo, arrival)

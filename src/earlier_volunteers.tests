@@ -4,8 +4,9 @@ import test_tabs { css }
 import server/scenarios { TestClient }
 import ./account
 import ./helpers {
-  Inboxes, confirm_week, first_visit, hungry_family, listed_family, not_open, offering_volunteer,
-  open_to, proposed_visits, signed_in, taking_meal, usual_volunteer, wait_until,
+  Inboxes, confirm_week, day_old, first_visit, hungry_family, listed_family, not_open,
+  offering_volunteer, open_to, proposed_visits, signed_in, taking_meal, ten_weeks_old,
+  usual_volunteer, wait_until,
 }
 import ./main { play }
 import ./notes
@@ -25,7 +26,7 @@ fn list_of(family: TestClient) -> List<Text> {
 test "on Monday a family turns away Sunday's volunteer, and later takes him back" {
   play(() => {
     cat = signed_in("admin")
-    (ann, wes) = (hungry_family(cat, "ann"), usual_volunteer(cat, "wes", 1))
+    (ann, wes) = (hungry_family(cat, "ann", day_old), usual_volunteer(cat, "wes", 1))
     confirm_week(cat)
     wes.send(taking_meal(cat, "ann", day: "2027-03-07"))
     wait_until(7, "19:00")
@@ -57,7 +58,7 @@ test "each family's list has its own volunteers once, by their latest visit, eve
   set_time_limit(2m)
   play(() => {
     cat = signed_in("admin")
-    (ann, bo) = (hungry_family(cat, "ann"), hungry_family(cat, "bo"))
+    (ann, bo) = (hungry_family(cat, "ann", day_old), hungry_family(cat, "bo", ten_weeks_old))
     wes = offering_volunteer(cat, "wes", 2)
     (xia, yan) = (offering_volunteer(cat, "xia", 1), offering_volunteer(cat, "yan", 1))
     expect proposed_visits(cat) == "ann 3, bo 1"
@@ -85,7 +86,7 @@ test "each family's list has its own volunteers once, by their latest visit, eve
 test "volunteers who last came on the same day go by their current names, whatever the case" {
   play(() => {
     cat = signed_in("admin")
-    ann = hungry_family(cat, "ann")
+    ann = hungry_family(cat, "ann", day_old)
     visitors = ["wes", "xia", "yan"].map(name => offering_volunteer(cat, name, 1))
     confirm_week(cat)
     for visitor in visitors { visitor.send(taking_meal(cat, "ann", day: "2027-03-03")) }
@@ -99,7 +100,7 @@ test "volunteers who last came on the same day go by their current names, whatev
 test "turning away an earlier volunteer asks first, and cancels what they've planned this week" {
   play(() => {
     cat = signed_in("admin")
-    (ann, wes) = (hungry_family(cat, "ann"), usual_volunteer(cat, "wes", 1))
+    (ann, wes) = (hungry_family(cat, "ann", day_old), usual_volunteer(cat, "wes", 1))
     confirm_week(cat)
     wes.send(taking_meal(cat, "ann"))
     wes.send(Server.visits.mark_done(first_visit(wes)))

@@ -6,8 +6,9 @@ import ./board
 import ./families
 import ./family_week
 import ./helpers {
-  Inboxes, asking_family, confirm_week, date, hungry_family, listed_family, make_awkward_calls,
-  offer_this_week, offering_volunteer, proposed_visits, signed_in, usual_volunteer, wait_until,
+  Inboxes, asking_family, confirm_week, date, day_old, hungry_family, listed_family,
+  make_awkward_calls, offer_this_week, offering_volunteer, proposed_visits, signed_in,
+  ten_weeks_old, usual_volunteer, wait_until,
 }
 import ./main { play }
 import ./plan
@@ -81,7 +82,7 @@ test "a week that ended hard is marked for all of the next, and changes nothing"
   set_time_limit(2m)
   play(() => {
     cat = signed_in("admin")
-    (ann, bo) = (hungry_family(cat, "ann"), hungry_family(cat, "bo"))
+    (ann, bo) = (hungry_family(cat, "ann", day_old), hungry_family(cat, "bo", ten_weeks_old))
     wait_until(2, "09:00")
     bo.send(Server.hard_weeks.say(monday, true))
     wait_until(3, "09:00")
@@ -133,7 +134,7 @@ test "whoever says that its week is hard, and whenever, the plan has a week to s
 test "a family that's having two hard weeks has both marks" with test_tabs {
   play(() => {
     cat = signed_in("admin")
-    ann = hungry_family(cat, "ann")
+    ann = hungry_family(cat, "ann", day_old)
     ann.send(Server.hard_weeks.say(monday, true))
     wait(24h * 7)
     ann.send(Server.hard_weeks.say(date("2027-03-08"), true))
@@ -148,7 +149,7 @@ test "no other member can tell that a family's last week was hard" {
   set_time_limit(5m)
   two_worlds.run(play, worlds => {
     cat = signed_in("admin")
-    (ann, bo) = (hungry_family(cat, "ann"), hungry_family(cat, "bo"))
+    (ann, bo) = (hungry_family(cat, "ann", day_old), hungry_family(cat, "bo", ten_weeks_old))
     wes = usual_volunteer(cat, "wes", 2)
     _ = worlds.secretly_either(
       owner: cat,  // By then only the plan shows it.

@@ -85,6 +85,11 @@ pub fn sign_in_by_form(tab: BrowserTab, name: Str, password: Str) {
 
 // ## Families
 
+// Arrival dates, by the baby's age as a scene begins. They're allowed four visits, three and one.
+pub const day_old = "2027-02-28"
+pub const three_weeks_old = "2027-02-08"
+pub const ten_weeks_old = "2026-12-21"
+
 pub fn details_of(name: Str, arrival: Str) -> FamilyDetails {
   FamilyDetails { name, neighborhood: "Hillside", arrival: date(arrival) }
 }
@@ -109,16 +114,9 @@ pub fn asking_family(coordinator: TestClient, name: Str, arrival: Str) -> TestCl
   family
 }
 
-// The babies are a day, three weeks and ten weeks old, so they're allowed four, three and one.
-table arrival_of(family: Str) -> Str {
-  "ann" => "2027-02-28"
-  "cy"  => "2027-02-08"
-  else  => "2026-12-21"
-}
-
 // A family in the group that would only welcome a meal.
-pub fn hungry_family(coordinator: TestClient, name: Str) -> TestClient {
-  family = welcomed_family(coordinator, name, arrival_of(name))
+pub fn hungry_family(coordinator: TestClient, name: Str, arrival: Str) -> TestClient {
+  family = welcomed_family(coordinator, name, arrival)
   family.send(Server.families.place_chore(:meal, none))
   family
 }
@@ -126,8 +124,8 @@ pub fn hungry_family(coordinator: TestClient, name: Str) -> TestClient {
 const secrets = NoteFields { address: "14 Alder Row", phone: "555 0142", text: "Key under the mat" }
 
 // A family in the group that has listed a meal, and has notes which no mail may have.
-pub fn family_with_notes(coordinator: TestClient, name: Str) -> TestClient {
-  family = hungry_family(coordinator, name)
+pub fn family_with_notes(coordinator: TestClient, name: Str, arrival: Str) -> TestClient {
+  family = hungry_family(coordinator, name, arrival)
   _ = family.send(Server.notes.save(Edit.of(NoteFields {}, secrets)))
   family
 }
@@ -247,7 +245,7 @@ pub data Trio { cat: TestClient, ann: TestClient, wes: TestClient }
 // Wes has taken a meal for Ann on each of these days, and has no visit to spare.
 pub fn with_meals_on(days: [Str]) -> Trio {
   cat = signed_in("admin")
-  (ann, wes) = (family_with_notes(cat, "ann"), offering_volunteer(cat, "wes", days.size))
+  (ann, wes) = (family_with_notes(cat, "ann", day_old), offering_volunteer(cat, "wes", days.size))
   confirm_week(cat)
   for day in days { wes.send(taking_meal(cat, "ann", day: day)) }
   Trio { cat, ann, wes }

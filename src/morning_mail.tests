@@ -6,10 +6,10 @@ import ./families
 import ./group
 import ./hard_weeks
 import ./helpers {
-  Inboxes, Trio, confirm_week, date, decide_on_volunteer, details_of, family_with_notes, joined,
-  listed_family, offer_as_parent, offer_this_week, offering_volunteer, proposed_visits, reader_of,
-  signed_in, taking_meal, turn_away_first, usual_volunteer, wait_until, welcomed_volunteer,
-  with_meals_on,
+  Inboxes, Trio, confirm_week, date, day_old, decide_on_volunteer, details_of, family_with_notes,
+  joined, listed_family, offer_as_parent, offer_this_week, offering_volunteer, proposed_visits,
+  reader_of, signed_in, taking_meal, ten_weeks_old, three_weeks_old, turn_away_first,
+  usual_volunteer, wait_until, welcomed_volunteer, with_meals_on,
 }
 import ./mail_switches
 import ./main { play }
@@ -29,7 +29,9 @@ fn morning(day: Int) -> List<Text> {
 test "each person is told of their day, and a visit that isn't marked done is mentioned once" {
   play(() => {
     cat = signed_in("admin")
-    for name in ["ann", "bo", "cy"] { _ = family_with_notes(cat, name) }
+    _ = family_with_notes(cat, "ann", day_old)
+    _ = family_with_notes(cat, "bo", ten_weeks_old)
+    _ = family_with_notes(cat, "cy", three_weeks_old)
     (wes, xia) = (offering_volunteer(cat, "wes", 5), offering_volunteer(cat, "xia", 1))
     var inboxes = Inboxes()
     expect proposed_visits(cat) == "ann 3, cy 2, bo 1"
@@ -62,10 +64,9 @@ test "the morning mail says nothing of hard weeks, and has a switch of its own" 
   play(() => {
     cat = signed_in("admin")
     cat.send(Server.mail_switches.set(:changes, false))
-    for name in ["bo", "ann"] {
-      family_with_notes(cat, name).send(Server.hard_weeks.say(date("2027-03-01"), true))
-    }
-
+    saying = Server.hard_weeks.say(date("2027-03-01"), true)
+    family_with_notes(cat, "bo", ten_weeks_old).send(saying)
+    family_with_notes(cat, "ann", day_old).send(saying)
     expect morning(2) == ["admin: ann has no volunteer this week. bo has no volunteer this week."]
     cat.send(Server.mail_switches.set(:changes, true))
     cat.send(Server.mail_switches.set(:morning, false))
@@ -154,7 +155,7 @@ test "someone with every role gets one mail, with a link for each" {
     wes.send(Server.board.take_chore(entry.id, :dog, date("2027-03-02")))
     cat.send(taking_meal(cat, "ann", day: "2027-03-02"))
 
-    _ = family_with_notes(cat, "bo")
+    _ = family_with_notes(cat, "bo", ten_weeks_old)
     saved = ann.send(Server.families.mine()).details
     moved = FamilyDetails { ..saved, arrival: date("2027-02-27") }
     _ = ann.send(Server.families.change_details(Edit.of(saved, moved)))
@@ -197,7 +198,7 @@ fn Inboxes.subjects(edit self) -> List<Text> { @new_mail().map(it => it.header("
 test "neither a restart nor a new zone repeats a date, and one that's missed isn't made up" {
   play(() => {
     cat = signed_in("admin")
-    _ = family_with_notes(cat, "ann")
+    _ = family_with_notes(cat, "ann", day_old)
     var inboxes = Inboxes()
     wait_until(2, "07:59")
     expect inboxes.subjects() == []
@@ -229,7 +230,7 @@ test "neither a restart nor a new zone repeats a date, and one that's missed isn
 test "a new zone where it's past 8:00 on a new date brings that date's mail at once" {
   play(() => {
     cat = signed_in("admin")
-    _ = family_with_notes(cat, "ann")
+    _ = family_with_notes(cat, "ann", day_old)
     wait_until(1, "19:00")
     var inboxes = Inboxes()
     choose_zone(cat, "Pacific/Kiritimati")

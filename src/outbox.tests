@@ -6,9 +6,9 @@ import server/scenarios {
 }
 import ./hard_weeks
 import ./helpers {
-  Inboxes, Trio, confirm_week, date, decide_on_volunteer, family_with_notes, first_visit, invited,
-  mailed_code, offer_as_parent, offering_volunteer, reader_of, signed_in, taking_meal, wait_until,
-  with_meals_on,
+  Inboxes, Trio, confirm_week, date, day_old, decide_on_volunteer, family_with_notes, first_visit,
+  invited, mailed_code, offer_as_parent, offering_volunteer, reader_of, signed_in, taking_meal,
+  ten_weeks_old, wait_until, with_meals_on,
 }
 import ./mail_switches
 import ./main { play }
@@ -35,7 +35,7 @@ test "mail waits out an outage and a restart, and then comes once and in order" 
   trouble = each(scenarios.PeerResponse.down, :stall)
   play(() => {
     cat = signed_in("admin")
-    (_, bo) = (family_with_notes(cat, "ann"), family_with_notes(cat, "bo"))
+    (_, bo) = (family_with_notes(cat, "ann", day_old), family_with_notes(cat, "bo", ten_weeks_old))
     (wes, xia) = (offering_volunteer(cat, "wes", 1), offering_volunteer(cat, "xia", 1))
     confirm_week(cat)
     var inboxes = Inboxes()
@@ -87,7 +87,7 @@ test "mail that was held up has only what its reader may still have" {
     ((di, di_id), (_, ed_id)) = (invited("di", :coordinator), invited("ed", :coordinator))
     offer_as_parent(cat, di, "di", 1)
     confirm_week(cat)
-    _ = family_with_notes(cat, "bo")
+    _ = family_with_notes(cat, "bo", ten_weeks_old)
     di.send(Server.volunteers.offer(date("2027-03-08"), 0))
     var inboxes = Inboxes()
 

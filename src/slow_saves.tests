@@ -4,7 +4,7 @@ import test_tabs { BrowserTab, css }
 import server/scenarios { TestClient, wait }
 import ./families
 import ./helpers {
-  confirm_week, hungry_family, listed_family, offering_volunteer, open_to, signed_in,
+  confirm_week, day_old, hungry_family, listed_family, offering_volunteer, open_to, signed_in,
 }
 import ./main { play }
 import ./state
@@ -16,7 +16,7 @@ const how_many = "How many visits would you like?"
 // Returns Ann and Wes, with four visits confirmed for her.
 fn with_four_open() -> (TestClient, TestClient) {
   cat = signed_in("admin")
-  (ann, wes) = (hungry_family(cat, "ann"), offering_volunteer(cat, "wes", 4))
+  (ann, wes) = (hungry_family(cat, "ann", day_old), offering_volunteer(cat, "wes", 4))
   confirm_week(cat)
   (ann, wes)
 }

@@ -6,8 +6,9 @@ import server/two_worlds
 import ./account
 import ./families
 import ./helpers {
-  confirm_week, confirmed_group, first_visit, hungry_family, listed_family, make_awkward_calls,
-  not_open, offer_this_week, offering_volunteer, open_to, signed_in, taking_meal, turn_away_first,
+  confirm_week, confirmed_group, day_old, first_visit, hungry_family, listed_family,
+  make_awkward_calls, not_open, offer_this_week, offering_volunteer, open_to, signed_in,
+  taking_meal, ten_weeks_old, turn_away_first,
 }
 import ./main { play }
 import ./notes
@@ -73,7 +74,7 @@ fn reads_anns_notes(admin: TestClient, person: TestClient) -> Bool {
 test "a volunteer is kept out, through new weeks and new names, until they're taken back" {
   play(() => {
     admin = signed_in("admin")
-    (ann, _) = (hungry_family(admin, "ann"), hungry_family(admin, "bo"))
+    (ann, _) = (hungry_family(admin, "ann", day_old), hungry_family(admin, "bo", ten_weeks_old))
     (wes, xia) = (offering_volunteer(admin, "wes", 1), offering_volunteer(admin, "xia", 1))
     confirm_week(admin)
     wes.send(taking_meal(admin, "ann"))
@@ -97,7 +98,7 @@ test "a volunteer is kept out, through new weeks and new names, until they're ta
 test "a volunteer who is turned away can't get back in by undoing a visit" {
   play(() => {
     admin = signed_in("admin")
-    (ann, wes) = (hungry_family(admin, "ann"), offering_volunteer(admin, "wes", 1))
+    (ann, wes) = (hungry_family(admin, "ann", day_old), offering_volunteer(admin, "wes", 1))
     confirm_week(admin)
     wes.send(taking_meal(admin, "ann"))
     wes.send(Server.visits.mark_done(first_visit(wes)))

@@ -3,8 +3,9 @@ import calls
 import tasks
 import server/scenarios { kill, start }
 import ./helpers {
-  Inboxes, confirm_week, date, decide_on_volunteer, hungry_family, joined, offer_this_week, open_to,
-  proposed_visits, signed_in, taking_meal, usual_volunteer, wait_until, welcomed_volunteer,
+  Inboxes, confirm_week, date, day_old, decide_on_volunteer, hungry_family, joined, offer_this_week,
+  open_to, proposed_visits, signed_in, taking_meal, ten_weeks_old, usual_volunteer, wait_until,
+  welcomed_volunteer,
 }
 import ./main { play }
 import ./plan
@@ -17,7 +18,7 @@ with scenarios
 test "a usual number is offered every week, and each week still has to be confirmed" {
   play(() => {
     cat = signed_in("admin")
-    (_, wes) = (hungry_family(cat, "ann"), welcomed_volunteer(cat, "wes"))
+    (_, wes) = (hungry_family(cat, "ann", day_old), welcomed_volunteer(cat, "wes"))
     var inboxes = Inboxes()
     wes.send(Server.volunteers.set_usual(2))
     expect proposed_visits(cat) == "ann 2" and open_to(wes) == "" and inboxes.news() == []
@@ -39,7 +40,7 @@ test "a usual number is offered every week, and each week still has to be confir
 test "a week's own number wins over the usual one, even if it's zero" {
   play(() => {
     cat = signed_in("admin")
-    (_, wes) = (hungry_family(cat, "ann"), usual_volunteer(cat, "wes", 2))
+    (_, wes) = (hungry_family(cat, "ann", day_old), usual_volunteer(cat, "wes", 2))
     wes.send(Server.volunteers.offer(date("2027-03-08"), 0))
     expect proposed_visits(cat) == "ann 2"
     wait_until(8, "09:00")
@@ -52,7 +53,7 @@ test "a week's own number wins over the usual one, even if it's zero" {
 test "chores close and come back as a usual number changes, and nobody is mailed" {
   play(() => {
     cat = signed_in("admin")
-    (_, wes) = (hungry_family(cat, "ann"), usual_volunteer(cat, "wes", 3))
+    (_, wes) = (hungry_family(cat, "ann", day_old), usual_volunteer(cat, "wes", 3))
     confirm_week(cat)
     var inboxes = Inboxes()
     wes.send(Server.volunteers.set_usual(1))
@@ -69,7 +70,7 @@ test "chores close and come back as a usual number changes, and nobody is mailed
 test "a usual number counts for nothing while its volunteer is removed" {
   play(() => {
     cat = signed_in("admin")
-    (_, wes) = (hungry_family(cat, "ann"), usual_volunteer(cat, "wes", 2))
+    (_, wes) = (hungry_family(cat, "ann", day_old), usual_volunteer(cat, "wes", 2))
     decide_on_volunteer(cat, "wes", false)
     expect proposed_visits(cat) == "ann 0"
     expect wes.send(Server.volunteers.set_usual(each(3, none))) fails e and e.kind is :forbidden
@@ -81,7 +82,7 @@ test "a usual number counts for nothing while its volunteer is removed" {
 test "only a volunteer who is in the group can choose a usual number" {
   play(() => {
     cat = signed_in("admin")
-    (ann, xia) = (hungry_family(cat, "ann"), joined("xia"))
+    (ann, xia) = (hungry_family(cat, "ann", day_old), joined("xia"))
     xia.send(Server.volunteers.sign_up())
     for person in [ann, xia, cat] {
       expect person.send(Server.volunteers.set_usual(2)) fails e and e.kind is :forbidden
@@ -93,7 +94,7 @@ test "only a volunteer who is in the group can choose a usual number" {
 test "a usual number is from zero to seven" {
   play(() => {
     cat = signed_in("admin")
-    (_, wes) = (hungry_family(cat, "ann"), usual_volunteer(cat, "wes", 2))
+    (_, wes) = (hungry_family(cat, "ann", day_old), usual_volunteer(cat, "wes", 2))
     path = "/_calls/volunteers/set_usual"
     for visits in [8, -1] {
       expect wes.post(path, "\{\"visits\":{visits}}").status() == 400
@@ -110,7 +111,7 @@ test "a usual number is from zero to seven" {
 test "a parent's usual number isn't given to their own family" {
   play(() => {
     cat = signed_in("admin")
-    (ann, _) = (hungry_family(cat, "ann"), hungry_family(cat, "bo"))
+    (ann, _) = (hungry_family(cat, "ann", day_old), hungry_family(cat, "bo", ten_weeks_old))
     ann.send(Server.volunteers.sign_up())
     decide_on_volunteer(cat, "ann", true)
     ann.send(Server.volunteers.set_usual(2))
@@ -123,7 +124,7 @@ test "a usual number can't go below the visits that were taken with it this week
     (each(state.OfferedVisits.of(1), 0, none), each("own number", "cancel", "wait"))
   play(() => {
     cat = signed_in("admin")
-    (_, wes) = (hungry_family(cat, "ann"), usual_volunteer(cat, "wes", 3))
+    (_, wes) = (hungry_family(cat, "ann", day_old), usual_volunteer(cat, "wes", 3))
     confirm_week(cat)
     for _ in 0..2 { wes.send(taking_meal(cat, "ann")) }
     expect wes.send(Server.volunteers.set_usual(lower)) fails e
@@ -149,7 +150,7 @@ test "a usual number can't go below the visits that were taken with it this week
 test "of taking a chore and clearing the usual number at once, just one works" {
   play(() => {
     cat = signed_in("admin")
-    (_, wes) = (hungry_family(cat, "ann"), usual_volunteer(cat, "wes", 1))
+    (_, wes) = (hungry_family(cat, "ann", day_old), usual_volunteer(cat, "wes", 1))
     confirm_week(cat)
     acts = [taking_meal(cat, "ann"), Server.volunteers.set_usual(none)]
     simulate(only: [], () => {

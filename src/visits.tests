@@ -3,7 +3,7 @@ import server/scenarios { becomes_true, wait }
 import ./board
 import ./group
 import ./helpers {
-  confirm_week, confirmed_group, date, decide_on_volunteer, first_visit, hungry_family,
+  confirm_week, confirmed_group, date, day_old, decide_on_volunteer, first_visit, hungry_family,
   listed_family, marks, offering_volunteer, open_to, proposed_visits, signed_in, taking_meal,
 }
 import ./main { play }
@@ -169,7 +169,7 @@ test "a visit is flagged once its day has passed, and into the next week" with t
 test "a visit can't be marked done before its day, unless it's moved first" {
   play(() => {
     admin = signed_in("admin")
-    (_, wes) = (hungry_family(admin, "ann"), offering_volunteer(admin, "wes", 1))
+    (_, wes) = (hungry_family(admin, "ann", day_old), offering_volunteer(admin, "wes", 1))
     confirm_week(admin)
     wes.send(taking_meal(admin, "ann", day: "2027-03-07"))
     expect wes.send(Server.visits.mark_done(first_visit(wes))) fails e
@@ -182,7 +182,7 @@ test "a visit can't be marked done before its day, unless it's moved first" {
 test "a coordinator can cancel a visit that's marked done, and its family can't" with test_tabs {
   play(() => {
     admin = signed_in("admin")
-    (ann, wes) = (hungry_family(admin, "ann"), offering_volunteer(admin, "wes", 1))
+    (ann, wes) = (hungry_family(admin, "ann", day_old), offering_volunteer(admin, "wes", 1))
     confirm_week(admin)
     wes.send(taking_meal(admin, "ann"))
     wes.send(Server.visits.mark_done(first_visit(wes)))

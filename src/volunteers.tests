@@ -1,8 +1,8 @@
 import test_tabs { BrowserTab, css }
 import server/scenarios { wait }
 import ./helpers {
-  confirm_week, date, decide_on_volunteer, hungry_family, joined, offer_this_week, signed_in,
-  taking_meal, usual_volunteer, welcomed_volunteer,
+  confirm_week, date, day_old, decide_on_volunteer, hungry_family, joined, offer_this_week,
+  signed_in, taking_meal, usual_volunteer, welcomed_volunteer,
 }
 import ./main { play }
 
@@ -53,7 +53,7 @@ test "a volunteer's page says which weeks go by their usual number" with test_ta
 test "the page says how to choose a usual number below the visits that are taken" with test_tabs {
   play(() => {
     cat = signed_in("admin")
-    (_, wes) = (hungry_family(cat, "ann"), usual_volunteer(cat, "wes", 3))
+    (_, wes) = (hungry_family(cat, "ann", day_old), usual_volunteer(cat, "wes", 3))
     confirm_week(cat)
     for _ in 0..2 { wes.send(taking_meal(cat, "ann")) }
     tab = wes.open_tab("/volunteer")

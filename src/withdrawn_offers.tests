@@ -3,8 +3,9 @@ import test_tabs { css }
 import server/scenarios
 import ./family_week
 import ./helpers {
-  confirm_week, decide_on_volunteer, hungry_family, marks, not_open, offer_as_parent,
+  confirm_week, day_old, decide_on_volunteer, hungry_family, marks, not_open, offer_as_parent,
   offer_this_week, offering_volunteer, open_to, proposed_visits, signed_in, taking_meal,
+  ten_weeks_old, three_weeks_old,
 }
 import ./main { play }
 
@@ -13,7 +14,7 @@ with scenarios
 test "when one of two volunteers withdraws, the newest baby keeps the visit" with test_tabs {
   play(() => {
     admin = signed_in("admin")
-    (_, bo) = (hungry_family(admin, "ann"), hungry_family(admin, "bo"))
+    (_, bo) = (hungry_family(admin, "ann", day_old), hungry_family(admin, "bo", ten_weeks_old))
     (wes, xia) = (offering_volunteer(admin, "wes", 1), offering_volunteer(admin, "xia", 1))
     confirm_week(admin)
     offer_this_week(xia, 0)
@@ -35,7 +36,9 @@ test "when one of two volunteers withdraws, the newest baby keeps the visit" wit
 test "chores close by the rounds as offers go, and come back with them" {
   play(() => {
     admin = signed_in("admin")
-    for name in ["bo", "cy", "ann"] { _ = hungry_family(admin, name) }
+    _ = hungry_family(admin, "bo", ten_weeks_old)
+    _ = hungry_family(admin, "cy", three_weeks_old)
+    _ = hungry_family(admin, "ann", day_old)
     wes = offering_volunteer(admin, "wes", 6)
     confirm_week(admin)
     expect open_to(wes) == "ann 3, cy 2, bo 1"
@@ -52,7 +55,7 @@ test "chores close by the rounds as offers go, and come back with them" {
 test "when only a parent's offer is left, it's their own chore that closes" {
   play(() => {
     admin = signed_in("admin")
-    (ann, _) = (hungry_family(admin, "ann"), hungry_family(admin, "bo"))
+    (ann, _) = (hungry_family(admin, "ann", day_old), hungry_family(admin, "bo", ten_weeks_old))
     offer_as_parent(admin, ann, "ann", 1)
     _ = offering_volunteer(admin, "wes", 1)
     confirm_week(admin)
@@ -65,10 +68,10 @@ test "when only a parent's offer is left, it's their own chore that closes" {
 test "a family that asks late isn't given the chores that close" {
   play(() => {
     admin = signed_in("admin")
-    _ = (hungry_family(admin, "cy"), hungry_family(admin, "bo"))
+    _ = (hungry_family(admin, "cy", three_weeks_old), hungry_family(admin, "bo", ten_weeks_old))
     wes = offering_volunteer(admin, "wes", 4)
     confirm_week(admin)
-    _ = hungry_family(admin, "ann")
+    _ = hungry_family(admin, "ann", day_old)
     offer_this_week(wes, 3)
     expect open_to(wes) == "cy 2, bo 1"
     expect wes.send(taking_meal(admin, "ann")) fails e and e.message == not_open
