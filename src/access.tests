@@ -7,7 +7,7 @@ import ./group
 import ./hard_weeks
 import ./helpers {
   asking_family, confirm_week, date, details_of, first_visit, invited, joined, listed_family,
-  make_awkward_calls, offering_volunteer, signed_in, turn_away_first, writing,
+  make_awkward_calls, offering_volunteer, signed_in, taking_chore, turn_away_first, writing,
 }
 import ./main { play }
 import ./people
@@ -102,7 +102,7 @@ fn set_up_users(name: Str) -> Customer {
   admin.send(Server.group.decide_family(calls.Seen.of(listed_family(admin, "stand-in")), false))
   make_visits(volunteer, listed_family(admin, name).id)
   turn_away_and_back(family)
-  volunteer.send(Server.board.take_chore(listed_family(admin, name).id, :meal, date("2027-03-03")))
+  volunteer.send(taking_chore(admin, name, :meal, "2027-03-03"))
 
   Customer {
     people: [family, volunteer],

@@ -6,7 +6,7 @@ import ./families
 import ./group
 import ./helpers {
   asking_family, confirm_week, confirmed_group, date, details_of, joined, listed_family,
-  offering_volunteer, sign_in_by_form, signed_in, writing,
+  offering_volunteer, sign_in_by_form, signed_in, taking_chore, writing,
 }
 import ./main { play }
 import ./notes
@@ -69,13 +69,17 @@ fn allowances(coordinator: scenarios.TestClient) -> List<Int> {
 test "a lower allowance begins at once, or next week if it's been used up" with test_tabs {
   play(() => {
     group = confirmed_group()
-    for family in ["ann", "bo"] { group.vic.send(group.taking(family, :meal)) }
-    group.wes.send(group.taking("ann", :laundry))
+    for family in ["ann", "bo"] {
+      group.vic.send(taking_chore(group.admin, family, :meal, "2027-03-03"))
+    }
+
+    group.wes.send(taking_chore(group.admin, "ann", :laundry, "2027-03-03"))
     tab = group.admin.open_tab("/allowance")
     tab.type("Visits a week at first", "2")
     tab.click("Save allowance")
     expect allowances(group.admin) == [2, 1] and not tab.screen().contains("next Monday")
-    expect group.wes.send(group.taking("bo", :laundry)) fails e and e.message.contains("isn't open")
+    expect group.wes.send(taking_chore(group.admin, "bo", :laundry, "2027-03-03")) fails e
+      and e.message.contains("isn't open")
 
     tab.type("Visits a week at first", "1")
     tab.click("Save allowance")
@@ -90,7 +94,7 @@ test "a lower allowance begins at once, or next week if it's been used up" with 
 test "a family can't move its date to one that allows fewer visits than it has" {
   play(() => {
     group = confirmed_group()
-    group.vic.send(group.taking("ann", :meal))
+    group.vic.send(taking_chore(group.admin, "ann", :meal, "2027-03-03"))
     saved = details_of("ann", "2027-02-26")
     change = Edit.of(saved, details_of("ann", "2026-02-26"))
     expect group.ann.send(Server.families.change_details(change)) fails e
@@ -140,7 +144,7 @@ test "a new time zone doesn't bring back a week's visits, or their notes" with t
 test "a new time zone doesn't leave a visit in a week that hasn't begun" {
   play(() => {
     group = confirmed_group()
-    group.vic.send(group.taking("ann", :meal))
+    group.vic.send(taking_chore(group.admin, "ann", :meal, "2027-03-03"))
     expect group.admin.send(moving("UTC", "Pacific/Pago_Pago")) fails e
       and e.message.contains("another week there")
   })
@@ -149,7 +153,7 @@ test "a new time zone doesn't leave a visit in a week that hasn't begun" {
 test "a new time zone can change the day, or begin next week early" {
   play(() => {
     group = confirmed_group()
-    group.vic.send(group.taking("ann", :meal))
+    group.vic.send(taking_chore(group.admin, "ann", :meal, "2027-03-03"))
     scenarios.wait(24h)
     _ = group.admin.send(moving("UTC", "Pacific/Pago_Pago"))
     expect group.admin.send(Server.group.roster()).today == date("2027-03-01")

@@ -3,9 +3,9 @@ import test_tabs { css }
 import server/scenarios { TestClient, becomes_true, kill, start, wait }
 import ./families
 import ./helpers {
-  asking_family, confirm_week, confirmed_group, date, decide_on_volunteer, first_visit,
-  hungry_family, joined, listed_family, marks, offer_this_week, offering_volunteer, proposed_visits,
-  signed_in, taking_meal, ten_weeks_old,
+  asking_family, confirm_week, confirmed_group, decide_on_volunteer, first_visit, hungry_family,
+  joined, marks, offer_this_week, offering_volunteer, proposed_visits, signed_in, taking_chore,
+  ten_weeks_old,
 }
 import ./main { play }
 import ./visits
@@ -34,7 +34,7 @@ test "a volunteer takes first visits, which opens the second ones" with test_tab
       == ["Second visits are on hold until there's a volunteer for bo."]
 
     expect tab.is_visible("These open once every family has a volunteer.")
-    group.wes.send(group.taking("bo", :meal))
+    group.wes.send(taking_chore(group.admin, "bo", :meal, "2027-03-03"))
     expect becomes_true(5s, () => not tab.is_disabled("Bring a meal for ann"))
     tab.click("Bring a meal for ann")
     tab.click("Today")
@@ -51,20 +51,21 @@ test "a volunteer takes first visits, which opens the second ones" with test_tab
 test "nobody gets a second visit before a family that asked late has its first" {
   play(() => {
     group = confirmed_group()
-    group.vic.send(group.taking("ann", :meal))
-    expect group.vic.send(group.taking("ann", :laundry)) fails e
+    group.vic.send(taking_chore(group.admin, "ann", :meal, "2027-03-03"))
+    expect group.vic.send(taking_chore(group.admin, "ann", :laundry, "2027-03-03")) fails e
       and e.message.contains("still waiting for its first")
-    group.vic.send(group.taking("bo", :meal))
+    group.vic.send(taking_chore(group.admin, "bo", :meal, "2027-03-03"))
 
     _ = asking_family(group.admin, "cy", "2027-01-01")
-    expect group.wes.send(group.taking("ann", :laundry)) fails e
+    expect group.wes.send(taking_chore(group.admin, "ann", :laundry, "2027-03-03")) fails e
       and e.message.contains("still waiting for its first")
-    expect group.wes.send(group.taking("cy", :meal)) fails e and e.message.contains("isn't open")
+    expect group.wes.send(taking_chore(group.admin, "cy", :meal, "2027-03-03")) fails e
+      and e.message.contains("isn't open")
 
     expect proposed_visits(group.admin) == "ann 2, bo 1, cy 1"
     confirm_week(group.admin)
-    group.wes.send(group.taking("cy", :meal))
-    group.wes.send(group.taking("ann", :laundry))
+    group.wes.send(taking_chore(group.admin, "cy", :meal, "2027-03-03"))
+    group.wes.send(taking_chore(group.admin, "ann", :laundry, "2027-03-03"))
   })
 }
 
@@ -72,23 +73,28 @@ test "a chore has to be open, on a day that's left, and within the volunteer's o
   play(() => {
     group = confirmed_group()
     wait(48h)
-    expect group.vic.send(group.taking("ann", :dog)) fails e and e.message.contains("isn't open")
-    expect group.vic.send(group.taking("ann", :meal, day: "2027-03-02")) fails e
+    expect group.vic.send(taking_chore(group.admin, "ann", :dog, "2027-03-03")) fails e
+      and e.message.contains("isn't open")
+    expect group.vic.send(taking_chore(group.admin, "ann", :meal, "2027-03-02")) fails e
       and e.message.contains("has passed")
-    expect group.vic.send(group.taking("ann", :meal, day: "2027-03-08")) fails e
+    expect group.vic.send(taking_chore(group.admin, "ann", :meal, "2027-03-08")) fails e
       and e.message.contains("in this week")
 
-    for family in ["ann", "bo"] { group.vic.send(group.taking(family, :meal)) }
-    expect group.vic.send(group.taking("ann", :laundry)) fails e
+    for family in ["ann", "bo"] {
+      group.vic.send(taking_chore(group.admin, family, :meal, "2027-03-03"))
+    }
+
+    expect group.vic.send(taking_chore(group.admin, "ann", :laundry, "2027-03-03")) fails e
       and e.message.contains("no visits left")
     expect offer_this_week(group.vic, 1) fails e and e.message.contains("already taken 2 visits")
 
     group.bo.send(Server.families.set_paused(true))
-    expect group.wes.send(group.taking("bo", :laundry)) fails e and e.message.contains("isn't open")
+    expect group.wes.send(taking_chore(group.admin, "bo", :laundry, "2027-03-03")) fails e
+      and e.message.contains("isn't open")
 
     wait(24h * 5)
     offer_this_week(group.wes, 2)
-    expect group.wes.send(group.taking("ann", :meal, day: "2027-03-08")) fails e
+    expect group.wes.send(taking_chore(group.admin, "ann", :meal, "2027-03-08")) fails e
       and e.message.contains("isn't open")
   })
 }
@@ -98,14 +104,16 @@ test "only volunteers see and take chores, and not their own family's" {
     group = confirmed_group()
     for person in [joined("mal"), copy group.bo] {
       expect person.send(Server.board.open_chores()).families.is_empty()
-      expect person.send(group.taking("ann", :meal)) fails e and e.kind is :forbidden
+      expect person.send(taking_chore(group.admin, "ann", :meal, "2027-03-03")) fails e
+        and e.kind is :forbidden
     }
 
     group.ann.send(Server.volunteers.sign_up())
     decide_on_volunteer(group.admin, "ann", true)
     offer_this_week(group.ann, 1)
     expect group.ann.send(Server.board.open_chores()).families.map(it => it.name) == ["bo"]
-    expect group.ann.send(group.taking("ann", :meal)) fails e and e.message.contains("your own")
+    expect group.ann.send(taking_chore(group.admin, "ann", :meal, "2027-03-03")) fails e
+      and e.message.contains("your own")
   })
 }
 
@@ -114,7 +122,9 @@ test "of four volunteers who race for one family's chores, one wins" {
     group = confirmed_group()
     racers =
       ["xan", "yo"].map(name => offering_volunteer(group.admin, name, 1)) + [group.vic, group.wes]
-    takings = [Chore.meal, Chore.laundry].map(chore => group.taking("ann", chore))
+    takings = [Chore.meal, Chore.laundry].map(
+      chore => taking_chore(group.admin, "ann", chore, "2027-03-03")
+    )
     simulate(only: [], () => {
       replies = tasks.map_index(4, i => racers[i].post_call(takings[i % 2]))
       expect replies.count(reply => reply.status() == 200) == 1
@@ -127,8 +137,8 @@ test "a volunteer who is overtaken is told so" with test_tabs {
     group = confirmed_group()
     tab = group.vic.open_tab("/volunteer")
     tab.click("Bring a meal for ann")
-    group.wes.send(group.taking("bo", :meal))
-    group.wes.send(group.taking("ann", :meal))
+    group.wes.send(taking_chore(group.admin, "bo", :meal, "2027-03-03"))
+    group.wes.send(taking_chore(group.admin, "ann", :meal, "2027-03-03"))
     wait(5s)
     tab.click("Today")
     tab.click("I'll do it")
@@ -139,8 +149,10 @@ test "a volunteer who is overtaken is told so" with test_tabs {
 test "a chore is taken once, though the reply is lost or the server crashes" {
   play(() => {
     group = confirmed_group()
-    (same_call, taking) =
-      (group.vic.with_header("idempotency-key", "k1"), group.taking("ann", :meal))
+    (same_call, taking) = (
+      group.vic.with_header("idempotency-key", "k1"),
+      taking_chore(group.admin, "ann", :meal, "2027-03-03"),
+    )
     _ = simulate(() => same_call.post_call(taking))
     same_call.send(taking)
     kill()
@@ -157,7 +169,7 @@ test "a volunteer who has nothing to take is told why" with test_tabs {
     expect tab.has_text(css(".empty"), "once a coordinator has confirmed")
 
     confirm_week(admin)
-    vic.send(Server.board.take_chore(listed_family(admin, "ann").id, :meal, date("2027-03-01")))
+    vic.send(taking_chore(admin, "ann", :meal, "2027-03-01"))
     _ = asking_family(admin, "bo", "2027-02-15")
     tab.reload()
     expect tab.has_text(css("main"), "a family that isn't on your list still has no visit")
@@ -198,7 +210,7 @@ test "a volunteer can take chores from ten families in a week, even if they canc
     (wes, xia) = (offering_volunteer(admin, "wes", 7), offering_volunteer(admin, "xia", 4))
     confirm_week(admin)
     for family in 0..10 {
-      wes.send(taking_meal(admin, "{family}"))
+      wes.send(taking_chore(admin, "{family}", :meal, "2027-03-01"))
       wes.send(Server.visits.cancel(first_visit(wes)))
     }
 
@@ -208,13 +220,13 @@ test "a volunteer can take chores from ten families in a week, even if they canc
     tab.click("I'll do it")
     expect tab.has_text(css("dialog"), "10 different families this week, counting canceled visits")
     tab.close()
-    wes.send(taking_meal(admin, "0"))
-    xia.send(taking_meal(admin, "10"))
+    wes.send(taking_chore(admin, "0", :meal, "2027-03-01"))
+    xia.send(taking_chore(admin, "10", :meal, "2027-03-01"))
 
     wait(24h * 7)
     for (volunteer, visits) in [(copy wes, 7), (copy xia, 4)] { offer_this_week(volunteer, visits) }
     confirm_week(admin)
-    wes.send(taking_meal(admin, "10", day: "2027-03-08"))
+    wes.send(taking_chore(admin, "10", :meal, "2027-03-08"))
   })
 }
 
@@ -224,7 +236,7 @@ test "a volunteer who races for three more families only gets a tenth" {
     _ = many_families(admin, 12)
     (wes, _) = (offering_volunteer(admin, "wes", 7), offering_volunteer(admin, "xia", 5))
     confirm_week(admin)
-    takings = List.filled_by(12, family => taking_meal(admin, "{family}"))
+    takings = List.filled_by(12, family => taking_chore(admin, "{family}", :meal, "2027-03-01"))
     for taking in takings[3..] {
       wes.send(taking)
       wes.send(Server.visits.cancel(first_visit(wes)))

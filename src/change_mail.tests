@@ -6,7 +6,7 @@ import ./hard_weeks
 import ./helpers {
   Inboxes, Trio, confirm_week, date, day_old, decide_on_volunteer, details_of, family_with_notes,
   first_visit, invited, joined, listed_family, offer_as_parent, offer_this_week, offering_volunteer,
-  proposed_visits, reader_of, signed_in, taking_meal, ten_weeks_old, three_weeks_old,
+  proposed_visits, reader_of, signed_in, taking_chore, ten_weeks_old, three_weeks_old,
   turn_away_first, welcomed_volunteer, with_meals_on,
 }
 import ./mail_switches
@@ -25,7 +25,7 @@ test "a family and a volunteer hear of what others do to their visit" {
     confirm_week(cat)
     expect inboxes.news() == ["wes: 1 chore is open to you."]
 
-    wes.send(taking_meal(cat, "ann", day: "2027-03-03"))
+    wes.send(taking_chore(cat, "ann", :meal, "2027-03-03"))
     expect inboxes.news() == ["ann: Planned for Wednesday, March 3: Bring a meal, with wes."]
     wes.send(Server.visits.move(first_visit(wes), date("2027-03-04")))
     expect inboxes.news()
@@ -117,7 +117,7 @@ test "confirming only mails a volunteer who had nothing to take" {
     _ = (family_with_notes(cat, "ann", day_old), family_with_notes(cat, "bo", ten_weeks_old))
     wes = offering_volunteer(cat, "wes", 1)
     confirm_week(cat)
-    if is_taken { wes.send(taking_meal(cat, "ann")) }
+    if is_taken { wes.send(taking_chore(cat, "ann", :meal, "2027-03-01")) }
     xia = welcomed_volunteer(cat, "xia")
     var inboxes = Inboxes()
 
@@ -150,7 +150,7 @@ test "a count leaves out an eleventh family" {
     (wes, _) = (offering_volunteer(cat, "wes", 7), offering_volunteer(cat, "xia", 7))
     confirm_week(cat)
     for name in names[..10] {
-      wes.send(taking_meal(cat, name))
+      wes.send(taking_chore(cat, name, :meal, "2027-03-01"))
       wes.send(Server.visits.cancel(first_visit(wes)))
     }
 

@@ -5,7 +5,7 @@ import server/scenarios { TestClient }
 import ./account
 import ./helpers {
   Inboxes, confirm_week, day_old, first_visit, hungry_family, listed_family, not_open,
-  offering_volunteer, open_to, proposed_visits, signed_in, taking_meal, ten_weeks_old,
+  offering_volunteer, open_to, proposed_visits, signed_in, taking_chore, ten_weeks_old,
   usual_volunteer, wait_until,
 }
 import ./main { play }
@@ -28,7 +28,7 @@ test "on Monday a family turns away Sunday's volunteer, and later takes him back
     cat = signed_in("admin")
     (ann, wes) = (hungry_family(cat, "ann", day_old), usual_volunteer(cat, "wes", 1))
     confirm_week(cat)
-    wes.send(taking_meal(cat, "ann", day: "2027-03-07"))
+    wes.send(taking_chore(cat, "ann", :meal, "2027-03-07"))
     wait_until(7, "19:00")
     wes.send(Server.visits.mark_done(first_visit(wes)))
 
@@ -42,7 +42,7 @@ test "on Monday a family turns away Sunday's volunteer, and later takes him back
 
     expect proposed_visits(cat) == "ann 1"
     confirm_week(cat)
-    taking = taking_meal(cat, "ann", day: "2027-03-08")
+    taking = taking_chore(cat, "ann", :meal, "2027-03-08")
     expect open_to(wes) == ""
     expect wes.send(taking) fails e and e.message == not_open
     expect wes.send(Server.notes.of_family(listed_family(cat, "ann").id)) is none
@@ -63,9 +63,9 @@ test "each family's list has its own volunteers once, by their latest visit, eve
     (xia, yan) = (offering_volunteer(cat, "xia", 1), offering_volunteer(cat, "yan", 1))
     expect proposed_visits(cat) == "ann 3, bo 1"
     confirm_week(cat)
-    yan.send(taking_meal(cat, "bo", day: "2027-03-02"))
-    for day in ["2027-03-02", "2027-03-03"] { wes.send(taking_meal(cat, "ann", day: day)) }
-    xia.send(taking_meal(cat, "ann", day: "2027-03-05"))
+    yan.send(taking_chore(cat, "bo", :meal, "2027-03-02"))
+    for day in ["2027-03-02", "2027-03-03"] { wes.send(taking_chore(cat, "ann", :meal, day)) }
+    xia.send(taking_chore(cat, "ann", :meal, "2027-03-05"))
     xia.send(Server.visits.cancel(first_visit(xia)))
     expect list_of(ann) == [] and list_of(bo) == []
 
@@ -89,7 +89,7 @@ test "volunteers who last came on the same day go by their current names, whatev
     ann = hungry_family(cat, "ann", day_old)
     visitors = ["wes", "xia", "yan"].map(name => offering_volunteer(cat, name, 1))
     confirm_week(cat)
-    for visitor in visitors { visitor.send(taking_meal(cat, "ann", day: "2027-03-03")) }
+    for visitor in visitors { visitor.send(taking_chore(cat, "ann", :meal, "2027-03-03")) }
     wait_until(8, "09:00")
     _ = visitors[0].send(Server.account.rename(Edit.of("wes", "Zed")))
     _ = visitors[2].send(Server.account.rename(Edit.of("yan", "Émile")))
@@ -102,11 +102,11 @@ test "turning away an earlier volunteer asks first, and cancels what they've pla
     cat = signed_in("admin")
     (ann, wes) = (hungry_family(cat, "ann", day_old), usual_volunteer(cat, "wes", 1))
     confirm_week(cat)
-    wes.send(taking_meal(cat, "ann"))
+    wes.send(taking_chore(cat, "ann", :meal, "2027-03-01"))
     wes.send(Server.visits.mark_done(first_visit(wes)))
     wait_until(8, "09:00")
     confirm_week(cat)
-    wes.send(taking_meal(cat, "ann", day: "2027-03-10"))
+    wes.send(taking_chore(cat, "ann", :meal, "2027-03-10"))
 
     var inboxes = Inboxes()
     home = ann.open_tab("/family")

@@ -2,7 +2,7 @@ import test_tabs { BrowserTab, css }
 import server/scenarios { wait }
 import ./families
 import ./helpers {
-  confirmed_group, decide_on_volunteer, details_of, joined, listed_family, signed_in,
+  confirmed_group, decide_on_volunteer, details_of, joined, listed_family, signed_in, taking_chore,
   welcomed_family, welcomed_volunteer, writing,
 }
 import ./main { play }
@@ -82,8 +82,9 @@ test "a coordinator reads about a family, and pauses it so that others can go on
   play(() => {
     group = confirmed_group()
     _ = group.bo.send(writing("Away until Sunday"))
-    group.vic.send(group.taking("ann", :meal))
-    expect group.vic.send(group.taking("ann", :laundry)) fails e and e.message.contains("waiting")
+    group.vic.send(taking_chore(group.admin, "ann", :meal, "2027-03-03"))
+    expect group.vic.send(taking_chore(group.admin, "ann", :laundry, "2027-03-03")) fails e
+      and e.message.contains("waiting")
 
     tab = group.admin.open_tab("/plan")
     tab.click("bo")
@@ -91,7 +92,7 @@ test "a coordinator reads about a family, and pauses it so that others can go on
       == ["Bring a meal", "Do the laundry", "Away until Sunday"]
     tab.click("Pause their visits")
     expect group.bo.send(Server.families.mine()).is_paused
-    group.vic.send(group.taking("ann", :laundry))
+    group.vic.send(taking_chore(group.admin, "ann", :laundry, "2027-03-03"))
   })
 }
 

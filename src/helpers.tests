@@ -191,12 +191,14 @@ pub fn open_to(volunteer: TestClient) -> Text {
   families.map(family => "{family.name} {family.chores.size}").join(", ")
 }
 
-pub fn taking_meal(
+// The call for a volunteer to send. The coordinator only looks up the family's id.
+pub fn taking_chore(
   coordinator: TestClient,
   family: Str,
-  day: Str = "2027-03-01",
+  chore: Chore,
+  day: Str,
 ) -> calls.ExportCall<()> {
-  Server.board.take_chore(listed_family(coordinator, family).id, :meal, date(day))
+  Server.board.take_chore(listed_family(coordinator, family).id, chore, date(day))
 }
 
 pub const not_open =
@@ -230,15 +232,6 @@ pub fn confirmed_group() -> Group {
   Group { admin, ann, bo, vic, wes }
 }
 
-pub fn Group.taking(
-  self,
-  family: Str,
-  chore: Chore,
-  day: Str = "2027-03-03",
-) -> calls.ExportCall<()> {
-  Server.board.take_chore(listed_family(@admin, family).id, chore, date(day))
-}
-
 // Cat is the one coordinator. Her account is the first admin's, so her mail goes to "admin".
 pub data Trio { cat: TestClient, ann: TestClient, wes: TestClient }
 
@@ -247,7 +240,7 @@ pub fn with_meals_on(days: [Str]) -> Trio {
   cat = signed_in("admin")
   (ann, wes) = (family_with_notes(cat, "ann", day_old), offering_volunteer(cat, "wes", days.size))
   confirm_week(cat)
-  for day in days { wes.send(taking_meal(cat, "ann", day: day)) }
+  for day in days { wes.send(taking_chore(cat, "ann", :meal, day)) }
   Trio { cat, ann, wes }
 }
 

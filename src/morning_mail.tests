@@ -8,7 +8,7 @@ import ./hard_weeks
 import ./helpers {
   Inboxes, Trio, confirm_week, date, day_old, decide_on_volunteer, details_of, family_with_notes,
   joined, listed_family, offer_as_parent, offer_this_week, offering_volunteer, proposed_visits,
-  reader_of, signed_in, taking_meal, ten_weeks_old, three_weeks_old, turn_away_first,
+  reader_of, signed_in, taking_chore, ten_weeks_old, three_weeks_old, turn_away_first,
   usual_volunteer, wait_until, welcomed_volunteer, with_meals_on,
 }
 import ./mail_switches
@@ -37,8 +37,8 @@ test "each person is told of their day, and a visit that isn't marked done is me
     expect proposed_visits(cat) == "ann 3, cy 2, bo 1"
     confirm_week(cat)
     expect inboxes.news() == ["wes: 6 chores are open to you.", "xia: 6 chores are open to you."]
-    wes.send(taking_meal(cat, "ann", day: "2027-03-02"))
-    xia.send(taking_meal(cat, "cy", day: "2027-03-05"))
+    wes.send(taking_chore(cat, "ann", :meal, "2027-03-02"))
+    xia.send(taking_chore(cat, "cy", :meal, "2027-03-05"))
 
     expect morning(2) == [
       "admin: bo has no volunteer this week.",
@@ -153,7 +153,7 @@ test "someone with every role gets one mail, with a link for each" {
     offer_this_week(wes, 2)
     confirm_week(cat)
     wes.send(Server.board.take_chore(entry.id, :dog, date("2027-03-02")))
-    cat.send(taking_meal(cat, "ann", day: "2027-03-02"))
+    cat.send(taking_chore(cat, "ann", :meal, "2027-03-02"))
 
     _ = family_with_notes(cat, "bo", ten_weeks_old)
     saved = ann.send(Server.families.mine()).details

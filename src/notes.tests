@@ -3,7 +3,8 @@ import server/scenarios { TestClient, anonymous, becomes_true, wait }
 import server/two_worlds
 import ./hard_weeks
 import ./helpers {
-  Group, confirmed_group, date, decide_on_volunteer, first_visit, joined, listed_family, writing,
+  Group, confirmed_group, date, decide_on_volunteer, first_visit, joined, listed_family,
+  taking_chore, writing,
 }
 import ./main { play }
 import ./visits
@@ -26,7 +27,7 @@ test "a volunteer's screen has the notes from taking a chore until it's done" wi
 
     tab = group.vic.open_tab("/volunteer")
     expect not tab.screen().contains("Elm")
-    group.vic.send(group.taking("ann", :meal, day: "2027-03-01"))
+    group.vic.send(taking_chore(group.admin, "ann", :meal, "2027-03-01"))
     expect becomes_true(
       5s,
       () => tab.texts(css(".notes p")) == ["4 Elm Street", "555 0142", "No nuts"],
@@ -40,8 +41,8 @@ test "only the family, a coordinator and the chore's holder can read the notes" 
   play(() => {
     group = confirmed_group()
     _ = group.ann.send(writing("Key under the mat"))
-    group.vic.send(group.taking("ann", :meal))
-    group.wes.send(group.taking("bo", :meal))
+    group.vic.send(taking_chore(group.admin, "ann", :meal, "2027-03-03"))
+    group.wes.send(taking_chore(group.admin, "bo", :meal, "2027-03-03"))
     people = [
       copy group.ann,
       copy group.admin,
@@ -61,7 +62,7 @@ test "a volunteer loses the notes however they stop holding the chore" {
   play(() => {
     group = confirmed_group()
     _ = group.ann.send(writing("Key under the mat"))
-    group.vic.send(group.taking("ann", :meal, day: "2027-03-01"))
+    group.vic.send(taking_chore(group.admin, "ann", :meal, "2027-03-01"))
     expect sees_anns_notes(group, group.vic)
 
     match each(Ending.all) {
@@ -82,8 +83,8 @@ test "nothing that an outsider is sent depends on a family's notes, or on its ha
   set_time_limit(5m)
   two_worlds.run(play, worlds => {
     group = confirmed_group()
-    group.wes.send(group.taking("bo", :meal))
-    group.vic.send(group.taking("ann", :meal))
+    group.wes.send(taking_chore(group.admin, "bo", :meal, "2027-03-03"))
+    group.vic.send(taking_chore(group.admin, "ann", :meal, "2027-03-03"))
     group.vic.send(Server.visits.cancel(first_visit(group.vic)))
     _ = worlds.secretly_either(
       owner: group.ann,

@@ -7,7 +7,7 @@ import server/scenarios {
 import ./hard_weeks
 import ./helpers {
   Inboxes, Trio, confirm_week, date, day_old, decide_on_volunteer, family_with_notes, first_visit,
-  invited, mailed_code, offer_as_parent, offering_volunteer, reader_of, signed_in, taking_meal,
+  invited, mailed_code, offer_as_parent, offering_volunteer, reader_of, signed_in, taking_chore,
   ten_weeks_old, wait_until, with_meals_on,
 }
 import ./mail_switches
@@ -41,9 +41,9 @@ test "mail waits out an outage and a restart, and then comes once and in order" 
     var inboxes = Inboxes()
 
     set_peer("smtp", trouble)
-    wes.send(taking_meal(cat, "ann", day: "2027-03-03"))
+    wes.send(taking_chore(cat, "ann", :meal, "2027-03-03"))
     wes.send(moving(wes, "2027-03-04"))
-    xia.send(taking_meal(cat, "bo", day: "2027-03-05"))
+    xia.send(taking_chore(cat, "bo", :meal, "2027-03-05"))
     expect checkpoint().at - inboxes.since.at < 1_000
 
     kill()

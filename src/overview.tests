@@ -2,7 +2,7 @@ import test_tabs { css }
 import server/scenarios { wait }
 import ./helpers {
   confirmed_group, date, decide_on_volunteer, first_visit, offering_volunteer, signed_in,
-  usual_volunteer, welcomed_volunteer,
+  taking_chore, usual_volunteer, welcomed_volunteer,
 }
 import ./main { play }
 import ./visits
@@ -17,9 +17,9 @@ test "a coordinator sees who has offered, and later how the week went" {
     _ = (welcomed_volunteer(group.admin, "abe"), welcomed_volunteer(group.admin, "rex"))
     decide_on_volunteer(group.admin, "rex", false)
     group.wes.send(Server.volunteers.offer(date("2027-03-08"), 0))
-    group.wes.send(group.taking("bo", :meal))
+    group.wes.send(taking_chore(group.admin, "bo", :meal, "2027-03-03"))
     for chore in [chores.Chore.meal, chores.Chore.laundry] {
-      group.vic.send(group.taking("ann", chore, day: "2027-03-01"))
+      group.vic.send(taking_chore(group.admin, "ann", chore, "2027-03-01"))
       group.vic.send(Server.visits.mark_done(first_visit(group.vic)))
     }
 

@@ -1,10 +1,9 @@
 import test_tabs { css }
-import server/scenarios { TestClient, wait }
-import ./board
+import server/scenarios { wait }
 import ./families
 import ./helpers {
-  asking_family, confirm_week, date, decide_on_volunteer, details_of, joined, listed_family, marks,
-  offer_as_parent, offer_this_week, offering_volunteer, proposed_visits, signed_in, welcomed_family,
+  asking_family, confirm_week, decide_on_volunteer, details_of, joined, marks, offer_as_parent,
+  offer_this_week, offering_volunteer, proposed_visits, signed_in, taking_chore, welcomed_family,
 }
 import ./main { play }
 
@@ -101,11 +100,6 @@ test "a removed volunteer's offer isn't shared" {
   })
 }
 
-fn take_meal(coordinator: TestClient, volunteer: TestClient, family: Str) {
-  id = listed_family(coordinator, family).id
-  volunteer.send(Server.board.take_chore(id, :meal, date("2027-03-03")))
-}
-
 test "a parent's offer goes to a family that they can visit, and not to their own" {
   play(() => {
     admin = signed_in("admin")
@@ -117,7 +111,7 @@ test "a parent's offer goes to a family that they can visit, and not to their ow
     offer_this_week(ann, 3)
     expect proposed_visits(admin) == "ann 0, bo 1"
     confirm_week(admin)
-    take_meal(admin, ann, "bo")
+    ann.send(taking_chore(admin, "bo", :meal, "2027-03-03"))
 
     _ = offering_volunteer(admin, "vic", 1)
     expect proposed_visits(admin) == "ann 1, bo 3"
@@ -134,10 +128,10 @@ test "once only a parent's own offer is left, it goes to the next family" {
     expect proposed_visits(admin) == "ann 1, bo 1, cy 0"
     confirm_week(admin)
 
-    take_meal(admin, vic, "bo")
+    vic.send(taking_chore(admin, "bo", :meal, "2027-03-03"))
     expect proposed_visits(admin) == "ann 0, bo 1, cy 1"
     confirm_week(admin)
-    take_meal(admin, ann, "cy")
+    ann.send(taking_chore(admin, "cy", :meal, "2027-03-03"))
   })
 }
 

@@ -10,7 +10,7 @@ import ./group
 import ./hard_weeks
 import ./helpers {
   Trio, confirm_week, date, first_visit, joined, listed_family, offer_this_week, offering_volunteer,
-  signed_in, taking_meal, turn_away_first, with_meals_on,
+  signed_in, taking_chore, turn_away_first, with_meals_on,
 }
 import ./main { play }
 import ./notes { NoteFields }
@@ -198,8 +198,7 @@ fn week_of_long_names() -> Cast {
   confirm_week(coordinator)
   for person in [copy coordinator, copy family, copy priya, copy tom] { rename(person, long_name) }
 
-  taking =
-    Server.board.take_chore(listed_family(coordinator, long_name).id, :meal, date("2027-03-01"))
+  taking = taking_chore(coordinator, long_name, :meal, "2027-03-01")
   tom.send(taking)
   turn_away_first(family)
   rename(tom, "M".repeat(100))
@@ -305,7 +304,7 @@ test "no button cancels a visit or removes anyone without asking" {
     wait(24h * 7)
     offer_this_week(wes, 1)
     confirm_week(cat)
-    wes.send(taking_meal(cat, "ann", day: "2027-03-10"))
+    wes.send(taking_chore(cat, "ann", :meal, "2027-03-10"))
     id = listed_family(cat, "ann").id
     screens: List<(TestClient, List<Text>)> = [
       (cat, ["/plan", "/members", "/members/{id}", "/allowance", "/people"]),

@@ -8,7 +8,7 @@ import ./families
 import ./helpers {
   confirm_week, confirmed_group, day_old, first_visit, hungry_family, listed_family,
   make_awkward_calls, not_open, offer_this_week, offering_volunteer, open_to, signed_in,
-  taking_meal, ten_weeks_old, turn_away_first,
+  taking_chore, ten_weeks_old, turn_away_first,
 }
 import ./main { play }
 import ./notes
@@ -23,8 +23,11 @@ fn turned_away_by(family: TestClient) -> List<TurnedAway> {
 test "a family turns a volunteer away from a visit, and later takes them back" with test_tabs {
   play(() => {
     group = confirmed_group()
-    for family in ["ann", "bo"] { group.vic.send(group.taking(family, :meal)) }
-    group.wes.send(group.taking("ann", :laundry))
+    for family in ["ann", "bo"] {
+      group.vic.send(taking_chore(group.admin, family, :meal, "2027-03-03"))
+    }
+
+    group.wes.send(taking_chore(group.admin, "ann", :laundry, "2027-03-03"))
     home = group.ann.open_tab("/family")
     expect home.count(css("#turned-away")) == 0
     home.click("Turn away vic: Bring a meal for ann")
@@ -50,7 +53,7 @@ test "a family turns a volunteer away from a visit, and later takes them back" w
 test "only the family can turn its volunteer away, or take them back" {
   play(() => {
     group = confirmed_group()
-    group.vic.send(group.taking("ann", :meal))
+    group.vic.send(taking_chore(group.admin, "ann", :meal, "2027-03-03"))
     turning = Server.turning_away.turn_away(first_visit(group.vic).value.id)
     others = [copy group.vic, copy group.bo, copy group.admin]
     for person in others { expect person.send(turning) fails e and e.kind is :not_found }
@@ -77,18 +80,19 @@ test "a volunteer is kept out, through new weeks and new names, until they're ta
     (ann, _) = (hungry_family(admin, "ann", day_old), hungry_family(admin, "bo", ten_weeks_old))
     (wes, xia) = (offering_volunteer(admin, "wes", 1), offering_volunteer(admin, "xia", 1))
     confirm_week(admin)
-    wes.send(taking_meal(admin, "ann"))
+    wes.send(taking_chore(admin, "ann", :meal, "2027-03-01"))
     turn_away_first(ann)
     expect first_visit(wes).value.progress is :canceled and not reads_anns_notes(admin, wes)
-    expect wes.send(taking_meal(admin, "ann")) fails e and e.message == not_open
+    expect wes.send(taking_chore(admin, "ann", :meal, "2027-03-01")) fails e
+      and e.message == not_open
     expect open_to(wes) == "bo 1" and open_to(xia) == "ann 1, bo 1"
-    xia.send(taking_meal(admin, "ann"))
+    xia.send(taking_chore(admin, "ann", :meal, "2027-03-01"))
 
     wait(24h * 7)
     _ = wes.send(Server.account.rename(Edit.of("wes", "Wesley")))
     offer_this_week(wes, 1)
     confirm_week(admin)
-    taking = taking_meal(admin, "ann", day: "2027-03-08")
+    taking = taking_chore(admin, "ann", :meal, "2027-03-08")
     expect wes.send(taking) fails e and e.message == not_open
     ann.send(Server.turning_away.take_back(turned_away_by(ann)[0].id))
     wes.send(taking)
@@ -100,7 +104,7 @@ test "a volunteer who is turned away can't get back in by undoing a visit" {
     admin = signed_in("admin")
     (ann, wes) = (hungry_family(admin, "ann", day_old), offering_volunteer(admin, "wes", 1))
     confirm_week(admin)
-    wes.send(taking_meal(admin, "ann"))
+    wes.send(taking_chore(admin, "ann", :meal, "2027-03-01"))
     wes.send(Server.visits.mark_done(first_visit(wes)))
     turn_away_first(ann)
     expect wes.send(Server.visits.undo_done(first_visit(wes))) fails e
@@ -119,10 +123,10 @@ test "a volunteer who is turned away can't get back in by undoing a visit" {
 test "a volunteer who is turned away isn't told that a second visit is on hold" {
   play(() => {
     group = confirmed_group()
-    group.vic.send(group.taking("ann", :meal))
+    group.vic.send(taking_chore(group.admin, "ann", :meal, "2027-03-03"))
     turn_away_first(group.ann)
-    group.wes.send(group.taking("ann", :meal))
-    expect group.vic.send(group.taking("ann", :laundry)) fails e
+    group.wes.send(taking_chore(group.admin, "ann", :meal, "2027-03-03"))
+    expect group.vic.send(taking_chore(group.admin, "ann", :laundry, "2027-03-03")) fails e
       and e.kind is :invalid
       and e.message == not_open
   })
@@ -131,10 +135,13 @@ test "a volunteer who is turned away isn't told that a second visit is on hold" 
 test "a volunteer who takes a chore just as they're turned away doesn't keep it" {
   play(() => {
     group = confirmed_group()
-    for family in ["ann", "bo"] { group.vic.send(group.taking(family, :meal)) }
+    for family in ["ann", "bo"] {
+      group.vic.send(taking_chore(group.admin, family, :meal, "2027-03-03"))
+    }
+
     offer_this_week(group.vic, 3)
     turning = Server.turning_away.turn_away(group.ann.send(Server.visits.to_us())[0].visit.id)
-    taking = group.taking("ann", :laundry)
+    taking = taking_chore(group.admin, "ann", :laundry, "2027-03-03")
     simulate(only: [], () => {
       _ = tasks.map_index(2, i => if i == 0 {
         group.vic.post_call(taking)
@@ -153,7 +160,7 @@ test "no other member can tell whom a family has turned away" {
   set_time_limit(5m)
   two_worlds.run(play, worlds => {
     group = confirmed_group()
-    group.vic.send(group.taking("ann", :meal))
+    group.vic.send(taking_chore(group.admin, "ann", :meal, "2027-03-03"))
     seen = first_visit(group.vic)
     _ = worlds.secretly_either(
       owner: group.ann,

@@ -4,7 +4,7 @@ import tasks
 import server/scenarios { kill, start }
 import ./helpers {
   Inboxes, confirm_week, date, day_old, decide_on_volunteer, hungry_family, joined, offer_this_week,
-  open_to, proposed_visits, signed_in, taking_meal, ten_weeks_old, usual_volunteer, wait_until,
+  open_to, proposed_visits, signed_in, taking_chore, ten_weeks_old, usual_volunteer, wait_until,
   welcomed_volunteer,
 }
 import ./main { play }
@@ -24,7 +24,7 @@ test "a usual number is offered every week, and each week still has to be confir
     expect proposed_visits(cat) == "ann 2" and open_to(wes) == "" and inboxes.news() == []
     confirm_week(cat)
     expect inboxes.news() == ["wes: 2 chores are open to you."]
-    for _ in 0..2 { wes.send(taking_meal(cat, "ann")) }
+    for _ in 0..2 { wes.send(taking_chore(cat, "ann", :meal, "2027-03-01")) }
 
     kill()
     start([])
@@ -61,7 +61,7 @@ test "chores close and come back as a usual number changes, and nobody is mailed
     wes.send(Server.volunteers.set_usual(3))
     expect open_to(wes) == "ann 3" and inboxes.news() == []
 
-    wes.send(taking_meal(cat, "ann"))
+    wes.send(taking_chore(cat, "ann", :meal, "2027-03-01"))
     wes.send(Server.volunteers.set_usual(5))
     expect proposed_visits(cat) == "ann 4" and open_to(wes) == "ann 2"
   })
@@ -126,7 +126,7 @@ test "a usual number can't go below the visits that were taken with it this week
     cat = signed_in("admin")
     (_, wes) = (hungry_family(cat, "ann", day_old), usual_volunteer(cat, "wes", 3))
     confirm_week(cat)
-    for _ in 0..2 { wes.send(taking_meal(cat, "ann")) }
+    for _ in 0..2 { wes.send(taking_chore(cat, "ann", :meal, "2027-03-01")) }
     expect wes.send(Server.volunteers.set_usual(lower)) fails e
       and e.message
         == "You've already taken 2 visits this week. Give this week its own number first."
@@ -152,7 +152,7 @@ test "of taking a chore and clearing the usual number at once, just one works" {
     cat = signed_in("admin")
     (_, wes) = (hungry_family(cat, "ann", day_old), usual_volunteer(cat, "wes", 1))
     confirm_week(cat)
-    acts = [taking_meal(cat, "ann"), Server.volunteers.set_usual(none)]
+    acts = [taking_chore(cat, "ann", :meal, "2027-03-01"), Server.volunteers.set_usual(none)]
     simulate(only: [], () => {
       replies = tasks.map_index(2, i => wes.post_call(acts[i]))
       expect replies.map(reply => reply.status()).sorted() == [200, 400]

@@ -4,7 +4,7 @@ import ./board
 import ./group
 import ./helpers {
   confirm_week, confirmed_group, date, day_old, decide_on_volunteer, first_visit, hungry_family,
-  listed_family, marks, offering_volunteer, open_to, proposed_visits, signed_in, taking_meal,
+  listed_family, marks, offering_volunteer, open_to, proposed_visits, signed_in, taking_chore,
 }
 import ./main { play }
 import ./notes
@@ -16,8 +16,8 @@ const rows = ".visit:not(.open) :is(strong, p small, .badge)"
 test "a volunteer moves a visit and marks it done, and everyone sees that" with test_tabs {
   play(() => {
     group = confirmed_group()
-    group.vic.send(group.taking("ann", :meal))
-    group.wes.send(group.taking("bo", :laundry, day: "2027-03-02"))
+    group.vic.send(taking_chore(group.admin, "ann", :meal, "2027-03-03"))
+    group.wes.send(taking_chore(group.admin, "bo", :laundry, "2027-03-02"))
     (tab, home) = (group.vic.open_tab("/volunteer"), group.ann.open_tab("/family"))
     expect tab.texts(css(rows)) == ["Bring a meal", "Wednesday · For ann"]
 
@@ -49,7 +49,10 @@ test "a volunteer moves a visit and marks it done, and everyone sees that" with 
 test "a canceled first visit is open again, and goes before any second one" with test_tabs {
   play(() => {
     group = confirmed_group()
-    for family in ["ann", "bo"] { group.vic.send(group.taking(family, :meal)) }
+    for family in ["ann", "bo"] {
+      group.vic.send(taking_chore(group.admin, family, :meal, "2027-03-03"))
+    }
+
     seen = first_visit(group.vic)
     home = group.ann.open_tab("/family")
     home.click("Cancel: Bring a meal for ann")
@@ -58,8 +61,9 @@ test "a canceled first visit is open again, and goes before any second one" with
     expect group.vic.send(Server.visits.mark_done(seen)) fails e
       and e.message == "That visit has been canceled."
 
-    expect group.wes.send(group.taking("bo", :laundry)) fails e and e.message.contains("waiting")
-    group.wes.send(group.taking("ann", :meal))
+    expect group.wes.send(taking_chore(group.admin, "bo", :laundry, "2027-03-03")) fails e
+      and e.message.contains("waiting")
+    group.wes.send(taking_chore(group.admin, "ann", :meal, "2027-03-03"))
     expect group.vic.send(Server.board.open_chores()).spare == 1
   })
 }
@@ -67,7 +71,7 @@ test "a canceled first visit is open again, and goes before any second one" with
 test "each person can do to a visit just what they're offered" {
   play(() => {
     group = confirmed_group()
-    group.vic.send(group.taking("ann", :meal, day: "2027-03-01"))
+    group.vic.send(taking_chore(group.admin, "ann", :meal, "2027-03-01"))
     seen = first_visit(group.vic)
     expect group.vic.send(Server.visits.to_make())[0].actions == [:mark_done, :move, :cancel]
     expect group.ann.send(Server.visits.to_us())[0].actions == [:cancel]
@@ -99,7 +103,7 @@ test "each person can do to a visit just what they're offered" {
 test "last week's visit can still be marked done, but not moved or undone" {
   play(() => {
     group = confirmed_group()
-    group.vic.send(group.taking("ann", :meal))
+    group.vic.send(taking_chore(group.admin, "ann", :meal, "2027-03-03"))
     wait(24h * 7)
     seen = first_visit(group.vic)
     expect group.vic.send(Server.visits.move(seen, date("2027-03-09"))) fails e
@@ -117,10 +121,10 @@ test "removing a volunteer or a family cancels their planned visits, and keeps t
   play(() => {
     group = confirmed_group()
     for family in ["ann", "bo"] {
-      group.vic.send(group.taking(family, :meal, day: "2027-03-01"))
+      group.vic.send(taking_chore(group.admin, family, :meal, "2027-03-01"))
     }
 
-    group.wes.send(group.taking("ann", :laundry))
+    group.wes.send(taking_chore(group.admin, "ann", :laundry, "2027-03-03"))
     group.vic.send(Server.visits.mark_done(first_visit(group.vic)))
 
     decide_on_volunteer(group.admin, "vic", false)
@@ -136,7 +140,7 @@ test "removing a volunteer or a family cancels their planned visits, and keeps t
 test "undoing a visit doesn't open the notes of a family that has left" {
   play(() => {
     group = confirmed_group()
-    group.vic.send(group.taking("ann", :meal, day: "2027-03-01"))
+    group.vic.send(taking_chore(group.admin, "ann", :meal, "2027-03-01"))
     group.vic.send(Server.visits.mark_done(first_visit(group.vic)))
     ann = listed_family(group.admin, "ann")
     group.admin.send(Server.group.decide_family(Seen.of(ann), false))
@@ -149,7 +153,7 @@ test "undoing a visit doesn't open the notes of a family that has left" {
 test "a visit is flagged once its day has passed, and into the next week" with test_tabs {
   play(() => {
     group = confirmed_group()
-    group.vic.send(group.taking("ann", :meal, day: "2027-03-01"))
+    group.vic.send(taking_chore(group.admin, "ann", :meal, "2027-03-01"))
     var shown = List<Text>()
     for days in [0, 1, 6] {
       wait(24h * days)
@@ -171,7 +175,7 @@ test "a visit can't be marked done before its day, unless it's moved first" {
     admin = signed_in("admin")
     (_, wes) = (hungry_family(admin, "ann", day_old), offering_volunteer(admin, "wes", 1))
     confirm_week(admin)
-    wes.send(taking_meal(admin, "ann", day: "2027-03-07"))
+    wes.send(taking_chore(admin, "ann", :meal, "2027-03-07"))
     expect wes.send(Server.visits.mark_done(first_visit(wes))) fails e
       and e.message == "That visit's day hasn't come. If you went early, change its day first."
     wes.send(Server.visits.move(first_visit(wes), date("2027-03-01")))
@@ -184,7 +188,7 @@ test "a coordinator can cancel a visit that's marked done, and its family can't"
     admin = signed_in("admin")
     (ann, wes) = (hungry_family(admin, "ann", day_old), offering_volunteer(admin, "wes", 1))
     confirm_week(admin)
-    wes.send(taking_meal(admin, "ann"))
+    wes.send(taking_chore(admin, "ann", :meal, "2027-03-01"))
     wes.send(Server.visits.mark_done(first_visit(wes)))
     for person in [ann, copy wes] {
       expect person.send(Server.visits.cancel(first_visit(wes))) fails e

@@ -2,7 +2,7 @@ import test_tabs { BrowserTab, css }
 import server/scenarios { wait }
 import ./helpers {
   confirm_week, date, day_old, decide_on_volunteer, hungry_family, joined, offer_this_week,
-  signed_in, taking_meal, usual_volunteer, welcomed_volunteer,
+  signed_in, taking_chore, usual_volunteer, welcomed_volunteer,
 }
 import ./main { play }
 
@@ -55,7 +55,7 @@ test "the page says how to choose a usual number below the visits that are taken
     cat = signed_in("admin")
     (_, wes) = (hungry_family(cat, "ann", day_old), usual_volunteer(cat, "wes", 3))
     confirm_week(cat)
-    for _ in 0..2 { wes.send(taking_meal(cat, "ann")) }
+    for _ in 0..2 { wes.send(taking_chore(cat, "ann", :meal, "2027-03-01")) }
     tab = wes.open_tab("/volunteer")
     expect tab.texts(css("#usual button:disabled")) == ["None", "0", "1"]
     expect tab.has_text(css("#usual"), "You've taken 2 visits this week, so to go lower")

@@ -5,8 +5,8 @@ import test_tabs { BrowserTab, css }
 import server/scenarios { TestClient, wait }
 import ./families
 import ./helpers {
-  Inboxes, Trio, confirmed_group, date, first_visit, listed_family, open_to, wait_until,
-  with_meals_on,
+  Inboxes, Trio, confirmed_group, date, first_visit, listed_family, open_to, taking_chore,
+  wait_until, with_meals_on,
 }
 import ./main { play }
 import ./notes
@@ -64,7 +64,7 @@ test "the page only asks if there's a planned visit, even one taken since it ope
       group.ann.open_tab("/family/details"),
       group.bo.open_tab("/family/details", browser: "phone"),
     )
-    group.vic.send(group.taking("ann", :meal, day: "2027-03-07"))
+    group.vic.send(taking_chore(group.admin, "ann", :meal, "2027-03-07"))
     save_date(bos, "2027-03-02")
     expect bos.address() == "/family" and arrival_of(group.bo) == "2027-03-02"
 
@@ -82,7 +82,7 @@ test "a visit that's taken while the date is on its way isn't canceled unasked" 
     tab = group.ann.open_tab("/family/details")
     tab.set_network(:late_request(3s))
     save_date(tab, "2027-03-10")
-    group.vic.send(group.taking("ann", :meal))
+    group.vic.send(taking_chore(group.admin, "ann", :meal, "2027-03-03"))
     wait(5s)
     expect tab.has_text(css("form"), "A volunteer has just planned a visit")
     expect visits_to(group.ann) == ["2027-03-03 planned"] and arrival_of(group.ann) == "2027-02-26"
@@ -98,7 +98,7 @@ test "a chore that's taken just as its family's date is put off is never left pl
     group = confirmed_group()
     saved = group.ann.send(Server.families.mine()).details
     change = Edit.of(saved, FamilyDetails { ..saved, arrival: date("2027-03-10") })
-    taking = group.taking("ann", :meal)
+    taking = taking_chore(group.admin, "ann", :meal, "2027-03-03")
     simulate(only: [], () => {
       _ = tasks.map_index(2, i => if i == 0 {
         group.vic.post_call(taking)
@@ -143,12 +143,12 @@ test "a date of today and a pause cancel nothing, and the coordinator can cancel
 test "the page for pausing lists only that family's visits, and only this week's planned ones" {
   play(() => {
     group = confirmed_group()
-    group.vic.send(group.taking("ann", :meal, day: "2027-03-01"))
+    group.vic.send(taking_chore(group.admin, "ann", :meal, "2027-03-01"))
     group.vic.send(Server.visits.mark_done(first_visit(group.vic)))
-    group.wes.send(group.taking("bo", :meal))
-    group.wes.send(group.taking("ann", :laundry, day: "2027-03-02"))
+    group.wes.send(taking_chore(group.admin, "bo", :meal, "2027-03-03"))
+    group.wes.send(taking_chore(group.admin, "ann", :laundry, "2027-03-02"))
     group.wes.send(Server.visits.cancel(first_visit(group.wes)))
-    group.vic.send(group.taking("ann", :laundry, day: "2027-03-05"))
+    group.vic.send(taking_chore(group.admin, "ann", :laundry, "2027-03-05"))
 
     address: Text = "/members/{listed_family(group.admin, "ann").id}"
     office = group.admin.open_tab(address)

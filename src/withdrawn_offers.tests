@@ -4,7 +4,7 @@ import server/scenarios
 import ./family_week
 import ./helpers {
   confirm_week, day_old, decide_on_volunteer, hungry_family, marks, not_open, offer_as_parent,
-  offer_this_week, offering_volunteer, open_to, proposed_visits, signed_in, taking_meal,
+  offer_this_week, offering_volunteer, open_to, proposed_visits, signed_in, taking_chore,
   ten_weeks_old, three_weeks_old,
 }
 import ./main { play }
@@ -18,13 +18,14 @@ test "when one of two volunteers withdraws, the newest baby keeps the visit" wit
     (wes, xia) = (offering_volunteer(admin, "wes", 1), offering_volunteer(admin, "xia", 1))
     confirm_week(admin)
     offer_this_week(xia, 0)
-    expect wes.send(taking_meal(admin, "bo")) fails e and e.message == not_open
+    expect wes.send(taking_chore(admin, "bo", :meal, "2027-03-01")) fails e
+      and e.message == not_open
     home = bo.open_tab("/family")
     expect home.texts(css("#our-week h2, #our-week li")) == ["No visit for you yet"]
     office = admin.open_tab("/plan")
     expect marks(office, "open", 2) == [1, 0] and marks(office, "closed", 2) == [0, 1]
     expect office.has_text(css("#closed"), "1 confirmed chore has closed for lack of offers.")
-    wes.send(taking_meal(admin, "ann"))
+    wes.send(taking_chore(admin, "ann", :meal, "2027-03-01"))
 
     tab = xia.open_tab("/volunteer")
     expect tab.has_text(css(".empty"), "More may open if you offer another visit.")
@@ -46,7 +47,8 @@ test "chores close by the rounds as offers go, and come back with them" {
     expect open_to(wes) == "ann 2, cy 1, bo 1"
     offer_this_week(wes, 2)
     expect open_to(wes) == "ann 1, cy 1"
-    expect wes.send(taking_meal(admin, "bo")) fails e and e.message == not_open
+    expect wes.send(taking_chore(admin, "bo", :meal, "2027-03-01")) fails e
+      and e.message == not_open
     offer_this_week(wes, 7)
     expect open_to(wes) == "ann 3, cy 2, bo 1" and proposed_visits(admin) == "ann 3, cy 3, bo 1"
   })
@@ -61,7 +63,7 @@ test "when only a parent's offer is left, it's their own chore that closes" {
     confirm_week(admin)
     decide_on_volunteer(admin, "wes", false)
     expect ann.send(Server.family_week.ours()).open_chores.is_empty() and open_to(ann) == "bo 1"
-    ann.send(taking_meal(admin, "bo"))
+    ann.send(taking_chore(admin, "bo", :meal, "2027-03-01"))
   })
 }
 
@@ -74,10 +76,12 @@ test "a family that asks late isn't given the chores that close" {
     _ = hungry_family(admin, "ann", day_old)
     offer_this_week(wes, 3)
     expect open_to(wes) == "cy 2, bo 1"
-    expect wes.send(taking_meal(admin, "ann")) fails e and e.message == not_open
+    expect wes.send(taking_chore(admin, "ann", :meal, "2027-03-01")) fails e
+      and e.message == not_open
 
     // Cy's second visit is still on hold for Ann's first.
-    for name in ["cy", "bo"] { wes.send(taking_meal(admin, name)) }
-    expect wes.send(taking_meal(admin, "cy")) fails e and e.message.contains("still waiting")
+    for name in ["cy", "bo"] { wes.send(taking_chore(admin, name, :meal, "2027-03-01")) }
+    expect wes.send(taking_chore(admin, "cy", :meal, "2027-03-01")) fails e
+      and e.message.contains("still waiting")
   })
 }
