@@ -6,8 +6,9 @@ import ./families
 import ./group
 import ./hard_weeks
 import ./helpers {
-  asking_family, confirm_week, date, details_of, first_visit, invited, joined, listed_family,
-  make_awkward_calls, offering_volunteer, signed_in, taking_chore, turn_away_first, writing,
+  asking_family, confirm_week, date, decide_on_family, details_of, first_visit, invited, joined,
+  listed_family, make_awkward_calls, offering_volunteer, signed_in, taking_chore, turn_away_first,
+  writing,
 }
 import ./main { play }
 import ./people
@@ -99,7 +100,7 @@ fn set_up_users(name: Str) -> Customer {
   volunteer = offering_volunteer(admin, "helper-{name}", 4)
   volunteer.send(Server.volunteers.set_usual(3))
   confirm_week(admin)
-  admin.send(Server.group.decide_family(calls.Seen.of(listed_family(admin, "stand-in")), false))
+  decide_on_family(admin, "stand-in", false)
   make_visits(volunteer, listed_family(admin, name).id)
   turn_away_and_back(family)
   volunteer.send(taking_chore(admin, name, :meal, "2027-03-03"))

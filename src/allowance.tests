@@ -106,7 +106,7 @@ test "a family can't move its date to one that allows fewer visits than it has" 
   })
 }
 
-fn moving(from: Str, to: Str) -> calls.ExportCall<Text?> {
+fn changing_zone(from: Str, to: Str) -> calls.ExportCall<Text?> {
   Server.allowance.set_zone(Edit.of(from, to))
 }
 
@@ -135,7 +135,7 @@ test "a new time zone doesn't bring back a week's visits, or their notes" with t
 
     tab.close()
     scenarios.wait(2h)
-    expect admin.send(moving("UTC", "Pacific/Pago_Pago")) == "Pacific/Pago_Pago"
+    expect admin.send(changing_zone("UTC", "Pacific/Pago_Pago")) == "Pacific/Pago_Pago"
   })
 }
 
@@ -145,7 +145,7 @@ test "a new time zone doesn't leave a visit in a week that hasn't begun" {
   play(() => {
     group = confirmed_group()
     group.vic.send(taking_chore(group.admin, "ann", :meal, "2027-03-03"))
-    expect group.admin.send(moving("UTC", "Pacific/Pago_Pago")) fails e
+    expect group.admin.send(changing_zone("UTC", "Pacific/Pago_Pago")) fails e
       and e.message.contains("another week there")
   })
 }
@@ -155,12 +155,13 @@ test "a new time zone can change the day, or begin next week early" {
     group = confirmed_group()
     group.vic.send(taking_chore(group.admin, "ann", :meal, "2027-03-03"))
     scenarios.wait(24h)
-    _ = group.admin.send(moving("UTC", "Pacific/Pago_Pago"))
+    _ = group.admin.send(changing_zone("UTC", "Pacific/Pago_Pago"))
     expect group.admin.send(Server.group.roster()).today == date("2027-03-01")
 
     scenarios.wait(24h * 5 + 2h)
-    _ = group.admin.send(moving("Pacific/Pago_Pago", "Pacific/Kiritimati"))
+    _ = group.admin.send(changing_zone("Pacific/Pago_Pago", "Pacific/Kiritimati"))
     expect group.admin.send(Server.group.roster()).today == date("2027-03-08")
-    expect group.admin.send(moving("Pacific/Kiritimati", "UTC")) fails e and e.kind is :invalid
+    expect group.admin.send(changing_zone("Pacific/Kiritimati", "UTC")) fails e
+      and e.kind is :invalid
   })
 }

@@ -11,8 +11,8 @@ import ./family_week
 import ./group
 import ./hard_weeks
 import ./helpers {
-  Inboxes, asking_family, confirm_week, date, decide_on_volunteer, listed_family, offer_as_parent,
-  offering_volunteer, signed_in, writing,
+  Inboxes, asking_family, confirm_week, date, decide_on_family, decide_on_volunteer, listed_family,
+  offer_as_parent, offering_volunteer, signed_in, writing,
 }
 import ./mail_model { Post, helper, names, volunteer_names }
 import ./mail_switches
@@ -134,8 +134,7 @@ fn Town.act(edit self, step: Step) {
     }
     :set_zone(zone) =>
       _ = @admin.send(Server.allowance.set_zone(Edit.of(@model.zone.label, zone.label)))
-    :let_in(who, is_in) =>
-      @admin.send(Server.group.decide_family(Seen.of(listed_family(@admin, names[who])), is_in))
+    :let_in(who, is_in) => decide_on_family(@admin, names[who], is_in)
     :let_volunteer_in(who, is_in) => decide_on_volunteer(
       @admin,
       if @model.are_parents { names[who] } else { volunteer_names[who] },

@@ -1,13 +1,13 @@
-import calls { Seen }
+import calls
 import server/scenarios { TestClient, wait }
 import ./families
 import ./group
 import ./hard_weeks
 import ./helpers {
-  Inboxes, Trio, confirm_week, date, day_old, decide_on_volunteer, details_of, family_with_notes,
-  first_visit, invited, joined, listed_family, offer_as_parent, offer_this_week, offering_volunteer,
-  proposed_visits, reader_of, signed_in, taking_chore, ten_weeks_old, three_weeks_old,
-  turn_away_first, welcomed_volunteer, with_meals_on,
+  Inboxes, Trio, confirm_week, date, day_old, decide_on_family, decide_on_volunteer, details_of,
+  family_with_notes, first_visit, invited, joined, offer_as_parent, offer_this_week,
+  offering_volunteer, proposed_visits, reader_of, signed_in, taking_chore, ten_weeks_old,
+  three_weeks_old, turn_away_first, welcomed_volunteer, with_meals_on,
 }
 import ./mail_switches
 import ./main { play }
@@ -54,8 +54,7 @@ test "a volunteer's cancellations read the same, whoever canceled and why" {
       :by_family => for _ in 0..2 { ann.send(Server.visits.cancel(first_visit(wes))) }
       :by_coordinator => for _ in 0..2 { cat.send(Server.visits.cancel(first_visit(wes))) }
       :turning_away => turn_away_first(ann)
-      :family_removed =>
-        cat.send(Server.group.decide_family(Seen.of(listed_family(cat, "ann")), false))
+      :family_removed => decide_on_family(cat, "ann", false)
       :volunteer_removed => decide_on_volunteer(cat, "wes", false)
     }
 
@@ -204,7 +203,7 @@ test "a hard week is told to every other coordinator, once its family is in the 
     say_hard(di)
     expect inboxes.news() == []
 
-    cat.send(Server.group.decide_family(Seen.of(listed_family(cat, "di")), true))
+    decide_on_family(cat, "di", true)
     say_hard(di, is_hard: false)
     expect inboxes.news() == []
     say_hard(di)

@@ -1,33 +1,18 @@
 // How the coordinators learn that a family has changed its arrival date.
-import calls { Edit, Seen }
+import calls { Seen }
 import test_tabs { css }
-import server/scenarios { TestClient, wait }
+import server/scenarios { wait }
 import ./families
-import ./group
 import ./helpers {
-  date, day_old, details_of, hungry_family, joined, listed_family, offering_volunteer,
-  proposed_visits, signed_in, ten_weeks_old,
+  change_date, day_old, decide_on_family, details_of, hungry_family, joined, offering_volunteer,
+  proposed_visits, signed_in, ten_weeks_old, texts_at,
 }
 import ./main { play }
 import ./plan
-import ./state { FamilyDetails }
 
 with scenarios, test_tabs
 
-fn change_date(family: TestClient, arrival: Str) {
-  saved = family.send(Server.families.mine()).details
-  changed = FamilyDetails { ..saved, arrival: date(arrival) }
-  _ = family.send(Server.families.change_details(Edit.of(saved, changed)))
-}
-
 const badges = "#rounds .name .badge"
-
-fn marks_in_plan(admin: TestClient) -> List<Text> {
-  tab = admin.open_tab("/plan")
-  marks = tab.texts(css(badges))
-  tab.close()
-  marks
-}
 
 test "a family that moves up the line is marked, until a coordinator confirms that plan" {
   play(() => {
@@ -36,7 +21,7 @@ test "a family that moves up the line is marked, until a coordinator confirms th
     _ = offering_volunteer(admin, "wes", 1)
     change_date(bo, "2027-03-01")
     expect proposed_visits(admin) == "bo 1, ann 0"
-    expect marks_in_plan(admin) == ["Changed from Dec 21, 2026"]
+    expect texts_at(admin, "/plan", badges) == ["Changed from Dec 21, 2026"]
 
     change_date(bo, "2027-02-27")
     expect proposed_visits(admin) == "ann 1, bo 0"
@@ -62,9 +47,9 @@ test "the mark stays across weeks, even on a family that has tapered off, until 
     bo = hungry_family(admin, "bo", ten_weeks_old)
     change_date(bo, "2026-12-20")
     wait(24h * 21)
-    expect marks_in_plan(admin) == ["Changed from Dec 21, 2026"]
+    expect texts_at(admin, "/plan", badges) == ["Changed from Dec 21, 2026"]
     change_date(bo, "2026-12-21")
-    expect marks_in_plan(admin).is_empty()
+    expect texts_at(admin, "/plan", badges).is_empty()
   })
 }
 
@@ -78,7 +63,7 @@ test "a plan isn't confirmed if a date has changed since it was shown" {
       expect admin.send(Server.plan.confirm(seen)) fails e and e.message.contains("has changed")
     }
 
-    expect marks_in_plan(admin) == ["Changed from Dec 21, 2026"]
+    expect texts_at(admin, "/plan", badges) == ["Changed from Dec 21, 2026"]
   })
 }
 
@@ -87,9 +72,9 @@ test "the mark goes by the date that a family had when it was welcomed" {
     (admin, bo) = (signed_in("admin"), joined("bo"))
     bo.send(Server.families.sign_up(details_of("bo", "2027-03-05")))
     change_date(bo, "2027-02-20")
-    admin.send(Server.group.decide_family(Seen.of(listed_family(admin, "bo")), true))
-    expect marks_in_plan(admin).is_empty()
+    decide_on_family(admin, "bo", true)
+    expect texts_at(admin, "/plan", badges).is_empty()
     change_date(bo, "2027-03-01")
-    expect marks_in_plan(admin) == ["Changed from Feb 20, 2027"]
+    expect texts_at(admin, "/plan", badges) == ["Changed from Feb 20, 2027"]
   })
 }

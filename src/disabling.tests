@@ -1,20 +1,15 @@
 // Disabling an account cancels visits for good, so Accounts has to say what it does.
-import calls { Seen }
+import calls
 import test_tabs { BrowserTab, css }
-import server/scenarios { TestClient, wait }
+import server/scenarios { wait }
 import ./account
 import ./group
-import ./helpers { Inboxes, Trio, decide_on_volunteer, listed_family, with_meals_on }
+import ./helpers { Inboxes, Trio, decide_on_family, decide_on_volunteer, visits_to, with_meals_on }
 import ./main { play }
 import ./people
-import ./visits
 import ./volunteers
 
 with scenarios, test_tabs
-
-fn progress_at(family: TestClient) -> List<Text> {
-  family.send(Server.visits.to_us()).map(it => Text(it.visit.progress.name))
-}
 
 fn out_of_group(tab: BrowserTab) -> List<Text> { tab.texts(css(".out-of-group")) }
 
@@ -30,12 +25,12 @@ test "Disable asks first, and Enable says that they're still out of the group" {
     ]
     office.click("Cancel")
     expect wes.send(Server.account.me()).volunteer == :active
-    expect progress_at(ann) == ["planned"] and inboxes.news() == []
+    expect visits_to(ann) == ["2027-03-03 planned"] and inboxes.news() == []
 
     office.click("Disable wes@example.com")
     office.click(css("dialog button", text: "Disable"))
     expect wes.send(Server.account.me()) fails e and e.kind is :signed_out
-    expect progress_at(ann) == ["canceled"] and out_of_group(office) == []
+    expect visits_to(ann) == ["2027-03-03 canceled"] and out_of_group(office) == []
     expect inboxes.news() == ["ann: Canceled for Wednesday, March 3: Bring a meal, with wes."]
 
     office.click("Enable wes@example.com")
@@ -45,7 +40,7 @@ test "Disable asks first, and Enable says that they're still out of the group" {
     office.click(css(".out-of-group a"))
     office.click("Welcome wes")
     office.visit("/people")
-    expect out_of_group(office) == [] and progress_at(ann) == ["canceled"]
+    expect out_of_group(office) == [] and visits_to(ann) == ["2027-03-03 canceled"]
   })
 }
 
@@ -56,7 +51,7 @@ test "Accounts says whether it's their family or their volunteering that's remov
     office = cat.open_tab("/people")
     expect out_of_group(office) == []
 
-    cat.send(Server.group.decide_family(Seen.of(listed_family(cat, "ann")), false))
+    decide_on_family(cat, "ann", false)
     wait(5s)
     expect office.texts(css("li:has(.out-of-group) strong")) == ["ann"]
     expect office.has_text(css(".out-of-group"), "Out of the group as a family.")

@@ -1,27 +1,19 @@
 // A family's list of the volunteers who took its chores in earlier weeks.
 import calls { Edit }
 import test_tabs { css }
-import server/scenarios { TestClient }
+import server/scenarios
 import ./account
 import ./helpers {
-  Inboxes, confirm_week, day_old, first_visit, hungry_family, listed_family, not_open,
-  offering_volunteer, open_to, proposed_visits, signed_in, taking_chore, ten_weeks_old,
+  Inboxes, confirm_week, day_old, first_visit, hungry_family, not_open, notes_seen_by,
+  offering_volunteer, open_to, proposed_visits, signed_in, taking_chore, ten_weeks_old, texts_at,
   usual_volunteer, wait_until,
 }
 import ./main { play }
-import ./notes
 import ./visits
 
 with scenarios, test_tabs
 
 const listed = "#earlier-volunteers li > div > *"
-
-fn list_of(family: TestClient) -> List<Text> {
-  tab = family.open_tab("/family")
-  shown = tab.texts(css(listed))
-  tab.close()
-  shown
-}
 
 test "on Monday a family turns away Sunday's volunteer, and later takes him back" {
   play(() => {
@@ -45,7 +37,7 @@ test "on Monday a family turns away Sunday's volunteer, and later takes him back
     taking = taking_chore(cat, "ann", :meal, "2027-03-08")
     expect open_to(wes) == ""
     expect wes.send(taking) fails e and e.message == not_open
-    expect wes.send(Server.notes.of_family(listed_family(cat, "ann").id)) is none
+    expect notes_seen_by(wes, cat, "ann") is none
 
     home.click("Take back wes")
     home.click("Take them back")
@@ -67,12 +59,12 @@ test "each family's list has its own volunteers once, by their latest visit, eve
     for day in ["2027-03-02", "2027-03-03"] { wes.send(taking_chore(cat, "ann", :meal, day)) }
     xia.send(taking_chore(cat, "ann", :meal, "2027-03-05"))
     xia.send(Server.visits.cancel(first_visit(xia)))
-    expect list_of(ann) == [] and list_of(bo) == []
+    expect texts_at(ann, "/family", listed) == [] and texts_at(bo, "/family", listed) == []
 
     for day in [8, 22] {
       wait_until(day, "09:00")
-      expect list_of(ann) == ["xia", "March 5, 2027", "wes", "March 3, 2027"]
-      expect list_of(bo) == ["yan", "March 2, 2027"]
+      expect texts_at(ann, "/family", listed) == ["xia", "March 5, 2027", "wes", "March 3, 2027"]
+      expect texts_at(bo, "/family", listed) == ["yan", "March 2, 2027"]
     }
 
     for family in [ann, bo] {
@@ -93,7 +85,7 @@ test "volunteers who last came on the same day go by their current names, whatev
     wait_until(8, "09:00")
     _ = visitors[0].send(Server.account.rename(Edit.of("wes", "Zed")))
     _ = visitors[2].send(Server.account.rename(Edit.of("yan", "Émile")))
-    expect list_of(ann).chunks(2).map(row => row[0]) == ["Émile", "xia", "Zed"]
+    expect texts_at(ann, "/family", listed).chunks(2).map(row => row[0]) == ["Émile", "xia", "Zed"]
   })
 }
 

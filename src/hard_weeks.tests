@@ -1,5 +1,5 @@
 import test_tabs { css }
-import server/scenarios { TestClient, wait }
+import server/scenarios { wait }
 import server/two_worlds
 import ./account
 import ./board
@@ -8,7 +8,7 @@ import ./family_week
 import ./helpers {
   Inboxes, asking_family, confirm_week, date, day_old, hungry_family, listed_family,
   make_awkward_calls, offer_this_week, offering_volunteer, proposed_visits, signed_in,
-  ten_weeks_old, usual_volunteer, wait_until,
+  ten_weeks_old, texts_at, usual_volunteer, wait_until,
 }
 import ./main { play }
 import ./plan
@@ -70,13 +70,8 @@ test "extra can be taken away until a volunteer has taken it" {
   })
 }
 
-// Returns each family that the plan shows at first, followed by its marks.
-fn names_and_marks(coordinator: TestClient) -> List<Text> {
-  tab = coordinator.open_tab("/plan")
-  shown = tab.texts(css("#rounds .name :is(strong, .badge)"))
-  tab.close()
-  shown
-}
+// Each family that the plan shows at first, followed by its marks.
+const names_and_marks = "#rounds .name :is(strong, .badge)"
 
 test "a week that ended hard is marked for all of the next, and changes nothing" with test_tabs {
   set_time_limit(2m)
@@ -93,7 +88,7 @@ test "a week that ended hard is marked for all of the next, and changes nothing"
     var inboxes = Inboxes()
     for (day, clock) in [(8, "00:00"), (11, "12:00"), (14, "23:00")] {
       wait_until(day, clock)
-      expect names_and_marks(cat) == ["ann", "Hard last week", "bo"]
+      expect texts_at(cat, "/plan", names_and_marks) == ["ann", "Hard last week", "bo"]
       ours = ann.send(Server.family_week.ours())
       expect (ours.allowance, ours.extra, ours.is_hard) == (4, 0, false)
     }
@@ -101,7 +96,7 @@ test "a week that ended hard is marked for all of the next, and changes nothing"
     expect not inboxes.news().any(it => it.contains("hard"))
     bo.send(Server.hard_weeks.say(date("2027-03-08"), true))
     wait_until(15, "00:00")
-    expect names_and_marks(cat) == ["ann", "bo", "Hard last week"]
+    expect texts_at(cat, "/plan", names_and_marks) == ["ann", "bo", "Hard last week"]
     expect cat.send(Server.plan.this_week()).families[1].status is :tapered_off
   })
 }
@@ -124,7 +119,7 @@ test "whoever says that its week is hard, and whenever, the plan has a week to s
 
     for _ in 0..7 {
       wait(24h)
-      rows = names_and_marks(cat).chunks(2)
+      rows = texts_at(cat, "/plan", names_and_marks).chunks(2)
       expect rows.map(row => row[0]).sorted() == ["asking", "ended", "ending", "paused"]
       expect rows.all(row => row.last()?.starts_with("Hard") == true)
     }
@@ -138,9 +133,9 @@ test "a family that's having two hard weeks has both marks" with test_tabs {
     ann.send(Server.hard_weeks.say(monday, true))
     wait(24h * 7)
     ann.send(Server.hard_weeks.say(date("2027-03-08"), true))
-    expect names_and_marks(cat) == ["ann", "Hard week", "Hard last week"]
+    expect texts_at(cat, "/plan", names_and_marks) == ["ann", "Hard week", "Hard last week"]
     ann.send(Server.hard_weeks.say(date("2027-03-08"), false))
-    expect names_and_marks(cat) == ["ann", "Hard last week"]
+    expect texts_at(cat, "/plan", names_and_marks) == ["ann", "Hard last week"]
   })
 }
 

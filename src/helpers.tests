@@ -99,11 +99,15 @@ pub fn listed_family(coordinator: TestClient, name: Str) -> FamilyEntry {
   listed.first_where(it => it.details.name == name) else panic("not listed")
 }
 
+pub fn decide_on_family(coordinator: TestClient, name: Str, is_in: Bool) {
+  coordinator.send(Server.group.decide_family(Seen.of(listed_family(coordinator, name)), is_in))
+}
+
 // Someone who has signed up as a family, and whom the coordinator has welcomed.
 pub fn welcomed_family(coordinator: TestClient, name: Str, arrival: Str) -> TestClient {
   family = joined(name)
   family.send(Server.families.sign_up(details_of(name, arrival)))
-  coordinator.send(Server.group.decide_family(Seen.of(listed_family(coordinator, name)), true))
+  decide_on_family(coordinator, name, true)
   family
 }
 
@@ -121,6 +125,12 @@ pub fn hungry_family(coordinator: TestClient, name: Str, arrival: Str) -> TestCl
   family
 }
 
+pub fn change_date(family: TestClient, arrival: Str) {
+  saved = family.send(Server.families.mine()).details
+  changed = FamilyDetails { ..saved, arrival: date(arrival) }
+  _ = family.send(Server.families.change_details(Edit.of(saved, changed)))
+}
+
 const secrets = NoteFields { address: "14 Alder Row", phone: "555 0142", text: "Key under the mat" }
 
 // A family in the group that has listed a meal, and has notes which no mail may have.
@@ -132,6 +142,11 @@ pub fn family_with_notes(coordinator: TestClient, name: Str, arrival: Str) -> Te
 
 pub fn writing(text: Str) -> calls.ExportCall<NoteFields> {
   Server.notes.save(Edit.of(NoteFields {}, NoteFields { text }))
+}
+
+// Returns the text of a family's notes, or none if this person may not read them.
+pub fn notes_seen_by(person: TestClient, coordinator: TestClient, family: Str) -> Text? {
+  person.send(Server.notes.of_family(listed_family(coordinator, family).id))?.text
 }
 
 // ## Volunteers
@@ -208,6 +223,11 @@ pub fn first_visit(volunteer: TestClient) -> Seen<SeenVisit> {
   Seen.of(volunteer.send(Server.visits.to_make())[0].visit)
 }
 
+// Returns the family's visits this week, each as a text such as "2027-03-03 planned".
+pub fn visits_to(family: TestClient) -> List<Text> {
+  family.send(Server.visits.to_us()).map(it => "{it.visit.day} {it.visit.progress.name}")
+}
+
 // Turns away the volunteer of the first visit on the family's page.
 pub fn turn_away_first(family: TestClient) {
   family.send(Server.turning_away.turn_away(family.send(Server.visits.to_us())[0].visit.id))
@@ -245,6 +265,14 @@ pub fn with_meals_on(days: [Str]) -> Trio {
 }
 
 // ## Pages
+
+// Opens a page, reads what matches the selector, and closes it again.
+pub fn texts_at(person: TestClient, address: Str, selector: Str) -> List<Text> {
+  tab = person.open_tab(address)
+  shown = tab.texts(css(selector))
+  tab.close()
+  shown
+}
 
 // Returns how many of this kind of mark each of the first rows has.
 pub fn marks(tab: BrowserTab, kind: Str, rows: Size) -> List<Int> {

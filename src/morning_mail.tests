@@ -6,14 +6,14 @@ import ./families
 import ./group
 import ./hard_weeks
 import ./helpers {
-  Inboxes, Trio, confirm_week, date, day_old, decide_on_volunteer, details_of, family_with_notes,
-  joined, listed_family, offer_as_parent, offer_this_week, offering_volunteer, proposed_visits,
-  reader_of, signed_in, taking_chore, ten_weeks_old, three_weeks_old, turn_away_first,
-  usual_volunteer, wait_until, welcomed_volunteer, with_meals_on,
+  Inboxes, Trio, change_date, confirm_week, date, day_old, decide_on_volunteer, details_of,
+  family_with_notes, joined, listed_family, offer_as_parent, offer_this_week, offering_volunteer,
+  proposed_visits, reader_of, signed_in, taking_chore, ten_weeks_old, three_weeks_old,
+  turn_away_first, usual_volunteer, wait_until, welcomed_volunteer, with_meals_on,
 }
 import ./mail_switches
 import ./main { play }
-import ./state { FamilyDetails }
+import ./state
 import ./volunteers
 
 with scenarios
@@ -156,9 +156,7 @@ test "someone with every role gets one mail, with a link for each" {
     cat.send(taking_chore(cat, "ann", :meal, "2027-03-02"))
 
     _ = family_with_notes(cat, "bo", ten_weeks_old)
-    saved = ann.send(Server.families.mine()).details
-    moved = FamilyDetails { ..saved, arrival: date("2027-02-27") }
-    _ = ann.send(Server.families.change_details(Edit.of(saved, moved)))
+    change_date(ann, "2027-02-27")
     mal = joined("mal")
     mal.send(Server.volunteers.sign_up())
     mal.send(Server.families.sign_up(details_of("mal", "2027-02-20")))

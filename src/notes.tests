@@ -3,18 +3,13 @@ import server/scenarios { TestClient, anonymous, becomes_true, wait }
 import server/two_worlds
 import ./hard_weeks
 import ./helpers {
-  Group, confirmed_group, date, decide_on_volunteer, first_visit, joined, listed_family,
-  taking_chore, writing,
+  confirmed_group, date, decide_on_volunteer, first_visit, joined, notes_seen_by, taking_chore,
+  writing,
 }
 import ./main { play }
 import ./visits
 
 with scenarios
-
-fn sees_anns_notes(group: Group, person: TestClient) -> Bool {
-  notes = person.send(Server.notes.of_family(listed_family(group.admin, "ann").id))
-  notes?.text == "Key under the mat"
-}
 
 test "a volunteer's screen has the notes from taking a chore until it's done" with test_tabs {
   play(() => {
@@ -37,10 +32,12 @@ test "a volunteer's screen has the notes from taking a chore until it's done" wi
   })
 }
 
+const secret: Text = "Key under the mat"
+
 test "only the family, a coordinator and the chore's holder can read the notes" {
   play(() => {
     group = confirmed_group()
-    _ = group.ann.send(writing("Key under the mat"))
+    _ = group.ann.send(writing(secret))
     group.vic.send(taking_chore(group.admin, "ann", :meal, "2027-03-03"))
     group.wes.send(taking_chore(group.admin, "bo", :meal, "2027-03-03"))
     people = [
@@ -51,8 +48,8 @@ test "only the family, a coordinator and the chore's holder can read the notes" 
       copy group.bo,
       joined("mal"),
     ]
-    expect people.map(person => sees_anns_notes(group, person))
-      == [true, true, true, false, false, false]
+    expect people.map(person => notes_seen_by(person, group.admin, "ann"))
+      == [secret, secret, secret, none, none, none]
   })
 }
 
@@ -61,9 +58,9 @@ type Ending = done | handed_back | canceled_by_family | removed | week_over
 test "a volunteer loses the notes however they stop holding the chore" {
   play(() => {
     group = confirmed_group()
-    _ = group.ann.send(writing("Key under the mat"))
+    _ = group.ann.send(writing(secret))
     group.vic.send(taking_chore(group.admin, "ann", :meal, "2027-03-01"))
-    expect sees_anns_notes(group, group.vic)
+    expect notes_seen_by(group.vic, group.admin, "ann") == secret
 
     match each(Ending.all) {
       :done => group.vic.send(Server.visits.mark_done(first_visit(group.vic)))
@@ -73,7 +70,7 @@ test "a volunteer loses the notes however they stop holding the chore" {
       :week_over => wait(24h * 7)
     }
 
-    expect not sees_anns_notes(group, group.vic)
+    expect notes_seen_by(group.vic, group.admin, "ann") is none
   })
 }
 

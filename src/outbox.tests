@@ -27,7 +27,7 @@ fn Inboxes.after_outage(edit self) -> List<Text> {
   @news()
 }
 
-fn moving(volunteer: TestClient, day: Str) -> calls.ExportCall<()> {
+fn moving_visit(volunteer: TestClient, day: Str) -> calls.ExportCall<()> {
   Server.visits.move(first_visit(volunteer), date(day))
 }
 
@@ -42,7 +42,7 @@ test "mail waits out an outage and a restart, and then comes once and in order" 
 
     set_peer("smtp", trouble)
     wes.send(taking_chore(cat, "ann", :meal, "2027-03-03"))
-    wes.send(moving(wes, "2027-03-04"))
+    wes.send(moving_visit(wes, "2027-03-04"))
     xia.send(taking_chore(cat, "bo", :meal, "2027-03-05"))
     expect checkpoint().at - inboxes.since.at < 1_000
 
@@ -65,9 +65,9 @@ test "a morning mail is dropped when its day ends, and any other after 48 hours"
     var inboxes = Inboxes()
     set_peer("smtp", :down)
     wait_until(2, "09:00")
-    wes.send(moving(wes, "2027-03-06"))
+    wes.send(moving_visit(wes, "2027-03-06"))
     wait_until(2, "10:00")
-    wes.send(moving(wes, "2027-03-07"))
+    wes.send(moving_visit(wes, "2027-03-07"))
     wait_until(4, "09:01")
     expect inboxes.after_outage()
       == ["ann: Moved from Saturday, March 6 to Sunday, March 7: Bring a meal, with wes."]
@@ -118,7 +118,7 @@ test "switching off stops a mail that a slow relay has begun to take" {
     wait(2s)
     scenarios.listen_at("relay", 2525)
     start(["SMTP=127.0.0.1:2525"])
-    wes.send(moving(wes, "2027-03-04"))
+    wes.send(moving_visit(wes, "2027-03-04"))
     for reply in ["220 Hello", "250 Hello", "250 Sender", "250 Reader"] {
       _ = scenarios.write("relay", "{reply}\r\n", 2s)
     }
@@ -135,7 +135,7 @@ test "one bad address holds up nobody else, and its mail is kept in case it's me
     Trio { cat, wes, .. } = with_meals_on(["2027-03-03"])
     var inboxes = Inboxes()
     set_peer_behavior("smtp", Behavior { response, path: "ann@example.com" })
-    wes.send(moving(wes, "2027-03-04"))
+    wes.send(moving_visit(wes, "2027-03-04"))
     cat.send(Server.visits.cancel(first_visit(wes)))
     expect inboxes.news() == ["wes: Canceled for Thursday, March 4: Bring a meal, for ann."]
 
@@ -174,7 +174,7 @@ test "whatever fails while two people change a visit, just what was saved is mai
   set_time_limit(2m)
   play(() => {
     Trio { cat, ann, wes } = with_meals_on(["2027-03-03"])
-    move = moving(wes, "2027-03-04")
+    move = moving_visit(wes, "2027-03-04")
     turning = Server.turning_away.turn_away(first_visit(wes).value.id)
     var inboxes = Inboxes()
     simulate(() => {
@@ -200,7 +200,7 @@ test "whatever fails at 8:00, there's one morning mail, and a later change comes
     wait(57s)
     simulate(() => wait(2s))
     wait(2m)
-    wes.send(moving(wes, "2027-03-04"))
+    wes.send(moving_visit(wes, "2027-03-04"))
     wait(15m)
     expect without_repeats(inboxes.new_mail()) == [
       "ann: Your day: Tuesday, March 2",

@@ -6,11 +6,10 @@ import ../share/chores { Chore }
 import ./account
 import ./board
 import ./families
-import ./group
 import ./hard_weeks
 import ./helpers {
-  Trio, confirm_week, date, first_visit, joined, listed_family, offer_this_week, offering_volunteer,
-  signed_in, taking_chore, turn_away_first, with_meals_on,
+  Trio, change_date, confirm_week, date, decide_on_family, first_visit, joined, listed_family,
+  offer_this_week, offering_volunteer, signed_in, taking_chore, turn_away_first, with_meals_on,
 }
 import ./main { play }
 import ./notes { NoteFields }
@@ -62,9 +61,7 @@ fn settle(coordinator: TestClient, login: Str, household: Household) -> TestClie
   family = joined(login)
   family.send(Server.families.sign_up(FamilyDetails { name, neighborhood, arrival: date(arrival) }))
   for chore in chores { family.send(Server.families.place_chore(chore, none)) }
-  coordinator.send(
-    Server.group.decide_family(calls.Seen.of(listed_family(coordinator, name)), true)
-  )
+  decide_on_family(coordinator, name, true)
   family
 }
 
@@ -203,12 +200,7 @@ fn week_of_long_names() -> Cast {
   turn_away_first(family)
   rename(tom, "M".repeat(100))
   priya.send(taking)
-  saved = family.send(Server.families.mine()).details
-  _ = family.send(Server.families.change_details(Edit.of(saved, FamilyDetails {
-    ..saved,
-    arrival: date("2027-02-25"),
-  })))
-
+  change_date(family, "2027-02-25")
   Cast { coordinator, family, volunteer: priya }
 }
 

@@ -7,11 +7,10 @@ import ./account
 import ./families
 import ./helpers {
   confirm_week, confirmed_group, day_old, first_visit, hungry_family, listed_family,
-  make_awkward_calls, not_open, offer_this_week, offering_volunteer, open_to, signed_in,
-  taking_chore, ten_weeks_old, turn_away_first,
+  make_awkward_calls, not_open, notes_seen_by, offer_this_week, offering_volunteer, open_to,
+  signed_in, taking_chore, ten_weeks_old, turn_away_first,
 }
 import ./main { play }
-import ./notes
 import ./visits
 
 with scenarios
@@ -70,10 +69,6 @@ test "only the family can turn its volunteer away, or take them back" {
   })
 }
 
-fn reads_anns_notes(admin: TestClient, person: TestClient) -> Bool {
-  person.send(Server.notes.of_family(listed_family(admin, "ann").id)) is not none
-}
-
 test "a volunteer is kept out, through new weeks and new names, until they're taken back" {
   play(() => {
     admin = signed_in("admin")
@@ -82,7 +77,7 @@ test "a volunteer is kept out, through new weeks and new names, until they're ta
     confirm_week(admin)
     wes.send(taking_chore(admin, "ann", :meal, "2027-03-01"))
     turn_away_first(ann)
-    expect first_visit(wes).value.progress is :canceled and not reads_anns_notes(admin, wes)
+    expect first_visit(wes).value.progress is :canceled and notes_seen_by(wes, admin, "ann") is none
     expect wes.send(taking_chore(admin, "ann", :meal, "2027-03-01")) fails e
       and e.message == not_open
     expect open_to(wes) == "bo 1" and open_to(xia) == "ann 1, bo 1"
@@ -109,7 +104,7 @@ test "a volunteer who is turned away can't get back in by undoing a visit" {
     turn_away_first(ann)
     expect wes.send(Server.visits.undo_done(first_visit(wes))) fails e
       and e.message == "That visit can't be reopened."
-    expect first_visit(wes).value.progress is :done and not reads_anns_notes(admin, wes)
+    expect first_visit(wes).value.progress is :done and notes_seen_by(wes, admin, "ann") is none
 
     taking_back = Server.turning_away.take_back(turned_away_by(ann)[0].id)
     for person in [wes, admin] {
@@ -150,7 +145,7 @@ test "a volunteer who takes a chore just as they're turned away doesn't keep it"
       })
 
       expect group.ann.send(Server.visits.to_us()).all(it => it.visit.progress is :canceled)
-      expect not reads_anns_notes(group.admin, group.vic)
+      expect notes_seen_by(group.vic, group.admin, "ann") is none
     })
   })
 }

@@ -3,8 +3,9 @@ import server/scenarios { becomes_true, wait }
 import ./board
 import ./group
 import ./helpers {
-  confirm_week, confirmed_group, date, day_old, decide_on_volunteer, first_visit, hungry_family,
-  listed_family, marks, offering_volunteer, open_to, proposed_visits, signed_in, taking_chore,
+  confirm_week, confirmed_group, date, day_old, decide_on_family, decide_on_volunteer, first_visit,
+  hungry_family, listed_family, marks, offering_volunteer, open_to, proposed_visits, signed_in,
+  taking_chore,
 }
 import ./main { play }
 import ./notes
@@ -128,7 +129,7 @@ test "removing a volunteer or a family cancels their planned visits, and keeps t
     group.vic.send(Server.visits.mark_done(first_visit(group.vic)))
 
     decide_on_volunteer(group.admin, "vic", false)
-    group.admin.send(Server.group.decide_family(Seen.of(listed_family(group.admin, "ann")), false))
+    decide_on_family(group.admin, "ann", false)
     visits = group.admin.send(Server.visits.this_week())
     expect visits.map(it => "{it.volunteer} {it.family} {it.visit.progress.name}")
       == ["vic ann done", "vic bo canceled", "wes ann canceled"]

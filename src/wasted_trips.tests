@@ -5,11 +5,10 @@ import test_tabs { BrowserTab, css }
 import server/scenarios { TestClient, wait }
 import ./families
 import ./helpers {
-  Inboxes, Trio, confirmed_group, date, first_visit, listed_family, open_to, taking_chore,
-  wait_until, with_meals_on,
+  Inboxes, Trio, confirmed_group, date, first_visit, listed_family, notes_seen_by, open_to,
+  taking_chore, visits_to, wait_until, with_meals_on,
 }
 import ./main { play }
-import ./notes
 import ./state { FamilyDetails }
 import ./visits
 
@@ -22,10 +21,6 @@ fn save_date(tab: BrowserTab, arrival: Str) {
 
 fn arrival_of(family: TestClient) -> Text {
   "{family.send(Server.families.mine()).details.arrival}"
-}
-
-fn visits_to(family: TestClient) -> List<Text> {
-  family.send(Server.visits.to_us()).map(it => "{it.visit.day} {it.visit.progress.name}")
 }
 
 test "a date after today cancels the family's planned visits, once it has agreed to that" {
@@ -47,7 +42,7 @@ test "a date after today cancels the family's planned visits, once it has agreed
     expect tab.texts(css("#notices")) == []
     expect visits_to(ann) == ["2027-03-01 done", "2027-03-03 canceled"]
     expect inboxes.news() == ["wes: Canceled for Wednesday, March 3: Bring a meal, for ann."]
-    expect wes.send(Server.notes.of_family(listed_family(cat, "ann").id)) is none
+    expect notes_seen_by(wes, cat, "ann") is none
 
     tab.close()
     wait_until(3, "09:00")
