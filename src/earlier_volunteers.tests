@@ -3,10 +3,11 @@ import calls { Edit }
 import test_tabs { css }
 import server/scenarios
 import ./account
+import ./families
 import ./helpers {
-  Inboxes, confirm_week, day_old, first_visit, hungry_family, not_open, notes_seen_by,
+  Inboxes, Trio, confirm_week, date, day_old, first_visit, hungry_family, not_open, notes_seen_by,
   offering_volunteer, open_to, proposed_visits, signed_in, taking_chore, ten_weeks_old, texts_at,
-  usual_volunteer, wait_until,
+  usual_volunteer, wait_until, with_meals_on,
 }
 import ./main { play }
 import ./visits
@@ -108,5 +109,48 @@ test "turning away an earlier volunteer asks first, and cancels what they've pla
     home.click("Turn away wes: March 1, 2027")
     home.click("Turn them away")
     expect inboxes.news() == ["wes: Canceled for Wednesday, March 10: Bring a meal, for ann."]
+  })
+}
+
+test "last week's planned visit outlasts a new date and turning away, and can be marked done" {
+  play(() => {
+    Trio { cat, ann, wes } = with_meals_on(["2027-03-03"])
+    wait_until(8, "09:00")
+    expect notes_seen_by(wes, cat, "ann") is none
+
+    var inboxes = Inboxes()
+    home = ann.open_tab("/family/details")
+    home.type("Baby's arrival date", "2027-03-10")
+    home.click("Save")
+    expect home.address() == "/family"
+    expect ann.send(Server.families.mine()).details.arrival == date("2027-03-10")
+    home.click("Turn away wes: March 3, 2027")
+    home.click("Turn them away")
+    expect home.texts(css("#turned-away li > div > *")) == ["wes"]
+    expect first_visit(wes).value.progress is :planned and inboxes.news() == []
+
+    wes.send(Server.visits.mark_done(first_visit(wes)))
+    expect texts_at(cat, "/plan", "#past tbody tr > *") == ["Mar 1 – Mar 7", "1", "1", "1"]
+  })
+}
+
+test "a volunteer who comes again is listed by their earlier visit, until this week is over" {
+  play(() => {
+    cat = signed_in("admin")
+    (ann, wes) = (hungry_family(cat, "ann", day_old), usual_volunteer(cat, "wes", 1))
+    confirm_week(cat)
+    wes.send(taking_chore(cat, "ann", :meal, "2027-03-03"))
+    wait_until(8, "09:00")
+    expect proposed_visits(cat) == "ann 1"
+    confirm_week(cat)
+    wes.send(taking_chore(cat, "ann", :meal, "2027-03-10"))
+
+    visits = ".visit :is(strong, small, button)"
+    expect texts_at(ann, "/family", visits)
+      == ["Bring a meal", "Wednesday · With wes", "Cancel", "Turn away"]
+    expect texts_at(ann, "/family", listed) == ["wes", "March 3, 2027"]
+    wait_until(15, "09:00")
+    expect texts_at(ann, "/family", visits) == []
+    expect texts_at(ann, "/family", listed) == ["wes", "March 10, 2027"]
   })
 }

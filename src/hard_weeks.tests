@@ -6,9 +6,9 @@ import ./board
 import ./families
 import ./family_week
 import ./helpers {
-  Inboxes, asking_family, confirm_week, date, day_old, hungry_family, listed_family,
-  make_awkward_calls, offer_this_week, offering_volunteer, proposed_visits, signed_in,
-  ten_weeks_old, texts_at, usual_volunteer, wait_until,
+  Inboxes, asking_family, confirm_week, date, day_old, decide_on_family, hungry_family,
+  listed_family, make_awkward_calls, offer_this_week, offering_volunteer, proposed_visits,
+  signed_in, ten_weeks_old, texts_at, usual_volunteer, wait_until,
 }
 import ./main { play }
 import ./plan
@@ -135,6 +135,18 @@ test "a family that's having two hard weeks has both marks" with test_tabs {
     ann.send(Server.hard_weeks.say(date("2027-03-08"), true))
     expect texts_at(cat, "/plan", names_and_marks) == ["ann", "Hard week", "Hard last week"]
     ann.send(Server.hard_weeks.say(date("2027-03-08"), false))
+    expect texts_at(cat, "/plan", names_and_marks) == ["ann", "Hard last week"]
+  })
+}
+
+test "a removed family's hard last week isn't shown until it's welcomed back" with test_tabs {
+  play(() => {
+    cat = signed_in("admin")
+    hungry_family(cat, "ann", day_old).send(Server.hard_weeks.say(monday, true))
+    decide_on_family(cat, "ann", false)
+    wait_until(8, "09:00")
+    expect texts_at(cat, "/plan", names_and_marks) == [] and proposed_visits(cat) == ""
+    decide_on_family(cat, "ann", true)
     expect texts_at(cat, "/plan", names_and_marks) == ["ann", "Hard last week"]
   })
 }

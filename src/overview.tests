@@ -58,3 +58,18 @@ test "the table of offers says which numbers are usual ones" {
     expect tab.texts(css("#offers tbody tr > *"))[..4] == ["wes", "1", "0", "Hasn't said"]
   })
 }
+
+test "the table of offers sorts by this week's number, and anyone who hasn't said stays last" {
+  play(() => {
+    cat = signed_in("admin")
+    _ = (offering_volunteer(cat, "wes", 1), offering_volunteer(cat, "yan", 2))
+    _ = (usual_volunteer(cat, "xia", 3), welcomed_volunteer(cat, "abe"))
+    tab = cat.open_tab("/plan")
+    (names, heading) = (css("#offers tbody strong"), css("#offers th button", text: "This week"))
+    expect tab.texts(names) == ["abe", "wes", "xia", "yan"]
+    tab.click(heading)
+    expect tab.texts(names) == ["wes", "yan", "xia", "abe"]
+    tab.click(heading)
+    expect tab.texts(names) == ["xia", "yan", "wes", "abe"]
+  })
+}

@@ -4,8 +4,8 @@ import ./board
 import ./group
 import ./helpers {
   confirm_week, confirmed_group, date, day_old, decide_on_family, decide_on_volunteer, first_visit,
-  hungry_family, listed_family, marks, offering_volunteer, open_to, proposed_visits, signed_in,
-  taking_chore,
+  hungry_family, listed_family, marks, offer_as_parent, offering_volunteer, open_to,
+  proposed_visits, signed_in, taking_chore, texts_at,
 }
 import ./main { play }
 import ./notes
@@ -206,5 +206,18 @@ test "a coordinator can cancel a visit that's marked done, and its family can't"
     expect open_to(wes) == "ann 1" and wes.send(Server.board.open_chores()).spare == 1
     expect wes.send(Server.visits.undo_done(first_visit(wes))) fails e
       and e.message == "That visit has been canceled."
+  })
+}
+
+test "a coordinator's own visit only has \"Cancel\", except under Volunteering" with test_tabs {
+  play(() => {
+    cat = signed_in("admin")
+    _ = hungry_family(cat, "ann", day_old)
+    offer_as_parent(cat, cat, "Admin", 1)
+    confirm_week(cat)
+    cat.send(taking_chore(cat, "ann", :meal, "2027-03-01"))
+    expect texts_at(cat, "/plan", "#visits tbody button") == ["Cancel"]
+    expect texts_at(cat, "/members/{listed_family(cat, "ann").id}", ".visit button") == ["Cancel"]
+    expect texts_at(cat, "/volunteer", ".visit button") == ["Mark done", "Change day", "Cancel"]
   })
 }

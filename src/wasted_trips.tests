@@ -154,3 +154,25 @@ test "the page for pausing lists only that family's visits, and only this week's
     expect group.admin.open_tab(address).count(css("#planned")) == 0
   })
 }
+
+test "a volunteer can undo \"done\" after the date is put off, and no later save cancels that visit" {
+  play(() => {
+    Trio { cat, ann, wes } = with_meals_on(["2027-03-01"])
+    var inboxes = Inboxes()
+    wes.send(Server.visits.mark_done(first_visit(wes)))
+    tab = ann.open_tab("/family/details")
+    save_date(tab, "2027-03-10")
+    expect tab.address() == "/family" and arrival_of(ann) == "2027-03-10"
+
+    wes.send(Server.visits.undo_done(first_visit(wes)))
+    expect visits_to(ann) == ["2027-03-01 planned"]
+    expect notes_seen_by(wes, cat, "ann") == "Key under the mat"
+
+    tab.click("Edit our details")
+    tab.type("Neighborhood", "Old Town")
+    tab.click("Save")
+    expect tab.address() == "/family"
+    expect ann.send(Server.families.mine()).details.neighborhood == "Old Town"
+    expect visits_to(ann) == ["2027-03-01 planned"] and inboxes.news() == []
+  })
+}
