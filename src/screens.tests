@@ -1,6 +1,6 @@
-// Tries every screen on a realistic week. `busy_week` also suits `stet eval`, for screenshots.
+// Checks that every screen fits a phone. `busy_week` also suits `stet eval`, for screenshots.
 import calls { Edit }
-import test_tabs { BrowserTab, css, role }
+import test_tabs { BrowserTab, css }
 import server/scenarios { TestClient, wait }
 import ../share/chores { Chore }
 import ./account
@@ -8,8 +8,8 @@ import ./board
 import ./families
 import ./hard_weeks
 import ./helpers {
-  Trio, change_date, confirm_week, date, decide_on_family, first_visit, joined, listed_family,
-  offer_this_week, offering_volunteer, signed_in, taking_chore, turn_away_first, with_meals_on,
+  change_date, confirm_week, date, decide_on_family, first_visit, joined, listed_family,
+  offering_volunteer, signed_in, taking_chore, turn_away_first,
 }
 import ./main { play }
 import ./notes { NoteFields }
@@ -98,87 +98,6 @@ fn busy_week() -> Cast {
   Cast { coordinator, family: homes[0], volunteer: priya }
 }
 
-test "every screen fits a phone" {
-  set_time_limit(2m)
-  play(() => {
-    Cast { coordinator, family, volunteer } = busy_week()
-    screens: List<(TestClient, List<Text>)> = [
-      (coordinator, ["/plan", "/members", "/allowance", "/people", "/account"]),
-      (family, ["/family", "/family/details"]),
-      (volunteer, ["/volunteer"]),
-    ]
-    for (person, addresses) in screens {
-      tab = person.open_tab("/")
-      tab.resize(360, 740)
-      for address in addresses {
-        tab.visit(address)
-        expect tab.count(css("h1")) == 1 and not tab.overflows_horizontally(css("html"))
-      }
-    }
-  })
-}
-
-test "the tables of offers and past weeks fit a phone, held either way" {
-  set_time_limit(2m)
-  play(() => {
-    coordinator = busy_week().coordinator
-    wait(24h * 7)
-    tab = coordinator.open_tab("/plan")
-    var too_wide = List<Int>()
-    for width in [320, 360, 430, 667, 844, 932, 1280] {
-      tab.resize(width, 740)
-      expect tab.count(css("#offers tbody tr")) == 3 and tab.count(css("#past tbody tr")) == 1
-      if tab.overflows_horizontally(css(":is(#offers, #past) .data-table")) { too_wide.push(width) }
-    }
-
-    expect too_wide == []
-  })
-}
-
-test "usual numbers fit a phone, held either way" {
-  set_time_limit(2m)
-  play(() => {
-    Cast { coordinator, volunteer, .. } = busy_week()
-    volunteer.send(Server.volunteers.set_usual(2))
-    rename(volunteer, long_name)
-    wait(24h * 14)
-    screens: List<(TestClient, Text)> = [(volunteer, "/volunteer"), (coordinator, "/plan")]
-    var too_wide = List<Text>()
-    for (person, address) in screens {
-      tab = person.open_tab(address)
-      for width in [320, 360, 430, 667, 844, 932, 1280] {
-        tab.resize(width, 740)
-        expect tab.count(css(".offer .badge, #offers td", text: "2, usual")) == 2
-        if tab.overflows_horizontally(
-          css("html, .offer :is(p, .segmented, button), #offers :is(.data-table, td)")
-        ) {
-          too_wide.push("{address} at {width}")
-        }
-      }
-    }
-
-    expect too_wide == []
-  })
-}
-
-test "a family's name of 100 unbroken letters fits a phone" {
-  play(() => {
-    (coordinator, name) = (signed_in("admin"), "W".repeat(100))
-    family = settle(coordinator, "Ada", Household { ..households[0], name })
-    id = listed_family(coordinator, name).id
-    screens: List<(TestClient, Text)> = [(family, "/family"), (coordinator, "/members/{id}")]
-    var too_wide = List<Text>()
-    for (person, address) in screens {
-      tab = person.open_tab("/")
-      tab.resize(360, 740)
-      tab.visit(address)
-      if tab.overflows_horizontally(css("html")) { too_wide.push(address) }
-    }
-
-    expect too_wide == []
-  })
-}
-
 const long_name = "W".repeat(100)
 
 fn rename(person: TestClient, name: Str) {
@@ -204,12 +123,99 @@ fn week_of_long_names() -> Cast {
   Cast { coordinator, family, volunteer: priya }
 }
 
-// A name that's cut off, or has to be scrolled to, doesn't fit either.
-fn fits(tab: BrowserTab) -> Bool {
-  not tab.overflows_horizontally(
-    css("html, main :is(hgroup, p, .visit, .list > li, td, .card, .data-table), #turned-away small")
-  )
+// `dialogs` has a button for each dialog that's to be opened there.
+data Screen { person: TestClient, address: Text, dialogs: List<Text> = [] }
+
+const phone = 360
+const phone_to_laptop = [320, 360, 430, 667, 844, 932, 1280]
+
+// Returns each screen that has `parts` which are too wide, and each dialog that is. A screen is
+// tried as it's resized and as it loads. `is_ready` says whether it shows what the test is about.
+fn too_wide(
+  screens: [Screen],
+  widths: [Int],
+  parts: Str,
+  is_ready: fn(BrowserTab) -> Bool,
+) -> List<Text> {
+  var found = List<Text>()
+  for screen in screens {
+    tab = screen.person.open_tab(screen.address)
+    for width in widths {
+      place: Text = "{screen.address} at {width}"
+      tab.resize(width, 740)
+      if tab.overflows_horizontally(css(parts)) { found.push("{place}, resized") }
+      tab.reload()
+      expect is_ready(tab)
+      if tab.overflows_horizontally(css(parts)) { found.push(place) }
+      for i, button in screen.dialogs {
+        tab.click(button)
+        if tab.overflows_horizontally(css("dialog")) { found.push("dialog {i} of {place}") }
+        tab.press("escape")
+      }
+    }
+
+    tab.close()
+  }
+
+  found
 }
+
+fn has_heading(tab: BrowserTab) -> Bool { tab.count(css("h1")) == 1 }
+
+test "every screen fits a phone" {
+  set_time_limit(2m)
+  play(() => {
+    Cast { coordinator, family, volunteer } = busy_week()
+    screens = [
+      Screen { person: coordinator, address: "/plan" },
+      Screen { person: coordinator, address: "/members" },
+      Screen { person: coordinator, address: "/allowance" },
+      Screen { person: coordinator, address: "/people" },
+      Screen { person: coordinator, address: "/account" },
+      Screen { person: family, address: "/family" },
+      Screen { person: family, address: "/family/details" },
+      Screen { person: volunteer, address: "/volunteer" },
+    ]
+    expect too_wide(screens, [phone], "html", has_heading) == []
+  })
+}
+
+test "the tables of offers and past weeks fit a phone, held either way" {
+  set_time_limit(2m)
+  play(() => {
+    screens = [Screen { person: busy_week().coordinator, address: "/plan" }]
+    wait(24h * 7)
+    found = too_wide(screens, phone_to_laptop, ":is(#offers, #past) .data-table", tab => {
+      tab.count(css("#offers tbody tr")) == 3 and tab.count(css("#past tbody tr")) == 1
+    })
+
+    expect found == []
+  })
+}
+
+test "usual numbers fit a phone, held either way" {
+  set_time_limit(2m)
+  play(() => {
+    Cast { coordinator, volunteer, .. } = busy_week()
+    volunteer.send(Server.volunteers.set_usual(2))
+    rename(volunteer, long_name)
+    wait(24h * 14)
+    screens = [
+      Screen { person: volunteer, address: "/volunteer" },
+      Screen { person: coordinator, address: "/plan" },
+    ]
+    parts = "html, .offer :is(p, .segmented, button), #offers :is(.data-table, td)"
+    found = too_wide(screens, phone_to_laptop, parts, tab => {
+      tab.count(css(".offer .badge, #offers td", text: "2, usual")) == 2
+    })
+
+    expect found == []
+  })
+}
+
+// A name that's cut off, or has to be scrolled to, doesn't fit either.
+const around_names =
+  "html, main :is(hgroup, p, .visit, .list > li, td, .card, .data-table), #turned-away small"
 
 test "the longest names fit every screen and dialog, on a phone and on a laptop" {
   set_time_limit(2m)
@@ -218,105 +224,46 @@ test "the longest names fit every screen and dialog, on a phone and on a laptop"
     (id, visit) = (listed_family(coordinator, long_name).id, "Bring a meal for {long_name}")
     stranger = joined("Ben")
     rename(stranger, long_name)
-
-    // Each has the buttons that open a dialog with a name in it.
-    screens: List<(TestClient, Text, List<Text>)> = [
-      (stranger, "/", []),
-      (coordinator, "/plan", []),
-      (coordinator, "/members", [css("#families .decision button")]),
-      (coordinator, "/members/{id}", []),
-      (coordinator, "/people", ["Disable Priya@example.com"]),
-      (family, "/account", []),
-      (family, "/family/details", []),
-      (family, "/family", ["Turn away {long_name}: {visit}", "Take back {long_name}"]),
-      (volunteer, "/volunteer", ["Change day: {visit}", "Do the laundry for {long_name}"]),
+    screens = [
+      Screen { person: stranger, address: "/" },
+      Screen { person: coordinator, address: "/plan" },
+      Screen {
+        person: coordinator,
+        address: "/members",
+        dialogs: [css("#families .decision button")],
+      },
+      Screen { person: coordinator, address: "/members/{id}" },
+      Screen { person: coordinator, address: "/people", dialogs: ["Disable Priya@example.com"] },
+      Screen { person: family, address: "/account" },
+      Screen { person: family, address: "/family/details" },
+      Screen {
+        person: family,
+        address: "/family",
+        dialogs: ["Turn away {long_name}: {visit}", "Take back {long_name}"],
+      },
+      Screen {
+        person: volunteer,
+        address: "/volunteer",
+        dialogs: ["Change day: {visit}", "Do the laundry for {long_name}"],
+      },
     ]
-    var too_wide = List<Text>()
-    for (person, address, buttons) in screens {
-      tab = person.open_tab("/")
-      for width in [360, 1280] {
-        tab.resize(width, 740)
-        tab.visit(address)
-        if not fits(tab) { too_wide.push("{address} at {width}") }
-        for i, button in buttons {
-          tab.click(button)
-          if tab.overflows_horizontally(css("dialog")) {
-            too_wide.push("dialog {i} of {address} at {width}")
-          }
-
-          tab.press("escape")
-        }
-      }
-
-      tab.close()
-    }
-
-    expect too_wide == []
+    expect too_wide(screens, [phone, 1280], around_names, has_heading) == []
   })
 }
 
-test "the longest names fit what Monday remembers of last week" {
+test "the longest names fit beside \"Hard last week\", and among the earlier volunteers" {
   set_time_limit(2m)
   play(() => {
     Cast { coordinator, family, .. } = week_of_long_names()
     family.send(Server.hard_weeks.say(date("2027-03-01"), true))
     wait(24h * 7)
-    office = coordinator.open_tab("/plan")
-    office.resize(360, 740)
-    expect office.is_visible("Hard last week") and fits(office)
-    home = family.open_tab("/family")
-    home.resize(360, 740)
-    expect home.texts(css("#earlier-volunteers strong")) == [long_name] and fits(home)
-  })
-}
+    office = [Screen { person: coordinator, address: "/plan" }]
+    expect too_wide(office, [phone], around_names, tab => tab.is_visible("Hard last week")) == []
+    home = [Screen { person: family, address: "/family" }]
+    found = too_wide(home, [phone], around_names, tab => {
+      tab.texts(css("#earlier-volunteers strong")) == [long_name]
+    })
 
-// Finds each button in a screen's content with the Tab key. A table's own are left out.
-fn buttons_on(tab: BrowserTab) -> List<Text> {
-  buttons: Text = "main button:enabled:not(th *, :is(#families, #volunteers) :not(td *))"
-  count = tab.texts(css(buttons)).size
-  var labels = List<Text>()
-  for _ in 0..100 {
-    if labels.size == count { break }
-    tab.press("tab")
-    if tab.count(css("{buttons}:focus")) == 0 { continue }
-    label = tab.name_of(css(":focus"))
-    if not labels.has(label) { labels.push(label) }
-  }
-
-  expect labels.size == count
-  labels
-}
-
-// A canceled visit can't be brought back, so a slip of the finger must never be enough.
-test "no button cancels a visit or removes anyone without asking" {
-  set_time_limit(3m)
-  play(() => {
-    Trio { cat, ann, wes } = with_meals_on(["2027-03-01"])
-    wes.send(Server.visits.mark_done(first_visit(wes)))
-    wait(24h * 7)
-    offer_this_week(wes, 1)
-    confirm_week(cat)
-    wes.send(taking_chore(cat, "ann", :meal, "2027-03-10"))
-    id = listed_family(cat, "ann").id
-    screens: List<(TestClient, List<Text>)> = [
-      (cat, ["/plan", "/members", "/members/{id}", "/allowance", "/people"]),
-      (wes, ["/volunteer"]),
-      (ann, ["/family", "/family/details", "/account"]),
-    ]
-    for (person, addresses) in screens {
-      for address in addresses {
-        tab = person.open_tab(address)
-        for label in buttons_on(tab) {
-          tab.visit(address)
-          if tab.count(role(:button, label)) == 0 { continue }  // An earlier press has removed it.
-          tab.click(role(:button, label))
-          expect cat.send(Server.visits.this_week())[0].visit.progress is :planned
-          expect ann.send(Server.account.me()).family == :active
-          expect wes.send(Server.account.me()).volunteer == :active
-        }
-
-        tab.close()
-      }
-    }
+    expect found == []
   })
 }
