@@ -72,7 +72,7 @@ pub fn notes(db: State, user: User, now: Moment, family_id: Str) -> Notes? {
 }
 
 fn holds_chore(db: State, volunteer_id: Str, week: Week, family_id: Str) -> Bool {
-  planned = db.visits.all_with_key(it => it.unfinished, volunteer_id).values()
+  planned = db.visits.all_with_key(it => it.planned_by, volunteer_id).values()
   db.volunteers.get(volunteer_id) == :active
     and not db.has_turned_away(family_id, volunteer_id)
     and planned.any(held => held.family_id == family_id and held.week == week)
@@ -84,8 +84,8 @@ fn holds_chore(db: State, volunteer_id: Str, week: Week, family_id: Str) -> Bool
 // one is listed too, since it may be the family that canceled it.
 pub fn visits_by(db: State, user: User, week: Week) -> List<(Text, Visit)> {
   if db.volunteers.get(user.id) != :active { return [] }
-  unfinished = db.visits.all_with_key(it => it.unfinished, user.id).to_list()
-  unfinished.filter(((_, earlier)) => earlier.week != week)
+  planned = db.visits.all_with_key(it => it.planned_by, user.id).to_list()
+  planned.filter(((_, earlier)) => earlier.week != week)
     + db.visits_in(week).filter(((_, current)) => current.volunteer_id == user.id)
 }
 

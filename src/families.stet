@@ -42,7 +42,7 @@ export query visits_lost_by(user: User, db: State, now: Now, arrival: time.Date)
   today = db.today(now)
   if not is_put_off(access.own_family(db, user), arrival, today) { return 0 }
   check_arrival(arrival, today)
-  planned_count(db, user, today)
+  db.planned_visits_to(today.monday(), user.id).size
 }
 
 // `may_cancel` says that they've agreed to lose their planned visits.
@@ -63,7 +63,7 @@ export mutation change_details(
   details = change.over(family.details)
   if details.arrival != family.details.arrival { check_arrival(details.arrival, today) }
   if is_put_off(family, details.arrival, today) {
-    if not may_cancel and planned_count(db, user, today) > 0 {
+    if not may_cancel and not db.planned_visits_to(today.monday(), user.id).is_empty() {
       fail calls.invalid(
         "A volunteer has just planned a visit, which that date would cancel. Save again if the date is right."
       )
@@ -94,10 +94,6 @@ export mutation change_details(
 
 fn is_put_off(family: Family, arrival: time.Date, today: time.Date) -> Bool {
   arrival != family.details.arrival and arrival > today
-}
-
-fn planned_count(db: State, user: User, today: time.Date) -> Int {
-  access.visits_to(db, user, today.monday()).count(((_, visit)) => visit.progress is :planned)
 }
 
 // A date that's further off than these has most likely been mistyped.

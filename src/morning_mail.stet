@@ -87,10 +87,8 @@ fn news_for_everyone(db: State, everyone: [Member], today: time.Date) -> List<(T
 fn for_family(db: State, today: time.Date, id: Str) -> List<News> {
   claim are_true(db, today, id, result)
 
-  db.visits
-    .all_with_key(it => it.family, (today.monday(), id))
-    .to_list()
-    .filter(((_, visit)) => visit.progress is :planned and visit.day == today)
+  db.planned_visits_to(today.monday(), id)
+    .filter(((_, visit)) => visit.day == today)
     .map(((visit_id, visit)) => letters.for_family(db, visit_id, visit, :today))
 }
 
@@ -99,7 +97,7 @@ const saturday = 6
 fn for_volunteer(db: State, today: time.Date, id: Str, count: Int) -> List<News> {
   claim are_true(db, today, id, result)
 
-  planned = db.visits.all_with_key(it => it.unfinished, id).to_list()
+  planned = db.visits.all_with_key(it => it.planned_by, id).to_list()
   prove every it in planned {
     db.visits.row(it.0) == it.1 and it.1.volunteer_id == id and it.1.progress is :planned
   }

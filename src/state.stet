@@ -72,14 +72,18 @@ pub data Visit {
   progress: Progress = :planned,
 }
 
-// Only the first three have the canceled visits. `unfinished` has the planned ones, by volunteer.
 pub data VisitIndexes {
+  // Every visit, even a canceled one.
   week: store.Index<Week>,
   pair: store.Index<(Week, Text, Text)>,  // by volunteer and family
   family_ever: store.Index<Text>,
+
+  // The visits that count toward an allowance or an offer, which are those that aren't canceled.
   family: store.Index<(Week, Text)>,
   volunteer: store.Index<(Week, Text)>,
-  unfinished: store.Index<Text>,
+
+  // The planned visits, whatever their week.
+  planned_by: store.Index<Text>,  // by volunteer
 }
 
 pub VisitIndexes is store.Indexes<Text, Visit> {
@@ -90,7 +94,7 @@ pub VisitIndexes is store.Indexes<Text, Visit> {
     if visit.progress is :canceled { return }
     @family.add((visit.week, visit.family_id))
     @volunteer.add((visit.week, visit.volunteer_id))
-    if visit.progress is :planned { @unfinished.add(visit.volunteer_id) }
+    if visit.progress is :planned { @planned_by.add(visit.volunteer_id) }
   }
 }
 
@@ -172,6 +176,11 @@ pub fn State.newcomer_count(self) -> Int {
 
 pub fn State.visits_in(self, week: Week) -> List<(Text, Visit)> {
   @visits.all_with_key(it => it.week, week).to_list()
+}
+
+pub fn State.planned_visits_to(self, week: Week, family_id: Str) -> List<(Text, Visit)> {
+  theirs = @visits.all_with_key(it => it.family, (week, family_id)).to_list()
+  theirs.filter(((_, visit)) => visit.progress is :planned)
 }
 
 // Whether any visit, even a canceled one, is in this week or a later one.

@@ -84,8 +84,7 @@ export query this_week(staff: Staff, db: State, now: Now) -> List<ListedVisit> {
 
 // For a coordinator, who may be about to pause this family.
 pub fn planned_for(staff: Staff, db: State, today: time.Date, family_id: Str) -> List<ListedVisit> {
-  theirs = db.visits.all_with_key(it => it.family, (today.monday(), family_id)).to_list()
-  planned = theirs.filter(((_, visit)) => visit.progress is :planned)
+  planned = db.planned_visits_to(today.monday(), family_id)
   listed(db, Person.of(User.of_staff(staff)), today, planned)
 }
 
