@@ -4,11 +4,10 @@ import time
 import server/backend { Now, Tx, User }
 import ../share/chores { Chore, placed }
 import ./access
-import ./group
 import ./needs
 import ./state { Family, FamilyDetails, Standing, State, VisitCount, Wishes }
-import ./turning_away
 import ./turning_away { EarlierVolunteer, TurnedAway }
+import ./visits
 
 pub data OwnFamily {
   details: FamilyDetails,
@@ -63,37 +62,43 @@ export mutation change_details(
   details = change.over(family.details)
   if details.arrival != family.details.arrival { check_arrival(details.arrival, today) }
   if is_put_off(family, details.arrival, today) {
-    if not may_cancel and not db.planned_visits_to(today.monday(), user.id).is_empty() {
-      fail calls.invalid(
-        "A volunteer has just planned a visit, which that date would cancel. Save again if the date is right."
-      )
-    }
-
-    group.cancel_planned(edit db, tx.now, visit => visit.family_id == user.id)
+    give_up_visits(edit db, user.id, tx.now, may_cancel)
   }
 
   db.families.put(user.id, Family { ..family, details })
-
-  // The new date applies at once, since due dates are often wrong. The plan shows the old one.
-  seen = db.former_arrivals.get(user.id) else family.details.arrival
-  if details.arrival == seen {
-    db.former_arrivals.remove(user.id)
-  } else {
-    db.former_arrivals.put(user.id, seen)
-  }
-
-  if needs.is_over_allowance(db, today.monday(), user.id) {
-    fail calls.invalid(
-      "That date allows fewer visits than you have this week. Cancel one, or change it next week.",
-      field: "arrival",
-    )
-  }
-
+  mark_date(edit db, user.id, from: family.details.arrival, to: details.arrival)
+  check_allowance(db, user.id, today)
   details
 }
 
 fn is_put_off(family: Family, arrival: time.Date, today: time.Date) -> Bool {
   arrival != family.details.arrival and arrival > today
+}
+
+fn give_up_visits(edit db: State, id: Str, now: Moment, has_agreed: Bool) {
+  if not has_agreed and not db.planned_visits_to(db.today(now).monday(), id).is_empty() {
+    fail calls.invalid(
+      "A volunteer has just planned a visit, which that date would cancel. Save again if the date is right."
+    )
+  }
+
+  visits.cancel_planned(edit db, now, visit => visit.family_id == id)
+}
+
+// A new date applies at once, since due dates are often wrong. So the plan is marked with the last
+// one that a coordinator saw, unless the date has gone back to that.
+fn mark_date(edit db: State, id: Str, from: time.Date, to: time.Date) {
+  seen = db.former_arrivals.get(id) else from
+  if to == seen { db.former_arrivals.remove(id) } else { db.former_arrivals.put(id, seen) }
+}
+
+fn check_allowance(db: State, id: Str, today: time.Date) {
+  if needs.is_over_allowance(db, today.monday(), id) {
+    fail calls.invalid(
+      "That date allows fewer visits than you have this week. Cancel one, or change it next week.",
+      field: "arrival",
+    )
+  }
 }
 
 // A date that's further off than these has most likely been mistyped.

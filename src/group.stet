@@ -4,10 +4,8 @@ import fields
 import time
 import server/backend { Now, Staff, Tx }
 import ./account
-import ./state { Family, FamilyDetails, Standing, State, Visit, Week, Wishes }
-import ./turning_away
+import ./state { Family, FamilyDetails, Standing, State, Wishes }
 import ./turning_away { TurnedAway }
-import ./visits
 import ./visits { ListedVisit }
 
 // What a coordinator goes by when they welcome or remove someone. If any of it has changed since it
@@ -103,50 +101,10 @@ fn check_can_sign_in(tx: Tx, id: Str) {
 
 pub fn remove_family(edit db: State, id: Str, now: Moment) {
   _ = db.families.update(id, family => { family.standing = :removed })
-  cancel_planned(edit db, now, visit => visit.family_id == id)
+  visits.cancel_planned(edit db, now, visit => visit.family_id == id)
 }
 
 pub fn remove_volunteer(edit db: State, id: Str, now: Moment) {
   if db.volunteers.has(id) { db.volunteers.put(id, :removed) }
-  cancel_planned(edit db, now, visit => visit.volunteer_id == id)
-}
-
-pub fn cancel_planned(edit db: State, now: Moment, is_theirs: fn(Visit) -> Bool) {
-  claim has_only_canceled(old db, db, old db.today(now).monday(), is_theirs)
-  claim every id: Text {
-    if db.visits.row(id) is some(left) and left.week == old db.today(now).monday() {
-      not (left.progress is :planned and is_theirs(left))
-    }
-  }
-
-  ids = db.visits.all_with_key(it => it.week, db.today(now).monday()).keys()
-  for done, id in ids {
-    invariant has_only_canceled(old db, db, old db.today(now).monday(), is_theirs)
-    invariant every i in 0..done {
-      if db.visits.row(ids[i]) is some(left) { not (left.progress is :planned and is_theirs(left)) }
-    }
-
-    visit = db.visits.get(id) else continue
-    if visit.progress is :planned and is_theirs(visit) {
-      db.visits.put(id, Visit { ..visit, progress: :canceled })
-    }
-  }
-}
-
-// This is what the proofs of `State.rules` need to know about that loop.
-spec fn has_only_canceled(
-  before: State,
-  after: State,
-  week: Week,
-  is_theirs: fn(Visit) -> Bool,
-) -> Bool {
-  identical(after, State { ..before, visits: after.visits })
-    and (every id: Text {
-      after.visits.row(id) == before.visits.row(id)
-        or (before.visits.row(id) is some(visit)
-          and visit.week == week
-          and visit.progress is :planned
-          and is_theirs(visit)
-          and after.visits.row(id) == Visit { ..visit, progress: :canceled })
-    })
+  visits.cancel_planned(edit db, now, visit => visit.volunteer_id == id)
 }

@@ -4,8 +4,8 @@ import time
 import server/backend { Tx, User }
 import ./access
 import ./account
-import ./group
 import ./state { State, Visit, Week }
+import ./visits
 
 // `known_as` was their name when they were turned away, since they may have taken someone else's.
 pub data TurnedAway { key id: Text, name: Text, known_as: Text }
@@ -79,7 +79,7 @@ export mutation turn_away(edit db: State, edit tx: Tx, visit_id: Text) {
     db.turned_away.put((family_id, volunteer_id), account.name_of(db, volunteer_id))
   }
 
-  group.cancel_planned(edit db, tx.now, visit => {
+  visits.cancel_planned(edit db, tx.now, visit => {
     visit.family_id == family_id and visit.volunteer_id == volunteer_id
   })
 }

@@ -8,7 +8,7 @@ import ./access
 import ./access { Person, VisitAction }
 import ./account
 import ./board
-import ./state { Progress, State, Visit }
+import ./state { Progress, State, Visit, Week }
 
 // A visit as someone saw it. If it has changed since, what they decided is refused.
 pub data SeenVisit { key id: Text, chore: Chore, day: time.Date, progress: Progress }
@@ -112,4 +112,46 @@ export mutation move(edit db: State, edit tx: Tx, seen: Seen<SeenVisit>, day: ti
 // The chore is then open to any volunteer again.
 export mutation cancel(edit db: State, edit tx: Tx, seen: Seen<SeenVisit>) {
   db.visits.put(seen.value.id, Visit { ..checked(db, tx, seen, :cancel), progress: :canceled })
+}
+
+// Cancels some of this week's planned visits, for a removal, a later arrival date or turning
+// someone away. It doesn't test who is asking, so its caller has to.
+pub fn cancel_planned(edit db: State, now: Moment, is_theirs: fn(Visit) -> Bool) {
+  claim has_only_canceled(old db, db, old db.today(now).monday(), is_theirs)
+  claim every id: Text {
+    if db.visits.row(id) is some(left) and left.week == old db.today(now).monday() {
+      not (left.progress is :planned and is_theirs(left))
+    }
+  }
+
+  ids = db.visits.all_with_key(it => it.week, db.today(now).monday()).keys()
+  for done, id in ids {
+    invariant has_only_canceled(old db, db, old db.today(now).monday(), is_theirs)
+    invariant every i in 0..done {
+      if db.visits.row(ids[i]) is some(left) { not (left.progress is :planned and is_theirs(left)) }
+    }
+
+    visit = db.visits.get(id) else continue
+    if visit.progress is :planned and is_theirs(visit) {
+      db.visits.put(id, Visit { ..visit, progress: :canceled })
+    }
+  }
+}
+
+// This is what the proofs of `State.rules` need to know about that loop.
+spec fn has_only_canceled(
+  before: State,
+  after: State,
+  week: Week,
+  is_theirs: fn(Visit) -> Bool,
+) -> Bool {
+  identical(after, State { ..before, visits: after.visits })
+    and (every id: Text {
+      after.visits.row(id) == before.visits.row(id)
+        or (before.visits.row(id) is some(visit)
+          and visit.week == week
+          and visit.progress is :planned
+          and is_theirs(visit)
+          and after.visits.row(id) == Visit { ..visit, progress: :canceled })
+    })
 }
