@@ -12,14 +12,14 @@ import ./state { Family, Notes, Progress, State, Visit, Week }
 import ./terms
 
 // Whoever is asking, or making a change.
-pub type Person { pub readonly id: Text, pub readonly is_coordinator: Bool }
+pub type Caller { pub readonly id: Text, pub readonly is_coordinator: Bool }
 
-pub fn Person.of(user: User) -> Person {
-  Person { id: user.id, is_coordinator: user.role >= Role.coordinator.rank() }
+pub fn Caller.of(user: User) -> Caller {
+  Caller { id: user.id, is_coordinator: user.role >= Role.coordinator.rank() }
 }
 
-pub fn Person.making(tx: Tx) -> Person {
-  Person { id: tx.user_id, is_coordinator: tx.role >= Role.coordinator.rank() }
+pub fn Caller.making(tx: Tx) -> Caller {
+  Caller { id: tx.user_id, is_coordinator: tx.role >= Role.coordinator.rank() }
 }
 
 pub fn own_family(db: State, user: User) -> Family {
@@ -27,7 +27,7 @@ pub fn own_family(db: State, user: User) -> Family {
 }
 
 pub fn newcomer_count(db: State, user: User) -> Int {
-  if Person.of(user).is_coordinator { db.newcomer_count() } else { 0 }
+  if Caller.of(user).is_coordinator { db.newcomer_count() } else { 0 }
 }
 
 pub fn check_volunteer(db: State, user_id: Str) {
@@ -64,9 +64,9 @@ pub fn notes(db: State, user: User, now: Moment, family_id: Str) -> Notes? {
       or (terms.holds_a_chore(db, db.today(now).monday(), user.id, family_id)
         and db.turned_away.row((family_id, user.id)) is none))
 
-  person = Person.of(user)
+  caller = Caller.of(user)
   is_holder = holds_chore(db, user.id, db.today(now).monday(), family_id)
-  if not (person.id == family_id or person.is_coordinator or is_holder) { return none }
+  if not (caller.id == family_id or caller.is_coordinator or is_holder) { return none }
   stored = db.notes.get(family_id) else return Notes {}
   stored.read(private_rows.read_as(family_id)) else Notes {}
 }
@@ -108,7 +108,7 @@ pub fn earlier_visits_to(db: State, user: User, week: Week) -> List<(Text, Visit
   }
 
   ours = db.visits.all_with_key(it => it.family_ever, user.id).to_list()
-  ours.filter(((_, saved)) => saved.week != week and may_turn_away(db, Person.of(user), saved))
+  ours.filter(((_, saved)) => saved.week != week and may_turn_away(db, Caller.of(user), saved))
 }
 
 pub fn visit_to_us(db: State, user_id: Str, id: Str) -> Visit {
@@ -117,36 +117,36 @@ pub fn visit_to_us(db: State, user_id: Str, id: Str) -> Visit {
   saved
 }
 
-pub fn may_turn_away(db: State, person: Person, saved: Visit) -> Bool {
-  person.id == saved.family_id and not db.has_turned_away(saved.family_id, saved.volunteer_id)
+pub fn may_turn_away(db: State, caller: Caller, saved: Visit) -> Bool {
+  caller.id == saved.family_id and not db.has_turned_away(saved.family_id, saved.volunteer_id)
 }
 
 pub type VisitAction = mark_done | undo_done | move | cancel
 
 // Returns the visit if this person may do `action` to it. Otherwise the page shows why they may
 // not.
-pub fn visit(db: State, person: Person, today: time.Date, id: Str, action: VisitAction) -> Visit {
+pub fn visit(db: State, caller: Caller, today: time.Date, id: Str, action: VisitAction) -> Visit {
   saved = db.visits.get(id) else fail calls.not_found()
-  if not is_party_to(db, person, saved) { fail calls.not_found() }
-  if visit_refusal(db, person, today, saved, action) is some(reason) {
+  if not is_party_to(db, caller, saved) { fail calls.not_found() }
+  if visit_refusal(db, caller, today, saved, action) is some(reason) {
     fail calls.forbidden(reason)
   }
 
   saved
 }
 
-fn is_party_to(db: State, person: Person, saved: Visit) -> Bool {
-  person.is_coordinator or person.id == saved.family_id or is_its_volunteer(db, person, saved)
+fn is_party_to(db: State, caller: Caller, saved: Visit) -> Bool {
+  caller.is_coordinator or caller.id == saved.family_id or is_its_volunteer(db, caller, saved)
 }
 
-fn is_its_volunteer(db: State, person: Person, saved: Visit) -> Bool {
-  person.id == saved.volunteer_id and db.volunteers.get(person.id) == :active
+fn is_its_volunteer(db: State, caller: Caller, saved: Visit) -> Bool {
+  caller.id == saved.volunteer_id and db.volunteers.get(caller.id) == :active
 }
 
 // The lists ask this too, so the page offers only what the server would allow.
 pub fn visit_refusal(
   db: State,
-  person: Person,
+  caller: Caller,
   today: time.Date,
   saved: Visit,
   action: VisitAction,
@@ -162,8 +162,8 @@ pub fn visit_refusal(
   refusal = visit_rules(
     action,
     saved.progress,
-    is_volunteer: is_its_volunteer(db, person, saved),
-    is_coordinator: person.is_coordinator,
+    is_volunteer: is_its_volunteer(db, caller, saved),
+    is_coordinator: caller.is_coordinator,
     is_this_week: saved.week == today.monday(),
   )
   if refusal is none and action is :mark_done and saved.day > today {

@@ -5,9 +5,7 @@ import ../share/joining { anyone_may_join }
 import ./access
 import ./account_mail
 import ./roles { Role }
-import ./state { database, Standing, State }
-
-pub type UserName = state.UserName
+import ./state { database, Standing, State, UserName }
 
 pub fn name_of(db: State, user_id: Str) -> Text { db.names.get(user_id) else "" }
 
@@ -26,7 +24,7 @@ export query me(user: User, db: State) -> Me {
     name: name_of(db, user.id),
     family: db.families.get(user.id)?.standing,
     volunteer: db.volunteers.get(user.id),
-    is_coordinator: access.Person.of(user).is_coordinator,
+    is_coordinator: access.Caller.of(user).is_coordinator,
     newcomers: access.newcomer_count(db, user),
   }
 }

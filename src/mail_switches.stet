@@ -2,6 +2,8 @@
 import server/backend { User }
 import ./state { MailKind, State }
 
+// What the page is sent. It repeats `MailSwitches` because Stet doesn't let a query send a saved
+// row, which would also send any field that's added to it later.
 pub data Switches { changes: Bool, morning: Bool }
 
 export query mine(user: User, db: State) -> Switches {

@@ -322,8 +322,8 @@ pub fn Model.after(self, step: Step) -> Model? {
   if next.week() != week { next.taper = next.next_taper }
   for at, visit in copy next.visits {
     are_both_in = next.families[visit.family].is_in and next.is_volunteer_in[visit.volunteer]
-    is_welcome = are_both_in and next.may_visit(visit.volunteer, visit.family)
-    if visit.week() == week and visit.is_planned() and not is_welcome {
+    may_go_ahead = are_both_in and next.may_visit(visit.volunteer, visit.family)
+    if visit.week() == week and visit.is_planned() and not may_go_ahead {
       next.visits[at].is_canceled = true
     }
   }

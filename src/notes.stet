@@ -5,6 +5,8 @@ import server/private_rows { Private }
 import ./access
 import ./state { Notes, State }
 
+// What the page is sent, and may edit. It's kept apart from `Notes`, so that a field which is added
+// to the saved notes doesn't reach a volunteer, or come from a browser, until it's listed here.
 pub data NoteFields {
   address: state.Address = "",
   phone: state.Phone = "",

@@ -1,17 +1,17 @@
 // The tests behind `State.rules`. Each compares the data before a change with the data after it.
 import time
-import ./access { Person }
+import ./access { Caller }
 import ./letters { Letter, News }
 import ./needs
 import ./rounds
 import ./state { Family, State, Visit, Week }
 import ./terms
 
-pub fn own_names(before: State, after: State, author: Person) -> Bool {
+pub fn own_names(before: State, after: State, author: Caller) -> Bool {
   author.is_coordinator or after.names.all_changes(before.names, (id, _, _) => id == author.id)
 }
 
-pub fn own_families(before: State, after: State, author: Person) -> Bool {
+pub fn own_families(before: State, after: State, author: Caller) -> Bool {
   after.families.all_changes(before.families, (id, was, family) => {
     id == author.id
       or (author.is_coordinator
@@ -25,7 +25,7 @@ pub fn families_stay(before: State, after: State) -> Bool {
   after.families.all_changes(before.families, (_, _, family) => family is not none)
 }
 
-pub fn changed_dates_stay_marked(before: State, after: State, author: Person) -> Bool {
+pub fn changed_dates_stay_marked(before: State, after: State, author: Caller) -> Bool {
   after.families.all_changes(
     before.families,
     (id, _, _) => keeps_seen_date(before, after, author, id),
@@ -37,7 +37,7 @@ pub fn changed_dates_stay_marked(before: State, after: State, author: Person) ->
 }
 
 // Only a coordinator moves it on, and only to the date that was there for them to see.
-fn keeps_seen_date(before: State, after: State, author: Person, id: Str) -> Bool {
+fn keeps_seen_date(before: State, after: State, author: Caller, id: Str) -> Bool {
   family = before.families.get(id) else return true
   seen_date(after, id) == seen_date(before, id)
     or (author.is_coordinator and seen_date(after, id) == family.details.arrival)
@@ -51,19 +51,19 @@ fn seen_date(db: State, id: Str) -> time.Date? {
   }
 }
 
-pub fn own_notes(before: State, after: State, author: Person) -> Bool {
+pub fn own_notes(before: State, after: State, author: Caller) -> Bool {
   after.notes.all_changes(before.notes, (id, _, notes) => id == author.id and notes?.owner == id)
 }
 
-pub fn own_lists(before: State, after: State, author: Person) -> Bool {
+pub fn own_lists(before: State, after: State, author: Caller) -> Bool {
   after.turned_away.all_changes(before.turned_away, (key, _, _) => key.0 == author.id)
 }
 
-pub fn own_switches(before: State, after: State, author: Person) -> Bool {
+pub fn own_switches(before: State, after: State, author: Caller) -> Bool {
   after.mail_switches.all_changes(before.mail_switches, (id, _, _) => id == author.id)
 }
 
-pub fn coordinator_decides_standing(before: State, after: State, author: Person) -> Bool {
+pub fn coordinator_decides_standing(before: State, after: State, author: Caller) -> Bool {
   if author.is_coordinator { return true }
   after.families.all_changes(before.families, (_, was, family) => {
     family?.standing == (was?.standing else :waiting)
@@ -73,19 +73,19 @@ pub fn coordinator_decides_standing(before: State, after: State, author: Person)
     })
 }
 
-pub fn coordinator_sets_allowance(before: State, after: State, author: Person) -> Bool {
+pub fn coordinator_sets_allowance(before: State, after: State, author: Caller) -> Bool {
   author.is_coordinator
     or (after.policy == before.policy
       and after.extras.all_changes(before.extras, (_, _, _) => false))
 }
 
-pub fn own_offers(before: State, after: State, author: Person) -> Bool {
+pub fn own_offers(before: State, after: State, author: Caller) -> Bool {
   after.offers.all_changes(before.offers, (key, _, _) => {
     key.1 == author.id and before.volunteers.get(author.id) == :active
   })
 }
 
-pub fn own_usual_offers(before: State, after: State, author: Person) -> Bool {
+pub fn own_usual_offers(before: State, after: State, author: Caller) -> Bool {
   after.usual_offers.all_changes(before.usual_offers, (id, _, _) => {
     id == author.id and before.volunteers.get(id) == :active
   })
@@ -96,7 +96,7 @@ pub fn weekly_offers_stay(before: State, after: State) -> Bool {
     or after.offers.all_changes(before.offers, (_, _, _) => false)
 }
 
-pub fn coordinator_confirms(before: State, after: State, author: Person) -> Bool {
+pub fn coordinator_confirms(before: State, after: State, author: Caller) -> Bool {
   after.shares.all_changes(before.shares, (_, _, _) => author.is_coordinator)
 }
 
@@ -155,7 +155,7 @@ fn all_new_visits(before: State, after: State, is_allowed: fn(Visit) -> Bool) ->
   })
 }
 
-pub fn own_visits(before: State, after: State, author: Person) -> Bool {
+pub fn own_visits(before: State, after: State, author: Caller) -> Bool {
   all_new_visits(before, after, visit => {
     visit.volunteer_id == author.id
       and visit.family_id != author.id
@@ -173,7 +173,7 @@ pub fn visits_stay(before: State, after: State) -> Bool {
   })
 }
 
-pub fn volunteer_reports_progress(before: State, after: State, author: Person, week: Week) -> Bool {
+pub fn volunteer_reports_progress(before: State, after: State, author: Caller, week: Week) -> Bool {
   after.visits.all_changes(before.visits, (_, was, visit) => {
     earlier = was else return true
     may_cancel = if earlier.progress is :planned {
@@ -339,7 +339,7 @@ pub fn is_true_and_theirs(
   is_theirs and has_happened and told.chore == visit.chore and told.day == visit.day
 }
 
-pub fn nobody_hears_of_own_act(before: State, after: State, author: Person) -> Bool {
+pub fn nobody_hears_of_own_act(before: State, after: State, author: Caller) -> Bool {
   all_new_letters(before, after, (reader_id, letter) => {
     letter.morning_of is not none or reader_id != author.id
   })

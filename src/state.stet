@@ -10,7 +10,7 @@ import server/saved_state
 import server/store
 import ../share/chores { Chore }
 import ../share/taper { Taper }
-import ./access { Person }
+import ./access { Caller }
 import ./change_mail
 import ./letters { Letter }
 import ./promises
@@ -289,7 +289,7 @@ pub State is saved_state.Stored {
       morning_alarm: _,
     } = after
 
-    author = Person.making(tx)
+    author = Caller.making(tx)
 
     tx.guard_rule(
       "only a coordinator can set someone else's name",

@@ -5,7 +5,7 @@ import time
 import server/backend { Now, Staff, Tx, User }
 import ../share/chores { Chore }
 import ./access
-import ./access { Person, VisitAction }
+import ./access { Caller, VisitAction }
 import ./account
 import ./board
 import ./state { Progress, State, Visit, Week }
@@ -30,10 +30,10 @@ fn as_seen(id: Str, visit: Visit) -> SeenVisit {
   SeenVisit { id, chore: visit.chore, day: visit.day, progress: visit.progress }
 }
 
-fn listed(db: State, person: Person, today: time.Date, rows: [(Text, Visit)]) -> List<ListedVisit> {
+fn listed(db: State, caller: Caller, today: time.Date, rows: [(Text, Visit)]) -> List<ListedVisit> {
   claim succeeds and every row in rows {
     any it in result {
-      it.visit.id == row.0 and it.may_turn_away == access.may_turn_away(db, person, row.1)
+      it.visit.id == row.0 and it.may_turn_away == access.may_turn_away(db, caller, row.1)
     }
   }
 
@@ -44,15 +44,15 @@ fn listed(db: State, person: Person, today: time.Date, rows: [(Text, Visit)]) ->
     family: db.family_name(visit.family_id),
     volunteer: account.name_of(db, visit.volunteer_id),
     actions: VisitAction.all.filter(
-      it => access.visit_refusal(db, person, today, visit, it) is none
+      it => access.visit_refusal(db, caller, today, visit, it) is none
     ),
-    may_turn_away: access.may_turn_away(db, person, visit),
+    may_turn_away: access.may_turn_away(db, caller, visit),
   })
 }
 
 export query to_make(user: User, db: State, now: Now) -> List<ListedVisit> {
   today = db.today(now)
-  listed(db, Person.of(user), today, access.visits_by(db, user, today.monday()))
+  listed(db, Caller.of(user), today, access.visits_by(db, user, today.monday()))
 }
 
 export query to_us(user: User, db: State, now: Now) -> List<ListedVisit> {
@@ -74,23 +74,23 @@ export query to_us(user: User, db: State, now: Now) -> List<ListedVisit> {
   }
 
   today = db.today(now)
-  listed(db, Person.of(user), today, access.visits_to(db, user, today.monday()))
+  listed(db, Caller.of(user), today, access.visits_to(db, user, today.monday()))
 }
 
 export query this_week(staff: Staff, db: State, now: Now) -> List<ListedVisit> {
   today = db.today(now)
-  listed(db, Person.of(User.of_staff(staff)), today, db.visits_in(today.monday()))
+  listed(db, Caller.of(User.of_staff(staff)), today, db.visits_in(today.monday()))
 }
 
 // For a coordinator, who may be about to pause this family.
 pub fn planned_for(staff: Staff, db: State, today: time.Date, family_id: Str) -> List<ListedVisit> {
   planned = db.planned_visits_to(today.monday(), family_id)
-  listed(db, Person.of(User.of_staff(staff)), today, planned)
+  listed(db, Caller.of(User.of_staff(staff)), today, planned)
 }
 
 // Returns the saved visit, if the caller may do this to it and it's still as they saw it.
 fn checked(db: State, tx: Tx, seen: Seen<SeenVisit>, action: VisitAction) -> Visit {
-  visit = access.visit(db, Person.making(tx), db.today(tx.now), seen.value.id, action)
+  visit = access.visit(db, Caller.making(tx), db.today(tx.now), seen.value.id, action)
   seen.check_unchanged(as_seen(seen.value.id, visit))
   visit
 }

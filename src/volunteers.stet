@@ -17,13 +17,13 @@ pub data Offers { this_week: Offer, next_week: Offer, usual: OfferedVisits? }
 export query offers(user: User, db: State, now: Now) -> Offers {
   week = db.today(now).monday()
   Offers {
-    this_week: own_offer(db, user, week),
-    next_week: own_offer(db, user, next_week(week)),
+    this_week: offer_for(db, user, week),
+    next_week: offer_for(db, user, next_week(week)),
     usual: db.usual_offers.get(user.id),
   }
 }
 
-fn own_offer(db: State, user: User, week: Week) -> Offer {
+fn offer_for(db: State, user: User, week: Week) -> Offer {
   Offer {
     week,
     visits: db.offered(week, user.id),

@@ -3,7 +3,7 @@ import editing { Draft }
 import widgets/toasts
 import ../../src/account
 import ../../src/mail_switches
-import ../../src/state { MailKind }
+import ../../src/state { MailKind, UserName }
 import ./home_screen { WaysToJoin }
 import ./layout { Field, Shell }
 
@@ -52,7 +52,7 @@ view MailSwitch(kind: MailKind, is_on: Bool, label: Str, hint: Str) {
   </div>
 }
 
-view NameForm(saved: account.UserName) {
+view NameForm(saved: UserName) {
   var draft = Draft.of(saved)
 
   <form
