@@ -100,6 +100,9 @@ pub fn visits_to(db: State, user: User, week: Week) -> List<(Text, Visit)> {
 }
 
 // A family's visits that `visits_to` leaves out, apart from those by someone it has turned away.
+// "Earlier" takes in any other week. No change can leave a visit in a later one, but an old release
+// could, or a clock that's set back, and its family still has to be able to turn that volunteer
+// away.
 pub fn earlier_visits_to(db: State, user: User, week: Week) -> List<(Text, Visit)> {
   claim every id: Text {
     if db.visits.row(id) is some(saved) and saved.family_id == user.id and saved.week != week {

@@ -8,6 +8,7 @@ import ./letters { Letter, News, VisitEvent }
 import ./outbox
 import ./rules
 import ./state { State, Visit, Week }
+import ./tables { is_unchanged }
 
 pub fn post(before: State, edit after: State, edit tx: Tx) {
   claim never uses private_rows.read_as
@@ -46,7 +47,7 @@ spec fn is_true_of_change(before: State, after: State, id: Str, letter: Letter) 
 fn about_visits(before: State, after: State, now: Moment) -> List<(Text, News)> {
   claim every it in result { rules.is_true_and_theirs(before, after, none, it.0, it.1) }
 
-  if after.visits.all_changes(before.visits, (_, _, _) => false) { return [] }
+  if is_unchanged(before.visits, after.visits) { return [] }
 
   var found = List<(Text, News)>()
   for (id, visit) in after.visits_in(after.today(now).monday()) {
@@ -68,7 +69,7 @@ fn what_happened(was: Visit?, visit: Visit) -> VisitEvent? {
 fn about_counts(before: State, after: State, now: Moment) -> List<(Text, News)> {
   claim every it in result { it.1 is :chores_to_take(_) }
 
-  if after.shares.all_changes(before.shares, (_, _, _) => false) { return [] }
+  if is_unchanged(before.shares, after.shares) { return [] }
 
   earlier = board.counts(before, before.today(now))
   var found = List<(Text, News)>()

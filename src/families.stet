@@ -9,6 +9,9 @@ import ./state { Family, FamilyDetails, Standing, State, VisitCount, Wishes }
 import ./turning_away { EarlierVolunteer, TurnedAway }
 import ./visits
 
+// `earlier_volunteers` comes with the family, and not by a query of its own, because an open page
+// runs each of its queries again after every save. One more on this page also takes a scene that
+// leaves it open for a week, as in hard_weeks.tests, past Stet's limit of 1000 requests.
 pub data OwnFamily {
   details: FamilyDetails,
   standing: Standing,

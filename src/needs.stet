@@ -2,7 +2,7 @@
 import time
 import ../share/chores { Chore }
 import ../share/taper { weeks_old }
-import ./state { ExtraVisits, Family, State, Week }
+import ./state { ExtraVisits, Family, State, Week, previous_week }
 import ./terms
 
 // Why a family isn't in line for visits, or that it is.
@@ -106,7 +106,7 @@ pub fn line(db: State, week: Week) -> List<(Text, Family)> {
     }
   }
 
-  last_week = week.plus_days(-7) else week
+  last_week = previous_week(week)
   db.families.all()
     .to_list()
     .sorted_by(

@@ -9,7 +9,7 @@ import ./needs { Status }
 import ./promises
 import ./rounds
 import ./rounds { Share, names_each_once, visits_for }
-import ./state { State, Week }
+import ./state { State, Week, previous_week }
 import ./terms
 
 pub data DateChange { key family_id: Text, former: time.Date, arrival: time.Date }
@@ -101,8 +101,7 @@ export query this_week(_: Staff, db: State, now: Now) -> Plan {
       changed_from: db.former_arrivals.get(id),
       status: needs.status(db, today, id),
       is_hard_week: db.hard_weeks.has((proposed.week, id)),
-      was_hard_last_week: proposed.week.plus_days(-7) is some(last_week)
-        and db.hard_weeks.has((last_week, id)),
+      was_hard_last_week: db.hard_weeks.has((previous_week(proposed.week), id)),
       extra: needs.extra(db, proposed.week, id),
       allowance: needs.allowance(db, proposed.week, id),
       limit: needs.limit(db, today, id),

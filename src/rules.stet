@@ -5,6 +5,7 @@ import ./letters { Letter, News }
 import ./needs
 import ./rounds
 import ./state { Family, State, Visit, Week }
+import ./tables { is_unchanged }
 import ./terms
 
 pub fn own_names(before: State, after: State, author: Caller) -> Bool {
@@ -75,8 +76,7 @@ pub fn coordinator_decides_standing(before: State, after: State, author: Caller)
 
 pub fn coordinator_sets_allowance(before: State, after: State, author: Caller) -> Bool {
   author.is_coordinator
-    or (after.policy == before.policy
-      and after.extras.all_changes(before.extras, (_, _, _) => false))
+    or (after.policy == before.policy and is_unchanged(before.extras, after.extras))
 }
 
 pub fn own_offers(before: State, after: State, author: Caller) -> Bool {
@@ -92,8 +92,7 @@ pub fn own_usual_offers(before: State, after: State, author: Caller) -> Bool {
 }
 
 pub fn weekly_offers_stay(before: State, after: State) -> Bool {
-  after.usual_offers.all_changes(before.usual_offers, (_, _, _) => false)
-    or after.offers.all_changes(before.offers, (_, _, _) => false)
+  is_unchanged(before.usual_offers, after.usual_offers) or is_unchanged(before.offers, after.offers)
 }
 
 pub fn coordinator_confirms(before: State, after: State, author: Caller) -> Bool {
@@ -106,7 +105,7 @@ data Portion { share: Int, taken: Int, limit: Int, own_offer: Int, place: (Int, 
 
 // This judges a saved plan without the line or the sharing that made it.
 pub fn plan_is_fair(before: State, after: State, today: time.Date) -> Bool {
-  if after.shares.all_changes(before.shares, (_, _, _) => false) { return true }
+  if is_unchanged(before.shares, after.shares) { return true }
 
   week = today.monday()
   portions = after.families.all().keys().map(id => portion(after, today, id))
@@ -345,8 +344,8 @@ pub fn nobody_hears_of_own_act(before: State, after: State, author: Caller) -> B
   })
 }
 
-// A morning's letters are all written in the change that records its date, and that's kept for
-// good.
+// A morning's letters are all written in the change that records its date. That's kept for good, so
+// no old row may be edited or removed.
 pub fn each_morning_once(before: State, after: State, today: time.Date) -> Bool {
   after.mornings.all_old_rows(before.mornings, _ => false)
     and all_new_letters(before, after, (_, letter) => {

@@ -56,6 +56,10 @@ pub type Week = time.Date
 
 pub fn next_week(week: Week) -> Week { week.plus_days(7) else panic("the calendar has run out") }
 
+pub fn previous_week(week: Week) -> Week {
+  week.plus_days(-7) else panic("the calendar has run out")
+}
+
 pub type OfferedVisits = Int where 0 <= it <= 7, "Choose from 0 to 7 visits."
 
 pub type ExtraVisits = Int where 0 <= it <= 3, "Choose from 0 to 3 extra visits."

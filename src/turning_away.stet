@@ -50,6 +50,8 @@ pub fn earlier_volunteers(db: State, user: User, week: Week) -> List<EarlierVolu
   latest.values()
 }
 
+// Any other week counts, so that these and this week's are all of a family's visits, whatever has
+// been saved. `access.earlier_visits_to` says how one could be in a later week.
 spec fn is_earlier(db: State, family_id: Str, this_week: Week, visit: Visit) -> Bool {
   visit.family_id == family_id
     and visit.week != this_week
