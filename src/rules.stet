@@ -1,4 +1,5 @@
 // The tests behind `State.rules`. Each compares the data before a change with the data after it.
+// They have the same names and the same order here, in state.stet and in rules.tests.
 import time
 import ./access { Caller }
 import ./letters { Letter, News }
@@ -8,9 +9,7 @@ import ./state { Family, State, Visit, Week }
 import ./tables { is_unchanged }
 import ./terms
 
-pub fn own_names(before: State, after: State, author: Caller) -> Bool {
-  author.is_coordinator or after.names.all_changes(before.names, (id, _, _) => id == author.id)
-}
+// ## Families
 
 pub fn own_families(before: State, after: State, author: Caller) -> Bool {
   after.families.all_changes(before.families, (id, was, family) => {
@@ -18,13 +17,43 @@ pub fn own_families(before: State, after: State, author: Caller) -> Bool {
       or (author.is_coordinator
         and was?.details == family?.details
         and was?.wishes == family?.wishes)
-  }) and after.hard_weeks.all_changes(before.hard_weeks, (key, _, _) => key.1 == author.id)
+  })
 }
 
 // Its visits would be left with no allowance to be counted against.
 pub fn families_stay(before: State, after: State) -> Bool {
   after.families.all_changes(before.families, (_, _, family) => family is not none)
 }
+
+pub fn own_hard_weeks(before: State, after: State, author: Caller) -> Bool {
+  after.hard_weeks.all_changes(before.hard_weeks, (key, _, _) => key.1 == author.id)
+}
+
+pub fn own_notes(before: State, after: State, author: Caller) -> Bool {
+  after.notes.all_changes(before.notes, (id, _, notes) => id == author.id and notes?.owner == id)
+}
+
+pub fn own_turned_away(before: State, after: State, author: Caller) -> Bool {
+  after.turned_away.all_changes(before.turned_away, (key, _, _) => key.0 == author.id)
+}
+
+// ## Members
+
+pub fn own_names(before: State, after: State, author: Caller) -> Bool {
+  author.is_coordinator or after.names.all_changes(before.names, (id, _, _) => id == author.id)
+}
+
+pub fn coordinator_decides_standing(before: State, after: State, author: Caller) -> Bool {
+  if author.is_coordinator { return true }
+  after.families.all_changes(before.families, (_, was, family) => {
+    family?.standing == (was?.standing else :waiting)
+  })
+    and after.volunteers.all_changes(before.volunteers, (id, was, standing) => {
+      id == author.id and standing == (was else :waiting)
+    })
+}
+
+// ## Arrival dates
 
 pub fn changed_dates_stay_marked(before: State, after: State, author: Caller) -> Bool {
   after.families.all_changes(
@@ -52,32 +81,115 @@ fn seen_date(db: State, id: Str) -> time.Date? {
   }
 }
 
-pub fn own_notes(before: State, after: State, author: Caller) -> Bool {
-  after.notes.all_changes(before.notes, (id, _, notes) => id == author.id and notes?.owner == id)
+// Returns the family's arrival date, if this change has replaced it.
+fn new_arrival(was: Family?, family: Family?) -> time.Date? {
+  (former, arrival) = (try was?.details.arrival, try family?.details.arrival)
+  if arrival == former { none } else { arrival }
 }
 
-pub fn own_lists(before: State, after: State, author: Caller) -> Bool {
-  after.turned_away.all_changes(before.turned_away, (key, _, _) => key.0 == author.id)
-}
-
-pub fn own_switches(before: State, after: State, author: Caller) -> Bool {
-  after.mail_switches.all_changes(before.mail_switches, (id, _, _) => id == author.id)
-}
-
-pub fn coordinator_decides_standing(before: State, after: State, author: Caller) -> Bool {
-  if author.is_coordinator { return true }
-  after.families.all_changes(before.families, (_, was, family) => {
-    family?.standing == (was?.standing else :waiting)
+pub fn later_date_leaves_no_visit(before: State, after: State, today: time.Date) -> Bool {
+  after.families.all_changes(before.families, (id, was, family) => {
+    arrival = new_arrival(was, family) else return true
+    arrival <= today or not has_planned_visit(after, today.monday(), id)
   })
-    and after.volunteers.all_changes(before.volunteers, (id, was, standing) => {
-      id == author.id and standing == (was else :waiting)
-    })
 }
+
+fn has_planned_visit(db: State, week: Week, family_id: Str) -> Bool {
+  claim result == (any id: Text {
+    db.visits.row(id) is some(visit)
+      and visit.week == week
+      and visit.family_id == family_id
+      and visit.progress is :planned
+  })
+
+  db.visits_in(week)
+    .any(((_, visit)) => visit.family_id == family_id and visit.progress is :planned)
+}
+
+pub fn new_date_cancels_no_more(before: State, after: State, today: time.Date) -> Bool {
+  after.families.all_changes(before.families, (id, was, family) => {
+    arrival = new_arrival(was, family) else return true
+    after.visits.all_changes(before.visits, (_, earlier, visit) => {
+      planned = earlier else return false
+      arrival > today
+        and planned.family_id == id
+        and planned.week == today.monday()
+        and planned.progress is :planned
+        and visit == Visit { ..planned, progress: :canceled }
+    })
+  })
+}
+
+// ## Visits
+
+fn all_new_visits(before: State, after: State, is_allowed: fn(Visit) -> Bool) -> Bool {
+  after.visits.all_changes(before.visits, (_, was, visit) => {
+    was is not none or (visit is some(added) and is_allowed(added))
+  })
+}
+
+pub fn own_visits(before: State, after: State, author: Caller) -> Bool {
+  all_new_visits(before, after, visit => {
+    visit.volunteer_id == author.id
+      and visit.family_id != author.id
+      and before.volunteers.get(author.id) == :active
+  })
+}
+
+// The rules about new visits rest on this one, since an edit could otherwise get round them.
+pub fn visits_stay(before: State, after: State) -> Bool {
+  after.visits.all_changes(before.visits, (_, was, visit) => {
+    earlier = was else return true
+    later = visit else return false
+    later == Visit { ..earlier, day: later.day, progress: later.progress }
+      and (earlier.progress is not :canceled or later.progress is :canceled)
+  })
+}
+
+pub fn volunteer_reports_progress(before: State, after: State, author: Caller, week: Week) -> Bool {
+  after.visits.all_changes(before.visits, (_, was, visit) => {
+    earlier = was else return true
+    may_cancel = if earlier.progress is :planned {
+      author.is_coordinator or author.id == earlier.family_id
+    } else {
+      author.is_coordinator and earlier.week == week
+    }
+
+    author.id == earlier.volunteer_id
+      or (may_cancel and visit == Visit { ..earlier, progress: :canceled })
+  })
+}
+
+pub fn nothing_done_early(before: State, after: State, today: time.Date) -> Bool {
+  after.visits.all_changes(before.visits, (_, _, visit) => {
+    visit is not some(saved) or saved.progress is not :done or saved.day <= today
+  })
+}
+
+// ## Allowances and weeks
 
 pub fn coordinator_sets_allowance(before: State, after: State, author: Caller) -> Bool {
   author.is_coordinator
     or (after.policy == before.policy and is_unchanged(before.extras, after.extras))
 }
+
+// Going back would give a volunteer the notes again, and judge old visits by a newer allowance. A
+// visit that was left in a later week would escape the rules, which look at this week's.
+pub fn weeks_stay_over(after: State, old_week: Week, week: Week) -> Bool {
+  week == old_week or not after.has_visits_from(week)
+}
+
+// This can be broken by taking a chore, by anything that lowers an allowance, or by a change to
+// which week it is.
+pub fn within_allowances(before: State, after: State, old_week: Week, week: Week) -> Bool {
+  all_new_visits(before, after, visit => not needs.is_over_allowance(after, week, visit.family_id))
+    and after.families.all().keys().all(id => {
+      is_lowered = needs.allowance(after, week, id) < needs.allowance(before, week, id)
+      not ((is_lowered or week != old_week) and needs.is_over_allowance(after, week, id))
+    })
+}
+
+// ## Offers
 
 pub fn own_offers(before: State, after: State, author: Caller) -> Bool {
   after.offers.all_changes(before.offers, (key, _, _) => {
@@ -94,6 +206,24 @@ pub fn own_usual_offers(before: State, after: State, author: Caller) -> Bool {
 pub fn weekly_offers_stay(before: State, after: State) -> Bool {
   is_unchanged(before.usual_offers, after.usual_offers) or is_unchanged(before.offers, after.offers)
 }
+
+// This can be broken by taking a chore, or by lowering an offer or a usual number.
+pub fn within_offers(before: State, after: State, week: Week) -> Bool {
+  all_new_visits(before, after, visit => is_within_offer(after, visit.week, visit.volunteer_id))
+    and after.offers.all_changes(before.offers, (key, _, _) => is_within_offer(after, key.0, key.1))
+    and after.usual_offers.all_changes(
+      before.usual_offers,
+      (id, _, _) => is_within_offer(after, week, id),
+    )
+}
+
+fn is_within_offer(db: State, week: Week, volunteer_id: Str) -> Bool {
+  claim result == (terms.visits_by(db, week, volunteer_id) <= terms.offer(db, week, volunteer_id))
+
+  db.taken_by(week, volunteer_id) <= (db.offered(week, volunteer_id) else 0)
+}
+
+// ## Plans
 
 pub fn coordinator_confirms(before: State, after: State, author: Caller) -> Bool {
   after.shares.all_changes(before.shares, (_, _, _) => author.is_coordinator)
@@ -148,88 +278,7 @@ fn portion(db: State, today: time.Date, id: Str) -> Portion {
   }
 }
 
-fn all_new_visits(before: State, after: State, is_allowed: fn(Visit) -> Bool) -> Bool {
-  after.visits.all_changes(before.visits, (_, was, visit) => {
-    was is not none or (visit is some(added) and is_allowed(added))
-  })
-}
-
-pub fn own_visits(before: State, after: State, author: Caller) -> Bool {
-  all_new_visits(before, after, visit => {
-    visit.volunteer_id == author.id
-      and visit.family_id != author.id
-      and before.volunteers.get(author.id) == :active
-  })
-}
-
-// The rules about new visits rest on this one, since an edit could otherwise get round them.
-pub fn visits_stay(before: State, after: State) -> Bool {
-  after.visits.all_changes(before.visits, (_, was, visit) => {
-    earlier = was else return true
-    later = visit else return false
-    later == Visit { ..earlier, day: later.day, progress: later.progress }
-      and (earlier.progress is not :canceled or later.progress is :canceled)
-  })
-}
-
-pub fn volunteer_reports_progress(before: State, after: State, author: Caller, week: Week) -> Bool {
-  after.visits.all_changes(before.visits, (_, was, visit) => {
-    earlier = was else return true
-    may_cancel = if earlier.progress is :planned {
-      author.is_coordinator or author.id == earlier.family_id
-    } else {
-      author.is_coordinator and earlier.week == week
-    }
-
-    author.id == earlier.volunteer_id
-      or (may_cancel and visit == Visit { ..earlier, progress: :canceled })
-  })
-}
-
-// Returns the family's arrival date, if this change has replaced it.
-fn new_arrival(was: Family?, family: Family?) -> time.Date? {
-  (former, arrival) = (try was?.details.arrival, try family?.details.arrival)
-  if arrival == former { none } else { arrival }
-}
-
-pub fn later_date_leaves_no_visit(before: State, after: State, today: time.Date) -> Bool {
-  after.families.all_changes(before.families, (id, was, family) => {
-    arrival = new_arrival(was, family) else return true
-    arrival <= today or not has_planned_visit(after, today.monday(), id)
-  })
-}
-
-fn has_planned_visit(db: State, week: Week, family_id: Str) -> Bool {
-  claim result == (any id: Text {
-    db.visits.row(id) is some(visit)
-      and visit.week == week
-      and visit.family_id == family_id
-      and visit.progress is :planned
-  })
-
-  db.visits_in(week)
-    .any(((_, visit)) => visit.family_id == family_id and visit.progress is :planned)
-}
-
-pub fn new_date_cancels_no_more(before: State, after: State, today: time.Date) -> Bool {
-  after.families.all_changes(before.families, (id, was, family) => {
-    arrival = new_arrival(was, family) else return true
-    after.visits.all_changes(before.visits, (_, earlier, visit) => {
-      planned = earlier else return false
-      arrival > today
-        and planned.family_id == id
-        and planned.week == today.monday()
-        and planned.progress is :planned
-        and visit == Visit { ..planned, progress: :canceled }
-    })
-  })
-}
-
-pub fn nothing_done_early(before: State, after: State, today: time.Date) -> Bool {
-  after.visits.all_changes(before.visits, (_, _, visit) => {
-    visit is not some(saved) or saved.progress is not :done or saved.day <= today
-  })
-}
+// ## Taking a chore
 
 pub fn only_confirmed_visits(before: State, after: State, today: time.Date) -> Bool {
   week = today.monday()
@@ -253,38 +302,6 @@ pub fn first_visits_come_first(before: State, after: State, today: time.Date) ->
   })
 }
 
-// Going back would give a volunteer the notes again, and judge old visits by a newer allowance. A
-// visit that was left in a later week would escape the rules, which look at this week's.
-pub fn weeks_stay_over(after: State, old_week: Week, week: Week) -> Bool {
-  week == old_week or not after.has_visits_from(week)
-}
-
-// This can be broken by taking a chore, by anything that lowers an allowance, or by a change to
-// which week it is.
-pub fn within_allowances(before: State, after: State, old_week: Week, week: Week) -> Bool {
-  all_new_visits(before, after, visit => not needs.is_over_allowance(after, week, visit.family_id))
-    and after.families.all().keys().all(id => {
-      is_lowered = needs.allowance(after, week, id) < needs.allowance(before, week, id)
-      not ((is_lowered or week != old_week) and needs.is_over_allowance(after, week, id))
-    })
-}
-
-// This can be broken by taking a chore, or by lowering an offer or a usual number.
-pub fn within_offers(before: State, after: State, week: Week) -> Bool {
-  all_new_visits(before, after, visit => is_within_offer(after, visit.week, visit.volunteer_id))
-    and after.offers.all_changes(before.offers, (key, _, _) => is_within_offer(after, key.0, key.1))
-    and after.usual_offers.all_changes(
-      before.usual_offers,
-      (id, _, _) => is_within_offer(after, week, id),
-    )
-}
-
-fn is_within_offer(db: State, week: Week, volunteer_id: Str) -> Bool {
-  claim result == (terms.visits_by(db, week, volunteer_id) <= terms.offer(db, week, volunteer_id))
-
-  db.taken_by(week, volunteer_id) <= (db.offered(week, volunteer_id) else 0)
-}
-
 // Going back to a family is always allowed, since that opens no more notes.
 pub fn within_ten_families(before: State, after: State) -> Bool {
   all_new_visits(before, after, visit => {
@@ -294,6 +311,10 @@ pub fn within_ten_families(before: State, after: State) -> Bool {
 }
 
 // ## Mail
+
+pub fn own_switches(before: State, after: State, author: Caller) -> Bool {
+  after.mail_switches.all_changes(before.mail_switches, (id, _, _) => id == author.id)
+}
 
 // A letter that has been edited counts as new.
 fn all_new_letters(before: State, after: State, is_allowed: fn(Text, Letter) -> Bool) -> Bool {

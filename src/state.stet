@@ -6,7 +6,7 @@ import time
 import tzdata
 import server/members
 import server/private_rows { Private }
-import server/saved_state
+import server/saved_state { Tx }
 import server/store
 import ../share/chores { Chore }
 import ../share/taper { Taper }
@@ -183,6 +183,15 @@ pub fn State.visits_in(self, week: Week) -> List<(Text, Visit)> {
 }
 
 pub fn State.planned_visits_to(self, week: Week, family_id: Str) -> List<(Text, Visit)> {
+  claim every id: Text {
+    if @visits.row(id) is some(visit)
+        and visit.week == week
+        and visit.family_id == family_id
+        and visit.progress is :planned {
+      result.has((id, visit))
+    }
+  }
+
   theirs = @visits.all_with_key(it => it.family, (week, family_id)).to_list()
   theirs.filter(((_, visit)) => visit.progress is :planned)
 }
@@ -264,13 +273,12 @@ pub State is saved_state.Stored {
   keeps_jobs = true
   staff_role = Role.coordinator.rank()  // The lowest rank for an export that takes `Staff`.
 
-  fn add_to_change(before: State, edit after: State, edit tx: saved_state.Tx) {
+  fn add_to_change(before: State, edit after: State, edit tx: Tx) {
     change_mail.post(before, edit after, edit tx)
   }
 
-  // This runs after every change, and if a rule is broken, nothing is saved. Each `proved require`
-  // has the prover show that no mutation breaks its rule. rules.stet spells the rules out.
-  fn rules(before: State, after: State, edit tx: saved_state.Tx) {
+  // This runs after every change, and if a rule is broken, nothing is saved.
+  fn rules(before: State, after: State, edit tx: Tx) {
     // A new table won't compile until it's listed here, as a reminder to give it a rule.
     State {
       names: _,
@@ -293,182 +301,24 @@ pub State is saved_state.Stored {
       morning_alarm: _,
     } = after
 
-    author = Caller.making(tx)
-
-    tx.guard_rule(
-      "only a coordinator can set someone else's name",
-      rules.own_names(before, after, author),
-    )
-
-    own_families = tx.keeps_rule(
-      "only a family can change its details and its wishes",
-      rules.own_families(before, after, author),
-    )
-    proved require own_families
-
-    families_stay = tx.keeps_rule("a family is never erased", rules.families_stay(before, after))
-    proved require families_stay
-
-    dates_are_seen = tx.keeps_rule(
-      "a changed arrival date stays marked until a coordinator has seen it",
-      rules.changed_dates_stay_marked(before, after, author),
-    )
-    proved require dates_are_seen
-
-    own_notes =
-      tx.keeps_rule("only a family can change its notes", rules.own_notes(before, after, author))
-    proved require own_notes
-
-    own_lists = tx.keeps_rule(
-      "only a family can turn a volunteer away, or take them back",
-      rules.own_lists(before, after, author),
-    )
-    proved require own_lists
-
-    own_switches = tx.keeps_rule(
-      "nobody can change someone else's mail switches",
-      rules.own_switches(before, after, author),
-    )
-    proved require own_switches
-
-    welcomed = tx.keeps_rule(
-      "only a coordinator can welcome or remove someone",
-      rules.coordinator_decides_standing(before, after, author),
-    )
-    proved require welcomed
-
-    allowance_set = tx.keeps_rule(
-      "only a coordinator can set the allowance",
-      rules.coordinator_sets_allowance(before, after, author),
-    )
-    proved require allowance_set
-
-    own_offers = tx.keeps_rule(
-      "only a volunteer can say how many visits they can make",
-      rules.own_offers(before, after, author),
-    )
-    proved require own_offers
-
-    own_usual_offers = tx.keeps_rule(
-      "only a volunteer in the group can change their usual number",
-      rules.own_usual_offers(before, after, author),
-    )
-    proved require own_usual_offers
-
-    weekly_offers_stay = tx.keeps_rule(
-      "changing a usual number leaves each week's own number as it is",
-      rules.weekly_offers_stay(before, after),
-    )
-    proved require weekly_offers_stay
-
-    confirmed = tx.keeps_rule(
-      "only a coordinator can confirm visits",
-      rules.coordinator_confirms(before, after, author),
-    )
-    proved require confirmed
-
-    today = before.today(tx.now)
-
-    // The proof that a plan is fair is further down. This is a second opinion, at run time.
-    tx.guard_rule("a confirmed plan is fair", rules.plan_is_fair(before, after, today))
-
-    own_visits = tx.keeps_rule(
-      "only a volunteer can take a chore, in their own name, for another family",
-      rules.own_visits(before, after, author),
-    )
-    proved require own_visits
-
-    visits_stay =
-      tx.keeps_rule("a visit is never erased or moved", rules.visits_stay(before, after))
-    proved require visits_stay
-
-    own_progress = tx.keeps_rule(
-      "only its volunteer can change a visit, though its family or a coordinator can cancel it",
-      rules.volunteer_reports_progress(before, after, author, today.monday()),
-    )
-    proved require own_progress
-
-    no_wasted_trip = tx.keeps_rule(
-      "changing an arrival date to after today leaves that family no visit planned this week",
-      rules.later_date_leaves_no_visit(before, after, today),
-    )
-    proved require no_wasted_trip
-
-    cancels_no_more = tx.keeps_rule(
-      "a new arrival date cancels only its family's planned visits this week, and only if it's after today",
-      rules.new_date_cancels_no_more(before, after, today),
-    )
-    proved require cancels_no_more
-
-    done_in_time = tx.keeps_rule(
-      "a visit isn't marked done before its day",
-      rules.nothing_done_early(before, after, today),
-    )
-    proved require done_in_time
-
-    only_confirmed = tx.keeps_rule(
-      "nobody takes a visit that isn't confirmed",
-      rules.only_confirmed_visits(before, after, today),
-    )
-    proved require only_confirmed
-
-    firsts_first = tx.keeps_rule(
-      "no family gets a second visit until every family that's asking has one",
-      rules.first_visits_come_first(before, after, today),
-    )
-    proved require firsts_first
+    (author, today) = (Caller.making(tx), before.today(tx.now))
 
     // A change of time zone can make these differ.
     (old_week, week) = (today.monday(), after.today(tx.now).monday())
-    weeks_stay_over = tx.keeps_rule(
-      "a new time zone never goes back to a week's visits, or to before them",
-      rules.weeks_stay_over(after, old_week, week),
-    )
-    proved require weeks_stay_over
 
-    within_allowances = tx.keeps_rule(
-      "no family has more visits than its allowance",
-      rules.within_allowances(before, after, old_week, week),
-    )
-    proved require within_allowances
-
-    within_offers = tx.keeps_rule(
-      "no volunteer has more visits than they offered",
-      rules.within_offers(before, after, week),
-    )
-    proved require within_offers
-
-    within_ten_families = tx.keeps_rule(
-      "no volunteer takes chores from more than ten families in a week",
-      rules.within_ten_families(before, after),
-    )
-    proved require within_ten_families
-
-    only_open = tx.keeps_rule(
-      "nobody takes a chore that has closed for lack of offers",
-      rules.only_open_chores(before, after, today),
-    )
-    proved require only_open
-
-    true_mail = tx.keeps_rule(
-      "a mail about a visit is true, and is for its family or its volunteer",
-      rules.visit_mail_is_true(before, after),
-    )
-    proved require true_mail
-
-    not_own_act = tx.keeps_rule(
-      "nobody is mailed about their own act",
-      rules.nobody_hears_of_own_act(before, after, author),
-    )
-    proved require not_own_act
-
-    mornings_once = tx.keeps_rule(
-      "no date's morning mail is worked out twice",
-      rules.each_morning_once(before, after, today),
-    )
-    proved require mornings_once
+    rules_for_families(before, after, edit tx, author)
+    rules_for_members(before, after, edit tx, author)
+    rules_for_arrival_dates(before, after, edit tx, author, today)
+    rules_for_visits(before, after, edit tx, author, today)
+    rules_for_allowances_and_weeks(before, after, edit tx, author, old_week, week)
+    rules_for_offers(before, after, edit tx, author, week)
+    rules_for_plans(before, after, edit tx, author, today)
+    rules_for_taking_a_chore(before, after, edit tx, today)
+    rules_for_mail(before, after, edit tx, author, today)
 
     // These are proved and never run. The `if` leaves out the tests that break a rule on purpose.
+    // They stay here because `rules` needs a `proved require` of its own, or those in the functions
+    // above would have to hold of any two states, and not just of the changes that routes make.
     if not tx.skips_proof {
       proved require identical(after.shares, before.shares)
         or promises.is_fair_plan(
@@ -504,4 +354,213 @@ pub State is saved_state.Stored {
       }
     }
   }
+}
+
+// ## The rules, by subject
+// Each `proved require` has the prover show that no mutation breaks its rule. Under the same name,
+// rules.stet spells the rule out, and rules.tests breaks it on purpose.
+
+fn rules_for_families(before: State, after: State, edit tx: Tx, author: Caller) {
+  own_families = tx.keeps_rule(
+    "only a family can change its details and its wishes",
+    rules.own_families(before, after, author),
+  )
+  proved require own_families
+
+  families_stay = tx.keeps_rule("a family is never erased", rules.families_stay(before, after))
+  proved require families_stay
+
+  own_hard_weeks = tx.keeps_rule(
+    "only a family can say that its week is hard",
+    rules.own_hard_weeks(before, after, author),
+  )
+  proved require own_hard_weeks
+
+  own_notes =
+    tx.keeps_rule("only a family can change its notes", rules.own_notes(before, after, author))
+  proved require own_notes
+
+  own_turned_away = tx.keeps_rule(
+    "only a family can turn a volunteer away, or take them back",
+    rules.own_turned_away(before, after, author),
+  )
+  proved require own_turned_away
+}
+
+fn rules_for_members(before: State, after: State, edit tx: Tx, author: Caller) {
+  tx.guard_rule(
+    "only a coordinator can set someone else's name",
+    rules.own_names(before, after, author),
+  )
+
+  coordinator_decides_standing = tx.keeps_rule(
+    "only a coordinator can welcome or remove someone",
+    rules.coordinator_decides_standing(before, after, author),
+  )
+  proved require coordinator_decides_standing
+}
+
+fn rules_for_arrival_dates(
+  before: State,
+  after: State,
+  edit tx: Tx,
+  author: Caller,
+  today: time.Date,
+) {
+  changed_dates_stay_marked = tx.keeps_rule(
+    "a changed arrival date stays marked until a coordinator has seen it",
+    rules.changed_dates_stay_marked(before, after, author),
+  )
+  proved require changed_dates_stay_marked
+
+  later_date_leaves_no_visit = tx.keeps_rule(
+    "changing an arrival date to after today leaves that family no visit planned this week",
+    rules.later_date_leaves_no_visit(before, after, today),
+  )
+  proved require later_date_leaves_no_visit
+
+  new_date_cancels_no_more = tx.keeps_rule(
+    "a new arrival date cancels only its family's planned visits this week, and only if it's after today",
+    rules.new_date_cancels_no_more(before, after, today),
+  )
+  proved require new_date_cancels_no_more
+}
+
+fn rules_for_visits(before: State, after: State, edit tx: Tx, author: Caller, today: time.Date) {
+  own_visits = tx.keeps_rule(
+    "only a volunteer can take a chore, in their own name, for another family",
+    rules.own_visits(before, after, author),
+  )
+  proved require own_visits
+
+  visits_stay = tx.keeps_rule("a visit is never erased or moved", rules.visits_stay(before, after))
+  proved require visits_stay
+
+  volunteer_reports_progress = tx.keeps_rule(
+    "only its volunteer can change a visit, though its family or a coordinator can cancel it",
+    rules.volunteer_reports_progress(before, after, author, today.monday()),
+  )
+  proved require volunteer_reports_progress
+
+  nothing_done_early = tx.keeps_rule(
+    "a visit isn't marked done before its day",
+    rules.nothing_done_early(before, after, today),
+  )
+  proved require nothing_done_early
+}
+
+fn rules_for_allowances_and_weeks(
+  before: State,
+  after: State,
+  edit tx: Tx,
+  author: Caller,
+  old_week: Week,
+  week: Week,
+) {
+  coordinator_sets_allowance = tx.keeps_rule(
+    "only a coordinator can set the allowance",
+    rules.coordinator_sets_allowance(before, after, author),
+  )
+  proved require coordinator_sets_allowance
+
+  weeks_stay_over = tx.keeps_rule(
+    "a new time zone never goes back to a week's visits, or to before them",
+    rules.weeks_stay_over(after, old_week, week),
+  )
+  proved require weeks_stay_over
+
+  within_allowances = tx.keeps_rule(
+    "no family has more visits than its allowance",
+    rules.within_allowances(before, after, old_week, week),
+  )
+  proved require within_allowances
+}
+
+fn rules_for_offers(before: State, after: State, edit tx: Tx, author: Caller, week: Week) {
+  own_offers = tx.keeps_rule(
+    "only a volunteer can say how many visits they can make",
+    rules.own_offers(before, after, author),
+  )
+  proved require own_offers
+
+  own_usual_offers = tx.keeps_rule(
+    "only a volunteer in the group can change their usual number",
+    rules.own_usual_offers(before, after, author),
+  )
+  proved require own_usual_offers
+
+  weekly_offers_stay = tx.keeps_rule(
+    "changing a usual number leaves each week's own number as it is",
+    rules.weekly_offers_stay(before, after),
+  )
+  proved require weekly_offers_stay
+
+  within_offers = tx.keeps_rule(
+    "no volunteer has more visits than they offered",
+    rules.within_offers(before, after, week),
+  )
+  proved require within_offers
+}
+
+fn rules_for_plans(before: State, after: State, edit tx: Tx, author: Caller, today: time.Date) {
+  coordinator_confirms = tx.keeps_rule(
+    "only a coordinator can confirm visits",
+    rules.coordinator_confirms(before, after, author),
+  )
+  proved require coordinator_confirms
+
+  // `State.rules` ends with the proof that a plan is fair. This is a second opinion, at run time.
+  tx.guard_rule("a confirmed plan is fair", rules.plan_is_fair(before, after, today))
+}
+
+fn rules_for_taking_a_chore(before: State, after: State, edit tx: Tx, today: time.Date) {
+  only_confirmed_visits = tx.keeps_rule(
+    "nobody takes a visit that isn't confirmed",
+    rules.only_confirmed_visits(before, after, today),
+  )
+  proved require only_confirmed_visits
+
+  only_open_chores = tx.keeps_rule(
+    "nobody takes a chore that has closed for lack of offers",
+    rules.only_open_chores(before, after, today),
+  )
+  proved require only_open_chores
+
+  first_visits_come_first = tx.keeps_rule(
+    "no family gets a second visit until every family that's asking has one",
+    rules.first_visits_come_first(before, after, today),
+  )
+  proved require first_visits_come_first
+
+  within_ten_families = tx.keeps_rule(
+    "no volunteer takes chores from more than ten families in a week",
+    rules.within_ten_families(before, after),
+  )
+  proved require within_ten_families
+}
+
+fn rules_for_mail(before: State, after: State, edit tx: Tx, author: Caller, today: time.Date) {
+  own_switches = tx.keeps_rule(
+    "nobody can change someone else's mail switches",
+    rules.own_switches(before, after, author),
+  )
+  proved require own_switches
+
+  visit_mail_is_true = tx.keeps_rule(
+    "a mail about a visit is true, and is for its family or its volunteer",
+    rules.visit_mail_is_true(before, after),
+  )
+  proved require visit_mail_is_true
+
+  nobody_hears_of_own_act = tx.keeps_rule(
+    "nobody is mailed about their own act",
+    rules.nobody_hears_of_own_act(before, after, author),
+  )
+  proved require nobody_hears_of_own_act
+
+  each_morning_once = tx.keeps_rule(
+    "no date's morning mail is worked out twice",
+    rules.each_morning_once(before, after, today),
+  )
+  proved require each_morning_once
 }
