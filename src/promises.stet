@@ -5,12 +5,16 @@ import ./rounds { Ceiling }
 import ./state { State, Week }
 import ./terms
 
-// No family is over its allowance. No visit is in a later week, so each week begins with none.
-pub spec fn is_sound(db: State, this_week: Week) -> Bool {
-  (every id: Text { is_within_allowance(db, this_week, id) })
-    and (every id: Text {
-      if db.visits.row(id) is some(visit) { visit.week <= this_week }
-    })
+// No visit is in a later week, so each week begins with none.
+pub spec fn has_no_later_visits(db: State, this_week: Week) -> Bool {
+  every id: Text {
+    if db.visits.row(id) is some(visit) { visit.week <= this_week }
+  }
+}
+
+// No family has more visits this week than its allowance.
+pub spec fn is_within_allowances(db: State, this_week: Week) -> Bool {
+  every id: Text { is_within_allowance(db, this_week, id) }
 }
 
 spec fn is_within_allowance(db: State, week: Week, id: Str) -> Bool {
@@ -37,7 +41,7 @@ pub spec fn has_only_members_visits(db: State, this_week: Week) -> Bool {
 }
 
 // No family has a visit planned for this week by a volunteer whom it has turned away.
-pub spec fn has_only_welcome_visits(db: State, this_week: Week) -> Bool {
+pub spec fn has_no_turned_away_visits(db: State, this_week: Week) -> Bool {
   every id: Text {
     if db.visits.row(id) is some(visit) and visit.week == this_week and visit.progress is :planned {
       db.turned_away.row((visit.family_id, visit.volunteer_id)) is none
@@ -173,36 +177,39 @@ pub proof fn a_fair_plan_passes_nobody_over(
   }
 }
 
-pub proof fn a_new_group_is_sound(week: Week) {
-  claim is_sound(State {}, week) and has_only_members_visits(State {}, week)
-  claim has_only_welcome_visits(State {}, week) and is_within_offers(State {}, week)
+pub proof fn a_new_group_keeps_the_promises(week: Week) {
+  claim has_no_later_visits(State {}, week)
+  claim is_within_allowances(State {}, week) and is_within_offers(State {}, week)
+  claim has_only_members_visits(State {}, week) and has_no_turned_away_visits(State {}, week)
 }
 
 // A week ends without any change being made.
-pub proof fn it_stays_sound_as_time_passes(db: State, week: Week, later: Week) {
-  claim if is_sound(db, week) and week <= later { is_sound(db, later) }
-  claim if is_sound(db, week) and has_only_members_visits(db, week) and week <= later {
-    has_only_members_visits(db, later)
+pub proof fn the_promises_last_as_time_passes(db: State, week: Week, later: Week) {
+  require has_no_later_visits(db, week) and week <= later
+
+  claim has_no_later_visits(db, later)
+  claim if is_within_allowances(db, week) { is_within_allowances(db, later) }
+  claim if is_within_offers(db, week) { is_within_offers(db, later) }
+  claim if has_only_members_visits(db, week) { has_only_members_visits(db, later) }
+  claim if has_no_turned_away_visits(db, week) { has_no_turned_away_visits(db, later) }
+
+  if later == week { return }
+  prove every id: Text { terms.visits_to(db, later, id) == 0 } by {
+    terms.more_takes_a_new_visit(State {}, db, later, id)
   }
 
-  claim if is_sound(db, week) and has_only_welcome_visits(db, week) and week <= later {
-    has_only_welcome_visits(db, later)
-  }
-}
-
-pub proof fn it_stays_within_offers_as_time_passes(db: State, week: Week, later: Week) {
-  claim if is_sound(db, week) and is_within_offers(db, week) and week <= later {
-    is_within_offers(db, later)
-  }
-
-  if not is_sound(db, week) or later <= week { return }
   prove every id: Text { terms.visits_by(db, later, id) == 0 } by {
     terms.making_more_takes_a_new_visit(State {}, db, later, id)
   }
 }
 
 // Each `require` is something that a rule in rules.stet gives.
-pub proof fn the_rules_keep_it_sound(before: State, after: State, old_week: Week, week: Week) {
+pub proof fn the_rules_keep_it_within_allowances(
+  before: State,
+  after: State,
+  old_week: Week,
+  week: Week,
+) {
   require every id: Text {
     before.families.row(id) is none or after.families.row(id) is not none
   }
@@ -230,14 +237,12 @@ pub proof fn the_rules_keep_it_sound(before: State, after: State, old_week: Week
     }
   }
 
-  claim if is_sound(before, old_week) { is_sound(after, week) }
+  claim if is_within_allowances(before, old_week) { is_within_allowances(after, week) }
 
-  if not is_sound(before, old_week) { return }
+  if not is_within_allowances(before, old_week) { return }
   prove every id: Text { is_within_allowance(after, week, id) } by {
     terms.more_takes_a_new_visit(before, after, week, id)
-    prove if week != old_week { terms.visits_to(after, week, id) == 0 } by {
-      prove after.taken_for(week, id) == 0
-    }
+    terms.more_takes_a_new_visit(State {}, after, week, id)
   }
 }
 

@@ -334,8 +334,15 @@ pub State is saved_state.Stored {
         }
       }
 
-      proof promises.the_rules_keep_it_sound(before, after, old_week, week)
-      proved require if promises.is_sound(before, old_week) { promises.is_sound(after, week) }
+      proved require if promises.has_no_later_visits(before, old_week) {
+        promises.has_no_later_visits(after, week)
+      }
+
+      proof promises.the_rules_keep_it_within_allowances(before, after, old_week, week)
+      proved require if promises.is_within_allowances(before, old_week) {
+        promises.is_within_allowances(after, week)
+      }
+
       proof promises.the_rules_keep_it_within_offers(before, after, old_week, week)
       proved require if promises.is_within_offers(before, old_week) {
         promises.is_within_offers(after, week)
@@ -345,8 +352,8 @@ pub State is saved_state.Stored {
         promises.has_only_members_visits(after, week)
       }
 
-      proved require if promises.has_only_welcome_visits(before, old_week) {
-        promises.has_only_welcome_visits(after, week)
+      proved require if promises.has_no_turned_away_visits(before, old_week) {
+        promises.has_no_turned_away_visits(after, week)
       }
 
       proved require if promises.has_only_members_visits(before, old_week) {
