@@ -1,24 +1,59 @@
 # Help That Tapers Off
 
-A web app for a new parents' group, which shares out its volunteers' visits. Families enter their baby's arrival date and rank the chores that they'd welcome. Volunteers say how many visits they can make, week by week or as a usual number that stands until they change it. The app shares those in rounds, newest baby first, within a weekly allowance that shrinks as each baby grows. Once a coordinator has confirmed the week, volunteers take chores and mark them done. NOTES.md has the rules and the open questions.
+This is a web app for a new parents' group that has fewer volunteer visits than its families could use. It gives most of them to the newest babies, and eases off as they grow.
 
-A family can turn away any volunteer who has ever taken one of its chores, and a volunteer can take chores from ten families in a week at most. **The sharing takes no account of either limit.** So a plan may count on an offer that a family can't use, and that family's chore then waits for another volunteer. If it's a first visit, it holds up everyone's second ones.
+Families enter their baby's arrival date and rank the chores that they'd like help with. Volunteers say how many visits they can make, week by week or as a usual number. The app shares those visits in rounds, newest baby first, within a weekly allowance that shrinks as each baby grows. Once a coordinator has confirmed the week, volunteers take chores and mark them done. People are mailed when a visit is taken, moved or canceled, when chores open to them, and at 8:00 if there's something to say about their day.
 
-People are mailed when a visit is taken, moved or canceled, when chores open to them, and at 8:00 if there's something to say about their day. Each has a switch for both kinds, under Account. If the relay is down, mail waits, and is tried again every few minutes. **A crash while sending may repeat a mail,** and so may a relay that takes one and doesn't say so.
+## Run a first week
+You need Stet, and Node 22.15 or later. Start the app from this folder:
 
-## Starting it
-It's written in Stet, and needs Node 22.15 or later to develop.
+    ADMIN_EMAIL=cat@example.com ADMIN_PASSWORD=first-week stet run --watch
 
-    ADMIN_EMAIL=you@example.com ADMIN_PASSWORD=… stet run --watch    # http://127.0.0.1:8081
-    stet test
-    stet prove
+Once it prints "Open http://127.0.0.1:8081", open that address. The app sends no mail here, and prints each one in the terminal instead. You'll play three people: Ann has a new baby, Wes volunteers, and Cat is the coordinator. Give them all the password `first-week`, and press "Sign out" whenever it's someone else's turn.
 
-Sign in with that address, as the first coordinator, and choose your time zone under Allowance. Everyone else creates an account with a code that's mailed to them, which `stet run` prints, and waits for you to welcome them under Members. Admins give roles there, and can demote or disable each other.
+1. **Ann signs up her family.** Press "Create an account", enter `ann@example.com`, the name `Ann` and the password, and press "Join". The terminal prints a code under "Your code to join". Enter that, and press "Join" again. Press "We have a new baby", enter `The Okafors` and yesterday's date, and press "Sign up". Her page says that a coordinator will welcome her soon. Under "What would help?", press "Bring a meal". Under "Private notes", enter an address and press "Save notes".
+2. **Wes signs up to volunteer.** Create an account for `wes@example.com` in the same way, with the name `Wes`, and press "I'd like to volunteer". He's told to wait for a coordinator too.
+3. **Cat welcomes them.** Sign in as `cat@example.com`, whose account the command made. "Members" has a 2 beside it. Open it, and press "Welcome" for The Okafors and for Wes. Each goes from "Waiting" to "In the group".
+4. **Wes offers a visit.** Sign in as Wes, and press 1 under "This week". He has no chore to take yet.
+5. **Cat confirms the week.** Sign in as Cat. Her page says "The plan has 1 visit for you to confirm." The Okafors are allowed four, but only one is on offer. Press "Confirm the visits". The terminal prints Wes's mail, "1 chore is open to you."
+6. **Wes takes the chore.** Sign in as Wes, and press "Bring a meal", "Today" and "I'll do it". The meal is now under "Your visits", with Ann's address, and the terminal prints her mail, "A volunteer is coming".
+7. **Wes marks it done.** Press "Mark done". The visit says "Done", and he no longer sees the address. Ann's page shows it as done too, and Cat's says "1 done".
 
-src/ is the server. Start at state.stet for the data, rules.stet for how it may change, access.stet for who may see it, and sharing.stet and rounds.stet for the rounds. change_mail.stet and morning_mail.stet work out the mail, and outbox.stet sends it. terms.stet and promises.stet say what the proofs mean. site/ is the page, and share/ is used by both.
+Ctrl-C stops the app. It keeps its data in the folder data/, so delete that to start afresh.
+
+For a real group, follow "Putting it online", below, with an address and a password of your own. Choose your time zone under Allowance before anyone takes a chore, since days are counted in UTC until you do. You can change the allowance there too. Under Members, "Accounts and invitations" is where an admin gives roles, and admins can demote or disable each other. After that, a coordinator welcomes newcomers and confirms each week's plan.
+
+## Limits that a coordinator will meet
+
+**Sharing**
+- One chore that nobody takes holds up everyone's second visits, if it's a family's first. That lasts until someone takes it or you pause that family.
+- The sharing takes no account of who has been turned away, or of the limit of ten families that a volunteer can take chores from in a week. So a plan may count on an offer that a family can't use, week after week, and it doesn't say so. That family's chore then waits for another volunteer.
+- A fair plan doesn't promise the newest baby a visit, since chores can be taken in any order and then stay taken. After an older baby's is taken, a newer baby can go without if an offer is withdrawn, or if the only one left is its own parent's. One family can even end up with four visits while another has none, if its volunteer cancels and then offers fewer.
+- A usual number never lapses. A volunteer who has drifted away still counts in each plan, until they change it or you remove them.
+- A confirmed visit counts in next week's tie between babies who came on the same day, and as confirmed in Past weeks, even if the family then paused or nobody took it.
+
+**Dates and visits**
+- You can't correct a false arrival date. The plan marks a changed one, but it applies at once, and only the family can change it back. If you pause the family and confirm, that clears the mark, and it can undo the pause. Only removing it keeps it out.
+- A family can move up the line and leave no mark, by changing its date back once its chore is taken. Welcoming a family back also clears its mark, and Members doesn't say that the date has changed.
+- A due date that passes counts as a birth. Unless the family corrects it, it goes first in line from that day, with no mark.
+- A volunteer can undo "done" within the week even if the family's date has since moved to after today. That visit is then planned again, until someone cancels it.
+- The app takes a volunteer's word that a visit was done.
+- While it's Sunday in one time zone and Monday in another, choosing the later one ends the week at once. If either week has a visit, even a canceled one, you can't go back until it's Monday in both.
+
+**Privacy**
+- With an offer of one visit, a volunteer can take a chore, read the notes and cancel, at ten families a week that haven't turned them away. They can also undo "done" later in the week, to read the notes again.
+- A volunteer can change their name at any time, even to another volunteer's, and nobody is told. Lists of visits show only the current name, though Members has email addresses.
+- A coordinator who has been turned away can still read that family's notes, as a coordinator.
+- A volunteer may guess that they've been turned away. They may also guess that a family's week is hard, since extra visits put more chores on the board.
+- A disabled family's notes stay. It can't sign in to erase them, nobody else can change them, and coordinators can still read them.
+
+**Mail**
+- When a canceled chore opens again, neither you nor the other volunteers are told at the time. Late in the week, that visit may be lost.
+- If the mail relay is down, mail waits, and is tried again every few minutes. It may then give a visit or a number that has changed since. Mail about a changed visit follows it, unless the reader has switched that off, but nothing corrects a number.
+- A crash while sending may repeat a mail, and so may a relay that takes one and doesn't say so. Switching mail off can't call back one that the relay has taken.
 
 ## What's proved
-No call to the server can break these rules. "Where the proofs stop", below, has their limits.
+Stet's prover has shown that no call to the server can break these rules. "Where the proofs stop", below, says what they take for granted.
 
 **Plans.** These hold at the moment that a plan is confirmed.
 - It goes in rounds, newest baby first, with ties broken as NOTES.md says. Visits that have a volunteer stay where they are.
@@ -69,37 +104,40 @@ No call to the server can break these rules. "Where the proofs stop", below, has
 - The families listed for a coordinator's morning mail are just those that are asking and have no volunteer, whether or not their week is hard.
 
 ### Where the proofs stop
+No proof rules out any of the limits that a coordinator will meet. The proofs also take these things for granted.
 - They count every offer as one that any family but the volunteer's own could use. That overlooks who has been turned away, and the limit of ten families. A volunteer's own family is only the one on the same account.
-- A fair plan doesn't promise the newest baby a visit, since chores can be taken in any order and then stay taken. After an older baby's is taken, a newer baby can go without if an offer is withdrawn, or if the only one left is its own parent's.
-- A volunteer can still take a chore, read the notes and cancel, at ten families a week that haven't turned them away. A coordinator who is turned away can still read the notes, as a coordinator.
-- A volunteer may guess that they've been turned away. They may also guess that a family's week is hard, since extra visits put more chores on the board.
-- Mail is true when it's saved. One that's held up may give a visit or a number that has changed since, and a switch can't call back one that the relay has taken.
-- A visit to a family whose baby hasn't come can still be planned if its volunteer undoes "done", or if the date was changed under an earlier release.
 - They take a family's word for its arrival date, and a volunteer's that a visit was done.
 - They take the day from the server's clock and the zone database. Setting the clock back past a Monday would reopen last week.
+- They cover a mail as it's saved, so it may no longer be true when it's read.
 - They cover this week's offers. Only the latest usual number is saved, so the data can't show what one offered in a week that has ended.
-- They start from a new group. An earlier release let a new zone reopen a week, so data that it saved could break these rules until those weeks have ended. A date that was changed under it isn't marked.
+- They start from a new group. An earlier release let a new zone reopen a week, so data that it saved could break these rules until those weeks have ended. A date that was changed under it isn't marked. A date that was put off under an earlier release may also have left a visit planned.
 - They take the library's word for the store and for who is signed in, and say nothing of a call that panics, or of how long one takes.
 
 ## What's only checked at run time
-- Only a coordinator can set someone else's name.
+Only a coordinator can set someone else's name. That's checked on every change, and isn't proved.
 
 ## What's only tested
-Generated weeks are played against both the server and a plain model, src/model.tests, which has its own calendar, allowances and rounds, and checks that volunteers could make every visit in a plan. That's done with and without volunteers who are also parents. They have to agree on which calls are accepted, and on the plan, the board, each volunteer's offers and which of them are usual, each family's figures, its closed chores, the marks on its date and its hard weeks, whom it can turn away, and which volunteers can read its notes. After each step, src/mail_model.tests says who should have been mailed what, word for word. Scenes and other tests cover the rest.
-- Which day and week it is in a zone, which roles count as a coordinator, and that only an admin can give one.
-- That a call which should work does, and that a refusal says why.
-- That the plan shows each changed date, and that welcoming, confirming or changing the date back clears it.
-- That the plan marks a hard week for all of the next one, and that the page for pausing lists a family's planned visits.
-- That the page asks before a new date cancels visits, that no button cancels a visit or removes anyone without asking, and that Accounts says who is out of the group.
-- That every list and switch which saves as it's changed shows each choice at once and keeps the last, on a slow connection too.
-- Which chore each visit gets, and that the figures which people are sent are the ones that were proved.
-- That no mutation gives away a family's notes or its hard week, and who sees everything else. That includes whom a family has turned away, and keeping the group's news from someone who hasn't been welcomed. The secrecy tests don't try choosing a password by a mailed link.
-- That "usual" is shown beside the right numbers, that Saturday's mail tells the right one, and that changing a usual number mails nobody.
-- That mail which should be sent is, to the right person, with the right words and the right count, at 8:00 if it's the morning's. That it waits out an outage in order, is checked against the data as it is when it's sent, and is dropped on time.
-- That no mail tells which family has a hard week, or that anyone was turned away. A saved letter has no room for either, though a volunteer's count leaves out a family that has turned them away, as their board does.
-- Races, lost replies, crashes, accounts, and all that the page shows.
+Generated weeks are played against both the server and a plain model, src/model.tests, which has its own calendar, allowances and rounds, and checks that volunteers could make every visit in a plan. That's done with and without volunteers who are also parents. They have to agree on which calls are accepted, and on the plan, the board, each volunteer's offers and which of them are usual, each family's figures, its closed chores, the marks on its date and its hard weeks, whom it can turn away, and which volunteers can read its notes. After each step, src/mail_model.tests says who should have been mailed what, word for word.
 
-## Stet's parts
+Other tests cover the rest, mostly with scenes that play the real page against the real server. None of the following is proved.
+- The app knows which day and week it is in a zone, and which roles count as a coordinator. Only an admin can give a role.
+- A call that should work does, and a refusal says why.
+- The plan shows each changed date, and welcoming, confirming or changing the date back clears it.
+- The plan marks a hard week for all of the next one, and the page for pausing lists a family's planned visits.
+- The page asks before a new date cancels visits, and no button cancels a visit or removes anyone without asking. Accounts says who is out of the group.
+- Every list and switch that saves as it's changed shows each choice at once and keeps the last, on a slow connection too.
+- Each visit gets the right chore, and the figures that people are sent are the ones that were proved.
+- No mutation gives away a family's notes or its hard week, and everything else is seen only by those who should see it. That includes whom a family has turned away, and keeping the group's news from someone who hasn't been welcomed. The secrecy tests don't try choosing a password by a mailed link.
+- "Usual" is shown beside the right numbers, Saturday's mail tells the right one, and changing a usual number mails nobody.
+- Mail that should be sent is sent to the right person, with the right words and the right count, and at 8:00 if it's the morning's. It waits out an outage in order, is checked against the data as it is when it's sent, and is dropped on time.
+- No mail tells which family has a hard week, or that anyone was turned away. A saved letter has no room for either, though a volunteer's count leaves out a family that has turned them away, as their board does.
+- The app copes with races, lost replies and crashes. Accounts, and all that the page shows, are only tested too.
+
+## Changing it
+`stet test` runs the tests, and `stet prove` runs the proofs. NOTES.md has the rules that a change has to keep, and AGENTS.md says how to work here.
+
+src/ is the server, site/ is the page, and share/ is used by both. Start at state.stet for the data, rules.stet for how it may change, access.stet for who may see it, and sharing.stet and rounds.stet for the rounds. change_mail.stet and morning_mail.stet work out the mail, and outbox.stet sends it. terms.stet and promises.stet say what the proofs mean.
+
 The page uses the starter's look, data_table, sortable, dialog, toasts, combobox, avatar and icons. The allowance chart and the marks for the rounds are drawn by hand, since there's no part for charts. A family adds chores with buttons, and not with MultiSelect, so that a tired parent sees all nine without typing. The list of accounts is the starter's own, and not a data_table.
 
 ## Putting it online
