@@ -83,10 +83,11 @@ These are the ones that neither SPEC.md nor README.md gives.
 - Pausing closes a family's open chores at once, and its planned visits go ahead. The page where a
   coordinator pauses it says so, whether or not it's paused yet, and lets them cancel each.
 - A family can **turn away** a volunteer from any visit on its page, or from its earlier volunteers.
-  Those include anyone whose visit was canceled, and go latest first and then by name. Their done
-  visits stay, as do an earlier week's planned ones. Their board leaves the family out, its chores are
-  refused like any that aren't open, and they can't undo "done" for it. It lasts through new weeks and
-  new names, and the family's list has the name that they went by at the time, and any new one.
+  Those include anyone whose visit was canceled, and go latest first and then by name. Turning away
+  cancels their planned visits to it this week, and no others. Their board leaves the family out, its
+  chores are refused like any that aren't open, and they can't undo "done" for it. It lasts through new
+  weeks and new names, and the family's list has the name that they went by at the time, and any new
+  one.
 
 ### Allowances
 - A week runs from Monday to Sunday. A baby's age is counted in whole weeks on Monday, so an allowance

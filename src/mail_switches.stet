@@ -2,8 +2,8 @@
 import server/backend { User }
 import ./state { MailKind, State }
 
-// What the page is sent. It repeats `MailSwitches` because Stet doesn't let a query send a saved
-// row, which would also send any field that's added to it later.
+// What the page is sent. It's kept apart from `MailSwitches`, as Stet asks, so that a field which
+// is added to the saved row isn't sent too.
 pub data Switches { changes: Bool, morning: Bool }
 
 export query mine(user: User, db: State) -> Switches {
